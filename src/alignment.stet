@@ -1,0 +1,75 @@
+// Finds where the second map lies on the canvas, from the reference marks that both maps have.
+import ./geometry { Point, Transform, centroid, distance, mirrored_if, point }
+
+pub data SharedMark {
+  name: Text,
+  on_canvas: Point,  // where the first map puts it
+  drawn: Point,      // its coordinates in the second map
+}
+
+pub data Alignment {
+  transform: Transform,
+  worst_mark: Text,
+  worst_misfit: F64,
+  typical_misfit: F64,  // the root mean square
+}
+
+pub type AlignmentError = too_few_marks | marks_in_line | marks_disagree(Alignment)
+
+// Returns the least-squares fit, mirrored or not. If the two drawings of every mark are within the
+// tolerance, so is the typical misfit of this fit, and so such marks never disagree.
+pub fn align(marks: [SharedMark], tolerance: F64) -> Alignment {
+  claim if succeeds { result.typical_misfit <= tolerance }
+
+  if marks.size < 3 { fail AlignmentError.too_few_marks }
+  plain = fit(marks, false) else fail AlignmentError.marks_in_line
+  mirrored = fit(marks, true) else fail AlignmentError.marks_in_line
+
+  // Marks in a line fit both ways, and a wrong guess would make all of the damage look new.
+  match (plain.typical_misfit <= tolerance, mirrored.typical_misfit <= tolerance) {
+    (true, true) => fail AlignmentError.marks_in_line
+    (true, false) => plain
+    (false, true) => mirrored
+    (false, false) => fail AlignmentError.marks_disagree(
+      if mirrored.typical_misfit < plain.typical_misfit { mirrored } else { plain }
+    )
+  }
+}
+
+// Returns none if the second map has all of the marks in one place.
+fn fit(marks: [SharedMark], is_mirrored: Bool) -> Alignment? {
+  from = centroid(marks.map(mark => mark.drawn))
+  to = centroid(marks.map(mark => mark.on_canvas))
+  var sum = point(0.0, 0.0), spread = 0.0
+  for mark in marks {
+    source = mirrored_if(is_mirrored, mark.drawn - from)
+    target = mark.on_canvas - to
+    sum += point(source.dot(target), source.cross(target))
+    spread += source.length_squared()
+  }
+
+  turn = sum / spread
+  if not turn.is_finite() { return none }
+  transform = Transform { from, to, turn, is_mirrored }
+  misfits = marks.map(mark => distance(transform.apply(mark.drawn), mark.on_canvas))
+  worst = misfits.find_max_by(misfit => misfit) else panic("there are marks")
+  Alignment {
+    transform,
+    worst_mark: marks[worst].name,
+    worst_misfit: misfits[worst],
+    typical_misfit: root_mean_square(misfits),
+  }
+}
+
+// Estimates how far the alignment may be off, anywhere within these corners. An error in the scale
+// or the rotation grows with the distance from the marks, so marks that huddle together give more.
+pub fn Alignment.allowance(self, marks: [SharedMark], corners: [Point]) -> F64 {
+  center = @transform.to
+  spread = root_mean_square(marks.map(mark => distance(mark.on_canvas, center)))
+  farthest = corners.map(corner => distance(corner, center)).max() else panic("there are corners")
+  @worst_misfit * max(1.0, farthest / spread)
+}
+
+fn root_mean_square(values: [F64]) -> F64 {
+  (values.sum(value => value * value) / F64(values.size)).sqrt()
+}
