@@ -15,3 +15,32 @@ pub fn distance_to_line(at: Point, from: Point, to: Point) -> F64 {
   t = along.clamp(0.0, 1.0)
   (at.x - from.x - t * dx).hypot(at.y - from.y - t * dy)
 }
+
+pub fn distance_to_chain(at: Point, points: [Point]) -> F64 {
+  var least = F64.infinity()
+  for i in 1..points.size {
+    least = min(least, distance_to_line(at, points[i - 1], points[i]))
+  }
+
+  least
+}
+
+// This is 0 inside, where the angles that the edges take up add up to a whole turn or more.
+pub fn distance_to_area(at: Point, outline: [Point]) -> F64 {
+  closed = outline + outline[..1]
+  var turned = 0.0
+  for i in 1..closed.size {
+    (a, b) = (closed[i - 1] - at, closed[i] - at)
+    turned += a.cross(b).atan2(a.dot(b))
+  }
+
+  if turned.abs() > 3.0 { 0.0 } else { distance_to_chain(at, closed) }
+}
+
+// Reads points that are written as in "0,0 10,5".
+pub fn points(text: Str) -> List<Point> {
+  text.words().map(word => {
+    (x, some(y)) = word.cut(',') else panic("a point has a comma")
+    point(x.to_float() else panic("x is a number"), y.to_float() else panic("y is a number"))
+  })
+}

@@ -1,0 +1,137 @@
+// Chains and filled outlines. Both are measured as strokes, so cracks and losses share their code.
+import ./bounds { Bounds, BoundsTree }
+import ./geometry { Point, point }
+import ./segments { Segment }
+import ./spans { Span }
+
+// A piece of a chain or an outline, which has no width, or a row of an outline's inside.
+pub data Stroke { line: Segment, width: F64 = 0.0 }
+
+pub fn Stroke.part(self, span: Span) -> Stroke { Stroke { line: @line.part(span), width: @width } }
+
+pub type Shape {
+  pub readonly edges: List<Segment>,
+  pub readonly bounds: Bounds,
+  pub readonly is_filled: Bool,
+  tree: BoundsTree,
+}
+
+pub fn Shape.chain(points: [Point]) -> Shape { Shape.through(points, false) }
+pub fn Shape.outline(points: [Point]) -> Shape { Shape.through(points + points[..1], true) }
+
+fn Shape.through(points: [Point], is_filled: Bool) -> Shape {
+  require points.size >= 2
+
+  edges = List.filled_by(points.size - 1, i => Segment { from: points[i], to: points[i + 1] })
+  boxes = edges.map(Bounds.of)
+  Shape { edges, bounds: Bounds.around(boxes), is_filled, tree: BoundsTree(boxes) }
+}
+
+// Returns the parts of a line that are within `reach` of an edge. They may overlap.
+pub fn Shape.near_edges(self, line: Segment, reach: F64) -> List<Span> {
+  var found = List<Span>()
+  @tree.search(
+    bounds => bounds.may_reach_segment(line, reach),
+    index => {
+      if line.near(@edges[index], reach) is some(span) { found.push(span) }
+    },
+  )
+  found
+}
+
+// The same, with the parts that are inside a filled shape.
+pub fn Shape.near(self, line: Segment, reach: F64) -> List<Span> {
+  found = @near_edges(line, reach)
+  if not @is_filled { return found }
+
+  // The line crosses no edge in a gap, so one point speaks for all of it.
+  found + spans.gaps(found).filter(gap => @encloses(line.part(gap).middle()))
+}
+
+fn Shape.encloses(self, at: Point) -> Bool {
+  @row_at(at.y).any(row => row.from.x <= at.x <= row.to.x)
+}
+
+// Returns the stretches of a level line that the outline winds around, from left to right.
+fn Shape.row_at(self, y: F64) -> List<Segment> {
+  var crossings = List<(F64, Int)>()
+  @tree.search(
+    bounds => bounds.low.y <= y < bounds.high.y,
+    index => {
+      Segment { from, to } = @edges[index]
+      x = from.x + (to.x - from.x) * ((y - from.y) / (to.y - from.y))
+      crossings.push((x, if from.y < to.y { 1 } else { -1 }))
+    },
+  )
+  crossings.sort_by(crossing => crossing.0)
+
+  var rows = List<Segment>(), winding = 0, start = 0.0
+  for (x, direction) in crossings {
+    if winding == 0 { start = x }
+    winding += direction
+    if winding == 0 {
+      rows.push(Segment { from: point(start, y), to: point(x, y) })
+    }
+  }
+
+  rows
+}
+
+// A shape that's taller than this many rows gets wider ones, so a fine tolerance stays quick.
+const max_even_rows = 4096.0
+
+// Returns the edges, and for a filled shape, rows about `spacing` wide that cover its inside. No
+// row spans a corner, so their area is exact unless the outline crosses itself.
+pub fn Shape.strokes(self, spacing: F64) -> List<Stroke> {
+  var strokes = @edges.map(line => Stroke { line })
+  if not @is_filled { return strokes }
+
+  widest = max(spacing, @bounds.extent().y / max_even_rows)
+  levels = @edges.map(edge => edge.from.y).sorted_by(y => y)
+  for i in 1..levels.size {
+    height = levels[i] - levels[i - 1]
+    count = (height / widest).ceil().to_int() else panic("a placed shape is finite")
+    for row in 0..count {
+      width = height / F64(count)
+      for line in @row_at(levels[i - 1] + width * (F64(row) + 0.5)) {
+        strokes.push(Stroke { line, width })
+      }
+    }
+  }
+
+  strokes
+}
+
+// Returns how much of this shape a stroke holds: an area if it's filled, and otherwise a length.
+pub fn Shape.measure(self, stroke: Stroke) -> F64 {
+  stroke.line.length() * if @is_filled { stroke.width } else { 1.0 }
+}
+
+// Several shapes, which can be searched together.
+pub type Layer { pub readonly shapes: List<Shape>, tree: BoundsTree }
+
+pub fn Layer.new(take shapes: List<Shape>) -> Layer {
+  tree = BoundsTree(shapes.map(shape => shape.bounds))
+  Layer { shapes, tree }
+}
+
+// The parts of a line that are near one shape of a layer.
+pub data Contact { index: Size, spans: List<Span> }
+
+// Returns a contact for each shape within `reach` of the line, in the layer's order.
+pub fn Layer.contacts(self, line: Segment, reach: F64) -> List<Contact> {
+  var found = List<Contact>()
+  @tree.search(
+    bounds => bounds.may_reach_segment(line, reach),
+    index => {
+      near = @shapes[index].near(line, reach)
+      if not near.is_empty() { found.push(Contact { index, spans: near }) }
+    },
+  )
+  found.sort_by(contact => contact.index)
+  found
+}
+
+pub fn Layer.near(self, line: Segment, reach: F64) -> List<Span> {
+  @contacts(line, reach).flat_map(contact => contact.spans)
+}
