@@ -4,6 +4,9 @@ import ./geometry { Point, point }
 import ./segments { Segment }
 import ./spans { Span }
 
+// A reach, in millimeters, that allows for the rounding of floats and nothing else.
+pub const touching = 1e-6
+
 // A piece of a chain or an outline, which has no width, or a row of an outline's inside.
 pub data Stroke { line: Segment, width: F64 = 0.0 }
 
