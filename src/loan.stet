@@ -1,0 +1,128 @@
+// Puts both maps on the canvas, in millimeters, so that they can be compared.
+import ./alignment { Alignment, AlignmentError, SharedMark }
+import ./coverage { Coverage }
+import ./geometry { Point, Transform, point }
+import ./map_file { Canvas, MapFile, Outline, Position }
+import ./shapes { Layer, Shape, touching }
+
+pub table Kind | plural: Str | unit: Str {
+  crack        | "cracks"    | "mm"
+  loss         | "losses"    | "mm²"
+}
+
+// A feature is a crack or a loss, and is known by its index in `ids` and in `damage`.
+pub data Survey { ids: List<Text>, damage: Layer, coverage: Coverage }
+
+pub fn Survey.shape(self, feature: Size) -> read Shape { @damage.shapes[feature] }
+
+pub fn Survey.kind(self, feature: Size) -> Kind {
+  if @shape(feature).is_filled { :loss } else { :crack }
+}
+
+pub data Loan {
+  canvas_size: Point,
+  before: Survey,
+  after: Survey,
+  alignment: Alignment,
+  marks: List<SharedMark>,
+  unshared_marks: List<Text>,
+  stated_tolerance: F64,
+  tolerance: F64,  // the stated one, with an allowance for the alignment
+}
+
+pub type LoanError = no_canvas | no_tolerance | too_far | unaligned(AlignmentError)
+
+// Floats are only fine enough for `touching` within this many millimeters of the canvas.
+const max_distance = 2e6
+
+pub fn Loan.new(before: MapFile, after: MapFile) -> Loan {
+  canvas = before.canvas else fail LoanError.no_canvas
+  stated = [before.tolerance_mm, after.tolerance_mm].filter_map(each => each).max()
+  stated_tolerance = stated else fail LoanError.no_tolerance
+
+  frame = canvas_frame(canvas)
+  canvas_size = place(canvas.bottom_right, frame)
+  corners = [point(0.0, 0.0), point(canvas_size.x, 0.0), canvas_size, point(0.0, canvas_size.y)]
+  (marks, unshared_marks) = pair_marks(before, after, frame)
+  fit = alignment.align(marks, stated_tolerance) catch e { fail LoanError.unaligned(e) }
+  Loan {
+    canvas_size,
+    before: survey(before, frame, Shape.outline(corners)),
+    after: survey(after, fit.transform, Shape.outline(corners)),
+    alignment: fit,
+    marks,
+    unshared_marks,
+    stated_tolerance,
+    tolerance: stated_tolerance + fit.allowance(marks, corners) + touching,
+  }
+}
+
+// Returns the transform from the first map's coordinates to the canvas.
+fn canvas_frame(canvas: Canvas) -> Transform {
+  top_left = as_drawn(canvas.top_left)
+  diagonal = as_drawn(canvas.bottom_right) - top_left
+  Transform {
+    from: top_left,
+    to: point(0.0, 0.0),
+    turn: point(canvas.width_mm / diagonal.x, 0.0),
+    is_mirrored: (diagonal.x < 0.0) != (diagonal.y < 0.0),
+  }
+}
+
+// Returns the marks that both maps have, and the names of the others.
+fn pair_marks(before: MapFile, after: MapFile, frame: Transform) -> (List<SharedMark>, List<Text>) {
+  var unpaired = Map.of(after.marks, mark => (mark.name, as_drawn(mark.at)))
+  var both = List<SharedMark>(), others = List<Text>()
+  for mark in before.marks {
+    if unpaired.swap_remove(mark.name) is some(drawn) {
+      both.push(SharedMark { name: mark.name, on_canvas: place(mark.at, frame), drawn })
+    } else {
+      others.push(mark.name)
+    }
+  }
+
+  for name, _ in unpaired { others.push(name) }
+  (both, others.sorted())
+}
+
+fn survey(map: MapFile, frame: Transform, canvas: Shape) -> Survey {
+  cracks = map.cracks.map(crack => Shape.chain(crack.points.map(at => place(at, frame))))
+  losses = map.losses.map(loss => area(loss.outline, frame))
+  examined = if map.examined is some(outlines) { areas(outlines, frame) } else { Layer([canvas]) }
+  Survey {
+    ids: map.cracks.map(crack => Text(crack.id)) + map.losses.map(loss => Text(loss.id)),
+    damage: Layer(cracks + losses),
+    coverage: Coverage(examined, areas(map.not_examined, frame), canvas),
+  }
+}
+
+fn areas(outlines: [Outline], frame: Transform) -> Layer {
+  Layer(outlines.map(outline => area(outline, frame)))
+}
+
+fn area(outline: Outline, frame: Transform) -> Shape {
+  Shape.outline(outline.map(at => place(at, frame)))
+}
+
+fn as_drawn(at: Position) -> Point { point(at.0, at.1) }
+
+fn place(at: Position, frame: Transform) -> Point {
+  placed = frame.apply(as_drawn(at))
+  if placed.length() <= max_distance { placed } else { fail LoanError.too_far }
+}
+
+pub LoanError is Shown {
+  fn text(self) -> Text {
+    match self {
+      :no_canvas => "the first map has to give the canvas"
+      :no_tolerance => "neither map states a tolerance_mm"
+      :too_far => "a point is over 2 km from the canvas, so check the scale"
+      :unaligned(:too_few_marks) => "the maps need at least 3 marks with the same names"
+      :unaligned(:marks_in_line) =>
+        "the shared marks are in a line, so a map can't be told from its mirror image"
+      :unaligned(:marks_disagree(fit)) =>
+        "the marks disagree by more than the tolerance: the worst, \"{fit.worst_mark}\", is "
+          + "{fit.worst_misfit.to_fixed(2)} mm off"
+    }
+  }
+}

@@ -1,0 +1,38 @@
+import ./geometry { distance }
+import ./sketch { map }
+
+test "places are in millimeters from the top left, wherever the first map's origin is" {
+  var before = map(["c1: 30,290 60,290"])
+  before.canvas = Canvas { top_left: (0.0, 300.0), bottom_right: (300.0, 100.0), width_mm: 600.0 }
+  loan = Loan(before, before)
+  expect loan.canvas_size == point(600.0, 400.0)
+  expect loan.before.shape(0).edges[0].from == point(60.0, 20.0)
+  expect distance(loan.after.shape(0).edges[0].from, point(60.0, 20.0)) < 1e-9
+}
+
+test "the larger tolerance applies, and a poor alignment adds to it" {
+  var before = map([]), after = map([])
+  (before.tolerance_mm, after.tolerance_mm) = each((2.0, 1.0), (1.0, 2.0), (none, 2.0), (2.0, none))
+  after.marks[0].at = (0.4, 0.0)
+  loan = Loan(before, after)
+  expect loan.stated_tolerance == 2.0 and loan.tolerance.is_near(2.2, 0.001)
+}
+
+test "marks are paired by name, and the others are listed" {
+  var after = map([])
+  after.marks[1].name = "Z"
+  after.marks.reverse()
+  loan = Loan(map([]), after)
+  expect loan.marks.size == 3 and loan.unshared_marks == ["B", "Z"]
+  expect loan.alignment.worst_misfit < 1e-9
+}
+
+test "maps that can't be placed are refused" {
+  expect Loan(MapFile { ..map([]), canvas: none }, map([])) fails :no_canvas
+  vague = MapFile { ..map([]), tolerance_mm: none }
+  expect Loan(vague, vague) fails :no_tolerance
+  expect Loan(map([]), map(["k1: 0,0 1e8,0"])) fails :too_far
+  sliver = Canvas { top_left: (0.0, 0.0), bottom_right: (1e-320, 1.0), width_mm: 300.0 }
+  expect Loan(MapFile { ..map([]), canvas: sliver }, map([])) fails :too_far
+  expect Loan(map([]), MapFile { ..map([]), marks: [] }) fails :unaligned(:too_few_marks)
+}

@@ -1,0 +1,43 @@
+// Short ways to write the maps that the tests compare.
+import ./loan { Loan }
+import ./map_file { Canvas, Crack, Loss, MapFile, Mark, Position }
+import ./model { points }
+
+pub fn positions(text: Str) -> List<Position> { points(text).map(at => (at.x, at.y)) }
+
+// Returns a map of a canvas that's 300 mm square, with a tolerance of 1 mm. A feature is written as
+// "c1: 0,0 10,5", and it's a loss if its id starts with "l" or "m".
+pub fn map(features: [Str]) -> MapFile {
+  var file = MapFile {
+    canvas: Canvas { top_left: (0.0, 0.0), bottom_right: (300.0, 300.0), width_mm: 300.0 },
+    tolerance_mm: 1.0,
+    marks: [
+      Mark { name: "A", at: (0.0, 0.0) },
+      Mark { name: "B", at: (300.0, 0.0) },
+      Mark { name: "C", at: (300.0, 300.0) },
+      Mark { name: "D", at: (0.0, 300.0) },
+    ],
+    cracks: [],
+    losses: [],
+  }
+
+  for feature in features {
+    (id, some(drawn)) = feature.cut(':') else panic("a feature has an id")
+    if id.starts_with("l") or id.starts_with("m") {
+      file.losses.push(Loss { id, outline: positions(drawn) })
+    } else {
+      file.cracks.push(Crack { id, points: positions(drawn) })
+    }
+  }
+
+  file
+}
+
+pub fn loan_of(before: [Str], after: [Str]) -> Loan { Loan(map(before), map(after)) }
+
+// The same, where the first survey didn't look at the right half of the canvas.
+pub fn half_examined(before: [Str], after: [Str]) -> Loan {
+  var first = map(before)
+  first.examined = [positions("0,0 150,0 150,300 0,300")]
+  Loan(first, map(after))
+}
