@@ -1,0 +1,78 @@
+// Follows one feature over the other survey's map, and finds the parts that the other map lacks.
+import ./loan { Kind, Loan, Survey }
+import ./shapes { Stroke }
+import ./spans { Span, depth }
+
+pub data Trace {
+  size: F64 = 0.0,                   // a crack's length, or a loss's area
+  changed: List<Stroke> = [],        // The other survey looked here, and drew nothing.
+  unknown: List<Stroke> = [],        // The other survey didn't look here.
+  shared: F64 = 0.0,                 // how much is near the other map's features of this kind
+  overlaps: Map<Size, F64> = Map(),  // how much is near each of them
+}
+
+// Traces a feature of the second map. What has changed is growth, and that includes paint that has
+// flaked along an old crack, or a crack in the filling of an old loss.
+pub fn trace_after(loan: Loan, feature: Size) -> Trace {
+  follow(loan.after, feature, loan.before, loan.tolerance, [loan.after.kind(feature)])
+}
+
+// Traces a feature of the first map. What has changed wasn't found again. A crack that went with
+// the paint around it isn't missed.
+pub fn trace_before(loan: Loan, feature: Size) -> Trace {
+  follow(loan.before, feature, loan.after, loan.tolerance, [loan.before.kind(feature), :loss])
+}
+
+const rows_per_tolerance = 4.0
+
+// A part of the feature is accounted for if it's near the other's damage of one of these kinds.
+fn follow(own: Survey, feature: Size, other: Survey, tolerance: F64, kinds: [Kind]) -> Trace {
+  shape = own.shape(feature)
+  var traced = Trace {}
+  for stroke in shape.strokes(tolerance / rows_per_tolerance) {
+    var near = List<Span>(), near_alike = List<Span>()
+    for contact in other.damage.contacts(stroke.line, tolerance) {
+      kind = other.kind(contact.index)
+      if kinds.has(kind) { near.extend(contact.spans) }
+      if kind != own.kind(feature) { continue }
+      near_alike.extend(contact.spans)
+      traced.overlaps.get_or_insert(contact.index, 0.0) += shape.measure(stroke)
+        * share(contact.spans)
+    }
+
+    traced.size += shape.measure(stroke)
+    traced.shared += shape.measure(stroke) * share(near_alike)
+    parts = divide(near, other.coverage.unexamined(stroke.line, tolerance))
+    for span in parts.changed { traced.changed.push(stroke.part(span)) }
+    for span in parts.unknown { traced.unknown.push(stroke.part(span)) }
+  }
+
+  traced
+}
+
+// Returns the fraction of a line that the spans hold, however they overlap.
+fn share(held: [Span]) -> F64 { 1.0 - spans.gaps(held).sum(gap => gap.high() - gap.low()) }
+
+data Division { changed: List<Span>, unknown: List<Span> }
+
+// Sorts out a line, given its parts that are within the tolerance of the other map's damage, and
+// its parts that the other survey didn't examine.
+fn divide(near: [Span], unexamined: [Span]) -> Division {
+  // Nothing within the tolerance has changed, and nor has anything that wasn't examined.
+  claim every tick in 0..spans.ticks_per_line {
+    if depth(near, tick) > 0 or depth(unexamined, tick) > 0 { depth(result.changed, tick) == 0 }
+  }
+
+  // The rest is never dropped or counted twice: it's either changed or unknown.
+  claim every tick in 0..spans.ticks_per_line {
+    depth(result.changed, tick) + depth(result.unknown, tick) == Int(depth(near, tick) == 0)
+  }
+
+  // Nothing that was examined is passed off as unknown.
+  claim every tick in 0..spans.ticks_per_line {
+    if depth(unexamined, tick) == 0 { depth(result.unknown, tick) == 0 }
+  }
+
+  apart = spans.gaps(near)
+  Division { changed: spans.without(apart, unexamined), unknown: spans.inside(apart, unexamined) }
+}
