@@ -1,0 +1,99 @@
+// Decides which features of the two maps are the same damage, and groups them.
+import graph { UnionFind }
+import ./loan { Kind, Loan, Survey }
+import ./tracing { Trace }
+
+// A trace for each feature of each map.
+pub data Traces { before: List<Trace>, after: List<Trace> }
+
+pub fn Traces.new(loan: Loan) -> Traces {
+  Traces {
+    before: List.filled_by(loan.before.ids.size, feature => tracing.trace_before(loan, feature)),
+    after: List.filled_by(loan.after.ids.size, feature => tracing.trace_after(loan, feature)),
+  }
+}
+
+pub data Link { before: Size, after: Size }
+
+pub fn links(loan: Loan, traces: Traces) -> List<Link> {
+  var found = List<Link>()
+  for before, traced in traces.before {
+    for after in partners(loan.before.kind(before), traced, traces.after, loan.tolerance) {
+      found.push(Link { before, after })
+    }
+  }
+
+  for after, traced in traces.after {
+    for before in partners(loan.after.kind(after), traced, traces.before, loan.tolerance) {
+      found.push(Link { before, after })
+    }
+  }
+
+  found
+}
+
+// A feature with this fraction near the other map's damage is paired, however small it is.
+const nearly_all = 0.9
+
+fn partners(kind: Kind, traced: Trace, others: [Trace], tolerance: F64) -> List<Size> {
+  var found = traced.overlaps.filter_map((other, overlap) => {
+    is_smaller = traced.size <= others[other].size
+    if is_smaller and overlap >= least_overlap(kind, traced.size, tolerance) { other } else { none }
+  })
+
+  if traced.shared >= nearly_all * traced.size and best_partner(traced, others) is some(other) {
+    found.push(other)
+  }
+
+  found
+}
+
+// How much the smaller of two features has to share with the larger. A crack that crosses another
+// at 30 degrees or more shares at most 4 tolerances with it, and at 12 degrees, 10.
+fn least_overlap(kind: Kind, size: F64, tolerance: F64) -> F64 {
+  match kind {
+    :crack => (size / 2.0).clamp(4.0 * tolerance, 10.0 * tolerance)
+    :loss => size / 4.0
+  }
+}
+
+// Of the features that share about the most with this one, returns the nearest to it in size. So a
+// short crack is paired with its own redrawing, and not with a long one that passes over it.
+fn best_partner(traced: Trace, others: [Trace]) -> Size? {
+  most = try traced.overlaps.values().max()
+  close = traced.overlaps.entry_list().filter(entry => entry.value >= nearly_all * most)
+  close.min_by(entry => (others[entry.key].size - traced.size).abs())?.key
+}
+
+// Features that are the same damage. One of the two lists may be empty.
+pub data Group { before: List<Size>, after: List<Size> }
+
+// Whether every feature of both maps is in the groups exactly once, and nothing else is.
+pub spec fn accounts_for(groups: [Group], before_count: Int, after_count: Int) -> Bool {
+  every feature: Size {
+    groups.sum(group => group.before.count_of(feature)) == Int(feature < before_count)
+      and groups.sum(group => group.after.count_of(feature)) == Int(feature < after_count)
+  }
+}
+
+// Returns the groups in the first map's order, and then those that only the second map has.
+pub fn groups(before_count: Size, after_count: Size, links: [Link]) -> List<Group> {
+  claim accounts_for(result, before_count, after_count)
+
+  var sets = UnionFind.new()
+  for link in links { _ = sets.union(link.before, before_count + link.after) }
+  labels = sets.labels(before_count + after_count)
+
+  var by_label = List.filled(labels.size, Group { before: [], after: [] })
+  for feature in 0..before_count {
+    invariant accounts_for(by_label, feature, 0)
+    by_label[labels[feature]].before.push(feature)
+  }
+
+  for feature in 0..after_count {
+    invariant accounts_for(by_label, before_count, feature)
+    by_label[labels[before_count + feature]].after.push(feature)
+  }
+
+  by_label.filter(group => not group.before.is_empty() or not group.after.is_empty())
+}

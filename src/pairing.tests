@@ -1,0 +1,47 @@
+import ./sketch { loan_of }
+
+fn paired(before: [Str], after: [Str]) -> Text {
+  loan = loan_of(before, after)
+  found = groups(before.size, after.size, links(loan, Traces(loan)))
+  found
+    .map(group => {
+      earlier = group.before.map(feature => loan.before.ids[feature])
+      later = group.after.map(feature => loan.after.ids[feature])
+      (earlier + later).join("+")
+    })
+    .join(" ")
+}
+
+test "features are paired by where they are, and not by their ids or their direction" {
+  expect paired(["a: 10,10 50,10", "b: 10,30 50,30"], ["a: 50,30.5 10,29.5", "b: 10,10 90,10"])
+    == "a+b b+a"
+}
+
+test "cracks that cross or branch aren't the same crack" {
+  other = each("k2: 30,0 30,20", "k2: 30,10 30,13", "k2: 30,8.5 30,11.5", "k2: 20,4 40,16")
+  expect paired(["c1: 10,10 50,10"], ["k1: 10,10 50,10", other]) == "c1+k1 k2"
+}
+
+test "a crack may be drawn in other pieces" {
+  expect paired(["c1: 10,10 30,10", "c2: 40,10 60,10"], ["k1: 10,10 60,10"]) == "c1+c2+k1"
+  expect paired(["c1: 10,10 60,10"], ["k1: 10,10 58,10", "k2: 58,10 60,10"]) == "c1+k1+k2"
+  expect paired(["c1: 0,9 99,9", "c2: 99,9 200,9"], ["k1: 0,9 115,9", "k2: 115,9 200,9"])
+    == "c1+c2+k1+k2"
+}
+
+test "a short crack is paired with its redrawing, and not with one that passes over it" {
+  expect paired(["c1: 30,9.2 30,10.8"], ["k1: 10,10 50,10", "k2: 30.3,9 30.3,11"]) == "c1+k2 k1"
+}
+
+test "losses are paired if they overlap, and never with cracks" {
+  square = "l1: 10,10 20,10 20,20 10,20"
+  expect paired([square], ["m1: 16,10 26,10 26,20 16,20"]) == "l1+m1"
+  expect paired([square], ["m1: 20,10 30,10 30,20 20,20"]) == "l1 m1"
+  expect paired([square], ["k1: 10,10 20,10 20,20 10,20 10,10"]) == "l1 k1"
+}
+
+test "features with no size are paired too" {
+  expect paired(["c1: 5,5 5,5", "l1: 9,9 9,9 9,9"], ["k1: 5,5 5,5", "m1: 9,9 9,9 9,9"])
+    == "c1+k1 l1+m1"
+  expect paired([], []) == ""
+}
