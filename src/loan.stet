@@ -3,11 +3,19 @@ import ./alignment { Alignment, AlignmentError, SharedMark }
 import ./coverage { Coverage }
 import ./geometry { Point, Transform, point }
 import ./map_file { Canvas, MapFile, Outline, Position }
-import ./shapes { Layer, Shape, touching }
+import ./shapes { Layer, Shape, Stroke, touching }
 
 pub table Kind | plural: Str | unit: Str {
   crack        | "cracks"    | "mm"
   loss         | "losses"    | "mm²"
+}
+
+// Returns a length for a crack, and an area for a loss.
+pub fn Kind.measure(self, strokes: [Stroke]) -> F64 {
+  match self {
+    :crack => strokes.sum(stroke => stroke.line.length())
+    :loss => strokes.sum(stroke => stroke.area())
+  }
 }
 
 // A feature is a crack or a loss, and is known by its index in `ids` and in `damage`.

@@ -87,11 +87,13 @@ pub fn groups(before_count: Size, after_count: Size, links: [Link]) -> List<Grou
   var by_label = List.filled(labels.size, Group { before: [], after: [] })
   for feature in 0..before_count {
     invariant accounts_for(by_label, feature, 0)
+
     by_label[labels[feature]].before.push(feature)
   }
 
   for feature in 0..after_count {
     invariant accounts_for(by_label, before_count, feature)
+
     by_label[labels[before_count + feature]].after.push(feature)
   }
 

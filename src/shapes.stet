@@ -10,6 +10,7 @@ pub const touching = 1e-6
 // A piece of a chain or an outline, which has no width, or a row of an outline's inside.
 pub data Stroke { line: Segment, width: F64 = 0.0 }
 
+pub fn Stroke.area(self) -> F64 { @line.length() * @width }
 pub fn Stroke.part(self, span: Span) -> Stroke { Stroke { line: @line.part(span), width: @width } }
 
 pub type Shape {
@@ -103,11 +104,6 @@ pub fn Shape.strokes(self, spacing: F64) -> List<Stroke> {
   }
 
   strokes
-}
-
-// Returns how much of this shape a stroke holds: an area if it's filled, and otherwise a length.
-pub fn Shape.measure(self, stroke: Stroke) -> F64 {
-  stroke.line.length() * if @is_filled { stroke.width } else { 1.0 }
 }
 
 // Several shapes, which can be searched together.

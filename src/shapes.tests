@@ -1,18 +1,19 @@
 import ./model { GridPoint, distance_to_area, distance_to_chain, points }
 
-fn size_of(shape: Shape, spacing: F64) -> F64 {
-  shape.strokes(spacing).sum(stroke => shape.measure(stroke))
-}
+fn area_of(shape: Shape, spacing: F64) -> F64 { shape.strokes(spacing).sum(Stroke.area) }
 
 test "a chain has a length, and an outline an area" {
-  expect size_of(Shape.chain(points("0,0 3,4 3,10")), 1.0).is_near(11.0, 1e-9)
+  expect Shape.chain(points("0,0 3,4 3,10"))
+    .strokes(1.0)
+    .sum(stroke => stroke.line.length())
+    .is_near(11.0, 1e-9)
   notched = Shape.outline(points("0,0 10,0 10,10 5,2.2 0,10"))
-  expect size_of(notched, each(0.1, 100.0)).is_near(61.0, 1e-9)
+  expect area_of(notched, each(0.1, 100.0)).is_near(61.0, 1e-9)
 }
 
 test "an outline that's traced twice still encloses its area" {
   twice = Shape.outline(points("0,0 4,0 4,4 0,4 0,0 4,0 4,4 0,4"))
-  expect size_of(twice, 1.0).is_near(16.0, 1e-9)
+  expect area_of(twice, 1.0).is_near(16.0, 1e-9)
 }
 
 test "a fine spacing doesn't make a large outline slow" {

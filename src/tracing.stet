@@ -27,21 +27,20 @@ const rows_per_tolerance = 4.0
 
 // A part of the feature is accounted for if it's near the other's damage of one of these kinds.
 fn follow(own: Survey, feature: Size, other: Survey, tolerance: F64, kinds: [Kind]) -> Trace {
-  shape = own.shape(feature)
   var traced = Trace {}
-  for stroke in shape.strokes(tolerance / rows_per_tolerance) {
+  for stroke in own.shape(feature).strokes(tolerance / rows_per_tolerance) {
+    size = own.kind(feature).measure([stroke])
     var near = List<Span>(), near_alike = List<Span>()
     for contact in other.damage.contacts(stroke.line, tolerance) {
       kind = other.kind(contact.index)
       if kinds.has(kind) { near.extend(contact.spans) }
       if kind != own.kind(feature) { continue }
       near_alike.extend(contact.spans)
-      traced.overlaps.get_or_insert(contact.index, 0.0) += shape.measure(stroke)
-        * share(contact.spans)
+      traced.overlaps.get_or_insert(contact.index, 0.0) += size * share(contact.spans)
     }
 
-    traced.size += shape.measure(stroke)
-    traced.shared += shape.measure(stroke) * share(near_alike)
+    traced.size += size
+    traced.shared += size * share(near_alike)
     parts = divide(near, other.coverage.unexamined(stroke.line, tolerance))
     for span in parts.changed { traced.changed.push(stroke.part(span)) }
     for span in parts.unknown { traced.unknown.push(stroke.part(span)) }

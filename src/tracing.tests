@@ -3,8 +3,8 @@ import ./sketch { half_examined, loan_of }
 // The size of the second map's first feature, and how much of it is growth and unknown.
 fn amounts(loan: Loan) -> Text {
   traced = trace_after(loan, 0)
-  changed = traced.changed.sum(stroke => loan.after.shape(0).measure(stroke))
-  unknown = traced.unknown.sum(stroke => loan.after.shape(0).measure(stroke))
+  changed = loan.after.kind(0).measure(traced.changed)
+  unknown = loan.after.kind(0).measure(traced.unknown)
   "{traced.size.to_fixed(1)} {changed.to_fixed(1)} {unknown.to_fixed(1)}"
 }
 

@@ -1,0 +1,44 @@
+import ./sketch { half_examined, loan_of, map, positions }
+
+fn labels(loan: Loan) -> Text {
+  compare(loan).findings.map(finding => finding.verdict.label).join(", ")
+}
+
+fn verdicts_of(before: [Str], after: [Str]) -> Text { labels(loan_of(before, after)) }
+
+test "a crack is unchanged, grown, new or not found" {
+  before = ["c1: 10,10 50,10"]
+  expect verdicts_of(before, ["k1: 10.5,10.5 30,9.2 50.9,10"]) == "unchanged"
+  expect verdicts_of(before, ["k1: 10,10 53,10"]) == "grown"
+  expect verdicts_of(before, ["k1: 10,10 50,10", "k2: 30,0 30,20"]) == "unchanged, new"
+  expect verdicts_of(before, ["k1: 10,10 30,10"]) == "partly found"
+  expect verdicts_of(before, []) == "not found"
+}
+
+test "so is a loss" {
+  before = ["l1: 10,10 20,10 20,20 10,20"]
+  expect verdicts_of(before, ["m1: 9.3,9.3 20.7,9.3 20.7,20.7 9.3,20.7"]) == "unchanged"
+  expect verdicts_of(before, ["m1: 10,10 20,10 22,22 10,20"]) == "grown"
+  expect verdicts_of(before, ["m1: 10,10 15,10 15,20 10,20"]) == "partly found"
+  expect verdicts_of(before, ["m1: 50,50 60,50 60,60"]) == "not found, new"
+}
+
+test "a crack can go with the paint around it" {
+  expect verdicts_of(["c1: 12,15 18,15"], ["m1: 10,10 20,10 20,20 10,20"]) == "inside a loss, new"
+}
+
+test "damage where the first survey didn't look is never new" {
+  expect labels(half_examined([], ["k1: 200,10 220,10", "m1: 200,50 220,50 220,70"]))
+    == "unknown, unknown"
+  expect labels(half_examined([], ["k1: 149.2,10 149.2,50"])) == "unknown"
+  expect labels(half_examined([], ["k1: 140,10 160,10"])) == "partly unknown"
+  expect labels(half_examined(["c1: 100,10 150,10"], ["k1: 100,10 190,10"])) == "unknown"
+  expect labels(half_examined(["c1: 100,10 120,10"], ["k1: 100,10 190,10"])) == "grown"
+}
+
+test "damage where the second survey didn't look isn't missed, or called unchanged" {
+  var after = map(["k1: 100,10 150,10"])
+  after.not_examined = [positions("150,0 300,0 300,300 150,300")]
+  expect labels(Loan(map(["c1: 100,10 190,10", "c2: 200,50 220,50"]), after))
+    == "not rechecked, not rechecked"
+}

@@ -1,0 +1,58 @@
+// What to call a group of features, given what was found out about it.
+
+pub table Verdict | label: Str       | is_growth: Bool {
+  grown           | "grown"          | true
+  new             | "new"            | true
+  partly_unknown  | "partly unknown" | true
+  unknown         | "unknown"        | false
+  not_found       | "not found"      | false
+  partly_found    | "partly found"   | false
+  inside_loss     | "inside a loss"  | false
+  not_rechecked   | "not rechecked"  | false
+  unchanged       | "unchanged"      | false
+}
+
+pub type DrawnIn = both | first_only | second_only
+
+pub data Evidence {
+  drawn_in: DrawnIn,
+  has_growth: Bool = false,
+  has_unknown: Bool = false,    // The first survey didn't look at some of it.
+  has_missing: Bool = false,    // The second survey looked, and didn't find some of it.
+  has_unchecked: Bool = false,  // The second survey didn't look at some of it.
+}
+
+pub fn verdict(seen: Evidence) -> Verdict {
+  // Growth is never invented, and never hidden behind another verdict.
+  claim result.is_growth == seen.has_growth
+
+  // Damage is only new if the first survey looked at all of it, and drew nothing.
+  claim (result is :new)
+    == (seen.has_growth and seen.drawn_in is not :both and not seen.has_unknown)
+  claim if seen.has_unknown and not seen.has_growth { result is :unknown }
+
+  // Nobody is reassured about damage that either survey didn't see in full.
+  claim if result is :unchanged {
+    seen.drawn_in is :both and not (seen.has_unknown or seen.has_missing or seen.has_unchecked)
+  }
+
+  is_paired = seen.drawn_in is :both
+  if seen.has_growth {
+    if is_paired { return :grown }
+
+    // What runs out of an unexamined area may be old damage that has grown.
+    return if seen.has_unknown { :partly_unknown } else { :new }
+  }
+
+  if seen.has_unknown { return :unknown }
+  if seen.has_missing {
+    return if is_paired { :partly_found } else { :not_found }
+  }
+
+  if seen.has_unchecked { return :not_rechecked }
+  match seen.drawn_in {
+    :both => :unchanged
+    :first_only => :inside_loss
+    :second_only => panic("a feature that lies wholly on old damage is paired with it")
+  }
+}
