@@ -5,9 +5,9 @@ import ./geometry { Point, Transform, point }
 import ./map_file { Canvas, MapFile, Outline, Position }
 import ./shapes { Layer, Shape, Stroke, touching }
 
-pub table Kind | plural: Str | unit: Str {
-  crack        | "cracks"    | "mm"
-  loss         | "losses"    | "mm²"
+pub table Kind | unit: Str {
+  crack        | "mm"
+  loss         | "mm²"
 }
 
 // Returns a length for a crack, and an area for a loss.

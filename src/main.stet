@@ -4,7 +4,10 @@
 import cli
 import io
 import system
+import ./comparison
+import ./loan { Loan }
 import ./map_file { MapFile }
+import ./report
 
 // Compares the damage maps of a painting from before and after a loan.
 data Options {
@@ -25,7 +28,8 @@ fn read_map(file: cli.File) -> MapFile {
 fn run(options: Options) {
   before = read_map(options.before)
   after = read_map(options.after)
-  output = "{before.cracks.size} cracks before, {after.cracks.size} after\n"
+  placed = Loan(before, after) catch e { fail Failure.refused(e.text()) }
+  output = report.write(placed, comparison.compare(placed))
   io.with_stdout(printer => printer(output)) catch e {
     fail Failure.write_failed("the report is incomplete: {e.text()}")
   }

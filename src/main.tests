@@ -18,9 +18,20 @@ fn with_tool(scene: fn()) {
   scenarios.run(main, autostart: false, files: files.map(x => (x.0, x.1.bytes)), scene)
 }
 
-test "two maps are read" with scenarios {
+test "two maps are compared" with scenarios {
   with_tool(() => {
-    expect run_command("undamaged.json undamaged.json").stdout == "0 cracks before, 0 after\n"
+    expect run_command("undamaged.json undamaged.json").stdout.contains("Findings: none.")
+  })
+}
+
+test "maps that can't be aligned are refused" with scenarios {
+  with_tool(() => {
+    scenarios.write_file("bent.json", undamaged.replace("[600, 0]", "[600, 9]"))
+    expect run_command("undamaged.json bent.json") == CommandResult {
+      exit_code: 1,
+      stderr: "loancheck: the marks disagree by more than the tolerance: "
+        + "the worst, \"A\", is 3.74 mm off\n",
+    }
   })
 }
 

@@ -1,0 +1,78 @@
+// Writes the comparison as plain text.
+import unicode { Align }
+import ./comparison { Comparison, Finding }
+import ./loan { Kind, Loan }
+import ./shapes { Stroke }
+import ./verdicts { Verdict }
+
+pub fn write(loan: Loan, compared: Comparison) -> Text {
+  sections = [
+    "ALIGNMENT\n{alignment(loan)}",
+    "SUMMARY\n{summary(loan, compared.findings)}",
+    "FINDINGS\n{findings(loan, compared.findings)}",
+  ]
+  sections.join("\n")
+}
+
+fn alignment(loan: Loan) -> Text {
+  fit = loan.alignment
+  var text = "Canvas: {loan.canvas_size.x.to_fixed(1)} x {loan.canvas_size.y.to_fixed(1)} mm.\n"
+  text.add("Marks: {loan.marks.size} shared, and at most {fit.worst_misfit.to_fixed(2)} mm off.\n")
+  if not loan.unshared_marks.is_empty() {
+    text.add("Marks on only one map, not used: {loan.unshared_marks.join(", ")}.\n")
+  }
+
+  text.add("Scale: one unit of the second map is {fit.transform.turn.length().to_fixed(4)} mm.\n")
+  text.add("Tolerance: {loan.stated_tolerance.without_exponent()} mm as stated, ")
+  text.add("and {loan.tolerance.to_fixed(3)} mm allowing for the alignment.\n")
+  text + "Every amount below counts only what lies beyond that tolerance.\n"
+}
+
+fn summary(loan: Loan, all: [Finding]) -> Text {
+  counts = Verdict.all.filter_map(verdict => {
+    count = all.count(finding => finding.verdict == verdict)
+    if count > 0 { "{count} {verdict.label}" } else { none }
+  })
+
+  features =
+    "Features: {loan.before.ids.size} on the first map, {loan.after.ids.size} on the second"
+  "{features}.\nFindings: {joined_or("none", counts)}.\n"
+}
+
+fn findings(loan: Loan, all: [Finding]) -> Text {
+  rows = List.filled_by(all.size, index => {
+    Finding { group, changes, verdict } = all[index]
+    before = joined_or("(none)", group.before.map(feature => loan.before.ids[feature]))
+    after = joined_or("(none)", group.after.map(feature => loan.after.ids[feature]))
+    row: List<Text> = [
+      "{index + 1}",
+      changes.kind.name,
+      verdict.label,
+      amount(changes.kind, changes.growth),
+      amount(changes.kind, changes.unknown),
+      "{before} -> {after}",
+    ]
+    row
+  })
+
+  tabulate(
+    ["No.", "Kind", "Verdict", "Growth", "Unknown", "First map -> second map"],
+    [:right, :left, :left, :right, :right, :left],
+    rows,
+  )
+}
+
+fn tabulate(take headings: List<Text>, alignments: [Align], rows: [List<Text>]) -> Text {
+  if rows.is_empty() { "None.\n" } else { unicode.format_table([headings] + rows, alignments) }
+}
+
+fn joined_or(if_empty: Str, names: [Text]) -> Text {
+  if names.is_empty() { if_empty } else { names.join(", ") }
+}
+
+// An amount that's too small to print doesn't show as 0, which would read as no change.
+fn amount(kind: Kind, strokes: [Stroke]) -> Text {
+  if strokes.is_empty() { return "-" }
+  size = kind.measure(strokes)
+  if size < 0.1 { "<0.1 {kind.unit}" } else { "{size.to_fixed(1)} {kind.unit}" }
+}

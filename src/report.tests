@@ -1,0 +1,28 @@
+import ./sketch { half_examined, loan_of }
+
+fn section(loan: Loan, title: Str) -> Text {
+  whole = write(loan, comparison.compare(loan))
+  (_, some(rest)) = whole.cut_text("{title}\n") else panic("the report has that section")
+  rest.cut_text("\n\n").0.trim_end()
+}
+
+test "each finding has a line" {
+  loan = half_examined(
+    ["c1: 10,10 50,10", "c2: 10,50 50,50"],
+    ["k1: 10,10 30,10", "k2: 30,10 51.01,10", "m1: 140,10 160,10 160,20 140,20"],
+  )
+  expect section(loan, "FINDINGS") == """
+    No.  Kind   Verdict           Growth    Unknown  First map -> second map
+      1  crack  grown            <0.1 mm          -  c1 -> k1, k2
+      2  crack  not found              -          -  c2 -> (none)
+      3  loss   partly unknown  90.0 mm²  110.0 mm²  (none) -> m1
+    """
+  expect section(loan, "SUMMARY") == """
+    Features: 2 on the first map, 3 on the second.
+    Findings: 1 grown, 1 partly unknown, 1 not found.
+    """
+}
+
+test "an undamaged painting has no findings" {
+  expect section(loan_of([], []), "FINDINGS") == "None."
+}
