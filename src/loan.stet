@@ -3,6 +3,7 @@ import ./alignment { Alignment, AlignmentError, SharedMark }
 import ./coverage { Coverage }
 import ./geometry { Point, Transform, point }
 import ./map_file { Canvas, MapFile, Outline, Position }
+import ./regions { Regions }
 import ./shapes { Layer, Shape, Stroke, touching }
 
 pub table Kind | unit: Str {
@@ -29,6 +30,7 @@ pub fn Survey.kind(self, feature: Size) -> Kind {
 
 pub data Loan {
   canvas_size: Point,
+  regions: Regions,
   before: Survey,
   after: Survey,
   alignment: Alignment,
@@ -55,6 +57,7 @@ pub fn Loan.new(before: MapFile, after: MapFile) -> Loan {
   fit = alignment.align(marks, stated_tolerance) catch e { fail LoanError.unaligned(e) }
   Loan {
     canvas_size,
+    regions: regions_of(before, frame, canvas_size),
     before: survey(before, frame, Shape.outline(corners)),
     after: survey(after, fit.transform, Shape.outline(corners)),
     alignment: fit,
@@ -91,6 +94,12 @@ fn pair_marks(before: MapFile, after: MapFile, frame: Transform) -> (List<Shared
 
   for name, _ in unpaired { others.push(name) }
   (both, others.sorted())
+}
+
+fn regions_of(map: MapFile, frame: Transform, canvas_size: Point) -> Regions {
+  if map.regions.is_empty() { return Regions.grid(canvas_size) }
+  outlines = areas(map.regions.map(region => region.outline), frame)
+  Regions(map.regions.map(region => Text(region.name)), outlines)
 }
 
 fn survey(map: MapFile, frame: Transform, canvas: Shape) -> Survey {

@@ -1,14 +1,17 @@
 // Writes the comparison as plain text.
 import unicode { Align }
-import ./comparison { Comparison, Finding }
+import ./comparison { Changes, Comparison, Finding }
 import ./loan { Kind, Loan }
 import ./shapes { Stroke }
 import ./verdicts { Verdict }
+
+const nothing = "-"
 
 pub fn write(loan: Loan, compared: Comparison) -> Text {
   sections = [
     "ALIGNMENT\n{alignment(loan)}",
     "SUMMARY\n{summary(loan, compared.findings)}",
+    "GROWTH BY REGION\n{by_region(loan, compared.findings)}",
     "FINDINGS\n{findings(loan, compared.findings)}",
   ]
   sections.join("\n")
@@ -37,6 +40,36 @@ fn summary(loan: Loan, all: [Finding]) -> Text {
   features =
     "Features: {loan.before.ids.size} on the first map, {loan.after.ids.size} on the second"
   "{features}.\nFindings: {joined_or("none", counts)}.\n"
+}
+
+data Column { heading: Text, kind: Kind, strokes: List<Stroke> }
+
+fn by_region(loan: Loan, all: [Finding]) -> Text {
+  columns = [
+    column("Crack growth", :crack, all, changes => changes.growth),
+    column("Loss growth", :loss, all, changes => changes.growth),
+    column("Unknown cracks", :crack, all, changes => changes.unknown),
+    column("Unknown losses", :loss, all, changes => changes.unknown),
+  ]
+  var headings: List<Text> = ["Region"], totals: List<Text> = ["Total"]
+  var rows = loan.regions.names.map(name => List.filled(1, name))
+  for each in columns {
+    headings.push(each.heading)
+    totals.push(amount(each.kind, each.strokes))
+    for index, strokes in loan.regions.sort_out(each.strokes) {
+      rows[index].push(amount(each.kind, strokes))
+    }
+  }
+
+  is_elsewhere_empty = rows[rows.size - 1][1..].all(cell => cell == nothing)
+  if is_elsewhere_empty { _ = rows.pop() }
+  rows.push(totals)
+  tabulate(headings, [:left, :right, :right, :right, :right], rows)
+}
+
+fn column(heading: Str, kind: Kind, all: [Finding], part: fn(Changes) -> List<Stroke>) -> Column {
+  strokes = all.flat_map(each => if each.changes.kind == kind { part(each.changes) } else { [] })
+  Column { heading, kind, strokes }
 }
 
 fn findings(loan: Loan, all: [Finding]) -> Text {
@@ -72,7 +105,7 @@ fn joined_or(if_empty: Str, names: [Text]) -> Text {
 
 // An amount that's too small to print doesn't show as 0, which would read as no change.
 fn amount(kind: Kind, strokes: [Stroke]) -> Text {
-  if strokes.is_empty() { return "-" }
+  if strokes.is_empty() { return nothing }
   size = kind.measure(strokes)
   if size < 0.1 { "<0.1 {kind.unit}" } else { "{size.to_fixed(1)} {kind.unit}" }
 }

@@ -1,4 +1,5 @@
-import ./sketch { half_examined, loan_of }
+import ./map_file { Region }
+import ./sketch { half_examined, loan_of, map, positions }
 
 fn section(loan: Loan, title: Str) -> Text {
   whole = write(loan, comparison.compare(loan))
@@ -20,6 +21,35 @@ test "each finding has a line" {
   expect section(loan, "SUMMARY") == """
     Features: 2 on the first map, 3 on the second.
     Findings: 1 grown, 1 partly unknown, 1 not found.
+    """
+}
+
+test "growth is added up by region, apart from what's unknown" {
+  loan =
+    half_examined(["c1: 10,10 50,10"], ["k1: 10,10 210,10", "m1: 140,250 160,250 160,260 140,260"])
+  expect section(loan, "GROWTH BY REGION") == """
+    Region         Crack growth  Loss growth  Unknown cracks  Unknown losses
+    top left            49.0 mm            -               -               -
+    top center          49.0 mm            -         51.0 mm               -
+    top right                 -            -         10.0 mm               -
+    middle left               -            -               -               -
+    center                    -            -               -               -
+    middle right              -            -               -               -
+    bottom left               -            -               -               -
+    bottom center             -     90.0 mm²               -       110.0 mm²
+    bottom right              -            -               -               -
+    Total               98.0 mm     90.0 mm²         61.0 mm       110.0 mm²
+    """
+}
+
+test "the first map may name its own regions" {
+  var before = map([])
+  before.regions = [Region { name: "sky", outline: positions("0,0 300,0 300,80 0,80") }]
+  expect section(Loan(before, map(["k1: 9,70 9,95"])), "GROWTH BY REGION") == """
+    Region       Crack growth  Loss growth  Unknown cracks  Unknown losses
+    sky               10.0 mm            -               -               -
+    (elsewhere)       15.0 mm            -               -               -
+    Total             25.0 mm            -               -               -
     """
 }
 
