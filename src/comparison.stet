@@ -1,17 +1,8 @@
 // Compares the two surveys, and returns a finding for each group of features.
-import ./loan { Kind, Loan }
+import ./changes { Changes }
+import ./loan { Loan }
 import ./pairing { Group, Traces, accounts_for }
-import ./shapes { Stroke }
 import ./verdicts { Evidence, Verdict }
-
-// The parts of a group that differ between the maps by more than the tolerance.
-pub data Changes {
-  kind: Kind,
-  growth: List<Stroke>,
-  unknown: List<Stroke>,    // where the first survey didn't look
-  missing: List<Stroke>,    // what the second survey didn't find
-  unchecked: List<Stroke>,  // where the second survey didn't look
-}
 
 pub data Finding { group: Group, changes: Changes, verdict: Verdict }
 
@@ -27,7 +18,7 @@ pub fn compare(loan: Loan) -> Comparison {
 
   traces = Traces(loan)
   groups = pairing.groups(loan.before.ids.size, loan.after.ids.size, pairing.links(loan, traces))
-  Comparison { findings: groups.map(group => judge(group, changes_in(group, loan, traces))) }
+  Comparison { findings: groups.map(group => judge(group, Changes(group, loan, traces))) }
 }
 
 // Whether the verdict agrees with the parts that were found.
@@ -38,20 +29,6 @@ pub spec fn is_supported(finding: Finding) -> Bool {
     and if changes.growth.is_empty() and not changes.unknown.is_empty() {
       finding.verdict is :unknown
     }
-}
-
-fn changes_in(group: Group, loan: Loan, traces: Traces) -> Changes {
-  Changes {
-    kind: if group.after.first() is some(feature) {
-      loan.after.kind(feature)
-    } else {
-      loan.before.kind(group.before[0])
-    },
-    growth: group.after.flat_map(feature => traces.after[feature].changed),
-    unknown: group.after.flat_map(feature => traces.after[feature].unknown),
-    missing: group.before.flat_map(feature => traces.before[feature].changed),
-    unchecked: group.before.flat_map(feature => traces.before[feature].unknown),
-  }
 }
 
 fn judge(group: Group, take changes: Changes) -> Finding {

@@ -1,7 +1,9 @@
 // Writes the comparison as plain text.
 import unicode { Align }
-import ./comparison { Changes, Comparison, Finding }
+import ./changes { Changes }
+import ./comparison { Comparison, Finding }
 import ./loan { Kind, Loan }
+import ./microscope
 import ./shapes { Stroke }
 import ./verdicts { Verdict }
 
@@ -12,6 +14,7 @@ pub fn write(loan: Loan, compared: Comparison) -> Text {
     "ALIGNMENT\n{alignment(loan)}",
     "SUMMARY\n{summary(loan, compared.findings)}",
     "GROWTH BY REGION\n{by_region(loan, compared.findings)}",
+    "UNDER THE MICROSCOPE\n{places(loan, compared)}",
     "FINDINGS\n{findings(loan, compared.findings)}",
   ]
   sections.join("\n")
@@ -19,7 +22,8 @@ pub fn write(loan: Loan, compared: Comparison) -> Text {
 
 fn alignment(loan: Loan) -> Text {
   fit = loan.alignment
-  var text = "Canvas: {loan.canvas_size.x.to_fixed(1)} x {loan.canvas_size.y.to_fixed(1)} mm.\n"
+  var text = "Canvas: {loan.canvas_size.x.to_fixed(1)} x {loan.canvas_size.y.to_fixed(1)} mm. "
+  text.add("X is mm from its left edge, and Y from its top edge.\n")
   text.add("Marks: {loan.marks.size} shared, and at most {fit.worst_misfit.to_fixed(2)} mm off.\n")
   if not loan.unshared_marks.is_empty() {
     text.add("Marks on only one map, not used: {loan.unshared_marks.join(", ")}.\n")
@@ -72,6 +76,27 @@ fn column(heading: Str, kind: Kind, all: [Finding], part: fn(Changes) -> List<St
   Column { heading, kind, strokes }
 }
 
+fn places(loan: Loan, compared: Comparison) -> Text {
+  var rows = List<List<Text>>()
+  for spot in microscope.spots(loan, compared) {
+    rows.push([
+      spot.at.x.to_fixed(1),
+      spot.at.y.to_fixed(1),
+      loan.regions.name_at(spot.at),
+      spot.kind.name,
+      quantity(spot.kind, spot.size),
+      spot.reason.question,
+      spot.findings.map(index => "{index + 1}").join(", "),
+    ])
+  }
+
+  tabulate(
+    ["X", "Y", "Region", "Kind", "Size", "Why", "Findings"],
+    [:right, :right, :left, :left, :right, :left, :left],
+    rows,
+  )
+}
+
 fn findings(loan: Loan, all: [Finding]) -> Text {
   rows = List.filled_by(all.size, index => {
     Finding { group, changes, verdict } = all[index]
@@ -103,9 +128,11 @@ fn joined_or(if_empty: Str, names: [Text]) -> Text {
   if names.is_empty() { if_empty } else { names.join(", ") }
 }
 
-// An amount that's too small to print doesn't show as 0, which would read as no change.
 fn amount(kind: Kind, strokes: [Stroke]) -> Text {
-  if strokes.is_empty() { return nothing }
-  size = kind.measure(strokes)
+  if strokes.is_empty() { nothing } else { quantity(kind, kind.measure(strokes)) }
+}
+
+// A size that's too small to print doesn't show as 0, which would read as no change.
+fn quantity(kind: Kind, size: F64) -> Text {
   if size < 0.1 { "<0.1 {kind.unit}" } else { "{size.to_fixed(1)} {kind.unit}" }
 }

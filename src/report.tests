@@ -53,6 +53,13 @@ test "the first map may name its own regions" {
     """
 }
 
+test "each place for the microscope has a line" {
+  expect section(loan_of(["c1: 10,10 50,10"], ["k1: 10,10 55,10"]), "UNDER THE MICROSCOPE") == """
+       X     Y  Region    Kind     Size  Why                           Findings
+    53.0  10.0  top left  crack  4.0 mm  growth: are its edges fresh?  1
+    """
+}
+
 test "an undamaged painting has no findings" {
   expect section(loan_of([], []), "FINDINGS") == "None."
 }

@@ -14,6 +14,12 @@ pub fn Segment.part(self, span: Span) -> Segment {
   Segment { from: @from.mix(@to, span.low()), to: @from.mix(@to, span.high()) }
 }
 
+pub fn Segment.closest_to(self, at: Point) -> Point {
+  if @length() < negligible { return @from }
+  step = @to - @from
+  @from.mix(@to, (step.dot(at - @from) / step.length_squared()).clamp(0.0, 1.0))
+}
+
 // Returns the part of this segment that's within `reach` of the other. The points within reach form
 // a box with a disc at each end, which is convex, so a line only passes through it once.
 pub fn Segment.near(self, other: Segment, reach: F64) -> Span? {

@@ -1,0 +1,45 @@
+// Lists the places that only a closer look can confirm or settle.
+import ./comparison { Comparison }
+import ./geometry { Point }
+import ./loan { Kind, Loan }
+import ./patches { Patch }
+
+// The most urgent comes first.
+pub table Reason | question: Str {
+  growth         | "growth: are its edges fresh?"
+  new            | "new: are its edges fresh?"
+  unknown        | "not examined before: old or fresh?"
+  missing        | "not found again: filled, or overlooked?"
+  unchecked      | "not examined after: has it changed?"
+}
+
+pub data Spot { reason: Reason, at: Point, kind: Kind, size: F64, findings: List<Size> }
+
+fn Spot.new(reason: Reason, patch: Patch) -> Spot {
+  size = patch.kind.measure(patch.strokes)
+  Spot { reason, at: patch.place(), kind: patch.kind, size, findings: patch.findings }
+}
+
+pub fn spots(loan: Loan, compared: Comparison) -> List<Spot> {
+  all = compared.findings.map(finding => finding.changes)
+  var found = List<Spot>()
+  for patch in patches.gather(all, loan.tolerance, changes => changes.growth) {
+    is_new = patch.findings.all(index => compared.findings[index].verdict is :new)
+    found.push(Spot(if is_new { :new } else { :growth }, patch))
+  }
+
+  for patch in patches.gather(all, loan.tolerance, changes => changes.unknown) {
+    found.push(Spot(:unknown, patch))
+  }
+
+  for patch in patches.gather(all, loan.tolerance, changes => changes.missing) {
+    found.push(Spot(:missing, patch))
+  }
+
+  for patch in patches.gather(all, loan.tolerance, changes => changes.unchecked) {
+    found.push(Spot(:unchecked, patch))
+  }
+
+  // Paint that's coming away can't wait as a crack can. Sizes are compared as they're printed.
+  found.sorted_by(spot => (Int(spot.reason), spot.kind is :crack, -spot.size.round_to(1)))
+}

@@ -1,0 +1,37 @@
+import ./map_file
+import ./sketch { half_examined, loan_of }
+
+fn listed(loan: Loan) -> List<Text> {
+  spots(loan, comparison.compare(loan)).map(spot => {
+    "{spot.reason.name} {spot.at.x.to_fixed(0)},{spot.at.y.to_fixed(0)} {spot.findings}"
+  })
+}
+
+test "each place where a crack has grown is listed, the largest first" {
+  expect listed(loan_of(["c1: 20,10 50,10"], ["k1: 15,10 61,10"]))
+    == ["growth 56,10 [0]", "growth 17,10 [0]"]
+}
+
+test "what's unchanged isn't listed" {
+  expect listed(loan_of(["c1: 20,10 50,10"], ["k1: 20,10.9 50,9.1"])).is_empty()
+}
+
+test "new cracks that touch are one place, which is on a crack" {
+  expect listed(loan_of([], ["k1: 10,10 10,50", "k2: 10,50 40,50"])) == ["new 10,30 [0, 1]"]
+}
+
+test "growth comes before open questions, and losses before cracks" {
+  loan = half_examined(
+    ["c1: 20,10 50,10"],
+    ["k1: 200,10 210,10", "k2: 20,90 80,90", "m1: 20,50 22,50 22,52 20,52"],
+  )
+  expect listed(loan)
+    == ["new 21,51 [3]", "new 50,90 [2]", "unknown 205,10 [1]", "missing 35,10 [0]"]
+}
+
+test "a loss is one place, even if it's so large that its rows are wide" {
+  var before = sketch.map([])
+  before.tolerance_mm = 0.001
+  after = map_file.MapFile { ..sketch.map(["m1: 0,0 200,0 200,200 0,200"]), tolerance_mm: none }
+  expect listed(Loan(before, after)) == ["new 100,100 [0]"]
+}
