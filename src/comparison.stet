@@ -1,12 +1,17 @@
 // Compares the two surveys, and returns a finding for each group of features.
 import ./changes { Changes }
+import ./joins { Neighbors }
 import ./loan { Loan }
 import ./pairing { Group, Traces, accounts_for }
+import ./patches { Patch }
 import ./verdicts { Evidence, Verdict }
 
 pub data Finding { group: Group, changes: Changes, verdict: Verdict }
 
-pub data Comparison { findings: List<Finding> }
+// A patch of growth, and the findings whose old damage it joins, if it joins any.
+pub data Growth { patch: Patch, joins: List<Size> }
+
+pub data Comparison { findings: List<Finding>, growth: List<Growth> }
 
 pub fn compare(loan: Loan) -> Comparison {
   claim accounts_for(
@@ -18,20 +23,41 @@ pub fn compare(loan: Loan) -> Comparison {
 
   traces = Traces(loan)
   groups = pairing.groups(loan.before.ids.size, loan.after.ids.size, pairing.links(loan, traces))
-  Comparison { findings: groups.map(group => judge(group, Changes(group, loan, traces))) }
+  all = groups.map(group => Changes(group, loan, traces))
+  growth = find_growth(groups, all, loan, Neighbors(loan))
+  joining =
+    Set.of(growth.flat_map(each => if each.joins.is_empty() { [] } else { each.patch.findings }))
+  findings = List.filled_by(groups.size, at => judge(groups[at], all[at], joining.has(at)))
+  Comparison { findings, growth }
 }
 
 // Whether the verdict agrees with the parts that were found.
-pub spec fn is_supported(finding: Finding) -> Bool {
-  changes = finding.changes
-  finding.verdict.is_growth == not changes.growth.is_empty()
-    and if finding.verdict is :new { changes.unknown.is_empty() }
-    and if changes.growth.is_empty() and not changes.unknown.is_empty() {
-      finding.verdict is :unknown
-    }
+spec fn is_supported(finding: Finding) -> Bool {
+  has_growth = not finding.changes.growth.is_empty()
+  has_unknown = not finding.changes.unknown.is_empty()
+  finding.verdict.is_growth == has_growth
+    and not (has_unknown and finding.verdict is :new | :joining)
+    and (finding.verdict is :unknown) == (has_unknown and not has_growth)
 }
 
-fn judge(group: Group, take changes: Changes) -> Finding {
+fn find_growth(groups: [Group], all: [Changes], loan: Loan, neighbors: Neighbors) -> List<Growth> {
+  var finding_of = Map<Size, Size>()
+  for index, group in groups {
+    for feature in group.before { finding_of[feature] = index }
+  }
+
+  patches.gather(all, loan.tolerance, each => each.growth).map(patch => {
+    features = joins.joined_by(patch, loan, neighbors)
+    Growth {
+      patch,
+      joins: features.map(
+        feature => finding_of.get(feature) else panic("every feature is in a group")
+      ),
+    }
+  })
+}
+
+fn judge(group: Group, take changes: Changes, is_joining: Bool) -> Finding {
   evidence = Evidence {
     drawn_in: if group.before.is_empty() {
       :second_only
@@ -41,6 +67,7 @@ fn judge(group: Group, take changes: Changes) -> Finding {
       :both
     },
     has_growth: not changes.growth.is_empty(),
+    is_joining,
     has_unknown: not changes.unknown.is_empty(),
     has_missing: not changes.missing.is_empty(),
     has_unchecked: not changes.unchecked.is_empty(),

@@ -42,3 +42,33 @@ test "damage where the second survey didn't look isn't missed, or called unchang
   expect labels(Loan(map(["c1: 100,10 190,10", "c2: 200,50 220,50"]), after))
     == "not rechecked, not rechecked"
 }
+
+const in_line: List<Str> = ["c1: 10,10 30,10", "c2: 40,10 60,10"]
+
+test "cracks that have joined are seen, however the second map draws them" {
+  expect verdicts_of(in_line, ["k1: 10,10 60,10"]) == "joined"
+  expect verdicts_of(in_line, ["k1: 10,10 35,10", "k2: 35,10 60,10"]) == "joined, joined"
+  expect verdicts_of(in_line, ["k1: 10,10 40,10", "k2: 40,10 60,10"]) == "joined, unchanged"
+  expect verdicts_of(in_line, in_line + ["k3: 30,10 40,10"]) == "unchanged, unchanged, new, joining"
+}
+
+test "cracks that stop short of each other, or already touched, haven't joined" {
+  expect verdicts_of(in_line, ["k1: 10,10 34,10", "k2: 36,10 60,10"]) == "grown, grown"
+  touching = ["c1: 10,10 30,10", "c2: 30.5,10 60,10"]
+  expect verdicts_of(touching, ["k1: 10,10 60,10"]) == "unchanged"
+  expect verdicts_of(touching, ["k1: 10,10 70,10"]) == "grown"
+}
+
+test "cracks haven't joined if the gap between them wasn't examined" {
+  var before = map(in_line)
+  before.not_examined = [positions("30,0 40,0 40,20 30,20")]
+  expect labels(Loan(before, map(["k1: 10,10 60,10"]))) == "unknown"
+  expect labels(Loan(before, map(["k1: 10,10 70,10"]))) == "grown"
+}
+
+test "losses join too, but a crack doesn't join a loss" {
+  squares = ["l1: 10,10 20,10 20,20 10,20", "l2: 25,10 35,10 35,20 25,20"]
+  expect verdicts_of(squares, ["m1: 10,10 35,10 35,20 10,20"]) == "joined"
+  expect verdicts_of(squares, [squares[0], squares[1], "k1: 20,15 25,15"])
+    == "unchanged, unchanged, new"
+}

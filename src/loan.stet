@@ -4,7 +4,8 @@ import ./coverage { Coverage }
 import ./geometry { Point, Transform, point }
 import ./map_file { Canvas, MapFile, Outline, Position }
 import ./regions { Regions }
-import ./shapes { Layer, Shape, Stroke, touching }
+import ./segments { Segment }
+import ./shapes { Contact, Layer, Shape, Stroke, touching }
 
 pub table Kind | unit: Str {
   crack        | "mm"
@@ -26,6 +27,10 @@ pub fn Survey.shape(self, feature: Size) -> read Shape { @damage.shapes[feature]
 
 pub fn Survey.kind(self, feature: Size) -> Kind {
   if @shape(feature).is_filled { :loss } else { :crack }
+}
+
+pub fn Survey.contacts(self, line: Segment, reach: F64, kind: Kind) -> List<Contact> {
+  @damage.contacts(line, reach).filter(contact => @kind(contact.index) == kind)
 }
 
 pub data Loan {

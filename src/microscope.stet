@@ -1,11 +1,12 @@
 // Lists the places that only a closer look can confirm or settle.
-import ./comparison { Comparison }
+import ./comparison { Comparison, Finding, Growth }
 import ./geometry { Point }
 import ./loan { Kind, Loan }
 import ./patches { Patch }
 
 // The most urgent comes first.
 pub table Reason | question: Str {
+  join           | "join: is it continuous?"
   growth         | "growth: are its edges fresh?"
   new            | "new: are its edges fresh?"
   unknown        | "not examined before: old or fresh?"
@@ -22,12 +23,7 @@ fn Spot.new(reason: Reason, patch: Patch) -> Spot {
 
 pub fn spots(loan: Loan, compared: Comparison) -> List<Spot> {
   all = compared.findings.map(finding => finding.changes)
-  var found = List<Spot>()
-  for patch in patches.gather(all, loan.tolerance, changes => changes.growth) {
-    is_new = patch.findings.all(index => compared.findings[index].verdict is :new)
-    found.push(Spot(if is_new { :new } else { :growth }, patch))
-  }
-
+  var found = compared.growth.map(growth => growth_spot(growth, compared.findings))
   for patch in patches.gather(all, loan.tolerance, changes => changes.unknown) {
     found.push(Spot(:unknown, patch))
   }
@@ -42,4 +38,17 @@ pub fn spots(loan: Loan, compared: Comparison) -> List<Spot> {
 
   // Paint that's coming away can't wait as a crack can. Sizes are compared as they're printed.
   found.sorted_by(spot => (Int(spot.reason), spot.kind is :crack, -spot.size.round_to(1)))
+}
+
+fn growth_spot(growth: Growth, findings: [Finding]) -> Spot {
+  patch = growth.patch
+  if not growth.joins.is_empty() {
+    involved = Set.of(patch.findings + growth.joins).keys().sorted()
+    return Spot { ..Spot(:join, patch), findings: involved }
+  }
+
+  Spot(
+    if patch.findings.all(index => findings[index].verdict is :new) { :new } else { :growth },
+    patch,
+  )
 }

@@ -12,6 +12,12 @@ test "each place where a crack has grown is listed, the largest first" {
     == ["growth 56,10 [0]", "growth 17,10 [0]"]
 }
 
+test "a join is listed first, with all that it joins" {
+  before = ["c1: 10,10 30,10", "c2: 40,0 40,20"]
+  expect listed(loan_of(before, ["k1: 10,10 40,10", "k2: 40,0 40,90"]))
+    == ["join 35,10 [0, 1]", "growth 40,56 [1]"]
+}
+
 test "what's unchanged isn't listed" {
   expect listed(loan_of(["c1: 20,10 50,10"], ["k1: 20,10.9 50,9.1"])).is_empty()
 }

@@ -1,6 +1,8 @@
 // What to call a group of features, given what was found out about it.
 
 pub table Verdict | label: Str       | is_growth: Bool {
+  joined          | "joined"         | true
+  joining         | "new, joining"   | true
   grown           | "grown"          | true
   new             | "new"            | true
   partly_unknown  | "partly unknown" | true
@@ -17,6 +19,7 @@ pub type DrawnIn = both | first_only | second_only
 pub data Evidence {
   drawn_in: DrawnIn,
   has_growth: Bool = false,
+  is_joining: Bool = false,     // Its growth connects old damage that was apart.
   has_unknown: Bool = false,    // The first survey didn't look at some of it.
   has_missing: Bool = false,    // The second survey looked, and didn't find some of it.
   has_unchecked: Bool = false,  // The second survey didn't look at some of it.
@@ -27,9 +30,11 @@ pub fn verdict(seen: Evidence) -> Verdict {
   claim result.is_growth == seen.has_growth
 
   // Damage is only new if the first survey looked at all of it, and drew nothing.
-  claim (result is :new)
+  claim (result is :new | :joining)
     == (seen.has_growth and seen.drawn_in is not :both and not seen.has_unknown)
   claim if seen.has_unknown and not seen.has_growth { result is :unknown }
+
+  claim if result is :joined | :joining { seen.is_joining }
 
   // Nobody is reassured about damage that either survey didn't see in full.
   claim if result is :unchanged {
@@ -38,10 +43,13 @@ pub fn verdict(seen: Evidence) -> Verdict {
 
   is_paired = seen.drawn_in is :both
   if seen.has_growth {
-    if is_paired { return :grown }
+    if is_paired {
+      return if seen.is_joining { :joined } else { :grown }
+    }
 
     // What runs out of an unexamined area may be old damage that has grown.
-    return if seen.has_unknown { :partly_unknown } else { :new }
+    if seen.has_unknown { return :partly_unknown }
+    return if seen.is_joining { :joining } else { :new }
   }
 
   if seen.has_unknown { return :unknown }
