@@ -1,6 +1,6 @@
 // Collects the parts of a group that differ between the maps by more than the tolerance.
 import ./loan { Kind, Loan }
-import ./pairing { Group, Traces }
+import ./pairing { Group, Link, Traces }
 import ./shapes { Stroke }
 
 pub data Changes {
@@ -9,16 +9,38 @@ pub data Changes {
   unknown: List<Stroke>,    // where the first survey didn't look
   missing: List<Stroke>,    // what the second survey didn't find
   unchecked: List<Stroke>,  // where the second survey didn't look
+
+  // These features differ too, but the drawing may be to blame, so they aren't growth.
+  displaced: List<Stroke>,
+  specks: List<Stroke>,
 }
 
 pub fn Changes.new(group: Group, loan: Loan, traces: Traces) -> Changes {
-  Changes {
+  var found = Changes {
     kind: kind_of(group, loan),
-    growth: group.after.flat_map(feature => traces.after[feature].changed),
+    growth: [],
     unknown: group.after.flat_map(feature => traces.after[feature].unknown),
-    missing: group.before.flat_map(feature => traces.before[feature].changed),
+    missing: [],
     unchecked: group.before.flat_map(feature => traces.before[feature].unknown),
+    displaced: [],
+    specks: [],
   }
+
+  if group.before is [before]
+      and group.after is [after]
+      and pairing.is_displaced(Link { before, after }, loan, traces) {
+    found.displaced = loan.after.shape(after).strokes(loan.tolerance)
+    return found
+  }
+
+  found.missing = group.before.flat_map(feature => traces.before[feature].changed)
+  for feature in group.after {
+    is_speck = loan.after.shape(feature).is_smaller_than(loan.tolerance)
+    edit part = if is_speck { found.specks } else { found.growth }
+    part.extend(traces.after[feature].changed)
+  }
+
+  found
 }
 
 fn kind_of(group: Group, loan: Loan) -> Kind {

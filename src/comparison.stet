@@ -69,6 +69,8 @@ fn judge(group: Group, take changes: Changes, is_joining: Bool) -> Finding {
     has_growth: not changes.growth.is_empty(),
     is_joining,
     has_unknown: not changes.unknown.is_empty(),
+    is_displaced: not changes.displaced.is_empty(),
+    has_speck: not changes.specks.is_empty(),
     has_missing: not changes.missing.is_empty(),
     has_unchecked: not changes.unchecked.is_empty(),
   }

@@ -72,3 +72,26 @@ test "losses join too, but a crack doesn't join a loss" {
   expect verdicts_of(squares, [squares[0], squares[1], "k1: 20,15 25,15"])
     == "unchanged, unchanged, new"
 }
+
+test "a feature that's smaller than the tolerance isn't new" {
+  expect verdicts_of([], ["k1: 10,10 10.9,10", "m1: 20.45,20 20.9,20.45 20.45,20.9 20,20.45"])
+    == "below tolerance, below tolerance"
+  expect verdicts_of([], ["k1: 10,10 10.8,10.8"]) == "new"
+  expect labels(half_examined([], ["k1: 200,10 200.5,10"])) == "unknown"
+}
+
+test "the same shape a little way off is displaced, and not new or grown" {
+  before = ["c1: 10,10 30,10 30,30"]
+  expect verdicts_of(before, ["k1: 12,8 32,8 32,28"]) == "displaced"
+  expect verdicts_of(before, ["k1: 10,12 30,12 30,32"]) == "displaced"
+  expect verdicts_of(before, ["k1: 13,7 33,7 33,27"]) == "not found, new"
+  expect verdicts_of(before, ["k1: 12,8 32,28"]) == "not found, new"
+  expect verdicts_of(["l1: 10,10 20,10 20,20"], ["m1: 12,10 22,10 22,20"]) == "displaced"
+}
+
+test "a new crack beside an old one that's still there is new" {
+  expect verdicts_of(["c1: 10,10 30,10"], ["k1: 10,12 30,12", "k2: 10,10 30,10"])
+    == "unchanged, new"
+  expect verdicts_of(["c1: 10,10 30,10"], ["k1: 10,12.5 30,12.5", "k2: 10,8 30,8"])
+    == "displaced, new"
+}

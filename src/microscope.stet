@@ -1,8 +1,10 @@
 // Lists the places that only a closer look can confirm or settle.
+import ./changes { Changes }
 import ./comparison { Comparison, Finding, Growth }
 import ./geometry { Point }
 import ./loan { Kind, Loan }
 import ./patches { Patch }
+import ./shapes { Stroke }
 
 // The most urgent comes first.
 pub table Reason | question: Str {
@@ -10,6 +12,8 @@ pub table Reason | question: Str {
   growth         | "growth: are its edges fresh?"
   new            | "new: are its edges fresh?"
   unknown        | "not examined before: old or fresh?"
+  displaced      | "displaced: is it the same damage?"
+  speck          | "too small to judge: is it damage?"
   missing        | "not found again: filled, or overlooked?"
   unchecked      | "not examined after: has it changed?"
 }
@@ -24,20 +28,23 @@ fn Spot.new(reason: Reason, patch: Patch) -> Spot {
 pub fn spots(loan: Loan, compared: Comparison) -> List<Spot> {
   all = compared.findings.map(finding => finding.changes)
   var found = compared.growth.map(growth => growth_spot(growth, compared.findings))
-  for patch in patches.gather(all, loan.tolerance, changes => changes.unknown) {
-    found.push(Spot(:unknown, patch))
-  }
-
-  for patch in patches.gather(all, loan.tolerance, changes => changes.missing) {
-    found.push(Spot(:missing, patch))
-  }
-
-  for patch in patches.gather(all, loan.tolerance, changes => changes.unchecked) {
-    found.push(Spot(:unchecked, patch))
-  }
+  found += spots_for(:unknown, all, loan, changes => changes.unknown)
+  found += spots_for(:displaced, all, loan, changes => changes.displaced)
+  found += spots_for(:speck, all, loan, changes => changes.specks)
+  found += spots_for(:missing, all, loan, changes => changes.missing)
+  found += spots_for(:unchecked, all, loan, changes => changes.unchecked)
 
   // Paint that's coming away can't wait as a crack can. Sizes are compared as they're printed.
   found.sorted_by(spot => (Int(spot.reason), spot.kind is :crack, -spot.size.round_to(1)))
+}
+
+fn spots_for(
+  reason: Reason,
+  all: [Changes],
+  loan: Loan,
+  part: fn(Changes) -> List<Stroke>,
+) -> List<Spot> {
+  patches.gather(all, loan.tolerance, part).map(patch => Spot(reason, patch))
 }
 
 fn growth_spot(growth: Growth, findings: [Finding]) -> Spot {

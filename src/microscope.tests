@@ -41,3 +41,8 @@ test "a loss is one place, even if it's so large that its rows are wide" {
   after = map_file.MapFile { ..sketch.map(["m1: 0,0 200,0 200,200 0,200"]), tolerance_mm: none }
   expect listed(Loan(before, after)) == ["new 100,100 [0]"]
 }
+
+test "what's displaced or too small to judge is listed once" {
+  loan = loan_of(["c1: 10,10 30,10"], ["k1: 10,12 30,12", "k2: 50,50 50.4,50"])
+  expect listed(loan) == ["displaced 20,12 [0]", "speck 50,50 [1]"]
+}

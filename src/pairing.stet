@@ -1,5 +1,6 @@
 // Decides which features of the two maps are the same damage, and groups them.
 import graph { UnionFind }
+import ./geometry { distance }
 import ./loan { Kind, Loan, Survey }
 import ./tracing { Trace }
 
@@ -29,7 +30,49 @@ pub fn links(loan: Loan, traces: Traces) -> List<Link> {
     }
   }
 
-  found
+  found + displaced_links(loan, traces, found)
+}
+
+// How far, in tolerances, a feature may have been drawn from its place and still be recognized.
+const max_displacement = 3.0
+
+// Whether two features look like one that was drawn in the wrong place: each has a part that the
+// other map lacks, but they have the same shape and are close together.
+pub fn is_displaced(link: Link, loan: Loan, traces: Traces) -> Bool {
+  not traces.before[link.before].changed.is_empty()
+    and not traces.after[link.after].changed.is_empty()
+    and displacement(link, loan) <= max_displacement * loan.tolerance
+    and loan.before.shape(link.before).is_like(loan.after.shape(link.after), loan.tolerance)
+}
+
+fn displacement(link: Link, loan: Loan) -> F64 {
+  from = loan.before.shape(link.before).bounds.center()
+  distance(from, loan.after.shape(link.after).bounds.center())
+}
+
+// Pairs by shape, one to one and the closest first, the features that position left unpaired.
+fn displaced_links(loan: Loan, traces: Traces, by_position: [Link]) -> List<Link> {
+  var paired_before = Set.of(by_position.map(link => link.before))
+  var paired_after = Set.of(by_position.map(link => link.after))
+  reach = (max_displacement + 1.0) * loan.tolerance
+  var candidates = List<Link>()
+  for after, shape in loan.after.damage.shapes {
+    if paired_after.has(after) { continue }
+    for contact in loan.before.contacts(shape.edges[0], reach, loan.after.kind(after)) {
+      link = Link { before: contact.index, after }
+      if is_displaced(link, loan, traces) { candidates.push(link) }
+    }
+  }
+
+  var chosen = List<Link>()
+  for link in candidates.sorted_by(link => displacement(link, loan)) {
+    if paired_before.has(link.before) or paired_after.has(link.after) { continue }
+    paired_before.add(link.before)
+    paired_after.add(link.after)
+    chosen.push(link)
+  }
+
+  chosen
 }
 
 // A feature with this fraction near the other map's damage is paired, however small it is.

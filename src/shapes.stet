@@ -1,6 +1,6 @@
 // Chains and filled outlines. Both are measured as strokes, so cracks and losses share their code.
 import ./bounds { Bounds, BoundsTree }
-import ./geometry { Point, point }
+import ./geometry { Point, distance, point }
 import ./segments { Segment }
 import ./spans { Span }
 
@@ -104,6 +104,26 @@ pub fn Shape.strokes(self, spacing: F64) -> List<Stroke> {
   }
 
   strokes
+}
+
+// Whether every two of its points are closer together than this.
+pub fn Shape.is_smaller_than(self, size: F64) -> Bool {
+  if @bounds.extent().max_abs_component() >= size { return false }
+  corners = @edges.map(edge => edge.to) + [@edges[0].from]
+  corners.all(a => corners.all(b => distance(a, b) < size))
+}
+
+// Whether this shape, once it's moved onto the other, has the same edges to within the tolerance.
+pub fn Shape.is_like(self, other: Shape, tolerance: F64) -> Bool {
+  @fits_on(other, tolerance) and other.fits_on(self, tolerance)
+}
+
+fn Shape.fits_on(self, other: Shape, tolerance: F64) -> Bool {
+  shift = other.bounds.center() - @bounds.center()
+  @edges.all(edge => {
+    moved = Segment { from: edge.from + shift, to: edge.to + shift }
+    spans.gaps(other.near_edges(moved, tolerance)).is_empty()
+  })
 }
 
 // Several shapes, which can be searched together.

@@ -1,17 +1,19 @@
 // What to call a group of features, given what was found out about it.
 
-pub table Verdict | label: Str       | is_growth: Bool {
-  joined          | "joined"         | true
-  joining         | "new, joining"   | true
-  grown           | "grown"          | true
-  new             | "new"            | true
-  partly_unknown  | "partly unknown" | true
-  unknown         | "unknown"        | false
-  not_found       | "not found"      | false
-  partly_found    | "partly found"   | false
-  inside_loss     | "inside a loss"  | false
-  not_rechecked   | "not rechecked"  | false
-  unchanged       | "unchanged"      | false
+pub table Verdict | label: Str        | is_growth: Bool {
+  joined          | "joined"          | true
+  joining         | "new, joining"    | true
+  grown           | "grown"           | true
+  new             | "new"             | true
+  partly_unknown  | "partly unknown"  | true
+  unknown         | "unknown"         | false
+  displaced       | "displaced"       | false
+  below_tolerance | "below tolerance" | false
+  not_found       | "not found"       | false
+  partly_found    | "partly found"    | false
+  inside_loss     | "inside a loss"   | false
+  not_rechecked   | "not rechecked"   | false
+  unchanged       | "unchanged"       | false
 }
 
 pub type DrawnIn = both | first_only | second_only
@@ -19,8 +21,10 @@ pub type DrawnIn = both | first_only | second_only
 pub data Evidence {
   drawn_in: DrawnIn,
   has_growth: Bool = false,
-  is_joining: Bool = false,     // Its growth connects old damage that was apart.
-  has_unknown: Bool = false,    // The first survey didn't look at some of it.
+  is_joining: Bool = false,   // Its growth connects old damage that was apart.
+  has_unknown: Bool = false,  // The first survey didn't look at some of it.
+  is_displaced: Bool = false,
+  has_speck: Bool = false,      // Something has appeared that's smaller than the tolerance.
   has_missing: Bool = false,    // The second survey looked, and didn't find some of it.
   has_unchecked: Bool = false,  // The second survey didn't look at some of it.
 }
@@ -53,6 +57,8 @@ pub fn verdict(seen: Evidence) -> Verdict {
   }
 
   if seen.has_unknown { return :unknown }
+  if seen.is_displaced { return :displaced }
+  if seen.has_speck { return :below_tolerance }
   if seen.has_missing {
     return if is_paired { :partly_found } else { :not_found }
   }
