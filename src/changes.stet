@@ -1,4 +1,5 @@
 // Collects the parts of a group that differ between the maps by more than the tolerance.
+import ./joins { Neighbors }
 import ./loan { Kind, Loan }
 import ./pairing { Group, Link, Traces }
 import ./shapes { Stroke }
@@ -10,12 +11,13 @@ pub data Changes {
   missing: List<Stroke>,    // what the second survey didn't find
   unchecked: List<Stroke>,  // where the second survey didn't look
 
-  // These features differ too, but the drawing may be to blame, so they aren't growth.
+  // These differ too, but the drawing may be to blame, so they aren't growth.
   displaced: List<Stroke>,
   specks: List<Stroke>,
+  narrow_gaps: List<Stroke>,  // where old damage may have joined
 }
 
-pub fn Changes.new(group: Group, loan: Loan, traces: Traces) -> Changes {
+pub fn Changes.new(group: Group, loan: Loan, traces: Traces, neighbors: Neighbors) -> Changes {
   var found = Changes {
     kind: kind_of(group, loan),
     growth: [],
@@ -24,6 +26,7 @@ pub fn Changes.new(group: Group, loan: Loan, traces: Traces) -> Changes {
     unchecked: group.before.flat_map(feature => traces.before[feature].unknown),
     displaced: [],
     specks: [],
+    narrow_gaps: joins.narrow_gaps(group, loan, neighbors),
   }
 
   if group.before is [before]

@@ -23,8 +23,9 @@ pub fn compare(loan: Loan) -> Comparison {
 
   traces = Traces(loan)
   groups = pairing.groups(loan.before.ids.size, loan.after.ids.size, pairing.links(loan, traces))
-  all = groups.map(group => Changes(group, loan, traces))
-  growth = find_growth(groups, all, loan, Neighbors(loan))
+  neighbors = Neighbors(loan)
+  all = groups.map(group => Changes(group, loan, traces, neighbors))
+  growth = find_growth(groups, all, loan, neighbors)
   joining =
     Set.of(growth.flat_map(each => if each.joins.is_empty() { [] } else { each.patch.findings }))
   findings = List.filled_by(groups.size, at => judge(groups[at], all[at], joining.has(at)))
@@ -69,6 +70,7 @@ fn judge(group: Group, take changes: Changes, is_joining: Bool) -> Finding {
     has_growth: not changes.growth.is_empty(),
     is_joining,
     has_unknown: not changes.unknown.is_empty(),
+    has_narrow_gap: not changes.narrow_gaps.is_empty(),
     is_displaced: not changes.displaced.is_empty(),
     has_speck: not changes.specks.is_empty(),
     has_missing: not changes.missing.is_empty(),

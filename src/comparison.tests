@@ -95,3 +95,9 @@ test "a new crack beside an old one that's still there is new" {
   expect verdicts_of(["c1: 10,10 30,10"], ["k1: 10,12.5 30,12.5", "k2: 10,8 30,8"])
     == "displaced, new"
 }
+
+test "a gap too narrow to show growth has possibly joined" {
+  before = ["c1: 10,10 30,10", "c2: 31.5,10 60,10"]
+  expect verdicts_of(before, ["k1: 10,10 60,10"]) == "possibly joined"
+  expect verdicts_of(before, before) == "unchanged, unchanged"
+}

@@ -1,7 +1,9 @@
 // Finds growth that connects old damage which was apart.
 import graph { UnionFind }
 import ./loan { Loan }
+import ./pairing { Group }
 import ./patches { Patch }
+import ./shapes { Stroke }
 
 // For each feature of the first map, the others of its kind that its edges already touched.
 pub type Neighbors { by_feature: List<List<Size>> }
@@ -51,4 +53,24 @@ pub fn joined_by(patch: Patch, loan: Loan, neighbors: Neighbors) -> List<Size> {
 
   features = touched.keys()
   if Set.of(neighbors.bodies(features).values()).size > 1 { features } else { [] }
+}
+
+// A gap of up to twice the tolerance can close without any growth to show for it, since all of it
+// is near old damage. If a group is now drawn in fewer pieces, this returns one side of such gaps.
+pub fn narrow_gaps(group: Group, loan: Loan, neighbors: Neighbors) -> List<Stroke> {
+  bodies = neighbors.bodies(group.before)
+  if group.after.size >= Set.of(bodies.values()).size { return [] }
+
+  var sides = List<Stroke>()
+  for feature, body in bodies {
+    for edge in loan.before.shape(feature).edges {
+      for contact in loan.before.damage.contacts(edge, 2.0 * loan.tolerance) {
+        if bodies.get(contact.index) is some(other) and body < other {
+          for span in contact.spans { sides.push(Stroke { line: edge.part(span) }) }
+        }
+      }
+    }
+  }
+
+  sides
 }

@@ -46,3 +46,8 @@ test "what's displaced or too small to judge is listed once" {
   loan = loan_of(["c1: 10,10 30,10"], ["k1: 10,12 30,12", "k2: 50,50 50.4,50"])
   expect listed(loan) == ["displaced 20,12 [0]", "speck 50,50 [1]"]
 }
+
+test "a narrow gap that has closed is listed" {
+  expect listed(loan_of(["c1: 10,10 30,10", "c2: 31.5,10 60,10"], ["k1: 10,10 60,10"]))
+    == ["narrow_gap 30,10 [0]"]
+}

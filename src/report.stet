@@ -84,7 +84,7 @@ fn places(loan: Loan, compared: Comparison) -> Text {
       spot.at.y.to_fixed(1),
       loan.regions.name_at(spot.at),
       spot.kind.name,
-      quantity(spot.kind, spot.size),
+      if spot.reason is :narrow_gap { nothing } else { quantity(spot.kind, spot.size) },
       spot.reason.question,
       spot.findings.map(index => "{index + 1}").join(", "),
     ])

@@ -7,6 +7,7 @@ pub table Verdict | label: Str        | is_growth: Bool {
   new             | "new"             | true
   partly_unknown  | "partly unknown"  | true
   unknown         | "unknown"         | false
+  possibly_joined | "possibly joined" | false
   displaced       | "displaced"       | false
   below_tolerance | "below tolerance" | false
   not_found       | "not found"       | false
@@ -21,8 +22,9 @@ pub type DrawnIn = both | first_only | second_only
 pub data Evidence {
   drawn_in: DrawnIn,
   has_growth: Bool = false,
-  is_joining: Bool = false,   // Its growth connects old damage that was apart.
-  has_unknown: Bool = false,  // The first survey didn't look at some of it.
+  is_joining: Bool = false,      // Its growth connects old damage that was apart.
+  has_unknown: Bool = false,     // The first survey didn't look at some of it.
+  has_narrow_gap: Bool = false,  // A gap that was too narrow to measure has closed.
   is_displaced: Bool = false,
   has_speck: Bool = false,      // Something has appeared that's smaller than the tolerance.
   has_missing: Bool = false,    // The second survey looked, and didn't find some of it.
@@ -57,6 +59,7 @@ pub fn verdict(seen: Evidence) -> Verdict {
   }
 
   if seen.has_unknown { return :unknown }
+  if seen.has_narrow_gap { return :possibly_joined }
   if seen.is_displaced { return :displaced }
   if seen.has_speck { return :below_tolerance }
   if seen.has_missing {
