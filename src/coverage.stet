@@ -39,7 +39,8 @@ fn exposed(edge: Segment, offset: F64, examined: Layer, canvas: Shape) -> List<S
 
 // Returns the parts of a line that may lie where the survey didn't look. They may overlap.
 pub fn Coverage.unexamined(self, line: Segment, tolerance: F64) -> List<Span> {
+  // The frontier reaches a little further, or rounding could leave a sliver between these two.
   spans.gaps(@examined.near(line, tolerance))
-    + @frontier.near(line, tolerance)
+    + @frontier.near(line, tolerance + probe)
     + @not_examined.near(line, tolerance)
 }

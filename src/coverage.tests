@@ -34,3 +34,16 @@ test "an area that's empty, or has no size, examines nothing" {
   expect unexamined([], [], "40,10 60,10") == "20.00"
   expect unexamined([each("50,10 50,10 50,10", "0,10 50,10 90,10")], [], "40,10 60,10") == "20.00"
 }
+
+test "rounding leaves no examined sliver outside the area" {
+  area = "52.32503796008807,56.26072875580683 43.96713091670836,20.822724498651738 "
+    + "44.39153119659706,11.671458378952046 45.97094004818171,6.6397374181734445 "
+    + "20.95636116385919,-14.448097158353503"
+  coverage = Coverage(layer([area]), layer([]), Shape.outline(points(canvas)))
+  passing = point(49.97763886124041, 53.43538895455211)
+  for degrees in 0..360 {
+    step = point(F64(degrees).to_radians().cos(), F64(degrees).to_radians().sin())
+    line = Segment { from: passing - step * 0.01, to: passing + step * 0.02 }
+    expect spans.gaps(coverage.unexamined(line, 1.000001)).is_empty()
+  }
+}

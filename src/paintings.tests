@@ -1,0 +1,191 @@
+// Tries the rules in NOTES.md on random paintings. Their damage is crowded into one corner, so that
+// features often cross and touch.
+import random { Rng }
+import ./comparison { compare }
+import ./geometry { Point, point }
+import ./loan { Kind, Loan }
+import ./map_file { Crack, Loss, MapFile, Position }
+import ./microscope
+import ./model { distance_to_area, distance_to_chain }
+import ./report
+import ./sketch
+
+const tolerance = 1.0
+
+fn step(edit rng: Rng, length: F64) -> Point {
+  angle = rng.float() * 6.283
+  point(angle.cos(), angle.sin()) * length
+}
+
+fn as_points(positions: [Position]) -> List<Point> { positions.map(at => point(at.0, at.1)) }
+fn as_position(at: Point) -> Position { (at.x, at.y) }
+
+fn wander(edit rng: Rng, from: Point, count: Size, stride: F64) -> List<Position> {
+  var at = from
+  List.filled_by(count, _ => {
+    at += step(edit rng, stride * rng.float())
+    as_position(at)
+  })
+}
+
+fn anywhere(edit rng: Rng) -> Point { point(40.0 + rng.float() * 40.0, 40.0 + rng.float() * 40.0) }
+
+fn add_damage(edit rng: Rng, edit map: MapFile, prefix: Str) {
+  for n in 0..rng.below(8) {
+    points = wander(edit rng, anywhere(edit rng), 2 + rng.below(5), 10.0)
+    map.cracks.push(Crack { id: "{prefix}c{n}", points })
+  }
+
+  for n in 0..rng.below(4) {
+    outline = wander(edit rng, anywhere(edit rng), 3 + rng.below(4), 8.0)
+    map.losses.push(Loss { id: "{prefix}l{n}", outline })
+  }
+}
+
+fn first_map(edit rng: Rng) -> MapFile {
+  var map = sketch.map([])
+  add_damage(edit rng, edit map, "old-")
+  if rng.chance(0.5) {
+    map.examined = [wander(edit rng, point(60.0, 60.0), 5, 50.0)]
+  }
+
+  if rng.chance(0.5) {
+    map.not_examined = [wander(edit rng, anywhere(edit rng), 4, 20.0)]
+  }
+
+  map
+}
+
+fn move_damage(edit map: MapFile, move: fn(Point) -> Point) {
+  for edit crack in map.cracks {
+    crack.points = as_points(crack.points).map(at => as_position(move(at)))
+  }
+
+  for edit loss in map.losses {
+    loss.outline = as_points(loss.outline).map(at => as_position(move(at)))
+  }
+}
+
+// The same damage, with every point off by just under the tolerance.
+fn redrawn(edit rng: Rng, before: MapFile) -> MapFile {
+  var map = MapFile { ..before, examined: none, not_examined: [] }
+  move_damage(edit map, at => at + step(edit rng, tolerance * 0.999))
+  map
+}
+
+fn damaged(edit rng: Rng, before: MapFile) -> MapFile {
+  var map = redrawn(edit rng, before)
+  map.cracks.retain(_ => rng.chance(0.9))
+  for edit crack in map.cracks {
+    tip = as_points(crack.points)[crack.points.size - 1]
+    crack.points = crack.points + wander(edit rng, tip, rng.below(3), 10.0)
+  }
+
+  add_damage(edit rng, edit map, "new-")
+  map
+}
+
+fn distance_to_old(at: Point, before: MapFile, kind: Kind) -> F64 {
+  distances = match kind {
+    :crack => before.cracks.map(crack => distance_to_chain(at, as_points(crack.points)))
+    :loss => before.losses.map(loss => distance_to_area(at, as_points(loss.outline)))
+  }
+
+  distances.min() else F64.infinity()
+}
+
+fn was_examined(at: Point, before: MapFile) -> Bool {
+  is_inside = (before.examined else []).all(area => distance_to_area(at, as_points(area)) == 0.0)
+  is_inside and before.not_examined.all(area => distance_to_area(at, as_points(area)) > 0.0)
+}
+
+fn is_clear_of_survey_edges(at: Point, before: MapFile) -> Bool {
+  outlines = (before.examined else []) + before.not_examined
+  outlines.all(area => distance_to_chain(at, as_points(area + area[..1])) > tolerance * 1.01)
+}
+
+test "a redrawing within the tolerance shows no growth, and nothing missing" (seed: u32) {
+  var rng = random.new(seed)
+  before = first_map(edit rng)
+  for finding in compare(Loan(before, redrawn(edit rng, before))).findings {
+    expect finding.verdict is :unchanged | :possibly_joined
+  }
+}
+
+test "growth is a tolerance from old damage, and where the first survey looked" (seed: u32) {
+  var rng = random.new(seed)
+  before = first_map(edit rng)
+  for finding in compare(Loan(before, damaged(edit rng, before))).findings {
+    for stroke in finding.changes.growth {
+      for at in [stroke.line.from, stroke.line.middle(), stroke.line.to] {
+        expect distance_to_old(at, before, finding.changes.kind) >= tolerance
+        expect was_examined(at, before)
+      }
+    }
+  }
+}
+
+test "damage away from the old is growth where it was examined, and otherwise unknown" (seed: u32) {
+  var rng = random.new(seed)
+  before = first_map(edit rng)
+  loan = Loan(before, damaged(edit rng, before))
+  compared = compare(loan)
+  spots = microscope.spots(loan, compared)
+  for index, finding in compared.findings {
+    changes = finding.changes
+    for edge in finding.group.after.flat_map(feature => loan.after.shape(feature).edges) {
+      at = edge.from.mix(edge.to, rng.float())
+      if distance_to_old(at, before, changes.kind) < tolerance * 1.01 { continue }
+      expect spots.any(spot => spot.findings.has(index))
+      if not is_clear_of_survey_edges(at, before) { continue }
+      strokes = if was_examined(at, before) {
+        changes.growth + changes.displaced + changes.specks
+      } else {
+        changes.unknown
+      }
+
+      expect strokes.any(stroke => distance_to_chain(at, [stroke.line.from, stroke.line.to]) < 1e-6)
+    }
+  }
+}
+
+test "the printed findings name every feature once" (seed: u32) {
+  var rng = random.new(seed)
+  before = first_map(edit rng)
+  loan = Loan(before, damaged(edit rng, before))
+  var first = List<Text>(), second = List<Text>()
+  for line in report.write(loan, compare(loan)).lines() {
+    (left, some(right)) = line.replace(",", "").cut_text(" -> ") else continue
+    first += left.words().filter(word => word.starts_with("old-")).map(word => Text(word))
+    second += right.words().filter(word => word.contains("-")).map(word => Text(word))
+  }
+
+  expect first.sorted() == loan.before.ids.sorted() and second.sorted() == loan.after.ids.sorted()
+}
+
+fn outcome(loan: Loan) -> List<Text> {
+  compare(loan).findings.map(finding => {
+    growth = finding.changes.kind.measure(finding.changes.growth).to_fixed(3)
+    "{finding.group} {finding.verdict.label} {growth}"
+  })
+}
+
+test "the second map's origin, scale and orientation make no difference" (seed: u32) {
+  var rng = random.new(seed)
+  before = first_map(edit rng)
+  after = damaged(edit rng, before)
+  frame = geometry.Transform {
+    from: anywhere(edit rng),
+    to: step(edit rng, 5000.0),
+    turn: step(edit rng, 0.01 + rng.float() * 20.0),
+    is_mirrored: rng.chance(0.5),
+  }
+
+  var moved = copy after
+  move_damage(edit moved, at => frame.apply(at))
+  for edit mark in moved.marks {
+    mark.at = as_position(frame.apply(point(mark.at.0, mark.at.1)))
+  }
+
+  expect outcome(Loan(before, moved)) == outcome(Loan(before, after))
+}
