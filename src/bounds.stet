@@ -58,7 +58,10 @@ fn BoundsTree.add_node(edit self, start: Size, end: Size) -> Size {
   bounds = Bounds.around(@items[start..end].map(item => item.bounds))
   var children: (Size, Size)? = none
   if end - start > leaf_size {
-    axis = bounds.extent().dominant_axis()
+    // The centers choose the axis, or the long rows of a loss would never be split by height.
+    centers = @items[start..end].map(item => item.bounds.center())
+    spread = Bounds.around(centers.map(at => Bounds { low: at, high: at }))
+    axis = spread.extent().dominant_axis()
     @items[start..end].sort_by(item => item.bounds.center().component(axis))
     middle = (start + end) / 2
     children = (@add_node(start, middle), @add_node(middle, end))
