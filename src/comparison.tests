@@ -49,7 +49,7 @@ test "cracks that have joined are seen, however the second map draws them" {
   expect verdicts_of(in_line, ["k1: 10,10 60,10"]) == "joined"
   expect verdicts_of(in_line, ["k1: 10,10 35,10", "k2: 35,10 60,10"]) == "joined, joined"
   expect verdicts_of(in_line, ["k1: 10,10 40,10", "k2: 40,10 60,10"]) == "joined, unchanged"
-  expect verdicts_of(in_line, in_line + ["k3: 30,10 40,10"]) == "unchanged, unchanged, new, joining"
+  expect verdicts_of(in_line, in_line + ["k3: 30,10 40,10"]) == "unchanged, unchanged, new join"
 }
 
 test "cracks that stop short of each other, or already touched, haven't joined" {

@@ -1,6 +1,10 @@
 // These tests run the real main on a simulated machine.
 import server/scenarios { CommandResult, run_command, start_command }
 
+const example_before: Str = embed "../examples/before.json"
+const example_after: Str = embed "../examples/after.json"
+const example_report: Str = embed "../examples/report.txt"
+
 const undamaged = `
   {
     "canvas": {"top_left": [0, 0], "bottom_right": [600, 900], "width_mm": 600},
@@ -18,7 +22,15 @@ fn with_tool(scene: fn()) {
   scenarios.run(main, autostart: false, files: files.map(x => (x.0, x.1.bytes)), scene)
 }
 
-test "two maps are compared" with scenarios {
+test "the example's report is as shown" with scenarios {
+  with_tool(() => {
+    scenarios.write_file("before.json", example_before)
+    scenarios.write_file("after.json", example_after)
+    expect run_command("before.json after.json") == CommandResult { stdout: example_report }
+  })
+}
+
+test "an undamaged painting has no findings" with scenarios {
   with_tool(() => {
     expect run_command("undamaged.json undamaged.json").stdout.contains("Findings: none.")
   })

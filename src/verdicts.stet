@@ -2,7 +2,7 @@
 
 pub table Verdict | label: Str        | is_growth: Bool {
   joined          | "joined"          | true
-  joining         | "new, joining"    | true
+  joining         | "new join"        | true
   grown           | "grown"           | true
   new             | "new"             | true
   partly_unknown  | "partly unknown"  | true

@@ -18,6 +18,13 @@ expect_text() {
   grep -qF -- "$2" "$1" || { echo "expected '$2' in $1, but got: $(cat "$1")"; exit 1; }
 }
 
+examples=$(dirname "$0")/../examples
+expect_exit 0 "$PROGRAM" "$examples/before.json" "$examples/after.json"
+diff "$examples/report.txt" out
+
+expect_exit 1 "$PROGRAM" "$examples/after.json" "$examples/before.json"
+expect_text err 'the first map has to give the canvas'
+
 echo '{}' > empty.json
 expect_exit 1 "$PROGRAM" empty.json empty.json
 expect_text err 'is needed'
