@@ -4,7 +4,7 @@ import ./joins { Neighbors }
 import ./loan { Loan }
 import ./pairing { Group, Traces, accounts_for }
 import ./patches { Patch }
-import ./verdicts { Evidence, Verdict }
+import ./verdicts { DrawnIn, Evidence, Verdict }
 
 pub data Finding { group: Group, changes: Changes, verdict: Verdict }
 
@@ -36,8 +36,9 @@ pub fn compare(loan: Loan) -> Comparison {
 spec fn is_supported(finding: Finding) -> Bool {
   has_growth = not finding.changes.growth.is_empty()
   has_unknown = not finding.changes.unknown.is_empty()
+  is_new = has_growth and not has_unknown and finding.group.before.is_empty()
   finding.verdict.is_growth == has_growth
-    and not (has_unknown and finding.verdict is :new | :joining)
+    and (finding.verdict is :new | :joining) == is_new
     and (finding.verdict is :unknown) == (has_unknown and not has_growth)
 }
 
@@ -59,14 +60,10 @@ fn find_growth(groups: [Group], all: [Changes], loan: Loan, neighbors: Neighbors
 }
 
 fn judge(group: Group, take changes: Changes, is_joining: Bool) -> Finding {
+  claim result.group == group and is_supported(result)
+
   evidence = Evidence {
-    drawn_in: if group.before.is_empty() {
-      :second_only
-    } else if group.after.is_empty() {
-      :first_only
-    } else {
-      :both
-    },
+    drawn_in: drawn_in(group),
     has_growth: not changes.growth.is_empty(),
     is_joining,
     has_unknown: not changes.unknown.is_empty(),
@@ -78,4 +75,9 @@ fn judge(group: Group, take changes: Changes, is_joining: Bool) -> Finding {
   }
 
   Finding { group, changes, verdict: verdicts.verdict(evidence) }
+}
+
+fn drawn_in(group: Group) -> DrawnIn {
+  if group.before.is_empty() { return :second_only }
+  if group.after.is_empty() { :first_only } else { :both }
 }

@@ -36,3 +36,7 @@ test refusal {
   `[60, 80]`, `[60, 0]`               => `"canvas": must have a width and a height`
   `"tolerance_mm":`, `"tolerance_mm"` => `must be JSON, but has a syntax error at line 3, column 18`
 }
+
+test "a map has to be UTF-8" {
+  expect parse([0xff, 0xfe]) fails InvalidMap { reason: "isn't UTF-8 text" }
+}

@@ -60,6 +60,17 @@ test "each place for the microscope has a line" {
     """
 }
 
+test "marks that weren't used are named" {
+  var after = map([])
+  after.marks[3].name = "stamp"
+  expect section(Loan(map([]), after), "ALIGNMENT").contains("only one map, not used: D, stamp.")
+}
+
+test "a narrow gap has no size" {
+  loan = loan_of(["c1: 10,10 30,10", "c2: 31.5,10 60,10"], ["k1: 10,10 60,10"])
+  expect section(loan, "UNDER THE MICROSCOPE").contains("crack     -  narrow gap: has it closed?")
+}
+
 test "an undamaged painting has no findings" {
   expect section(loan_of([], []), "FINDINGS") == "None."
 }

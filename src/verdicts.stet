@@ -37,19 +37,17 @@ pub fn verdict(seen: Evidence) -> Verdict {
 
   // Damage is only new if the first survey looked at all of it, and drew nothing.
   claim (result is :new | :joining)
-    == (seen.has_growth and seen.drawn_in is not :both and not seen.has_unknown)
+    == (seen.has_growth and seen.drawn_in is :second_only and not seen.has_unknown)
   claim if seen.has_unknown and not seen.has_growth { result is :unknown }
 
   claim if result is :joined | :joining { seen.is_joining }
 
-  // Nobody is reassured about damage that either survey didn't see in full.
-  claim if result is :unchanged {
-    seen.drawn_in is :both and not (seen.has_unknown or seen.has_missing or seen.has_unchecked)
-  }
+  // Nobody is reassured while there's anything to look at.
+  claim (result is :unchanged)
+    == (seen == Evidence { drawn_in: :both, is_joining: seen.is_joining })
 
-  is_paired = seen.drawn_in is :both
   if seen.has_growth {
-    if is_paired {
+    if seen.drawn_in is not :second_only {
       return if seen.is_joining { :joined } else { :grown }
     }
 
@@ -63,7 +61,7 @@ pub fn verdict(seen: Evidence) -> Verdict {
   if seen.is_displaced { return :displaced }
   if seen.has_speck { return :below_tolerance }
   if seen.has_missing {
-    return if is_paired { :partly_found } else { :not_found }
+    return if seen.drawn_in is :both { :partly_found } else { :not_found }
   }
 
   if seen.has_unchecked { return :not_rechecked }

@@ -32,5 +32,10 @@ expect_text err 'is needed'
 expect_exit 2 "$PROGRAM" missing missing
 expect_text err 'no such file or folder'
 
+if [ -w /dev/full ]; then
+  expect_exit 3 sh -c '"$@" > /dev/full' sh "$PROGRAM" "$examples/before.json" "$examples/after.json"
+  expect_text err 'the report is incomplete'
+fi
+
 expect_exit 0 "$PROGRAM" --help
 expect_text out usage
