@@ -56,6 +56,7 @@ fn share_out(contacts: [Contact], elsewhere: Size) -> List<Contact> {
 
   var shares = List<Contact>(), left: List<Span> = [spans.whole]
   for contact in contacts {
+    // Each tick has either been given out once, or is still left.
     invariant every tick in 0..spans.ticks_per_line {
       shares.sum(share => depth(share.spans, tick)) + depth(left, tick) == 1
     }

@@ -31,13 +31,7 @@ pub fn without(spans: [Span], cuts: [Span]) -> List<Span> {
   }
 
   var left = copy spans
-  for at, cut in cuts {
-    invariant every tick: Int {
-      depth(left, tick) == if depth(cuts[..at], tick) > 0 { 0 } else { depth(spans, tick) }
-    }
-
-    left = without_one(left, cut)
-  }
+  for cut in cuts { left = without_one(left, cut) }
 
   left
 }
