@@ -1,4 +1,4 @@
-import ./sketch { half_examined, loan_of, map, positions }
+import ./sketch { half_examined, loan_of, map, marks_too_far_left, portrait, positions }
 
 fn labels(loan: Loan) -> Text {
   compare(loan).findings.map(finding => finding.verdict.label).join(", ")
@@ -100,4 +100,17 @@ test "a gap too narrow to show growth has possibly joined" {
   before = ["c1: 10,10 30,10", "c2: 31.5,10 60,10"]
   expect verdicts_of(before, ["k1: 10,10 60,10"]) == "possibly joined"
   expect verdicts_of(before, before) == "unchanged, unchanged"
+}
+
+test "marks that are drawn a little off don't make a crack grow" {
+  before = portrait(["c1: 100,100 140,100"])
+  after = portrait(["k1: 100,100 140.3,100"], marks_too_far_left)
+  expect compare(Loan(before, after)).growth.is_empty()
+}
+
+test "marks that are drawn a little off don't make a crack under a label new" {
+  var before = portrait([])
+  before.not_examined = [positions("100,100 150,100 150,150 100,150")]
+  expect labels(Loan(before, portrait(["k1: 150.3,110 150.3,140"], marks_too_far_left)))
+    == "unknown"
 }

@@ -41,3 +41,20 @@ pub fn half_examined(before: [Str], after: [Str]) -> Loan {
   first.examined = [positions("0,0 150,0 150,300 0,300")]
   Loan(first, map(after))
 }
+
+// The same as `map`, on a canvas of 600 x 800 mm with a tolerance of 0.5 mm.
+pub fn portrait(features: [Str], marks: Str = "0,0 600,0 600,800 0,800") -> MapFile {
+  MapFile {
+    ..map(features),
+    canvas: Canvas { top_left: (0.0, 0.0), bottom_right: (600.0, 800.0), width_mm: 600.0 },
+    tolerance_mm: 0.5,
+    marks: marks_at(positions(marks)),
+  }
+}
+
+pub fn marks_at(places: [Position]) -> List<Mark> {
+  List.filled_by(places.size, at => Mark { name: "M{at + 1}", at: places[at] })
+}
+
+// A portrait's marks, each drawn 0.4 mm to the left.
+pub const marks_too_far_left = "-0.4,0 599.6,0 599.6,800 -0.4,800"
