@@ -1,0 +1,122 @@
+// Tries paintings whose second map has its marks misdrawn as well as its damage, wherever the marks
+// are. Nothing on them has changed, so any growth would blame the borrower wrongly.
+import random { Rng }
+import ./comparison { compare }
+import ./geometry { Point, point }
+import ./loan { Loan }
+import ./map_file { Crack, Loss, MapFile, Position }
+import ./sketch
+
+const size = point(600.0, 800.0)
+const slip = 0.499  // The tolerance is 0.5.
+
+fn as_point(at: Position) -> Point { point(at.0, at.1) }
+fn as_position(at: Point) -> Position { (at.x, at.y) }
+
+fn direction(edit rng: Rng) -> Point {
+  angle = rng.float() * 6.283
+  point(angle.cos(), angle.sin())
+}
+
+data Area { low: Point, high: Point }
+
+const canvas = Area { low: point(0.0, 0.0), high: size }
+
+fn Area.nearest(self, at: Point) -> Point { at.max(@low).min(@high) }
+
+fn Area.outline(self) -> List<Position> {
+  [(@low.x, @low.y), (@high.x, @low.y), (@high.x, @high.y), (@low.x, @high.y)]
+}
+
+// The point is often on an edge or at a corner, where a slip matters most.
+fn Area.any_point(self, edit rng: Rng) -> Point {
+  fraction = point(rng.float() * 1.5 - 0.25, rng.float() * 1.5 - 0.25)
+  @nearest(@low + (@high - @low) * fraction)
+}
+
+fn Area.any_points(self, edit rng: Rng, count: Size) -> List<Position> {
+  List.filled_by(count, _ => as_position(@any_point(edit rng)))
+}
+
+fn somewhere(edit rng: Rng, reach: F64) -> Area {
+  center = canvas.any_point(edit rng)
+  half = point(reach, reach)
+  Area { low: canvas.nearest(center - half), high: canvas.nearest(center + half) }
+}
+
+// The marks may huddle within a few millimeters, or be spread over the whole canvas.
+fn marked(edit rng: Rng) -> MapFile {
+  huddle = somewhere(edit rng, 3.0 * F64(300).pow(rng.float()))
+  marks = sketch.marks_at(huddle.any_points(edit rng, 3 + rng.below(4)))
+  MapFile { ..sketch.portrait([]), marks }
+}
+
+fn add_damage(edit rng: Rng, edit map: MapFile, area: Area) {
+  n = map.cracks.size
+  map.cracks.push(Crack { id: "c{n}", points: area.any_points(edit rng, 2 + rng.below(3)) })
+  map.losses.push(Loss { id: "l{n}", outline: area.any_points(edit rng, 3 + rng.below(2)) })
+}
+
+// Draws every point off by nearly the tolerance. The marks' errors may agree on a shift, or on a
+// scale and a rotation, which no misfit shows.
+fn misdrawn(edit rng: Rng, painting: MapFile) -> MapFile {
+  var map = MapFile { ..painting, examined: none, not_examined: [] }
+  center = geometry.centroid(map.marks.map(mark => as_point(mark.at)))
+  turn = direction(edit rng)
+  style = rng.below(3)
+  for edit mark in map.marks {
+    at = as_point(mark.at)
+    way = match style {
+      0 => turn
+      1 => (at - center).normalize_or_zero().rotate(turn)
+      else => direction(edit rng)
+    }
+
+    mark.at = as_position(at + way * slip)
+  }
+
+  for edit crack in map.cracks { crack.points = shaken(edit rng, crack.points) }
+  for edit loss in map.losses { loss.outline = shaken(edit rng, loss.outline) }
+  map
+}
+
+fn shaken(edit rng: Rng, points: [Position]) -> List<Position> {
+  points.map(at => as_position(as_point(at) + direction(edit rng) * slip))
+}
+
+// Returns none if the marks happen to be in a line, since such maps are refused.
+fn placed(before: MapFile, after: MapFile) -> Loan? {
+  Loan(before, after) catch :unaligned(:marks_in_line) { return none }
+}
+
+test "an unchanged painting shows no growth on the canvas" (seed: u32) {
+  var rng = random.new(seed)
+  var before = marked(edit rng)
+  for _ in 0..4 { add_damage(edit rng, edit before, somewhere(edit rng, 8.0)) }
+  loan = placed(before, misdrawn(edit rng, before)) else return
+  growth = compare(loan).findings.flat_map(finding => finding.changes.growth)
+  places = growth.flat_map(stroke => [stroke.line.from, stroke.line.middle(), stroke.line.to])
+  expect not places.any(at => canvas.nearest(at) == at)
+}
+
+test "damage where the first survey didn't look is unknown" (seed: u32) {
+  var rng = random.new(seed)
+  var before = marked(edit rng)
+  hidden = somewhere(edit rng, 8.0)
+  var painting = copy before
+  add_damage(edit rng, edit painting, hidden)
+  if rng.chance(0.5) {
+    before.not_examined = [hidden.outline()]
+  } else {
+    around = [
+      Area { ..canvas, high: point(hidden.low.x, size.y) },
+      Area { ..canvas, high: point(size.x, hidden.low.y) },
+      Area { ..canvas, low: point(hidden.high.x, 0.0) },
+      Area { ..canvas, low: point(0.0, hidden.high.y) },
+    ]
+    before.examined = around.map(area => area.outline())
+  }
+
+  loan = placed(before, misdrawn(edit rng, painting)) else return
+  expect compare(loan).findings.map(finding => finding.verdict.label) == ["unknown", "unknown"]
+}
