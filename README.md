@@ -9,10 +9,10 @@ That prints [examples/report.txt](examples/report.txt), which ends with:
 
     No.  Kind   Verdict      Growth  Unknown  First map -> second map
       1  crack  unchanged         -        -  c1 -> K1
-      2  crack  joined       7.4 mm        -  c2, c3 -> K2
-      3  crack  grown       13.9 mm        -  c4 -> K3
+      2  crack  joined       6.1 mm        -  c2, c3 -> K2
+      3  crack  grown       13.2 mm        -  c4 -> K3
       4  crack  not found         -        -  c5 -> (none)
-      5  loss   grown      40.7 mm²        -  l1 -> P1
+      5  loss   grown      31.3 mm²        -  l1 -> P1
       6  loss   unchanged         -        -  l2 -> P2
       7  crack  unknown           -  33.2 mm  (none) -> K4
       8  crack  new         34.5 mm        -  (none) -> K5
@@ -33,8 +33,17 @@ A map is a JSON file, like [examples/before.json](examples/before.json). A point
 | `not_examined` | Optional: outlines that it didn't look inside, such as behind a label. |
 | `regions` | Optional, on the first map: `{"name", "outline"}` for each region. Without it, the canvas is divided three by three. |
 
+## The margin
+The marks are drawn no better than the damage is, and the maps can't show which of them are off. So places are compared across the two maps by a margin, which the report gives. It's t + m × √(1 + (d/s)²), where:
+- t is the stated tolerance
+- m is the larger of t and the worst mark's misfit
+- d is the distance from the shared marks' center to the farthest corner of the canvas
+- s is the root mean square distance from that center of the second map's shared marks, once aligned.
+
+The margin covers damage on the canvas when marks are off by up to the tolerance. It doesn't cover marks that are further off, or damage that the alignment puts off the canvas. Marks spread to the corners keep it small: on a canvas of 600 x 800 mm, at a tolerance of 0.5 mm, it's 1.2 mm with a mark at each corner, and 4.1 mm with four marks 100 mm apart in the middle.
+
 ## The verdicts
-Growth is the part of the second map's damage that's further than the tolerance from all old damage of its kind, where the first survey looked. So a crack that's 5 mm longer, at a tolerance of 1 mm, shows 4 mm of growth.
+Growth is the part of the second map's damage that's further than the margin from all old damage of its kind, where the first survey looked. So a crack that's 5 mm longer, at a margin of 1.2 mm, shows 3.8 mm of growth.
 
 | Verdict | Meaning |
 |-|-|
@@ -45,7 +54,7 @@ Growth is the part of the second map's damage that's further than the tolerance 
 | partly unknown | Only on the second map. Part is growth, and part lies where the first survey didn't look. |
 | unknown | It has no growth, and some or all of it lies where the first survey didn't look. |
 | possibly joined | A gap too narrow to show growth is no longer drawn. |
-| displaced | The same shape, up to three tolerances from where it was. |
+| displaced | The same shape, up to three margins from where it was. |
 | below tolerance | Something has appeared that's smaller than the tolerance. |
 | not found, partly found | The second survey looked, and didn't draw it, or not all of it. |
 | inside a loss | An old crack whose paint is gone. |
@@ -63,4 +72,4 @@ Proved, for every run that produces a report:
 
 Checked on every run: the marks fit to within the tolerance, as a root mean square.
 
-Only tested: the alignment, all distances and areas, which features are paired, joins, and the microscope's list. Random paintings are checked against separate, plain geometry: growth is never within the tolerance or outside the examined area, other damage isn't missed, and the second map's coordinates make no difference. A script checks every finding of a painting with 22,500 of them, which takes the program about 4 seconds and 270 MB.
+Only tested: the alignment, the margin, all distances and areas, which features are paired, joins, and the microscope's list. Random paintings are checked against separate, plain geometry: growth is never within the margin or outside the examined area, other damage isn't missed, and the second map's coordinates make no difference. Others have misdrawn marks, placed anywhere: an unchanged painting shows no growth on the canvas, and damage where the first survey didn't look is unknown. A script checks every finding of a painting with 22,500 of them, which takes the program about 4 seconds and 270 MB.

@@ -64,10 +64,23 @@ fn fit(marks: [SharedMark], is_mirrored: Bool) -> Alignment? {
 // Estimates how far the alignment may be off, anywhere within these corners. An error in the scale
 // or the rotation grows with the distance from the marks, so marks that huddle together give more.
 pub fn Alignment.allowance(self, marks: [SharedMark], corners: [Point]) -> F64 {
+  @worst_misfit * max(1.0, @leverage(marks.map(mark => mark.on_canvas), corners))
+}
+
+// Returns how far apart the two maps may put one place within these corners, if it and every mark
+// are drawn within the tolerance. Errors in the marks that agree leave no misfit, so this takes
+// the worst that they could do to a least-squares fit.
+pub fn Alignment.margin(self, marks: [SharedMark], corners: [Point], tolerance: F64) -> F64 {
+  aligned = marks.map(mark => @transform.apply(mark.drawn))
+  tolerance + max(tolerance, @worst_misfit) * @leverage(aligned, corners).hypot(1.0)
+}
+
+// Returns how many times further from the marks' center the farthest corner is than a typical mark.
+fn Alignment.leverage(self, marks: [Point], corners: [Point]) -> F64 {
   center = @transform.to
-  spread = root_mean_square(marks.map(mark => distance(mark.on_canvas, center)))
+  spread = root_mean_square(marks.map(mark => distance(mark, center)))
   farthest = corners.map(corner => distance(corner, center)).max() else panic("there are corners")
-  @worst_misfit * max(1.0, farthest / spread)
+  farthest / spread
 }
 
 fn root_mean_square(values: [F64]) -> F64 {

@@ -1,4 +1,4 @@
-// Collects the parts of a group that differ between the maps by more than the tolerance.
+// Collects the parts of a group that differ between the maps by more than the margin.
 import ./joins { Neighbors }
 import ./loan { Kind, Loan }
 import ./pairing { Group, Link, Traces }

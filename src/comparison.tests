@@ -31,9 +31,15 @@ test "damage where the first survey didn't look is never new" {
   expect labels(half_examined([], ["k1: 200,10 220,10", "m1: 200,50 220,50 220,70"]))
     == "unknown, unknown"
   expect labels(half_examined([], ["k1: 149.2,10 149.2,50"])) == "unknown"
+  expect labels(half_examined([], ["k1: 147.6,10 147.6,50", "k2: 147.5,60 147.5,90"]))
+    == "unknown, new"
   expect labels(half_examined([], ["k1: 140,10 160,10"])) == "partly unknown"
   expect labels(half_examined(["c1: 100,10 150,10"], ["k1: 100,10 190,10"])) == "unknown"
   expect labels(half_examined(["c1: 100,10 120,10"], ["k1: 100,10 190,10"])) == "grown"
+}
+
+test "damage up to the margin over the canvas's edge counts as examined" {
+  expect verdicts_of([], ["k1: 20,10 -2.4,10", "k2: 20,50 -2.5,50"]) == "new, partly unknown"
 }
 
 test "damage where the second survey didn't look isn't missed, or called unchanged" {
@@ -83,23 +89,26 @@ test "a feature that's smaller than the tolerance isn't new" {
 test "the same shape a little way off is displaced, and not new or grown" {
   before = ["c1: 10,10 30,10 30,30"]
   expect verdicts_of(before, ["k1: 12,8 32,8 32,28"]) == "displaced"
-  expect verdicts_of(before, ["k1: 10,12 30,12 30,32"]) == "displaced"
-  expect verdicts_of(before, ["k1: 13,7 33,7 33,27"]) == "not found, new"
-  expect verdicts_of(before, ["k1: 12,8 32,28"]) == "not found, new"
-  expect verdicts_of(["l1: 10,10 20,10 20,20"], ["m1: 12,10 22,10 22,20"]) == "displaced"
+  expect verdicts_of(before, ["k1: 10,15 30,15 30,35"]) == "displaced"
+  expect verdicts_of(before, ["k1: 15,5 35,5 35,25"]) == "displaced"
+  expect verdicts_of(before, ["k1: 15,5 33.5,6.5 35,25"]) == "displaced"
+  expect verdicts_of(before, ["k1: 15.2,4.8 35.2,4.8 35.2,24.8"]) == "not found, new"
+  expect verdicts_of(before, ["k1: 15,5 35,25"]) == "not found, new"
+  expect verdicts_of(["l1: 10,10 20,10 20,20"], ["m1: 15,10 25,10 25,20"]) == "displaced"
 }
 
 test "a new crack beside an old one that's still there is new" {
-  expect verdicts_of(["c1: 10,10 30,10"], ["k1: 10,12 30,12", "k2: 10,10 30,10"])
+  expect verdicts_of(["c1: 10,10 30,10"], ["k1: 10,15 30,15", "k2: 10,10 30,10"])
     == "unchanged, new"
-  expect verdicts_of(["c1: 10,10 30,10"], ["k1: 10,12.5 30,12.5", "k2: 10,8 30,8"])
-    == "displaced, new"
+  expect verdicts_of(["c1: 10,10 30,10"], ["k1: 10,16 30,16", "k2: 10,5 30,5"]) == "displaced, new"
 }
 
 test "a gap too narrow to show growth has possibly joined" {
   before = ["c1: 10,10 30,10", "c2: 31.5,10 60,10"]
   expect verdicts_of(before, ["k1: 10,10 60,10"]) == "possibly joined"
   expect verdicts_of(before, before) == "unchanged, unchanged"
+  expect verdicts_of([before[0], "c2: 34.8,10 60,10"], ["k1: 10,10 60,10"]) == "possibly joined"
+  expect verdicts_of([before[0], "c2: 34.9,10 60,10"], ["k1: 10,10 60,10"]) == "joined"
 }
 
 test "marks that are drawn a little off don't make a crack grow" {

@@ -1,5 +1,5 @@
 // Where a survey looked. The edge of that area is drawn no better than the damage is, so whatever
-// is within the tolerance of a place that wasn't examined counts as unexamined too.
+// is within the margin of a place that wasn't examined counts as unexamined too.
 import ./geometry { point }
 import ./segments { Segment }
 import ./shapes { Layer, Shape, touching }
@@ -38,9 +38,9 @@ fn exposed(edge: Segment, offset: F64, examined: Layer, canvas: Shape) -> List<S
 }
 
 // Returns the parts of a line that may lie where the survey didn't look. They may overlap.
-pub fn Coverage.unexamined(self, line: Segment, tolerance: F64) -> List<Span> {
+pub fn Coverage.unexamined(self, line: Segment, margin: F64) -> List<Span> {
   // The frontier reaches a little further, or rounding could leave a sliver between these two.
-  spans.gaps(@examined.near(line, tolerance))
-    + @frontier.near(line, tolerance + probe)
-    + @not_examined.near(line, tolerance)
+  spans.gaps(@examined.near(line, margin))
+    + @frontier.near(line, margin + probe)
+    + @not_examined.near(line, margin)
 }

@@ -4,7 +4,7 @@ const canvas = "0,0 100,0 100,100 0,100"
 
 fn layer(outlines: [Str]) -> Layer { Layer(outlines.map(text => Shape.outline(points(text)))) }
 
-// The unexamined length of a line, with a tolerance of 1.
+// The unexamined length of a line, with a margin of 1.
 fn unexamined(examined: [Str], not_examined: [Str], ends: Str) -> Text {
   coverage = Coverage(layer(examined), layer(not_examined), Shape.outline(points(canvas)))
   line = Segment { from: points(ends)[0], to: points(ends)[1] }
@@ -12,7 +12,7 @@ fn unexamined(examined: [Str], not_examined: [Str], ends: Str) -> Text {
   blind.sum(span => line.part(span).length()).to_fixed(2)
 }
 
-test "the unexamined area reaches a tolerance into the examined one" {
+test "the unexamined area reaches a margin into the examined one" {
   expect unexamined(["0,0 50,0 50,100 0,100"], [], "40,10 60,10") == "11.00"
   expect unexamined([canvas], ["45,5 55,5 55,15 45,15"], "40,10 60,10") == "12.00"
 }
@@ -25,7 +25,7 @@ test "areas that meet or overlap leave no seam" {
   expect unexamined([left, "50.1,0 100,0 100,100 50.1,100"], [], "40,10 60,10") == "2.10"
 }
 
-test "the canvas's edge is examined, but not what's further off than the tolerance" {
+test "the canvas's edge is examined, but not what's further off than the margin" {
   expect unexamined([canvas], [], "90,10 100.9,10") == "0.00"
   expect unexamined([canvas], [], "90,10 105,10") == "4.00"
 }

@@ -38,14 +38,14 @@ fn Neighbors.bodies(self, features: [Size]) -> Map<Size, Size> {
   Map.of_pairs(List.filled_by(features.size, at => (features[at], labels[at])))
 }
 
-// Growth starts just beyond the tolerance, so this many tolerances reach back to the old damage.
+// Growth starts just beyond the margin, so this many margins reach back to the old damage.
 const reach_back = 1.001
 
 // Returns the old features that a patch of growth joins, or nothing if it doesn't join any.
 pub fn joined_by(patch: Patch, loan: Loan, neighbors: Neighbors) -> List<Size> {
   var touched = Set<Size>()
   for stroke in patch.strokes {
-    reach = loan.tolerance * reach_back + stroke.width / 2.0
+    reach = loan.margin * reach_back + stroke.width / 2.0
     for contact in loan.before.contacts(stroke.line, reach, patch.kind) {
       touched.add(contact.index)
     }
@@ -55,7 +55,7 @@ pub fn joined_by(patch: Patch, loan: Loan, neighbors: Neighbors) -> List<Size> {
   if Set.of(neighbors.bodies(features).values()).size > 1 { features } else { [] }
 }
 
-// A gap of up to twice the tolerance can close without any growth to show for it, since all of it
+// A gap of up to twice the margin can close without any growth to show for it, since all of it
 // is near old damage. If a group is now drawn in fewer pieces, this returns one side of such gaps.
 pub fn narrow_gaps(group: Group, loan: Loan, neighbors: Neighbors) -> List<Stroke> {
   bodies = neighbors.bodies(group.before)
@@ -64,7 +64,7 @@ pub fn narrow_gaps(group: Group, loan: Loan, neighbors: Neighbors) -> List<Strok
   var sides = List<Stroke>()
   for feature, body in bodies {
     for edge in loan.before.shape(feature).edges {
-      for contact in loan.before.damage.contacts(edge, 2.0 * loan.tolerance) {
+      for contact in loan.before.damage.contacts(edge, 2.0 * loan.margin) {
         if bodies.get(contact.index) is some(other) and body < other {
           for span in contact.spans { sides.push(Stroke { line: edge.part(span) }) }
         }

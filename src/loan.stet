@@ -43,6 +43,7 @@ pub data Loan {
   unshared_marks: List<Text>,
   stated_tolerance: F64,
   tolerance: F64,  // the stated one, with an allowance for the alignment
+  margin: F64,     // Places are compared across the two maps by this, since the marks may be off.
 }
 
 pub type LoanError = no_canvas | no_tolerance | too_far | unaligned(AlignmentError)
@@ -70,6 +71,7 @@ pub fn Loan.new(before: MapFile, after: MapFile) -> Loan {
     unshared_marks,
     stated_tolerance,
     tolerance: stated_tolerance + fit.allowance(marks, corners) + touching,
+    margin: fit.margin(marks, corners, stated_tolerance) + touching,
   }
 }
 

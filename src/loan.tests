@@ -1,5 +1,5 @@
 import ./geometry { distance }
-import ./sketch { map }
+import ./sketch { map, portrait }
 
 test "places are in millimeters from the top left, wherever the first map's origin is" {
   var before = map(["c1: 30,290 60,290"])
@@ -35,4 +35,26 @@ test "maps that can't be placed are refused" {
   sliver = Canvas { top_left: (0.0, 0.0), bottom_right: (1e-320, 1.0), width_mm: 300.0 }
   expect Loan(MapFile { ..map([]), canvas: sliver }, map([])) fails :too_far
   expect Loan(map([]), MapFile { ..map([]), marks: [] }) fails :unaligned(:too_few_marks)
+}
+
+// The tolerance and the margin, for two maps of a portrait with these marks.
+fn allowed_for(first: Str, second: Str) -> Text {
+  loan = Loan(portrait([], first), portrait([], second))
+  "{loan.tolerance.to_fixed(3)} {loan.margin.to_fixed(3)}"
+}
+
+test "the margin is wider for marks that huddle, or that misfit by more than the tolerance" {
+  corners = "0,0 600,0 600,800 0,800"
+  expect allowed_for(corners, corners) == "0.500 1.207"
+  expect allowed_for("{corners} 300,400", "{corners} 301,400") == "1.394 1.700"
+  central = "250,350 350,350 350,450 250,450"
+  expect allowed_for(central, central) == "0.500 4.071"
+  cornered = "0,0 60,0 60,80 0,80"
+  expect allowed_for(cornered, cornered) == "0.500 10.013"
+}
+
+// The first map's marks are 2 mm from their center. The second's, once aligned, are 1.961 mm as a
+// root mean square, and the worst is 0.462 mm off.
+test "the margin goes by the spread of the second map's marks" {
+  expect allowed_for("298,400 302,400 300,398 300,402", "-3,0 3,0 0,-2 0,2") == "115.885 127.976"
 }

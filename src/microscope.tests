@@ -9,7 +9,7 @@ fn listed(loan: Loan) -> List<Text> {
 
 test "each place where a crack has grown is listed, the largest first" {
   expect listed(loan_of(["c1: 20,10 50,10"], ["k1: 15,10 61,10"]))
-    == ["growth 56,10 [0]", "growth 17,10 [0]"]
+    == ["growth 57,10 [0]", "growth 16,10 [0]"]
 }
 
 test "a join is listed first, with all that it joins" {
@@ -43,11 +43,11 @@ test "a loss is one place, even if it's so large that its rows are wide" {
 }
 
 test "what's displaced or too small to judge is listed once" {
-  loan = loan_of(["c1: 10,10 30,10"], ["k1: 10,12 30,12", "k2: 50,50 50.4,50"])
-  expect listed(loan) == ["displaced 20,12 [0]", "speck 50,50 [1]"]
+  loan = loan_of(["c1: 10,10 30,10"], ["k1: 10,15 30,15", "k2: 50,50 50.4,50"])
+  expect listed(loan) == ["displaced 20,15 [0]", "speck 50,50 [1]"]
 }
 
 test "a narrow gap that has closed is listed" {
   expect listed(loan_of(["c1: 10,10 30,10", "c2: 31.5,10 60,10"], ["k1: 10,10 60,10"]))
-    == ["narrow_gap 30,10 [0]"]
+    == ["narrow_gap 28,10 [0]"]
 }

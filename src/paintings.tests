@@ -11,6 +11,7 @@ import ./report
 import ./sketch
 
 const tolerance = 1.0
+const margin = 2.414
 
 fn step(edit rng: Rng, length: F64) -> Point {
   angle = rng.float() * 6.283
@@ -101,7 +102,7 @@ fn was_examined(at: Point, before: MapFile) -> Bool {
 
 fn is_clear_of_survey_edges(at: Point, before: MapFile) -> Bool {
   outlines = (before.examined else []) + before.not_examined
-  outlines.all(area => distance_to_chain(at, as_points(area + area[..1])) > tolerance * 1.01)
+  outlines.all(area => distance_to_chain(at, as_points(area + area[..1])) > margin * 1.01)
 }
 
 test "a redrawing within the tolerance shows no growth, and nothing missing" (seed: u32) {
@@ -112,13 +113,13 @@ test "a redrawing within the tolerance shows no growth, and nothing missing" (se
   }
 }
 
-test "growth is a tolerance from old damage, and where the first survey looked" (seed: u32) {
+test "growth is a margin from old damage, and where the first survey looked" (seed: u32) {
   var rng = random.new(seed)
   before = first_map(edit rng)
   for finding in compare(Loan(before, damaged(edit rng, before))).findings {
     for stroke in finding.changes.growth {
       for at in [stroke.line.from, stroke.line.middle(), stroke.line.to] {
-        expect distance_to_old(at, before, finding.changes.kind) >= tolerance
+        expect distance_to_old(at, before, finding.changes.kind) >= margin
         expect was_examined(at, before)
       }
     }
@@ -135,7 +136,7 @@ test "damage away from the old is growth where it was examined, and otherwise un
     changes = finding.changes
     for edge in finding.group.after.flat_map(feature => loan.after.shape(feature).edges) {
       at = edge.from.mix(edge.to, rng.float())
-      if distance_to_old(at, before, changes.kind) < tolerance * 1.01 { continue }
+      if distance_to_old(at, before, changes.kind) < margin * 1.01 { continue }
       expect spots.any(spot => spot.findings.has(index))
       if not is_clear_of_survey_edges(at, before) { continue }
       strokes = if was_examined(at, before) {

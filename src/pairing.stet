@@ -19,13 +19,13 @@ pub data Link { before: Size, after: Size }
 pub fn links(loan: Loan, traces: Traces) -> List<Link> {
   var found = List<Link>()
   for before, traced in traces.before {
-    for after in partners(loan.before.kind(before), traced, traces.after, loan.tolerance) {
+    for after in partners(loan.before.kind(before), traced, traces.after, loan.margin) {
       found.push(Link { before, after })
     }
   }
 
   for after, traced in traces.after {
-    for before in partners(loan.after.kind(after), traced, traces.before, loan.tolerance) {
+    for before in partners(loan.after.kind(after), traced, traces.before, loan.margin) {
       found.push(Link { before, after })
     }
   }
@@ -33,7 +33,7 @@ pub fn links(loan: Loan, traces: Traces) -> List<Link> {
   found + displaced_links(loan, traces, found)
 }
 
-// How far, in tolerances, a feature may have been drawn from its place and still be recognized.
+// How far, in margins, a feature may have been drawn from its place and still be recognized.
 const max_displacement = 3.0
 
 // Whether two features look like one that was drawn in the wrong place: each has a part that the
@@ -41,8 +41,8 @@ const max_displacement = 3.0
 pub fn is_displaced(link: Link, loan: Loan, traces: Traces) -> Bool {
   not traces.before[link.before].changed.is_empty()
     and not traces.after[link.after].changed.is_empty()
-    and displacement(link, loan) <= max_displacement * loan.tolerance
-    and loan.before.shape(link.before).is_like(loan.after.shape(link.after), loan.tolerance)
+    and displacement(link, loan) <= max_displacement * loan.margin
+    and loan.before.shape(link.before).is_like(loan.after.shape(link.after), loan.margin)
 }
 
 fn displacement(link: Link, loan: Loan) -> F64 {
@@ -54,7 +54,7 @@ fn displacement(link: Link, loan: Loan) -> F64 {
 fn displaced_links(loan: Loan, traces: Traces, by_position: [Link]) -> List<Link> {
   var paired_before = Set.of(by_position.map(link => link.before))
   var paired_after = Set.of(by_position.map(link => link.after))
-  reach = (max_displacement + 1.0) * loan.tolerance
+  reach = (max_displacement + 1.0) * loan.margin
   var candidates = List<Link>()
   for after, shape in loan.after.damage.shapes {
     if paired_after.has(after) { continue }
@@ -78,10 +78,10 @@ fn displaced_links(loan: Loan, traces: Traces, by_position: [Link]) -> List<Link
 // A feature with this fraction near the other map's damage is paired, however small it is.
 const nearly_all = 0.9
 
-fn partners(kind: Kind, traced: Trace, others: [Trace], tolerance: F64) -> List<Size> {
+fn partners(kind: Kind, traced: Trace, others: [Trace], margin: F64) -> List<Size> {
   var found = traced.overlaps.filter_map((other, overlap) => {
     is_smaller = traced.size <= others[other].size
-    if is_smaller and overlap >= least_overlap(kind, traced.size, tolerance) { other } else { none }
+    if is_smaller and overlap >= least_overlap(kind, traced.size, margin) { other } else { none }
   })
 
   if traced.shared >= nearly_all * traced.size and best_partner(traced, others) is some(other) {
@@ -92,10 +92,10 @@ fn partners(kind: Kind, traced: Trace, others: [Trace], tolerance: F64) -> List<
 }
 
 // How much the smaller of two features has to share with the larger. A crack that crosses another
-// at 30 degrees or more shares at most 4 tolerances with it, and at 12 degrees, 10.
-fn least_overlap(kind: Kind, size: F64, tolerance: F64) -> F64 {
+// at 30 degrees or more shares at most 4 margins with it, and at 12 degrees, 10.
+fn least_overlap(kind: Kind, size: F64, margin: F64) -> F64 {
   match kind {
-    :crack => (size / 2.0).clamp(4.0 * tolerance, 10.0 * tolerance)
+    :crack => (size / 2.0).clamp(4.0 * margin, 10.0 * margin)
     :loss => size / 4.0
   }
 }

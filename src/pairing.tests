@@ -18,14 +18,14 @@ test "features are paired by where they are, and not by their ids or their direc
 }
 
 test "cracks that cross or branch aren't the same crack" {
-  other = each("k2: 30,0 30,20", "k2: 30,10 30,13", "k2: 30,8.5 30,11.5", "k2: 20,4 40,16")
+  other = each("k2: 30,0 30,20", "k2: 30,10 30,13", "k2: 30,6.4 30,13.6", "k2: 20,4 40,16")
   expect paired(["c1: 10,10 50,10"], ["k1: 10,10 50,10", other]) == "c1+k1 k2"
 }
 
 test "a crack may be drawn in other pieces" {
   expect paired(["c1: 10,10 30,10", "c2: 40,10 60,10"], ["k1: 10,10 60,10"]) == "c1+c2+k1"
   expect paired(["c1: 10,10 60,10"], ["k1: 10,10 58,10", "k2: 58,10 60,10"]) == "c1+k1+k2"
-  expect paired(["c1: 0,9 99,9", "c2: 99,9 200,9"], ["k1: 0,9 115,9", "k2: 115,9 200,9"])
+  expect paired(["c1: 0,9 99,9", "c2: 99,9 200,9"], ["k1: 0,9 136,9", "k2: 136,9 200,9"])
     == "c1+c2+k1+k2"
 }
 

@@ -32,7 +32,8 @@ fn alignment(loan: Loan) -> Text {
   text.add("Scale: one unit of the second map is {fit.transform.turn.length().to_fixed(4)} mm.\n")
   text.add("Tolerance: {loan.stated_tolerance.without_exponent()} mm as stated, ")
   text.add("and {loan.tolerance.to_fixed(3)} mm allowing for the alignment.\n")
-  text + "Growth counts only what lies beyond that tolerance.\n"
+  text.add("Margin: {loan.margin.to_fixed(3)} mm, since the marks may be off too.\n")
+  text + "Growth counts only what lies beyond that margin.\n"
 }
 
 fn summary(loan: Loan, all: [Finding]) -> Text {

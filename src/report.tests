@@ -10,13 +10,13 @@ fn section(loan: Loan, title: Str) -> Text {
 test "each finding has a line" {
   loan = half_examined(
     ["c1: 10,10 50,10", "c2: 10,50 50,50"],
-    ["k1: 10,10 30,10", "k2: 30,10 51.01,10", "m1: 140,10 160,10 160,20 140,20"],
+    ["k1: 10,10 30,10", "k2: 30,10 52.42,10", "m1: 140,10 160,10 160,20 140,20"],
   )
   expect section(loan, "FINDINGS") == """
     No.  Kind   Verdict           Growth    Unknown  First map -> second map
       1  crack  grown            <0.1 mm          -  c1 -> k1, k2
       2  crack  not found              -          -  c2 -> (none)
-      3  loss   partly unknown  90.0 mm²  110.0 mm²  (none) -> m1
+      3  loss   partly unknown  75.9 mm²  124.1 mm²  (none) -> m1
     """
   expect section(loan, "SUMMARY") == """
     Features: 2 on the first map, 3 on the second.
@@ -29,16 +29,16 @@ test "growth is added up by region, apart from what's unknown" {
     half_examined(["c1: 10,10 50,10"], ["k1: 10,10 210,10", "m1: 140,250 160,250 160,260 140,260"])
   expect section(loan, "GROWTH BY REGION") == """
     Region         Crack growth  Loss growth  Unknown cracks  Unknown losses
-    top left            49.0 mm            -               -               -
-    top center          49.0 mm            -         51.0 mm               -
+    top left            47.6 mm            -               -               -
+    top center          47.6 mm            -         52.4 mm               -
     top right                 -            -         10.0 mm               -
     middle left               -            -               -               -
     center                    -            -               -               -
     middle right              -            -               -               -
     bottom left               -            -               -               -
-    bottom center             -     90.0 mm²               -       110.0 mm²
+    bottom center             -     75.9 mm²               -       124.1 mm²
     bottom right              -            -               -               -
-    Total               98.0 mm     90.0 mm²         61.0 mm       110.0 mm²
+    Total               95.2 mm     75.9 mm²         62.4 mm       124.1 mm²
     """
 }
 
@@ -56,7 +56,7 @@ test "the first map may name its own regions" {
 test "each place for the microscope has a line" {
   expect section(loan_of(["c1: 10,10 50,10"], ["k1: 10,10 55,10"]), "UNDER THE MICROSCOPE") == """
        X     Y  Region    Kind     Size  Why                           Findings
-    53.0  10.0  top left  crack  4.0 mm  growth: are its edges fresh?  1
+    53.7  10.0  top left  crack  2.6 mm  growth: are its edges fresh?  1
     """
 }
 

@@ -5,8 +5,9 @@ import ./model { points }
 
 pub fn positions(text: Str) -> List<Position> { points(text).map(at => (at.x, at.y)) }
 
-// Returns a map of a canvas that's 300 mm square, with a tolerance of 1 mm. A feature is written as
-// "c1: 0,0 10,5", and it's a loss if its id starts with "l" or "m".
+// Returns a map of a canvas that's 300 mm square, with a tolerance of 1 mm, and so a margin of
+// 2.414 mm. A feature is written as "c1: 0,0 10,5", and it's a loss if its id starts with "l" or
+// "m".
 pub fn map(features: [Str]) -> MapFile {
   var file = MapFile {
     canvas: Canvas { top_left: (0.0, 0.0), bottom_right: (300.0, 300.0), width_mm: 300.0 },
@@ -42,7 +43,8 @@ pub fn half_examined(before: [Str], after: [Str]) -> Loan {
   Loan(first, map(after))
 }
 
-// The same as `map`, on a canvas of 600 x 800 mm with a tolerance of 0.5 mm.
+// The same as `map`, on a canvas of 600 x 800 mm with a tolerance of 0.5 mm. With these marks,
+// the margin is 1.207 mm.
 pub fn portrait(features: [Str], marks: Str = "0,0 600,0 600,800 0,800") -> MapFile {
   MapFile {
     ..map(features),

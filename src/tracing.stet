@@ -14,24 +14,24 @@ pub data Trace {
 // Traces a feature of the second map. What has changed is growth, and that includes paint that has
 // flaked along an old crack, or a crack in the filling of an old loss.
 pub fn trace_after(loan: Loan, feature: Size) -> Trace {
-  follow(loan.after, feature, loan.before, loan.tolerance, [loan.after.kind(feature)])
+  follow(loan, loan.after, feature, loan.before, [loan.after.kind(feature)])
 }
 
 // Traces a feature of the first map. What has changed wasn't found again. A crack that went with
 // the paint around it isn't missed.
 pub fn trace_before(loan: Loan, feature: Size) -> Trace {
-  follow(loan.before, feature, loan.after, loan.tolerance, [loan.before.kind(feature), :loss])
+  follow(loan, loan.before, feature, loan.after, [loan.before.kind(feature), :loss])
 }
 
 const rows_per_tolerance = 4.0
 
 // A part of the feature is accounted for if it's near the other's damage of one of these kinds.
-fn follow(own: Survey, feature: Size, other: Survey, tolerance: F64, kinds: [Kind]) -> Trace {
+fn follow(loan: Loan, own: Survey, feature: Size, other: Survey, kinds: [Kind]) -> Trace {
   var traced = Trace {}
-  for stroke in own.shape(feature).strokes(tolerance / rows_per_tolerance) {
+  for stroke in own.shape(feature).strokes(loan.tolerance / rows_per_tolerance) {
     size = own.kind(feature).measure([stroke])
     var near = List<Span>(), near_alike = List<Span>()
-    for contact in other.damage.contacts(stroke.line, tolerance) {
+    for contact in other.damage.contacts(stroke.line, loan.margin) {
       kind = other.kind(contact.index)
       if kinds.has(kind) { near.extend(contact.spans) }
       if kind != own.kind(feature) { continue }
@@ -41,7 +41,7 @@ fn follow(own: Survey, feature: Size, other: Survey, tolerance: F64, kinds: [Kin
 
     traced.size += size
     traced.shared += size * share(near_alike)
-    parts = divide(near, other.coverage.unexamined(stroke.line, tolerance))
+    parts = divide(near, other.coverage.unexamined(stroke.line, loan.margin))
     for span in parts.changed { traced.changed.push(stroke.part(span)) }
     for span in parts.unknown { traced.unknown.push(stroke.part(span)) }
   }
@@ -54,10 +54,10 @@ fn share(held: [Span]) -> F64 { 1.0 - spans.gaps(held).sum(gap => gap.high() - g
 
 data Division { changed: List<Span>, unknown: List<Span> }
 
-// Sorts out a line, given its parts that are within the tolerance of the other map's damage, and
+// Sorts out a line, given its parts that are within the margin of the other map's damage, and
 // its parts that the other survey didn't examine.
 fn divide(near: [Span], unexamined: [Span]) -> Division {
-  // Nothing within the tolerance has changed, and nor has anything that wasn't examined.
+  // Nothing within the margin has changed, and nor has anything that wasn't examined.
   claim every tick in 0..spans.ticks_per_line {
     if depth(near, tick) > 0 or depth(unexamined, tick) > 0 { depth(result.changed, tick) == 0 }
   }
