@@ -123,3 +123,12 @@ test "marks that are drawn a little off don't make a crack under a label new" {
   expect labels(Loan(before, portrait(["k1: 150.3,110 150.3,140"], marks_too_far_left)))
     == "unknown"
 }
+
+// These marks are drawn 0.49 mm too near their center. The fit then enlarges the whole map by 11%,
+// which moves the crack 52.6 mm, though the margin is 50.5 mm.
+test "a crack under a label isn't new when the alignment puts it off the canvas" {
+  var before = portrait([], "295,400 305,400 300,395 300,405")
+  before.not_examined = [positions("0,20 30,20 30,50 0,50")]
+  after = portrait(["k1: 0.2,20.2 1.2,20.2"], "295.49,400 304.51,400 300,395.49 300,404.51")
+  expect labels(Loan(before, after)) == "unknown"
+}
