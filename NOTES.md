@@ -1,7 +1,8 @@
 # Notes
 
 ## Open questions about the spec
-None.
+- **What about damage that the alignment puts off the canvas?** The margin isn't always enough there, if the marks huddle. So that hidden damage is still never new, a line's parts off the canvas are compared with unexamined places by the margin's formula with d taken to the line's further end, if that gives more. Old damage is compared by the plain margin, so at worst it can show growth off the canvas.
+- **Should damage just over the canvas's edge count as examined?** It does, up to the margin, since it can't be told from damage on the edge. So damage that really lies there, such as on a tacking edge, can be called new unless `not_examined` covers it.
 
 ## Rules that must always hold
 1. A difference smaller than the drawing tolerance is never reported as growth. If every mark and every point of damage is drawn within the stated tolerance of its place, an unchanged painting shows no growth on the canvas, wherever its marks are.

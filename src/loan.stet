@@ -6,6 +6,7 @@ import ./map_file { Canvas, MapFile, Outline, Position }
 import ./regions { Regions }
 import ./segments { Segment }
 import ./shapes { Contact, Layer, Shape, Stroke, touching }
+import ./spans { Span }
 
 pub table Kind | unit: Str {
   crack        | "mm"
@@ -34,6 +35,7 @@ pub fn Survey.contacts(self, line: Segment, reach: F64, kind: Kind) -> List<Cont
 }
 
 pub data Loan {
+  canvas: Shape,
   canvas_size: Point,
   regions: Regions,
   before: Survey,
@@ -61,11 +63,13 @@ pub fn Loan.new(before: MapFile, after: MapFile) -> Loan {
   corners = [point(0.0, 0.0), point(canvas_size.x, 0.0), canvas_size, point(0.0, canvas_size.y)]
   (marks, unshared_marks) = pair_marks(before, after, frame)
   fit = alignment.align(marks, stated_tolerance) catch e { fail LoanError.unaligned(e) }
+  outline = Shape.outline(corners)
   Loan {
+    canvas: outline,
     canvas_size,
     regions: regions_of(before, frame, canvas_size),
-    before: survey(before, frame, Shape.outline(corners)),
-    after: survey(after, fit.transform, Shape.outline(corners)),
+    before: survey(before, frame, outline),
+    after: survey(after, fit.transform, outline),
     alignment: fit,
     marks,
     unshared_marks,
@@ -73,6 +77,17 @@ pub fn Loan.new(before: MapFile, after: MapFile) -> Loan {
     tolerance: stated_tolerance + fit.allowance(marks, corners) + touching,
     margin: fit.margin(marks, corners, stated_tolerance) + touching,
   }
+}
+
+// Returns the parts of a line that may lie where a survey didn't look. They may overlap.
+pub fn Loan.unexamined(self, coverage: Coverage, line: Segment) -> List<Span> {
+  found = coverage.unexamined(line, @margin)
+  off_canvas = spans.gaps(@canvas.near(line, touching))
+  if off_canvas.is_empty() { return found }
+
+  // The alignment can put damage off the canvas, and further from its place than the margin allows.
+  wider = max(@margin, @alignment.margin(@marks, [line.from, line.to], @stated_tolerance))
+  found + spans.inside(coverage.unexamined(line, wider), off_canvas)
 }
 
 // Returns the transform from the first map's coordinates to the canvas.

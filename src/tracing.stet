@@ -41,7 +41,7 @@ fn follow(loan: Loan, own: Survey, feature: Size, other: Survey, kinds: [Kind]) 
 
     traced.size += size
     traced.shared += size * share(near_alike)
-    parts = divide(near, other.coverage.unexamined(stroke.line, loan.margin))
+    parts = divide(near, loan.unexamined(other.coverage, stroke.line))
     for span in parts.changed { traced.changed.push(stroke.part(span)) }
     for span in parts.unknown { traced.unknown.push(stroke.part(span)) }
   }
