@@ -8,7 +8,7 @@
 1. A difference smaller than the drawing tolerance is never reported as growth. If every mark and every point of damage is drawn within the stated tolerance of its place, an unchanged painting shows no growth on the canvas, wherever its marks are.
 2. With such a drawing, damage where the first survey didn't look is marked unknown, and is never called new or counted as growth.
 3. Every crack and loss of both maps is in the report's findings exactly once.
-4. Damage that really has spread, where the first survey looked, is reported and sent to the microscope.
+4. Damage that really has spread, where the first survey looked, is reported and sent to the microscope. A finding that reaches beyond the tolerance (allowing for the alignment) from all old damage of its kind is never "unchanged", and is always listed for the microscope.
 5. The origin, scale and orientation of the second map don't change the findings, and maps whose marks disagree are refused.
 6. All growth is counted in exactly one region.
 
@@ -17,16 +17,17 @@
 - Below, "the tolerance" is the one that allows for the alignment: the stated one plus the worst mark's misfit, times more if the marks huddle together.
 - Maps are refused if the marks' root mean square misfit is over the stated tolerance. A map that's stretched more one way than the other, or seen in perspective, isn't corrected.
 - Whatever is within the margin of an unexamined place is unexamined too. The canvas's own edge is the exception: damage up to a margin over it counts as examined, and further out it's unknown unless `examined` covers it.
-- Damage that's within the margin of what the first map drew is old, even in an unexamined area.
+- Damage that's within the margin of what the first map drew is old or doubtful, even in an unexamined area.
+- Only a doubtful finding has its doubtful parts listed. One with another verdict is listed for that verdict's reasons.
 - Cracks are only compared with cracks, and losses with losses. So paint that flakes along an old crack is a new loss, and a crack inside an old loss is a new crack.
 - Two cracks are paired if half of the shorter runs within the margin of the longer, though at least 4 margins of it must, and 10 are always enough. Two losses are paired if a quarter of the smaller is that close to the larger. A feature with 90% that close to the other map's damage is paired with its best match in any case.
 - Growth joins old features if it comes within the margin of two that didn't touch, where features touch if they're within the tolerance of each other. A feature that's only met by another's growth keeps its own verdict, and is listed with the join under the microscope.
 - A gap is too narrow to show growth if it's at most two margins wide.
 - A feature is displaced, and has no growth, only if each map shows a part that the other lacks. So a straight crack that has lost about as much at one end as it gained at the other is displaced.
 - A feature whose points are all closer together than the tolerance is never growth, but it's listed for the microscope.
-- A loss's growth is measured in rows a quarter of a tolerance wide, or 1/4096 of its height if that's more, so its area is approximate. Features that overlap on one map are each counted.
+- A loss's growth or doubtful part is measured in rows a quarter of a tolerance wide, or 1/4096 of its height if that's more. So its area is approximate, and a part inside the outline that's thinner than a row can be missed. Features that overlap on one map are each counted.
 - An outline that crosses itself encloses all that it winds around.
 - Where regions overlap, the first one listed counts. What's in none is "(elsewhere)". The second map's `canvas` and `regions` aren't used.
-- Changes that are within the tolerance of each other are one place for the microscope. Its list goes: joins, growth, new damage, narrow gaps, unknown, displaced, specks, not found, not rechecked. Within each, losses come before cracks, and larger before smaller.
+- Changes that are within the tolerance of each other are one place for the microscope. Its list goes: joins, growth, new damage, doubtful parts, narrow gaps, unknown, displaced, specks, not found, not rechecked. Within each, losses come before cracks, and larger before smaller.
 - A map is refused for an unknown field, or an id, mark or region name that's repeated, blank or holds a control character.
 - So that rounding can't matter, coordinates have to be within a billion of 0, lengths from 0.001 mm to 1 km, and points within 2 km of the canvas.

@@ -59,6 +59,7 @@ Growth is the part of the second map's damage that's further than the margin fro
 | not found, partly found | The second survey looked, and didn't draw it, or not all of it. |
 | inside a loss | An old crack whose paint is gone. |
 | not rechecked | The second survey didn't look at some or all of it. |
+| doubtful | None of those, but some of it is further from all old damage of its kind than the tolerance that allows for the alignment. That may be growth or the drawing, so it's listed for the microscope, and adds nothing to any region. |
 | unchanged | None of those. |
 
 [NOTES.md](NOTES.md) has the finer rules.
@@ -68,8 +69,9 @@ Proved, for every run that produces a report:
 - Every feature of both maps is in exactly one finding. Printing the findings is only tested.
 - Once the parts of a line that are near old damage, and the parts that weren't examined, have been found, none of either is growth, and all that isn't near old damage is growth or unknown, exactly once. Finding those parts is only tested, as is setting aside displaced features and specks.
 - A finding is called new just when it has growth, no unknown part and nothing on the first map. It's called grown, joined, new or partly unknown just when it has growth, and unknown just when it has an unknown part and no growth.
+- A finding is never called unchanged if a part of it is found to be further than the tolerance, allowing for the alignment, from all old damage of its kind. Finding such parts, and listing them for the microscope, are only tested.
 - Each part of a line is given to exactly one region. That it's the right region, and the sums, are only tested.
 
 Checked on every run: the marks fit to within the tolerance, as a root mean square.
 
-Only tested: the alignment, the margin, all distances and areas, which features are paired, joins, and the microscope's list. Random paintings are checked against separate, plain geometry: growth is never within the margin or outside the examined area, other damage isn't missed, and the second map's coordinates make no difference. Others have misdrawn marks, placed anywhere: an unchanged painting shows no growth on the canvas, and damage where the first survey didn't look is unknown. A script checks every finding of a painting with 22,500 of them, which takes the program about 4 seconds and 270 MB.
+Only tested: the alignment, the margin, all distances and areas, which features are paired, joins, and the microscope's list. Random paintings are checked against separate, plain geometry: growth is never within the margin or outside the examined area, other damage isn't missed, what's beyond the tolerance is listed for the microscope, and the second map's coordinates make no difference. Others have misdrawn marks, placed anywhere: an unchanged painting shows no growth on the canvas, and damage where the first survey didn't look is unknown. A script checks every finding of a painting with 22,500 of them, which takes the program about 4 seconds and 270 MB.

@@ -1,31 +1,38 @@
-// Collects the parts of a group that differ between the maps by more than the margin.
+// Collects the parts of a group that differ between the maps by more than the margin, or that may.
 import ./joins { Neighbors }
 import ./loan { Kind, Loan }
 import ./pairing { Group, Link, Traces }
 import ./shapes { Stroke }
+import ./tracing { beyond_tolerance }
 
 pub data Changes {
   kind: Kind,
-  growth: List<Stroke>,
-  unknown: List<Stroke>,    // where the first survey didn't look
-  missing: List<Stroke>,    // what the second survey didn't find
-  unchecked: List<Stroke>,  // where the second survey didn't look
+  growth: List<Stroke> = [],
+  unknown: List<Stroke> = [],    // where the first survey didn't look
+  missing: List<Stroke> = [],    // what the second survey didn't find
+  unchecked: List<Stroke> = [],  // where the second survey didn't look
 
   // These differ too, but the drawing may be to blame, so they aren't growth.
-  displaced: List<Stroke>,
-  specks: List<Stroke>,
-  narrow_gaps: List<Stroke>,  // where old damage may have joined
+  displaced: List<Stroke> = [],
+  specks: List<Stroke> = [],
+  narrow_gaps: List<Stroke> = [],  // where old damage may have joined
+  doubtful: List<Stroke> = [],     // what's beyond the tolerance, if nothing else was found
+}
+
+pub fn Changes.is_empty(self) -> Bool { self == Changes { kind: @kind } }
+
+// Whether none of the second map's drawing of a group is found to be beyond the tolerance.
+pub spec fn is_within_tolerance(group: Group, loan: Loan) -> Bool {
+  every feature in group.after { beyond_tolerance(loan, feature).is_empty() }
 }
 
 pub fn Changes.new(group: Group, loan: Loan, traces: Traces, neighbors: Neighbors) -> Changes {
+  claim if result.is_empty() { is_within_tolerance(group, loan) }
+
   var found = Changes {
     kind: kind_of(group, loan),
-    growth: [],
     unknown: group.after.flat_map(feature => traces.after[feature].unknown),
-    missing: [],
     unchecked: group.before.flat_map(feature => traces.before[feature].unknown),
-    displaced: [],
-    specks: [],
     narrow_gaps: joins.narrow_gaps(group, loan, neighbors),
   }
 
@@ -41,6 +48,10 @@ pub fn Changes.new(group: Group, loan: Loan, traces: Traces, neighbors: Neighbor
     is_speck = loan.after.shape(feature).is_smaller_than(loan.tolerance)
     edit part = if is_speck { found.specks } else { found.growth }
     part.extend(traces.after[feature].changed)
+  }
+
+  if found.is_empty() {
+    found.doubtful = group.after.flat_map(feature => beyond_tolerance(loan, feature))
   }
 
   found

@@ -1,5 +1,5 @@
 // Compares the two surveys, and returns a finding for each group of features.
-import ./changes { Changes }
+import ./changes { Changes, is_within_tolerance }
 import ./joins { Neighbors }
 import ./loan { Loan }
 import ./pairing { Group, Traces, accounts_for }
@@ -20,6 +20,11 @@ pub fn compare(loan: Loan) -> Comparison {
     loan.after.ids.size,
   )
   claim every finding in result.findings { is_supported(finding) }
+
+  // Small growth never vanishes into "unchanged".
+  claim every finding in result.findings {
+    if finding.verdict is :unchanged { is_within_tolerance(finding.group, loan) }
+  }
 
   traces = Traces(loan)
   groups = pairing.groups(loan.before.ids.size, loan.after.ids.size, pairing.links(loan, traces))
@@ -61,6 +66,7 @@ fn find_growth(groups: [Group], all: [Changes], loan: Loan, neighbors: Neighbors
 
 fn judge(group: Group, take changes: Changes, is_joining: Bool) -> Finding {
   claim result.group == group and is_supported(result)
+  claim if result.verdict is :unchanged { (old changes).is_empty() }
 
   evidence = Evidence {
     drawn_in: drawn_in(group),
@@ -72,6 +78,7 @@ fn judge(group: Group, take changes: Changes, is_joining: Bool) -> Finding {
     has_speck: not changes.specks.is_empty(),
     has_missing: not changes.missing.is_empty(),
     has_unchecked: not changes.unchecked.is_empty(),
+    is_doubtful: not changes.doubtful.is_empty(),
   }
 
   Finding { group, changes, verdict: verdicts.verdict(evidence) }

@@ -111,10 +111,34 @@ test "a gap too narrow to show growth has possibly joined" {
   expect verdicts_of([before[0], "c2: 34.9,10 60,10"], ["k1: 10,10 60,10"]) == "joined"
 }
 
+test "what's beyond the tolerance but within the margin is doubtful" {
+  crack = ["c1: 10,10 50,10"]
+  expect verdicts_of(crack, ["k1: 10,10 51,10"]) == "unchanged"
+  expect verdicts_of(crack, [each("k1: 10,10 51.001,10", "k1: 10,10 52.414,10", "k1: 10,12 50,12")])
+    == "doubtful"
+  expect verdicts_of(crack, [crack[0], each("k2: 10,12 50,12", "k2: 30,8.5 30,11.5")]) == "doubtful"
+  expect verdicts_of(crack, [crack[0], "k2: 30,12 30.1,12"]) == "doubtful"
+  expect verdicts_of(["l1: 10,10 20,10 20,20"], ["m1: 12,10 22,10 22,20"]) == "doubtful"
+  expect labels(half_examined(["c1: 100,10 150,10"], ["k1: 100,10 152,10"])) == "doubtful"
+}
+
+test "any old damage of the same kind removes a doubt, and none of the other kind does" {
+  before = ["c1: 10,10 50,10", "c2: 52,0 52,20"]
+  expect verdicts_of(before, ["k1: 10,10 52,10", before[1]]) == "unchanged, unchanged"
+  loss = "l1: 50,0 60,0 60,20 50,20"
+  expect verdicts_of([before[0], loss], ["k1: 10,10 52,10", loss]) == "doubtful, unchanged"
+}
+
+test "an island that falls out of a ring of losses is doubtful, though the outline is the same" {
+  ring = ["l1: 0,0 30,0 30,13 13,13 13,30 0,30", "l2: 30,0 30,30 0,30 0,17 17,17 17,0"]
+  expect verdicts_of(ring, ["m1: 0,0 30,0 30,30 0,30"]) == "doubtful"
+}
+
 test "marks that are drawn a little off don't make a crack grow" {
   before = portrait(["c1: 100,100 140,100"])
   after = portrait(["k1: 100,100 140.3,100"], marks_too_far_left)
   expect compare(Loan(before, after)).growth.is_empty()
+  expect labels(Loan(before, after)) == "doubtful"
 }
 
 test "marks that are drawn a little off don't make a crack under a label new" {

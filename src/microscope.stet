@@ -11,6 +11,7 @@ pub table Reason | question: Str {
   join           | "join: is it continuous?"
   growth         | "growth: are its edges fresh?"
   new            | "new: are its edges fresh?"
+  doubtful       | "doubtful: growth, or the drawing?"
   narrow_gap     | "narrow gap: has it closed?"
   unknown        | "not examined before: old or fresh?"
   displaced      | "displaced: is it the same damage?"
@@ -29,6 +30,7 @@ fn Spot.new(reason: Reason, patch: Patch) -> Spot {
 pub fn spots(loan: Loan, compared: Comparison) -> List<Spot> {
   all = compared.findings.map(finding => finding.changes)
   var found = compared.growth.map(growth => growth_spot(growth, compared.findings))
+  found += spots_for(:doubtful, all, loan, changes => changes.doubtful)
   found += spots_for(:narrow_gap, all, loan, changes => changes.narrow_gaps)
   found += spots_for(:unknown, all, loan, changes => changes.unknown)
   found += spots_for(:displaced, all, loan, changes => changes.displaced)

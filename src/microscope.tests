@@ -51,3 +51,22 @@ test "a narrow gap that has closed is listed" {
   expect listed(loan_of(["c1: 10,10 30,10", "c2: 31.5,10 60,10"], ["k1: 10,10 60,10"]))
     == ["narrow_gap 28,10 [0]"]
 }
+
+test "doubts come after new damage and before narrow gaps" {
+  loan = loan_of(
+    ["c1: 10,10 30,10", "c2: 31.5,10 60,10", "c3: 10,50 30,50", "l1: 10,70 20,70 20,80 10,80"],
+    ["k1: 10,10 60,10", "k2: 8.6,50 32.4,50", "k3: 10,90 12,90", "m1: 10,70 21.4,70 21.4,80 10,80"],
+  )
+  expect listed(loan) == [
+    "new 11,90 [3]",
+    "doubtful 21,75 [2]",
+    "doubtful 32,50 [1]",
+    "doubtful 9,50 [1]",
+    "narrow_gap 28,10 [0]",
+  ]
+}
+
+test "a finding with another verdict keeps it, and is listed for that alone" {
+  expect listed(loan_of(["c1: 10,10 50,10"], ["k1: 8,10 30,10"])) == ["missing 41,10 [0]"]
+  expect listed(loan_of(["c1: 10,10 50,10"], ["k1: 8,10 60,10"])) == ["growth 56,10 [0]"]
+}

@@ -1,6 +1,7 @@
 // Tries the rules in NOTES.md on random paintings. Their damage is crowded into one corner, so that
 // features often cross and touch.
 import random { Rng }
+import ./changes { Changes }
 import ./comparison { compare }
 import ./geometry { Point, point }
 import ./loan { Kind, Loan }
@@ -8,6 +9,7 @@ import ./map_file { Crack, Loss, MapFile, Position }
 import ./microscope
 import ./model { distance_to_area, distance_to_chain }
 import ./report
+import ./shapes { Stroke }
 import ./sketch
 
 const tolerance = 1.0
@@ -95,6 +97,10 @@ fn distance_to_old(at: Point, before: MapFile, kind: Kind) -> F64 {
   distances.min() else F64.infinity()
 }
 
+fn lies_on(at: Point, strokes: [Stroke]) -> Bool {
+  strokes.any(stroke => distance_to_chain(at, [stroke.line.from, stroke.line.to]) < 1e-6)
+}
+
 fn was_examined(at: Point, before: MapFile) -> Bool {
   is_inside = (before.examined else []).all(area => distance_to_area(at, as_points(area)) == 0.0)
   is_inside and before.not_examined.all(area => distance_to_area(at, as_points(area)) > 0.0)
@@ -145,7 +151,35 @@ test "damage away from the old is growth where it was examined, and otherwise un
         changes.unknown
       }
 
-      expect strokes.any(stroke => distance_to_chain(at, [stroke.line.from, stroke.line.to]) < 1e-6)
+      expect lies_on(at, strokes)
+    }
+  }
+}
+
+test "what's beyond the tolerance is never unchanged, and is listed for the microscope" (
+  seed: u32,
+) {
+  var rng = random.new(seed)
+  before = first_map(edit rng)
+  var after = if rng.chance(0.5) { damaged(edit rng, before) } else { copy before }
+  slip = margin * rng.float()
+  move_damage(edit after, at => at + step(edit rng, slip))
+  loan = Loan(before, after)
+  compared = compare(loan)
+  spots = microscope.spots(loan, compared)
+  for index, finding in compared.findings {
+    Changes { kind, doubtful, .. } = finding.changes
+    expect (finding.verdict is :doubtful) == not doubtful.is_empty()
+    for stroke in doubtful {
+      expect tolerance <= distance_to_old(stroke.line.middle(), before, kind) < margin * 1.01
+    }
+
+    for edge in finding.group.after.flat_map(feature => loan.after.shape(feature).edges) {
+      for at in [edge.from, edge.from.mix(edge.to, rng.float()), edge.to] {
+        if distance_to_old(at, before, kind) < tolerance * 1.01 { continue }
+        expect finding.verdict is not :unchanged and spots.any(spot => spot.findings.has(index))
+        if finding.verdict is :doubtful { expect lies_on(at, doubtful) }
+      }
     }
   }
 }

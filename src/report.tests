@@ -74,3 +74,9 @@ test "a narrow gap has no size" {
 test "an undamaged painting has no findings" {
   expect section(loan_of([], []), "FINDINGS") == "None."
 }
+
+test "a doubtful loss is sized for the microscope, but adds nothing to any region" {
+  loan = loan_of(["l1: 10,10 20,10 20,20 10,20"], ["m1: 10,10 22,10 22,20 10,20"])
+  expect section(loan, "UNDER THE MICROSCOPE").contains("loss  10.0 mm²  doubtful: growth, or")
+  expect section(loan, "GROWTH BY REGION") == section(loan_of([], []), "GROWTH BY REGION")
+}

@@ -23,12 +23,25 @@ pub fn trace_before(loan: Loan, feature: Size) -> Trace {
   follow(loan, loan.before, feature, loan.after, [loan.before.kind(feature), :loss])
 }
 
+// Returns the parts of a feature of the second map that are further than the tolerance from all old
+// damage of its kind, whether or not they're within the margin.
+pub fn beyond_tolerance(loan: Loan, feature: Size) -> List<Stroke> {
+  strokes_of(loan, loan.after, feature).flat_map(stroke => {
+    contacts = loan.before.contacts(stroke.line, loan.tolerance, loan.after.kind(feature))
+    spans.gaps(contacts.flat_map(contact => contact.spans)).map(span => stroke.part(span))
+  })
+}
+
 const rows_per_tolerance = 4.0
+
+fn strokes_of(loan: Loan, own: Survey, feature: Size) -> List<Stroke> {
+  own.shape(feature).strokes(loan.tolerance / rows_per_tolerance)
+}
 
 // A part of the feature is accounted for if it's near the other's damage of one of these kinds.
 fn follow(loan: Loan, own: Survey, feature: Size, other: Survey, kinds: [Kind]) -> Trace {
   var traced = Trace {}
-  for stroke in own.shape(feature).strokes(loan.tolerance / rows_per_tolerance) {
+  for stroke in strokes_of(loan, own, feature) {
     size = own.kind(feature).measure([stroke])
     var near = List<Span>(), near_alike = List<Span>()
     for contact in other.damage.contacts(stroke.line, loan.margin) {

@@ -14,6 +14,7 @@ pub table Verdict | label: Str        | is_growth: Bool {
   partly_found    | "partly found"    | false
   inside_loss     | "inside a loss"   | false
   not_rechecked   | "not rechecked"   | false
+  doubtful        | "doubtful"        | false
   unchanged       | "unchanged"       | false
 }
 
@@ -29,6 +30,7 @@ pub data Evidence {
   has_speck: Bool = false,      // Something has appeared that's smaller than the tolerance.
   has_missing: Bool = false,    // The second survey looked, and didn't find some of it.
   has_unchecked: Bool = false,  // The second survey didn't look at some of it.
+  is_doubtful: Bool = false,    // Some of it is beyond the tolerance, though within the margin.
 }
 
 pub fn verdict(seen: Evidence) -> Verdict {
@@ -45,6 +47,10 @@ pub fn verdict(seen: Evidence) -> Verdict {
   // Nobody is reassured while there's anything to look at.
   claim (result is :unchanged)
     == (seen == Evidence { drawn_in: :both, is_joining: seen.is_joining })
+
+  // A doubt only takes the place of "unchanged".
+  claim (result is :doubtful)
+    == (seen == Evidence { drawn_in: :both, is_joining: seen.is_joining, is_doubtful: true })
 
   if seen.has_growth {
     if seen.drawn_in is not :second_only {
@@ -66,7 +72,7 @@ pub fn verdict(seen: Evidence) -> Verdict {
 
   if seen.has_unchecked { return :not_rechecked }
   match seen.drawn_in {
-    :both => :unchanged
+    :both => if seen.is_doubtful { :doubtful } else { :unchanged }
     :first_only => :inside_loss
     :second_only => panic("a feature that lies wholly on old damage is paired with it")
   }
