@@ -38,6 +38,7 @@ CASES = [
     (crack, "new", [], [(2, 18)]),
     (crack, "not found", [(2, 18)], []),
     (loss, "unchanged", [(3,)], [(3,)]),
+    (loss, "doubtful", [(3,)], [(3.75,)]),
     (loss, "grown", [(3,)], [(5,)]),
     (loss, "new", [], [(3,)]),
 ]
