@@ -82,12 +82,15 @@ pub fn Loan.new(before: MapFile, after: MapFile) -> Loan {
 // Returns the parts of a line that may lie where a survey didn't look. They may overlap.
 pub fn Loan.unexamined(self, coverage: Coverage, line: Segment) -> List<Span> {
   found = coverage.unexamined(line, @margin)
-  off_canvas = spans.gaps(@canvas.near(line, touching))
-  if off_canvas.is_empty() { return found }
+  if @is_on_canvas(line.from) and @is_on_canvas(line.to) { return found }
 
   // The alignment can put damage off the canvas, and further from its place than the margin allows.
   wider = max(@margin, @alignment.margin(@marks, [line.from, line.to], @stated_tolerance))
-  found + spans.inside(coverage.unexamined(line, wider), off_canvas)
+  found + spans.without(coverage.unexamined(line, wider), @canvas.near(line, touching))
+}
+
+fn Loan.is_on_canvas(self, at: Point) -> Bool {
+  0.0 <= at.x <= @canvas_size.x and 0.0 <= at.y <= @canvas_size.y
 }
 
 // Returns the transform from the first map's coordinates to the canvas.
