@@ -40,7 +40,7 @@ The marks are drawn no better than the damage is, and the maps can't show which 
 - d is the distance from the shared marks' center to the farthest corner of the canvas
 - s is the root mean square distance from that center of the second map's shared marks, once aligned.
 
-The margin covers damage on the canvas when marks are off by up to the tolerance. It doesn't cover marks that are further off, or damage that the alignment puts off the canvas. Marks spread to the corners keep it small: on a canvas of 600 x 800 mm, at a tolerance of 0.5 mm, it's 1.2 mm with a mark at each corner, and 4.1 mm with four marks 100 mm apart in the middle.
+The margin covers damage on the canvas when marks are off by up to the tolerance. It doesn't cover marks that are further off, or damage that the alignment puts off the canvas, where old damage could still show growth. Marks spread to the corners keep it small: on a canvas of 600 x 800 mm, at a tolerance of 0.5 mm, it's 1.2 mm with a mark at each corner, and 4.1 mm with four marks 100 mm apart in the middle.
 
 ## The verdicts
 Growth is the part of the second map's damage that's further than the margin from all old damage of its kind, where the first survey looked. So a crack that's 5 mm longer, at a margin of 1.2 mm, shows 3.8 mm of growth.
@@ -74,4 +74,4 @@ Proved, for every run that produces a report:
 
 Checked on every run: the marks fit to within the tolerance, as a root mean square.
 
-Only tested: the alignment, the margin, all distances and areas, which features are paired, joins, and the microscope's list. Random paintings are checked against separate, plain geometry: growth is never within the margin or outside the examined area, other damage isn't missed, what's beyond the tolerance is listed for the microscope, and the second map's coordinates make no difference. Others have misdrawn marks, placed anywhere: an unchanged painting shows no growth on the canvas, and damage where the first survey didn't look is unknown. A script checks every finding of a painting with 22,500 of them, which takes the program about 4 seconds and 270 MB.
+Only tested: the alignment, the margin, all distances and areas, which features are paired, joins, and the microscope's list. Random paintings are checked against separate, plain geometry: growth is never within the margin or outside the examined area, other damage isn't missed, what's beyond the tolerance is listed for the microscope, and the second map's coordinates make no difference. Others have misdrawn marks, placed anywhere: an unchanged painting shows no growth on the canvas, and damage where the first survey didn't look is unknown. A script checks every finding of a painting with 22,500 of them, which takes the program about 5 seconds and 290 MB. A wide margin takes longer on dense damage: about two minutes and 2 GB for that painting at a margin of 25 mm.
