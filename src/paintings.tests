@@ -119,6 +119,26 @@ test "a redrawing within the tolerance shows no growth, and nothing missing" (se
   }
 }
 
+// Features so small and close together that each is within the margin of several others.
+fn cluster_of_small_damage(edit rng: Rng) -> MapFile {
+  var map = sketch.map([])
+  for n in 0..2 + rng.below(6) {
+    from = point(50.0, 50.0) + step(edit rng, 4.0 * rng.float())
+    map.cracks.push(Crack { id: "c{n}", points: wander(edit rng, from, 2 + rng.below(2), 3.0) })
+    map.losses.push(Loss { id: "l{n}", outline: wander(edit rng, from, 3, 2.0) })
+  }
+
+  map
+}
+
+test "each feature is paired with its own redrawing" (seed: u32, is_small: Bool) {
+  var rng = random.new(seed)
+  before = if is_small { cluster_of_small_damage(edit rng) } else { first_map(edit rng) }
+  for finding in compare(Loan(before, redrawn(edit rng, before))).findings {
+    expect finding.group.before == finding.group.after
+  }
+}
+
 test "growth is a margin from old damage, and where the first survey looked" (seed: u32) {
   var rng = random.new(seed)
   before = first_map(edit rng)

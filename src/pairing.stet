@@ -2,6 +2,7 @@
 import graph { UnionFind }
 import ./geometry { distance }
 import ./loan { Kind, Loan, Survey }
+import ./shapes { Shape, touching }
 import ./tracing { Trace }
 
 // A trace for each feature of each map.
@@ -19,15 +20,15 @@ pub data Link { before: Size, after: Size }
 pub fn links(loan: Loan, traces: Traces) -> List<Link> {
   var found = List<Link>()
   for before, traced in traces.before {
-    for after in partners(loan.before.kind(before), traced, traces.after, loan.margin) {
-      found.push(Link { before, after })
-    }
+    partners = larger_partners(loan.before.kind(before), traced, traces.after, loan.margin)
+      + best_matches(loan.before.shape(before), traced, loan.after, loan)
+    for after in partners { found.push(Link { before, after }) }
   }
 
   for after, traced in traces.after {
-    for before in partners(loan.after.kind(after), traced, traces.before, loan.margin) {
-      found.push(Link { before, after })
-    }
+    partners = larger_partners(loan.after.kind(after), traced, traces.before, loan.margin)
+      + best_matches(loan.after.shape(after), traced, loan.before, loan)
+    for before in partners { found.push(Link { before, after }) }
   }
 
   found + displaced_links(loan, traces, found)
@@ -75,20 +76,11 @@ fn displaced_links(loan: Loan, traces: Traces, by_position: [Link]) -> List<Link
   chosen
 }
 
-// A feature with this fraction near the other map's damage is paired, however small it is.
-const nearly_all = 0.9
-
-fn partners(kind: Kind, traced: Trace, others: [Trace], margin: F64) -> List<Size> {
-  var found = traced.overlaps.filter_map((other, overlap) => {
+fn larger_partners(kind: Kind, traced: Trace, others: [Trace], margin: F64) -> List<Size> {
+  traced.overlaps.filter_map((other, overlap) => {
     is_smaller = traced.size <= others[other].size
     if is_smaller and overlap >= least_overlap(kind, traced.size, margin) { other } else { none }
   })
-
-  if traced.shared >= nearly_all * traced.size and best_partner(traced, others) is some(other) {
-    found.push(other)
-  }
-
-  found
 }
 
 // How much the smaller of two features has to share with the larger. A crack that crosses another
@@ -100,12 +92,26 @@ fn least_overlap(kind: Kind, size: F64, margin: F64) -> F64 {
   }
 }
 
-// Of the features that share about the most with this one, returns the nearest to it in size. So a
-// short crack is paired with its own redrawing, and not with a long one that passes over it.
-fn best_partner(traced: Trace, others: [Trace]) -> Size? {
-  most = try traced.overlaps.values().max()
-  close = traced.overlaps.entry_list().filter(entry => entry.value >= nearly_all * most)
-  close.min_by(entry => (others[entry.key].size - traced.size).abs())?.key
+// A feature with this fraction near the other map's damage is paired, however small it is.
+const nearly_all = 0.9
+
+// Of the features that share about the most with this one, returns all that match it to within the
+// tolerance, since any of those may be its redrawing, or else the one that matches it best. So a
+// short crack isn't paired with a long one that passes over it, or with its neighbor's redrawing.
+fn best_matches(shape: Shape, traced: Trace, other: Survey, loan: Loan) -> List<Size> {
+  if traced.shared < nearly_all * traced.size { return [] }
+  most = traced.overlaps.values().max() else return []
+  close = traced.overlaps.filter_map((feature, overlap) => {
+    if overlap >= nearly_all * most { feature } else { none }
+  })
+
+  if close.size <= 1 { return close }
+  ranked = close.map(feature => (feature, shape.mismatch(other.shape(feature), loan.margin)))
+  least = ranked.map(each => each.1).min() else panic("there are several")
+
+  // Rounding doesn't settle a tie, since it depends on the second map's coordinates.
+  best = ranked.filter(each => each.1 <= max(loan.tolerance, least + touching)).map(each => each.0)
+  if least <= loan.tolerance { best } else { best.first_items(1) }
 }
 
 // Features that are the same damage. One of the two lists may be empty.

@@ -1,8 +1,9 @@
-import ./sketch { loan_of }
+import ./sketch { loan_of, portrait }
 
-fn paired(before: [Str], after: [Str]) -> Text {
-  loan = loan_of(before, after)
-  found = groups(before.size, after.size, links(loan, Traces(loan)))
+fn paired(before: [Str], after: [Str]) -> Text { pairs(loan_of(before, after)) }
+
+fn pairs(loan: Loan) -> Text {
+  found = groups(loan.before.ids.size, loan.after.ids.size, links(loan, Traces(loan)))
   found
     .map(group => {
       earlier = group.before.map(feature => loan.before.ids[feature])
@@ -31,6 +32,22 @@ test "a crack may be drawn in other pieces" {
 
 test "a short crack is paired with its redrawing, and not with one that passes over it" {
   expect paired(["c1: 30,9.2 30,10.8"], ["k1: 10,10 50,10", "k2: 30.3,9 30.3,11"]) == "c1+k2 k1"
+}
+
+test "short cracks side by side are paired by place, though each is now the other's length" {
+  before = portrait(["c1: 100,100 102,100", "c2: 100,101 102.2,101"])
+  after = portrait(["k1: 100,100 102.2,100", "k2: 100,101 102,101"])
+  expect pairs(Loan(before, after)) == "c1+k1 c2+k2"
+}
+
+test "short cracks that cross are told apart, though they have the same length and bounds" {
+  before = ["c1: 10,10 12,12", "c2: 10,12 12,10"]
+  expect paired(before, ["k1: 10,12 12,10", "k2: 10,10 12,12"]) == "c1+k2 c2+k1"
+}
+
+test "cracks that the tolerance can't tell apart are paired together" {
+  before = ["c1: 10,10 12,10", "c2: 10,10.5 12,10.5"]
+  expect paired(before, ["k1: 10,10.5 12,10.5", "k2: 10,10 12,10"]) == "c1+c2+k1+k2"
 }
 
 test "losses are paired if they overlap, and never with cracks" {

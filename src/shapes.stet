@@ -109,8 +109,35 @@ pub fn Shape.strokes(self, spacing: F64) -> List<Stroke> {
 // Whether every two of its points are closer together than this.
 pub fn Shape.is_smaller_than(self, size: F64) -> Bool {
   if @bounds.extent().max_abs_component() >= size { return false }
-  corners = @edges.map(edge => edge.to) + [@edges[0].from]
+  corners = @corners()
   corners.all(a => corners.all(b => distance(a, b) < size))
+}
+
+fn Shape.corners(self) -> List<Point> { @edges.map(edge => edge.to) + [@edges[0].from] }
+
+// Returns how far a corner of either shape strays from the other's edges, where they lie. Beyond
+// `reach`, which keeps the search short, it only goes by their bounds.
+pub fn Shape.mismatch(self, other: Shape, reach: F64) -> F64 {
+  of_bounds = max(
+    (@bounds.low - other.bounds.low).max_abs_component(),
+    (@bounds.high - other.bounds.high).max_abs_component(),
+  )
+  if of_bounds > reach { return of_bounds }
+  max(@furthest_corner(other, reach), other.furthest_corner(self, reach))
+}
+
+fn Shape.furthest_corner(self, other: Shape, reach: F64) -> F64 {
+  @corners().map(at => other.distance_to(at, reach)).max() else panic("a shape has corners")
+}
+
+// Returns the distance to the nearest edge, or `reach` if that's less.
+fn Shape.distance_to(self, at: Point, reach: F64) -> F64 {
+  var least = reach
+  @tree.search(
+    bounds => bounds.may_reach(Bounds { low: at, high: at }, reach),
+    index => least = min(least, distance(at, @edges[index].closest_to(at))),
+  )
+  least
 }
 
 // Whether this shape, once it's moved onto the other, has the same edges to within the tolerance.

@@ -38,3 +38,11 @@ test "the near parts hold just the points within reach" (
       or away.is_near(0.4, 1e-9)
   }
 }
+
+test "a mismatch is the distance that a corner strays, up to the reach" (corners: [GridPoint; 7]) {
+  (a, b) = (corners[..3].map(at => at.point()), corners[3..].map(at => at.point()))
+  strays = a.map(at => distance_to_chain(at, b)) + b.map(at => distance_to_chain(at, a))
+  furthest = strays.max() else panic("there are corners")
+  found = Shape.chain(a).mismatch(Shape.chain(b), 4.0)
+  expect if furthest <= 4.0 { found.is_near(furthest, 1e-9) } else { 4.0 <= found <= furthest }
+}
