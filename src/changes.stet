@@ -1,6 +1,7 @@
 // Collects the parts of a group that differ between the maps by more than the margin, or that may.
-import ./joins { Neighbors }
+import ./joins
 import ./loan { Kind, Loan }
+import ./neighbors { Neighbors }
 import ./pairing { Group, Link, Traces }
 import ./shapes { Stroke }
 import ./tracing { beyond_tolerance }

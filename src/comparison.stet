@@ -1,7 +1,8 @@
 // Compares the two surveys, and returns a finding for each group of features.
 import ./changes { Changes, is_within_tolerance }
-import ./joins { Neighbors }
+import ./joins
 import ./loan { Loan }
+import ./neighbors { Neighbors }
 import ./pairing { Group, Traces, accounts_for }
 import ./patches { Patch }
 import ./verdicts { DrawnIn, Evidence, Verdict }
@@ -28,7 +29,7 @@ pub fn compare(loan: Loan) -> Comparison {
 
   traces = Traces(loan)
   groups = pairing.groups(loan.before.ids.size, loan.after.ids.size, pairing.links(loan, traces))
-  neighbors = Neighbors(loan)
+  neighbors = Neighbors(loan.before, loan.tolerance)
   all = groups.map(group => Changes(group, loan, traces, neighbors))
   growth = find_growth(groups, all, loan, neighbors)
   joining =

@@ -65,6 +65,22 @@ test "cracks that stop short of each other, or already touched, haven't joined" 
   expect verdicts_of(touching, ["k1: 10,10 70,10"]) == "grown"
 }
 
+test "a crack doesn't join itself, however the first map cuts it up" {
+  bridge = "k1: 10,10 30,10"
+  bent: List<Str> = ["c1: 10,10 10,50 30,50 30,10"]
+  expect verdicts_of(bent, bent + [bridge]) == "unchanged, new"
+  expect verdicts_of(["c1: 10,10 10,50", "c2: 30,50 10,50", "c3: 30,50 30,10"], bent + [bridge])
+    == "unchanged, new"
+}
+
+test "branches of one crack can join, whether or not it's cut where they leave it" {
+  branches: List<Str> = ["c1: 10,10 10,50", "c2: 30,10 30,50"]
+  stem: List<Str> =
+    each(["c3: 0,50 40,50"], ["c3: 0,50 10,50", "c4: 10,50 30,50", "c5: 30,50 40,50"])
+  expect verdicts_of(branches + stem, branches + ["k3: 0,50 40,50", "k4: 10,10 30,10"])
+    == "unchanged, unchanged, unchanged, new join"
+}
+
 test "cracks haven't joined if the gap between them wasn't examined" {
   var before = map(in_line)
   before.not_examined = [positions("30,0 40,0 40,20 30,20")]

@@ -178,6 +178,28 @@ pub fn Layer.contacts(self, line: Segment, reach: F64) -> List<Contact> {
   found
 }
 
+// Returns the other shapes that one shape's edges come within `reach` of.
+pub fn Layer.reached_by(self, index: Size, reach: F64) -> List<Size> {
+  shape = @shapes[index]
+  var found = List<Size>()
+  @tree.search(
+    bounds => bounds.may_reach(shape.bounds, reach),
+    other => {
+      if other != index and shape.reaches(@shapes[other], reach) { found.push(other) }
+    },
+  )
+  found
+}
+
+fn Shape.reaches(self, other: Shape, reach: F64) -> Bool {
+  var is_near = false
+  @tree.search(
+    bounds => bounds.may_reach(other.bounds, reach),
+    index => is_near = is_near or not other.near(@edges[index], reach).is_empty(),
+  )
+  is_near
+}
+
 pub fn Layer.near(self, line: Segment, reach: F64) -> List<Span> {
   @contacts(line, reach).flat_map(contact => contact.spans)
 }
