@@ -1,7 +1,5 @@
 // Collects the parts of a group that differ between the maps by more than the margin, or that may.
-import ./joins
 import ./loan { Kind, Loan }
-import ./neighbors { Neighbors }
 import ./pairing { Group, Link, Traces }
 import ./shapes { Stroke }
 import ./tracing { beyond_tolerance }
@@ -27,14 +25,19 @@ pub spec fn is_within_tolerance(group: Group, loan: Loan) -> Bool {
   every feature in group.after { beyond_tolerance(loan, feature).is_empty() }
 }
 
-pub fn Changes.new(group: Group, loan: Loan, traces: Traces, neighbors: Neighbors) -> Changes {
+pub fn Changes.new(
+  group: Group,
+  loan: Loan,
+  traces: Traces,
+  take narrow_gaps: List<Stroke>,
+) -> Changes {
   claim if result.is_empty() { is_within_tolerance(group, loan) }
 
   var found = Changes {
     kind: kind_of(group, loan),
     unknown: group.after.flat_map(feature => traces.after[feature].unknown),
     unchecked: group.before.flat_map(feature => traces.before[feature].unknown),
-    narrow_gaps: joins.narrow_gaps(group, loan, neighbors),
+    narrow_gaps,
   }
 
   if group.before is [before]

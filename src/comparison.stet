@@ -2,6 +2,7 @@
 import ./changes { Changes, is_within_tolerance }
 import ./joins
 import ./loan { Loan }
+import ./narrow_gaps
 import ./neighbors { Neighbors }
 import ./pairing { Group, Traces, accounts_for }
 import ./patches { Patch }
@@ -30,7 +31,11 @@ pub fn compare(loan: Loan) -> Comparison {
   traces = Traces(loan)
   groups = pairing.groups(loan.before.ids.size, loan.after.ids.size, pairing.links(loan, traces))
   neighbors = Neighbors(loan.before, loan.tolerance)
-  all = groups.map(group => Changes(group, loan, traces, neighbors))
+  gaps = narrow_gaps.find_closed(groups, loan, traces, neighbors)
+  all = List.filled_by(groups.size, at => {
+    Changes(groups[at], loan, traces, groups[at].before.flat_map(feature => gaps[feature]))
+  })
+
   growth = find_growth(groups, all, loan, neighbors)
   joining =
     Set.of(growth.flat_map(each => if each.joins.is_empty() { [] } else { each.patch.findings }))

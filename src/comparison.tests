@@ -140,7 +140,8 @@ test "what's beyond the tolerance but within the margin is doubtful" {
 
 test "any old damage of the same kind removes a doubt, and none of the other kind does" {
   before = ["c1: 10,10 50,10", "c2: 52,0 52,20"]
-  expect verdicts_of(before, ["k1: 10,10 52,10", before[1]]) == "unchanged, unchanged"
+  expect verdicts_of(before, ["k1: 10,10 51.4,10", before[1]]) == "unchanged, unchanged"
+  expect verdicts_of(before, ["k1: 10,10 52,10", before[1]]) == "possibly joined, possibly joined"
   loss = "l1: 50,0 60,0 60,20 50,20"
   expect verdicts_of([before[0], loss], ["k1: 10,10 52,10", loss]) == "doubtful, unchanged"
 }

@@ -120,3 +120,28 @@ test "damage where the first survey didn't look is unknown" (seed: u32) {
   loan = placed(before, misdrawn(edit rng, painting)) else return
   expect compare(loan).findings.map(finding => finding.verdict.label) == ["unknown", "unknown"]
 }
+
+// Short cracks in rows, which are too far apart for any redrawing within the tolerance to make them
+// meet. Where the marks huddle, one may well land nearer to its neighbor than to its own place.
+test "an unchanged painting has no joins, even possible ones" (seed: u32) {
+  var rng = random.new(seed)
+  var before = marked(edit rng)
+  origin = point(150.0, 200.0) + point(300.0 * rng.float(), 400.0 * rng.float())
+  for row in 0..4 {
+    var from = origin + point(rng.float(), 1.3 * F64(row))
+    for n in 0..rng.below(4) {
+      to = from + point(1.0 + 4.0 * rng.float(), 0.0)
+      before.cracks.push(Crack { id: "c{row}-{n}", points: [as_position(from), as_position(to)] })
+      from = to + point(1.3 + 2.0 * rng.float(), 0.0)
+    }
+  }
+
+  loan = placed(before, misdrawn(edit rng, before)) else return
+  if not is_on_canvas(loan) { return }
+  for finding in compare(loan).findings { expect finding.verdict is :unchanged | :doubtful }
+}
+
+fn is_on_canvas(loan: Loan) -> Bool {
+  corners = loan.after.damage.shapes.flat_map(shape => [shape.bounds.low, shape.bounds.high])
+  corners.all(at => canvas.nearest(at) == at)
+}

@@ -2,10 +2,11 @@
 import graph { UnionFind }
 import ./loan { Survey }
 
-// A strand is a loss, or a run of chains that carry on from one another's ends.
+// A strand is a loss, or a run of chains that carry on from one another's ends. It's known by one
+// of its features.
 pub type Neighbors {
-  strand_of: List<Size>,     // for each feature
-  touched: List<Set<Size>>,  // for each strand, those of its kind that its edges reach
+  pub readonly strand_of: List<Size>,     // for each feature
+  pub readonly touched: List<Set<Size>>,  // for each strand, those of its kind that its edges reach
 }
 
 pub fn Neighbors.new(survey: Survey, reach: F64) -> Neighbors {
@@ -35,7 +36,7 @@ fn strands(survey: Survey) -> List<Size> {
     if features is [one, other] { _ = sets.union(one, other) }
   }
 
-  sets.labels(survey.ids.size)
+  List.filled_by(survey.ids.size, feature => sets.find(feature))
 }
 
 // Returns a label for each of the features, which it shares with those that it's connected to,

@@ -114,6 +114,25 @@ fn best_matches(shape: Shape, traced: Trace, other: Survey, loan: Loan) -> List<
   if least <= loan.tolerance { best } else { best.first_items(1) }
 }
 
+// Returns the features that lie almost wholly within the margin of each other. If the marks are
+// misdrawn, any of these may be a feature and its redrawing, even where another matches better.
+pub fn possible_redrawings(traces: Traces) -> List<Link> {
+  var found = List<Link>()
+  for before, traced in traces.before {
+    for after, _ in traced.overlaps {
+      if lies_on(traced, after) and lies_on(traces.after[after], before) {
+        found.push(Link { before, after })
+      }
+    }
+  }
+
+  found
+}
+
+fn lies_on(traced: Trace, other: Size) -> Bool {
+  traced.overlaps.get(other) is some(overlap) and overlap >= nearly_all * traced.size
+}
+
 // Features that are the same damage. One of the two lists may be empty.
 pub data Group { before: List<Size>, after: List<Size> }
 

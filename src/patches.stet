@@ -34,7 +34,7 @@ pub fn gather(all: [Changes], tolerance: F64, part: fn(Changes) -> List<Stroke>)
 }
 
 // Returns a label for each stroke, which it shares with those that are within the tolerance of it.
-fn connect(strokes: [Stroke], tolerance: F64) -> List<Size> {
+pub fn connect(strokes: [Stroke], tolerance: F64) -> List<Size> {
   tree = BoundsTree(strokes.map(stroke => Bounds.of(stroke.line)))
   var sets = UnionFind.new()
   for index, stroke in strokes {

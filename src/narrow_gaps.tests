@@ -1,0 +1,78 @@
+import ./comparison
+import ./microscope
+import ./sketch { portrait }
+
+// Each finding's verdict, and then the narrow gaps that are listed for the microscope.
+fn outcome(before: [Str], after: [Str], marks: Str = "0,0 600,0 600,800 0,800") -> Text {
+  loan = Loan(portrait(before, marks), portrait(after, marks))
+  compared = comparison.compare(loan)
+  gaps = microscope.spots(loan, compared).filter(spot => spot.reason is :narrow_gap)
+  verdicts = compared.findings.map(finding => Text(finding.verdict.label))
+  (verdicts + gaps.map(gap => "gap at {gap.at.x.to_fixed(1)} in {gap.findings}")).join(", ")
+}
+
+const apart: List<Str> = ["c1: 100,100 140,100", "c2: 140.8,100 180,100"]
+const both_joined = "possibly joined, possibly joined, gap at 139.2 in [0, 1]"
+
+test "a closed gap is listed, however the second map cuts its chains" {
+  expect outcome(apart, ["k1: 100,100 180,100"]) == "possibly joined, gap at 139.2 in [0]"
+  expect outcome(apart, apart + ["k3: 140,100 140.8,100"]) == both_joined
+  expect outcome(apart, ["k1: 100,100 140.4,100", "k2: 140.4,100 180,100"]) == both_joined
+  expect outcome(apart, ["k1: 100,100 120,100", "k2: 120,100 180,100"])
+    == "possibly joined, gap at 139.2 in [0]"
+}
+
+test "a bridge may be drawn a little short, or overshoot" {
+  bridge = each("k3: 140.2,100 140.6,100", "k3: 139.7,100.1 141,100.2")
+  expect outcome(apart, apart + [bridge]) == both_joined
+}
+
+test "a gap that's narrower but still drawn hasn't closed" {
+  expect outcome(apart, ["k1: 100,100 140.27,100", "k2: 140.53,100 180,100"])
+    == "unchanged, unchanged"
+  expect outcome(apart, ["k1: 100,100 140.28,100", "k2: 140.52,100 180,100"]) == both_joined
+}
+
+test "a break elsewhere doesn't hide a closed gap" {
+  expect outcome(apart, ["k1: 100,100 120,100", "k2: 120.6,100 180,100"])
+    == "possibly joined, gap at 139.2 in [0]"
+}
+
+test "a crack that now reaches the side of another has possibly joined it" {
+  before: List<Str> = ["c1: 100,100 140,100", "c2: 140.8,80 140.8,120"]
+  expect outcome(before, ["k1: 100,100 140.8,100", before[1]]) == both_joined
+}
+
+test "a gap in a network of cracks is listed, though its sides were connected elsewhere" {
+  frame: List<Str> = ["c3: 110,90 110,130", "c4: 170,90 170,130", "c5: 100,120 180,120"]
+  expect outcome(apart + frame, apart + frame + ["k6: 140,100 140.8,100"])
+    == "possibly joined, possibly joined, unchanged, unchanged, unchanged, gap at 139.2 in [0, 1]"
+}
+
+test "a gap is still open if a new crack crosses both cracks elsewhere" {
+  expect outcome(apart, apart + ["k3: 120,90 140,140 160,90"]) == "unchanged, unchanged, new join"
+}
+
+test "only the gap that has closed is listed" {
+  third = "c3: 180.8,100 220,100"
+  expect outcome(apart + [third], ["k1: 100,100 180,100", third])
+    == "possibly joined, unchanged, gap at 139.2 in [0]"
+}
+
+test "a crack that's missing on one side of a gap hasn't joined" {
+  expect outcome(apart, [apart[1]]) == "not found, unchanged"
+}
+
+test "losses that now meet have possibly joined, as one outline or as two" {
+  before: List<Str> = ["l1: 10,10 20,10 20,20 10,20", "l2: 20.8,10 30,10 30,20 20.8,20"]
+  expect outcome(before, ["m1: 10,10 30,10 30,20 10,20"]) == "possibly joined, gap at 20.0 in [0]"
+  expect outcome(before, ["m1: 10,10 20.8,10 20.8,20 10,20", before[1]])
+    == "possibly joined, possibly joined, gap at 20.0 in [0, 1]"
+}
+
+test "a crack alongside doesn't hide a closed gap, where the margin is wide" {
+  beside = "c3: 100,103 140,103"
+  huddled = "250,350 350,350 350,450 250,450"
+  expect outcome(apart + [beside], ["k1: 100,100 180,100", beside], huddled)
+    .starts_with("possibly joined, gap at")
+}
