@@ -4,15 +4,18 @@ import ./loan { Loan }
 import ./neighbors { Neighbors }
 import ./pairing { Group, Traces }
 import ./patches
+import ./segments { Segment }
 import ./shapes { Stroke, touching }
 import ./sites
+import ./spans { Span }
 
 // Features of the second map meet if they're within this fraction of the stated tolerance. With all
 // of it, the least slip of the hand would close a gap that was only just open on the first map.
 const meeting_reach = 0.5
 
-// The part of an old feature that's within two margins of another, which it wasn't connected to.
-data Side { feature: Size, across: Size, stroke: Stroke }
+// A part of an old feature that's within two margins of another, which it wasn't connected to. Only
+// the earlier feature's side is listed, so that a gap is one place for the microscope.
+data Side { feature: Size, stroke: Stroke, is_listed: Bool }
 
 // Returns, for each feature of the first map, the narrow gaps beside it that seem to have closed.
 pub fn find_closed(
@@ -27,17 +30,22 @@ pub fn find_closed(
     bodies = first.bodies(site.before)
     drawn = Set.of(site.after)
     for gap in gaps_between(bodies, loan) {
-      if not has_closed(gap, bodies, drawn, loan, second) { continue }
-
-      // Both features get the same side, so that the gap is one place for the microscope.
-      for side in gap.filter(side => bodies[side.feature] < bodies[side.across]) {
-        found[side.feature].push(side.stroke)
-        found[side.across].push(side.stroke)
-      }
+      if has_closed(gap, bodies, drawn, loan, second) { record(gap, edit found) }
     }
   }
 
   found
+}
+
+// A feature with no listed side gets a piece of the one across from it, to be listed with that.
+fn record(gap: [Side], edit by_feature: [List<Stroke>]) {
+  listed = gap.filter(side => side.is_listed)
+  for side in listed { by_feature[side.feature].push(side.stroke) }
+
+  across = listed.first() else gap[0]
+  others =
+    Set.of(gap.map(side => side.feature)).difference(Set.of(listed.map(side => side.feature)))
+  for feature in others { by_feature[feature].push(across.stroke) }
 }
 
 // Returns the sides of each narrow gap. Gaps that are close together count as one.
@@ -46,16 +54,15 @@ fn gaps_between(bodies: Map<Size, Size>, loan: Loan) -> List<List<Side>> {
   var sides = List<Side>()
   for feature, body in bodies {
     for edge in loan.before.shape(feature).edges {
+      var facing_earlier = List<Span>(), facing_later = List<Span>()
       for contact in loan.before.damage.contacts(edge, widest) {
-        if (bodies.get(contact.index) else body) == body { continue }
-        for span in contact.spans {
-          sides.push(Side {
-            feature,
-            across: contact.index,
-            stroke: Stroke { line: edge.part(span) },
-          })
-        }
+        other = bodies.get(contact.index) else continue
+        if other < body { facing_earlier.extend(contact.spans) }
+        if other > body { facing_later.extend(contact.spans) }
       }
+
+      sides += sides_on(feature, edge, facing_earlier, is_listed: false)
+      sides += sides_on(feature, edge, facing_later, is_listed: true)
     }
   }
 
@@ -65,6 +72,13 @@ fn gaps_between(bodies: Map<Size, Size>, loan: Loan) -> List<List<Side>> {
   }
 
   by_label.values()
+}
+
+// The spans are merged, since a wide margin gives one for each of hundreds of edges.
+fn sides_on(feature: Size, edge: Segment, near: [Span], is_listed: Bool) -> List<Side> {
+  spans.inside([spans.whole], near).map(span => {
+    Side { feature, stroke: Stroke { line: edge.part(span) }, is_listed }
+  })
 }
 
 // Whether what's drawn along a gap's sides is in fewer pieces than they are. A side that's no
