@@ -1,0 +1,76 @@
+// Tries a row of cracks with gaps between them, some of which close. Each map cuts its cracks into
+// chains anywhere, and lists those in any order and direction.
+import random { Rng }
+import ./comparison
+import ./geometry { Point, distance, point }
+import ./map_file { Crack, MapFile }
+import ./microscope { Reason }
+import ./sketch
+
+const margin = 1.2071
+
+// Places are given by their distance along the row.
+data Row { origin: Point, direction: Point }
+data Stretch { from: F64, to: F64 }
+
+fn Row.at(self, along: F64) -> Point { @origin + @direction * along }
+
+// No chain is shorter than the tolerance, since that would be a speck. A likely place for a cut is
+// the end of a gap.
+fn cuts(edit rng: Rng, crack: Stretch, gaps: [Stretch]) -> List<F64> {
+  anywhere = List.filled_by(rng.below(8), _ => crack.from + (crack.to - crack.from) * rng.float())
+  likely = gaps.flat_map(gap => [gap.from, (gap.from + gap.to) / 2.0, gap.to])
+  var chosen: List<F64> = [crack.from]
+  for cut in (anywhere + likely).sorted_by(cut => cut) {
+    has_room = chosen[chosen.size - 1] + 0.51 < cut < crack.to - 0.51
+    if has_room and rng.chance(0.5) { chosen.push(cut) }
+  }
+
+  chosen + [crack.to]
+}
+
+// Draws the whole row, apart from the gaps that are open.
+fn draw(edit rng: Rng, row: Row, length: F64, open: [Stretch], all: [Stretch]) -> MapFile {
+  var map = sketch.portrait([])
+  starts = [0.0] + open.map(gap => gap.to)
+  for index, to in open.map(gap => gap.from) + [length] {
+    ends = cuts(edit rng, Stretch { from: starts[index], to }, all).map(along => row.at(along))
+    for i in 1..ends.size {
+      (a, b) = if rng.chance(0.5) { (ends[i - 1], ends[i]) } else { (ends[i], ends[i - 1]) }
+      map.cracks.push(Crack { id: "c{map.cracks.size}", points: [(a.x, a.y), (b.x, b.y)] })
+    }
+  }
+
+  rng.shuffle(edit map.cracks)
+  map
+}
+
+test "each gap that has closed is listed once, and no other, however the chains are cut" (
+  seed: u32,
+) {
+  var rng = random.new(seed)
+  angle = rng.float() * 6.283
+  row = Row { origin: point(300.0, 400.0), direction: point(angle.cos(), angle.sin()) }
+  var gaps = List<Stretch>(), length = 8.0
+  for _ in 0..1 + rng.below(4) {
+    width = if rng.chance(0.6) { 0.51 + 1.9 * rng.float() } else { 2.42 + 5.0 * rng.float() }
+    gaps.push(Stretch { from: length, to: length + width })
+    length += width + 8.0 + 12.0 * rng.float()
+  }
+
+  closed = gaps.filter(_ => rng.chance(0.6))
+  open = gaps.filter(gap => not closed.has(gap))
+  loan = Loan(draw(edit rng, row, length, gaps, gaps), draw(edit rng, row, length, open, gaps))
+  spots = microscope.spots(loan, comparison.compare(loan))
+  expect spots.count(spot => spot.reason is not :doubtful) == closed.size
+  for gap in closed {
+    reason: Reason = if gap.to - gap.from > 2.0 * margin { :join } else { :narrow_gap }
+    middle = row.at((gap.from + gap.to) / 2.0)
+    expect spots.any(spot => spot.reason == reason and distance(spot.at, middle) < 2.0 * margin)
+  }
+
+  // The stub of a bridge may be in a finding that has no growth, and that's then doubtful.
+  for spot in spots.filter(spot => spot.reason is :doubtful) {
+    expect closed.any(gap => gap.from < distance(spot.at, row.origin) < gap.to)
+  }
+}
