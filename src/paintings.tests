@@ -20,10 +20,10 @@ fn step(edit rng: Rng, length: F64) -> Point {
   point(angle.cos(), angle.sin()) * length
 }
 
-fn as_points(positions: [Position]) -> List<Point> { positions.map(at => point(at.0, at.1)) }
+pub fn as_points(positions: [Position]) -> List<Point> { positions.map(at => point(at.0, at.1)) }
 fn as_position(at: Point) -> Position { (at.x, at.y) }
 
-fn wander(edit rng: Rng, from: Point, count: Size, stride: F64) -> List<Position> {
+pub fn wander(edit rng: Rng, from: Point, count: Size, stride: F64) -> List<Position> {
   var at = from
   List.filled_by(count, _ => {
     at += step(edit rng, stride * rng.float())
@@ -31,7 +31,9 @@ fn wander(edit rng: Rng, from: Point, count: Size, stride: F64) -> List<Position
   })
 }
 
-fn anywhere(edit rng: Rng) -> Point { point(40.0 + rng.float() * 40.0, 40.0 + rng.float() * 40.0) }
+pub fn anywhere(edit rng: Rng) -> Point {
+  point(40.0 + rng.float() * 40.0, 40.0 + rng.float() * 40.0)
+}
 
 fn add_damage(edit rng: Rng, edit map: MapFile, prefix: Str) {
   for n in 0..rng.below(8) {
@@ -45,7 +47,7 @@ fn add_damage(edit rng: Rng, edit map: MapFile, prefix: Str) {
   }
 }
 
-fn first_map(edit rng: Rng) -> MapFile {
+pub fn first_map(edit rng: Rng) -> MapFile {
   var map = sketch.map([])
   add_damage(edit rng, edit map, "old-")
   if rng.chance(0.5) {
@@ -76,7 +78,7 @@ fn redrawn(edit rng: Rng, before: MapFile) -> MapFile {
   map
 }
 
-fn damaged(edit rng: Rng, before: MapFile) -> MapFile {
+pub fn damaged(edit rng: Rng, before: MapFile) -> MapFile {
   var map = redrawn(edit rng, before)
   map.cracks.retain(_ => rng.chance(0.9))
   for edit crack in map.cracks {
