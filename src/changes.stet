@@ -1,6 +1,7 @@
 // Collects the parts of a group that differ between the maps by more than the margin, or that may.
+import ./fates { Fate, hold_all_of, is_piece_of }
 import ./loan { Kind, Loan }
-import ./pairing { Group, Link, Traces }
+import ./pairing { Group, Link, Traces, are_traces_of }
 import ./shapes { Stroke }
 import ./tracing { beyond_tolerance }
 
@@ -25,19 +26,102 @@ pub spec fn is_within_tolerance(group: Group, loan: Loan) -> Bool {
   every feature in group.after { beyond_tolerance(loan, feature).is_empty() }
 }
 
-pub fn Changes.new(
-  group: Group,
-  loan: Loan,
-  traces: Traces,
-  take narrow_gaps: List<Stroke>,
-) -> Changes {
+// Whether all that's called growth or unknown is beyond the margin of old damage, and on the right
+// side of where the first survey looked.
+pub spec fn invents_nothing(found: Changes, group: Group, loan: Loan) -> Bool {
+  has_no_more(found.growth, :growth, group.after, loan)
+    and has_no_more(found.unknown, :unknown, group.after, loan)
+}
+
+// Whether all of the group that's beyond the margin of old damage is growth, unknown or a speck.
+// Only a lone pair that's displaced is let off.
+pub spec fn misses_nothing(found: Changes, group: Group, loan: Loan) -> Bool {
+  has_no_less(found.unknown, :unknown, group.after, loan)
+    and if found.displaced.is_empty() {
+      has_no_less(found.growth, :growth, group.after, loan)
+        and has_no_less(found.specks, :specks, group.after, loan)
+    } else {
+      group.before.size == 1 and group.after.size == 1
+    }
+}
+
+// The parts of the second map's damage that are beyond the margin.
+table Part | fate: Fate {
+  growth   | :changed
+  specks   | :changed
+  unknown  | :unknown
+}
+
+fn Part.can_be_on(self, feature: Size, loan: Loan) -> Bool {
+  match self {
+    :growth => not is_speck(feature, loan)
+    :specks => is_speck(feature, loan)
+    :unknown => true
+  }
+}
+
+spec fn may_be_on(part: Part, feature: Size, loan: Loan) -> Bool {
+  part.can_be_on(feature, loan) returns _ and part.can_be_on(feature, loan)
+}
+
+spec fn has_no_more(pieces: [Stroke], part: Part, features: [Size], loan: Loan) -> Bool {
+  every piece in pieces {
+    any feature in features { is_from(piece, part, feature, loan) }
+  }
+}
+
+spec fn is_from(piece: Stroke, part: Part, feature: Size, loan: Loan) -> Bool {
+  opaque
+  may_be_on(part, feature, loan) and is_piece_of(piece, part.fate, feature, loan)
+}
+
+spec fn has_no_less(pieces: [Stroke], part: Part, features: [Size], loan: Loan) -> Bool {
+  every feature in features {
+    if may_be_on(part, feature, loan) { hold_all_of(pieces, part.fate, feature, loan) }
+  }
+}
+
+fn collect(part: Part, features: [Size], loan: Loan, traces: Traces) -> List<Stroke> {
+  proved require are_traces_of(traces, loan)
+  claim has_no_more(result, part, features, loan) and has_no_less(result, part, features, loan)
+
+  var pieces = List<Stroke>()
+  for at, feature in features {
+    invariant has_no_more(pieces, part, features[..at], loan)
+    invariant has_no_less(pieces, part, features[..at], loan)
+
+    if not part.can_be_on(feature, loan) { continue }
+    traced = traces.after[feature]
+    more = if part is :unknown { traced.unknown } else { traced.changed }
+    spec earlier = pieces
+    pieces.extend(more)
+    proof fates.more_pieces(more, pieces, part.fate, feature, loan)
+    prove every done in features[..at] {
+      if may_be_on(part, done, loan) { hold_all_of(pieces, part.fate, done, loan) }
+    } by {
+      fates.more_pieces(earlier, pieces, part.fate, done, loan)
+    }
+  }
+
+  pieces
+}
+
+fn is_speck(feature: Size, loan: Loan) -> Bool {
+  loan.after.shape(feature).is_smaller_than(loan.tolerance)
+}
+
+// `gaps` has the narrow gaps that have closed beside each feature of the first map.
+pub fn Changes.new(group: Group, loan: Loan, traces: Traces, gaps: [List<Stroke>]) -> Changes {
+  proved require are_traces_of(traces, loan)
+  claim invents_nothing(result, group, loan)
+  claim misses_nothing(result, group, loan)
   claim if result.is_empty() { is_within_tolerance(group, loan) }
 
   var found = Changes {
     kind: kind_of(group, loan),
-    unknown: group.after.flat_map(feature => traces.after[feature].unknown),
+    unknown: collect(:unknown, group.after, loan, traces),
     unchecked: group.before.flat_map(feature => traces.before[feature].unknown),
-    narrow_gaps,
+    narrow_gaps: group.before.flat_map(feature => gaps[feature]),
   }
 
   if group.before is [before]
@@ -48,12 +132,8 @@ pub fn Changes.new(
   }
 
   found.missing = group.before.flat_map(feature => traces.before[feature].changed)
-  for feature in group.after {
-    is_speck = loan.after.shape(feature).is_smaller_than(loan.tolerance)
-    edit part = if is_speck { found.specks } else { found.growth }
-    part.extend(traces.after[feature].changed)
-  }
-
+  found.growth = collect(:growth, group.after, loan, traces)
+  found.specks = collect(:specks, group.after, loan, traces)
   if found.is_empty() {
     found.doubtful = group.after.flat_map(feature => beyond_tolerance(loan, feature))
   }

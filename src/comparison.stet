@@ -1,5 +1,5 @@
 // Compares the two surveys, and returns a finding for each group of features.
-import ./changes { Changes, is_within_tolerance }
+import ./changes { Changes, invents_nothing, is_within_tolerance, misses_nothing }
 import ./joins
 import ./loan { Loan }
 import ./narrow_gaps
@@ -21,7 +21,13 @@ pub fn compare(loan: Loan) -> Comparison {
     loan.before.ids.size,
     loan.after.ids.size,
   )
-  claim every finding in result.findings { is_supported(finding) }
+  claim every finding in result.findings {
+    is_supported(finding.verdict, finding.group, finding.changes)
+  }
+
+  // Nothing within the margin or unexamined is growth, and nothing else is left out.
+  claim every finding in result.findings { invents_nothing(finding.changes, finding.group, loan) }
+  claim every finding in result.findings { misses_nothing(finding.changes, finding.group, loan) }
 
   // Small growth never vanishes into "unchanged".
   claim every finding in result.findings {
@@ -32,25 +38,40 @@ pub fn compare(loan: Loan) -> Comparison {
   groups = pairing.groups(loan.before.ids.size, loan.after.ids.size, pairing.links(loan, traces))
   neighbors = Neighbors(loan.before, loan.tolerance)
   gaps = narrow_gaps.find_closed(groups, loan, traces, neighbors)
-  all = List.filled_by(groups.size, at => {
-    Changes(groups[at], loan, traces, groups[at].before.flat_map(feature => gaps[feature]))
-  })
+  var all = List<Changes>()
+  for at, group in groups {
+    invariant all.size == at
+    invariant every done, changes in all { invents_nothing(changes, groups[done], loan) }
+    invariant every done, changes in all { misses_nothing(changes, groups[done], loan) }
+    invariant every done, changes in all {
+      if changes.is_empty() { is_within_tolerance(groups[done], loan) }
+    }
+
+    all.push(Changes(group, loan, traces, gaps))
+  }
 
   growth = find_growth(groups, all, loan, neighbors)
   joining =
     Set.of(growth.flat_map(each => if each.joins.is_empty() { [] } else { each.patch.findings }))
-  findings = List.filled_by(groups.size, at => judge(groups[at], all[at], joining.has(at)))
+  findings = List.filled_by(groups.size, at => {
+    Finding {
+      group: groups[at],
+      changes: all[at],
+      verdict: judge(groups[at], all[at], joining.has(at)),
+    }
+  })
+
   Comparison { findings, growth }
 }
 
 // Whether the verdict agrees with the parts that were found.
-spec fn is_supported(finding: Finding) -> Bool {
-  has_growth = not finding.changes.growth.is_empty()
-  has_unknown = not finding.changes.unknown.is_empty()
-  is_new = has_growth and not has_unknown and finding.group.before.is_empty()
-  finding.verdict.is_growth == has_growth
-    and (finding.verdict is :new | :joining) == is_new
-    and (finding.verdict is :unknown) == (has_unknown and not has_growth)
+spec fn is_supported(verdict: Verdict, group: Group, changes: Changes) -> Bool {
+  has_growth = not changes.growth.is_empty()
+  has_unknown = not changes.unknown.is_empty()
+  is_new = has_growth and not has_unknown and group.before.is_empty()
+  verdict.is_growth == has_growth
+    and (verdict is :new | :joining) == is_new
+    and (verdict is :unknown) == (has_unknown and not has_growth)
 }
 
 fn find_growth(groups: [Group], all: [Changes], loan: Loan, neighbors: Neighbors) -> List<Growth> {
@@ -70,9 +91,9 @@ fn find_growth(groups: [Group], all: [Changes], loan: Loan, neighbors: Neighbors
   })
 }
 
-fn judge(group: Group, take changes: Changes, is_joining: Bool) -> Finding {
-  claim result.group == group and is_supported(result)
-  claim if result.verdict is :unchanged { (old changes).is_empty() }
+fn judge(group: Group, changes: Changes, is_joining: Bool) -> Verdict {
+  claim is_supported(result, group, changes)
+  claim if result is :unchanged { changes.is_empty() }
 
   evidence = Evidence {
     drawn_in: drawn_in(group),
@@ -87,7 +108,7 @@ fn judge(group: Group, take changes: Changes, is_joining: Bool) -> Finding {
     is_doubtful: not changes.doubtful.is_empty(),
   }
 
-  Finding { group, changes, verdict: verdicts.verdict(evidence) }
+  verdicts.verdict(evidence)
 }
 
 fn drawn_in(group: Group) -> DrawnIn {

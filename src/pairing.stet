@@ -3,12 +3,18 @@ import graph { UnionFind }
 import ./geometry { distance }
 import ./loan { Kind, Loan, Survey }
 import ./shapes { Shape, touching }
-import ./tracing { Trace }
+import ./tracing { Trace, is_trace_of }
 
 // A trace for each feature of each map.
 pub data Traces { before: List<Trace>, after: List<Trace> }
 
+pub spec fn are_traces_of(traces: Traces, loan: Loan) -> Bool {
+  every feature, traced in traces.after { is_trace_of(traced, feature, loan) }
+}
+
 pub fn Traces.new(loan: Loan) -> Traces {
+  claim are_traces_of(result, loan)
+
   Traces {
     before: List.filled_by(loan.before.ids.size, feature => tracing.trace_before(loan, feature)),
     after: List.filled_by(loan.after.ids.size, feature => tracing.trace_after(loan, feature)),

@@ -19,6 +19,7 @@ pub type Shape {
   pub readonly is_filled: Bool,
   tree: BoundsTree,
 }
+  claim not @edges.is_empty()
 
 pub fn Shape.chain(points: [Point]) -> Shape { Shape.through(points, false) }
 pub fn Shape.outline(points: [Point]) -> Shape { Shape.through(points + points[..1], true) }
@@ -87,6 +88,8 @@ const max_even_rows = 4096.0
 // Returns the edges, and for a filled shape, rows about `spacing` wide that cover its inside. No
 // row spans a corner, so their area is exact unless the outline crosses itself.
 pub fn Shape.strokes(self, spacing: F64) -> List<Stroke> {
+  claim not result.is_empty()
+
   var strokes = @edges.map(line => Stroke { line })
   if not @is_filled { return strokes }
 

@@ -1,6 +1,7 @@
 // Follows one feature over the other survey's map, and finds the parts that the other map lacks.
-import ./loan { Kind, Loan, Survey }
-import ./shapes { Stroke }
+import ./fates { Backdrop, are_just, hold_all_of, is_held, is_piece_of }
+import ./loan { Kind, Kinds, Loan, Survey }
+import ./shapes { Contact, Stroke }
 import ./spans { Span, depth }
 
 pub data Trace {
@@ -11,16 +12,27 @@ pub data Trace {
   overlaps: Map<Size, F64> = Map(),  // how much is near each of them
 }
 
+// Whether this is the right trace of a feature of the second map.
+pub spec fn is_trace_of(traced: Trace, feature: Size, loan: Loan) -> Bool {
+  hold_all_of(traced.changed, :changed, feature, loan)
+    and hold_all_of(traced.unknown, :unknown, feature, loan)
+    and every piece in traced.changed { is_piece_of(piece, :changed, feature, loan) }
+    and every piece in traced.unknown { is_piece_of(piece, :unknown, feature, loan) }
+}
+
 // Traces a feature of the second map. What has changed is growth, and that includes paint that has
 // flaked along an old crack, or a crack in the filling of an old loss.
 pub fn trace_after(loan: Loan, feature: Size) -> Trace {
-  follow(loan, loan.after, feature, loan.before, [loan.after.kind(feature)])
+  claim is_trace_of(result, feature, loan)
+
+  follow(loan, loan.after, feature, loan.before, Kinds { own: loan.after.kind(feature) })
 }
 
 // Traces a feature of the first map. What has changed wasn't found again. A crack that went with
 // the paint around it isn't missed.
 pub fn trace_before(loan: Loan, feature: Size) -> Trace {
-  follow(loan, loan.before, feature, loan.after, [loan.before.kind(feature), :loss])
+  kinds = Kinds { own: loan.before.kind(feature), with_losses: true }
+  follow(loan, loan.before, feature, loan.after, kinds)
 }
 
 // Returns the parts of a feature of the second map that are further than the tolerance from all old
@@ -34,32 +46,62 @@ pub fn beyond_tolerance(loan: Loan, feature: Size) -> List<Stroke> {
 
 const rows_per_tolerance = 4.0
 
-fn strokes_of(loan: Loan, own: Survey, feature: Size) -> List<Stroke> {
+pub fn strokes_of(loan: Loan, own: Survey, feature: Size) -> List<Stroke> {
   own.shape(feature).strokes(loan.tolerance / rows_per_tolerance)
 }
 
 // A part of the feature is accounted for if it's near the other's damage of one of these kinds.
-fn follow(loan: Loan, own: Survey, feature: Size, other: Survey, kinds: [Kind]) -> Trace {
-  var traced = Trace {}
-  for stroke in strokes_of(loan, own, feature) {
-    size = own.kind(feature).measure([stroke])
-    var near = List<Span>(), near_alike = List<Span>()
-    for contact in other.damage.contacts(stroke.line, loan.margin) {
-      kind = other.kind(contact.index)
-      if kinds.has(kind) { near.extend(contact.spans) }
-      if kind != own.kind(feature) { continue }
-      near_alike.extend(contact.spans)
-      traced.overlaps.get_or_insert(contact.index, 0.0) += size * share(contact.spans)
-    }
+fn follow(loan: Loan, own: Survey, feature: Size, other: Survey, kinds: Kinds) -> Trace {
+  spec over = Backdrop { loan, survey: other, kinds }
+  claim are_just(result.changed, :changed, strokes_of(loan, own, feature), over)
+  claim are_just(result.unknown, :unknown, strokes_of(loan, own, feature), over)
 
-    traced.size += size
-    traced.shared += size * share(near_alike)
-    parts = divide(near, loan.unexamined(other.coverage, stroke.line))
-    for span in parts.changed { traced.changed.push(stroke.part(span)) }
-    for span in parts.unknown { traced.unknown.push(stroke.part(span)) }
+  var traced = Trace {}
+  strokes = strokes_of(loan, own, feature)
+  for at, stroke in strokes {
+    invariant are_just(traced.changed, :changed, strokes[..at], over)
+    invariant are_just(traced.unknown, :unknown, strokes[..at], over)
+
+    contacts = other.damage.contacts(stroke.line, loan.margin)
+    traced.measure(own.kind(feature), stroke, contacts, other)
+    parts = divide(near_kinds(contacts, other, kinds), loan.unexamined(other.coverage, stroke.line))
+    proof fates.one_more_stroke(traced.changed, :changed, strokes, at, parts.changed, over)
+    proof fates.one_more_stroke(traced.unknown, :unknown, strokes, at, parts.unknown, over)
+    traced.changed += parts.changed.map(span => stroke.part(span))
+    traced.unknown += parts.unknown.map(span => stroke.part(span))
   }
 
   traced
+}
+
+// Returns the parts of a line that are near damage of these kinds. They may overlap.
+fn near_kinds(contacts: [Contact], other: Survey, kinds: Kinds) -> List<Span> {
+  claim every tick: Int {
+    (depth(result, tick) > 0) == is_held(tick, contacts, other, kinds)
+  }
+
+  var near = List<Span>()
+  for at, contact in contacts {
+    invariant every tick: Int {
+      (depth(near, tick) > 0) == is_held(tick, contacts[..at], other, kinds)
+    }
+
+    if kinds.has(other.kind(contact.index)) { near.extend(contact.spans) }
+  }
+
+  near
+}
+
+// Adds a stroke to the sizes that pairing goes by.
+fn Trace.measure(edit self, kind: Kind, stroke: Stroke, contacts: [Contact], other: Survey) {
+  size = kind.measure([stroke])
+  for contact in contacts {
+    if other.kind(contact.index) != kind { continue }
+    @overlaps.get_or_insert(contact.index, 0.0) += size * share(contact.spans)
+  }
+
+  @size += size
+  @shared += size * share(near_kinds(contacts, other, Kinds { own: kind }))
 }
 
 // Returns the fraction of a line that the spans hold, however they overlap.

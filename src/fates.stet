@@ -1,0 +1,144 @@
+// What the claims mean by growth and unknown damage. None of this runs. It takes on trust the
+// geometry that it calls, which says what's near a line and where a survey didn't look.
+import ./loan { Kinds, Loan, Survey }
+import ./segments { Segment }
+import ./shapes { Contact, Stroke }
+import ./spans { Span, depth, ticks_per_line }
+import ./tracing { strokes_of }
+
+// What a point of one map's damage is, going by the other map. On the second map, what has
+// changed is growth.
+pub type Fate = shared | unknown | changed
+
+// Whether a piece is cut from a feature of the second map, and all of it has this fate.
+pub spec fn is_piece_of(piece: Stroke, fate: Fate, feature: Size, loan: Loan) -> Bool {
+  opaque
+  if not is_traceable(feature, loan) { return false }
+  over = Backdrop { loan, survey: loan.before, kinds: Kinds { own: loan.after.kind(feature) } }
+  is_cut_from(piece, fate, strokes_of(loan, loan.after, feature), over)
+}
+
+// Whether a tick of a stroke is on a feature of the second map, and has this fate.
+pub spec fn is_point_of(stroke: Stroke, tick: Int, fate: Fate, feature: Size, loan: Loan) -> Bool {
+  opaque
+  if not is_traceable(feature, loan) { return false }
+  over = Backdrop { loan, survey: loan.before, kinds: Kinds { own: loan.after.kind(feature) } }
+  0 <= tick < ticks_per_line
+    and fate_at(stroke.line, tick, over) == fate
+    and any each in strokes_of(loan, loan.after, feature) { identical(each, stroke) }
+}
+
+spec fn is_traceable(feature: Size, loan: Loan) -> Bool {
+  strokes_of(loan, loan.after, feature) returns _ and loan.after.kind(feature) returns _
+}
+
+// Whether the pieces hold all of a feature of the second map that has this fate.
+pub spec fn hold_all_of(pieces: [Stroke], fate: Fate, feature: Size, loan: Loan) -> Bool {
+  every stroke: Stroke {
+    every tick: Int {
+      if is_point_of(stroke, tick, fate, feature, loan) { holds(pieces, stroke, tick) }
+    }
+  }
+}
+
+// The map that a feature is traced over, and the kinds of damage there that account for it.
+pub spec data Backdrop { loan: Loan, survey: Survey, kinds: Kinds }
+
+pub spec fn is_near(line: Segment, tick: Int, reach: F64, over: Backdrop) -> Bool {
+  over.survey.damage.contacts(line, reach) returns _
+    and is_held(tick, over.survey.damage.contacts(line, reach), over.survey, over.kinds)
+}
+
+pub spec fn is_held(tick: Int, contacts: [Contact], survey: Survey, kinds: Kinds) -> Bool {
+  any contact in contacts {
+    survey.kind(contact.index) returns _
+      and kinds.has(survey.kind(contact.index))
+      and depth(contact.spans, tick) > 0
+  }
+}
+
+pub spec fn fate_at(line: Segment, tick: Int, over: Backdrop) -> Fate {
+  if is_near(line, tick, over.loan.margin, over) { return :shared }
+  is_examined = over.loan.unexamined(over.survey.coverage, line) returns _
+    and depth(over.loan.unexamined(over.survey.coverage, line), tick) == 0
+  if is_examined { :changed } else { :unknown }
+}
+
+// Whether a piece is cut from one of the strokes, and all of it has this fate.
+pub spec fn is_cut_from(piece: Stroke, fate: Fate, strokes: [Stroke], over: Backdrop) -> Bool {
+  any stroke in strokes {
+    any span: Span {
+      identical(piece, stroke.part(span))
+        and every tick in span.start..span.end { fate_at(stroke.line, tick, over) == fate }
+    }
+  }
+}
+
+// Whether every point of the strokes that has this fate is in one of the pieces.
+pub spec fn holds_all(pieces: [Stroke], fate: Fate, strokes: [Stroke], over: Backdrop) -> Bool {
+  every stroke in strokes {
+    every tick in 0..ticks_per_line {
+      if fate_at(stroke.line, tick, over) == fate { holds(pieces, stroke, tick) }
+    }
+  }
+}
+
+pub spec fn holds(pieces: [Stroke], stroke: Stroke, tick: Int) -> Bool {
+  any piece in pieces { is_around(piece, stroke, tick) }
+}
+
+spec fn is_around(piece: Stroke, stroke: Stroke, tick: Int) -> Bool {
+  opaque
+  any span: Span {
+    span.start <= tick < span.end and identical(piece, stroke.part(span))
+  }
+}
+
+// Whether the pieces are the parts of the strokes that have this fate, no more and no less.
+pub spec fn are_just(pieces: [Stroke], fate: Fate, strokes: [Stroke], over: Backdrop) -> Bool {
+  opaque
+  holds_all(pieces, fate, strokes, over)
+    and every piece in pieces { is_cut_from(piece, fate, strokes, over) }
+}
+
+pub proof fn one_more_stroke(
+  pieces: [Stroke],
+  fate: Fate,
+  strokes: [Stroke],
+  at: Size,
+  found: [Span],
+  over: Backdrop,
+) {
+  require at < strokes.size and are_just(pieces, fate, strokes[..at], over)
+  require every tick in 0..ticks_per_line {
+    (depth(found, tick) > 0) == (fate_at(strokes[at].line, tick, over) == fate)
+  }
+
+  claim are_just(pieces + found.map(span => strokes[at].part(span)), fate, strokes[..at + 1], over)
+
+  added = found.map(span => strokes[at].part(span))
+  prove holds_all(pieces, fate, strokes[..at], over)
+  prove every piece in pieces { is_cut_from(piece, fate, strokes[..at + 1], over) }
+  prove every piece in added { is_cut_from(piece, fate, strokes[..at + 1], over) }
+  prove every tick in 0..ticks_per_line {
+    if depth(found, tick) > 0 { holds(pieces + added, strokes[at], tick) }
+  } by {
+    if found.find_where(span => span.start <= tick < span.end) is some(index) {
+      prove identical((pieces + added)[pieces.size + index], strokes[at].part(found[index]))
+    }
+  }
+
+  prove holds_all(pieces + added, fate, strokes[..at], over)
+  prove holds_all(pieces + added, fate, strokes[..at + 1], over)
+}
+
+pub spec fn includes(pieces: [Stroke], some_pieces: [Stroke]) -> Bool {
+  every piece in some_pieces {
+    any each in pieces { identical(each, piece) }
+  }
+}
+
+pub proof fn more_pieces(pieces: [Stroke], more: [Stroke], fate: Fate, feature: Size, loan: Loan) {
+  require hold_all_of(pieces, fate, feature, loan) and includes(more, pieces)
+  claim hold_all_of(more, fate, feature, loan)
+}
