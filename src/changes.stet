@@ -1,5 +1,5 @@
 // Collects the parts of a group that differ between the maps by more than the margin, or that may.
-import ./fates { Fate, hold_all_of, is_piece_of }
+import ./fates { Fate, hold_all_of, is_piece_of, lies_within_tolerance }
 import ./loan { Kind, Loan }
 import ./pairing { Group, Link, Traces, are_traces_of }
 import ./shapes { Stroke }
@@ -21,9 +21,9 @@ pub data Changes {
 
 pub fn Changes.is_empty(self) -> Bool { self == Changes { kind: @kind } }
 
-// Whether none of the second map's drawing of a group is found to be beyond the tolerance.
+// Whether all of the second map's drawing of a group is within the tolerance of old damage.
 pub spec fn is_within_tolerance(group: Group, loan: Loan) -> Bool {
-  every feature in group.after { beyond_tolerance(loan, feature).is_empty() }
+  every feature in group.after { lies_within_tolerance(feature, loan) }
 }
 
 // Whether all that's called growth or unknown is beyond the margin of old damage, and on the right

@@ -28,6 +28,18 @@ pub spec fn is_point_of(stroke: Stroke, tick: Int, fate: Fate, feature: Size, lo
     and any each in strokes_of(loan, loan.after, feature) { identical(each, stroke) }
 }
 
+// Whether all of a feature of the second map is within the tolerance of old damage of its kind.
+pub spec fn lies_within_tolerance(feature: Size, loan: Loan) -> Bool {
+  opaque
+  if not is_traceable(feature, loan) { return false }
+  over = Backdrop { loan, survey: loan.before, kinds: Kinds { own: loan.after.kind(feature) } }
+  every stroke in strokes_of(loan, loan.after, feature) {
+    every tick in 0..ticks_per_line { is_near(stroke.line, tick, loan.tolerance, over) }
+  }
+}
+
+// The program makes these calls itself, so they do return. Saying so, here and below, gives each
+// term a value for any input, which lets a proof carry it from one list to another.
 spec fn is_traceable(feature: Size, loan: Loan) -> Bool {
   strokes_of(loan, loan.after, feature) returns _ and loan.after.kind(feature) returns _
 }

@@ -1,5 +1,7 @@
 // Follows one feature over the other survey's map, and finds the parts that the other map lacks.
-import ./fates { Backdrop, are_just, hold_all_of, is_held, is_piece_of }
+import ./fates {
+  Backdrop, are_just, hold_all_of, is_held, is_near, is_piece_of, lies_within_tolerance,
+}
 import ./loan { Kind, Kinds, Loan, Survey }
 import ./shapes { Contact, Stroke }
 import ./spans { Span, depth }
@@ -38,10 +40,24 @@ pub fn trace_before(loan: Loan, feature: Size) -> Trace {
 // Returns the parts of a feature of the second map that are further than the tolerance from all old
 // damage of its kind, whether or not they're within the margin.
 pub fn beyond_tolerance(loan: Loan, feature: Size) -> List<Stroke> {
-  strokes_of(loan, loan.after, feature).flat_map(stroke => {
-    contacts = loan.before.contacts(stroke.line, loan.tolerance, loan.after.kind(feature))
-    spans.gaps(contacts.flat_map(contact => contact.spans)).map(span => stroke.part(span))
-  })
+  claim if result.is_empty() { lies_within_tolerance(feature, loan) }
+
+  kinds = Kinds { own: loan.after.kind(feature) }
+  strokes = strokes_of(loan, loan.after, feature)
+  var beyond = List<Stroke>()
+  for at, stroke in strokes {
+    invariant every done in strokes[..at] {
+      every tick in 0..spans.ticks_per_line {
+        not beyond.is_empty()
+          or is_near(done.line, tick, loan.tolerance, Backdrop { loan, survey: loan.before, kinds })
+      }
+    }
+
+    near = near_kinds(loan.before.damage.contacts(stroke.line, loan.tolerance), loan.before, kinds)
+    beyond += spans.gaps(near).map(span => stroke.part(span))
+  }
+
+  beyond
 }
 
 const rows_per_tolerance = 4.0
