@@ -5,7 +5,7 @@ import ./loan { Loan }
 import ./narrow_gaps
 import ./neighbors { Neighbors }
 import ./pairing { Group, Traces, accounts_for }
-import ./patches { Patch }
+import ./patches { Patch, holds }
 import ./verdicts { DrawnIn, Evidence, Verdict }
 
 pub data Finding { group: Group, changes: Changes, verdict: Verdict }
@@ -13,7 +13,13 @@ pub data Finding { group: Group, changes: Changes, verdict: Verdict }
 // A patch of growth, and the findings whose old damage it joins, if it joins any.
 pub data Growth { patch: Patch, joins: List<Size> }
 
-pub data Comparison { findings: List<Finding>, growth: List<Growth> }
+pub type Comparison { pub readonly findings: List<Finding>, pub readonly growth: List<Growth> }
+  // All of the findings' growth is in the patches.
+  claim every index, finding in @findings {
+    every stroke in finding.changes.growth {
+      any each in @growth { holds(each.patch, stroke, index) }
+    }
+  }
 
 pub fn compare(loan: Loan) -> Comparison {
   claim accounts_for(
@@ -31,7 +37,9 @@ pub fn compare(loan: Loan) -> Comparison {
 
   // Small growth never vanishes into "unchanged".
   claim every finding in result.findings {
-    if finding.verdict is :unchanged { is_within_tolerance(finding.group, loan) }
+    if finding.verdict is :unchanged or finding.changes.is_empty() {
+      is_within_tolerance(finding.group, loan)
+    }
   }
 
   traces = Traces(loan)
@@ -72,9 +80,20 @@ spec fn is_supported(verdict: Verdict, group: Group, changes: Changes) -> Bool {
   verdict.is_growth == has_growth
     and (verdict is :new | :joining) == is_new
     and (verdict is :unknown) == (has_unknown and not has_growth)
+    and if changes.is_empty() {
+      verdict is :unchanged | :inside_loss
+    } else {
+      verdict is not :unchanged
+    }
 }
 
 fn find_growth(groups: [Group], all: [Changes], loan: Loan, neighbors: Neighbors) -> List<Growth> {
+  claim every index, found in all {
+    every stroke in found.growth {
+      any each in result { holds(each.patch, stroke, index) }
+    }
+  }
+
   var finding_of = Map<Size, Size>()
   for index, group in groups {
     for feature in group.before { finding_of[feature] = index }
@@ -93,7 +112,6 @@ fn find_growth(groups: [Group], all: [Changes], loan: Loan, neighbors: Neighbors
 
 fn judge(group: Group, changes: Changes, is_joining: Bool) -> Verdict {
   claim is_supported(result, group, changes)
-  claim if result is :unchanged { changes.is_empty() }
 
   evidence = Evidence {
     drawn_in: drawn_in(group),

@@ -1,5 +1,5 @@
 // Lists the places that only a closer look can confirm or settle.
-import ./changes { Changes }
+import ./changes { Changes, is_within_tolerance }
 import ./comparison { Comparison, Finding, Growth }
 import ./geometry { Point }
 import ./loan { Kind, Loan }
@@ -27,7 +27,34 @@ fn Spot.new(reason: Reason, patch: Patch) -> Spot {
   Spot { reason, at: patch.place(), kind: patch.kind, size, findings: patch.findings }
 }
 
+// Whether a spot names the finding, for this reason.
+pub spec fn is_listed(finding: Int, reason: Reason, listed: [Spot]) -> Bool {
+  any spot in listed {
+    spot.reason == reason and any named in spot.findings { named == finding }
+  }
+}
+
 pub fn spots(loan: Loan, compared: Comparison) -> List<Spot> {
+  // Whatever differs in a finding has it listed, with the question that goes with that difference.
+  claim every index, finding in compared.findings {
+    if not finding.changes.growth.is_empty() {
+      is_listed(index, :join, result)
+        or is_listed(index, :growth, result)
+        or is_listed(index, :new, result)
+    }
+  }
+
+  claim every index, finding in compared.findings {
+    found = finding.changes
+    (found.doubtful.is_empty() or is_listed(index, :doubtful, result))
+      and (found.narrow_gaps.is_empty() or is_listed(index, :narrow_gap, result))
+      and (found.unknown.is_empty() or is_listed(index, :unknown, result))
+      and (found.displaced.is_empty() or is_listed(index, :displaced, result))
+      and (found.specks.is_empty() or is_listed(index, :speck, result))
+      and (found.missing.is_empty() or is_listed(index, :missing, result))
+      and (found.unchecked.is_empty() or is_listed(index, :unchecked, result))
+  }
+
   all = compared.findings.map(finding => finding.changes)
   var found = compared.growth.map(growth => growth_spot(growth, compared.findings))
   found += spots_for(:doubtful, all, loan, changes => changes.doubtful)
@@ -42,16 +69,37 @@ pub fn spots(loan: Loan, compared: Comparison) -> List<Spot> {
   found.sorted_by(spot => (Int(spot.reason), spot.kind is :crack, -spot.size.round_to(1)))
 }
 
+// No finding goes unlisted unless it's unchanged or inside a loss, and none that reaches beyond the
+// tolerance does.
+pub proof fn nothing_goes_unlisted(loan: Loan) {
+  claim if comparison.compare(loan) returns compared {
+    if spots(loan, compared) returns listed {
+      every index, finding in compared.findings {
+        any spot in listed {
+          any named in spot.findings { named == index }
+        }
+          or (finding.verdict is :unchanged | :inside_loss
+            and is_within_tolerance(finding.group, loan))
+      }
+    }
+  }
+}
+
 fn spots_for(
   reason: Reason,
   all: [Changes],
   loan: Loan,
   part: fn(Changes) -> List<Stroke>,
 ) -> List<Spot> {
+  claim every index, found in all { part(found).is_empty() or is_listed(index, reason, result) }
+
   patches.gather(all, loan.tolerance, part).map(patch => Spot(reason, patch))
 }
 
 fn growth_spot(growth: Growth, findings: [Finding]) -> Spot {
+  claim result.reason is :join | :growth | :new
+  claim every index in growth.patch.findings { result.findings.has(index) }
+
   patch = growth.patch
   if not growth.joins.is_empty() {
     involved = Set.of(patch.findings + growth.joins).keys().sorted()

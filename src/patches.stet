@@ -9,28 +9,73 @@ import ./shapes { Stroke }
 // `findings` has the index of each finding that some of the strokes belong to, in order.
 pub data Patch { kind: Kind, strokes: List<Stroke>, findings: List<Size> }
 
+// Whether the stroke is in a patch that names the finding.
+pub spec fn is_gathered(stroke: Stroke, finding: Int, patches: [Patch]) -> Bool {
+  any patch in patches { holds(patch, stroke, finding) }
+}
+
+pub spec fn holds(patch: Patch, stroke: Stroke, finding: Int) -> Bool {
+  any each in patch.strokes { identical(each, stroke) }
+    and any named in patch.findings { named == finding }
+}
+
 // Returns the patches that one part of every finding's changes makes, such as their growth.
 pub fn gather(all: [Changes], tolerance: F64, part: fn(Changes) -> List<Stroke>) -> List<Patch> {
-  var patches = List<Patch>()
-  for kind in Kind.all {
-    var strokes = List<Stroke>(), owners = List<Size>()
-    for finding, each in all {
-      if each.kind != kind { continue }
-      strokes.append(part(each))
-      owners.grow_to(strokes.size, finding)
-    }
-
-    var by_label = Map<Size, Patch>()
-    for index, label in connect(strokes, tolerance) {
-      edit patch = by_label.get_or_insert(label, Patch { kind, strokes: [], findings: [] })
-      patch.strokes.push(strokes[index])
-      if patch.findings.last() != owners[index] { patch.findings.push(owners[index]) }
-    }
-
-    patches.append(by_label.values())
+  claim every finding, each in all {
+    every stroke in part(each) { is_gathered(stroke, finding, result) }
   }
 
-  patches
+  gather_kind(:crack, all, tolerance, part) + gather_kind(:loss, all, tolerance, part)
+}
+
+fn gather_kind(
+  kind: Kind,
+  all: [Changes],
+  tolerance: F64,
+  part: fn(Changes) -> List<Stroke>,
+) -> List<Patch> {
+  claim every finding, each in all {
+    if each.kind == kind {
+      every stroke in part(each) { is_gathered(stroke, finding, result) }
+    }
+  }
+
+  var strokes = List<Stroke>(), owners = List<Size>()
+  for finding, each in all {
+    invariant owners.size == strokes.size
+    invariant every done in 0..finding {
+      if all[done].kind == kind {
+        every stroke in part(all[done]) {
+          any at in 0..strokes.size { identical(strokes[at], stroke) and owners[at] == done }
+        }
+      }
+    }
+
+    if each.kind != kind { continue }
+    strokes.append(part(each))
+    owners.grow_to(strokes.size, finding)
+  }
+
+  into_patches(kind, strokes, owners, connect(strokes, tolerance))
+}
+
+// Each stroke has the finding that owns it, and the label of its patch.
+fn into_patches(kind: Kind, strokes: [Stroke], owners: [Size], labels: [Size]) -> List<Patch> {
+  require owners.size == strokes.size and labels.size == strokes.size
+  claim every at, stroke in strokes { is_gathered(stroke, owners[at], result) }
+
+  var by_label = Map<Size, Patch>()
+  for at, label in labels {
+    invariant every done in 0..at {
+      by_label.get(labels[done]) is some(its) and holds(its, strokes[done], owners[done])
+    }
+
+    edit patch = by_label.get_or_insert(label, Patch { kind, strokes: [], findings: [] })
+    patch.strokes.push(strokes[at])
+    if patch.findings.last() != owners[at] { patch.findings.push(owners[at]) }
+  }
+
+  by_label.values()
 }
 
 // Returns a label for each stroke, which it shares with those that are within the tolerance of it.
