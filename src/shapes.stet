@@ -167,8 +167,16 @@ pub fn Layer.new(take shapes: List<Shape>) -> Layer {
 // The parts of a line that are near one shape of a layer.
 pub data Contact { index: Size, spans: List<Span> }
 
+pub spec fn are_in_order(contacts: [Contact]) -> Bool {
+  every j, contact in contacts {
+    every i in 0..j { contacts[i].index <= contact.index }
+  }
+}
+
 // Returns a contact for each shape within `reach` of the line, in the layer's order.
 pub fn Layer.contacts(self, line: Segment, reach: F64) -> List<Contact> {
+  claim are_in_order(result)
+
   var found = List<Contact>()
   @tree.search(
     bounds => bounds.may_reach_segment(line, reach),
