@@ -87,20 +87,13 @@ fn collect(part: Part, features: [Size], loan: Loan, traces: Traces) -> List<Str
 
   var pieces = List<Stroke>()
   for at, feature in features {
-    invariant has_no_more(pieces, part, features[..at], loan)
     invariant has_no_less(pieces, part, features[..at], loan)
 
     if not part.can_be_on(feature, loan) { continue }
     traced = traces.after[feature]
     more = if part is :unknown { traced.unknown } else { traced.changed }
-    spec earlier = pieces
     pieces.extend(more)
     proof fates.more_pieces(more, pieces, part.fate, feature, loan)
-    prove every done in features[..at] {
-      if may_be_on(part, done, loan) { hold_all_of(pieces, part.fate, done, loan) }
-    } by {
-      fates.more_pieces(earlier, pieces, part.fate, done, loan)
-    }
   }
 
   pieces

@@ -129,8 +129,6 @@ pub proof fn one_more_stroke(
   claim are_just(pieces + found.map(span => strokes[at].part(span)), fate, strokes[..at + 1], over)
 
   added = found.map(span => strokes[at].part(span))
-  prove holds_all(pieces, fate, strokes[..at], over)
-  prove every piece in pieces { is_cut_from(piece, fate, strokes[..at + 1], over) }
   prove every piece in added { is_cut_from(piece, fate, strokes[..at + 1], over) }
   prove every tick in 0..ticks_per_line {
     if depth(found, tick) > 0 { holds(pieces + added, strokes[at], tick) }

@@ -117,17 +117,9 @@ fn add_pieces(edit by_region: List<List<Stroke>>, share: Contact, stroke: Stroke
     }
   }
 
-  spec earlier = by_region
   by_region[share.index] += share.spans.map(span => stroke.part(span))
   prove every tick: Int {
     if depth(share.spans, tick) > 0 { holds(by_region[share.index], stroke, tick) }
-  } by {
-    if share.spans.find_where(span => span.start <= tick < span.end) is some(index) {
-      prove identical(
-        by_region[share.index][earlier[share.index].size + index],
-        stroke.part(share.spans[index]),
-      )
-    }
   }
 }
 

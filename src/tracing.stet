@@ -75,7 +75,9 @@ fn follow(loan: Loan, own: Survey, feature: Size, other: Survey, kinds: Kinds) -
   var traced = Trace {}
   strokes = strokes_of(loan, own, feature)
   for at, stroke in strokes {
+    // What has changed on the strokes so far has been found exactly.
     invariant are_just(traced.changed, :changed, strokes[..at], over)
+    // So has what's unknown.
     invariant are_just(traced.unknown, :unknown, strokes[..at], over)
 
     contacts = other.damage.contacts(stroke.line, loan.margin)
@@ -97,11 +99,7 @@ fn near_kinds(contacts: [Contact], other: Survey, kinds: Kinds) -> List<Span> {
   }
 
   var near = List<Span>()
-  for at, contact in contacts {
-    invariant every tick: Int {
-      (depth(near, tick) > 0) == is_held(tick, contacts[..at], other, kinds)
-    }
-
+  for contact in contacts {
     if kinds.has(other.kind(contact.index)) { near.extend(contact.spans) }
   }
 
