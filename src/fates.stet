@@ -10,6 +10,32 @@ import ./tracing { strokes_of }
 // changed is growth.
 pub type Fate = shared | unknown | changed
 
+// The map that a feature is traced over, and the kinds of damage there that account for it.
+pub spec data Backdrop { loan: Loan, survey: Survey, kinds: Kinds }
+
+// A point is shared if it's within the margin of the other map's damage. Otherwise it has changed
+// if the other survey looked there, and is unknown if it didn't.
+spec fn fate_at(line: Segment, tick: Int, over: Backdrop) -> Fate {
+  if is_near(line, tick, over.loan.margin, over) { return :shared }
+  is_examined = over.loan.unexamined(over.survey.coverage, line) returns _
+    and depth(over.loan.unexamined(over.survey.coverage, line), tick) == 0
+  if is_examined { :changed } else { :unknown }
+}
+
+pub spec fn is_near(line: Segment, tick: Int, reach: F64, over: Backdrop) -> Bool {
+  over.survey.damage.contacts(line, reach) returns _
+    and is_held(tick, over.survey.damage.contacts(line, reach), over.survey, over.kinds)
+}
+
+// Whether a contact with damage of these kinds holds the tick.
+pub spec fn is_held(tick: Int, contacts: [Contact], survey: Survey, kinds: Kinds) -> Bool {
+  any contact in contacts {
+    survey.kind(contact.index) returns _
+      and kinds.has(survey.kind(contact.index))
+      and depth(contact.spans, tick) > 0
+  }
+}
+
 // Whether a piece is cut from a feature of the second map, and all of it has this fate.
 pub spec fn is_piece_of(piece: Stroke, fate: Fate, feature: Size, loan: Loan) -> Bool {
   opaque
@@ -18,8 +44,17 @@ pub spec fn is_piece_of(piece: Stroke, fate: Fate, feature: Size, loan: Loan) ->
   is_cut_from(piece, fate, strokes_of(loan, loan.after, feature), over)
 }
 
+// Whether the pieces hold all of a feature of the second map that has this fate.
+pub spec fn hold_all_of(pieces: [Stroke], fate: Fate, feature: Size, loan: Loan) -> Bool {
+  every stroke: Stroke {
+    every tick: Int {
+      if is_point_of(stroke, tick, fate, feature, loan) { holds(pieces, stroke, tick) }
+    }
+  }
+}
+
 // Whether a tick of a stroke is on a feature of the second map, and has this fate.
-pub spec fn is_point_of(stroke: Stroke, tick: Int, fate: Fate, feature: Size, loan: Loan) -> Bool {
+spec fn is_point_of(stroke: Stroke, tick: Int, fate: Fate, feature: Size, loan: Loan) -> Bool {
   opaque
   if not is_traceable(feature, loan) { return false }
   over = Backdrop { loan, survey: loan.before, kinds: Kinds { own: loan.after.kind(feature) } }
@@ -38,46 +73,21 @@ pub spec fn lies_within_tolerance(feature: Size, loan: Loan) -> Bool {
   }
 }
 
-// The program makes these calls itself, so they do return. Saying so, here and below, gives each
-// term a value for any input, which lets a proof carry it from one list to another.
+// The program makes these calls itself, so they do return. Saying so, here and elsewhere, gives
+// each term a value for any input, which lets a proof carry it from one list to another.
 spec fn is_traceable(feature: Size, loan: Loan) -> Bool {
   strokes_of(loan, loan.after, feature) returns _ and loan.after.kind(feature) returns _
 }
 
-// Whether the pieces hold all of a feature of the second map that has this fate.
-pub spec fn hold_all_of(pieces: [Stroke], fate: Fate, feature: Size, loan: Loan) -> Bool {
-  every stroke: Stroke {
-    every tick: Int {
-      if is_point_of(stroke, tick, fate, feature, loan) { holds(pieces, stroke, tick) }
-    }
-  }
-}
-
-// The map that a feature is traced over, and the kinds of damage there that account for it.
-pub spec data Backdrop { loan: Loan, survey: Survey, kinds: Kinds }
-
-pub spec fn is_near(line: Segment, tick: Int, reach: F64, over: Backdrop) -> Bool {
-  over.survey.damage.contacts(line, reach) returns _
-    and is_held(tick, over.survey.damage.contacts(line, reach), over.survey, over.kinds)
-}
-
-pub spec fn is_held(tick: Int, contacts: [Contact], survey: Survey, kinds: Kinds) -> Bool {
-  any contact in contacts {
-    survey.kind(contact.index) returns _
-      and kinds.has(survey.kind(contact.index))
-      and depth(contact.spans, tick) > 0
-  }
-}
-
-pub spec fn fate_at(line: Segment, tick: Int, over: Backdrop) -> Fate {
-  if is_near(line, tick, over.loan.margin, over) { return :shared }
-  is_examined = over.loan.unexamined(over.survey.coverage, line) returns _
-    and depth(over.loan.unexamined(over.survey.coverage, line), tick) == 0
-  if is_examined { :changed } else { :unknown }
+// Whether the pieces are the parts of the strokes that have this fate, no more and no less.
+pub spec fn are_just(pieces: [Stroke], fate: Fate, strokes: [Stroke], over: Backdrop) -> Bool {
+  opaque
+  leave_nothing_out(pieces, fate, strokes, over)
+    and every piece in pieces { is_cut_from(piece, fate, strokes, over) }
 }
 
 // Whether a piece is cut from one of the strokes, and all of it has this fate.
-pub spec fn is_cut_from(piece: Stroke, fate: Fate, strokes: [Stroke], over: Backdrop) -> Bool {
+spec fn is_cut_from(piece: Stroke, fate: Fate, strokes: [Stroke], over: Backdrop) -> Bool {
   any stroke in strokes {
     any span: Span {
       identical(piece, stroke.part(span))
@@ -87,7 +97,7 @@ pub spec fn is_cut_from(piece: Stroke, fate: Fate, strokes: [Stroke], over: Back
 }
 
 // Whether every point of the strokes that has this fate is in one of the pieces.
-pub spec fn holds_all(pieces: [Stroke], fate: Fate, strokes: [Stroke], over: Backdrop) -> Bool {
+spec fn leave_nothing_out(pieces: [Stroke], fate: Fate, strokes: [Stroke], over: Backdrop) -> Bool {
   every stroke in strokes {
     every tick in 0..ticks_per_line {
       if fate_at(stroke.line, tick, over) == fate { holds(pieces, stroke, tick) }
@@ -95,6 +105,7 @@ pub spec fn holds_all(pieces: [Stroke], fate: Fate, strokes: [Stroke], over: Bac
   }
 }
 
+// Whether one of the pieces is cut from the stroke, around this tick.
 pub spec fn holds(pieces: [Stroke], stroke: Stroke, tick: Int) -> Bool {
   any piece in pieces { is_around(piece, stroke, tick) }
 }
@@ -106,13 +117,7 @@ spec fn is_around(piece: Stroke, stroke: Stroke, tick: Int) -> Bool {
   }
 }
 
-// Whether the pieces are the parts of the strokes that have this fate, no more and no less.
-pub spec fn are_just(pieces: [Stroke], fate: Fate, strokes: [Stroke], over: Backdrop) -> Bool {
-  opaque
-  holds_all(pieces, fate, strokes, over)
-    and every piece in pieces { is_cut_from(piece, fate, strokes, over) }
-}
-
+// If the spans are just the next stroke's ticks with this fate, adding them keeps the pieces exact.
 pub proof fn one_more_stroke(
   pieces: [Stroke],
   fate: Fate,
@@ -138,17 +143,17 @@ pub proof fn one_more_stroke(
     }
   }
 
-  prove holds_all(pieces + added, fate, strokes[..at], over)
-  prove holds_all(pieces + added, fate, strokes[..at + 1], over)
-}
-
-pub spec fn includes(pieces: [Stroke], some_pieces: [Stroke]) -> Bool {
-  every piece in some_pieces {
-    any each in pieces { identical(each, piece) }
-  }
+  prove leave_nothing_out(pieces + added, fate, strokes[..at], over)
+  prove leave_nothing_out(pieces + added, fate, strokes[..at + 1], over)
 }
 
 pub proof fn more_pieces(pieces: [Stroke], more: [Stroke], fate: Fate, feature: Size, loan: Loan) {
   require hold_all_of(pieces, fate, feature, loan) and includes(more, pieces)
   claim hold_all_of(more, fate, feature, loan)
+}
+
+spec fn includes(pieces: [Stroke], some_pieces: [Stroke]) -> Bool {
+  every piece in some_pieces {
+    any each in pieces { identical(each, piece) }
+  }
 }

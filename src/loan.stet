@@ -24,7 +24,12 @@ pub fn Kind.measure(self, strokes: [Stroke]) -> F64 {
 // The kinds of damage on the other map that can account for a feature.
 pub data Kinds { own: Kind, with_losses: Bool = false }
 
-pub fn Kinds.has(self, kind: Kind) -> Bool { kind == @own or (@with_losses and kind is :loss) }
+pub fn Kinds.has(self, kind: Kind) -> Bool {
+  // The claims about growth rely on this: a crack never accounts for a loss, or a loss for a crack.
+  claim if not @with_losses { result == (kind == @own) }
+
+  kind == @own or (@with_losses and kind is :loss)
+}
 
 // A feature is a crack or a loss, and is known by its index in `ids` and in `damage`.
 pub data Survey { ids: List<Text>, damage: Layer, coverage: Coverage }

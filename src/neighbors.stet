@@ -36,7 +36,7 @@ fn strands(survey: Survey) -> List<Size> {
     if features is [one, other] { _ = sets.union(one, other) }
   }
 
-  List.filled_by(survey.ids.size, feature => sets.find(feature))
+  sets.labels(survey.ids.size)
 }
 
 // Returns a label for each of the features, which it shares with those that it's connected to,

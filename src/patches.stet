@@ -9,11 +9,11 @@ import ./shapes { Stroke }
 // `findings` has the index of each finding that some of the strokes belong to, in order.
 pub data Patch { kind: Kind, strokes: List<Stroke>, findings: List<Size> }
 
-// Whether the stroke is in a patch that names the finding.
-pub spec fn is_gathered(stroke: Stroke, finding: Int, patches: [Patch]) -> Bool {
+spec fn is_gathered(stroke: Stroke, finding: Int, patches: [Patch]) -> Bool {
   any patch in patches { holds(patch, stroke, finding) }
 }
 
+// Whether the patch has the stroke, and names the finding.
 pub spec fn holds(patch: Patch, stroke: Stroke, finding: Int) -> Bool {
   any each in patch.strokes { identical(each, stroke) }
     and any named in patch.findings { named == finding }

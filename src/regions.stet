@@ -51,6 +51,7 @@ spec fn Regions.has(self, region: Int, stroke: Stroke, tick: Int) -> Bool {
     and is_first(region, tick, @outlines.contacts(stroke.line, touching), @outlines.shapes.size)
 }
 
+// Whether a piece is cut from the stroke, and all of it belongs to this region.
 spec fn Regions.has_piece(self, region: Int, piece: Stroke, stroke: Stroke) -> Bool {
   opaque
   any span: Span {

@@ -77,6 +77,7 @@ fn follow(loan: Loan, own: Survey, feature: Size, other: Survey, kinds: Kinds) -
   for at, stroke in strokes {
     // What has changed on the strokes so far has been found exactly.
     invariant are_just(traced.changed, :changed, strokes[..at], over)
+
     // So has what's unknown.
     invariant are_just(traced.unknown, :unknown, strokes[..at], over)
 
