@@ -5,7 +5,7 @@ import ./changes { Changes }
 import ./comparison { compare }
 import ./geometry { Point, point }
 import ./loan { Kind, Loan }
-import ./map_file { Crack, Loss, MapFile, Position }
+import ./map_file { Canvas, Crack, Loss, MapFile, Position, Region }
 import ./microscope
 import ./model { distance_to_area, distance_to_chain }
 import ./report
@@ -50,6 +50,11 @@ fn add_damage(edit rng: Rng, edit map: MapFile, prefix: Str) {
 pub fn first_map(edit rng: Rng) -> MapFile {
   var map = sketch.map([])
   add_damage(edit rng, edit map, "old-")
+  leave_some_unexamined(edit rng, edit map)
+  map
+}
+
+fn leave_some_unexamined(edit rng: Rng, edit map: MapFile) {
   if rng.chance(0.5) {
     map.examined = [wander(edit rng, point(60.0, 60.0), 5, 50.0)]
   }
@@ -57,8 +62,6 @@ pub fn first_map(edit rng: Rng) -> MapFile {
   if rng.chance(0.5) {
     map.not_examined = [wander(edit rng, anywhere(edit rng), 4, 20.0)]
   }
-
-  map
 }
 
 fn move_damage(edit map: MapFile, move: fn(Point) -> Point) {
@@ -220,17 +223,46 @@ test "the printed findings name every feature once" (seed: u32) {
   expect first.sorted() == loan.before.ids.sorted() and second.sorted() == loan.after.ids.sorted()
 }
 
+// Each finding with its amounts, and then the table of regions.
 fn outcome(loan: Loan) -> List<Text> {
-  compare(loan).findings.map(finding => {
-    growth = finding.changes.kind.measure(finding.changes.growth).to_fixed(3)
-    "{finding.group} {finding.verdict.label} {growth}"
+  compared = compare(loan)
+  findings = compared.findings.map(finding => {
+    Changes { kind, growth, unknown, unchecked, .. } = finding.changes
+    amounts = [growth, unknown, unchecked].map(strokes => kind.measure(strokes).to_fixed(3))
+    "{finding.group} {finding.verdict.label} {amounts}"
   })
+
+  findings + [Text(report.write(loan, compared).split_text("\n\n").list()[2])]
+}
+
+// The same map, in other coordinates.
+fn in_frame(map: MapFile, move: fn(Point) -> Point) -> MapFile {
+  var moved = copy map
+  move_damage(edit moved, move)
+  for edit mark in moved.marks { mark.at = move_all([mark.at], move)[0] }
+  for edit area in moved.not_examined { area = move_all(area, move) }
+  for edit region in moved.regions { region.outline = move_all(region.outline, move) }
+  if edit moved.examined is some(areas) {
+    for edit area in areas { area = move_all(area, move) }
+  }
+
+  if map.canvas is some(canvas) {
+    corners = move_all([canvas.top_left, canvas.bottom_right], move)
+    moved.canvas = Canvas { ..canvas, top_left: corners[0], bottom_right: corners[1] }
+  }
+
+  moved
+}
+
+fn move_all(positions: [Position], move: fn(Point) -> Point) -> List<Position> {
+  as_points(positions).map(at => as_position(move(at)))
 }
 
 test "the second map's origin, scale and orientation make no difference" (seed: u32) {
   var rng = random.new(seed)
   before = first_map(edit rng)
-  after = damaged(edit rng, before)
+  var after = MapFile { ..damaged(edit rng, before), canvas: none }
+  leave_some_unexamined(edit rng, edit after)
   frame = geometry.Transform {
     from: anywhere(edit rng),
     to: step(edit rng, 5000.0),
@@ -238,11 +270,17 @@ test "the second map's origin, scale and orientation make no difference" (seed: 
     is_mirrored: rng.chance(0.5),
   }
 
-  var moved = copy after
-  move_damage(edit moved, at => frame.apply(at))
-  for edit mark in moved.marks {
-    mark.at = as_position(frame.apply(point(mark.at.0, mark.at.1)))
-  }
-
+  moved = in_frame(after, at => frame.apply(at))
   expect outcome(Loan(before, moved)) == outcome(Loan(before, after))
+}
+
+test "nor do the first map's origin and scale, or which way its axes run" (seed: u32) {
+  var rng = random.new(seed)
+  var before = first_map(edit rng)
+  before.regions = [Region { name: "face", outline: wander(edit rng, anywhere(edit rng), 4, 40.0) }]
+  after = damaged(edit rng, before)
+  signs = point(if rng.chance(0.5) { 1.0 } else { -1.0 }, if rng.chance(0.5) { 1.0 } else { -1.0 })
+  (origin, scale) = (step(edit rng, 5000.0), 0.01 + rng.float() * 20.0)
+  moved = in_frame(before, at => origin + at * signs * scale)
+  expect outcome(Loan(moved, after)) == outcome(Loan(before, after))
 }
