@@ -60,6 +60,8 @@ test "cracks that have joined are seen, however the second map draws them" {
 
 test "cracks that stop short of each other, or already touched, haven't joined" {
   expect verdicts_of(in_line, ["k1: 10,10 34,10", "k2: 36,10 60,10"]) == "grown, grown"
+  expect verdicts_of(in_line, ["k1: 10,10 37.5,10", in_line[1]]) == "grown, unchanged"
+  expect verdicts_of(in_line, ["k1: 10,10 37.7,10", in_line[1]]) == "joined, unchanged"
   touching = ["c1: 10,10 30,10", "c2: 30.5,10 60,10"]
   expect verdicts_of(touching, ["k1: 10,10 60,10"]) == "unchanged"
   expect verdicts_of(touching, ["k1: 10,10 70,10"]) == "grown"
@@ -100,6 +102,12 @@ test "a feature that's smaller than the tolerance isn't new" {
     == "below tolerance, below tolerance"
   expect verdicts_of([], ["k1: 10,10 10.8,10.8"]) == "new"
   expect labels(half_examined([], ["k1: 200,10 200.5,10"])) == "unknown"
+}
+
+test "a misfit in the marks widens what counts as a speck, and as touching" {
+  before = portrait(["c1: 10,10 30,10", "c2: 31,10 60,10"], "0,0 600,0 600,800 0,800 300,400")
+  after = portrait(["k1: 10,10 60,10", "k2: 90,90 91,90"], "0,0 600,0 600,800 0,800 301,400")
+  expect labels(Loan(before, after)) == "unchanged, below tolerance"
 }
 
 test "the same shape a little way off is displaced, and not new or grown" {

@@ -26,6 +26,18 @@ test "new cracks that touch are one place, which is on a crack" {
   expect listed(loan_of([], ["k1: 10,10 10,50", "k2: 10,50 40,50"])) == ["new 10,30 [0, 1]"]
 }
 
+test "a place that's part growth and part new is listed as growth" {
+  expect listed(loan_of(["c1: 10,10 30,10"], ["k1: 10,10 40,10", "k2: 40,0 40,20"]))
+    == ["growth 36,10 [0, 1]"]
+}
+
+test "changes are one place if they're within the tolerance, and not just the margin" {
+  first = "k1: 200,10 210,10"
+  expect listed(half_examined([], [first, "k2: 210.9,10 220,10"])) == ["unknown 210,10 [0, 1]"]
+  expect listed(half_examined([], [first, "k2: 211.1,10 219,10"]))
+    == ["unknown 205,10 [0]", "unknown 215,10 [1]"]
+}
+
 test "growth comes before open questions, and losses before cracks" {
   loan = half_examined(
     ["c1: 20,10 50,10"],

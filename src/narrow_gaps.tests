@@ -70,9 +70,23 @@ test "losses that now meet have possibly joined, as one outline or as two" {
     == "possibly joined, possibly joined, gap at 20.0 in [0, 1]"
 }
 
+const huddled = "250,350 350,350 350,450 250,450"
+
 test "a crack alongside doesn't hide a closed gap, where the margin is wide" {
   beside = "c3: 100,103 140,103"
-  huddled = "250,350 350,350 350,450 250,450"
   expect outcome(apart + [beside], ["k1: 100,100 180,100", beside], huddled)
     .starts_with("possibly joined, gap at")
+}
+
+test "nor does a short crack that could be taken for either side" {
+  before: List<Str> = ["c1: 100,100 102,100", "c2: 102.8,100 104.8,100", "c3: 101,103 103,103"]
+  expect outcome(before, ["k1: 100,100 104.8,100", before[2]], huddled)
+    .starts_with("possibly joined, unchanged, gap at")
+}
+
+test "a loss beside a gap doesn't hide it, and a crack that reaches a loss hasn't joined it" {
+  loss = "l1: 140,100.9 141,100.9 141,103 140,103"
+  expect outcome(apart + [loss], ["k1: 100,100 180,100", loss])
+    == "possibly joined, unchanged, gap at 139.2 in [0]"
+  expect outcome([apart[0], loss], ["k1: 100,100 140,100 140,100.9", loss]) == "doubtful, unchanged"
 }

@@ -50,6 +50,25 @@ test "cracks that the tolerance can't tell apart are paired together" {
   expect paired(before, ["k1: 10,10.5 12,10.5", "k2: 10,10 12,10"]) == "c1+c2+k1+k2"
 }
 
+test "a piece that's equally near two cracks goes with the first, whatever the rounding" {
+  before: List<Str> = ["c1: 10,10 12,10", "c2: 10,13 12,13"]
+  between = each("k3: 10,11.5 12,11.5", "k3: 10,11.50000001 12,11.50000001")
+  expect paired(before, ["k1: 10,10 12,10", "k2: 10,13 12,13", between]) == "c1+k1+k3 c2+k2"
+}
+
+test "half of the shorter crack is enough to pair it, and so are 10 margins" {
+  expect paired(["c1: 10,10 50,10"], ["k1: 37,10 67,10"]) == "c1+k1"
+  expect paired(["c1: 10,10 50,10"], ["k1: 38,10 68,10"]) == "c1 k1"
+  expect paired(["c1: 0,10 100,10"], ["k1: 78,10 200,10"]) == "c1+k1"
+  expect paired(["c1: 0,10 100,10"], ["k1: 79,10 200,10"]) == "c1 k1"
+}
+
+test "a quarter of the smaller loss is enough to pair it" {
+  square = "l1: 10,10 30,10 30,30 10,30"
+  expect paired([square], ["m1: 27,10 60,10 60,30 27,30"]) == "l1+m1"
+  expect paired([square], ["m1: 28,10 60,10 60,30 28,30"]) == "l1 m1"
+}
+
 test "losses are paired if they overlap, and never with cracks" {
   square = "l1: 10,10 20,10 20,20 10,20"
   expect paired([square], ["m1: 16,10 26,10 26,20 16,20"]) == "l1+m1"
