@@ -37,6 +37,23 @@ pub fn distance_to_area(at: Point, outline: [Point]) -> F64 {
   if turned.abs() > 3.0 { 0.0 } else { distance_to_chain(at, closed) }
 }
 
+// Chains that cross are 0 apart. Otherwise they're nearest at a corner of one of them.
+pub fn distance_between_chains(a: [Point], b: [Point]) -> F64 {
+  for i in 1..a.size {
+    for j in 1..b.size {
+      (one, other) = (a[i - 1..i + 1], b[j - 1..j + 1])
+      if straddles(one, other) and straddles(other, one) { return 0.0 }
+    }
+  }
+
+  (a.map(at => distance_to_chain(at, b)) + b.map(at => distance_to_chain(at, a))).min() else 0.0
+}
+
+fn straddles(ends: [Point], line: [Point]) -> Bool {
+  step = line[1] - line[0]
+  step.cross(ends[0] - line[0]) * step.cross(ends[1] - line[0]) < 0.0
+}
+
 // Reads points that are written as in "0,0 10,5".
 pub fn points(text: Str) -> List<Point> {
   text.words().map(word => {

@@ -7,7 +7,7 @@ import ./geometry { Point, point }
 import ./loan { Kind, Loan }
 import ./map_file { Canvas, Crack, Loss, MapFile, Position, Region }
 import ./microscope
-import ./model { distance_to_area, distance_to_chain }
+import ./model { distance_between_chains, distance_to_area, distance_to_chain }
 import ./report
 import ./shapes { Stroke }
 import ./sketch
@@ -121,6 +121,32 @@ test "a redrawing within the tolerance shows no growth, and nothing missing" (se
   before = first_map(edit rng)
   for finding in compare(Loan(before, redrawn(edit rng, before))).findings {
     expect finding.verdict is :unchanged | :possibly_joined
+  }
+}
+
+// Returns how far apart each two features of one kind are.
+fn separations(map: MapFile, kind: Kind) -> List<F64> {
+  if kind is :crack {
+    chains = map.cracks.map(crack => as_points(crack.points))
+    return chains.flat_map(a => chains.map(b => distance_between_chains(a, b)))
+  }
+
+  areas = map.losses.map(loss => as_points(loss.outline + loss.outline[..1]))
+  areas.flat_map(a => areas.map(b => {
+    min(distance_between_chains(a, b), min(distance_to_area(a[0], b), distance_to_area(b[0], a)))
+  }))
+}
+
+test "a redrawing is only possibly joined if it has features meet that were apart" (seed: u32) {
+  var rng = random.new(seed)
+  before = if rng.chance(0.5) { cluster_of_small_damage(edit rng) } else { first_map(edit rng) }
+  after = redrawn(edit rng, before)
+  for finding in compare(Loan(before, after)).findings {
+    if finding.verdict is not :possibly_joined { continue }
+    was = separations(before, finding.changes.kind)
+    now = separations(after, finding.changes.kind)
+    newly_met = List.filled_by(was.size, at => was[at] > tolerance and now[at] <= tolerance / 2.0)
+    expect newly_met.has(true)
   }
 }
 
@@ -282,5 +308,7 @@ test "nor do the first map's origin and scale, or which way its axes run" (seed:
   signs = point(if rng.chance(0.5) { 1.0 } else { -1.0 }, if rng.chance(0.5) { 1.0 } else { -1.0 })
   (origin, scale) = (step(edit rng, 5000.0), 0.01 + rng.float() * 20.0)
   moved = in_frame(before, at => origin + at * signs * scale)
-  expect outcome(Loan(moved, after)) == outcome(Loan(before, after))
+  loan = Loan(moved, after)
+  expect geometry.distance(loan.canvas_size, point(300.0, 300.0)) < 1e-6
+  expect outcome(loan) == outcome(Loan(before, after))
 }
