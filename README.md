@@ -53,7 +53,7 @@ Growth is the part of the second map's damage that's further than the margin fro
 | new join | The same, and it connects old damage that was apart. |
 | partly unknown | Only on the second map. Part is growth, and part lies where the first survey didn't look. |
 | unknown | It has no growth, and some or all of it lies where the first survey didn't look. |
-| possibly joined | A gap too narrow to show growth is no longer drawn. |
+| possibly joined | A gap too narrow to show growth is no longer drawn: one chain crosses it, or several meet there. |
 | displaced | The same shape, up to three margins from where it was. |
 | below tolerance | Something has appeared that's smaller than the tolerance. |
 | not found, partly found | The second survey looked, and didn't draw it, or not all of it. |
@@ -66,12 +66,22 @@ Growth is the part of the second map's damage that's further than the margin fro
 
 ## What's proved, and what's only tested
 Proved, for every run that produces a report:
-- Every feature of both maps is in exactly one finding. Printing the findings is only tested.
-- Once the parts of a line that are near old damage, and the parts that weren't examined, have been found, none of either is growth, and all that isn't near old damage is growth or unknown, exactly once. Finding those parts is only tested, as is setting aside displaced features and specks.
+- Every feature of both maps is in exactly one finding.
+- A finding's growth is only ever a part of its own features on the second map that's beyond the margin of all old damage of its kind, lies where the first survey looked, and isn't on a speck. Its unknown parts are only ever beyond the margin, where the first survey didn't look.
+- Nothing beyond the margin is left out. It's unknown where the first survey didn't look, and otherwise growth, unless it's on a speck or its finding is one pair of features set aside as displaced.
 - A finding is called new just when it has growth, no unknown part and nothing on the first map. It's called grown, joined, new or partly unknown just when it has growth, and unknown just when it has an unknown part and no growth.
-- A finding is never called unchanged if a part of it is found to be further than the tolerance, allowing for the alignment, from all old damage of its kind. Finding such parts, and listing them for the microscope, are only tested.
-- Each part of a line is given to exactly one region. That it's the right region, and the sums, are only tested.
+- A finding is only called unchanged if all of the second map's drawing of it is within the tolerance, allowing for the alignment, of old damage of its kind.
+- Every finding is named in the microscope's list, unless it's unchanged or inside a loss, and has nothing beyond that tolerance. One with growth is named for a join, growth or new damage, one with doubtful parts as doubtful, and likewise for each other reason.
+- When growth or unknown damage is sorted into regions, each part goes to the first region that holds it, or to "(elsewhere)", and no part is left out. Each line is divided among the regions with no overlap.
+
+These proofs stop at the geometry and at the printing. They take on trust the value of the margin, the lines that a feature is measured by, and the searches for which parts of a line are near damage, unexamined or in a region. They don't cover what's judged to be a speck or displaced, the position and size given for a place, any sum, or the text of the report. [src/fates.stet](src/fates.stet) defines their terms.
 
 Checked on every run: the marks fit to within the tolerance, as a root mean square.
 
-Only tested: the alignment, the margin, all distances and areas, which features are paired, joins, and the microscope's list. Random paintings are checked against separate, plain geometry: growth is never within the margin or outside the examined area, other damage isn't missed, what's beyond the tolerance is listed for the microscope, and the second map's coordinates make no difference. Others have misdrawn marks, placed anywhere: an unchanged painting shows no growth on the canvas, and damage where the first survey didn't look is unknown. A script checks every finding of a painting with 22,500 of them, which takes the program about 5 seconds and 290 MB. A wide margin takes longer on dense damage: about two minutes and 2 GB for that painting at a margin of 25 mm.
+All the rest is only tested, on fixed cases and on random paintings:
+- **Geometry.** Against separate, plain geometry, growth is never within the margin or outside the examined area, other damage isn't missed, and what's beyond the tolerance is listed. Neither map's coordinates make a difference.
+- **The margin.** With misdrawn marks, placed anywhere, an unchanged painting shows no growth on the canvas, and damage where the first survey didn't look is unknown.
+- **Pairing.** Each feature is in a finding with its own redrawing, if that's within the tolerance of it once aligned. Misdrawn marks can put it further off, and then it may be paired with a neighbor that it matches better.
+- **Joins and narrow gaps.** In a row of cracks, each gap that has closed is listed once and no other is, wherever either map cuts its chains. A redrawing is only "possibly joined" if it has features meet that were apart, and rows of short cracks that stay apart never are, even with misdrawn marks. [NOTES.md](NOTES.md) says where the cuts can still matter.
+- **The printed report.** Each region's amounts and the totals agree with plain geometry, each finding and place has its row and each place its region, and every feature is named once.
+- **Size.** A script checks every finding of a painting with 22,500 of them, which takes the program about 4 seconds and 320 MB. A wide margin takes longer on dense damage: about 30 seconds for that painting at a margin of 25 mm.
