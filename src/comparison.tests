@@ -38,6 +38,20 @@ test "damage where the first survey didn't look is never new" {
   expect labels(half_examined(["c1: 100,10 120,10"], ["k1: 100,10 190,10"])) == "grown"
 }
 
+test "nor is a crack that comes out of there across an old one" {
+  old_crack = "c1: 150,5 150,45"
+  var before = map([old_crack])
+  before.not_examined = [positions("150,0 200,0 200,50 150,50")]
+  expect labels(Loan(before, map([old_crack, "k2: 152,25 130,25"]))) == "unchanged, partly unknown"
+}
+
+test "a crack where the second survey didn't look isn't inside a loss that's beside it" {
+  loss = "l1: 140,0 150,0 150,50 140,50"
+  var after = map([loss])
+  after.not_examined = [positions("150,0 300,0 300,300 150,300")]
+  expect labels(Loan(map(["c1: 152,10 152,40", loss]), after)) == "not rechecked, unchanged"
+}
+
 test "damage up to the margin over the canvas's edge counts as examined" {
   expect verdicts_of([], ["k1: 20,10 -2.4,10", "k2: 20,50 -2.5,50"]) == "new, partly unknown"
 }
