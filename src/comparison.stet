@@ -1,5 +1,6 @@
 // Compares the two surveys, and returns a finding for each group of features.
 import ./changes { Changes, invents_nothing, is_within_tolerance, misses_nothing }
+import ./fates { was_examined }
 import ./joins
 import ./loan { Loan }
 import ./narrow_gaps
@@ -34,6 +35,13 @@ pub fn compare(loan: Loan) -> Comparison {
   // Nothing within the margin or unexamined is growth, and nothing else is left out.
   claim every finding in result.findings { invents_nothing(finding.changes, finding.group, loan) }
   claim every finding in result.findings { misses_nothing(finding.changes, finding.group, loan) }
+
+  // Nothing is called new unless the first survey looked at all of it, whatever else is near it.
+  claim every finding in result.findings {
+    if finding.verdict is :new | :joining {
+      every feature in finding.group.after { was_examined(feature, loan) }
+    }
+  }
 
   // Small growth never vanishes into "unchanged".
   claim every finding in result.findings {

@@ -17,9 +17,12 @@ pub spec data Backdrop { loan: Loan, survey: Survey, kinds: Kinds }
 // if the other survey looked there, and is unknown if it didn't.
 spec fn fate_at(line: Segment, tick: Int, over: Backdrop) -> Fate {
   if is_near(line, tick, over.loan.margin, over) { return :shared }
-  is_examined = over.loan.unexamined(over.survey.coverage, line) returns _
-    and depth(over.loan.unexamined(over.survey.coverage, line), tick) == 0
-  if is_examined { :changed } else { :unknown }
+  if is_examined(line, tick, over.loan, over.survey) { :changed } else { :unknown }
+}
+
+spec fn is_examined(line: Segment, tick: Int, loan: Loan, survey: Survey) -> Bool {
+  loan.unexamined(survey.coverage, line) returns _
+    and depth(loan.unexamined(survey.coverage, line), tick) == 0
 }
 
 pub spec fn is_near(line: Segment, tick: Int, reach: F64, over: Backdrop) -> Bool {
@@ -70,6 +73,15 @@ pub spec fn lies_within_tolerance(feature: Size, loan: Loan) -> Bool {
   over = Backdrop { loan, survey: loan.before, kinds: Kinds { own: loan.after.kind(feature) } }
   every stroke in strokes_of(loan, loan.after, feature) {
     every tick in 0..ticks_per_line { is_near(stroke.line, tick, loan.tolerance, over) }
+  }
+}
+
+// Whether the first survey looked at all of a feature of the second map.
+pub spec fn was_examined(feature: Size, loan: Loan) -> Bool {
+  opaque
+  if not is_traceable(feature, loan) { return true }
+  every stroke in strokes_of(loan, loan.after, feature) {
+    every tick in 0..ticks_per_line { is_examined(stroke.line, tick, loan, loan.before) }
   }
 }
 

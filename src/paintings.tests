@@ -2,9 +2,9 @@
 // features often cross and touch.
 import random { Rng }
 import ./changes { Changes }
-import ./comparison { compare }
+import ./comparison { Finding, compare }
 import ./geometry { Point, point }
-import ./loan { Kind, Loan }
+import ./loan { Kind, Loan, Survey }
 import ./map_file { Canvas, Crack, Loss, MapFile, Position, Region }
 import ./microscope
 import ./model { distance_between_chains, distance_to_area, distance_to_chain }
@@ -205,6 +205,30 @@ test "damage away from the old is growth where it was examined, and otherwise un
       expect lies_on(at, strokes)
     }
   }
+}
+
+test "nothing is new, or inside a loss, unless the other survey looked at all of it" (seed: u32) {
+  var rng = random.new(seed)
+  var before = first_map(edit rng)
+  var after = MapFile { ..first_map(edit rng), examined: none }
+
+  // Damage is often drawn right up to the edge of a label.
+  for label in before.not_examined {
+    before.cracks.push(Crack { id: "along", points: label + label[..1] })
+  }
+
+  for label in after.not_examined { after.losses.push(Loss { id: "around", outline: label }) }
+
+  loan = Loan(before, after)
+  for Finding { group, verdict, .. } in compare(loan).findings {
+    if verdict is :new | :joining { expect were_examined(group.after, loan.after, before) }
+    if verdict is :inside_loss { expect were_examined(group.before, loan.before, after) }
+  }
+}
+
+fn were_examined(features: [Size], drawn_on: Survey, other: MapFile) -> Bool {
+  edges = features.flat_map(feature => drawn_on.shape(feature).edges)
+  edges.all(edge => [edge.from, edge.middle(), edge.to].all(at => was_examined(at, other)))
 }
 
 test "what's beyond the tolerance is never unchanged, and is listed for the microscope" (
