@@ -20,7 +20,7 @@
 - Below, "the tolerance" is the one that allows for the alignment: the stated one plus the worst mark's misfit, times more if the marks huddle together.
 - Maps are refused if the marks' root mean square misfit is over the stated tolerance. A map that's stretched more one way than the other, or seen in perspective, isn't corrected.
 - Whatever is within the margin of an unexamined place is unexamined too. The canvas's own edge is the exception: damage up to a margin over it counts as examined, and further out it's unknown unless `examined` covers it.
-- Damage that's within the margin of what the first map drew is old or doubtful, even in an unexamined area.
+- Damage that's within the margin of what the first map drew is old or doubtful, even in an unexamined area. But if a feature is on one map only, all of it that the other survey didn't look at is unknown or not rechecked.
 - Only a doubtful finding has its doubtful parts listed. One with another verdict is listed for that verdict's reasons.
 - Cracks are only compared with cracks, and losses with losses. So paint that flakes along an old crack is a new loss, and a crack inside an old loss is a new crack.
 - Two cracks are paired if half of the shorter runs within the margin of the longer, though at least 4 margins of it must, and 10 are always enough. Two losses are paired if a quarter of the smaller is that close to the larger. A feature with 90% that close to the other map's damage is paired in any case: with all that match it to within the tolerance, or else with the one whose corners stray least from it.

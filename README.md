@@ -67,9 +67,9 @@ Growth is the part of the second map's damage that's further than the margin fro
 ## What's proved, and what's only tested
 Proved, for every run that produces a report:
 - Every feature of both maps is in exactly one finding.
-- A finding's growth is only ever a part of its own features on the second map that's beyond the margin of all old damage of its kind, lies where the first survey looked, and isn't on a speck. Its unknown parts are only ever beyond the margin, where the first survey didn't look.
+- A finding's growth is only ever a part of its own features on the second map that's beyond the margin of all old damage of its kind, lies where the first survey looked, and isn't on a speck. Its unknown parts are only ever where the first survey didn't look, and if it has old damage, beyond the margin too.
 - Nothing beyond the margin is left out. It's unknown where the first survey didn't look, and otherwise growth, unless it's on a speck or its finding is one pair of features set aside as displaced.
-- A finding is called new just when it has growth, no unknown part and nothing on the first map. It's called grown, joined, new or partly unknown just when it has growth, and unknown just when it has an unknown part and no growth.
+- A finding is called new just when it has growth, no unknown part and nothing on the first map, and then the first survey looked at all of it. It's called grown, joined, new or partly unknown just when it has growth, and unknown just when it has an unknown part and no growth.
 - A finding is only called unchanged if all of the second map's drawing of it is within the tolerance, allowing for the alignment, of old damage of its kind.
 - Every finding is named in the microscope's list, unless it's unchanged or inside a loss, and has nothing beyond that tolerance. One with growth is named for a join, growth or new damage, one with doubtful parts as doubtful, and likewise for each other reason.
 - When growth or unknown damage is sorted into regions, each part goes to the first region that holds it, or to "(elsewhere)", and no part is left out. Each line is divided among the regions with no overlap.

@@ -1,5 +1,5 @@
 // Collects the parts of a group that differ between the maps by more than the margin, or that may.
-import ./fates { Fate, hold_all_of, is_piece_of, lies_within_tolerance }
+import ./fates { Fate, hold_all_of, is_piece_of, lies_within_tolerance, was_examined }
 import ./loan { Kind, Loan }
 import ./pairing { Group, Link, Traces, are_traces_of }
 import ./shapes { Stroke }
@@ -26,17 +26,22 @@ pub spec fn is_within_tolerance(group: Group, loan: Loan) -> Bool {
   every feature in group.after { lies_within_tolerance(feature, loan) }
 }
 
-// Whether all that's called growth or unknown is beyond the margin of old damage, and on the right
-// side of where the first survey looked.
+// Whether the first survey looked at all of the second map's drawing of a group.
+pub spec fn was_all_examined(group: Group, loan: Loan) -> Bool {
+  every feature in group.after { was_examined(feature, loan) }
+}
+
+// Whether all that's called growth or unknown is on the right side of where the first survey
+// looked, and is beyond the margin of old damage, unless it's unknown and the group has none.
 pub spec fn invents_nothing(found: Changes, group: Group, loan: Loan) -> Bool {
   has_no_more(found.growth, :growth, group.after, loan)
-    and has_no_more(found.unknown, :unknown, group.after, loan)
+    and has_no_more(found.unknown, unknown_part(group), group.after, loan)
 }
 
 // Whether all of the group that's beyond the margin of old damage is growth, unknown or a speck.
 // Only a lone pair that's displaced is let off.
 pub spec fn misses_nothing(found: Changes, group: Group, loan: Loan) -> Bool {
-  has_no_less(found.unknown, :unknown, group.after, loan)
+  has_no_less(found.unknown, unknown_part(group), group.after, loan)
     and if found.displaced.is_empty() {
       has_no_less(found.growth, :growth, group.after, loan)
         and has_no_less(found.specks, :specks, group.after, loan)
@@ -45,18 +50,24 @@ pub spec fn misses_nothing(found: Changes, group: Group, loan: Loan) -> Bool {
     }
 }
 
-// The parts of the second map's damage that are beyond the margin.
-table Part | fate: Fate {
-  growth   | :changed
-  specks   | :changed
-  unknown  | :unknown
+// The parts of the second map's damage that old damage doesn't account for.
+table Part   | fate: Fate {
+  growth     | :changed
+  specks     | :changed
+  unknown    | :unknown
+  unexamined | :unexamined
+}
+
+// A feature that isn't paired is none of the old damage, so being near some doesn't make it known.
+fn unknown_part(group: Group) -> Part {
+  if group.before.is_empty() { :unexamined } else { :unknown }
 }
 
 fn Part.can_be_on(self, feature: Size, loan: Loan) -> Bool {
   match self {
     :growth => not is_speck(feature, loan)
     :specks => is_speck(feature, loan)
-    :unknown => true
+    :unknown | :unexamined => true
   }
 }
 
@@ -91,7 +102,12 @@ fn collect(part: Part, features: [Size], loan: Loan, traces: Traces) -> List<Str
 
     if not part.can_be_on(feature, loan) { continue }
     traced = traces.after[feature]
-    more = if part is :unknown { traced.unknown } else { traced.changed }
+    more = match part.fate {
+      :changed => traced.changed
+      :unknown => traced.unknown
+      :unexamined => traced.unexamined
+    }
+
     pieces.extend(more)
     proof fates.more_pieces(more, pieces, part.fate, feature, loan)
   }
@@ -109,12 +125,24 @@ pub fn Changes.new(group: Group, loan: Loan, traces: Traces, gaps: [List<Stroke>
   claim invents_nothing(result, group, loan)
   claim misses_nothing(result, group, loan)
   claim if result.is_empty() { is_within_tolerance(group, loan) }
+  claim if group.before.is_empty() and result.unknown.is_empty() { was_all_examined(group, loan) }
 
   var found = Changes {
     kind: kind_of(group, loan),
-    unknown: collect(:unknown, group.after, loan, traces),
-    unchecked: group.before.flat_map(feature => traces.before[feature].unknown),
+    unknown: collect(unknown_part(group), group.after, loan, traces),
+    unchecked: group.before.flat_map(feature => {
+      traced = traces.before[feature]
+      if group.after.is_empty() { traced.unexamined } else { traced.unknown }
+    }),
     narrow_gaps: group.before.flat_map(feature => gaps[feature]),
+  }
+
+  prove if group.before.is_empty() and found.unknown.is_empty() {
+    every feature in group.after { was_examined(feature, loan) }
+  } by {
+    prove every feature in group.after { was_examined(feature, loan) } by {
+      fates.none_unexamined(found.unknown, feature, loan)
+    }
   }
 
   if group.before is [before]

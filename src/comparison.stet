@@ -1,6 +1,5 @@
 // Compares the two surveys, and returns a finding for each group of features.
-import ./changes { Changes, invents_nothing, is_within_tolerance, misses_nothing }
-import ./fates { was_examined }
+import ./changes { Changes, invents_nothing, is_within_tolerance, misses_nothing, was_all_examined }
 import ./joins
 import ./loan { Loan }
 import ./narrow_gaps
@@ -38,9 +37,7 @@ pub fn compare(loan: Loan) -> Comparison {
 
   // Nothing is called new unless the first survey looked at all of it, whatever else is near it.
   claim every finding in result.findings {
-    if finding.verdict is :new | :joining {
-      every feature in finding.group.after { was_examined(feature, loan) }
-    }
+    if finding.verdict is :new | :joining { was_all_examined(finding.group, loan) }
   }
 
   // Small growth never vanishes into "unchanged".
@@ -61,6 +58,12 @@ pub fn compare(loan: Loan) -> Comparison {
     invariant every done, changes in all { misses_nothing(changes, groups[done], loan) }
     invariant every done, changes in all {
       if changes.is_empty() { is_within_tolerance(groups[done], loan) }
+    }
+
+    invariant every done, changes in all {
+      if groups[done].before.is_empty() and changes.unknown.is_empty() {
+        was_all_examined(groups[done], loan)
+      }
     }
 
     all.push(Changes(group, loan, traces, gaps))

@@ -6,18 +6,23 @@ import ./shapes { Contact, Stroke }
 import ./spans { Span, depth, ticks_per_line }
 import ./tracing { strokes_of }
 
-// What a point of one map's damage is, going by the other map. On the second map, what has
+// What a point of one map's damage may be, going by the other map. On the second map, what has
 // changed is growth.
-pub type Fate = shared | unknown | changed
+pub type Fate = changed | unknown | unexamined
 
 // The map that a feature is traced over, and the kinds of damage there that account for it.
 pub spec data Backdrop { loan: Loan, survey: Survey, kinds: Kinds }
 
-// A point is shared if it's within the margin of the other map's damage. Otherwise it has changed
-// if the other survey looked there, and is unknown if it didn't.
-spec fn fate_at(line: Segment, tick: Int, over: Backdrop) -> Fate {
-  if is_near(line, tick, over.loan.margin, over) { return :shared }
-  if is_examined(line, tick, over.loan, over.survey) { :changed } else { :unknown }
+// A point beyond the margin of the other map's damage has changed if the other survey looked there,
+// and is unknown if it didn't. An unexamined point may be within the margin or not.
+spec fn has_fate(line: Segment, tick: Int, fate: Fate, over: Backdrop) -> Bool {
+  is_apart = not is_near(line, tick, over.loan.margin, over)
+  was_seen = is_examined(line, tick, over.loan, over.survey)
+  match fate {
+    :changed => is_apart and was_seen
+    :unknown => is_apart and not was_seen
+    :unexamined => not was_seen
+  }
 }
 
 spec fn is_examined(line: Segment, tick: Int, loan: Loan, survey: Survey) -> Bool {
@@ -62,7 +67,7 @@ spec fn is_point_of(stroke: Stroke, tick: Int, fate: Fate, feature: Size, loan: 
   if not is_traceable(feature, loan) { return false }
   over = Backdrop { loan, survey: loan.before, kinds: Kinds { own: loan.after.kind(feature) } }
   0 <= tick < ticks_per_line
-    and fate_at(stroke.line, tick, over) == fate
+    and has_fate(stroke.line, tick, fate, over)
     and any each in strokes_of(loan, loan.after, feature) { identical(each, stroke) }
 }
 
@@ -103,7 +108,7 @@ spec fn is_cut_from(piece: Stroke, fate: Fate, strokes: [Stroke], over: Backdrop
   any stroke in strokes {
     any span: Span {
       identical(piece, stroke.part(span))
-        and every tick in span.start..span.end { fate_at(stroke.line, tick, over) == fate }
+        and every tick in span.start..span.end { has_fate(stroke.line, tick, fate, over) }
     }
   }
 }
@@ -112,7 +117,7 @@ spec fn is_cut_from(piece: Stroke, fate: Fate, strokes: [Stroke], over: Backdrop
 spec fn leave_nothing_out(pieces: [Stroke], fate: Fate, strokes: [Stroke], over: Backdrop) -> Bool {
   every stroke in strokes {
     every tick in 0..ticks_per_line {
-      if fate_at(stroke.line, tick, over) == fate { holds(pieces, stroke, tick) }
+      if has_fate(stroke.line, tick, fate, over) { holds(pieces, stroke, tick) }
     }
   }
 }
@@ -140,7 +145,7 @@ pub proof fn one_more_stroke(
 ) {
   require at < strokes.size and are_just(pieces, fate, strokes[..at], over)
   require every tick in 0..ticks_per_line {
-    (depth(found, tick) > 0) == (fate_at(strokes[at].line, tick, over) == fate)
+    (depth(found, tick) > 0) == has_fate(strokes[at].line, tick, fate, over)
   }
 
   claim are_just(pieces + found.map(span => strokes[at].part(span)), fate, strokes[..at + 1], over)
@@ -167,5 +172,16 @@ pub proof fn more_pieces(pieces: [Stroke], more: [Stroke], fate: Fate, feature: 
 spec fn includes(pieces: [Stroke], some_pieces: [Stroke]) -> Bool {
   every piece in some_pieces {
     any each in pieces { identical(each, piece) }
+  }
+}
+
+pub proof fn none_unexamined(pieces: [Stroke], feature: Size, loan: Loan) {
+  require pieces.is_empty() and hold_all_of(pieces, :unexamined, feature, loan)
+  claim was_examined(feature, loan)
+
+  if is_traceable(feature, loan) {
+    prove every stroke in strokes_of(loan, loan.after, feature) {
+      every tick in 0..ticks_per_line { not is_point_of(stroke, tick, :unexamined, feature, loan) }
+    }
   }
 }

@@ -9,7 +9,8 @@ import ./spans { Span, depth }
 pub data Trace {
   size: F64 = 0.0,                   // a crack's length, or a loss's area
   changed: List<Stroke> = [],        // The other survey looked here, and drew nothing.
-  unknown: List<Stroke> = [],        // The other survey didn't look here.
+  unknown: List<Stroke> = [],        // The other survey didn't look here, and drew nothing near.
+  unexamined: List<Stroke> = [],     // It didn't look here, whatever it drew.
   shared: F64 = 0.0,                 // how much is near the other map's features of this kind
   overlaps: Map<Size, F64> = Map(),  // how much is near each of them
 }
@@ -18,8 +19,10 @@ pub data Trace {
 pub spec fn is_trace_of(traced: Trace, feature: Size, loan: Loan) -> Bool {
   hold_all_of(traced.changed, :changed, feature, loan)
     and hold_all_of(traced.unknown, :unknown, feature, loan)
+    and hold_all_of(traced.unexamined, :unexamined, feature, loan)
     and every piece in traced.changed { is_piece_of(piece, :changed, feature, loan) }
     and every piece in traced.unknown { is_piece_of(piece, :unknown, feature, loan) }
+    and every piece in traced.unexamined { is_piece_of(piece, :unexamined, feature, loan) }
 }
 
 // Traces a feature of the second map. What has changed is growth, and that includes paint that has
@@ -71,6 +74,7 @@ fn follow(loan: Loan, own: Survey, feature: Size, other: Survey, kinds: Kinds) -
   spec over = Backdrop { loan, survey: other, kinds }
   claim are_just(result.changed, :changed, strokes_of(loan, own, feature), over)
   claim are_just(result.unknown, :unknown, strokes_of(loan, own, feature), over)
+  claim are_just(result.unexamined, :unexamined, strokes_of(loan, own, feature), over)
 
   var traced = Trace {}
   strokes = strokes_of(loan, own, feature)
@@ -78,16 +82,19 @@ fn follow(loan: Loan, own: Survey, feature: Size, other: Survey, kinds: Kinds) -
     // What has changed on the strokes so far has been found exactly.
     invariant are_just(traced.changed, :changed, strokes[..at], over)
 
-    // So has what's unknown.
+    // So has what's unknown, and what wasn't examined.
     invariant are_just(traced.unknown, :unknown, strokes[..at], over)
+    invariant are_just(traced.unexamined, :unexamined, strokes[..at], over)
 
     contacts = other.damage.contacts(stroke.line, loan.margin)
     traced.measure(own.kind(feature), stroke, contacts, other)
     parts = divide(near_kinds(contacts, other, kinds), loan.unexamined(other.coverage, stroke.line))
     proof fates.one_more_stroke(traced.changed, :changed, strokes, at, parts.changed, over)
     proof fates.one_more_stroke(traced.unknown, :unknown, strokes, at, parts.unknown, over)
+    proof fates.one_more_stroke(traced.unexamined, :unexamined, strokes, at, parts.unexamined, over)
     traced.changed += parts.changed.map(span => stroke.part(span))
     traced.unknown += parts.unknown.map(span => stroke.part(span))
+    traced.unexamined += parts.unexamined.map(span => stroke.part(span))
   }
 
   traced
@@ -122,7 +129,7 @@ fn Trace.measure(edit self, kind: Kind, stroke: Stroke, contacts: [Contact], oth
 // Returns the fraction of a line that the spans hold, however they overlap.
 fn share(held: [Span]) -> F64 { 1.0 - spans.gaps(held).sum(gap => gap.high() - gap.low()) }
 
-data Division { changed: List<Span>, unknown: List<Span> }
+data Division { changed: List<Span>, unknown: List<Span>, unexamined: List<Span> }
 
 // Sorts out a line, given its parts that are within the margin of the other map's damage, and
 // its parts that the other survey didn't examine.
@@ -142,6 +149,14 @@ fn divide(near: [Span], unexamined: [Span]) -> Division {
     if depth(unexamined, tick) == 0 { depth(result.unknown, tick) == 0 }
   }
 
+  claim every tick in 0..spans.ticks_per_line {
+    depth(result.unexamined, tick) == Int(depth(unexamined, tick) > 0)
+  }
+
   apart = spans.gaps(near)
-  Division { changed: spans.without(apart, unexamined), unknown: spans.inside(apart, unexamined) }
+  Division {
+    changed: spans.without(apart, unexamined),
+    unknown: spans.inside(apart, unexamined),
+    unexamined: spans.inside([spans.whole], unexamined),
+  }
 }
