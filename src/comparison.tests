@@ -56,6 +56,12 @@ test "damage up to the margin over the canvas's edge counts as examined" {
   expect verdicts_of([], ["k1: 20,10 -2.4,10", "k2: 20,50 -2.5,50"]) == "new, partly unknown"
 }
 
+test "damage near the canvas's edge is new, though the examined outline runs a little wide" {
+  var before = map([])
+  before.examined = [positions("-0.3,-0.3 300.3,-0.3 300.3,300.3 -0.3,300.3")]
+  expect labels(Loan(before, map(["k1: 1,100 1,160", "k2: 0,200 20,200"]))) == "new, new"
+}
+
 test "damage where the second survey didn't look isn't missed, or called unchanged" {
   var after = map(["k1: 100,10 150,10"])
   after.not_examined = [positions("150,0 300,0 300,300 150,300")]
