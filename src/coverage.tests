@@ -1,4 +1,6 @@
-import ./model { points }
+import random { Rng }
+import ./geometry { Point }
+import ./model { distance_to_area, points }
 
 const canvas = "0,0 100,0 100,100 0,100"
 
@@ -45,5 +47,54 @@ test "rounding leaves no examined sliver outside the area" {
     step = point(F64(degrees).to_radians().cos(), F64(degrees).to_radians().sin())
     line = Segment { from: passing - step * 0.01, to: passing + step * 0.02 }
     expect spans.gaps(coverage.unexamined(line, 1.000001)).is_empty()
+  }
+}
+
+// The sides of a box are often on an edge of the canvas, or a little to either side of one.
+const sides = [-4.0, -1.5, -0.3, 0.0, 0.3, 1.5, 50.0, 98.5, 99.7, 100.0, 100.3, 101.5, 104.0]
+
+fn box(low: Point, high: Point) -> List<Point> {
+  [low, point(high.x, low.y), high, point(low.x, high.y)]
+}
+
+fn any_box(edit rng: Rng) -> List<Point> {
+  picked = List.filled_by(4, _ => rng.below(sides.size - 1))
+  (left, top) = (min(picked[0], picked[1]), min(picked[2], picked[3]))
+  (right, bottom) = (max(picked[0], picked[1]) + 1, max(picked[2], picked[3]) + 1)
+  box(point(sides[left], sides[top]), point(sides[right], sides[bottom]))
+}
+
+// The sides divide the plane into cells, each of which is either examined or not.
+fn unexamined_cells(examined: [List<Point>], lines: [F64]) -> List<List<Point>> {
+  var cells = List<List<Point>>()
+  for i in 1..lines.size {
+    for j in 1..lines.size {
+      (low, high) = (point(lines[i - 1], lines[j - 1]), point(lines[i], lines[j]))
+      is_examined = examined.any(area => distance_to_area(low.mix(high, 0.5), area) == 0.0)
+      if not is_examined { cells.push(box(low, high)) }
+    }
+  }
+
+  cells
+}
+
+test "a point is unexamined just if it's within the margin of a place that wasn't looked at" (
+  seed: u32,
+) {
+  var rng = random.new(seed)
+  examined = List.filled_by(1 + rng.below(4), _ => any_box(edit rng))
+  coverage = Coverage(Layer(examined.map(Shape.outline)), layer([]), Shape.outline(points(canvas)))
+  on_canvas = unexamined_cells(examined, sides.filter(side => 0.0 <= side <= 100.0))
+  anywhere = unexamined_cells(examined, [-99.0] + sides[..] + [199.0])
+  for _ in 0..20 {
+    corner = any_box(edit rng)[rng.below(4)]
+    at = corner + point(rng.float() - 0.5, rng.float() - 0.5) * 4.0
+
+    // Up to the margin over the edge, only places on the canvas count.
+    off_canvas = distance_to_area(at, points(canvas))
+    cells = if off_canvas <= 1.0 { on_canvas } else { anywhere }
+    away = cells.map(cell => distance_to_area(at, cell)).min() else F64.infinity()
+    if away.is_near(1.0, 0.001) or off_canvas.is_near(1.0, 0.001) { continue }
+    expect coverage.unexamined(Segment { from: at, to: at }, 1.0).is_empty() == (away > 1.0)
   }
 }
