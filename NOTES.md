@@ -19,7 +19,7 @@
 - The stated tolerance bounds the difference between the two drawings, so two that are stated aren't added.
 - Below, "the tolerance" is the one that allows for the alignment: the stated one plus the worst mark's misfit, times more if the marks huddle together.
 - Maps are refused if the marks' root mean square misfit is over the stated tolerance. A map that's stretched more one way than the other, or seen in perspective, isn't corrected.
-- Whatever is within the margin of an unexamined place is unexamined too. The canvas's own edge is the exception: damage up to a margin over it counts as examined, and further out it's unknown unless `examined` covers it.
+- Whatever is within the margin of an unexamined place is unexamined too. The canvas's own edge is the exception: for damage on the canvas or up to a margin over it, only `not_examined` and what `examined` leaves out of the canvas count. Further out, it's unknown unless `examined` covers it, with a margin to spare.
 - Damage that's within the margin of what the first map drew is old or doubtful, even in an unexamined area. But if a feature is on one map only, all of it that the other survey didn't look at is unknown or not rechecked.
 - Only a doubtful finding has its doubtful parts listed. One with another verdict is listed for that verdict's reasons.
 - Cracks are only compared with cracks, and losses with losses. So paint that flakes along an old crack is a new loss, and a crack inside an old loss is a new crack.

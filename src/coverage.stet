@@ -9,38 +9,53 @@ import ./spans { Span }
 const probe = 1e-4
 
 pub type Coverage {
+  canvas: Shape,
   examined: Layer,
-  frontier: Layer,  // the edges of `examined`, apart from seams and the canvas's own edge
+  frontier: Layer,        // the edges of what `examined` leaves out of the canvas
+  outer_frontier: Layer,  // the edges of what it leaves out of everywhere else
   not_examined: Layer,
 }
 
 pub fn Coverage.new(take examined: Layer, take not_examined: Layer, canvas: Shape) -> Coverage {
-  var frontier = List<Shape>()
-  for area in examined.shapes {
-    for edge in area.edges {
-      for span in exposed(edge, probe, examined, canvas) + exposed(edge, -probe, examined, canvas) {
-        part = edge.part(span)
-        frontier.push(Shape.chain([part.from, part.to]))
-      }
+  var frontier = List<Shape>(), outer_frontier = List<Shape>()
+  for edge in examined.shapes.flat_map(area => area.edges) + canvas.edges {
+    for side in [beside(edge, probe), beside(edge, -probe)] {
+      exposed = spans.gaps(examined.near(side, touching))
+
+      // This reach is shorter, or rounding could expose a sliver where the two share an edge.
+      on_canvas = canvas.near(side, touching / 2.0)
+      frontier += chains(edge, spans.inside(exposed, on_canvas))
+      outer_frontier += chains(edge, spans.without(exposed, on_canvas))
     }
   }
 
-  Coverage { examined, frontier: Layer(frontier), not_examined }
+  Coverage {
+    canvas,
+    examined,
+    frontier: Layer(frontier),
+    outer_frontier: Layer(outer_frontier),
+    not_examined,
+  }
 }
 
-// Returns the parts of an edge that have something unexamined on one side.
-fn exposed(edge: Segment, offset: F64, examined: Layer, canvas: Shape) -> List<Span> {
+fn beside(edge: Segment, offset: F64) -> Segment {
   direction = (edge.to - edge.from).normalize() else point(1.0, 0.0)
   step = direction.perpendicular() * offset
-  beside = Segment { from: edge.from + step, to: edge.to + step }
-  just_off_canvas = spans.without(canvas.near(beside, 2.0 * probe), canvas.near(beside, touching))
-  spans.gaps(examined.near(beside, touching) + just_off_canvas)
+  Segment { from: edge.from + step, to: edge.to + step }
+}
+
+fn chains(edge: Segment, parts: [Span]) -> List<Shape> {
+  parts.map(span => Shape.chain([edge.part(span).from, edge.part(span).to]))
 }
 
 // Returns the parts of a line that may lie where the survey didn't look. They may overlap.
 pub fn Coverage.unexamined(self, line: Segment, margin: F64) -> List<Span> {
-  // The frontier reaches a little further, or rounding could leave a sliver between these two.
-  spans.gaps(@examined.near(line, margin))
+  // The frontiers reach a little further, or rounding could leave a sliver between these.
+  found = spans.gaps(@examined.near(line, margin))
     + @frontier.near(line, margin + probe)
     + @not_examined.near(line, margin)
+
+  // Whatever is within the margin of the canvas may be on it, so only the canvas counts there.
+  outer = @outer_frontier.near(line, margin + probe)
+  if outer.is_empty() { found } else { found + spans.without(outer, @canvas.near(line, margin)) }
 }
