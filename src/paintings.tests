@@ -336,3 +336,39 @@ test "nor do the first map's origin and scale, or which way its axes run" (seed:
   expect geometry.distance(loan.canvas_size, point(300.0, 300.0)) < 1e-6
   expect outcome(loan) == outcome(Loan(before, after))
 }
+
+// The same cracks, with each edge cut into chains. Most of those are shorter than the tolerance.
+fn cut_up(edit rng: Rng, map: MapFile) -> MapFile {
+  var cracks = List<Crack>()
+  for crack in map.cracks {
+    corners = as_points(crack.points)
+    for i in 1..corners.size {
+      cuts = List.filled_by(rng.below(12), _ => rng.float()).sorted_by(cut => cut)
+      between = cuts.map(cut => as_position(corners[i - 1].mix(corners[i], cut)))
+      ends = [crack.points[i - 1]] + between + [crack.points[i]]
+      for n in 1..ends.size {
+        cracks.push(Crack { id: "{crack.id}-{i}-{n}", points: [ends[n - 1], ends[n]] })
+      }
+    }
+  }
+
+  rng.shuffle(edit cracks)
+  MapFile { ..map, cracks }
+}
+
+test "there's as much growth, however the second map cuts its cracks into chains" (seed: u32) {
+  var rng = random.new(seed)
+  before = first_map(edit rng)
+  after = damaged(edit rng, before)
+  whole = compare(Loan(before, after)).findings
+  cut = compare(Loan(before, cut_up(edit rng, after))).findings
+
+  // Displacement is judged chain by chain, as NOTES.md says.
+  if (whole + cut).any(finding => not finding.changes.displaced.is_empty()) { return }
+  expect crack_growth(cut).is_near(crack_growth(whole), 1e-6)
+}
+
+fn crack_growth(findings: [Finding]) -> F64 {
+  cracks = findings.filter(finding => finding.changes.kind is :crack)
+  cracks.sum(finding => Kind.crack.measure(finding.changes.growth))
+}
