@@ -4,7 +4,7 @@
 - **What about damage that the alignment puts off the canvas?** The margin isn't always enough there, if the marks huddle. So that hidden damage is still never new, a line's parts off the canvas are compared with unexamined places by the margin's formula with d taken to the line's further end, if that gives more. Old damage is compared by the plain margin, so at worst it can show growth off the canvas.
 - **Should damage just over the canvas's edge count as examined?** It does, up to the margin, since it can't be told from damage on the edge. So damage that really lies there, such as on a tacking edge, can be called new unless `not_examined` covers it.
 - **How close must two features be drawn for a narrow gap to count as closed?** Half the stated tolerance, so that a bridge drawn a little short is still seen. Two chains that meet can't be told from one, so an unchanged painting is "possibly joined" where a slip of the hand makes two features meet.
-- **May the cuts between chains ever matter?** They still can, in three ways. Specks and displacement are judged chain by chain. A cut exactly where a third chain ends makes a branch point, and the pieces then count as separate cracks for joins. And where other cracks lie within the margin, a short piece may be paired with one of those, which can add or hide a narrow gap.
+- **May the cuts between chains ever matter?** They still can, in three ways. Displacement is judged chain by chain. A cut exactly where a third chain ends makes a branch point, and the pieces then count as separate cracks for joins. And where other cracks lie within the margin, a short piece may be paired with one of those, which can add or hide a narrow gap.
 
 ## Rules that must always hold
 1. A difference smaller than the drawing tolerance is never reported as growth. If every mark and every point of damage is drawn within the stated tolerance of its place, an unchanged painting shows no growth on the canvas, wherever its marks are.
@@ -27,7 +27,7 @@
 - Growth joins old features if it comes within the margin of two that didn't touch, where features touch if they're within the tolerance of each other. Two chains that end at the very same point, where no third one ends, count as one crack here. A feature that's only met by another's growth keeps its own verdict, and is listed with the join under the microscope.
 - A gap is too narrow to show growth if it's at most two margins wide. It has possibly closed if the second map draws the damage along its two sides as one piece, or as pieces that meet, which means within half the stated tolerance. The findings on both sides are then "possibly joined", and share one place under the microscope.
 - A feature is displaced, and has no growth, only if each map shows a part that the other lacks. So a straight crack that has lost about as much at one end as it gained at the other is displaced.
-- A feature whose points are all closer together than the tolerance is never growth, but it's listed for the microscope.
+- A speck is never growth, but it's listed for the microscope. That's a feature whose points are all closer together than the tolerance, counting those of any features of its kind that it's drawn in contact with, directly or through others.
 - A loss's growth or doubtful part is measured in rows a quarter of a tolerance wide, or 1/4096 of its height if that's more. So its area is approximate, and a part inside the outline that's thinner than a row can be missed. Features that overlap on one map are each counted.
 - An outline that crosses itself encloses all that it winds around.
 - Where regions overlap, the first one listed counts. What's in none is "(elsewhere)". The second map's `canvas` and `regions` aren't used.

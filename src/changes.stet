@@ -65,14 +65,10 @@ fn unknown_part(group: Group) -> Part {
 
 fn Part.can_be_on(self, feature: Size, loan: Loan) -> Bool {
   match self {
-    :growth => not is_speck(feature, loan)
-    :specks => is_speck(feature, loan)
+    :growth => not loan.specks.has(feature)
+    :specks => loan.specks.has(feature)
     :unknown | :unexamined => true
   }
-}
-
-spec fn may_be_on(part: Part, feature: Size, loan: Loan) -> Bool {
-  part.can_be_on(feature, loan) returns _ and part.can_be_on(feature, loan)
 }
 
 spec fn has_no_more(pieces: [Stroke], part: Part, features: [Size], loan: Loan) -> Bool {
@@ -83,12 +79,12 @@ spec fn has_no_more(pieces: [Stroke], part: Part, features: [Size], loan: Loan) 
 
 spec fn is_from(piece: Stroke, part: Part, feature: Size, loan: Loan) -> Bool {
   opaque
-  may_be_on(part, feature, loan) and is_piece_of(piece, part.fate, feature, loan)
+  part.can_be_on(feature, loan) and is_piece_of(piece, part.fate, feature, loan)
 }
 
 spec fn has_no_less(pieces: [Stroke], part: Part, features: [Size], loan: Loan) -> Bool {
   every feature in features {
-    if may_be_on(part, feature, loan) { hold_all_of(pieces, part.fate, feature, loan) }
+    if part.can_be_on(feature, loan) { hold_all_of(pieces, part.fate, feature, loan) }
   }
 }
 
@@ -113,10 +109,6 @@ fn collect(part: Part, features: [Size], loan: Loan, traces: Traces) -> List<Str
   }
 
   pieces
-}
-
-fn is_speck(feature: Size, loan: Loan) -> Bool {
-  loan.after.shape(feature).is_smaller_than(loan.tolerance)
 }
 
 // `gaps` has the narrow gaps that have closed beside each feature of the first map.

@@ -124,7 +124,7 @@ test "a feature that's smaller than the tolerance isn't new" {
   expect labels(half_examined([], ["k1: 200,10 200.5,10"])) == "unknown"
 }
 
-test "a crack is new or grown, though it's drawn in pieces smaller than the tolerance" {
+test "a crack is new, though it's drawn in pieces smaller than the tolerance" {
   pieces: List<Str> = ["k1: 10,10 10.8,10", "k2: 10.8,10 11.6,10", "k3: 11.6,10 12.4,10"]
   expect verdicts_of([], pieces) == "new, new, new"
   expect verdicts_of(["c1: 10,10 50,10"], ["k1: 10,10 52,10", "k2: 52,10 52.9,10"])

@@ -15,14 +15,13 @@ data Stretch { from: F64, to: F64 }
 
 fn Row.at(self, along: F64) -> Point { @origin + @direction * along }
 
-// No chain is shorter than the tolerance, since that would be a speck. A likely place for a cut is
-// the end of a gap.
+// A likely place for a cut is the end of a gap.
 fn cuts(edit rng: Rng, crack: Stretch, gaps: [Stretch]) -> List<F64> {
   anywhere = List.filled_by(rng.below(8), _ => crack.from + (crack.to - crack.from) * rng.float())
   likely = gaps.flat_map(gap => [gap.from, (gap.from + gap.to) / 2.0, gap.to])
   var chosen: List<F64> = [crack.from]
   for cut in (anywhere + likely).sorted_by(cut => cut) {
-    has_room = chosen[chosen.size - 1] + 0.51 < cut < crack.to - 0.51
+    has_room = chosen[chosen.size - 1] < cut < crack.to
     if has_room and rng.chance(0.5) { chosen.push(cut) }
   }
 

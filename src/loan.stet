@@ -7,6 +7,7 @@ import ./regions { Regions }
 import ./segments { Segment }
 import ./shapes { Contact, Layer, Shape, Stroke, touching }
 import ./spans { Span }
+import ./specks
 
 pub table Kind | unit: Str {
   crack        | "mm"
@@ -50,6 +51,7 @@ pub data Loan {
   regions: Regions,
   before: Survey,
   after: Survey,
+  specks: Set<Size>,  // the second map's features that are too small to judge
   alignment: Alignment,
   marks: List<SharedMark>,
   unshared_marks: List<Text>,
@@ -74,17 +76,20 @@ pub fn Loan.new(before: MapFile, after: MapFile) -> Loan {
   (marks, unshared_marks) = pair_marks(before, after, frame)
   fit = alignment.align(marks, stated_tolerance) catch e { fail LoanError.unaligned(e) }
   outline = Shape.outline(corners)
+  tolerance = stated_tolerance + fit.allowance(marks, corners) + touching
+  second = survey(after, fit.transform, outline)
   Loan {
     canvas: outline,
     canvas_size,
     regions: regions_of(before, frame, canvas_size),
     before: survey(before, frame, outline),
-    after: survey(after, fit.transform, outline),
+    specks: specks.find(second.damage, tolerance),
+    after: second,
     alignment: fit,
     marks,
     unshared_marks,
     stated_tolerance,
-    tolerance: stated_tolerance + fit.allowance(marks, corners) + touching,
+    tolerance,
     margin: fit.margin(marks, corners, stated_tolerance) + touching,
   }
 }

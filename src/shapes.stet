@@ -109,13 +109,6 @@ pub fn Shape.strokes(self, spacing: F64) -> List<Stroke> {
   strokes
 }
 
-// Whether every two of its points are closer together than this.
-pub fn Shape.is_smaller_than(self, size: F64) -> Bool {
-  if @bounds.extent().max_abs_component() >= size { return false }
-  corners = @corners()
-  corners.all(a => corners.all(b => distance(a, b) < size))
-}
-
 fn Shape.corners(self) -> List<Point> { @edges.map(edge => edge.to) + [@edges[0].from] }
 
 // Returns how far a corner of either shape strays from the other's edges, where they lie. Beyond
@@ -162,6 +155,14 @@ pub type Layer { pub readonly shapes: List<Shape>, tree: BoundsTree }
 pub fn Layer.new(take shapes: List<Shape>) -> Layer {
   tree = BoundsTree(shapes.map(shape => shape.bounds))
   Layer { shapes, tree }
+}
+
+// Whether every two points of these shapes are closer together than `size`.
+pub fn Layer.is_smaller_than(self, indexes: [Size], size: F64) -> Bool {
+  bounds = Bounds.around(indexes.map(index => @shapes[index].bounds))
+  if bounds.extent().max_abs_component() >= size { return false }
+  corners = indexes.flat_map(index => @shapes[index].corners())
+  corners.all(a => corners.all(b => distance(a, b) < size))
 }
 
 // The parts of a line that are near one shape of a layer.
