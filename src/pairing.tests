@@ -40,6 +40,16 @@ test "short cracks side by side are paired by place, though each is now the othe
   expect pairs(Loan(before, after)) == "c1+k1 c2+k2"
 }
 
+test "a short crack is paired with what it has grown into, and not with a neighbor" {
+  beside = ["c1: 10,10 16,10", "c2: 10,12 16,12"]
+  expect paired(beside, ["k1: 10,10 40,10", "k2: 10,12 16,12"]) == "c1+k1 c2+k2"
+}
+
+test "so is a twig, though the crack that it leaves is nearer to its size" {
+  branched = ["c1: 10,10 30,10", "c2: 20,10 20,12"]
+  expect paired(branched, ["k1: 10,10 30,10", "k2: 20,10 20,40"]) == "c1+k1 c2+k2"
+}
+
 test "short cracks that cross are told apart, though they have the same length and bounds" {
   before = ["c1: 10,10 12,12", "c2: 10,12 12,10"]
   expect paired(before, ["k1: 10,12 12,10", "k2: 10,10 12,12"]) == "c1+k2 c2+k1"
