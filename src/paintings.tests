@@ -170,6 +170,30 @@ test "each feature is paired with its own redrawing" (seed: u32, is_small: Bool)
   }
 }
 
+test "a crack that has grown is paired with what it has grown into" (seed: u32) {
+  var rng = random.new(seed)
+  before = cluster_of_small_damage(edit rng)
+  var after = copy before
+  for edit crack in after.cracks {
+    if rng.chance(0.5) { continue }
+    tip = as_points(crack.points)[crack.points.size - 1]
+    crack.points = crack.points + wander(edit rng, tip, 1 + rng.below(3), 10.0)
+  }
+
+  groups = compare(Loan(before, after)).findings.map(finding => finding.group)
+  for feature, crack in before.cracks {
+    // The tolerance can't tell a crack from another that looks just like it.
+    if after.cracks.any(other => other.id != crack.id and are_alike(crack, other)) { continue }
+    expect groups.any(group => group.before.has(feature) and group.after.has(feature))
+  }
+}
+
+fn are_alike(one: Crack, other: Crack) -> Bool {
+  (a, b) = (as_points(one.points), as_points(other.points))
+  strays = a.map(at => distance_to_chain(at, b)) + b.map(at => distance_to_chain(at, a))
+  strays.all(stray => stray <= tolerance * 1.01)
+}
+
 test "growth is a margin from old damage, and where the first survey looked" (seed: u32) {
   var rng = random.new(seed)
   before = first_map(edit rng)
