@@ -23,7 +23,7 @@
 - Damage that's within the margin of what the first map drew is old or doubtful, even in an unexamined area. But if a feature is on one map only, all of it that the other survey didn't look at is unknown or not rechecked.
 - Only a doubtful finding has its doubtful parts listed. One with another verdict is listed for that verdict's reasons.
 - Cracks are only compared with cracks, and losses with losses. So paint that flakes along an old crack is a new loss, and a crack inside an old loss is a new crack.
-- Two cracks are paired if half of the shorter runs within the margin of the longer, though at least 4 margins of it must, and 10 are always enough. Two losses are paired if a quarter of the smaller is that close to the larger. A feature with 90% that close to the other map's damage is paired in any case: with all that match it to within the tolerance, or else with the one whose corners stray least from it.
+- Two cracks are paired if half of the shorter runs within the margin of the longer, though at least 4 margins of it must, and 10 are always enough. Two losses are paired if a quarter of the smaller is that close to the larger. A feature with 90% that close to the other map's damage is paired in any case: with all that match it to within the tolerance, or else with the one that its corners stray least from. If they stray beyond the tolerance from all, one that matches it to within the margin comes first.
 - Growth joins old features if it comes within the margin of two that didn't touch, where features touch if they're within the tolerance of each other. Two chains that end at the very same point, where no third one ends, count as one crack here. A feature that's only met by another's growth keeps its own verdict, and is listed with the join under the microscope.
 - A gap is too narrow to show growth if it's at most two margins wide. It has possibly closed if the second map draws the damage along its two sides as one piece, or as pieces that meet, which means within half the stated tolerance. The findings on both sides are then "possibly joined", and share one place under the microscope.
 - A feature is displaced, and has no growth, only if each map shows a part that the other lacks. So a straight crack that has lost about as much at one end as it gained at the other is displaced.

@@ -102,7 +102,7 @@ fn least_overlap(kind: Kind, size: F64, margin: F64) -> F64 {
 const nearly_all = 0.9
 
 // Of the features that share about the most with this one, returns all that match it to within the
-// tolerance, since any of those may be its redrawing, or else the one that matches it best. So a
+// tolerance, since any of those may be its redrawing, or else the one that fits it best. So a
 // short crack isn't paired with a long one that passes over it, or with its neighbor's redrawing.
 fn best_matches(shape: Shape, traced: Trace, other: Survey, loan: Loan) -> List<Size> {
   if traced.shared < nearly_all * traced.size { return [] }
@@ -112,12 +112,22 @@ fn best_matches(shape: Shape, traced: Trace, other: Survey, loan: Loan) -> List<
   })
 
   if close.size <= 1 { return close }
-  ranked = close.map(feature => (feature, shape.mismatch(other.shape(feature), loan.margin)))
-  least = ranked.map(each => each.1).min() else panic("there are several")
+  mismatches = close.map(feature => (feature, shape.mismatch(other.shape(feature), loan.margin)))
+  redrawings = mismatches.filter(each => each.1 <= loan.tolerance)
+  if not redrawings.is_empty() { return redrawings.map(each => each.0) }
 
-  // Rounding doesn't settle a tie, since it depends on the second map's coordinates.
-  best = ranked.filter(each => each.1 <= max(loan.tolerance, least + touching)).map(each => each.0)
-  if least <= loan.tolerance { best } else { best.first_items(1) }
+  // A crack that has grown no longer matches its old self, but that still lies along it.
+  strays = close.map(feature => (feature, shape.furthest_corner(other.shape(feature), loan.margin)))
+  lies_along_one = strays.any(each => each.1 <= loan.tolerance)
+  has_look_alike = mismatches.any(each => each.1 < loan.margin)
+  [closest(if has_look_alike and not lies_along_one { mismatches } else { strays })]
+}
+
+// Returns the feature with the least distance. Rounding doesn't settle a tie, since it depends on
+// the second map's coordinates.
+fn closest(distances: [(Size, F64)]) -> Size {
+  least = distances.map(each => each.1).min() else panic("there are several")
+  distances.filter(each => each.1 <= least + touching)[0].0
 }
 
 // Returns the features that lie almost wholly within the margin of each other. If the marks are

@@ -122,7 +122,8 @@ pub fn Shape.mismatch(self, other: Shape, reach: F64) -> F64 {
   max(@furthest_corner(other, reach), other.furthest_corner(self, reach))
 }
 
-fn Shape.furthest_corner(self, other: Shape, reach: F64) -> F64 {
+// Returns how far a corner of this shape strays from the other's edges, or `reach` if that's less.
+pub fn Shape.furthest_corner(self, other: Shape, reach: F64) -> F64 {
   @corners().map(at => other.distance_to(at, reach)).max() else panic("a shape has corners")
 }
 
