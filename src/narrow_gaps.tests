@@ -43,6 +43,12 @@ test "a crack that now reaches the side of another has possibly joined it" {
   expect outcome(before, ["k1: 100,100 140.8,100", before[1]]) == both_joined
 }
 
+test "a long gap is listed where it has closed" {
+  side_by_side: List<Str> = ["c1: 100,100 200,100", "c2: 100,102 200,102"]
+  expect outcome(side_by_side, side_by_side + ["k3: 110,100 110,102"])
+    == "possibly joined, possibly joined, gap at 110.0 in [0, 1]"
+}
+
 test "a gap in a network of cracks is listed, though its sides were connected elsewhere" {
   frame: List<Str> = ["c3: 110,90 110,130", "c4: 170,90 170,130", "c5: 100,120 180,120"]
   expect outcome(apart + frame, apart + frame + ["k6: 140,100 140.8,100"])
