@@ -1,4 +1,4 @@
-// Tries a row of cracks with gaps between them, some of which close. Each map cuts its cracks into
+// Tries rows of cracks with gaps between them, some of which close. Each map cuts its cracks into
 // chains anywhere, and lists those in any order and direction.
 import random { Rng }
 import ./comparison
@@ -72,4 +72,34 @@ test "each gap that has closed is listed once, and no other, however the chains 
   for spot in spots.filter(spot => spot.reason is :doubtful) {
     expect closed.any(gap => gap.from < distance(spot.at, row.origin) < gap.to)
   }
+}
+
+test "cracks side by side are listed at each bridge between them, and nowhere else" (seed: u32) {
+  var rng = random.new(seed)
+  angle = rng.float() * 6.283
+  one = Row { origin: point(300.0, 400.0), direction: point(angle.cos(), angle.sin()) }
+  width = 0.51 + 1.9 * rng.float()
+  other = Row { ..one, origin: one.origin + one.direction.perpendicular() * width }
+  bridges = [5.0, 30.0, 55.0, 80.0].filter(_ => rng.chance(0.4)).map(at => at + 15.0 * rng.float())
+  before = side_by_side(edit rng, one, other)
+  var after = side_by_side(edit rng, one, other)
+  for along in bridges {
+    (a, b) = (one.at(along), other.at(along))
+    after.cracks.push(Crack { id: "at {along}", points: [(a.x, a.y), (b.x, b.y)] })
+  }
+
+  loan = Loan(before, after)
+  spots = microscope.spots(loan, comparison.compare(loan))
+  gaps = spots.filter(spot => spot.reason is :narrow_gap)
+  expect gaps.size == bridges.size
+  for along in bridges {
+    expect gaps.any(gap => distance(gap.at, one.at(along)) < 2.0 * margin)
+  }
+}
+
+fn side_by_side(edit rng: Rng, one: Row, other: Row) -> MapFile {
+  var map = draw(edit rng, one, 100.0, [], [])
+  more = draw(edit rng, other, 100.0, [], []).cracks
+  map.cracks += more.map(crack => Crack { ..crack, id: "other {crack.id}" })
+  map
 }
