@@ -25,7 +25,7 @@
 - Cracks are only compared with cracks, and losses with losses. So paint that flakes along an old crack is a new loss, and a crack inside an old loss is a new crack.
 - Two cracks are paired if half of the shorter runs within the margin of the longer, though at least 4 margins of it must, and 10 are always enough. Two losses are paired if a quarter of the smaller is that close to the larger. A feature with 90% that close to the other map's damage is paired in any case: with all that match it to within the tolerance, or else with the one that its corners stray least from. If they stray beyond the tolerance from all, one that matches it to within the margin comes first.
 - Growth joins old features if it comes within the margin of two that didn't touch, where features touch if they're within the tolerance of each other. Two chains that end at the very same point, where no third one ends, count as one crack here. A feature that's only met by another's growth keeps its own verdict, and is listed with the join under the microscope.
-- A gap is too narrow to show growth if it's at most two margins wide. It has possibly closed if the second map draws the damage along its two sides as one piece, or as pieces that meet, which means within half the stated tolerance. The findings on both sides are then "possibly joined", and share one place under the microscope.
+- A gap is too narrow to show growth if it's at most two margins wide. It has possibly closed if the second map draws the damage along its two sides as one piece, or as pieces that meet, which means within half the stated tolerance. The findings on both sides are then "possibly joined", and share a place under the microscope. Along a long gap, there's one wherever the second map draws something between the sides, clear of old damage by the tolerance, or failing that by a half or a quarter of it.
 - A feature is displaced, and has no growth, only if each map shows a part that the other lacks. So a straight crack that has lost about as much at one end as it gained at the other is displaced.
 - A speck is never growth, but it's listed for the microscope. That's a feature whose points are all closer together than the tolerance, counting those of any features of its kind that it's drawn in contact with, directly or through others.
 - A loss's growth or doubtful part is measured in rows a quarter of a tolerance wide, or 1/4096 of its height if that's more. So its area is approximate, and a part inside the outline that's thinner than a row can be missed. Features that overlap on one map are each counted.

@@ -5,9 +5,10 @@ import ./neighbors { Neighbors }
 import ./pairing { Group, Traces }
 import ./patches
 import ./segments { Segment }
-import ./shapes { Stroke, touching }
+import ./shapes { Layer, Shape, Stroke, touching }
 import ./sites
 import ./spans { Span }
+import ./tracing
 
 // Features of the second map meet if they're within this fraction of the stated tolerance. With all
 // of it, the least slip of the hand would close a gap that was only just open on the first map.
@@ -29,17 +30,17 @@ pub fn find_closed(
   for site in sites.to_examine(groups, traces, first, second) {
     bodies = first.bodies(site.before)
     drawn = Set.of(site.after)
-    for gap in gaps_between(bodies, loan) {
-      if has_closed(gap, bodies, drawn, loan, second) { record(gap, edit found) }
-    }
+    closed = gaps_between(bodies, loan).filter(gap => has_closed(gap, bodies, drawn, loan, second))
+    if closed.is_empty() { continue }
+    crossings = find_crossings(closed.flat_map(gap => gap), site.after, loan)
+    for gap in closed { record(gap, to_list(gap, crossings, loan), edit found) }
   }
 
   found
 }
 
 // A feature with no listed side gets a piece of the one across from it, to be listed with that.
-fn record(gap: [Side], edit by_feature: [List<Stroke>]) {
-  listed = gap.filter(side => side.is_listed)
+fn record(gap: [Side], listed: [Side], edit by_feature: [List<Stroke>]) {
   for side in listed { by_feature[side.feature].push(side.stroke) }
 
   across = listed.first() else gap[0]
@@ -100,4 +101,50 @@ fn has_closed(
   }
 
   second.count_bodies(later.keys()) < earlier.size
+}
+
+// A crossing stands clear of old damage by one of these fractions of the tolerance. The narrowest
+// gaps leave no room for the first, and the others may pick up a slip of the hand as well.
+const clearances = [1.0, 0.5, 0.25]
+
+// Returns, for each clearance, the parts of the second map's features that lie between the sides.
+fn find_crossings(sides: [Side], features: [Size], loan: Loan) -> List<Layer> {
+  near_side = as_layer(sides.filter(side => side.is_listed).map(side => side.stroke.line))
+  far_side = as_layer(sides.filter(side => not side.is_listed).map(side => side.stroke.line))
+  reach = loan.margin + loan.stated_tolerance * meeting_reach
+  var found = List.filled(clearances.size, List<Segment>())
+  for feature in features {
+    for Stroke { line, .. } in tracing.strokes_of(loan, loan.after, feature) {
+      beside_one = spans.inside([spans.whole], near_side.near(line, reach))
+      if beside_one.is_empty() { continue }
+      between = spans.inside(beside_one, far_side.near(line, reach))
+      for at, clearance in clearances {
+        contacts = loan.before.contacts(line, loan.tolerance * clearance, loan.after.kind(feature))
+        clear = spans.without(between, contacts.flat_map(contact => contact.spans))
+        found[at] += clear.map(span => line.part(span))
+      }
+    }
+  }
+
+  found.map(lines => as_layer(lines))
+}
+
+fn as_layer(lines: [Segment]) -> Layer {
+  Layer(lines.map(line => Shape.chain([line.from, line.to])))
+}
+
+// Cracks can run side by side for a long way, so this returns just the parts of the listed side
+// that are beside its clearest crossings, or all of it if none can be made out.
+fn to_list(gap: [Side], crossings: [Layer], loan: Loan) -> List<Side> {
+  listed = gap.filter(side => side.is_listed)
+  for layer in crossings {
+    beside = listed.flat_map(side => {
+      near = layer.near(side.stroke.line, 2.0 * loan.margin)
+      sides_on(side.feature, side.stroke.line, near, is_listed: true)
+    })
+
+    if not beside.is_empty() { return beside }
+  }
+
+  listed
 }
