@@ -208,3 +208,16 @@ test "a crack under a label isn't new when the alignment puts it off the canvas"
   after = portrait(["k1: 0.2,20.2 1.2,20.2"], "295.49,400 304.51,400 300,395.49 300,404.51")
   expect labels(Loan(before, after)) == "unknown"
 }
+
+test "nor has an old crack grown, when the alignment puts it off the canvas" {
+  before = portrait(["c1: 2,2 100,130"], "295,400 305,400 300,395 300,405")
+  after = portrait(["k1: 2,2 100,130"], "295.49,400 304.51,400 300,395.49 300,404.51")
+  expect labels(Loan(before, after)) == "doubtful"
+}
+
+test "nor has one on a tacking edge that was examined" {
+  var before = portrait(["c1: -30,-30 10,10"], "250,350 350,350 350,450 250,450")
+  before.examined = [positions("-50,-50 650,-50 650,850 -50,850")]
+  marks = "250.35,350.35 349.65,350.35 349.65,449.65 250.35,449.65"
+  expect labels(Loan(before, portrait(["k1: -30.3,-30.3 10,10"], marks))) == "doubtful"
+}
