@@ -89,14 +89,28 @@ fn placed(before: MapFile, after: MapFile) -> Loan? {
   Loan(before, after) catch :unaligned(:marks_in_line) { return none }
 }
 
-test "an unchanged painting shows no growth on the canvas" (seed: u32) {
+test "an unchanged painting shows no growth, wherever it's aligned" (seed: u32) {
   var rng = random.new(seed)
   var before = marked(edit rng)
   for _ in 0..4 { add_damage(edit rng, edit before, somewhere(edit rng, 8.0)) }
   loan = placed(before, misdrawn(edit rng, before)) else return
-  growth = compare(loan).findings.flat_map(finding => finding.changes.growth)
-  places = growth.flat_map(stroke => [stroke.line.from, stroke.line.middle(), stroke.line.to])
-  expect not places.any(at => canvas.nearest(at) == at)
+  expect compare(loan).findings.all(finding => finding.changes.growth.is_empty())
+}
+
+// With marks at the corners of a box, their errors can use up nearly all of the margin.
+test "nor does it on its tacking edges" (seed: u32) {
+  var rng = random.new(seed)
+  all_over = Area { low: point(-60.0, -60.0), high: size + point(60.0, 60.0) }
+  var before = sketch.portrait([])
+  before.marks = sketch.marks_at(somewhere(edit rng, 10.0 + 50.0 * rng.float()).outline())
+  before.examined = [all_over.outline()]
+  for n, corner in canvas.outline() {
+    tip = as_point(corner) + direction(edit rng) * 60.0 * rng.float()
+    before.cracks.push(Crack { id: "c{n}", points: [(300.0, 400.0), as_position(tip)] })
+  }
+
+  loan = placed(before, misdrawn(edit rng, before)) else return
+  expect compare(loan).findings.all(finding => finding.changes.growth.is_empty())
 }
 
 test "damage where the first survey didn't look is unknown" (seed: u32) {
