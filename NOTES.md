@@ -1,13 +1,13 @@
 # Notes
 
 ## Open questions about the spec
-- **What about damage that the alignment puts off the canvas?** The margin isn't always enough there, if the marks huddle. So that hidden damage is still never new, a line's parts off the canvas are compared with unexamined places by the margin's formula with d taken to the line's further end, if that gives more. Old damage is compared by the plain margin, so at worst it can show growth off the canvas.
+- **May the margin be wider off the canvas?** The usual one isn't always enough there, and an unchanged crack would show growth. So a line's parts off the canvas are compared with the other map's damage and unexamined places by the margin's formula with d taken to the line's further end, if that gives more. The report only prints the usual one. An old crack on the canvas is still sought by that, so it may be "partly found" if its redrawing lands further off.
 - **Should damage just over the canvas's edge count as examined?** It does, up to the margin, since it can't be told from damage on the edge. So damage that really lies there, such as on a tacking edge, can be called new unless `not_examined` covers it.
 - **How close must two features be drawn for a narrow gap to count as closed?** Half the stated tolerance, so that a bridge drawn a little short is still seen. Two chains that meet can't be told from one, so an unchanged painting is "possibly joined" where a slip of the hand makes two features meet.
 - **May the cuts between chains ever matter?** They still can, in three ways. Displacement is judged chain by chain. A cut exactly where a third chain ends makes a branch point, and the pieces then count as separate cracks for joins. And where other cracks lie within the margin, a short piece may be paired with one of those, which can add or hide a narrow gap.
 
 ## Rules that must always hold
-1. A difference smaller than the drawing tolerance is never reported as growth. If every mark and every point of damage is drawn within the stated tolerance of its place, an unchanged painting shows no growth on the canvas, wherever its marks are.
+1. A difference smaller than the drawing tolerance is never reported as growth. If every mark and every point of damage is drawn within the stated tolerance of its place, an unchanged painting shows no growth, wherever its marks are.
 2. With such a drawing, damage where the first survey didn't look is marked unknown, and is never called new or counted as growth.
 3. Every crack and loss of both maps is in the report's findings exactly once.
 4. Damage that really has spread, where the first survey looked, is reported and sent to the microscope. A finding that reaches beyond the tolerance (allowing for the alignment) from all old damage of its kind is never "unchanged", and is always listed for the microscope.

@@ -40,7 +40,7 @@ The marks are drawn no better than the damage is, and the maps can't show which 
 - d is the distance from the shared marks' center to the farthest corner of the canvas
 - s is the root mean square distance from that center of the second map's shared marks, once aligned.
 
-The margin covers damage on the canvas when marks are off by up to the tolerance. It doesn't cover marks that are further off, or damage that the alignment puts off the canvas, where old damage could still show growth. Marks spread to the corners keep it small: on a canvas of 600 x 800 mm, at a tolerance of 0.5 mm, it's 1.2 mm with a mark at each corner, and 4.1 mm with four marks 100 mm apart in the middle.
+The margin covers damage on the canvas when marks are off by up to the tolerance. It doesn't cover marks that are further off. For damage that lies or is aligned off the canvas, d reaches to that damage, if it's further than the corners. Marks spread to the corners keep it small: on a canvas of 600 x 800 mm, at a tolerance of 0.5 mm, it's 1.2 mm with a mark at each corner, and 4.1 mm with four marks 100 mm apart in the middle.
 
 ## The verdicts
 Growth is the part of the second map's damage that's further than the margin from all old damage of its kind, where the first survey looked. So a crack that's 5 mm longer, at a margin of 1.2 mm, shows 3.8 mm of growth.
@@ -80,7 +80,7 @@ Checked on every run: the marks fit to within the tolerance, as a root mean squa
 
 All the rest is only tested, on fixed cases and on random paintings:
 - **Geometry.** Against separate, plain geometry, growth is never within the margin or outside the examined area, other damage isn't missed, and what's beyond the tolerance is listed. Neither map's coordinates make a difference.
-- **The margin.** With misdrawn marks, placed anywhere, an unchanged painting shows no growth on the canvas, and damage where the first survey didn't look is unknown.
+- **The margin.** With misdrawn marks, placed anywhere, an unchanged painting shows no growth, on the canvas or off it, and damage where the first survey didn't look is unknown.
 - **Pairing.** Each feature is in a finding with its own redrawing, if that's within the tolerance of it once aligned. Misdrawn marks can put it further off, and then it may be paired with a neighbor that it matches better.
 - **Joins and narrow gaps.** In a row of cracks, each gap that has closed is listed once and no other is, wherever either map cuts its chains. A redrawing is only "possibly joined" if it has features meet that were apart, and rows of short cracks that stay apart never are, even with misdrawn marks. [NOTES.md](NOTES.md) says where the cuts can still matter.
 - **The printed report.** Each region's amounts and the totals agree with plain geometry, each finding and place has its row and each place its region, and every feature is named once.

@@ -1,5 +1,5 @@
 // Upright rectangles, and a tree of them that finds what's near a place without trying everything.
-import ./geometry { Point }
+import ./geometry { Point, point }
 import ./segments { Segment }
 
 pub data Bounds { low: Point, high: Point }
@@ -21,6 +21,10 @@ pub fn Bounds.around(all: [Bounds]) -> Bounds {
 
 pub fn Bounds.center(self) -> Point { @low.mix(@high, 0.5) }
 pub fn Bounds.extent(self) -> Point { @high - @low }
+
+pub fn Bounds.corners(self) -> List<Point> {
+  [@low, point(@high.x, @low.y), @high, point(@low.x, @high.y)]
+}
 
 // Is true if any point of the other is within `reach`, and for some that are a little further.
 pub fn Bounds.may_reach(self, other: Bounds, reach: F64) -> Bool {

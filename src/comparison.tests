@@ -221,3 +221,10 @@ test "nor has one on a tacking edge that was examined" {
   marks = "250.35,350.35 349.65,350.35 349.65,449.65 250.35,449.65"
   expect labels(Loan(before, portrait(["k1: -30.3,-30.3 10,10"], marks))) == "doubtful"
 }
+
+test "cracks on a tacking edge can still grow, and join" {
+  var before = map(["c1: -60,-40 -40,-40", "c2: -30,-40 -10,-40", "c3: -60,-20 -40,-20"])
+  before.examined = [positions("-99,-99 399,-99 399,399 -99,399")]
+  expect labels(Loan(before, map(["k1: -60,-40 -10,-40", "k2: -60,-20 -37,-20"])))
+    == "joined, grown"
+}

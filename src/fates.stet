@@ -16,13 +16,18 @@ pub spec data Backdrop { loan: Loan, survey: Survey, kinds: Kinds }
 // A point beyond the margin of the other map's damage has changed if the other survey looked there,
 // and is unknown if it didn't. An unexamined point may be within the margin or not.
 spec fn has_fate(line: Segment, tick: Int, fate: Fate, over: Backdrop) -> Bool {
-  is_apart = not is_near(line, tick, over.loan.margin, over)
+  is_apart = not is_within_margin(line, tick, over)
   was_seen = is_examined(line, tick, over.loan, over.survey)
   match fate {
     :changed => is_apart and was_seen
     :unknown => is_apart and not was_seen
     :unexamined => not was_seen
   }
+}
+
+spec fn is_within_margin(line: Segment, tick: Int, over: Backdrop) -> Bool {
+  over.loan.contacts(over.survey, line) returns _
+    and is_held(tick, over.loan.contacts(over.survey, line), over.survey, over.kinds)
 }
 
 spec fn is_examined(line: Segment, tick: Int, loan: Loan, survey: Survey) -> Bool {

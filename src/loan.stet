@@ -94,14 +94,29 @@ pub fn Loan.new(before: MapFile, after: MapFile) -> Loan {
   }
 }
 
+// Returns a contact for each of a survey's features that's within the margin of a line.
+pub fn Loan.contacts(self, survey: Survey, line: Segment) -> List<Contact> {
+  wider = @margin_off_canvas([line.from, line.to]) else return survey.damage.contacts(line, @margin)
+  on_canvas = @canvas.near(line, touching)
+  survey.damage.contacts(line, wider).filter_map(contact => {
+    near = survey.shape(contact.index).near(line, @margin) + spans.without(contact.spans, on_canvas)
+    if near.is_empty() { none } else { Contact { index: contact.index, spans: near } }
+  })
+}
+
 // Returns the parts of a line that may lie where a survey didn't look. They may overlap.
 pub fn Loan.unexamined(self, coverage: Coverage, line: Segment) -> List<Span> {
   found = coverage.unexamined(line, @margin)
-  if @is_on_canvas(line.from) and @is_on_canvas(line.to) { return found }
-
-  // The alignment can put damage off the canvas, and further from its place than the margin allows.
-  wider = max(@margin, @alignment.margin(@marks, [line.from, line.to], @stated_tolerance))
+  wider = @margin_off_canvas([line.from, line.to]) else return found
   found + spans.without(coverage.unexamined(line, wider), @canvas.near(line, touching))
+}
+
+// Damage off the canvas can be further from the marks than any corner is, and so further from its
+// place. This returns the margin for what's between these points, or none if the usual one will do.
+pub fn Loan.margin_off_canvas(self, points: [Point]) -> F64? {
+  if points.all(at => @is_on_canvas(at)) { return none }
+  wider = @alignment.margin(@marks, points, @stated_tolerance) + touching
+  if wider > @margin { wider } else { none }
 }
 
 fn Loan.is_on_canvas(self, at: Point) -> Bool {

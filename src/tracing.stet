@@ -86,7 +86,7 @@ fn follow(loan: Loan, own: Survey, feature: Size, other: Survey, kinds: Kinds) -
     invariant are_just(traced.unknown, :unknown, strokes[..at], over)
     invariant are_just(traced.unexamined, :unexamined, strokes[..at], over)
 
-    contacts = other.damage.contacts(stroke.line, loan.margin)
+    contacts = loan.contacts(other, stroke.line)
     traced.measure(own.kind(feature), stroke, contacts, other)
     parts = divide(near_kinds(contacts, other, kinds), loan.unexamined(other.coverage, stroke.line))
     proof fates.one_more_stroke(traced.changed, :changed, strokes, at, parts.changed, over)
