@@ -95,6 +95,12 @@ test "a crack doesn't join itself, however the first map cuts it up" {
     == "unchanged, new"
 }
 
+test "nor does it if a loss has a corner at each cut" {
+  losses: List<Str> = ["l1: 10,50 5,55 10,55", "l2: 30,50 35,55 30,55"]
+  cut_up: List<Str> = ["c1: 10,10 10,50", "c2: 30,50 10,50", "c3: 30,50 30,10"]
+  expect verdicts_of(cut_up + losses, cut_up + losses + ["k4: 10,10 30,10"]).ends_with(", new")
+}
+
 test "branches of one crack can join, whether or not it's cut where they leave it" {
   branches: List<Str> = ["c1: 10,10 10,50", "c2: 30,10 30,50"]
   stem: List<Str> =
