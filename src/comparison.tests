@@ -123,6 +123,12 @@ test "losses join too, but a crack doesn't join a loss" {
     == "unchanged, unchanged, new"
 }
 
+test "an island's fall joins the losses around it, even one that only its top row reaches" {
+  cup = "l1: 10,12 20,12 20,30 30,30 30,12 40,12 40,40 10,40"
+  lid = "l2: 10,0 40,0 40,10 10,10"
+  expect verdicts_of([cup, lid], ["m1: 10,0 40,0 40,40 10,40"]) == "joined"
+}
+
 test "a feature that's smaller than the tolerance isn't new" {
   expect verdicts_of([], ["k1: 10,10 10.9,10", "m1: 20.45,20 20.9,20.45 20.45,20.9 20,20.45"])
     == "below tolerance, below tolerance"
