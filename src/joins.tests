@@ -3,7 +3,7 @@
 import random { Rng }
 import ./comparison
 import ./geometry { Point, distance, point }
-import ./map_file { Crack, MapFile }
+import ./map_file { Crack, Loss, MapFile, Position }
 import ./microscope { Reason }
 import ./sketch
 
@@ -102,4 +102,38 @@ fn side_by_side(edit rng: Rng, one: Row, other: Row) -> MapFile {
   more = draw(edit rng, other, 100.0, [], []).cracks
   map.cracks += more.map(crack => Crack { ..crack, id: "other {crack.id}" })
   map
+}
+
+// A loss grows from the bottom of a cup toward a lid that's just above its rim. It's measured in
+// level rows, so the cup is often upright, upside down or on its side.
+test "a loss joins another just if it grows to within the margin of it, whichever way up" (
+  seed: u32,
+) {
+  var rng = random.new(seed)
+  quarter_turns = if rng.chance(0.8) { F64(rng.below(4)) } else { 4.0 * rng.float() }
+  angle = (90.0 * quarter_turns).to_radians()
+  up = Row { origin: point(300.0, 400.0), direction: point(angle.cos(), angle.sin()) }
+  rim = 19.4 - 0.5 * rng.float()
+  cup = outline(up, [(0.0, -9.0), (rim, -9.0), (rim, -4.0), (5.0, -4.0)])
+  lid = outline(up, [(20.0, -9.0), (30.0, -9.0)])
+  top = if rng.chance(0.5) { 19.0 + 5.0 * rng.float() } else { 18.5 + 0.5 * rng.float() }
+  if top.is_near(20.0 - margin, 0.002) { return }
+
+  var before = sketch.portrait([])
+  before.losses = [Loss { id: "cup", outline: cup }, Loss { id: "lid", outline: lid }]
+  var after = copy before
+  after.losses.push(Loss { id: "filling", outline: outline(up, [(0.0, -9.0), (top, -9.0)]) })
+  compared = comparison.compare(Loan(before, after))
+  expect compared.growth.map(growth => growth.joins.size)
+    == [if top > 20.0 - margin { 2 } else { 0 }]
+}
+
+// Returns a shape that's the same on both sides of a row, given one side's corners as distances
+// along the row and across it.
+fn outline(row: Row, half: [(F64, F64)]) -> List<Position> {
+  corners = half + half.reversed().map(((along, across)) => (along, -across))
+  corners.map(((along, across)) => {
+    at = row.at(along) + row.direction.perpendicular() * across
+    (at.x, at.y)
+  })
 }
