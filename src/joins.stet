@@ -1,19 +1,37 @@
 // Finds growth that connects old damage which was apart.
 import ./loan { Loan }
 import ./neighbors { Neighbors }
+import ./pairing { Link }
 import ./patches { Patch }
 import ./shapes { Stroke, touching }
+import ./tracing
 
 // Growth starts just beyond the margin, so this many margins reach back to the old damage.
 const reach_back = 1.001
 
 // Returns the old features that a patch of growth joins, or nothing if it doesn't join any.
 pub fn joined_by(patch: Patch, loan: Loan, neighbors: Neighbors) -> List<Size> {
-  var touched = Set<Size>()
+  var touched = Set<Size>(), nearly = Set<Link>()
   for stroke in patch.strokes {
-    reach = margin_at(stroke, loan) * reach_back + stroke.width / 2.0
+    reach = margin_at(stroke, loan) * reach_back
     for contact in loan.before.contacts(stroke.line, reach, patch.kind) {
       touched.add(contact.index)
+    }
+
+    if stroke.width == 0.0 { continue }
+    one_more_row = max(stroke.width, tracing.row_spacing(loan))
+    for contact in loan.before.contacts(stroke.line, reach + one_more_row, :loss) {
+      if touched.has(contact.index) { continue }
+      for holder in loan.after.contacts(stroke.line, touching, :loss) {
+        nearly.add(Link { before: contact.index, after: holder.index })
+      }
+    }
+  }
+
+  // A loss's last row of growth can be a whole row short of the margin, so its outline decides.
+  for Link { before, after } in nearly {
+    if loan.before.shape(before).reaches(loan.after.shape(after), loan.margin) {
+      touched.add(before)
     }
   }
 

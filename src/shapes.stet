@@ -204,7 +204,8 @@ pub fn Layer.reached_by(self, index: Size, reach: F64) -> List<Size> {
   found
 }
 
-fn Shape.reaches(self, other: Shape, reach: F64) -> Bool {
+// Whether this shape's edges come within `reach` of the other.
+pub fn Shape.reaches(self, other: Shape, reach: F64) -> Bool {
   var is_near = false
   @tree.search(
     bounds => bounds.may_reach(other.bounds, reach),

@@ -65,8 +65,10 @@ pub fn beyond_tolerance(loan: Loan, feature: Size) -> List<Stroke> {
 
 const rows_per_tolerance = 4.0
 
+pub fn row_spacing(loan: Loan) -> F64 { loan.tolerance / rows_per_tolerance }
+
 pub fn strokes_of(loan: Loan, own: Survey, feature: Size) -> List<Stroke> {
-  own.shape(feature).strokes(loan.tolerance / rows_per_tolerance)
+  own.shape(feature).strokes(row_spacing(loan))
 }
 
 // A part of the feature is accounted for if it's near the other's damage of one of these kinds.
