@@ -4,7 +4,12 @@
 - **May the margin be wider off the canvas?** The usual one isn't always enough there, and an unchanged crack would show growth. So a line's parts off the canvas are compared with the other map's damage and unexamined places by the margin's formula with d taken to the line's further end, if that gives more. The report only prints the usual one. An old crack on the canvas is still sought by that, so it may be "partly found" if its redrawing lands further off.
 - **Should damage just over the canvas's edge count as examined?** It does, up to the margin, since it can't be told from damage on the edge. So damage that really lies there, such as on a tacking edge, can be called new unless `not_examined` covers it.
 - **How close must two features be drawn for a narrow gap to count as closed?** Half the stated tolerance, so that a bridge drawn a little short is still seen. Two chains that meet can't be told from one, so an unchanged painting is "possibly joined" where a slip of the hand makes two features meet.
-- **May the cuts between chains ever matter?** They still can, in three ways. Displacement is judged chain by chain. A cut exactly where a third chain ends makes a branch point, and the pieces then count as separate cracks for joins. And where other cracks lie within the margin, a short piece may be paired with one of those, which can add or hide a narrow gap.
+- **May the cuts between chains ever matter?** They still can, in four ways. Displacement is judged chain by chain, so a displaced crack that's drawn as two chains is "not found" and "new", and counts as growth. An extension that's drawn as its own chain is "new", and the old crack isn't "grown", though the amount is the same. A cut exactly where a third chain ends makes a branch point, and the pieces then count as separate cracks for joins. And where other cracks lie within the margin, a short piece may be paired with one of those, which can add or hide a narrow gap.
+- **Should damage that's drawn twice count twice?** It does. A chain that goes out along a 10 mm branch and back adds 20 mm, and two outlines that overlap each add their area. The alternative is to measure their union.
+- **Is rule 4 needed to the last hair, inside a loss?** A loss's inside is measured in rows. So if a level strip of paint falls out from between old losses, and it's less than a row wider than twice the tolerance, it can be "unchanged" and not doubtful: 1.04 mm wide, at a tolerance of 0.5 mm. Ruling that out would take exact areas in place of rows.
+- **Should a crack beside a loss be "inside a loss"?** It is if it's within the margin and isn't redrawn, even if the loss hasn't changed, and it isn't listed for the microscope. The alternative is "not found" unless the outline covers it.
+- **Should marks that huddle too much be refused?** They aren't. Four marks within 4 mm can give a tolerance of over 100 mm, and then a crack that long is "below tolerance". The report prints the tolerance, with no warning.
+- **Should names that read like the report's own words be refused?** They aren't, so a region named "Total" or "(elsewhere)", or an id such as "(none)" or "c1, c2", makes a row ambiguous.
 
 ## Rules that must always hold
 1. A difference smaller than the drawing tolerance is never reported as growth. If every mark and every point of damage is drawn within the stated tolerance of its place, an unchanged painting shows no growth, wherever its marks are.
@@ -28,7 +33,7 @@
 - A gap is too narrow to show growth if it's at most two margins wide. It has possibly closed if the second map draws the damage along its two sides as one piece, or as pieces that meet, which means within half the stated tolerance. The findings on both sides are then "possibly joined", and share a place under the microscope. Along a long gap, there's one wherever the second map draws something between the sides, clear of old damage by the tolerance, or failing that by a half or a quarter of it.
 - A feature is displaced, and has no growth, only if each map shows a part that the other lacks. So a straight crack that has lost about as much at one end as it gained at the other is displaced.
 - A speck is never growth, but it's listed for the microscope. That's a feature whose points are all closer together than the tolerance, counting those of any features of its kind that it's drawn in contact with, directly or through others.
-- A loss's growth or doubtful part is measured in rows a quarter of a tolerance wide, or 1/4096 of its height if that's more. So its area is approximate, and a part inside the outline that's thinner than a row can be missed. Features that overlap on one map are each counted.
+- A loss's growth or doubtful part is measured in rows a quarter of a tolerance wide, or 1/4096 of its height if that's more. So its area is approximate, and a part inside the outline that's thinner than a row can be missed.
 - An outline that crosses itself encloses all that it winds around.
 - Where regions overlap, the first one listed counts. What's in none is "(elsewhere)". The second map's `canvas` and `regions` aren't used.
 - Changes that are within the tolerance of each other are one place for the microscope. Its list goes: joins, growth, new damage, doubtful parts, narrow gaps, unknown, displaced, specks, not found, not rechecked. Within each, losses come before cracks, and larger before smaller.

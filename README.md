@@ -17,7 +17,7 @@ That prints [examples/report.txt](examples/report.txt), which ends with:
       7  crack  unknown           -  33.2 mm  (none) -> K4
       8  crack  new         34.5 mm        -  (none) -> K5
 
-It exits with 0 once the report is written, whatever that says. 1 means that a map is invalid or the two can't be aligned, 2 a wrong command line or an unreadable file, and 3 that output was lost.
+It exits with 0 once the report is written, whatever that says. 1 means that a map is invalid or the two can't be aligned, 2 a wrong command line or an unreadable file, and 3 that output was lost, or 141 if its reader closed the pipe.
 
 ## The maps
 A map is a JSON file, like [examples/before.json](examples/before.json). A point is `[x, y]` in that map's own units, and an outline is a list of three or more points. The second map may have any origin, scale and rotation, and its y may run the other way.
@@ -57,7 +57,7 @@ Growth is the part of the second map's damage that's further than the margin fro
 | displaced | The same shape, up to three margins from where it was. |
 | below tolerance | Something has appeared that's smaller than the tolerance. |
 | not found, partly found | The second survey looked, and didn't draw it, or not all of it. |
-| inside a loss | An old crack whose paint is gone. |
+| inside a loss | An old crack that's no longer drawn, and lies within the margin of a loss. |
 | not rechecked | The second survey didn't look at some or all of it. |
 | doubtful | None of those, but some of it is further from all old damage of its kind than the tolerance that allows for the alignment. That may be growth or the drawing, so it's listed for the microscope, and adds nothing to any region. |
 | unchanged | None of those. |
@@ -70,7 +70,7 @@ Proved, for every run that produces a report:
 - A finding's growth is only ever a part of its own features on the second map that's beyond the margin of all old damage of its kind, lies where the first survey looked, and isn't on a speck. Its unknown parts are only ever where the first survey didn't look, and if it has old damage, beyond the margin too.
 - Nothing beyond the margin is left out. It's unknown where the first survey didn't look, and otherwise growth, unless it's on a speck or its finding is one pair of features set aside as displaced.
 - A finding is called new just when it has growth, no unknown part and nothing on the first map, and then the first survey looked at all of it. It's called grown, joined, new or partly unknown just when it has growth, and unknown just when it has an unknown part and no growth.
-- A finding is only called unchanged if all of the second map's drawing of it is within the tolerance, allowing for the alignment, of old damage of its kind.
+- A finding is only called unchanged if all of the second map's drawing of it, which for a loss is its outline and the rows across it, is within the tolerance, allowing for the alignment, of old damage of its kind.
 - Every finding is named in the microscope's list, unless it's unchanged or inside a loss, and has nothing beyond that tolerance. One with growth is named for a join, growth or new damage, one with doubtful parts as doubtful, and likewise for each other reason.
 - When growth or unknown damage is sorted into regions, each part goes to the first region that holds it, or to "(elsewhere)", and no part is left out. Each line is divided among the regions with no overlap.
 
@@ -79,9 +79,9 @@ These proofs stop at the geometry and at the printing. They take on trust the va
 Checked on every run: the marks fit to within the tolerance, as a root mean square.
 
 All the rest is only tested, on fixed cases and on random paintings:
-- **Geometry.** Against separate, plain geometry, growth is never within the margin or outside the examined area, other damage isn't missed, and what's beyond the tolerance is listed. Neither map's coordinates make a difference.
+- **Geometry.** Against separate, plain geometry, growth is never within the margin or outside the examined area, other damage isn't missed, and what's beyond the tolerance is listed. A point is unexamined just if it's within the margin of a place that wasn't looked at, as [NOTES.md](NOTES.md) has it for the canvas's edge. Neither map's coordinates make a difference, and unless a crack is displaced, nor do the second map's cuts to the amount of growth.
 - **The margin.** With misdrawn marks, placed anywhere, an unchanged painting shows no growth, on the canvas or off it, and damage where the first survey didn't look is unknown.
-- **Pairing.** Each feature is in a finding with its own redrawing, if that's within the tolerance of it once aligned. Misdrawn marks can put it further off, and then it may be paired with a neighbor that it matches better.
-- **Joins and narrow gaps.** In a row of cracks, each gap that has closed is listed once and no other is, wherever either map cuts its chains. A redrawing is only "possibly joined" if it has features meet that were apart, and rows of short cracks that stay apart never are, even with misdrawn marks. [NOTES.md](NOTES.md) says where the cuts can still matter.
+- **Pairing.** Each feature is in a finding with its own redrawing, if that's within the tolerance of it once aligned. A crack that has grown is with what it has grown into, if the old part is drawn exactly and no other crack looks just like it. Misdrawn marks can put either further off, and then it may be paired with a neighbor that it matches better.
+- **Joins and narrow gaps.** In a row of cracks, each gap that has closed is listed once and no other is, wherever either map cuts its chains. Cracks side by side are listed at each bridge between them, and a loss joins another just if it grows to within the margin. A redrawing is only "possibly joined" if it has features meet that were apart, and rows of short cracks that stay apart never are, even with misdrawn marks. [NOTES.md](NOTES.md) says where the cuts can still matter.
 - **The printed report.** Each region's amounts and the totals agree with plain geometry, each finding and place has its row and each place its region, and every feature is named once.
-- **Size.** A script checks every finding of a painting with 22,500 of them, which takes the program about 4 seconds and 320 MB. A wide margin takes longer on dense damage: about 30 seconds for that painting at a margin of 25 mm.
+- **Size.** A script checks every finding of a painting with 22,500 of them, which takes the program about 4 seconds and 320 MB. A wide margin takes longer on dense damage: about 30 seconds for that painting at a margin of 25 mm. So does an outline that zigzags far more finely than the tolerance: about 13 seconds for a loss of 16,000 such points, against 1 for a smooth one.
