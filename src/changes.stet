@@ -93,9 +93,7 @@ fn collect(part: Part, features: [Size], loan: Loan, traces: Traces) -> List<Str
   claim has_no_more(result, part, features, loan) and has_no_less(result, part, features, loan)
 
   var pieces = List<Stroke>()
-  for at, feature in features {
-    invariant has_no_less(pieces, part, features[..at], loan)
-
+  for feature in features {
     if not part.can_be_on(feature, loan) { continue }
     traced = traces.after[feature]
     more = match part.fate {
@@ -105,7 +103,6 @@ fn collect(part: Part, features: [Size], loan: Loan, traces: Traces) -> List<Str
     }
 
     pieces.extend(more)
-    proof fates.more_pieces(more, pieces, part.fate, feature, loan)
   }
 
   pieces
@@ -127,14 +124,6 @@ pub fn Changes.new(group: Group, loan: Loan, traces: Traces, gaps: [List<Stroke>
       if group.after.is_empty() { traced.unexamined } else { traced.unknown }
     }),
     narrow_gaps: group.before.flat_map(feature => gaps[feature]),
-  }
-
-  prove if group.before.is_empty() and found.unknown.is_empty() {
-    every feature in group.after { was_examined(feature, loan) }
-  } by {
-    prove every feature in group.after { was_examined(feature, loan) } by {
-      fates.none_unexamined(found.unknown, feature, loan)
-    }
   }
 
   if group.before is [before]

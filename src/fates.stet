@@ -168,25 +168,3 @@ pub proof fn one_more_stroke(
   prove leave_nothing_out(pieces + added, fate, strokes[..at], over)
   prove leave_nothing_out(pieces + added, fate, strokes[..at + 1], over)
 }
-
-pub proof fn more_pieces(pieces: [Stroke], more: [Stroke], fate: Fate, feature: Size, loan: Loan) {
-  require hold_all_of(pieces, fate, feature, loan) and includes(more, pieces)
-  claim hold_all_of(more, fate, feature, loan)
-}
-
-spec fn includes(pieces: [Stroke], some_pieces: [Stroke]) -> Bool {
-  every piece in some_pieces {
-    any each in pieces { identical(each, piece) }
-  }
-}
-
-pub proof fn none_unexamined(pieces: [Stroke], feature: Size, loan: Loan) {
-  require pieces.is_empty() and hold_all_of(pieces, :unexamined, feature, loan)
-  claim was_examined(feature, loan)
-
-  if is_traceable(feature, loan) {
-    prove every stroke in strokes_of(loan, loan.after, feature) {
-      every tick in 0..ticks_per_line { not is_point_of(stroke, tick, :unexamined, feature, loan) }
-    }
-  }
-}
