@@ -119,6 +119,11 @@ fn add_pieces(edit by_region: List<List<Stroke>>, share: Contact, stroke: Stroke
   }
 
   by_region[share.index] += share.spans.map(span => stroke.part(span))
+
+  // The share's own region now holds it. Without this step, the proof takes a long search.
+  prove every tick: Int {
+    if depth(share.spans, tick) > 0 { holds(by_region[share.index], stroke, tick) }
+  }
 }
 
 // Gives each part of a line to the first region that holds it, and what's left to `elsewhere`.
