@@ -6,7 +6,7 @@ import ./report
 import ./sketch { marks_too_far_left, portrait, positions }
 
 // Returns the report from its "Tolerance:" line on, without blank lines or regions with no amounts.
-fn reported(before: MapFile, after: MapFile) -> Text {
+pub fn reported(before: MapFile, after: MapFile) -> Text {
   loan = Loan(before, after)
   lines = report.write(loan, comparison.compare(loan)).lines()
   start = lines.find_where(line => line.starts_with("Tolerance:")) else panic("it has that line")
