@@ -61,3 +61,40 @@ pub fn points(text: Str) -> List<Point> {
     point(x.to_float() else panic("x is a number"), y.to_float() else panic("y is a number"))
   })
 }
+
+// Returns the area that convex outlines cover together. It's cut into upright strips at each corner
+// and crossing, so that what's covered down the middle of a strip speaks for all of it.
+pub fn area_covered(outlines: [List<Point>]) -> F64 {
+  edges = outlines.flat_map(outline => edges_of(outline))
+  var cuts = edges.map(edge => edge.0.x)
+  for (a, b) in edges {
+    for (c, d) in edges {
+      t = (c - a).cross(d - c) / (b - a).cross(d - c)
+      if 0.0 < t < 1.0 { cuts.push(a.mix(b, t).x) }
+    }
+  }
+
+  cuts.sort_by(x => x)
+  var area = 0.0
+  for i in 1..cuts.size {
+    stretches = outlines.filter_map(outline => stretch_at((cuts[i - 1] + cuts[i]) / 2.0, outline))
+    var reached = -F64.infinity()
+    for (top, bottom) in stretches.sorted_by(stretch => stretch.0) {
+      area += max(bottom - max(top, reached), 0.0) * (cuts[i] - cuts[i - 1])
+      reached = max(reached, bottom)
+    }
+  }
+
+  area
+}
+
+fn edges_of(outline: [Point]) -> List<(Point, Point)> {
+  List.filled_by(outline.size, i => (outline[i], outline[(i + 1) % outline.size]))
+}
+
+// Returns the least and the greatest y of a convex outline at this x.
+fn stretch_at(x: F64, outline: [Point]) -> (F64, F64)? {
+  crossed = edges_of(outline).filter(((a, b)) => (a.x < x) != (b.x < x))
+  ys = crossed.map(((a, b)) => a.mix(b, (x - a.x) / (b.x - a.x)).y)
+  (try ys.min(), try ys.max())
+}

@@ -82,7 +82,7 @@ fn amounts_by_region(strokes: [Stroke], kind: Kind, areas: [Area]) -> Map<Text, 
 }
 
 // Returns the cells of a section's table, without its headings.
-fn rows_of(printed: Str, title: Str) -> List<List<Text>> {
+pub fn rows_of(printed: Str, title: Str) -> List<List<Text>> {
   (_, some(rest)) = printed.cut_text("{title}\n") else panic("the report has that section")
   rest.cut_text("\n\n").0.lines()[1..].map(line => {
     line.split_text("  ").map(cell => Text(cell.trim())).filter(cell => not cell.is_empty())
@@ -90,7 +90,7 @@ fn rows_of(printed: Str, title: Str) -> List<List<Text>> {
 }
 
 // Whether a cell gives this amount, rounded to a tenth.
-fn shows(cell: Str, amount: F64, kind: Kind) -> Bool {
+pub fn shows(cell: Str, amount: F64, kind: Kind) -> Bool {
   if cell == "-" { return amount == 0.0 }
   number = cell.strip_suffix(if kind is :loss { " mm²" } else { " mm" }) else return false
   if number == "<0.1" { return amount < 0.1001 }
