@@ -5,7 +5,6 @@
 - **Should damage just over the canvas's edge count as examined?** It does, up to the margin, since it can't be told from damage on the edge. So damage that really lies there, such as on a tacking edge, can be called new unless `not_examined` covers it.
 - **How close must two features be drawn for a narrow gap to count as closed?** Half the stated tolerance, so that a bridge drawn a little short is still seen. Two chains that meet can't be told from one, so an unchanged painting is "possibly joined" where a slip of the hand makes two features meet.
 - **May the cuts between chains ever matter?** They still can, in four ways. Displacement is judged chain by chain, so a displaced crack that's drawn as two chains is "not found" and "new", and counts as growth. An extension that's drawn as its own chain is "new", and the old crack isn't "grown", though the amount is the same. A cut exactly where a third chain ends makes a branch point, and the pieces then count as separate cracks for joins. And where other cracks lie within the margin, a short piece may be paired with one of those, which can add or hide a narrow gap.
-- **Should damage that's drawn twice count twice?** It does. A chain that goes out along a 10 mm branch and back adds 20 mm, and two outlines that overlap each add their area. The alternative is to measure their union.
 - **Is rule 4 needed to the last hair, inside a loss?** A loss's inside is measured in rows. So if a level strip of paint falls out from between old losses, and it's less than a row wider than twice the tolerance, it can be "unchanged" and not doubtful: 1.04 mm wide, at a tolerance of 0.5 mm. Ruling that out would take exact areas in place of rows.
 - **Should a crack beside a loss be "inside a loss"?** It is if it's within the margin and isn't redrawn, even if the loss hasn't changed, and it isn't listed for the microscope. The alternative is "not found" unless the outline covers it.
 - **Should marks that huddle too much be refused?** They aren't. Four marks within 4 mm can give a tolerance of over 100 mm, and then a crack that long is "below tolerance". The report prints the tolerance, with no warning.
@@ -19,6 +18,7 @@
 5. The origin, scale and orientation of the second map don't change the findings, and maps whose marks disagree are refused.
 6. All growth is counted in exactly one region.
 7. A feature whose redrawing is within the tolerance of it, once aligned, is in the same finding as that redrawing.
+8. No place is counted twice in any amount, however many outlines cover it or chains retrace it.
 
 ## Other rules
 - The stated tolerance bounds the difference between the two drawings, so two that are stated aren't added.

@@ -45,6 +45,8 @@ The margin covers damage on the canvas when marks are off by up to the tolerance
 ## The verdicts
 Growth is the part of the second map's damage that's further than the margin from all old damage of its kind, where the first survey looked. So a crack that's 5 mm longer, at a margin of 1.2 mm, shows 3.8 mm of growth.
 
+Every amount counts a place once, however many outlines cover it or chains retrace it. A crack is only retraced along the very same line, in either direction, to a millionth of a millimeter: lines that only lie near each other count separately. Findings that overlap each keep their own amount, so they may add up to more than the total.
+
 | Verdict | Meaning |
 |-|-|
 | grown | Old damage with growth. |
@@ -83,5 +85,5 @@ All the rest is only tested, on fixed cases and on random paintings:
 - **The margin.** With misdrawn marks, placed anywhere, an unchanged painting shows no growth, on the canvas or off it, and damage where the first survey didn't look is unknown.
 - **Pairing.** Each feature is in a finding with its own redrawing, if that's within the tolerance of it once aligned. A crack that has grown is with what it has grown into, if the old part is drawn exactly and no other crack looks just like it. Misdrawn marks can put either further off, and then it may be paired with a neighbor that it matches better.
 - **Joins and narrow gaps.** In a row of cracks, each gap that has closed is listed once and no other is, wherever either map cuts its chains. Cracks side by side are listed at each bridge between them, and a loss joins another just if it grows to within the margin. A redrawing is only "possibly joined" if it has features meet that were apart, and rows of short cracks that stay apart never are, even with misdrawn marks. [NOTES.md](NOTES.md) says where the cuts can still matter.
-- **The printed report.** Each region's amounts and the totals agree with plain geometry, each finding and place has its row and each place its region, and every feature is named once.
+- **The printed report.** Each region's amounts and the totals agree with plain geometry, each finding and place has its row and each place its region, and every feature is named once. Where chains are retraced and outlines overlap, the amounts of findings, places, regions and totals agree with the steps and squares that are covered on a grid, and totals with the exact area that triangles cover.
 - **Size.** A script checks every finding of a painting with 22,500 of them, which takes the program about 4 seconds and 320 MB. A wide margin takes longer on dense damage: about 30 seconds for that painting at a margin of 25 mm. So does an outline that zigzags far more finely than the tolerance: about 13 seconds for a loss of 16,000 such points, against 1 for a smooth one.

@@ -129,7 +129,7 @@ pub fn Changes.new(group: Group, loan: Loan, traces: Traces, gaps: [List<Stroke>
   if group.before is [before]
       and group.after is [after]
       and pairing.is_displaced(Link { before, after }, loan, traces) {
-    found.displaced = loan.after.shape(after).strokes(loan.tolerance)
+    found.displaced = loan.after.shape(after).strokes(loan.tolerance, after)
     return found
   }
 

@@ -3,6 +3,7 @@ import ./alignment { Alignment, AlignmentError, SharedMark }
 import ./coverage { Coverage }
 import ./geometry { Point, Transform, point }
 import ./map_file { Canvas, MapFile, Outline, Position }
+import ./overlaps
 import ./regions { Regions }
 import ./segments { Segment }
 import ./shapes { Contact, Layer, Shape, Stroke, touching }
@@ -14,8 +15,18 @@ pub table Kind | unit: Str {
   loss         | "mm²"
 }
 
-// Returns a length for a crack, and an area for a loss.
-pub fn Kind.measure(self, strokes: [Stroke]) -> F64 {
+// Returns a length for a crack, and an area for a loss. A place counts once, however it's drawn.
+pub fn Kind.measure(self, strokes: [Stroke]) -> F64 { @add_up(@without_overlaps(strokes)) }
+
+pub fn Kind.without_overlaps(self, strokes: [Stroke]) -> List<Stroke> {
+  match self {
+    :crack => overlaps.lines_once(strokes)
+    :loss => overlaps.rows_once(strokes)
+  }
+}
+
+// This counts a place once for each stroke that covers it.
+pub fn Kind.add_up(self, strokes: [Stroke]) -> F64 {
   match self {
     :crack => strokes.sum(stroke => stroke.line.length())
     :loss => strokes.sum(stroke => stroke.area())

@@ -1,4 +1,6 @@
 import ./margin { reported }
+import ./comparison
+import ./loan { Loan }
 import ./sketch { portrait, positions }
 
 test "a crack that's drawn again counts once, and cracks that are only near each other don't" {
@@ -79,4 +81,20 @@ test "an area that several outlines cover counts once, whether it's new or unkno
       5  loss  unknown          -  96.0 mm²  (none) -> m5
       6  loss  unknown          -  96.0 mm²  (none) -> m6
     """
+}
+
+fn growth_of_first(before: [Str], after: [Str]) -> Text {
+  changes = comparison.compare(Loan(portrait(before), portrait(after))).findings[0].changes
+  changes.kind.measure(changes.growth).to_fixed(2)
+}
+
+test "a slanting chain may turn back part of the way, but not beside itself" {
+  expect growth_of_first([], ["k1: 10,10 40,50 16,18 46,58"]) == "60.00"
+  expect growth_of_first([], ["k1: 10,10 40,50 10.0008,9.9994"]) == "100.00"
+}
+
+test "a finding with several outlines counts its growth once" {
+  before = ["l1: 10,10 20,10 20,20 10,20"]
+  after = ["m1: 10,10 30,10 30,20 10,20", "m2: 12,12.03 35,12.03 35,16.03 12,16.03"]
+  expect growth_of_first(before, after) == "107.93"
 }

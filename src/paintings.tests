@@ -389,10 +389,24 @@ test "there's as much growth, however the second map cuts its cracks into chains
 
   // Displacement is judged chain by chain, as NOTES.md says.
   if (whole + cut).any(finding => not finding.changes.displaced.is_empty()) { return }
-  expect crack_growth(cut).is_near(crack_growth(whole), 1e-6)
+  expect total_growth(cut, :crack).is_near(total_growth(whole, :crack), 1e-6)
 }
 
-fn crack_growth(findings: [Finding]) -> F64 {
-  cracks = findings.filter(finding => finding.changes.kind is :crack)
-  cracks.sum(finding => Kind.crack.measure(finding.changes.growth))
+fn total_growth(findings: [Finding], kind: Kind) -> F64 {
+  of_kind = findings.filter(finding => finding.changes.kind == kind)
+  kind.measure(of_kind.flat_map(finding => finding.changes.growth))
+}
+
+test "there's as much growth if the second map draws everything again, backward" (seed: u32) {
+  var rng = random.new(seed)
+  before = first_map(edit rng)
+  after = damaged(edit rng, before)
+  var twice = copy after
+  twice.cracks += after.cracks.map(it => Crack { id: "{it.id}'", points: it.points.reversed() })
+  twice.losses += after.losses.map(it => Loss { id: "{it.id}'", outline: it.outline.reversed() })
+  (single, double) = (compare(Loan(before, after)).findings, compare(Loan(before, twice)).findings)
+  if (single + double).any(finding => not finding.changes.displaced.is_empty()) { return }
+  for kind in Kind.all {
+    expect total_growth(double, kind).is_near(total_growth(single, kind), 1e-3)
+  }
 }

@@ -74,7 +74,7 @@ fn by_region(loan: Loan, all: [Finding]) -> Text {
 
 fn column(heading: Str, kind: Kind, all: [Finding], part: fn(Changes) -> List<Stroke>) -> Column {
   strokes = all.flat_map(each => if each.changes.kind == kind { part(each.changes) } else { [] })
-  Column { heading, kind, strokes }
+  Column { heading, kind, strokes: kind.without_overlaps(strokes) }
 }
 
 fn places(loan: Loan, compared: Comparison) -> Text {
@@ -107,8 +107,8 @@ fn findings(loan: Loan, all: [Finding]) -> Text {
       "{index + 1}",
       changes.kind.name,
       verdict.label,
-      amount(changes.kind, changes.growth),
-      amount(changes.kind, changes.unknown),
+      amount(changes.kind, changes.kind.without_overlaps(changes.growth)),
+      amount(changes.kind, changes.kind.without_overlaps(changes.unknown)),
       "{before} -> {after}",
     ]
     row
@@ -129,8 +129,9 @@ fn joined_or(if_empty: Str, names: [Text]) -> Text {
   if names.is_empty() { if_empty } else { names.join(", ") }
 }
 
+// The strokes mustn't overlap.
 fn amount(kind: Kind, strokes: [Stroke]) -> Text {
-  if strokes.is_empty() { nothing } else { quantity(kind, kind.measure(strokes)) }
+  if strokes.is_empty() { nothing } else { quantity(kind, kind.add_up(strokes)) }
 }
 
 // A size that's too small to print doesn't show as 0, which would read as no change.

@@ -8,10 +8,21 @@ import ./spans { Span }
 pub const touching = 1e-6
 
 // A piece of a chain or an outline, which has no width, or a row of an outline's inside.
-pub data Stroke { line: Segment, width: F64 = 0.0 }
+pub data Stroke {
+  line: Segment,
+  width: F64 = 0.0,
+  leans: (F64, F64) = (0.0, 0.0),  // how far each end of a row moves along x, for each mm of y
+  outline: Size = 0,               // which of its map's features a row is from
+}
 
 pub fn Stroke.area(self) -> F64 { @line.length() * @width }
-pub fn Stroke.part(self, span: Span) -> Stroke { Stroke { line: @line.part(span), width: @width } }
+
+// A row is cut straight across.
+pub fn Stroke.part(self, span: Span) -> Stroke {
+  left = if span.start == 0 { @leans.0 } else { 0.0 }
+  right = if span.end == spans.ticks_per_line { @leans.1 } else { 0.0 }
+  Stroke { ..self, line: @line.part(span), leans: (left, right) }
+}
 
 pub type Shape {
   pub readonly edges: List<Segment>,
@@ -54,28 +65,32 @@ pub fn Shape.near(self, line: Segment, reach: F64) -> List<Span> {
 }
 
 fn Shape.encloses(self, at: Point) -> Bool {
-  @row_at(at.y).any(row => row.from.x <= at.x <= row.to.x)
+  @row_at(at.y).any(row => row.line.from.x <= at.x <= row.line.to.x)
 }
 
+data Crossing { x: F64, lean: F64, direction: Int }
+
 // Returns the stretches of a level line that the outline winds around, from left to right.
-fn Shape.row_at(self, y: F64) -> List<Segment> {
-  var crossings = List<(F64, Int)>()
+fn Shape.row_at(self, y: F64) -> List<Stroke> {
+  var crossings = List<Crossing>()
   @tree.search(
     bounds => bounds.low.y <= y < bounds.high.y,
     index => {
       Segment { from, to } = @edges[index]
       x = from.x + (to.x - from.x) * ((y - from.y) / (to.y - from.y))
-      crossings.push((x, if from.y < to.y { 1 } else { -1 }))
+      lean = (to.x - from.x) / (to.y - from.y)
+      crossings.push(Crossing { x, lean, direction: if from.y < to.y { 1 } else { -1 } })
     },
   )
-  crossings.sort_by(crossing => crossing.0)
+  crossings.sort_by(crossing => crossing.x)
 
-  var rows = List<Segment>(), winding = 0, start = 0.0
-  for (x, direction) in crossings {
-    if winding == 0 { start = x }
-    winding += direction
+  var rows = List<Stroke>(), winding = 0, start = 0
+  for at, crossing in crossings {
+    if winding == 0 { start = at }
+    winding += crossing.direction
     if winding == 0 {
-      rows.push(Segment { from: point(start, y), to: point(x, y) })
+      line = Segment { from: point(crossings[start].x, y), to: point(crossing.x, y) }
+      rows.push(Stroke { line, leans: (crossings[start].lean, crossing.lean) })
     }
   }
 
@@ -87,7 +102,7 @@ const max_even_rows = 4096.0
 
 // Returns the edges, and for a filled shape, rows about `spacing` wide that cover its inside. No
 // row spans a corner, so their area is exact unless the outline crosses itself.
-pub fn Shape.strokes(self, spacing: F64) -> List<Stroke> {
+pub fn Shape.strokes(self, spacing: F64, feature: Size) -> List<Stroke> {
   claim not result.is_empty()
 
   var strokes = @edges.map(line => Stroke { line })
@@ -100,8 +115,8 @@ pub fn Shape.strokes(self, spacing: F64) -> List<Stroke> {
     count = (height / widest).ceil().to_int() else panic("a placed shape is finite")
     for row in 0..count {
       width = height / F64(count)
-      for line in @row_at(levels[i - 1] + width * (F64(row) + 0.5)) {
-        strokes.push(Stroke { line, width })
+      for stretch in @row_at(levels[i - 1] + width * (F64(row) + 0.5)) {
+        strokes.push(Stroke { ..stretch, width, outline: feature })
       }
     }
   }

@@ -1,10 +1,10 @@
 import ./model { GridPoint, distance_to_area, distance_to_chain, points }
 
-fn area_of(shape: Shape, spacing: F64) -> F64 { shape.strokes(spacing).sum(Stroke.area) }
+fn area_of(shape: Shape, spacing: F64) -> F64 { shape.strokes(spacing, 0).sum(Stroke.area) }
 
 test "a chain has a length, and an outline an area" {
   expect Shape.chain(points("0,0 3,4 3,10"))
-    .strokes(1.0)
+    .strokes(1.0, 0)
     .sum(stroke => stroke.line.length())
     .is_near(11.0, 1e-9)
   notched = Shape.outline(points("0,0 10,0 10,10 5,2.2 0,10"))
@@ -17,7 +17,7 @@ test "an outline that's traced twice still encloses its area" {
 }
 
 test "a fine spacing doesn't make a large outline slow" {
-  expect Shape.outline(points("0,0 9000,0 0,9000")).strokes(0.001).size < 5000
+  expect Shape.outline(points("0,0 9000,0 0,9000")).strokes(0.001, 0).size < 5000
 }
 
 test "the near parts hold just the points within reach" (

@@ -1,5 +1,6 @@
 // Checks the printed amounts of random paintings against plain geometry: each stroke is cut where
 // it crosses a region's edge, and each piece goes to the first region that holds its middle.
+// What overlaps is taken out as the program does it, which drawn_twice.tests checks.
 import random
 import ./comparison { compare }
 import ./geometry { Point }
@@ -107,7 +108,7 @@ test "each region's printed amounts are what lies in it, and the totals are all 
     kind: Kind = if column % 2 == 0 { :crack } else { :loss }
     all = compared.findings.map(finding => finding.changes).filter(changes => changes.kind == kind)
     strokes = all.flat_map(changes => if column < 2 { changes.growth } else { changes.unknown })
-    amounts = amounts_by_region(strokes, kind, areas)
+    amounts = amounts_by_region(kind.without_overlaps(strokes), kind, areas)
     expect amounts.all((name, _) => names.has(name))
     for row in rows {
       expect shows(row[column + 1], amounts.get(row[0]) else 0.0, kind)
@@ -123,8 +124,10 @@ test "each finding's printed row has its own verdict and amounts" (seed: u32) {
   for index, finding in compared.findings {
     (row, changes) = (rows[index], finding.changes)
     expect row[..3] == ["{index + 1}", changes.kind.name, finding.verdict.label]
-    expect shows(row[3], changes.growth.sum(stroke => size_of(stroke, changes.kind)), changes.kind)
-    expect shows(row[4], changes.unknown.sum(stroke => size_of(stroke, changes.kind)), changes.kind)
+    for column, strokes in [changes.growth, changes.unknown] {
+      once = changes.kind.without_overlaps(strokes)
+      expect shows(row[3 + column], once.sum(stroke => size_of(stroke, changes.kind)), changes.kind)
+    }
   }
 }
 

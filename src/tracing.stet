@@ -68,7 +68,7 @@ const rows_per_tolerance = 4.0
 pub fn row_spacing(loan: Loan) -> F64 { loan.tolerance / rows_per_tolerance }
 
 pub fn strokes_of(loan: Loan, own: Survey, feature: Size) -> List<Stroke> {
-  own.shape(feature).strokes(row_spacing(loan))
+  own.shape(feature).strokes(row_spacing(loan), feature)
 }
 
 // A part of the feature is accounted for if it's near the other's damage of one of these kinds.
@@ -118,7 +118,7 @@ fn near_kinds(contacts: [Contact], other: Survey, kinds: Kinds) -> List<Span> {
 
 // Adds a stroke to the sizes that pairing goes by.
 fn Trace.measure(edit self, kind: Kind, stroke: Stroke, contacts: [Contact], other: Survey) {
-  size = kind.measure([stroke])
+  size = kind.add_up([stroke])
   for contact in contacts {
     if other.kind(contact.index) != kind { continue }
     @overlaps.get_or_insert(contact.index, 0.0) += size * share(contact.spans)
