@@ -4,7 +4,7 @@
 - **May the margin be wider off the canvas?** The usual one isn't always enough there, and an unchanged crack would show growth. So a line's parts off the canvas are compared with the other map's damage and unexamined places by the margin's formula with d taken to the line's further end, if that gives more. The report only prints the usual one. An old crack on the canvas is still sought by that, so it may be "partly found" if its redrawing lands further off.
 - **Should damage just over the canvas's edge count as examined?** It does, up to the margin, since it can't be told from damage on the edge. So damage that really lies there, such as on a tacking edge, can be called new unless `not_examined` covers it.
 - **How close must two features be drawn for a narrow gap to count as closed?** Half the stated tolerance, so that a bridge drawn a little short is still seen. Two chains that meet can't be told from one, so an unchanged painting is "possibly joined" where a slip of the hand makes two features meet.
-- **May the cuts between chains ever matter?** They still can, in four ways. Displacement is judged chain by chain, so a displaced crack that's drawn as two chains is "not found" and "new", and counts as growth. An extension that's drawn as its own chain is "new", and the old crack isn't "grown", though the amount is the same. A cut exactly where a third chain ends makes a branch point, and the pieces then count as separate cracks for joins. And where other cracks lie within the margin, a short piece may be paired with one of those, which can add or hide a narrow gap.
+- **May the cuts between chains ever matter?** They still can, in three ways. Displacement is judged chain by chain, so a displaced crack that's drawn as two chains is "not found" and "new", and counts as growth. A cut exactly where a third chain ends makes a branch point, and the pieces then count as separate cracks for joins. And where other cracks lie within the margin, a short piece may be paired with one of those, which can add or hide a narrow gap.
 - **Is rule 4 needed to the last hair, inside a loss?** A loss's inside is measured in rows. So if a level strip of paint falls out from between old losses, and it's less than a row wider than twice the tolerance, it can be "unchanged" and not doubtful: 1.04 mm wide, at a tolerance of 0.5 mm. Ruling that out would take exact areas in place of rows.
 - **Should a crack beside a loss be "inside a loss"?** It is if it's within the margin and isn't redrawn, even if the loss hasn't changed, and it isn't listed for the microscope. The alternative is "not found" unless the outline covers it.
 - **Should marks that huddle too much be refused?** They aren't. Four marks within 4 mm can give a tolerance of over 100 mm, and then a crack that long is "below tolerance". The report prints the tolerance, with no warning.
@@ -19,6 +19,7 @@
 6. All growth is counted in exactly one region.
 7. A feature whose redrawing is within the tolerance of it, once aligned, is in the same finding as that redrawing.
 8. No place is counted twice in any amount, however many outlines cover it or chains retrace it.
+9. A chain that carries on from an old crack's redrawing is never called new.
 
 ## Other rules
 - The stated tolerance bounds the difference between the two drawings, so two that are stated aren't added.
@@ -29,6 +30,8 @@
 - Only a doubtful finding has its doubtful parts listed. One with another verdict is listed for that verdict's reasons.
 - Cracks are only compared with cracks, and losses with losses. So paint that flakes along an old crack is a new loss, and a crack inside an old loss is a new crack.
 - Two cracks are paired if half of the shorter runs within the margin of the longer, though at least 4 margins of it must, and 10 are always enough. Two losses are paired if a quarter of the smaller is that close to the larger. A feature with 90% that close to the other map's damage is paired in any case: with all that match it to within the tolerance, or else with the one that its corners stray least from. If they stray beyond the tolerance from all, one that matches it to within the margin comes first.
+- On the second map, an unpaired chain carries on from a paired one if an end of each is within half the stated tolerance of the other's, and no other paired chain ends that close to the unpaired one's end. It then belongs to that chain's finding, as do unpaired chains that meet it end to end, as closely, and so on. If they carry on from several findings, those become one. A displaced crack takes no extension, and a chain that meets an old crack's side stays apart.
+- A finding with an extension is judged as if that were drawn as one chain with it, for specks and joins too. But what's left undrawn between the ends adds to no amount.
 - Growth joins old features if it comes within the margin of two that didn't touch, where features touch if they're within the tolerance of each other. Two chains that end at the very same point, where no third one ends, count as one crack here. A feature that's only met by another's growth keeps its own verdict, and is listed with the join under the microscope.
 - A gap is too narrow to show growth if it's at most two margins wide. It has possibly closed if the second map draws the damage along its two sides as one piece, or as pieces that meet, which means within half the stated tolerance. The findings on both sides are then "possibly joined", and share a place under the microscope. Along a long gap, there's one wherever the second map draws something between the sides, clear of old damage by the tolerance, or failing that by a half or a quarter of it.
 - A feature is displaced, and has no growth, only if each map shows a part that the other lacks. So a straight crack that has lost about as much at one end as it gained at the other is displaced.

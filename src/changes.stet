@@ -1,7 +1,7 @@
 // Collects the parts of a group that differ between the maps by more than the margin, or that may.
 import ./fates { Fate, hold_all_of, is_piece_of, lies_within_tolerance, was_examined }
 import ./loan { Kind, Loan }
-import ./pairing { Group, Link, Traces, are_traces_of }
+import ./pairing { Group, Traces, are_traces_of }
 import ./shapes { Stroke }
 import ./tracing { beyond_tolerance }
 
@@ -33,18 +33,18 @@ pub spec fn was_all_examined(group: Group, loan: Loan) -> Bool {
 
 // Whether all that's called growth or unknown is on the right side of where the first survey
 // looked, and is beyond the margin of old damage, unless it's unknown and the group has none.
-pub spec fn invents_nothing(found: Changes, group: Group, loan: Loan) -> Bool {
-  has_no_more(found.growth, :growth, group.after, loan)
-    and has_no_more(found.unknown, unknown_part(group), group.after, loan)
+pub spec fn invents_nothing(found: Changes, group: Group, specks: Set<Size>, loan: Loan) -> Bool {
+  has_no_more(found.growth, :growth, group.after, specks, loan)
+    and has_no_more(found.unknown, unknown_part(group), group.after, specks, loan)
 }
 
 // Whether all of the group that's beyond the margin of old damage is growth, unknown or a speck.
 // Only a lone pair that's displaced is let off.
-pub spec fn misses_nothing(found: Changes, group: Group, loan: Loan) -> Bool {
-  has_no_less(found.unknown, unknown_part(group), group.after, loan)
+pub spec fn misses_nothing(found: Changes, group: Group, specks: Set<Size>, loan: Loan) -> Bool {
+  has_no_less(found.unknown, unknown_part(group), group.after, specks, loan)
     and if found.displaced.is_empty() {
-      has_no_less(found.growth, :growth, group.after, loan)
-        and has_no_less(found.specks, :specks, group.after, loan)
+      has_no_less(found.growth, :growth, group.after, specks, loan)
+        and has_no_less(found.specks, :specks, group.after, specks, loan)
     } else {
       group.before.size == 1 and group.after.size == 1
     }
@@ -63,38 +63,57 @@ fn unknown_part(group: Group) -> Part {
   if group.before.is_empty() { :unexamined } else { :unknown }
 }
 
-fn Part.can_be_on(self, feature: Size, loan: Loan) -> Bool {
+fn Part.can_be_on(self, feature: Size, specks: Set<Size>) -> Bool {
   match self {
-    :growth => not loan.specks.has(feature)
-    :specks => loan.specks.has(feature)
+    :growth => not specks.has(feature)
+    :specks => specks.has(feature)
     :unknown | :unexamined => true
   }
 }
 
-spec fn has_no_more(pieces: [Stroke], part: Part, features: [Size], loan: Loan) -> Bool {
+spec fn has_no_more(
+  pieces: [Stroke],
+  part: Part,
+  features: [Size],
+  specks: Set<Size>,
+  loan: Loan,
+) -> Bool {
   every piece in pieces {
-    any feature in features { is_from(piece, part, feature, loan) }
+    any feature in features { is_from(piece, part, feature, specks, loan) }
   }
 }
 
-spec fn is_from(piece: Stroke, part: Part, feature: Size, loan: Loan) -> Bool {
+spec fn is_from(piece: Stroke, part: Part, feature: Size, specks: Set<Size>, loan: Loan) -> Bool {
   opaque
-  part.can_be_on(feature, loan) and is_piece_of(piece, part.fate, feature, loan)
+  part.can_be_on(feature, specks) and is_piece_of(piece, part.fate, feature, loan)
 }
 
-spec fn has_no_less(pieces: [Stroke], part: Part, features: [Size], loan: Loan) -> Bool {
+spec fn has_no_less(
+  pieces: [Stroke],
+  part: Part,
+  features: [Size],
+  specks: Set<Size>,
+  loan: Loan,
+) -> Bool {
   every feature in features {
-    if part.can_be_on(feature, loan) { hold_all_of(pieces, part.fate, feature, loan) }
+    if part.can_be_on(feature, specks) { hold_all_of(pieces, part.fate, feature, loan) }
   }
 }
 
-fn collect(part: Part, features: [Size], loan: Loan, traces: Traces) -> List<Stroke> {
+fn collect(
+  part: Part,
+  features: [Size],
+  specks: Set<Size>,
+  loan: Loan,
+  traces: Traces,
+) -> List<Stroke> {
   proved require are_traces_of(traces, loan)
-  claim has_no_more(result, part, features, loan) and has_no_less(result, part, features, loan)
+  claim has_no_more(result, part, features, specks, loan)
+    and has_no_less(result, part, features, specks, loan)
 
   var pieces = List<Stroke>()
   for feature in features {
-    if not part.can_be_on(feature, loan) { continue }
+    if not part.can_be_on(feature, specks) { continue }
     traced = traces.after[feature]
     more = match part.fate {
       :changed => traced.changed
@@ -109,16 +128,22 @@ fn collect(part: Part, features: [Size], loan: Loan, traces: Traces) -> List<Str
 }
 
 // `gaps` has the narrow gaps that have closed beside each feature of the first map.
-pub fn Changes.new(group: Group, loan: Loan, traces: Traces, gaps: [List<Stroke>]) -> Changes {
+pub fn Changes.new(
+  group: Group,
+  specks: Set<Size>,
+  loan: Loan,
+  traces: Traces,
+  gaps: [List<Stroke>],
+) -> Changes {
   proved require are_traces_of(traces, loan)
-  claim invents_nothing(result, group, loan)
-  claim misses_nothing(result, group, loan)
+  claim invents_nothing(result, group, specks, loan)
+  claim misses_nothing(result, group, specks, loan)
   claim if result.is_empty() { is_within_tolerance(group, loan) }
   claim if group.before.is_empty() and result.unknown.is_empty() { was_all_examined(group, loan) }
 
   var found = Changes {
     kind: kind_of(group, loan),
-    unknown: collect(unknown_part(group), group.after, loan, traces),
+    unknown: collect(unknown_part(group), group.after, specks, loan, traces),
     unchecked: group.before.flat_map(feature => {
       traced = traces.before[feature]
       if group.after.is_empty() { traced.unexamined } else { traced.unknown }
@@ -126,16 +151,15 @@ pub fn Changes.new(group: Group, loan: Loan, traces: Traces, gaps: [List<Stroke>
     narrow_gaps: group.before.flat_map(feature => gaps[feature]),
   }
 
-  if group.before is [before]
-      and group.after is [after]
-      and pairing.is_displaced(Link { before, after }, loan, traces) {
+  if group.is_displaced(loan, traces) {
+    after = group.after[0]
     found.displaced = loan.after.shape(after).strokes(loan.tolerance, after)
     return found
   }
 
   found.missing = group.before.flat_map(feature => traces.before[feature].changed)
-  found.growth = collect(:growth, group.after, loan, traces)
-  found.specks = collect(:specks, group.after, loan, traces)
+  found.growth = collect(:growth, group.after, specks, loan, traces)
+  found.specks = collect(:specks, group.after, specks, loan, traces)
   if found.is_empty() {
     found.doubtful = group.after.flat_map(feature => beyond_tolerance(loan, feature))
   }

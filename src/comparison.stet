@@ -1,11 +1,13 @@
 // Compares the two surveys, and returns a finding for each group of features.
 import ./changes { Changes, invents_nothing, is_within_tolerance, misses_nothing, was_all_examined }
+import ./extensions { Joint }
 import ./joins
 import ./loan { Loan }
 import ./narrow_gaps
 import ./neighbors { Neighbors }
 import ./pairing { Group, Traces, accounts_for }
 import ./patches { Patch, holds }
+import ./specks
 import ./verdicts { DrawnIn, Evidence, Verdict }
 
 pub data Finding { group: Group, changes: Changes, verdict: Verdict }
@@ -13,7 +15,11 @@ pub data Finding { group: Group, changes: Changes, verdict: Verdict }
 // A patch of growth, and the findings whose old damage it joins, if it joins any.
 pub data Growth { patch: Patch, joins: List<Size> }
 
-pub type Comparison { pub readonly findings: List<Finding>, pub readonly growth: List<Growth> }
+pub type Comparison {
+  pub readonly findings: List<Finding>,
+  pub readonly growth: List<Growth>,
+  pub readonly specks: Set<Size>,  // the second map's features that are too small to judge
+}
   // All of the findings' growth is in the patches.
   claim every index, finding in @findings {
     every stroke in finding.changes.growth {
@@ -32,8 +38,13 @@ pub fn compare(loan: Loan) -> Comparison {
   }
 
   // Nothing within the margin or unexamined is growth, and nothing else is left out.
-  claim every finding in result.findings { invents_nothing(finding.changes, finding.group, loan) }
-  claim every finding in result.findings { misses_nothing(finding.changes, finding.group, loan) }
+  claim every finding in result.findings {
+    invents_nothing(finding.changes, finding.group, result.specks, loan)
+  }
+
+  claim every finding in result.findings {
+    misses_nothing(finding.changes, finding.group, result.specks, loan)
+  }
 
   // Nothing is called new unless the first survey looked at all of it, whatever else is near it.
   claim every finding in result.findings {
@@ -48,14 +59,18 @@ pub fn compare(loan: Loan) -> Comparison {
   }
 
   traces = Traces(loan)
-  groups = pairing.groups(loan.before.ids.size, loan.after.ids.size, pairing.links(loan, traces))
+  links = pairing.links(loan, traces)
+  as_paired = pairing.groups(loan.before.ids.size, loan.after.ids.size, links)
+  joints = extensions.find(as_paired, loan, traces)
+  groups = pairing.groups(loan.before.ids.size, loan.after.ids.size, links, joints)
+  too_small = specks.find(loan.after.damage, joints, loan.tolerance)
   neighbors = Neighbors(loan.before, loan.tolerance)
   gaps = narrow_gaps.find_closed(groups, loan, traces, neighbors)
   var all = List<Changes>()
   for at, group in groups {
     invariant all.size == at
-    invariant every done, changes in all { invents_nothing(changes, groups[done], loan) }
-    invariant every done, changes in all { misses_nothing(changes, groups[done], loan) }
+    invariant every done, changes in all { invents_nothing(changes, groups[done], too_small, loan) }
+    invariant every done, changes in all { misses_nothing(changes, groups[done], too_small, loan) }
     invariant every done, changes in all {
       if changes.is_empty() { is_within_tolerance(groups[done], loan) }
     }
@@ -66,10 +81,10 @@ pub fn compare(loan: Loan) -> Comparison {
       }
     }
 
-    all.push(Changes(group, loan, traces, gaps))
+    all.push(Changes(group, too_small, loan, traces, gaps))
   }
 
-  growth = find_growth(groups, all, loan, neighbors)
+  growth = find_growth(groups, all, joints, loan, neighbors)
   joining =
     Set.of(growth.flat_map(each => if each.joins.is_empty() { [] } else { each.patch.findings }))
   findings = List.filled_by(groups.size, at => {
@@ -80,7 +95,7 @@ pub fn compare(loan: Loan) -> Comparison {
     }
   })
 
-  Comparison { findings, growth }
+  Comparison { findings, growth, specks: too_small }
 }
 
 // Whether the verdict agrees with the parts that were found.
@@ -98,7 +113,13 @@ spec fn is_supported(verdict: Verdict, group: Group, changes: Changes) -> Bool {
     }
 }
 
-fn find_growth(groups: [Group], all: [Changes], loan: Loan, neighbors: Neighbors) -> List<Growth> {
+fn find_growth(
+  groups: [Group],
+  all: [Changes],
+  joints: [Joint],
+  loan: Loan,
+  neighbors: Neighbors,
+) -> List<Growth> {
   claim every index, found in all {
     every stroke in found.growth {
       any each in result { holds(each.patch, stroke, index) }
@@ -110,8 +131,9 @@ fn find_growth(groups: [Group], all: [Changes], loan: Loan, neighbors: Neighbors
     for feature in group.before { finding_of[feature] = index }
   }
 
+  open = joins.open_joints(joints)
   patches.gather(all, loan.tolerance, each => each.growth).map(patch => {
-    features = joins.joined_by(patch, loan, neighbors)
+    features = joins.joined_by(patch, open, loan, neighbors)
     Growth {
       patch,
       joins: features.map(

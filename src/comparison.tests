@@ -75,7 +75,8 @@ test "cracks that have joined are seen, however the second map draws them" {
   expect verdicts_of(in_line, ["k1: 10,10 60,10"]) == "joined"
   expect verdicts_of(in_line, ["k1: 10,10 35,10", "k2: 35,10 60,10"]) == "joined, joined"
   expect verdicts_of(in_line, ["k1: 10,10 40,10", "k2: 40,10 60,10"]) == "joined, unchanged"
-  expect verdicts_of(in_line, in_line + ["k3: 30,10 40,10"]) == "unchanged, unchanged, new join"
+  expect verdicts_of(in_line, in_line + ["k3: 30,10 40,10"]) == "joined"
+  expect verdicts_of(in_line, in_line + ["k3: 29,10 41,10"]) == "unchanged, unchanged, new join"
 }
 
 test "cracks that stop short of each other, or already touched, haven't joined" {
@@ -90,15 +91,16 @@ test "cracks that stop short of each other, or already touched, haven't joined" 
 test "a crack doesn't join itself, however the first map cuts it up" {
   bridge = "k1: 10,10 30,10"
   bent: List<Str> = ["c1: 10,10 10,50 30,50 30,10"]
-  expect verdicts_of(bent, bent + [bridge]) == "unchanged, new"
+  expect verdicts_of(bent, bent + [bridge]) == "grown"
   expect verdicts_of(["c1: 10,10 10,50", "c2: 30,50 10,50", "c3: 30,50 30,10"], bent + [bridge])
-    == "unchanged, new"
+    == "grown"
 }
 
 test "nor does it if a loss has a corner at each cut" {
   losses: List<Str> = ["l1: 10,50 5,55 10,55", "l2: 30,50 35,55 30,55"]
   cut_up: List<Str> = ["c1: 10,10 10,50", "c2: 30,50 10,50", "c3: 30,50 30,10"]
-  expect verdicts_of(cut_up + losses, cut_up + losses + ["k4: 10,10 30,10"]).ends_with(", new")
+  expect verdicts_of(cut_up + losses, cut_up + losses + ["k4: 10,10 30,10"])
+    == "grown, unchanged, unchanged, unchanged"
 }
 
 test "branches of one crack can join, whether or not it's cut where they leave it" {
@@ -106,6 +108,8 @@ test "branches of one crack can join, whether or not it's cut where they leave i
   stem: List<Str> =
     each(["c3: 0,50 40,50"], ["c3: 0,50 10,50", "c4: 10,50 30,50", "c5: 30,50 40,50"])
   expect verdicts_of(branches + stem, branches + ["k3: 0,50 40,50", "k4: 10,10 30,10"])
+    == "joined, unchanged"
+  expect verdicts_of(branches + stem, branches + ["k3: 0,50 40,50", "k4: 10,15 30,15"])
     == "unchanged, unchanged, unchanged, new join"
 }
 
@@ -139,8 +143,7 @@ test "a feature that's smaller than the tolerance isn't new" {
 test "a crack is new, though it's drawn in pieces smaller than the tolerance" {
   pieces: List<Str> = ["k1: 10,10 10.8,10", "k2: 10.8,10 11.6,10", "k3: 11.6,10 12.4,10"]
   expect verdicts_of([], pieces) == "new, new, new"
-  expect verdicts_of(["c1: 10,10 50,10"], ["k1: 10,10 52,10", "k2: 52,10 52.9,10"])
-    == "doubtful, new"
+  expect verdicts_of(["c1: 10,10 50,10"], ["k1: 10,10 52,10", "k2: 52,10 52.9,10"]) == "grown"
 }
 
 test "a misfit in the marks widens what counts as a speck, and as touching" {

@@ -1,18 +1,25 @@
 // Finds growth that connects old damage which was apart.
+import ./extensions { Joint }
 import ./loan { Loan }
 import ./neighbors { Neighbors }
 import ./pairing { Link }
 import ./patches { Patch }
-import ./shapes { Stroke, touching }
+import ./shapes { Layer, Shape, Stroke, touching }
 import ./tracing
 
 // Growth starts just beyond the margin, so this many margins reach back to the old damage.
 const reach_back = 1.001
 
+// Returns the gaps that are left undrawn between chains that count as one.
+pub fn open_joints(joints: [Joint]) -> Layer {
+  open = joints.filter(joint => joint.gap.length() > touching)
+  Layer(open.map(joint => Shape.chain([joint.gap.from, joint.gap.to])))
+}
+
 // Returns the old features that a patch of growth joins, or nothing if it doesn't join any.
-pub fn joined_by(patch: Patch, loan: Loan, neighbors: Neighbors) -> List<Size> {
+pub fn joined_by(patch: Patch, open: Layer, loan: Loan, neighbors: Neighbors) -> List<Size> {
   var touched = Set<Size>(), nearly = Set<Link>()
-  for stroke in patch.strokes {
+  for stroke in patch.strokes + gaps_at(patch, open) {
     reach = margin_at(stroke, loan) * reach_back
     for contact in loan.before.contacts(stroke.line, reach, patch.kind) {
       touched.add(contact.index)
@@ -37,6 +44,13 @@ pub fn joined_by(patch: Patch, loan: Loan, neighbors: Neighbors) -> List<Size> {
 
   features = touched.keys()
   if neighbors.count_bodies(features) > 1 { features } else { [] }
+}
+
+// A crack's growth may only reach back to the margin across an open joint.
+fn gaps_at(patch: Patch, open: Layer) -> List<Stroke> {
+  if patch.kind is :loss { return [] }
+  contacts = patch.strokes.flat_map(stroke => open.contacts(stroke.line, touching))
+  contacts.map(contact => Stroke { line: open.shapes[contact.index].edges[0] })
 }
 
 // Returns the widest margin that this growth may have been measured by. Off the canvas, that

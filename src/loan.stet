@@ -8,7 +8,6 @@ import ./regions { Regions }
 import ./segments { Segment }
 import ./shapes { Contact, Layer, Shape, Stroke, touching }
 import ./spans { Span }
-import ./specks
 
 pub table Kind | unit: Str {
   crack        | "mm"
@@ -62,7 +61,6 @@ pub data Loan {
   regions: Regions,
   before: Survey,
   after: Survey,
-  specks: Set<Size>,  // the second map's features that are too small to judge
   alignment: Alignment,
   marks: List<SharedMark>,
   unshared_marks: List<Text>,
@@ -88,14 +86,12 @@ pub fn Loan.new(before: MapFile, after: MapFile) -> Loan {
   fit = alignment.align(marks, stated_tolerance) catch e { fail LoanError.unaligned(e) }
   outline = Shape.outline(corners)
   tolerance = stated_tolerance + fit.allowance(marks, corners) + touching
-  second = survey(after, fit.transform, outline)
   Loan {
     canvas: outline,
     canvas_size,
     regions: regions_of(before, frame, canvas_size),
     before: survey(before, frame, outline),
-    specks: specks.find(second.damage, tolerance),
-    after: second,
+    after: survey(after, fit.transform, outline),
     alignment: fit,
     marks,
     unshared_marks,

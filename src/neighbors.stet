@@ -25,8 +25,7 @@ pub fn Neighbors.new(survey: Survey, reach: F64) -> Neighbors {
 fn strands(survey: Survey) -> List<Size> {
   var ending_at = Map<(u64, u64), List<Size>>()
   for feature, shape in survey.damage.shapes {
-    if shape.is_filled { continue }
-    for end in [shape.edges[0].from, shape.edges[shape.edges.size - 1].to] {
+    for end in shape.ends() {
       ending_at.get_or_insert((end.x.bits(), end.y.bits()), []).push(feature)
     }
   }

@@ -1,5 +1,6 @@
 // Decides which features of the two maps are the same damage, and groups them.
 import graph { UnionFind }
+import ./extensions { Joint }
 import ./geometry { distance }
 import ./loan { Kind, Loan, Survey }
 import ./shapes { Shape, touching }
@@ -152,6 +153,10 @@ fn lies_on(traced: Trace, other: Size) -> Bool {
 // Features that are the same damage. One of the two lists may be empty.
 pub data Group { before: List<Size>, after: List<Size> }
 
+pub fn Group.is_displaced(self, loan: Loan, traces: Traces) -> Bool {
+  @before is [before] and @after is [after] and is_displaced(Link { before, after }, loan, traces)
+}
+
 // Whether every feature of both maps is in the groups exactly once, and nothing else is.
 pub spec fn accounts_for(groups: [Group], before_count: Int, after_count: Int) -> Bool {
   every feature: Size {
@@ -161,11 +166,20 @@ pub spec fn accounts_for(groups: [Group], before_count: Int, after_count: Int) -
 }
 
 // Returns the groups in the first map's order, and then those that only the second map has.
-pub fn groups(before_count: Size, after_count: Size, links: [Link]) -> List<Group> {
+pub fn groups(
+  before_count: Size,
+  after_count: Size,
+  links: [Link],
+  joints: [Joint] = [],
+) -> List<Group> {
   claim accounts_for(result, before_count, after_count)
 
   var sets = UnionFind.new()
   for link in links { _ = sets.union(link.before, before_count + link.after) }
+  for joint in joints {
+    _ = sets.union(before_count + joint.one, before_count + joint.other)
+  }
+
   labels = sets.labels(before_count + after_count)
 
   var by_label = List.filled(labels.size, Group { before: [], after: [] })

@@ -124,6 +124,11 @@ pub fn Shape.strokes(self, spacing: F64, feature: Size) -> List<Stroke> {
   strokes
 }
 
+// A chain has two ends, and an outline none.
+pub fn Shape.ends(self) -> List<Point> {
+  if @is_filled { [] } else { [@edges[0].from, @edges[@edges.size - 1].to] }
+}
+
 fn Shape.corners(self) -> List<Point> { @edges.map(edge => edge.to) + [@edges[0].from] }
 
 // Returns how far a corner of either shape strays from the other's edges, where they lie. Beyond

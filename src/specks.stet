@@ -1,11 +1,13 @@
 // Finds damage that's too small to judge. Features that touch are measured together, since a map
 // may draw a long crack as many short chains.
 import graph { UnionFind }
+import ./extensions { Joint }
 import ./shapes { Layer, touching }
 
 // Returns the features that are smaller than the tolerance, with all that they're connected to.
-pub fn find(damage: Layer, tolerance: F64) -> Set<Size> {
+pub fn find(damage: Layer, joints: [Joint], tolerance: F64) -> Set<Size> {
   var sets = UnionFind.new()
+  for joint in joints { _ = sets.union(joint.one, joint.other) }
   for feature, shape in damage.shapes {
     if not damage.is_smaller_than([feature], tolerance) { continue }
     for other in damage.reached_by(feature, touching) {

@@ -1,6 +1,9 @@
+import ./comparison
 import ./sketch { loan_of }
 
-fn specks_in(features: [Str]) -> List<Size> { loan_of([], features).specks.keys().sorted() }
+fn specks_in(features: [Str]) -> List<Size> {
+  comparison.compare(loan_of([], features)).specks.keys().sorted()
+}
 
 test "pieces that touch are specks only if they're small all together" {
   expect specks_in(["k1: 10,10 10.4,10", "k2: 10.4,10 10.9,10"]) == [0, 1]
