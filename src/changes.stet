@@ -1,5 +1,5 @@
 // Collects the parts of a group that differ between the maps by more than the margin, or that may.
-import ./fates { Fate, hold_all_of, is_piece_of, lies_within_tolerance, was_examined }
+import ./fates { Fate, hold_all_of, is_piece_of, lies_in_losses, lies_within_tolerance, was_examined }
 import ./loan { Kind, Loan }
 import ./pairing { Group, Traces, are_traces_of }
 import ./shapes { Stroke }
@@ -21,9 +21,14 @@ pub data Changes {
 
 pub fn Changes.is_empty(self) -> Bool { self == Changes { kind: @kind } }
 
-// Whether all of the second map's drawing of a group is within the tolerance of old damage.
+// Whether all of the second map's drawing of a group is within the tolerance of old damage. If it
+// has none, all of the first map's has to be within the tolerance of the second map's losses.
 pub spec fn is_within_tolerance(group: Group, loan: Loan) -> Bool {
-  every feature in group.after { lies_within_tolerance(feature, loan) }
+  if group.after.is_empty() {
+    every feature in group.before { lies_in_losses(feature, loan) }
+  } else {
+    every feature in group.after { lies_within_tolerance(feature, loan) }
+  }
 }
 
 // Whether the first survey looked at all of the second map's drawing of a group.

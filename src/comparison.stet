@@ -51,7 +51,7 @@ pub fn compare(loan: Loan) -> Comparison {
     if finding.verdict is :new | :joining { was_all_examined(finding.group, loan) }
   }
 
-  // Small growth never vanishes into "unchanged".
+  // Small growth never vanishes into "unchanged", nor a crack into a loss that's only beside it.
   claim every finding in result.findings {
     if finding.verdict is :unchanged or finding.changes.is_empty() {
       is_within_tolerance(finding.group, loan)

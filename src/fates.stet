@@ -86,6 +86,16 @@ pub spec fn lies_within_tolerance(feature: Size, loan: Loan) -> Bool {
   }
 }
 
+// Whether all of a feature of the first map is within the tolerance of the second map's losses.
+pub spec fn lies_in_losses(feature: Size, loan: Loan) -> Bool {
+  opaque
+  if not (strokes_of(loan, loan.before, feature) returns _) { return false }
+  over = Backdrop { loan, survey: loan.after, kinds: Kinds { own: :loss } }
+  every stroke in strokes_of(loan, loan.before, feature) {
+    every tick in 0..ticks_per_line { is_near(stroke.line, tick, loan.tolerance, over) }
+  }
+}
+
 // Whether the first survey looked at all of a feature of the second map.
 pub spec fn was_examined(feature: Size, loan: Loan) -> Bool {
   opaque

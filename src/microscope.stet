@@ -70,7 +70,7 @@ pub fn spots(loan: Loan, compared: Comparison) -> List<Spot> {
 }
 
 // No finding goes unlisted unless it's unchanged or inside a loss, and none that reaches beyond the
-// tolerance does.
+// tolerance does. For an old crack that isn't redrawn, that's the tolerance of the losses.
 pub proof fn nothing_goes_unlisted(loan: Loan) {
   claim if comparison.compare(loan) returns compared {
     if spots(loan, compared) returns listed {

@@ -410,3 +410,26 @@ test "there's as much growth if the second map draws everything again, backward"
     expect total_growth(double, kind).is_near(total_growth(single, kind), 1e-3)
   }
 }
+
+test "a crack that isn't redrawn is inside a loss just if it's within the tolerance of losses" (
+  seed: u32,
+) {
+  var rng = random.new(seed)
+  var before = cluster_of_small_damage(edit rng)
+  after = MapFile { ..before, cracks: before.cracks.filter(_ => rng.chance(0.2)) }
+  loan = Loan(before, after)
+  compared = compare(loan)
+  spots = microscope.spots(loan, compared)
+  for index, Finding { group, changes, verdict } in compared.findings {
+    if not group.after.is_empty() { continue }
+    edges = loan.before.shape(group.before[0]).edges
+    samples = edges.flat_map(it => List.filled_by(101, n => it.from.mix(it.to, F64(n) / 100.0)))
+    furthest = samples.map(at => distance_to_old(at, after, :loss)).max() else panic("it has edges")
+    if furthest < tolerance * 0.98 { expect verdict is :inside_loss | :possibly_joined }
+    if furthest < tolerance * 1.001 { continue }
+    expect verdict is :not_found | :possibly_joined and spots.any(spot => spot.findings.has(index))
+    if verdict is :not_found and furthest < margin * 0.99 {
+      expect samples.all(at => lies_on(at, changes.missing))
+    }
+  }
+}
