@@ -6,7 +6,6 @@
 - **How close must two features be drawn for a narrow gap to count as closed?** Half the stated tolerance, so that a bridge drawn a little short is still seen. Two chains that meet can't be told from one, so an unchanged painting is "possibly joined" where a slip of the hand makes two features meet.
 - **May the cuts between chains ever matter?** They still can, in three ways. Displacement is judged chain by chain, so a displaced crack that's drawn as two chains is "not found" and "new", and counts as growth. A cut exactly where a third chain ends makes a branch point, and the pieces then count as separate cracks for joins. And where other cracks lie within the margin, a short piece may be paired with one of those, which can add or hide a narrow gap.
 - **Is rule 4 needed to the last hair, inside a loss?** A loss's inside is measured in rows. So if a level strip of paint falls out from between old losses, and it's less than a row wider than twice the tolerance, it can be "unchanged" and not doubtful: 1.04 mm wide, at a tolerance of 0.5 mm. Ruling that out would take exact areas in place of rows.
-- **Should a crack beside a loss be "inside a loss"?** It is if it's within the margin and isn't redrawn, even if the loss hasn't changed, and it isn't listed for the microscope. The alternative is "not found" unless the outline covers it.
 - **Should marks that huddle too much be refused?** They aren't. Four marks within 4 mm can give a tolerance of over 100 mm, and then a crack that long is "below tolerance". The report prints the tolerance, with no warning.
 - **Should names that read like the report's own words be refused?** They aren't, so a region named "Total" or "(elsewhere)", or an id such as "(none)" or "c1, c2", makes a row ambiguous.
 
@@ -20,6 +19,7 @@
 7. A feature whose redrawing is within the tolerance of it, once aligned, is in the same finding as that redrawing.
 8. No place is counted twice in any amount, however many outlines cover it or chains retrace it.
 9. A chain that carries on from an old crack's redrawing is never called new.
+10. An old crack that isn't redrawn is listed for the microscope, unless all of it is within the tolerance of the second map's losses.
 
 ## Other rules
 - The stated tolerance bounds the difference between the two drawings, so two that are stated aren't added.
@@ -27,6 +27,7 @@
 - Maps are refused if the marks' root mean square misfit is over the stated tolerance. A map that's stretched more one way than the other, or seen in perspective, isn't corrected.
 - Whatever is within the margin of an unexamined place is unexamined too. The canvas's own edge is the exception: for damage on the canvas or up to a margin over it, only `not_examined` and what `examined` leaves out of the canvas count. Further out, it's unknown unless `examined` covers it, with a margin to spare.
 - Damage that's within the margin of what the first map drew is old or doubtful, even in an unexamined area. But if a feature is on one map only, all of it that the other survey didn't look at is unknown or not rechecked.
+- Of a crack that's "not found", the microscope gets the parts that are beyond the margin of the second map's cracks and losses, or all of it if there are none.
 - Only a doubtful finding has its doubtful parts listed. One with another verdict is listed for that verdict's reasons.
 - Cracks are only compared with cracks, and losses with losses. So paint that flakes along an old crack is a new loss, and a crack inside an old loss is a new crack.
 - Two cracks are paired if half of the shorter runs within the margin of the longer, though at least 4 margins of it must, and 10 are always enough. Two losses are paired if a quarter of the smaller is that close to the larger. A feature with 90% that close to the other map's damage is paired in any case: with all that match it to within the tolerance, or else with the one that its corners stray least from. If they stray beyond the tolerance from all, one that matches it to within the margin comes first.

@@ -59,7 +59,7 @@ Every amount counts a place once, however many outlines cover it or chains retra
 | displaced | The same shape, up to three margins from where it was. |
 | below tolerance | Something has appeared that's smaller than the tolerance. |
 | not found, partly found | The second survey looked, and didn't draw it, or not all of it. |
-| inside a loss | An old crack that's no longer drawn, and lies within the margin of a loss. |
+| inside a loss | An old crack that's no longer drawn, and all of it is within the tolerance, allowing for the alignment, of the second map's losses. |
 | not rechecked | The second survey didn't look at some or all of it. |
 | doubtful | None of those, but some of it is further from all old damage of its kind than the tolerance that allows for the alignment. That may be growth or the drawing, so it's listed for the microscope, and adds nothing to any region. |
 | unchanged | None of those. |
@@ -73,7 +73,7 @@ Proved, for every run that produces a report:
 - Nothing beyond the margin is left out. It's unknown where the first survey didn't look, and otherwise growth, unless it's on a speck or its finding is one pair of features set aside as displaced.
 - A finding is called new just when it has growth, no unknown part and nothing on the first map, and then the first survey looked at all of it. It's called grown, joined, new or partly unknown just when it has growth, and unknown just when it has an unknown part and no growth.
 - A finding is only called unchanged if all of the second map's drawing of it, which for a loss is its outline and the rows across it, is within the tolerance, allowing for the alignment, of old damage of its kind.
-- Every finding is named in the microscope's list, unless it's unchanged or inside a loss, and has nothing beyond that tolerance. One with growth is named for a join, growth or new damage, one with doubtful parts as doubtful, and likewise for each other reason.
+- Every finding is named in the microscope's list, unless it's unchanged or inside a loss, and has nothing beyond that tolerance. So an old crack with no redrawing paired to it is named, unless all of it is within that tolerance of the second map's losses. One with growth is named for a join, growth or new damage, one with doubtful parts as doubtful, and likewise for each other reason.
 - When growth or unknown damage is sorted into regions, each part goes to the first region that holds it, or to "(elsewhere)", and no part is left out. Each line is divided among the regions with no overlap.
 
 These proofs stop at the geometry and at the printing. They take on trust the value of the margin, the lines that a feature is measured by, and the searches for which parts of a line are near damage, unexamined or in a region. They don't cover what's judged to be a speck or displaced, the position and size given for a place, any sum, or the text of the report. [src/fates.stet](src/fates.stet) defines their terms.

@@ -1,9 +1,11 @@
 // Collects the parts of a group that differ between the maps by more than the margin, or that may.
-import ./fates { Fate, hold_all_of, is_piece_of, lies_in_losses, lies_within_tolerance, was_examined }
+import ./fates {
+  Fate, hold_all_of, is_piece_of, lies_in_losses, lies_within_tolerance, was_examined,
+}
 import ./loan { Kind, Loan }
 import ./pairing { Group, Traces, are_traces_of }
 import ./shapes { Stroke }
-import ./tracing { beyond_tolerance }
+import ./tracing { beyond_tolerance, is_in_losses, strokes_of }
 
 pub data Changes {
   kind: Kind,
@@ -165,7 +167,14 @@ pub fn Changes.new(
   found.missing = group.before.flat_map(feature => traces.before[feature].changed)
   found.growth = collect(:growth, group.after, specks, loan, traces)
   found.specks = collect(:specks, group.after, specks, loan, traces)
-  if found.is_empty() {
+  if not found.is_empty() { return found }
+
+  // All of it is within the margin of something, but only the tolerance settles it.
+  if group.after.is_empty() {
+    found.missing = group.before.flat_map(feature => {
+      if is_in_losses(loan, feature) { [] } else { strokes_of(loan, loan.before, feature) }
+    })
+  } else {
     found.doubtful = group.after.flat_map(feature => beyond_tolerance(loan, feature))
   }
 

@@ -1,6 +1,7 @@
 // Follows one feature over the other survey's map, and finds the parts that the other map lacks.
 import ./fates {
-  Backdrop, are_just, hold_all_of, is_held, is_near, is_piece_of, lies_within_tolerance,
+  Backdrop, are_just, hold_all_of, is_held, is_near, is_piece_of, lies_in_losses,
+  lies_within_tolerance,
 }
 import ./loan { Kind, Kinds, Loan, Survey }
 import ./shapes { Contact, Stroke }
@@ -46,17 +47,35 @@ pub fn beyond_tolerance(loan: Loan, feature: Size) -> List<Stroke> {
   claim if result.is_empty() { lies_within_tolerance(feature, loan) }
 
   kinds = Kinds { own: loan.after.kind(feature) }
-  strokes = strokes_of(loan, loan.after, feature)
+  parts_beyond(strokes_of(loan, loan.after, feature), loan, loan.before, kinds)
+}
+
+// Whether all of a feature of the first map is within the tolerance of the second map's losses.
+pub fn is_in_losses(loan: Loan, feature: Size) -> Bool {
+  claim if result { lies_in_losses(feature, loan) }
+
+  strokes = strokes_of(loan, loan.before, feature)
+  parts_beyond(strokes, loan, loan.after, Kinds { own: :loss }).is_empty()
+}
+
+// Returns what's further than the tolerance from all of the other map's damage of these kinds.
+fn parts_beyond(strokes: [Stroke], loan: Loan, other: Survey, kinds: Kinds) -> List<Stroke> {
+  spec over = Backdrop { loan, survey: other, kinds }
+  claim every stroke in strokes {
+    every tick in 0..spans.ticks_per_line {
+      not result.is_empty() or is_near(stroke.line, tick, loan.tolerance, over)
+    }
+  }
+
   var beyond = List<Stroke>()
   for at, stroke in strokes {
     invariant every done in strokes[..at] {
       every tick in 0..spans.ticks_per_line {
-        not beyond.is_empty()
-          or is_near(done.line, tick, loan.tolerance, Backdrop { loan, survey: loan.before, kinds })
+        not beyond.is_empty() or is_near(done.line, tick, loan.tolerance, over)
       }
     }
 
-    near = near_kinds(loan.before.damage.contacts(stroke.line, loan.tolerance), loan.before, kinds)
+    near = near_kinds(other.damage.contacts(stroke.line, loan.tolerance), other, kinds)
     beyond += spans.gaps(near).map(span => stroke.part(span))
   }
 
