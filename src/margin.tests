@@ -177,3 +177,34 @@ test "a mark's misfit widens the margin if it's over the tolerance" {
       1  crack  unchanged       -        -  c1 -> K1
     """
 }
+
+test "a margin of over 10 times the stated tolerance comes with a warning" {
+  marks = "260.5,360.5 339.5,360.5 339.5,439.5 260.5,439.5"
+  before = portrait(["c1: 100,100 140,100"], marks)
+  after = portrait(["K1: 100,100 165,100"], marks)
+  expect reported(before, after) == """
+    Tolerance: 0.5 mm as stated, and 0.500 mm allowing for the alignment.
+    Margin: 5.003 mm, since the marks may be off too.
+    Growth counts only what lies beyond that margin.
+    Warning: the margin is over 10 times the stated tolerance, so growth may be missed.
+    SUMMARY
+    Features: 1 on the first map, 1 on the second.
+    Findings: 1 grown.
+    GROWTH BY REGION
+    Region         Crack growth  Loss growth  Unknown cracks  Unknown losses
+    top left            20.0 mm            -               -               -
+    Total               20.0 mm            -               -               -
+    UNDER THE MICROSCOPE
+        X      Y  Region    Kind      Size  Why                           Findings
+    155.0  100.0  top left  crack  20.0 mm  growth: are its edges fresh?  1
+    FINDINGS
+    No.  Kind   Verdict   Growth  Unknown  First map -> second map
+      1  crack  grown    20.0 mm        -  c1 -> K1
+    """
+}
+
+test "so a crack's growth isn't silently hidden by marks that huddle" {
+  before = portrait(["c1: 100,100 140,100"], "298,398 302,398 302,402 298,402")
+  after = portrait(["K1: 100,100 165,100"], "298.45,398 302,398 302,402 298,402")
+  expect reported(before, after).contains("growth may be missed.\nSUMMARY")
+}
