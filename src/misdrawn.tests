@@ -1,10 +1,11 @@
 // Tries paintings whose second map has its marks misdrawn as well as its damage, wherever the marks
-// are. Nothing on them has changed, so any growth would blame the borrower wrongly.
+// are. Where nothing on them has changed, any growth would blame the borrower wrongly.
 import random { Rng }
 import ./comparison { compare }
 import ./geometry { Point, point }
 import ./loan { Loan }
 import ./map_file { Crack, Loss, MapFile, Position }
+import ./report
 import ./sketch
 
 const size = point(600.0, 800.0)
@@ -158,4 +159,23 @@ test "an unchanged painting has no joins, even possible ones" (seed: u32) {
 fn is_on_canvas(loan: Loan) -> Bool {
   corners = loan.after.damage.shapes.flat_map(shape => [shape.bounds.low, shape.bounds.high])
   corners.all(at => canvas.nearest(at) == at)
+}
+
+test "there's a warning just if the margin is over 10 tolerances, and else growth shows" (
+  seed: u32,
+) {
+  var rng = random.new(seed)
+  var before = marked(edit rng)
+  var painting = copy before
+  before.cracks.push(Crack { id: "c1", points: [(300.0, 400.0), (340.0, 400.0)] })
+  painting.cracks.push(Crack { id: "k1", points: [(300.0, 400.0), (350.1, 400.0)] })
+  loan = placed(before, misdrawn(edit rng, painting)) else return
+  compared = compare(loan)
+  is_warned = report.write(loan, compared)
+    .cut_text("\n\nSUMMARY").0
+    .ends_with(
+      "\nWarning: the margin is over 10 times the stated tolerance, so growth may be missed."
+    )
+  expect is_warned == (loan.margin > 5.0) or loan.margin.is_near(5.0, 1e-5)
+  expect is_warned or not compared.growth.is_empty()
 }
