@@ -6,7 +6,6 @@
 - **How close must two features be drawn for a narrow gap to count as closed?** Half the stated tolerance, so that a bridge drawn a little short is still seen. Two chains that meet can't be told from one, so an unchanged painting is "possibly joined" where a slip of the hand makes two features meet.
 - **May the cuts between chains ever matter?** They still can, in three ways. Displacement is judged chain by chain, so a displaced crack that's drawn as two chains is "not found" and "new", and counts as growth. A cut exactly where a third chain ends makes a branch point, and the pieces then count as separate cracks for joins. And where other cracks lie within the margin, a short piece may be paired with one of those, which can add or hide a narrow gap.
 - **Is rule 4 needed to the last hair, inside a loss?** A loss's inside is measured in rows. So if a level strip of paint falls out from between old losses, and it's less than a row wider than twice the tolerance, it can be "unchanged" and not doubtful: 1.04 mm wide, at a tolerance of 0.5 mm. Ruling that out would take exact areas in place of rows.
-- **Should marks that huddle too much be refused?** They aren't. Four marks within 4 mm can give a tolerance of over 100 mm, and then a crack that long is "below tolerance". The report prints the tolerance, with no warning.
 - **Should names that read like the report's own words be refused?** They aren't, so a region named "Total" or "(elsewhere)", or an id such as "(none)" or "c1, c2", makes a row ambiguous.
 
 ## Rules that must always hold

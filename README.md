@@ -42,6 +42,8 @@ The marks are drawn no better than the damage is, and the maps can't show which 
 
 The margin covers damage on the canvas when marks are off by up to the tolerance. It doesn't cover marks that are further off. For damage that lies or is aligned off the canvas, d reaches to that damage, if it's further than the corners. Marks spread to the corners keep it small: on a canvas of 600 x 800 mm, at a tolerance of 0.5 mm, it's 1.2 mm with a mark at each corner, and 4.1 mm with four marks 100 mm apart in the middle.
 
+Marks that huddle aren't refused. But when the margin is over 10 times the stated tolerance, the ALIGNMENT section ends with a warning that growth may be missed.
+
 ## The verdicts
 Growth is the part of the second map's damage that's further than the margin from all old damage of its kind, where the first survey looked. So a crack that's 5 mm longer, at a margin of 1.2 mm, shows 3.8 mm of growth.
 
@@ -82,7 +84,7 @@ Checked on every run: the marks fit to within the tolerance, as a root mean squa
 
 All the rest is only tested, on fixed cases and on random paintings:
 - **Geometry.** Against separate, plain geometry, growth is never within the margin or outside the examined area, other damage isn't missed, and what's beyond the tolerance is listed. A point is unexamined just if it's within the margin of a place that wasn't looked at, as [NOTES.md](NOTES.md) has it for the canvas's edge. Neither map's coordinates make a difference, and unless a crack is displaced, nor do the second map's cuts to the amount of growth.
-- **The margin.** With misdrawn marks, placed anywhere, an unchanged painting shows no growth, on the canvas or off it, and damage where the first survey didn't look is unknown.
+- **The margin.** With misdrawn marks, placed anywhere, an unchanged painting shows no growth, on the canvas or off it, and damage where the first survey didn't look is unknown. The warning is printed just when it's due.
 - **Pairing.** Each feature is in a finding with its own redrawing, if that's within the tolerance of it once aligned. A crack that has grown is with what it has grown into, if the old part is drawn exactly and no other crack looks just like it. Misdrawn marks can put either further off, and then it may be paired with a neighbor that it matches better.
 - **Extensions.** Where many ends crowd together, a finding takes in just the chains that carry on from it, and none of those is called new. A straight extension gets the verdict and the places that it would as one chain with the old crack.
 - **Joins and narrow gaps.** In a row of cracks, each gap that has closed is listed once and no other is, wherever either map cuts its chains. Cracks side by side are listed at each bridge between them, and a loss joins another just if it grows to within the margin. A redrawing is only "possibly joined" if it has features meet that were apart, and rows of short cracks that stay apart never are, even with misdrawn marks. [NOTES.md](NOTES.md) says where the cuts can still matter.

@@ -4,7 +4,7 @@ import ./changes { Changes }
 import ./comparison { Comparison, Finding }
 import ./loan { Kind, Loan }
 import ./microscope
-import ./shapes { Stroke }
+import ./shapes { Stroke, touching }
 import ./verdicts { Verdict }
 
 const nothing = "-"
@@ -33,7 +33,20 @@ fn alignment(loan: Loan) -> Text {
   text.add("Tolerance: {loan.stated_tolerance.without_exponent()} mm as stated, ")
   text.add("and {loan.tolerance.to_fixed(3)} mm allowing for the alignment.\n")
   text.add("Margin: {loan.margin.to_fixed(3)} mm, since the marks may be off too.\n")
-  text + "Growth counts only what lies beyond that margin.\n"
+  text.add("Growth counts only what lies beyond that margin.\n")
+  if has_wide_margin(loan) {
+    text.add("Warning: the margin is over {wide_margin} times the stated tolerance, ")
+    text.add("so growth may be missed.\n")
+  }
+
+  text
+}
+
+const wide_margin = 10.0  // in stated tolerances
+
+// The margin has `touching` added for rounding, which mustn't tip it over.
+fn has_wide_margin(loan: Loan) -> Bool {
+  loan.margin > wide_margin * loan.stated_tolerance + 2.0 * touching
 }
 
 fn summary(loan: Loan, all: [Finding]) -> Text {
