@@ -213,3 +213,29 @@ test "a margin of just 10 times has none" {
   map = portrait([], "250,375 350,375 350,425 250,425")
   expect reported(map, map).contains("Margin: 5.000 mm") and not reported(map, map).contains("Warn")
 }
+
+test "a place that's just off the canvas's edge is at 0.0" {
+  marks = "260,360 340,360 340,440 260,440"
+  after = portrait(["K1: -0.02,100 -0.02,130", "K2: 290,-0.02 310,-0.02"], marks)
+  expect reported(portrait([], marks), after) == """
+    Tolerance: 0.5 mm as stated, and 0.500 mm allowing for the alignment.
+    Margin: 4.948 mm, since the marks may be off too.
+    Growth counts only what lies beyond that margin.
+    SUMMARY
+    Features: 0 on the first map, 2 on the second.
+    Findings: 2 new.
+    GROWTH BY REGION
+    Region         Crack growth  Loss growth  Unknown cracks  Unknown losses
+    top left            30.0 mm            -               -               -
+    top center          20.0 mm            -               -               -
+    Total               50.0 mm            -               -               -
+    UNDER THE MICROSCOPE
+        X      Y  Region      Kind      Size  Why                        Findings
+      0.0  115.0  top left    crack  30.0 mm  new: are its edges fresh?  1
+    300.0    0.0  top center  crack  20.0 mm  new: are its edges fresh?  2
+    FINDINGS
+    No.  Kind   Verdict   Growth  Unknown  First map -> second map
+      1  crack  new      30.0 mm        -  (none) -> K1
+      2  crack  new      20.0 mm        -  (none) -> K2
+    """
+}
