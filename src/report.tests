@@ -80,3 +80,15 @@ test "a doubtful loss is sized for the microscope, but adds nothing to any regio
   expect section(loan, "UNDER THE MICROSCOPE").contains("loss  10.0 mm²  doubtful: growth, or")
   expect section(loan, "GROWTH BY REGION") == section(loan_of([], []), "GROWTH BY REGION")
 }
+
+test "a place near the edges is printed to the nearest tenth, with a sign only if that's below 0" {
+  (x, y) = (each(-16, -6, -4, -1, 0, 4, 6), each(-16, -6, -4, -1, 0, 4, 6))
+  at = "{F64(x) / 100.0},{F64(y) / 100.0}"
+  row = section(loan_of([], ["k1: {at} {at}"]), "UNDER THE MICROSCOPE").lines()[1]
+  expect row.words().list()[..2] == [in_tenths(x), in_tenths(y)]
+}
+
+fn in_tenths(hundredths: Int) -> Text {
+  tenths = (hundredths + 5).floor_div(10)
+  "{if tenths < 0 { "-" } else { "" }}0.{tenths.abs()}"
+}
