@@ -94,8 +94,8 @@ fn places(loan: Loan, compared: Comparison) -> Text {
   var rows = List<List<Text>>()
   for spot in microscope.spots(loan, compared) {
     rows.push([
-      spot.at.x.to_fixed(1),
-      spot.at.y.to_fixed(1),
+      coordinate(spot.at.x),
+      coordinate(spot.at.y),
       loan.regions.name_at(spot.at),
       spot.kind.name,
       if spot.reason is :narrow_gap { nothing } else { quantity(spot.kind, spot.size) },
@@ -109,6 +109,11 @@ fn places(loan: Loan, compared: Comparison) -> Text {
     [:right, :right, :left, :left, :right, :left, :left],
     rows,
   )
+}
+
+fn coordinate(millimeters: F64) -> Text {
+  text = millimeters.to_fixed(1)
+  if text == "-0.0" { "0.0" } else { text }
 }
 
 fn findings(loan: Loan, all: [Finding]) -> Text {
