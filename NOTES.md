@@ -1,18 +1,14 @@
 # Notes
 
 ## Open questions about the spec
-- **May the margin be wider off the canvas?** The usual one isn't always enough there, and an unchanged crack would show growth. So a line's parts off the canvas are compared with the other map's damage and unexamined places by the margin's formula with d taken to the line's further end, if that gives more. The report only prints the usual one. An old crack on the canvas is still sought by that, so it may be "partly found" if its redrawing lands further off.
-- **Should damage just over the canvas's edge count as examined?** It does, up to the margin, since it can't be told from damage on the edge. So damage that really lies there, such as on a tacking edge, can be called new unless `not_examined` covers it.
-- **How close must two features be drawn for a narrow gap to count as closed?** Half the stated tolerance, so that a bridge drawn a little short is still seen. Two chains that meet can't be told from one, so an unchanged painting is "possibly joined" where a slip of the hand makes two features meet.
-- **May the cuts between chains ever matter?** They still can, in three ways. Displacement is judged chain by chain, so a displaced crack that's drawn as two chains is "not found" and "new", and counts as growth. A cut exactly where a third chain ends makes a branch point, and the pieces then count as separate cracks for joins. And where other cracks lie within the margin, a short piece may be paired with one of those, which can add or hide a narrow gap.
-- **Is rule 4 needed to the last hair, inside a loss?** A loss's inside is measured in rows. So if a level strip of paint falls out from between old losses, and it's less than a row wider than twice the tolerance, it can be "unchanged" and not doubtful: 1.04 mm wide, at a tolerance of 0.5 mm. Ruling that out would take exact areas in place of rows.
-- **Should names that read like the report's own words be refused?** They aren't, so a region named "Total" or "(elsewhere)", or an id such as "(none)" or "c1, c2", makes a row ambiguous.
+- **Should rule 10 reach an old crack that's paired?** It only covers one that's in a finding with nothing on the second map. So a finding can be "unchanged", and not listed, though the second map leaves out a twig within the margin of its crack, or a stretch of the crack that runs within the margin of a loss.
+- **Should a redrawing that's drawn twice take an extension?** It doesn't, since two paired chains then end at its tip, which is how a cut in a crack's side is known. The extension is "new". The same goes where the redrawing's last chain is no longer than half the stated tolerance.
 
 ## Rules that must always hold
 1. A difference smaller than the drawing tolerance is never reported as growth. If every mark and every point of damage is drawn within the stated tolerance of its place, an unchanged painting shows no growth, wherever its marks are.
 2. With such a drawing, damage where the first survey didn't look is marked unknown, and is never called new or counted as growth.
 3. Every crack and loss of both maps is in the report's findings exactly once.
-4. Damage that really has spread, where the first survey looked, is reported and sent to the microscope. A finding that reaches beyond the tolerance (allowing for the alignment) from all old damage of its kind is never "unchanged", and is always listed for the microscope.
+4. Damage that really has spread, where the first survey looked, is reported and sent to the microscope. A finding that reaches beyond the tolerance (allowing for the alignment) from all old damage of its kind is never "unchanged", and is always listed for the microscope. Inside a loss, this holds for the rows that it's measured in. So a level strip of paint that falls out from between old losses can be "unchanged" if it's less than a row wider than twice the tolerance: 1.04 mm wide, at a tolerance of 0.5 mm.
 5. The origin, scale and orientation of the second map don't change the findings, and maps whose marks disagree are refused.
 6. All growth is counted in exactly one region.
 7. A feature whose redrawing is within the tolerance of it, once aligned, is in the same finding as that redrawing.
@@ -24,7 +20,8 @@
 - The stated tolerance bounds the difference between the two drawings, so two that are stated aren't added.
 - Below, "the tolerance" is the one that allows for the alignment: the stated one plus the worst mark's misfit, times more if the marks huddle together.
 - Maps are refused if the marks' root mean square misfit is over the stated tolerance. A map that's stretched more one way than the other, or seen in perspective, isn't corrected.
-- Whatever is within the margin of an unexamined place is unexamined too. The canvas's own edge is the exception: for damage on the canvas or up to a margin over it, only `not_examined` and what `examined` leaves out of the canvas count. Further out, it's unknown unless `examined` covers it, with a margin to spare.
+- A line's parts off the canvas are compared with the other map's damage and unexamined places by the margin's formula with d taken to the line's further end, if that gives more. The report only prints the usual margin. An old crack on the canvas is still sought by that, so it may be "partly found" if its redrawing lands further off.
+- Whatever is within the margin of an unexamined place is unexamined too. The canvas's own edge is the exception: for damage on the canvas or up to a margin over it, only `not_examined` and what `examined` leaves out of the canvas count. Further out, it's unknown unless `examined` covers it, with a margin to spare. So damage just over the edge, such as on a tacking edge, can be called new unless `not_examined` covers it.
 - Damage that's within the margin of what the first map drew is old or doubtful, even in an unexamined area. But if a feature is on one map only, all of it that the other survey didn't look at is unknown or not rechecked.
 - Of a crack that's "not found", the microscope gets the parts that are beyond the margin of the second map's cracks and losses, or all of it if there are none.
 - Only a doubtful finding has its doubtful parts listed. One with another verdict is listed for that verdict's reasons.
@@ -33,12 +30,13 @@
 - On the second map, an unpaired chain carries on from a paired one if an end of each is within half the stated tolerance of the other's, and no other paired chain ends that close to the unpaired one's end. It then belongs to that chain's finding, as do unpaired chains that meet it end to end, as closely, and so on. If they carry on from several findings, those become one. A displaced crack takes no extension, and a chain that meets an old crack's side stays apart.
 - A finding with an extension is judged as if that were drawn as one chain with it, for specks and joins too. But what's left undrawn between the ends adds to no amount.
 - Growth joins old features if it comes within the margin of two that didn't touch, where features touch if they're within the tolerance of each other. Two chains that end at the very same point, where no third one ends, count as one crack here. A feature that's only met by another's growth keeps its own verdict, and is listed with the join under the microscope.
-- A gap is too narrow to show growth if it's at most two margins wide. It has possibly closed if the second map draws the damage along its two sides as one piece, or as pieces that meet, which means within half the stated tolerance. The findings on both sides are then "possibly joined", and share a place under the microscope. Along a long gap, there's one wherever the second map draws something between the sides, clear of old damage by the tolerance, or failing that by a half or a quarter of it.
+- A gap is too narrow to show growth if it's at most two margins wide. It has possibly closed if the second map draws the damage along its two sides as one piece, or as pieces that meet, which means within half the stated tolerance, even by a slip of the hand. The findings on both sides are then "possibly joined", and share a place under the microscope. Along a long gap, there's one wherever the second map draws something between the sides, clear of old damage by the tolerance, or failing that by a half or a quarter of it.
 - A feature is displaced, and has no growth, only if each map shows a part that the other lacks. So a straight crack that has lost about as much at one end as it gained at the other is displaced.
-- A speck is never growth, but it's listed for the microscope. That's a feature whose points are all closer together than the tolerance, counting those of any features of its kind that it's drawn in contact with, directly or through others.
+- The cuts between chains matter in three ways. Displacement is judged chain by chain, so a displaced crack that's drawn as two chains can count as growth. A cut exactly where a third chain ends makes a branch point, and the pieces then count as separate cracks for joins. And where other cracks lie within the margin, a short piece may be paired with one of those, which can add or hide a narrow gap.
+- A speck is never growth, but it's listed for the microscope. That's a feature whose points are all closer together than the tolerance, counting those of any features of its kind that it's drawn in contact with or that count as one chain with it, directly or through others.
 - A loss's growth or doubtful part is measured in rows a quarter of a tolerance wide, or 1/4096 of its height if that's more. So its area is approximate, and a part inside the outline that's thinner than a row can be missed.
 - An outline that crosses itself encloses all that it winds around.
 - Where regions overlap, the first one listed counts. What's in none is "(elsewhere)". The second map's `canvas` and `regions` aren't used.
 - Changes that are within the tolerance of each other are one place for the microscope. Its list goes: joins, growth, new damage, doubtful parts, narrow gaps, unknown, displaced, specks, not found, not rechecked. Within each, losses come before cracks, and larger before smaller.
-- A map is refused for an unknown field, or an id, mark or region name that's repeated, blank or holds a control character.
+- A map is refused for an unknown field, or an id, mark or region name that's repeated, blank or holds a control character. Names that read like the report's own words aren't refused, so a region named "Total" or "(elsewhere)", or an id such as "(none)" or "c1, c2", makes a row ambiguous.
 - So that rounding can't matter, coordinates have to be within a billion of 0, lengths from 0.001 mm to 1 km, and points within 2 km of the canvas.

@@ -78,15 +78,15 @@ Proved, for every run that produces a report:
 - Every finding is named in the microscope's list, unless it's unchanged or inside a loss, and has nothing beyond that tolerance. So an old crack with no redrawing paired to it is named, unless all of it is within that tolerance of the second map's losses. One with growth is named for a join, growth or new damage, one with doubtful parts as doubtful, and likewise for each other reason.
 - When growth or unknown damage is sorted into regions, each part goes to the first region that holds it, or to "(elsewhere)", and no part is left out. Each line is divided among the regions with no overlap.
 
-These proofs stop at the geometry and at the printing. They take on trust the value of the margin, the lines that a feature is measured by, and the searches for which parts of a line are near damage, unexamined or in a region. They don't cover what's judged to be a speck or displaced, the position and size given for a place, any sum, or the text of the report. [src/fates.stet](src/fates.stet) defines their terms.
+These proofs stop at the geometry and at the printing. They take on trust the value of the margin, the lines that a feature is measured by, and the searches for which parts of a line are near damage, unexamined or in a region. They don't cover which features are paired or carry on from others, what's judged to be a speck or displaced, the position and size given for a place, any sum or the taking out of its overlaps, or the text of the report. [src/fates.stet](src/fates.stet) defines their terms.
 
 Checked on every run: the marks fit to within the tolerance, as a root mean square.
 
 All the rest is only tested, on fixed cases and on random paintings:
-- **Geometry.** Against separate, plain geometry, growth is never within the margin or outside the examined area, other damage isn't missed, and what's beyond the tolerance is listed. A point is unexamined just if it's within the margin of a place that wasn't looked at, as [NOTES.md](NOTES.md) has it for the canvas's edge. Neither map's coordinates make a difference, and unless a crack is displaced, nor do the second map's cuts to the amount of growth.
+- **Geometry.** Against separate, plain geometry, growth is never within the margin or outside the examined area, other damage isn't missed, what's beyond the tolerance is listed, and a crack that isn't redrawn is only inside a loss if it's within the tolerance of losses. A point is unexamined just if it's within the margin of a place that wasn't looked at, as [NOTES.md](NOTES.md) has it for the canvas's edge. Neither map's coordinates make a difference, and unless a crack is displaced, nor do the second map's cuts to the amount of growth, or its drawing everything twice.
 - **The margin.** With misdrawn marks, placed anywhere, an unchanged painting shows no growth, on the canvas or off it, and damage where the first survey didn't look is unknown. The warning is printed just when it's due.
 - **Pairing.** Each feature is in a finding with its own redrawing, if that's within the tolerance of it once aligned. A crack that has grown is with what it has grown into, if the old part is drawn exactly and no other crack looks just like it. Misdrawn marks can put either further off, and then it may be paired with a neighbor that it matches better.
 - **Extensions.** Where many ends crowd together, a finding takes in just the chains that carry on from it, and none of those is called new. A straight extension gets the verdict and the places that it would as one chain with the old crack.
 - **Joins and narrow gaps.** In a row of cracks, each gap that has closed is listed once and no other is, wherever either map cuts its chains. Cracks side by side are listed at each bridge between them, and a loss joins another just if it grows to within the margin. A redrawing is only "possibly joined" if it has features meet that were apart, and rows of short cracks that stay apart never are, even with misdrawn marks. [NOTES.md](NOTES.md) says where the cuts can still matter.
 - **The printed report.** Each region's amounts and the totals agree with plain geometry, each finding and place has its row and each place its region, and every feature is named once. Where chains are retraced and outlines overlap, the amounts of findings, places, regions and totals agree with the steps and squares that are covered on a grid, and totals with the exact area that triangles cover.
-- **Size.** A script checks every finding of a painting with 22,500 of them, which takes the program about 4 seconds and 320 MB. A wide margin takes longer on dense damage: about 30 seconds for that painting at a margin of 25 mm. So does an outline that zigzags far more finely than the tolerance: about 13 seconds for a loss of 16,000 such points, against 1 for a smooth one.
+- **Size.** A script checks every finding of a painting with 22,500 of them, which takes the program about 5 seconds and 400 MB. A wide margin takes longer on dense damage: about 30 seconds for that painting at a margin of 25 mm. So does an outline that zigzags far more finely than the tolerance: about 13 seconds for a loss of 16,000 such points, against 1 for a smooth one. Overlapping losses add to the time: about 10 seconds for one outline that's drawn around 3,600 earlier ones.
