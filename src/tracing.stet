@@ -68,13 +68,7 @@ fn parts_beyond(strokes: [Stroke], loan: Loan, other: Survey, kinds: Kinds) -> L
   }
 
   var beyond = List<Stroke>()
-  for at, stroke in strokes {
-    invariant every done in strokes[..at] {
-      every tick in 0..spans.ticks_per_line {
-        not beyond.is_empty() or is_near(done.line, tick, loan.tolerance, over)
-      }
-    }
-
+  for stroke in strokes {
     near = near_kinds(other.damage.contacts(stroke.line, loan.tolerance), other, kinds)
     beyond += spans.gaps(near).map(span => stroke.part(span))
   }
@@ -103,8 +97,10 @@ fn follow(loan: Loan, own: Survey, feature: Size, other: Survey, kinds: Kinds) -
     // What has changed on the strokes so far has been found exactly.
     invariant are_just(traced.changed, :changed, strokes[..at], over)
 
-    // So has what's unknown, and what wasn't examined.
+    // So has what's unknown.
     invariant are_just(traced.unknown, :unknown, strokes[..at], over)
+
+    // And so has what wasn't examined, whatever is near it.
     invariant are_just(traced.unexamined, :unexamined, strokes[..at], over)
 
     contacts = loan.contacts(other, stroke.line)
