@@ -1,8 +1,7 @@
 # Notes
 
 ## Open questions about the spec
-- **Should rule 10 reach an old crack that's paired?** It only covers one that's in a finding with nothing on the second map. So a finding can be "unchanged", and not listed, though the second map leaves out a twig within the margin of its crack, or a stretch of the crack that runs within the margin of a loss.
-- **Should a redrawing that's drawn twice take an extension?** It doesn't, since two paired chains then end at its tip, which is how a cut in a crack's side is known. The extension is "new". The same goes where the redrawing's last chain is no longer than half the stated tolerance.
+None.
 
 ## Rules that must always hold
 1. A difference smaller than the drawing tolerance is never reported as growth. If every mark and every point of damage is drawn within the stated tolerance of its place, an unchanged painting shows no growth, wherever its marks are.
@@ -13,14 +12,20 @@
 6. All growth is counted in exactly one region.
 7. A feature whose redrawing is within the tolerance of it, once aligned, is in the same finding as that redrawing.
 8. No place is counted twice in any amount, however many outlines cover it or chains retrace it.
-9. A chain that carries on from an old crack's redrawing is never called new.
-10. An old crack that isn't redrawn is listed for the microscope, unless all of it is within the tolerance of the second map's losses.
+9. A chain that carries on from an old crack's redrawing is never called new. As a limit, a redrawing takes no extension if it's drawn twice, or if its last chain is no longer than half the stated tolerance. Two paired chains then end at its tip, which is how a cut in a crack's side is known, so the extension is "new".
+10. An old crack that isn't redrawn is listed for the microscope, unless all of it is within the tolerance of the second map's losses. As a limit, that only covers one that's in a finding with nothing on the second map. So a finding can be "unchanged", and not listed, though the second map leaves out a twig within the margin of its crack, or a stretch of the crack that runs within the margin of a loss.
+11. Under `--fit stretch` or `--fit perspective`, one mark, however wrong, never makes an unchanged painting show growth, or unexamined damage new, if everything else is drawn within the tolerance.
+12. Stretching the second map changes nothing but the Scale line under either of those fits, and nor does tilting it under `perspective`.
+13. No mark is left out, and no fit loosened, unless the user asks and the report says so.
 
 ## Other rules
 - The stated tolerance bounds the difference between the two drawings, so two that are stated aren't added.
-- Below, "the tolerance" is the one that allows for the alignment: the stated one plus the worst mark's misfit, times more if the marks huddle together.
-- Maps are refused if the marks' root mean square misfit is over the stated tolerance. A map that's stretched more one way than the other, or seen in perspective, isn't corrected.
-- A line's parts off the canvas are compared with the other map's damage and unexamined places by the margin's formula with d taken to the line's further end, if that gives more. The report only prints the usual margin. An old crack on the canvas is still sought by that, so it may be "partly found" if its redrawing lands further off.
+- Below, "the tolerance" is the one that allows for the alignment: the stated one plus the worst mark's misfit, times more if the marks huddle together. Under a looser fit, which is `stretch` or `perspective`, it's the stated one plus the largest shift.
+- Maps are refused if the marks' root mean square misfit is over the stated tolerance. For a looser fit, that holds even if the marks can't settle it, since the least misfit is the same for all the fits that they leave open.
+- A gain is measured from where the rest's own fit puts the place and those marks. A looser fit's margin of just 20 stated tolerances is accepted.
+- The near side of a horizon is the one that has the center of the second map's shared marks. A point is on the horizon if it's a million times closer to it than that center is. The second map's areas are its `examined` and `not_examined`.
+- Advice is only given if the same command would then write a report, with the marks that it already leaves out. Leaving out one more is tried under the fit that was asked for. The mark's name ends the message, with no quotes.
+- A line's parts off the canvas are compared with the other map's damage and unexamined places by the margin's formula with d taken to the line's further end, if that gives more. Under a looser fit, it's the largest margin along the line, which has no limit if the line reaches the horizon of a rest's fit. The report only prints the usual margin. An old crack on the canvas is still sought by that, so it may be "partly found" if its redrawing lands further off.
 - Whatever is within the margin of an unexamined place is unexamined too. The canvas's own edge is the exception: for damage on the canvas or up to a margin over it, only `not_examined` and what `examined` leaves out of the canvas count. Further out, it's unknown unless `examined` covers it, with a margin to spare. So damage just over the edge, such as on a tacking edge, can be called new unless `not_examined` covers it.
 - Damage that's within the margin of what the first map drew is old or doubtful, even in an unexamined area. But if a feature is on one map only, all of it that the other survey didn't look at is unknown or not rechecked.
 - Of a crack that's "not found", the microscope gets the parts that are beyond the margin of the second map's cracks and losses, or all of it if there are none.
