@@ -64,17 +64,26 @@ pub data Loan {
   alignment: Alignment,
   marks: List<SharedMark>,
   unshared_marks: List<Text>,
+  left_out_marks: List<Text>,
   stated_tolerance: F64,
   tolerance: F64,  // the stated one, with an allowance for the alignment
   margin: F64,     // Places are compared across the two maps by this, since the marks may be off.
 }
 
-pub type LoanError = no_canvas | no_tolerance | too_far | unaligned(AlignmentError)
+// How the user asks for the maps to be aligned.
+pub data Request { without: List<Text> = [] }
+
+pub type LoanError =
+  | no_canvas
+  | no_tolerance
+  | too_far
+  | not_shared(Text)
+  | unaligned(AlignmentError)
 
 // Floats are only fine enough for `touching` within this many millimeters of the canvas.
 const max_distance = 2e6
 
-pub fn Loan.new(before: MapFile, after: MapFile) -> Loan {
+pub fn Loan.new(before: MapFile, after: MapFile, request: Request = Request {}) -> Loan {
   canvas = before.canvas else fail LoanError.no_canvas
   stated = [before.tolerance_mm, after.tolerance_mm].filter_map(each => each).max()
   stated_tolerance = stated else fail LoanError.no_tolerance
@@ -82,7 +91,7 @@ pub fn Loan.new(before: MapFile, after: MapFile) -> Loan {
   frame = canvas_frame(canvas)
   canvas_size = place(canvas.bottom_right, frame)
   corners = [point(0.0, 0.0), point(canvas_size.x, 0.0), canvas_size, point(0.0, canvas_size.y)]
-  (marks, unshared_marks) = pair_marks(before, after, frame)
+  (marks, unshared_marks, left_out_marks) = pair_marks(before, after, frame, request.without)
   fit = alignment.align(marks, stated_tolerance) catch e { fail LoanError.unaligned(e) }
   outline = Shape.outline(corners)
   tolerance = stated_tolerance + fit.allowance(marks, corners) + touching
@@ -95,6 +104,7 @@ pub fn Loan.new(before: MapFile, after: MapFile) -> Loan {
     alignment: fit,
     marks,
     unshared_marks,
+    left_out_marks,
     stated_tolerance,
     tolerance,
     margin: fit.margin(marks, corners, stated_tolerance) + touching,
@@ -142,20 +152,30 @@ fn canvas_frame(canvas: Canvas) -> Transform {
   }
 }
 
-// Returns the marks that both maps have, and the names of the others.
-fn pair_marks(before: MapFile, after: MapFile, frame: Transform) -> (List<SharedMark>, List<Text>) {
+// Returns the marks to align by, the names that only one map has, and those that are left out.
+fn pair_marks(
+  before: MapFile,
+  after: MapFile,
+  frame: Transform,
+  without: [Text],
+) -> (List<SharedMark>, List<Text>, List<Text>) {
   var unpaired = Map.of(after.marks, mark => (mark.name, as_drawn(mark.at)))
-  var both = List<SharedMark>(), others = List<Text>()
+  var both = List<SharedMark>(), others = List<Text>(), left_out = List<Text>()
   for mark in before.marks {
-    if unpaired.swap_remove(mark.name) is some(drawn) {
-      both.push(SharedMark { name: mark.name, on_canvas: place(mark.at, frame), drawn })
-    } else {
-      others.push(mark.name)
+    match unpaired.swap_remove(mark.name) {
+      none => others.push(mark.name)
+      some(_) if without.has(mark.name) => left_out.push(mark.name)
+      some(drawn) =>
+        both.push(SharedMark { name: mark.name, on_canvas: place(mark.at, frame), drawn })
     }
   }
 
+  for name in without {
+    if not left_out.has(name) { fail LoanError.not_shared(name) }
+  }
+
   for name, _ in unpaired { others.push(name) }
-  (both, others.sorted())
+  (both, others.sorted(), left_out)
 }
 
 fn regions_of(map: MapFile, frame: Transform, canvas_size: Point) -> Regions {
@@ -196,6 +216,7 @@ pub LoanError is Shown {
       :no_canvas => "the first map has to give the canvas"
       :no_tolerance => "neither map states a tolerance_mm"
       :too_far => "a point is over 2 km from the canvas, so check the scale"
+      :not_shared(name) => "can't leave out \"{name}\", which isn't a mark that both maps have"
       :unaligned(:too_few_marks) => "the maps need at least 3 marks with the same names"
       :unaligned(:marks_in_line) =>
         "the shared marks are in a line, so a map can't be told from its mirror image"

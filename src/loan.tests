@@ -27,6 +27,21 @@ test "marks are paired by name, and the others are listed" {
   expect loan.alignment.worst_misfit < 1e-9
 }
 
+test "a mark that's left out is ignored, however far off either map has it" {
+  var before = map([]), after = map([])
+  if each(true, false) { before.marks[1].at = (1e9, 0.0) } else { after.marks[1].at = (1e9, 0.0) }
+  loan = Loan(before, after, Request { without: ["B"] })
+  expect loan.marks.map(mark => mark.name) == ["A", "C", "D"]
+  expect loan.left_out_marks == ["B"] and loan.unshared_marks.is_empty()
+}
+
+test "only a shared mark can be left out" {
+  var after = map([])
+  after.marks[1].name = "Z"
+  name: Text = each("B", "Z", "a", "")
+  expect Loan(map([]), after, Request { without: ["A", name] }) fails LoanError.not_shared(name)
+}
+
 test "maps that can't be placed are refused" {
   expect Loan(MapFile { ..map([]), canvas: none }, map([])) fails :no_canvas
   vague = MapFile { ..map([]), tolerance_mm: none }

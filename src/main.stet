@@ -1,24 +1,27 @@
-// loancheck BEFORE AFTER
+// loancheck [--without NAME]... BEFORE AFTER
 //
 // Reads two damage maps of a painting, and prints what has changed. Only this module uses ports.
 import cli
 import io
 import system
 import ./comparison
-import ./loan { Loan }
+import ./loan { Loan, Request }
 import ./map_file { MapFile }
 import ./report
 
 // Compares the damage maps of a painting from before and after a loan.
 data Options {
-  before: cli.File,  // the first survey's map
-  after: cli.File,   // the second survey's map
+  before: cli.File,            // the first survey's map
+  after: cli.File,             // the second survey's map
+  without: List<cli.AnyText>,  // ignore this shared mark
 }
 
-Options is cli.Cli { before as "BEFORE", after as "AFTER" }
+Options is cli.Cli {
+  before as "BEFORE", after as "AFTER", without as "--without NAME"
+}
 
 // The ways that a run can fail. Each one holds the message for the user.
-type Failure = refused(Text) | read_failed(Text) | write_failed(Text)
+type Failure = refused(Text) | misused(Text) | read_failed(Text) | write_failed(Text)
 
 fn read_map(file: cli.File) -> MapFile {
   bytes = io.read(file.path()) catch e { fail Failure.read_failed("{e}") }
@@ -28,7 +31,11 @@ fn read_map(file: cli.File) -> MapFile {
 fn run(options: Options) {
   before = read_map(options.before)
   after = read_map(options.after)
-  placed = Loan(before, after) catch e { fail Failure.refused(e.text()) }
+  request = Request { without: options.without.map(name => name.text()) }
+  placed = Loan(before, after, request) catch e {
+    fail if e is :not_shared(_) { Failure.misused(e.text()) } else { Failure.refused(e.text()) }
+  }
+
   output = report.write(placed, comparison.compare(placed))
   io.with_stdout(printer => printer(output)) catch e {
     fail Failure.write_failed("the report is incomplete: {e.text()}")
@@ -45,7 +52,7 @@ fn main() -> u8 {
   run(options) catch failure {
     return match failure {
       :refused(message) => report_error(1, message)
-      :read_failed(message) => report_error(2, message)
+      :misused(message) | :read_failed(message) => report_error(2, message)
       :write_failed(message) => report_error(3, message)
     }
   }

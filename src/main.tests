@@ -1,5 +1,8 @@
 // These tests run the real main on a simulated machine.
+import json
 import server/scenarios { CommandResult, run_command, start_command }
+import ./margin { abridged }
+import ./sketch { portrait }
 
 const example_before: Str = embed "../examples/before.json"
 const example_after: Str = embed "../examples/after.json"
@@ -63,5 +66,57 @@ test "a reader that goes away ends the tool with 141" with scenarios {
     process = start_command("undamaged.json undamaged.json")
     process.close_output()
     expect process.wait_for_exit(1m) == 141
+  })
+}
+
+// Runs the tool on two maps, with these options.
+fn run_on(options: Str, before: MapFile, after: MapFile) -> CommandResult {
+  scenarios.write_file("before.json", json.encode(before))
+  scenarios.write_file("after.json", json.encode(after))
+  run_command("{options} before.json after.json".trim())
+}
+
+// The second map has 630 for 600 in its third mark.
+fn mistyped() -> (MapFile, MapFile) {
+  before = portrait(["c1: 100,100 140,100"], "0,0 600,0 600,800 0,800 300,100")
+  (before, portrait(["K1: 100,100 150,100"], "0,0 600,0 630,800 0,800 300,100"))
+}
+
+test "marks that are left out are named once, in the first map's order" with scenarios {
+  with_tool(() => {
+    (before, after) = mistyped()
+    for options in ["--without M5 --without M3", "--without M3 --without M5 --without M3"] {
+      ran = run_on(options, before, after)
+      expect ran.exit_code == 0 and abridged(ran.stdout, "Marks:") == """
+        Marks: 3 shared, and at most 0.00 mm off.
+        Marks left out on request: M3, M5.
+        Scale: one unit of the second map is 1.0000 mm.
+        Tolerance: 0.5 mm as stated, and 0.500 mm allowing for the alignment.
+        Margin: 1.366 mm, since the marks may be off too.
+        Growth counts only what lies beyond that margin.
+        SUMMARY
+        Features: 1 on the first map, 1 on the second.
+        Findings: 1 grown.
+        GROWTH BY REGION
+        Region         Crack growth  Loss growth  Unknown cracks  Unknown losses
+        top left             8.6 mm            -               -               -
+        Total                8.6 mm            -               -               -
+        UNDER THE MICROSCOPE
+            X      Y  Region    Kind     Size  Why                           Findings
+        145.7  100.0  top left  crack  8.6 mm  growth: are its edges fresh?  1
+        FINDINGS
+        No.  Kind   Verdict  Growth  Unknown  First map -> second map
+          1  crack  grown    8.6 mm        -  c1 -> K1
+        """
+    }
+  })
+}
+
+test "leaving out a mark that isn't shared is a wrong command line" with scenarios {
+  with_tool(() => {
+    expect run_command("--without -A undamaged.json undamaged.json") == CommandResult {
+      exit_code: 2,
+      stderr: "loancheck: can't leave out \"-A\", which isn't a mark that both maps have\n",
+    }
   })
 }

@@ -5,11 +5,15 @@ import ./map_file { MapFile }
 import ./report
 import ./sketch { marks_too_far_left, portrait, positions }
 
-// Returns the report from its "Tolerance:" line on, without blank lines or regions with no amounts.
 pub fn reported(before: MapFile, after: MapFile) -> Text {
   loan = Loan(before, after)
-  lines = report.write(loan, comparison.compare(loan)).lines()
-  start = lines.find_where(line => line.starts_with("Tolerance:")) else panic("it has that line")
+  abridged(report.write(loan, comparison.compare(loan)), "Tolerance:")
+}
+
+// Returns a report from one of its lines on, without blank lines or regions with no amounts.
+pub fn abridged(text: Str, first: Str) -> Text {
+  lines = text.lines()
+  start = lines.find_where(line => line.starts_with(first)) else panic("it has that line")
   lines[start..]
     .filter(line => not line.is_empty() and not line.replace(" ", "").ends_with("----"))
     .join("\n")

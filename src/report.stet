@@ -29,6 +29,10 @@ fn alignment(loan: Loan) -> Text {
     text.add("Marks on only one map, not used: {loan.unshared_marks.join(", ")}.\n")
   }
 
+  if not loan.left_out_marks.is_empty() {
+    text.add("Marks left out on request: {loan.left_out_marks.join(", ")}.\n")
+  }
+
   text.add("Scale: one unit of the second map is {fit.transform.turn.length().to_fixed(4)} mm.\n")
   text.add("Tolerance: {loan.stated_tolerance.without_exponent()} mm as stated, ")
   text.add("and {loan.tolerance.to_fixed(3)} mm allowing for the alignment.\n")
