@@ -50,7 +50,7 @@ fn fit(marks: [SharedMark], is_mirrored: Bool) -> Alignment? {
 
   turn = sum / spread
   if not turn.is_finite() { return none }
-  transform = Transform { from, to, turn, is_mirrored }
+  transform = Transform.similarity(from, to, turn, is_mirrored)
   misfits = marks.map(mark => distance(transform.apply(mark.drawn), mark.on_canvas))
   worst = misfits.find_max_by(misfit => misfit) else panic("there are marks")
   Alignment {

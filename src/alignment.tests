@@ -16,17 +16,18 @@ test "any origin, scale, rotation and mirroring is undone" (
   is_mirrored: Bool,
 ) {
   angle = F64(degrees).to_radians()
-  drawing = Transform {
+  drawing = Transform.similarity(
     from: point(0.0, 0.0),
     to: point(F64(x), F64(y)),
     turn: point(angle.cos(), angle.sin()) * (F64(zoom) + 1.0) / 25.4,
     is_mirrored,
-  }
+  )
 
   alignment = align(marks_at(corners[..3], at => drawing.apply(at)), 0.5)
   inside = point(123.0, 456.0)
   expect distance(alignment.transform.apply(drawing.apply(inside)), inside) < 1e-8
-  expect alignment.transform.is_mirrored == is_mirrored and alignment.worst_misfit < 1e-8
+  Transform { x_step, y_step, .. } = alignment.transform
+  expect (x_step.cross(y_step) < 0.0) == is_mirrored and alignment.worst_misfit < 1e-8
 }
 
 test "marks that are each off by less than the tolerance are accepted" (degrees: [u16; 4]) {

@@ -144,12 +144,12 @@ fn Loan.is_on_canvas(self, at: Point) -> Bool {
 fn canvas_frame(canvas: Canvas) -> Transform {
   top_left = as_drawn(canvas.top_left)
   diagonal = as_drawn(canvas.bottom_right) - top_left
-  Transform {
+  Transform.similarity(
     from: top_left,
     to: point(0.0, 0.0),
     turn: point(canvas.width_mm / diagonal.x, 0.0),
     is_mirrored: (diagonal.x < 0.0) != (diagonal.y < 0.0),
-  }
+  )
 }
 
 // Returns the marks to align by, the names that only one map has, and those that are left out.

@@ -337,12 +337,12 @@ test "the second map's origin, scale and orientation make no difference" (seed: 
   before = first_map(edit rng)
   var after = MapFile { ..damaged(edit rng, before), canvas: none }
   leave_some_unexamined(edit rng, edit after)
-  frame = geometry.Transform {
+  frame = geometry.Transform.similarity(
     from: anywhere(edit rng),
     to: step(edit rng, 5000.0),
     turn: step(edit rng, 0.01 + rng.float() * 20.0),
     is_mirrored: rng.chance(0.5),
-  }
+  )
 
   moved = in_frame(after, at => frame.apply(at))
   expect outcome(Loan(before, moved)) == outcome(Loan(before, after))

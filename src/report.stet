@@ -33,7 +33,7 @@ fn alignment(loan: Loan) -> Text {
     text.add("Marks left out on request: {loan.left_out_marks.join(", ")}.\n")
   }
 
-  text.add("Scale: one unit of the second map is {fit.transform.turn.length().to_fixed(4)} mm.\n")
+  text.add("Scale: one unit of the second map is {fit.transform.x_step.length().to_fixed(4)} mm.\n")
   text.add("Tolerance: {loan.stated_tolerance.without_exponent()} mm as stated, ")
   text.add("and {loan.tolerance.to_fixed(3)} mm allowing for the alignment.\n")
   text.add("Margin: {loan.margin.to_fixed(3)} mm, since the marks may be off too.\n")
