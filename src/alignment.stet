@@ -1,5 +1,7 @@
 // Finds where the second map lies on the canvas, from the reference marks that both maps have.
+import ./fits { Fit }
 import ./geometry { Point, Transform, centroid, distance, mirrored_if, point }
+import ./rests { Rest }
 
 pub data SharedMark {
   name: Text,
@@ -8,22 +10,29 @@ pub data SharedMark {
 }
 
 pub data Alignment {
+  fit: Fit,
   transform: Transform,
   worst_mark: Text,
   worst_misfit: F64,
-  typical_misfit: F64,  // the root mean square
+  typical_misfit: F64,     // the root mean square
+  rests: List<Rest> = [],  // for a looser fit
 }
 
-pub type AlignmentError = too_few_marks | marks_in_line | marks_disagree(Alignment)
+pub type AlignmentError =
+  | too_few_marks(Fit)
+  | marks_in_line
+  | marks_disagree(Alignment)
+  | poorly_spread
 
 // Returns the least-squares fit, mirrored or not. If the two drawings of every mark are within the
 // tolerance, so is the typical misfit of this fit, and so such marks never disagree.
-pub fn align(marks: [SharedMark], tolerance: F64) -> Alignment {
+pub fn align(marks: [SharedMark], tolerance: F64, fit: Fit = :plain) -> Alignment {
   claim if succeeds { result.typical_misfit <= tolerance }
 
-  if marks.size < 3 { fail AlignmentError.too_few_marks }
-  plain = fit(marks, false) else fail AlignmentError.marks_in_line
-  mirrored = fit(marks, true) else fail AlignmentError.marks_in_line
+  if marks.size < fit.least_marks { fail AlignmentError.too_few_marks(fit) }
+  if fit is not :plain { return align_loosely(marks, tolerance, fit) }
+  plain = fit_plainly(marks, false) else fail AlignmentError.marks_in_line
+  mirrored = fit_plainly(marks, true) else fail AlignmentError.marks_in_line
 
   // Marks in a line fit both ways, and a wrong guess would make all of the damage look new.
   match (plain.typical_misfit <= tolerance, mirrored.typical_misfit <= tolerance) {
@@ -36,8 +45,19 @@ pub fn align(marks: [SharedMark], tolerance: F64) -> Alignment {
   }
 }
 
+fn align_loosely(marks: [SharedMark], tolerance: F64, fit: Fit) -> Alignment {
+  claim if succeeds { result.typical_misfit <= tolerance }
+
+  var found = Alignment(marks, fit, fit.closest(marks))
+  if not (found.typical_misfit <= tolerance) { fail AlignmentError.marks_disagree(found) }
+
+  // If the marks can't settle a fit, then nor can any rest of them.
+  found.rests = rests.fit_all(marks, found.transform, fit) else fail AlignmentError.poorly_spread
+  found
+}
+
 // Returns none if the second map has all of the marks in one place.
-fn fit(marks: [SharedMark], is_mirrored: Bool) -> Alignment? {
+fn fit_plainly(marks: [SharedMark], is_mirrored: Bool) -> Alignment? {
   from = centroid(marks.map(mark => mark.drawn))
   to = centroid(marks.map(mark => mark.on_canvas))
   var sum = point(0.0, 0.0), spread = 0.0
@@ -50,10 +70,14 @@ fn fit(marks: [SharedMark], is_mirrored: Bool) -> Alignment? {
 
   turn = sum / spread
   if not turn.is_finite() { return none }
-  transform = Transform.similarity(from, to, turn, is_mirrored)
+  Alignment(marks, :plain, Transform.similarity(from, to, turn, is_mirrored))
+}
+
+fn Alignment.new(marks: [SharedMark], fit: Fit, transform: Transform) -> Alignment {
   misfits = marks.map(mark => distance(transform.apply(mark.drawn), mark.on_canvas))
   worst = misfits.find_max_by(misfit => misfit) else panic("there are marks")
   Alignment {
+    fit,
     transform,
     worst_mark: marks[worst].name,
     worst_misfit: misfits[worst],
@@ -64,13 +88,18 @@ fn fit(marks: [SharedMark], is_mirrored: Bool) -> Alignment? {
 // Estimates how far the alignment may be off, anywhere within these corners. An error in the scale
 // or the rotation grows with the distance from the marks, so marks that huddle together give more.
 pub fn Alignment.allowance(self, marks: [SharedMark], corners: [Point]) -> F64 {
+  if @fit is not :plain { return rests.largest_error(@rests, corners, 0.0) }
   @worst_misfit * max(1.0, @leverage(marks.map(mark => mark.on_canvas), corners))
 }
 
 // Returns how far apart the two maps may put one place within these corners, if it and every mark
 // are drawn within the tolerance. Errors in the marks that agree leave no misfit, so this takes
-// the worst that they could do to a least-squares fit.
+// the worst that they could do to a least-squares fit. A looser fit's allows for one wrong mark.
 pub fn Alignment.margin(self, marks: [SharedMark], corners: [Point], tolerance: F64) -> F64 {
+  if @fit is not :plain {
+    return tolerance + rests.largest_error(@rests, corners, tolerance)
+  }
+
   aligned = marks.map(mark => @transform.apply(mark.drawn))
   tolerance + max(tolerance, @worst_misfit) * @leverage(aligned, corners).hypot(1.0)
 }

@@ -47,7 +47,7 @@ test "a misplaced mark is named" {
 }
 
 test "marks that can't tell a map from its mirror image are refused" {
-  expect align(marks_at(corners[..2], at => at), 0.5) fails :too_few_marks
+  expect align(marks_at(corners[..2], at => at), 0.5) fails :too_few_marks(:plain)
   expect align(marks_at(corners, _ => point(1.0, 1.0)), 0.5) fails :marks_in_line
   nearly_in_line = [point(0.0, 0.0), point(300.0, 0.2), point(600.0, 0.0)]
   expect align(marks_at(nearly_in_line, at => at), 0.5) fails :marks_in_line

@@ -1,6 +1,7 @@
 // Puts both maps on the canvas, in millimeters, so that they can be compared.
 import ./alignment { Alignment, AlignmentError, SharedMark }
 import ./coverage { Coverage }
+import ./fits { Fit }
 import ./geometry { Point, Transform, point }
 import ./map_file { Canvas, MapFile, Outline, Position }
 import ./overlaps
@@ -71,17 +72,23 @@ pub data Loan {
 }
 
 // How the user asks for the maps to be aligned.
-pub data Request { without: List<Text> = [] }
+pub data Request { fit: Fit = :plain, without: List<Text> = [] }
 
 pub type LoanError =
   | no_canvas
   | no_tolerance
   | too_far
+  | past_horizon
   | not_shared(Text)
   | unaligned(AlignmentError)
 
 // Floats are only fine enough for `touching` within this many millimeters of the canvas.
 const max_distance = 2e6
+
+const max_loose_margin = 20.0  // in stated tolerances
+
+// A point with no more weight than this is on the horizon, as nearly as marks can tell.
+const horizon_weight = 1e-6
 
 pub fn Loan.new(before: MapFile, after: MapFile, request: Request = Request {}) -> Loan {
   canvas = before.canvas else fail LoanError.no_canvas
@@ -92,23 +99,48 @@ pub fn Loan.new(before: MapFile, after: MapFile, request: Request = Request {}) 
   canvas_size = place(canvas.bottom_right, frame)
   corners = [point(0.0, 0.0), point(canvas_size.x, 0.0), canvas_size, point(0.0, canvas_size.y)]
   (marks, unshared_marks, left_out_marks) = pair_marks(before, after, frame, request.without)
-  fit = alignment.align(marks, stated_tolerance) catch e { fail LoanError.unaligned(e) }
+  aligned = alignment.align(marks, stated_tolerance, request.fit) catch e {
+    fail LoanError.unaligned(e)
+  }
+
+  margin = aligned.margin(marks, corners, stated_tolerance) + touching
+  if request.fit is not :plain and is_over(margin, max_loose_margin, stated_tolerance) {
+    fail LoanError.unaligned(:poorly_spread)
+  }
+
+  if reaches_horizon(after, aligned.transform) { fail LoanError.past_horizon }
   outline = Shape.outline(corners)
-  tolerance = stated_tolerance + fit.allowance(marks, corners) + touching
+  tolerance = stated_tolerance + aligned.allowance(marks, corners) + touching
   Loan {
     canvas: outline,
     canvas_size,
     regions: regions_of(before, frame, canvas_size),
     before: survey(before, frame, outline),
-    after: survey(after, fit.transform, outline),
-    alignment: fit,
+    after: survey(after, aligned.transform, outline),
+    alignment: aligned,
     marks,
     unshared_marks,
     left_out_marks,
     stated_tolerance,
     tolerance,
-    margin: fit.margin(marks, corners, stated_tolerance) + touching,
+    margin,
   }
+}
+
+// A margin has `touching` added for rounding, which mustn't tip it over.
+pub fn is_over(margin: F64, times: F64, stated_tolerance: F64) -> Bool {
+  margin > times * stated_tolerance + 2.0 * touching
+}
+
+// What's past the horizon would be aligned on the opposite side of the canvas.
+fn reaches_horizon(map: MapFile, frame: Transform) -> Bool {
+  outlines = map.losses.map(loss => loss.outline) + (map.examined else []) + map.not_examined
+  map.cracks.any(crack => crack.points.any(at => is_past_horizon(at, frame)))
+    or outlines.any(outline => outline.any(at => is_past_horizon(at, frame)))
+}
+
+fn is_past_horizon(at: Position, frame: Transform) -> Bool {
+  frame.weight(as_drawn(at)) <= horizon_weight
 }
 
 // Returns a contact for each of a survey's features that's within the margin of a line.
@@ -216,8 +248,12 @@ pub LoanError is Shown {
       :no_canvas => "the first map has to give the canvas"
       :no_tolerance => "neither map states a tolerance_mm"
       :too_far => "a point is over 2 km from the canvas, so check the scale"
+      :past_horizon => "a point of the second map is on or past the horizon of its perspective"
       :not_shared(name) => "can't leave out \"{name}\", which isn't a mark that both maps have"
-      :unaligned(:too_few_marks) => "the maps need at least 3 marks with the same names"
+      :unaligned(:too_few_marks(fit)) =>
+        "the maps need at least {fit.least_marks} marks with the same names"
+      :unaligned(:poorly_spread) =>
+        "this fit can't allow for one wrong mark, so the maps need more marks, better spread"
       :unaligned(:marks_in_line) =>
         "the shared marks are in a line, so a map can't be told from its mirror image"
       :unaligned(:marks_disagree(fit)) =>

@@ -1,4 +1,5 @@
 import ./geometry { distance }
+import ./map_file { Crack, Loss }
 import ./sketch { map, portrait }
 
 test "places are in millimeters from the top left, wherever the first map's origin is" {
@@ -49,7 +50,7 @@ test "maps that can't be placed are refused" {
   expect Loan(map([]), map(["k1: 0,0 1e8,0"])) fails :too_far
   sliver = Canvas { top_left: (0.0, 0.0), bottom_right: (1e-320, 1.0), width_mm: 300.0 }
   expect Loan(MapFile { ..map([]), canvas: sliver }, map([])) fails :too_far
-  expect Loan(map([]), MapFile { ..map([]), marks: [] }) fails :unaligned(:too_few_marks)
+  expect Loan(map([]), MapFile { ..map([]), marks: [] }) fails :unaligned(:too_few_marks(:plain))
 }
 
 // The tolerance and the margin, for two maps of a portrait with these marks.
@@ -72,4 +73,66 @@ test "the margin is wider for marks that huddle, or that misfit by more than the
 // root mean square, and the worst is 0.462 mm off.
 test "the margin goes by the spread of the second map's marks" {
   expect allowed_for("298,400 302,400 300,398 300,402", "-3,0 3,0 0,-2 0,2") == "115.885 127.976"
+}
+
+fn loosely(fit: Fit, first: Str, second: Str) -> Loan {
+  Loan(portrait([], first), portrait([], second), Request { fit })
+}
+
+test "marks that disagree are refused for that, even if they can't settle a looser fit either" {
+  fit = each(Fit.stretch, Fit.perspective)
+  in_line = "0,0 100,100 200,200 400,400 600,600"
+  expect loosely(fit, in_line, in_line) fails :unaligned(:poorly_spread)
+  expect loosely(fit, in_line, "0,0 100,100 230,230 400,400 600,600") fails :unaligned(
+    :marks_disagree(_)
+  )
+  huddled = "0,0 20,0 20,20 0,20 9,3 2,11"
+  expect loosely(fit, huddled, huddled) fails :unaligned(:poorly_spread)
+  expect loosely(fit, huddled, "0,0 20,0 20,20 0,20 9,3 9,11") fails :unaligned(:marks_disagree(_))
+}
+
+test "a looser fit doesn't flatten the second map onto marks that are in a line on the first" {
+  fit = each(Fit.stretch, Fit.perspective)
+  expect loosely(
+    fit,
+    "0,9 100,9 200,9 400,9 600,9",
+    "0,0 100,700 200,50 400,300 600,0",
+  ) fails :unaligned(:poorly_spread)
+}
+
+// With marks at the corners of the canvas, shrunk k times about its center, the largest gain is
+// √(1 + 4.5 (k + 1/3)²).
+test "a looser fit's margin may be up to 20 times the stated tolerance" {
+  gain = each(18.999, 19.0, 19.001)
+  shrink = ((gain * gain - 1.0) / 4.5).sqrt() - 1.0 / 3.0
+  var before = portrait([])
+  for edit mark in before.marks {
+    mark.at = (300.0 + (mark.at.0 - 300.0) / shrink, 400.0 + (mark.at.1 - 400.0) / shrink)
+  }
+
+  if gain > 19.0 {
+    expect Loan(before, before, Request { fit: :stretch }) fails :unaligned(:poorly_spread)
+  } else {
+    expect Loan(before, before, Request { fit: :stretch }).margin.is_near(0.5 + 0.5 * gain, 1e-5)
+  }
+}
+
+// The second map draws (x, y) at (x, y) / (1 + y / 800), so its horizon is at y = 800.
+test "no damage or area of the second map may reach the horizon" {
+  before = portrait([], "0,0 600,0 600,800 0,800 300,0 600,200 300,800 0,200")
+  var after = portrait([], "0,0 600,0 300,400 0,400 300,0 480,160 150,400 0,160")
+  y = each(790.0, 800.0, 5000.0)
+  drawn: List<Position> = [(0.0, 0.0), (100.0, 0.0), (50.0, y)]
+  match each(0..4) {
+    0 => after.cracks = [Crack { id: "k1", points: drawn }]
+    1 => after.losses = [Loss { id: "m1", outline: drawn }]
+    2 => after.examined = [drawn]
+    else => after.not_examined = [drawn]
+  }
+
+  if y < 800.0 {
+    expect Loan(before, after, Request { fit: :perspective }) succeeds
+  } else {
+    expect Loan(before, after, Request { fit: :perspective }) fails :past_horizon
+  }
 }

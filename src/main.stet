@@ -1,10 +1,11 @@
-// loancheck [--without NAME]... BEFORE AFTER
+// loancheck [--fit FIT] [--without NAME]... BEFORE AFTER
 //
 // Reads two damage maps of a painting, and prints what has changed. Only this module uses ports.
 import cli
 import io
 import system
 import ./comparison
+import ./fits { Fit }
 import ./loan { Loan, Request }
 import ./map_file { MapFile }
 import ./report
@@ -13,11 +14,12 @@ import ./report
 data Options {
   before: cli.File,            // the first survey's map
   after: cli.File,             // the second survey's map
+  fit: Fit = :plain,           // how the second map may be distorted
   without: List<cli.AnyText>,  // ignore this shared mark
 }
 
 Options is cli.Cli {
-  before as "BEFORE", after as "AFTER", without as "--without NAME"
+  before as "BEFORE", after as "AFTER", fit as "--fit", without as "--without NAME"
 }
 
 // The ways that a run can fail. Each one holds the message for the user.
@@ -31,7 +33,7 @@ fn read_map(file: cli.File) -> MapFile {
 fn run(options: Options) {
   before = read_map(options.before)
   after = read_map(options.after)
-  request = Request { without: options.without.map(name => name.text()) }
+  request = Request { fit: options.fit, without: options.without.map(name => name.text()) }
   placed = Loan(before, after, request) catch e {
     fail if e is :not_shared(_) { Failure.misused(e.text()) } else { Failure.refused(e.text()) }
   }

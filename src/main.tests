@@ -2,7 +2,7 @@
 import json
 import server/scenarios { CommandResult, run_command, start_command }
 import ./margin { abridged }
-import ./sketch { portrait }
+import ./sketch { portrait, positions }
 
 const example_before: Str = embed "../examples/before.json"
 const example_after: Str = embed "../examples/after.json"
@@ -118,5 +118,159 @@ test "leaving out a mark that isn't shared is a wrong command line" with scenari
       exit_code: 2,
       stderr: "loancheck: can't leave out \"-A\", which isn't a mark that both maps have\n",
     }
+  })
+}
+
+// The second map is in centimeters, with y upward, and its canvas is 0.4% taller.
+fn stretched() -> (MapFile, MapFile) {
+  before =
+    portrait(["c1: 100,100 140,100", "c2: 450,780 490,780", "l1: 290,20 310,20 310,30 290,30"])
+  after = portrait(
+    [
+      "K1: 15,79.96 20,79.96",
+      "K2: 50,11.688 54,11.688",
+      "m1: 34,87.992 36,87.992 36,86.988 34,86.988",
+    ],
+    "5,90 65,90 65,9.68 5,9.68",
+  )
+  (before, after)
+}
+
+test "a stretched canvas is aligned on request" with scenarios {
+  with_tool(() => {
+    (before, after) = stretched()
+    ran = run_on("--fit stretch", before, after)
+    expect ran.exit_code == 0 and abridged(ran.stdout, "Marks:") == """
+      Marks: 4 shared, and at most 0.00 mm off.
+      Fit: stretch, with a margin that allows for one wrong mark.
+      Scale: one unit of the second map is 9.9602 to 10.0000 mm, at the canvas's center.
+      Tolerance: 0.5 mm as stated, and 0.500 mm allowing for the alignment.
+      Margin: 2.000 mm, since the marks may be off too.
+      Growth counts only what lies beyond that margin.
+      SUMMARY
+      Features: 3 on the first map, 3 on the second.
+      Findings: 1 grown, 2 unchanged.
+      GROWTH BY REGION
+      Region         Crack growth  Loss growth  Unknown cracks  Unknown losses
+      top left             8.0 mm            -               -               -
+      Total                8.0 mm            -               -               -
+      UNDER THE MICROSCOPE
+          X      Y  Region    Kind     Size  Why                           Findings
+      146.0  100.0  top left  crack  8.0 mm  growth: are its edges fresh?  1
+      FINDINGS
+      No.  Kind   Verdict    Growth  Unknown  First map -> second map
+        1  crack  grown      8.0 mm        -  c1 -> K1
+        2  crack  unchanged       -        -  c2 -> K2
+        3  loss   unchanged       -        -  l1 -> m1
+      """
+  })
+}
+
+test "a wrong mark that a stretch bends to widens the margin" with scenarios {
+  with_tool(() => {
+    after = portrait(["K1: 5,5 5,25"], "1.9,0 600,0 600,800 0,800")
+    ran = run_on("--fit stretch", portrait(["c1: 5,5 5,25"]), after)
+    expect ran.exit_code == 0 and abridged(ran.stdout, "Marks:") == """
+      Marks: 4 shared, and at most 0.48 mm off.
+      Fit: stretch, with a margin that allows for one wrong mark.
+      Scale: one unit of the second map is 0.9998 to 1.0018 mm, at the canvas's center.
+      Tolerance: 0.5 mm as stated, and 1.930 mm allowing for the alignment.
+      Margin: 3.433 mm, since the marks may be off too.
+      Growth counts only what lies beyond that margin.
+      SUMMARY
+      Features: 1 on the first map, 1 on the second.
+      Findings: 1 unchanged.
+      GROWTH BY REGION
+      Region         Crack growth  Loss growth  Unknown cracks  Unknown losses
+      UNDER THE MICROSCOPE
+      None.
+      FINDINGS
+      No.  Kind   Verdict    Growth  Unknown  First map -> second map
+        1  crack  unchanged       -        -  c1 -> K1
+      """
+  })
+}
+
+const eight_marks = "0,0 600,0 600,800 0,800 300,0 600,400 300,800 0,400"
+
+const photographed_corners =
+  "716.57754,271.657754 3243.523316,325.388601 3126.760563,3517.370892 840.57971,3561.352657"
+
+// The second map of a portrait with those eight marks, in a photograph's pixels.
+fn photographed(features: [Str]) -> MapFile {
+  sides = "2000,298.947368 3182.26601,2000 2000,3539.047619 781.725888,2000"
+  portrait(features, "{photographed_corners} {sides}")
+}
+
+test "a photograph that was taken off square is aligned on request" with scenarios {
+  with_tool(() => {
+    var before =
+      portrait(["c1: 100,100 140,100", "c2: 280,400 320,400", "c3: 500,700 530,700"], eight_marks)
+    before.not_examined = [positions("480,20 560,20 560,80 480,80")]
+    var after = photographed([
+      "K1: 1160.104987,727.559055 1371.938817,730.893375",
+      "K2: 1919.91992,2000 2088.302426,2000",
+      "K3: 2827.943079,536.610608 2909.795813,538.123546",
+      "K4: 1063.871282,3181.862506 1182.083739,3180.136319",
+    ])
+    label = "2689.655172,3083.524904 2992.366412,3079.389313 2987.654321,3227.730294 2686.367969,3232.411821"
+    after.not_examined = [positions(label)]
+    ran = run_on("--fit perspective", before, after)
+    expect ran.exit_code == 0 and abridged(ran.stdout, "Marks:") == """
+      Marks: 8 shared, and at most 0.00 mm off.
+      Fit: perspective, with a margin that allows for one wrong mark.
+      Scale: one unit of the second map is 0.2475 to 0.2500 mm, at the canvas's center.
+      Tolerance: 0.5 mm as stated, and 0.500 mm allowing for the alignment.
+      Margin: 2.750 mm, since the marks may be off too.
+      Growth counts only what lies beyond that margin.
+      SUMMARY
+      Features: 3 on the first map, 4 on the second.
+      Findings: 1 grown, 1 new, 1 unknown, 1 not rechecked, 1 doubtful.
+      GROWTH BY REGION
+      Region         Crack growth  Loss growth  Unknown cracks  Unknown losses
+      top left             7.3 mm            -               -               -
+      top right                 -            -         20.0 mm               -
+      bottom left         30.0 mm            -               -               -
+      Total               37.3 mm            -         20.0 mm               -
+      UNDER THE MICROSCOPE
+          X      Y  Region        Kind      Size  Why                                  Findings
+      146.4  100.0  top left      crack   7.3 mm  growth: are its edges fresh?         1
+       75.0  700.0  bottom left   crack  30.0 mm  new: are its edges fresh?            5
+      321.3  400.0  center        crack   1.6 mm  doubtful: growth, or the drawing?    2
+      510.0   50.0  top right     crack  20.0 mm  not examined before: old or fresh?   4
+      515.0  700.0  bottom right  crack  30.0 mm  not examined after: has it changed?  3
+      FINDINGS
+      No.  Kind   Verdict         Growth  Unknown  First map -> second map
+        1  crack  grown           7.3 mm        -  c1 -> K1
+        2  crack  doubtful             -        -  c2 -> K2
+        3  crack  not rechecked        -        -  c3 -> (none)
+        4  crack  unknown              -  20.0 mm  (none) -> K3
+        5  crack  new            30.0 mm        -  (none) -> K4
+      """
+  })
+}
+
+fn refusal(message: Str) -> CommandResult {
+  CommandResult { exit_code: 1, stderr: "loancheck: {message}\n" }
+}
+
+test "a looser fit's refusals say what's wrong" with scenarios {
+  with_tool(() => {
+    expect run_command("--fit stretch undamaged.json undamaged.json")
+      == refusal("the maps need at least 4 marks with the same names")
+    expect run_on("--fit perspective", portrait([]), portrait([]))
+      == refusal("the maps need at least 5 marks with the same names")
+
+    centered = portrait([], "0,0 600,0 600,800 0,800 300,400")
+    expect run_on("--fit perspective", centered, portrait([], "{photographed_corners} 2000,2000"))
+      == refusal(
+        "this fit can't allow for one wrong mark, so the maps need more marks, better spread"
+      )
+
+    runaway = photographed(["K2: 2000,2000 2000,219005.714286"])
+    expect run_on("--fit perspective", portrait([], eight_marks), runaway)
+      == refusal("a point of the second map is on or past the horizon of its perspective")
+
+    expect run_command("--fit affine undamaged.json undamaged.json").exit_code == 2
   })
 }

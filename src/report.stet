@@ -1,17 +1,18 @@
 // Writes the comparison as plain text.
 import unicode { Align }
+import ./alignment { Alignment }
 import ./changes { Changes }
 import ./comparison { Comparison, Finding }
-import ./loan { Kind, Loan }
+import ./loan { Kind, Loan, is_over }
 import ./microscope
-import ./shapes { Stroke, touching }
+import ./shapes { Stroke }
 import ./verdicts { Verdict }
 
 const nothing = "-"
 
 pub fn write(loan: Loan, compared: Comparison) -> Text {
   sections = [
-    "ALIGNMENT\n{alignment(loan)}",
+    "ALIGNMENT\n{how_aligned(loan)}",
     "SUMMARY\n{summary(loan, compared.findings)}",
     "GROWTH BY REGION\n{by_region(loan, compared.findings)}",
     "UNDER THE MICROSCOPE\n{places(loan, compared)}",
@@ -20,7 +21,7 @@ pub fn write(loan: Loan, compared: Comparison) -> Text {
   sections.join("\n")
 }
 
-fn alignment(loan: Loan) -> Text {
+fn how_aligned(loan: Loan) -> Text {
   fit = loan.alignment
   var text = "Canvas: {loan.canvas_size.x.to_fixed(1)} x {loan.canvas_size.y.to_fixed(1)} mm. "
   text.add("X is mm from its left edge, and Y from its top edge.\n")
@@ -33,12 +34,12 @@ fn alignment(loan: Loan) -> Text {
     text.add("Marks left out on request: {loan.left_out_marks.join(", ")}.\n")
   }
 
-  text.add("Scale: one unit of the second map is {fit.transform.x_step.length().to_fixed(4)} mm.\n")
+  text.add(fit_and_scale(loan))
   text.add("Tolerance: {loan.stated_tolerance.without_exponent()} mm as stated, ")
   text.add("and {loan.tolerance.to_fixed(3)} mm allowing for the alignment.\n")
   text.add("Margin: {loan.margin.to_fixed(3)} mm, since the marks may be off too.\n")
   text.add("Growth counts only what lies beyond that margin.\n")
-  if has_wide_margin(loan) {
+  if is_over(loan.margin, wide_margin, loan.stated_tolerance) {
     text.add("Warning: the margin is over {wide_margin} times the stated tolerance, ")
     text.add("so growth may be missed.\n")
   }
@@ -48,9 +49,16 @@ fn alignment(loan: Loan) -> Text {
 
 const wide_margin = 10.0  // in stated tolerances
 
-// The margin has `touching` added for rounding, which mustn't tip it over.
-fn has_wide_margin(loan: Loan) -> Bool {
-  loan.margin > wide_margin * loan.stated_tolerance + 2.0 * touching
+fn fit_and_scale(loan: Loan) -> Text {
+  Alignment { fit, transform, .. } = loan.alignment
+  scale = "Scale: one unit of the second map is"
+  if fit is :plain {
+    return "{scale} {transform.x_step.length().to_fixed(4)} mm.\n"
+  }
+
+  (least, most) = transform.scales(loan.canvas_size / 2.0)
+  "Fit: {fit.name}, with a margin that allows for one wrong mark.\n"
+    + "{scale} {least.to_fixed(4)} to {most.to_fixed(4)} mm, at the canvas's center.\n"
 }
 
 fn summary(loan: Loan, all: [Finding]) -> Text {
