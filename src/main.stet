@@ -4,6 +4,7 @@
 import cli
 import io
 import system
+import ./advice
 import ./comparison
 import ./fits { Fit }
 import ./loan { Loan, Request }
@@ -35,7 +36,13 @@ fn run(options: Options) {
   after = read_map(options.after)
   request = Request { fit: options.fit, without: options.without.map(name => name.text()) }
   placed = Loan(before, after, request) catch e {
-    fail if e is :not_shared(_) { Failure.misused(e.text()) } else { Failure.refused(e.text()) }
+    if e is :not_shared(_) { fail Failure.misused(e.text()) }
+    if e is :unaligned(:marks_disagree(_))
+        and advice.option_to_try(before, after, request) is some(option) {
+      fail Failure.refused("{e.text()}; the maps would be accepted with {option}")
+    }
+
+    fail Failure.refused(e.text())
   }
 
   output = report.write(placed, comparison.compare(placed))

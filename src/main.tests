@@ -274,3 +274,15 @@ test "a looser fit's refusals say what's wrong" with scenarios {
     expect run_command("--fit affine undamaged.json undamaged.json").exit_code == 2
   })
 }
+
+test "marks that disagree are still refused, with an option to try" with scenarios {
+  with_tool(() => {
+    disagree = "the marks disagree by more than the tolerance: the worst,"
+    (before, taller) = stretched()
+    expect run_on("", before, taller)
+      == refusal("{disagree} \"M3\", is 0.96 mm off; the maps would be accepted with --fit stretch")
+    (first, second) = mistyped()
+    expect run_on("--fit plain", first, second)
+      == refusal("{disagree} \"M3\", is 15.29 mm off; the maps would be accepted with --without M3")
+  })
+}
