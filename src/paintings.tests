@@ -54,7 +54,7 @@ pub fn first_map(edit rng: Rng) -> MapFile {
   map
 }
 
-fn leave_some_unexamined(edit rng: Rng, edit map: MapFile) {
+pub fn leave_some_unexamined(edit rng: Rng, edit map: MapFile) {
   if rng.chance(0.5) {
     map.examined = [wander(edit rng, point(60.0, 60.0), 5, 50.0)]
   }
@@ -310,7 +310,7 @@ fn outcome(loan: Loan) -> List<Text> {
 }
 
 // The same map, in other coordinates.
-fn in_frame(map: MapFile, move: fn(Point) -> Point) -> MapFile {
+pub fn in_frame(map: MapFile, move: fn(Point) -> Point) -> MapFile {
   var moved = copy map
   move_damage(edit moved, move)
   for edit mark in moved.marks { mark.at = move_all([mark.at], move)[0] }
