@@ -1,7 +1,7 @@
 # Notes
 
 ## Open questions about the spec
-None.
+- **Should a perspective's printed margin go beyond first order?** The gain is to first order, and with some layouts of marks, errors that all conspire can beat it: by about 2% of the margin at a tolerance of 0.5 mm on a canvas of 600 x 800 mm, and by a quarter at 5 mm, mostly off the canvas. That would break rules 1, 2 and 11, so a line where it could happen is compared by a wider margin, as below. The printed margin, the warning and the refusal still go by the formula.
 
 ## Rules that must always hold
 1. A difference smaller than the drawing tolerance is never reported as growth. If every mark and every point of damage is drawn within the stated tolerance of its place, an unchanged painting shows no growth, wherever its marks are.
@@ -26,6 +26,7 @@ None.
 - The near side of a horizon is the one that has the center of the second map's shared marks. A point is on the horizon if it's a million times closer to it than that center is. The second map's areas are its `examined` and `not_examined`.
 - Advice is only given if the same command would then write a report, with the marks that it already leaves out. Leaving out one more is tried under the fit that was asked for. The mark's name ends the message, with no quotes.
 - A line's parts off the canvas are compared with the other map's damage and unexamined places by the margin's formula with d taken to the line's further end, if that gives more. Under a looser fit, it's the largest margin along the line, which has no limit if the line reaches the horizon of a rest's fit. The report only prints the usual margin. An old crack on the canvas is still sought by that, so it may be "partly found" if its redrawing lands further off.
+- Under `perspective`, a line on or off the canvas is also given a wider margin if one wrong mark, with each of the rest off by up to the stated tolerance, might put it further off than the formula allows. On a canvas of 600 x 800 mm at a tolerance of 0.5 mm, that only happens with about one layout of marks in a hundred, near the worst corner. It has no limit if the tolerance is so coarse that those errors could change a mark's depth by a third, compared with the line's.
 - Whatever is within the margin of an unexamined place is unexamined too. The canvas's own edge is the exception: for damage on the canvas or up to a margin over it, only `not_examined` and what `examined` leaves out of the canvas count. Further out, it's unknown unless `examined` covers it, with a margin to spare. So damage just over the edge, such as on a tacking edge, can be called new unless `not_examined` covers it.
 - Damage that's within the margin of what the first map drew is old or doubtful, even in an unexamined area. But if a feature is on one map only, all of it that the other survey didn't look at is unknown or not rechecked.
 - Of a crack that's "not found", the microscope gets the parts that are beyond the margin of the second map's cracks and losses, or all of it if there are none.

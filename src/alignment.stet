@@ -104,6 +104,15 @@ pub fn Alignment.margin(self, marks: [SharedMark], corners: [Point], tolerance: 
   tolerance + max(tolerance, @worst_misfit) * @leverage(aligned, corners).hypot(1.0)
 }
 
+// A perspective's margin is only to first order, so marks that conspire can sometimes beat it.
+// Returns one that they can't within these corners, or the given one if that will do.
+pub fn Alignment.widened(self, margin: F64, corners: [Point], tolerance: F64) -> F64 {
+  if @fit is not :perspective { return margin }
+  covered = margin - tolerance
+  error = rests.largest_error(@rests, corners, tolerance, :full, floor: covered)
+  if error > covered { tolerance + error } else { margin }
+}
+
 // Returns how many times further from the marks' center the farthest corner is than a typical mark.
 fn Alignment.leverage(self, marks: [Point], corners: [Point]) -> F64 {
   center = @transform.to

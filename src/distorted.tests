@@ -125,3 +125,56 @@ test "a mark that's left out might as well be on neither map, but the report nam
   _ = after.marks.remove(wrong)
   expect asked == lines_of(before, after, Request { fit })
 }
+
+// A search found the marks below. The first of each set is wrong, and the rest are just within a
+// coarse tolerance. They tilt the fit so that its error outgrows the gain, which is to first order.
+fn expect_no_growth(before: MapFile, after: MapFile) {
+  loan = Loan(MapFile { ..before, tolerance_mm: 5.01 }, after, Request { fit: :perspective })
+  expect compare(loan).findings.all(finding => finding.changes.growth.is_empty())
+}
+
+test "a wrong mark shows no growth off the canvas, where a tilt outgrows the margin" {
+  var before = portrait(
+    ["c1: 780,1040 880,1040", "c2: 780,1040 780,1140"],
+    "418.35,0 600,239.74 0,276.7 0,425.75 430.27,472.52",
+  )
+  before.examined = [sketch.positions("-999,-999 1999,-999 1999,1999 -999,1999")]
+  after = portrait(
+    ["k1: 880,1040 780,1040 780,1140"],
+    "389.95,21.62 597.92,235.19 2.43,281.06 -2.62,421.49 432.95,476.74",
+  )
+  expect_no_growth(before, after)
+}
+
+test "nor at its corner" {
+  before = portrait(
+    ["c1: 0,0 150,0", "c2: 150,0 300,0"],
+    "195.97,0 600,800 600,588.09 318.23,0 478.23,259.75 132.63,800 188.44,800",
+  )
+  after = portrait(
+    ["k1: 0,5 300,0"],
+    "202.16,-31.99 604.99,799.69 595,587.89 321.59,-3.7 474.87,263.45 127.66,799.45 193.42,799.49",
+  )
+  expect_no_growth(before, after)
+}
+
+test "marks at the corners and sides need no more than the formula's margin" {
+  map = portrait([], "0,0 600,0 600,800 0,800 300,0 600,400 300,800 0,400")
+  loan = Loan(map, map, Request { fit: each(Fit.all) })
+  expect loan.widest_margin == loan.margin
+  tacking_edge = [point(-60.0, -60.0), point(660.0, -60.0)]
+  by_formula = loan.alignment.margin(loan.marks, tacking_edge, 0.5)
+  expect loan.margin_off_canvas(tacking_edge) is some(wider) and wider.is_near(by_formula, 1e-5)
+}
+
+test "a tacking edge widens its own margin, and no other" {
+  fit = each(Fit.stretch, Fit.perspective)
+  marks = "0,0 600,0 600,800 0,800 300,0 600,400 300,800 0,400"
+  var before = portrait(["c1: 100,100 140,100", "c2: -300,-300 -260,-300"], marks)
+  before.examined = [sketch.positions("-999,-999 999,-999 999,999 -999,999")]
+  longer = if fit is :stretch { 1.8 } else { 3.0 }
+  after =
+    portrait(["k1: 100,100 {140.0 + longer},100", "k2: -300,-300 {longer - 260.0},-300"], marks)
+  findings = compare(Loan(before, after, Request { fit })).findings
+  expect findings.map(finding => finding.verdict.label) == ["grown", "doubtful"]
+}

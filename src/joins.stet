@@ -56,8 +56,11 @@ fn gaps_at(patch: Patch, open: Layer) -> List<Stroke> {
 // Returns the widest margin that this growth may have been measured by. Off the canvas, that
 // depends on the whole line that it was cut from, which lies within the bounds of its feature.
 fn margin_at(growth: Stroke, loan: Loan) -> F64 {
-  if loan.margin_off_canvas([growth.line.from, growth.line.to]) is none { return loan.margin }
+  if loan.margin_off_canvas([growth.line.from, growth.line.to]) is none {
+    return loan.widest_margin
+  }
+
   holders = loan.after.damage.contacts(growth.line, touching)
   corners = holders.flat_map(contact => loan.after.shape(contact.index).bounds.corners())
-  loan.margin_off_canvas(corners) else loan.margin
+  max(loan.margin_off_canvas(corners) else loan.margin, loan.widest_margin)
 }

@@ -68,7 +68,8 @@ pub data Loan {
   left_out_marks: List<Text>,
   stated_tolerance: F64,
   tolerance: F64,  // the stated one, with an allowance for the alignment
-  margin: F64,     // Places are compared across the two maps by this, since the marks may be off.
+  margin: F64,  // Places are compared across the two maps by this, since the marks may be off.
+  widest_margin: F64,  // on the canvas, which is only more if a perspective can beat that one
 }
 
 // How the user asks for the maps to be aligned.
@@ -124,6 +125,7 @@ pub fn Loan.new(before: MapFile, after: MapFile, request: Request = Request {}) 
     stated_tolerance,
     tolerance,
     margin,
+    widest_margin: aligned.widened(margin, corners, stated_tolerance),
   }
 }
 
@@ -145,26 +147,34 @@ fn is_past_horizon(at: Position, frame: Transform) -> Bool {
 
 // Returns a contact for each of a survey's features that's within the margin of a line.
 pub fn Loan.contacts(self, survey: Survey, line: Segment) -> List<Contact> {
-  wider = @margin_off_canvas([line.from, line.to]) else return survey.damage.contacts(line, @margin)
+  margin = @margin_on_canvas(line)
+  wider = @margin_off_canvas([line.from, line.to]) else return survey.damage.contacts(line, margin)
   on_canvas = @canvas.near(line, touching)
   survey.damage.contacts(line, wider).filter_map(contact => {
-    near = survey.shape(contact.index).near(line, @margin) + spans.without(contact.spans, on_canvas)
+    near = survey.shape(contact.index).near(line, margin) + spans.without(contact.spans, on_canvas)
     if near.is_empty() { none } else { Contact { index: contact.index, spans: near } }
   })
 }
 
 // Returns the parts of a line that may lie where a survey didn't look. They may overlap.
 pub fn Loan.unexamined(self, coverage: Coverage, line: Segment) -> List<Span> {
-  found = coverage.unexamined(line, @margin)
+  found = coverage.unexamined(line, @margin_on_canvas(line))
   wider = @margin_off_canvas([line.from, line.to]) else return found
   found + spans.without(coverage.unexamined(line, wider), @canvas.near(line, touching))
+}
+
+// Returns the margin for a line's parts on the canvas. It's nearly always the usual one.
+fn Loan.margin_on_canvas(self, line: Segment) -> F64 {
+  if @widest_margin == @margin { return @margin }
+  min(@widest_margin, @alignment.widened(@margin, [line.from, line.to], @stated_tolerance))
 }
 
 // Damage off the canvas can be further from the marks than any corner is, and so further from its
 // place. This returns the margin for what's between these points, or none if the usual one will do.
 pub fn Loan.margin_off_canvas(self, points: [Point]) -> F64? {
   if points.all(at => @is_on_canvas(at)) { return none }
-  wider = @alignment.margin(@marks, points, @stated_tolerance) + touching
+  by_formula = @alignment.margin(@marks, points, @stated_tolerance) + touching
+  wider = @alignment.widened(by_formula, points, @stated_tolerance)
   if wider > @margin { wider } else { none }
 }
 

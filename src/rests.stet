@@ -1,14 +1,15 @@
 // A looser fit bends to a wrong mark, which then looks right. So each mark is left out in turn and
 // the rest are fitted, and those fits say how far off the whole fit may be.
+import math { pi }
 import ./alignment { SharedMark }
 import ./bounds { Bounds }
 import ./fits { Fit }
 import ./geometry { Point, Transform, distance, point }
-import ./least_squares { System, dot }
+import ./least_squares { System, Terms, dot }
 
 // The fit of all the marks but one. It starts from where the whole fit aligns them, so it doesn't
 // depend on the second map's coordinates.
-pub type Rest { transform: Transform, system: System, mark_count: Size }
+pub type Rest { transform: Transform, system: System, marks: List<Point> }
 
 // Returns a fit for each mark that's left out, or none if any of them isn't settled.
 pub fn fit_all(marks: [SharedMark], whole: Transform, fit: Fit) -> List<Rest>? {
@@ -19,7 +20,7 @@ pub fn fit_all(marks: [SharedMark], whole: Transform, fit: Fit) -> List<Rest>? {
     transform = fit.closest(others)
     system = fit.system(transform, others)
     if not system.is_settled() { return none }
-    all.push(Rest { transform, system, mark_count: others.size })
+    all.push(Rest { transform, system, marks: others.map(mark => mark.drawn) })
   }
 
   all
@@ -27,27 +28,89 @@ pub fn fit_all(marks: [SharedMark], whole: Transform, fit: Fit) -> List<Rest>? {
 
 fn Rest.shift(self, place: Point) -> F64 { distance(@transform.apply(place), place) }
 
+// Returns how a place's x and y follow the marks.
+fn Rest.responses(self, place: Point) -> (Terms, Terms) {
+  terms = fits.motion(@transform, place)
+  (@system.response(terms.0), @system.response(terms.1))
+}
+
 // Returns how far the place could move, if the marks moved by 1 mm as a root mean square.
 fn Rest.gain(self, place: Point) -> F64 {
-  terms = fits.motion(@transform, place)
-  (x, y) = (@system.response(terms.0), @system.response(terms.1))
+  (x, y) = @responses(place)
 
   // The place can move within an ellipse, and this is the square of its longer radius.
   squared = (dot(x, x) + dot(y, y)) / 2.0 + ((dot(x, x) - dot(y, y)) / 2.0).hypot(dot(x, y))
-  (F64(@mark_count) * squared).sqrt()
+  (F64(@marks.size) * squared).sqrt()
+}
+
+const direction_count = 32
+const direction_step = pi / F64(direction_count)
+
+const directions: List<Point> = List.filled_by(direction_count, at => {
+  point((F64(at) * direction_step).cos(), (F64(at) * direction_step).sin())
+})
+
+// The same if no mark moved by more than 1 mm. That's all that a drawing within the tolerance can
+// do, and it's usually about a tenth less.
+fn Rest.strict_gain(self, place: Point) -> F64 {
+  (x, y) = @responses(place)
+  var reaches = [0.0; direction_count]
+  for mark in @marks {
+    (across, down) = @responses(mark)
+    pulls = (point(dot(x, across), dot(y, across)), point(dot(x, down), dot(y, down)))
+    for at, way in directions {
+      reaches[at] += point(way.dot(pulls.0), way.dot(pulls.1)).length()
+    }
+  }
+
+  // The farthest direction is within half a step of one of those.
+  (reaches.max() else panic("there are directions")) / (direction_step / 2.0).cos()
+}
+
+// A gain is to first order. In full, each mark's slip is scaled by its weight over the place's, and
+// the slips change those weights by tilting the fit. Returns the most that this adds to a slip, as
+// a fraction of it, for a place within the corners.
+fn Rest.feedback(self, corners: [Point], slip: F64) -> F64 {
+  places = corners.map(corner => @tilt_response(corner))
+  var farthest = 0.0
+  for mark in @marks {
+    response = @tilt_response(mark)
+    for place in places { farthest = max(farthest, distance(place, response)) }
+  }
+
+  // What's added tilts the fit in turn, and past a third, that can run away.
+  first = slip * F64(@marks.size).sqrt() * farthest
+  if first <= 1.0 / 3.0 { first / (1.0 - 2.0 * first) } else { F64.infinity() }
+}
+
+// Returns how a place's weight follows the marks, as a fraction of that weight.
+fn Rest.tilt_response(self, place: Point) -> Point {
+  step = @transform.foreshortened(place)
+  response = @system.response([0.0, 0.0, 0.0, 0.0, 0.0, 0.0, step.x, step.y])
+  point(response[6], response[7])
 }
 
 // An error of this many millimeters reaches from any place on a map to any other. Unlike the
 // infinity that it stands for at a horizon, it's safe to use as a distance.
 const boundless = 1e7
 
-// Returns the largest shift + slip × gain, over every rest and every place between the points.
-// That's along their line if there are two, and otherwise within their bounds.
-pub fn largest_error(rests: [Rest], points: [Point], slip: F64) -> F64 {
+// To first order, a place's error is its shift + slip × gain. In full, it's how far off it can be
+// if none of the rest's marks is off by more than the slip. That's usually less.
+pub type Order = first | full
+
+// Returns the largest error over every rest and every place between the points, or `floor` if
+// that's more. The places are along the points' line if there are two, and else in their bounds.
+pub fn largest_error(
+  rests: [Rest],
+  points: [Point],
+  slip: F64,
+  order: Order = :first,
+  floor: F64 = 0.0,
+) -> F64 {
   whole = Cell.between(points)
-  var open = List.filled_by(rests.size, index => (index, whole)), largest = 0.0
+  var open = List.filled_by(rests.size, index => (index, whole)), largest = floor
   while not open.is_empty() {
-    ranges = open.map(((index, cell)) => rests[index].largest_in(cell, slip))
+    ranges = open.map(((index, cell)) => rests[index].largest_in(cell, slip, order))
     for range in ranges { largest = max(largest, range.at_least) }
     if largest >= boundless { return boundless }
 
@@ -68,11 +131,16 @@ pub fn largest_error(rests: [Rest], points: [Point], slip: F64) -> F64 {
 data Range { at_least: F64, at_most: F64 }
 
 // A stretch's error is convex, so it's largest at a corner. A perspective's can bulge between them.
-fn Rest.largest_in(self, cell: Cell, slip: F64) -> Range {
+fn Rest.largest_in(self, cell: Cell, slip: F64, order: Order) -> Range {
   corners = cell.corners()
+  added = if order is :full { slip * @feedback(corners, slip) } else { 0.0 }
   var at_least = 0.0
   for corner in corners {
-    error = @shift(corner) + slip * @gain(corner)
+    error = @shift(corner) + match order {
+      :first => slip * @gain(corner)
+      :full => slip * @strict_gain(corner) + added * @gain(corner)
+    }
+
     if @transform.weight(corner) <= 0.0 or not error.is_finite() {
       return Range { at_least: boundless, at_most: boundless }
     }
@@ -80,7 +148,8 @@ fn Rest.largest_in(self, cell: Cell, slip: F64) -> Range {
     at_least = max(at_least, error)
   }
 
-  Range { at_least, at_most: at_least + @shift_bulge(corners) + slip * @gain_bulge(corners) }
+  bulge = @shift_bulge(corners) + (slip + added) * @gain_bulge(corners)
+  Range { at_least, at_most: at_least + bulge }
 }
 
 // Where a place goes is an average of where the corners go. Its shift differs from the same average
@@ -94,14 +163,9 @@ fn Rest.shift_bulge(self, corners: [Point]) -> F64 {
 // Likewise, only the tilt's terms in a place's motion aren't that average of the corners'. They
 // differ by the covariance of its aligned place and its foreshortened step.
 fn Rest.gain_bulge(self, corners: [Point]) -> F64 {
-  responses = corners.map(corner => {
-    step = @transform.foreshortened(corner)
-    response = @system.response([0.0, 0.0, 0.0, 0.0, 0.0, 0.0, step.x, step.y])
-    point(response[6], response[7])
-  })
-
+  responses = corners.map(corner => @tilt_response(corner))
   aligned = corners.map(corner => @transform.apply(corner))
-  F64(@mark_count).sqrt() * diameter(aligned) * diameter(responses) / 4.0
+  F64(@marks.size).sqrt() * diameter(aligned) * diameter(responses) / 4.0
 }
 
 fn diameter(points: [Point]) -> F64 {

@@ -91,3 +91,18 @@ test "the error has no bound past a rest's horizon" {
     rests[0].transform.from - rests[0].transform.tilt / rests[0].transform.tilt.length_squared()
   expect largest_error(rests[..1], [horizon * 2.0, horizon * 3.0], 0.0) == boundless
 }
+
+// The true view differs from the rest's fit, since each of its marks is drawn off by the slip.
+test "in full, the error covers where a place really is" (seed: u32) {
+  var rng = random.new(seed)
+  places = spread_out(edit rng, 1 + rng.below(3))
+  slip = 5.0 * rng.float()
+  marks = marks_drawn(places, places.map(at => at + direction(edit rng) * slip))
+  rests = rests_of(marks, :perspective) else panic("they're spread")
+  truly = on_portrait(edit rng) * 2.0 - point(300.0, 400.0)
+  aligned = Fit.perspective.closest(marks).apply(truly)
+  for rest in rests {
+    expect distance(aligned, truly) <= largest_error([rest], [aligned, aligned], slip, :full)
+    expect rest.strict_gain(aligned) <= rest.gain(aligned) * 1.002
+  }
+}
