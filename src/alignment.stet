@@ -27,7 +27,7 @@ pub type AlignmentError =
 // Returns the least-squares fit, mirrored or not. If the two drawings of every mark are within the
 // tolerance, so is the typical misfit of this fit, and so such marks never disagree.
 pub fn align(marks: [SharedMark], tolerance: F64, fit: Fit = :plain) -> Alignment {
-  claim if succeeds { result.typical_misfit <= tolerance }
+  claim if succeeds { result.typical_misfit <= tolerance and result.fit == fit }
 
   if marks.size < fit.least_marks { fail AlignmentError.too_few_marks(fit) }
   if fit is not :plain { return align_loosely(marks, tolerance, fit) }
@@ -46,7 +46,7 @@ pub fn align(marks: [SharedMark], tolerance: F64, fit: Fit = :plain) -> Alignmen
 }
 
 fn align_loosely(marks: [SharedMark], tolerance: F64, fit: Fit) -> Alignment {
-  claim if succeeds { result.typical_misfit <= tolerance }
+  claim if succeeds { result.typical_misfit <= tolerance and result.fit == fit }
 
   var found = Alignment(marks, fit, fit.closest(marks))
   if not (found.typical_misfit <= tolerance) { fail AlignmentError.marks_disagree(found) }
@@ -58,6 +58,8 @@ fn align_loosely(marks: [SharedMark], tolerance: F64, fit: Fit) -> Alignment {
 
 // Returns none if the second map has all of the marks in one place.
 fn fit_plainly(marks: [SharedMark], is_mirrored: Bool) -> Alignment? {
+  claim if result is some(found) { found.fit is :plain }
+
   from = centroid(marks.map(mark => mark.drawn))
   to = centroid(marks.map(mark => mark.on_canvas))
   var sum = point(0.0, 0.0), spread = 0.0
@@ -74,6 +76,8 @@ fn fit_plainly(marks: [SharedMark], is_mirrored: Bool) -> Alignment? {
 }
 
 fn Alignment.new(marks: [SharedMark], fit: Fit, transform: Transform) -> Alignment {
+  claim result.fit == fit
+
   misfits = marks.map(mark => distance(transform.apply(mark.drawn), mark.on_canvas))
   worst = misfits.find_max_by(misfit => misfit) else panic("there are marks")
   Alignment {

@@ -92,6 +92,12 @@ const max_loose_margin = 20.0  // in stated tolerances
 const horizon_weight = 1e-6
 
 pub fn Loan.new(before: MapFile, after: MapFile, request: Request = Request {}) -> Loan {
+  // No fit is loosened, and no mark left out, unless the user asks.
+  claim if succeeds { result.alignment.fit == request.fit }
+  claim if succeeds {
+    follows(request.without, before, after, result.marks, result.left_out_marks)
+  }
+
   canvas = before.canvas else fail LoanError.no_canvas
   stated = [before.tolerance_mm, after.tolerance_mm].filter_map(each => each).max()
   stated_tolerance = stated else fail LoanError.no_tolerance
@@ -194,6 +200,25 @@ fn canvas_frame(canvas: Canvas) -> Transform {
   )
 }
 
+// Whether the marks that are left out are just those that were asked for, and every other shared
+// one is used.
+spec fn follows(
+  without: [Text],
+  before: MapFile,
+  after: MapFile,
+  used: [SharedMark],
+  left_out: [Text],
+) -> Bool {
+  every name in left_out { without.has(name) }
+    and every name in without { left_out.has(name) }
+    and every mark in used { not without.has(mark.name) }
+    and every mark in before.marks {
+      if after.marks.any(other => other.name == mark.name) and not without.has(mark.name) {
+        used.any(each => each.name == mark.name)
+      }
+    }
+}
+
 // Returns the marks to align by, the names that only one map has, and those that are left out.
 fn pair_marks(
   before: MapFile,
@@ -201,10 +226,20 @@ fn pair_marks(
   frame: Transform,
   without: [Text],
 ) -> (List<SharedMark>, List<Text>, List<Text>) {
-  var unpaired = Map.of(after.marks, mark => (mark.name, as_drawn(mark.at)))
+  claim if succeeds { follows(without, before, after, result.0, result.2) }
+
+  drawn_at = Map.of(after.marks, mark => (mark.name, as_drawn(mark.at)))
   var both = List<SharedMark>(), others = List<Text>(), left_out = List<Text>()
-  for mark in before.marks {
-    match unpaired.swap_remove(mark.name) {
+  for at, mark in before.marks {
+    invariant every name in left_out { without.has(name) }
+    invariant every each in both { not without.has(each.name) }
+    invariant every done in before.marks[..at] {
+      if drawn_at.has(done.name) and not without.has(done.name) {
+        both.any(each => each.name == done.name)
+      }
+    }
+
+    match drawn_at.get(mark.name) {
       none => others.push(mark.name)
       some(_) if without.has(mark.name) => left_out.push(mark.name)
       some(drawn) =>
@@ -216,7 +251,11 @@ fn pair_marks(
     if not left_out.has(name) { fail LoanError.not_shared(name) }
   }
 
-  for name, _ in unpaired { others.push(name) }
+  on_first = Set.of(before.marks.map(mark => mark.name))
+  for mark in after.marks {
+    if not on_first.has(mark.name) { others.push(mark.name) }
+  }
+
   (both, others.sorted(), left_out)
 }
 
