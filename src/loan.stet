@@ -180,7 +180,7 @@ fn Loan.margin_on_canvas(self, line: Segment) -> F64 {
 pub fn Loan.margin_off_canvas(self, points: [Point]) -> F64? {
   if points.all(at => @is_on_canvas(at)) { return none }
   by_formula = @alignment.margin(@marks, points, @stated_tolerance) + touching
-  wider = @alignment.widened(by_formula, points, @stated_tolerance)
+  wider = @alignment.widened(max(by_formula, @margin), points, @stated_tolerance)
   if wider > @margin { wider } else { none }
 }
 

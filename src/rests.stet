@@ -9,7 +9,12 @@ import ./least_squares { System, Terms, dot }
 
 // The fit of all the marks but one. It starts from where the whole fit aligns them, so it doesn't
 // depend on the second map's coordinates.
-pub type Rest { transform: Transform, system: System, marks: List<Point> }
+pub type Rest {
+  transform: Transform,
+  system: System,
+  marks: List<Point>,
+  tilt_radius: F64 = 0.0,  // the longest tilt response of any of its marks
+}
 
 // Returns a fit for each mark that's left out, or none if any of them isn't settled.
 pub fn fit_all(marks: [SharedMark], whole: Transform, fit: Fit) -> List<Rest>? {
@@ -20,7 +25,9 @@ pub fn fit_all(marks: [SharedMark], whole: Transform, fit: Fit) -> List<Rest>? {
     transform = fit.closest(others)
     system = fit.system(transform, others)
     if not system.is_settled() { return none }
-    all.push(Rest { transform, system, marks: others.map(mark => mark.drawn) })
+    var rest = Rest { transform, system, marks: others.map(mark => mark.drawn) }
+    rest.tilt_radius = rest.longest_tilt_response(rest.marks)
+    all.push(rest)
   }
 
   all
@@ -71,16 +78,14 @@ fn Rest.strict_gain(self, place: Point) -> F64 {
 // the slips change those weights by tilting the fit. Returns the most that this adds to a slip, as
 // a fraction of it, for a place within the corners.
 fn Rest.feedback(self, corners: [Point], slip: F64) -> F64 {
-  places = corners.map(corner => @tilt_response(corner))
-  var farthest = 0.0
-  for mark in @marks {
-    response = @tilt_response(mark)
-    for place in places { farthest = max(farthest, distance(place, response)) }
-  }
+  first = slip * F64(@marks.size).sqrt() * (@tilt_radius + @longest_tilt_response(corners))
 
   // What's added tilts the fit in turn, and past a third, that can run away.
-  first = slip * F64(@marks.size).sqrt() * farthest
   if first <= 1.0 / 3.0 { first / (1.0 - 2.0 * first) } else { F64.infinity() }
+}
+
+fn Rest.longest_tilt_response(self, places: [Point]) -> F64 {
+  places.map(place => @tilt_response(place).length()).max() else panic("there are places")
 }
 
 // Returns how a place's weight follows the marks, as a fraction of that weight.
@@ -110,7 +115,7 @@ pub fn largest_error(
   whole = Cell.between(points)
   var open = List.filled_by(rests.size, index => (index, whole)), largest = floor
   while not open.is_empty() {
-    ranges = open.map(((index, cell)) => rests[index].largest_in(cell, slip, order))
+    ranges = open.map(((index, cell)) => rests[index].largest_in(cell, slip, order, floor))
     for range in ranges { largest = max(largest, range.at_least) }
     if largest >= boundless { return boundless }
 
@@ -131,16 +136,17 @@ pub fn largest_error(
 data Range { at_least: F64, at_most: F64 }
 
 // A stretch's error is convex, so it's largest at a corner. A perspective's can bulge between them.
-fn Rest.largest_in(self, cell: Cell, slip: F64, order: Order) -> Range {
+// The range may be too high, so long as its `at_least` stays within the floor.
+fn Rest.largest_in(self, cell: Cell, slip: F64, order: Order, floor: F64) -> Range {
   corners = cell.corners()
   added = if order is :full { slip * @feedback(corners, slip) } else { 0.0 }
   var at_least = 0.0
   for corner in corners {
-    error = @shift(corner) + match order {
-      :first => slip * @gain(corner)
-      :full => slip * @strict_gain(corner) + added * @gain(corner)
-    }
+    gain = @gain(corner)
+    var error = @shift(corner) + (slip + added) * gain
 
+    // The strict gain visits every mark, so it's only used where it can matter.
+    if order is :full and error > floor { error -= slip * (gain - @strict_gain(corner)) }
     if @transform.weight(corner) <= 0.0 or not error.is_finite() {
       return Range { at_least: boundless, at_most: boundless }
     }
