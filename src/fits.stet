@@ -56,10 +56,14 @@ fn refined(start: Transform, marks: [SharedMark]) -> Transform {
 }
 
 fn improved(transform: Transform, marks: [SharedMark]) -> Transform? {
-  change = Fit.perspective.system(transform, marks).solution()
-  to_beat = squared_misfit(transform, marks) * (1.0 - 1e-12)
+  system = Fit.perspective.system(transform, marks)
+  to_beat = squared_misfit(transform, marks)
+  if system.improvement() <= 1e-14 * to_beat + 1e-20 { return none }
   for halvings in 0..max_halvings {
-    next = changed(transform, change, F64(0.5).powi(halvings))
+    tilted = changed(transform, system.solution(), F64(0.5).powi(halvings))
+
+    // The closest stretch for the new tilt is exact, which keeps a long step on course.
+    next = changed(tilted, Fit.stretch.system(tilted, marks).solution(), 1.0)
     if squared_misfit(next, marks) < to_beat { return next }
   }
 

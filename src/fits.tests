@@ -44,3 +44,22 @@ test "marks that settle nothing still get their least misfit" {
   marks = marks_drawn(corners, List.filled(4, point(7.0, 7.0)))
   expect squared_misfit(fit.closest(marks), marks).is_near(4.0 * 500.0 * 500.0, 1e-6)
 }
+
+// On so small a grid, marks are often in a line or in the same place.
+fn expect_agreement(seed: u32, fit: Fit) {
+  var rng = random.new(seed)
+  view = View.any(edit rng, fit)
+  places = List.filled_by(5 + rng.below(3), _ => {
+    point(200.0 * F64(rng.below(4)), 400.0 * F64(rng.below(3)))
+  })
+
+  slip = if rng.chance(0.3) { 0.0 } else { 0.499 }
+  marks = marks_drawn(places, places.map(at => view.draw(at + direction(edit rng) * slip)))
+  expect squared_misfit(fit.closest(marks), marks) <= F64(marks.size) * 0.25
+}
+
+test "marks within the tolerance don't disagree, however badly they're spread" (seed: u32) {
+  expect_agreement(seed, each(Fit.stretch, Fit.perspective))
+}
+
+test "nor do these, whose tilt is barely settled" { expect_agreement(1872646827, :perspective) }

@@ -43,6 +43,9 @@ fn Equation.add(edit self, other: Equation, times: F64) {
 // Whether just one solution is the best.
 pub fn System.is_settled(self) -> Bool { @reduced.all(row => row.terms != [0.0; max_unknowns]) }
 
+// Returns how much less the solution's sum of squared errors is than with every unknown at 0.
+pub fn System.improvement(self) -> F64 { @reduced.sum(row => row.value * row.value) }
+
 // Returns the unknowns with the least sum of squared errors. One that's left open is 0.
 pub fn System.solution(self) -> Terms {
   var found = [0.0; max_unknowns]

@@ -10,6 +10,7 @@ test "the best line is found, even beside an unknown that's left open" {
   system = through([(0.0, 1.0), (1.0, 2.0), (2.0, 6.0), (3.0, 7.0)], unknowns)
   found = system.solution()
   expect found[0].is_near(0.7, 1e-12) and found[1].is_near(2.2, 1e-12) and found[2] == 0.0
+  expect system.improvement().is_near(90.0 - 1.8, 1e-12)
   expect system.is_settled() == (unknowns == 2)
 }
 
