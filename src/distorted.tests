@@ -161,7 +161,7 @@ test "nor at its corner" {
 test "marks at the corners and sides need no more than the formula's margin" {
   map = portrait([], "0,0 600,0 600,800 0,800 300,0 600,400 300,800 0,400")
   loan = Loan(map, map, Request { fit: each(Fit.all) })
-  expect loan.widest_margin == loan.margin
+  expect loan.widest_margin == loan.margin and loan.weak_places.is_empty()
   tacking_edge = [point(-60.0, -60.0), point(660.0, -60.0)]
   by_formula = loan.alignment.margin(loan.marks, tacking_edge, 0.5)
   expect loan.margin_off_canvas(tacking_edge) is some(wider) and wider.is_near(by_formula, 1e-5)

@@ -1,5 +1,6 @@
 // Puts both maps on the canvas, in millimeters, so that they can be compared.
 import ./alignment { Alignment, AlignmentError, SharedMark }
+import ./bounds { Bounds }
 import ./coverage { Coverage }
 import ./fits { Fit }
 import ./geometry { Point, Transform, point }
@@ -70,6 +71,7 @@ pub data Loan {
   tolerance: F64,  // the stated one, with an allowance for the alignment
   margin: F64,  // Places are compared across the two maps by this, since the marks may be off.
   widest_margin: F64,  // on the canvas, which is only more if a perspective can beat that one
+  weak_places: List<Bounds>,  // the parts of the canvas where it can
 }
 
 // How the user asks for the maps to be aligned.
@@ -118,6 +120,11 @@ pub fn Loan.new(before: MapFile, after: MapFile, request: Request = Request {}) 
   if reaches_horizon(after, aligned.transform) { fail LoanError.past_horizon }
   outline = Shape.outline(corners)
   tolerance = stated_tolerance + aligned.allowance(marks, corners) + touching
+  widest_margin = aligned.widened(margin, corners, stated_tolerance)
+  weak_places = tiles(canvas_size).filter(tile => {
+    widest_margin > margin and aligned.widened(margin, tile.corners(), stated_tolerance) > margin
+  })
+
   Loan {
     canvas: outline,
     canvas_size,
@@ -131,8 +138,19 @@ pub fn Loan.new(before: MapFile, after: MapFile, request: Request = Request {}) 
     stated_tolerance,
     tolerance,
     margin,
-    widest_margin: aligned.widened(margin, corners, stated_tolerance),
+    widest_margin,
+    weak_places,
   }
+}
+
+const tiles_per_side = 16
+
+fn tiles(canvas_size: Point) -> List<Bounds> {
+  size = canvas_size / F64(tiles_per_side)
+  List.filled_by(tiles_per_side * tiles_per_side, at => {
+    low = size * point(F64(at % tiles_per_side), F64(at / tiles_per_side))
+    Bounds { low, high: low + size }
+  })
 }
 
 // A margin has `touching` added for rounding, which mustn't tip it over.
@@ -171,7 +189,7 @@ pub fn Loan.unexamined(self, coverage: Coverage, line: Segment) -> List<Span> {
 
 // Returns the margin for a line's parts on the canvas. It's nearly always the usual one.
 fn Loan.margin_on_canvas(self, line: Segment) -> F64 {
-  if @widest_margin == @margin { return @margin }
+  if not @weak_places.any(tile => tile.may_reach_segment(line, touching)) { return @margin }
   min(@widest_margin, @alignment.widened(@margin, [line.from, line.to], @stated_tolerance))
 }
 
