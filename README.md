@@ -17,10 +17,10 @@ That prints [examples/report.txt](examples/report.txt), which ends with:
       7  crack  unknown           -  33.2 mm  (none) -> K4
       8  crack  new         34.5 mm        -  (none) -> K5
 
-It exits with 0 once the report is written, whatever that says. 1 means that a map is invalid or the two can't be aligned, 2 a wrong command line or an unreadable file, and 3 that output was lost, or 141 if its reader closed the pipe.
+It exits with 0 once the report is written, whatever that says. 1 means that a map is invalid or the two can't be aligned, 2 a wrong command line, such as an unknown fit or leaving out a mark that isn't shared, or an unreadable file, and 3 that output was lost, or 141 if its reader closed the pipe.
 
 ## The maps
-A map is a JSON file, like [examples/before.json](examples/before.json). A point is `[x, y]` in that map's own units, and an outline is a list of three or more points. The second map may have any origin, scale and rotation, and its y may run the other way.
+A map is a JSON file, like [examples/before.json](examples/before.json). A point is `[x, y]` in that map's own units, and an outline is a list of three or more points. The second map may have any origin, scale and rotation, and its y may run the other way. Everything is measured on the first map, so that one has to be true to shape, whatever the fit.
 
 | Field | What it holds |
 |-|-|
@@ -33,8 +33,27 @@ A map is a JSON file, like [examples/before.json](examples/before.json). A point
 | `not_examined` | Optional: outlines that it didn't look inside, such as behind a label. |
 | `regions` | Optional, on the first map: `{"name", "outline"}` for each region. Without it, the canvas is divided three by three. |
 
+## Fits, and wrong marks
+| `--fit` | The second map may be | Shared marks needed |
+|-|-|-|
+| `plain`, the default | moved, scaled, rotated or mirrored | 3 |
+| `stretch` | also stretched or skewed, as a canvas is by humidity: any affine mapping | 4 |
+| `perspective` | also tilted, as a photograph taken off square is: any projective mapping | 5 |
+
+Each takes the least sum of squared misfits, in millimeters on the canvas. For the two looser fits, the report names the fit, and gives the least and the most scale at the canvas's center.
+
+`--without NAME` ignores a shared mark, as if neither map had it, and the report says so. It may be repeated.
+
+When the marks disagree, the maps are refused. The message names the simplest looser fit that would be accepted, or else the mark to leave out, if just one would do. It's for you to decide whether that's the true cause.
+
+A looser fit is refused for the first of these that applies:
+1. There are too few marks.
+2. They disagree: their root mean square misfit is over the stated tolerance.
+3. They need to be better spread: the margin is over 20 times the stated tolerance, or they can't settle a fit once any one is left out. A mark at each corner will do for `stretch`. For `perspective`, add one at the middle of each side, since the corners and the center aren't enough.
+4. A point of the second map's damage or areas is on or past the horizon.
+
 ## The margin
-The marks are drawn no better than the damage is, and the maps can't show which of them are off. So places are compared across the two maps by a margin, which the report gives. It's t + m × √(1 + (d/s)²), where:
+The marks are drawn no better than the damage is, and the maps can't show which of them are off. So places are compared across the two maps by a margin, which the report gives. For a plain fit, it's t + m × √(1 + (d/s)²), where:
 - t is the stated tolerance
 - m is the larger of t and the worst mark's misfit
 - d is the distance from the shared marks' center to the farthest corner of the canvas
@@ -42,7 +61,13 @@ The marks are drawn no better than the damage is, and the maps can't show which 
 
 The margin covers damage on the canvas when marks are off by up to the tolerance. It doesn't cover marks that are further off. For damage that lies or is aligned off the canvas, d reaches to that damage, if it's further than the corners. Marks spread to the corners keep it small: on a canvas of 600 x 800 mm, at a tolerance of 0.5 mm, it's 1.2 mm with a mark at each corner, and 4.1 mm with four marks 100 mm apart in the middle.
 
-Marks that huddle aren't refused. But when the margin is over 10 times the stated tolerance, the ALIGNMENT section ends with a warning that growth may be missed.
+A looser fit bends to a wrong mark, which then looks right. So its margin allows for one mark, however wrong. Each mark is left out in turn, and the rest are fitted. The margin is the largest t + shift + t × gain, over every mark and all of the canvas, where:
+- a place's shift is how far the rest's fit puts it from where the whole fit does
+- its gain is the farthest that the rest's fit could move it, to first order, if those marks moved by 1 mm as a root mean square.
+
+The tolerance allowing for the alignment is then t + the largest shift. On the canvas above, the margin is 2.0 mm for `stretch` with a mark at each corner, and 2.75 mm for `perspective` with four more at the sides. Damage off the canvas widens its own margin here too. So does damage where first order isn't enough for a perspective, as [NOTES.md](NOTES.md) explains.
+
+A plain fit doesn't refuse marks that huddle. But under any fit, when the margin is over 10 times the stated tolerance, the ALIGNMENT section ends with a warning that growth may be missed.
 
 ## The verdicts
 Growth is the part of the second map's damage that's further than the margin from all old damage of its kind, where the first survey looked. So a crack that's 5 mm longer, at a margin of 1.2 mm, shows 3.8 mm of growth.
@@ -66,10 +91,15 @@ Every amount counts a place once, however many outlines cover it or chains retra
 | doubtful | None of those, but some of it is further from all old damage of its kind than the tolerance that allows for the alignment. That may be growth or the drawing, so it's listed for the microscope, and adds nothing to any region. |
 | unchanged | None of those. |
 
+There are two limits to these:
+- A finding can be "unchanged", and not listed, though the second map leaves out a twig within the margin of its crack, or a stretch of the crack that runs within the margin of a loss.
+- An extension that's drawn as its own chain is "new" if the old crack's redrawing is drawn twice, or ends in a chain no longer than half the stated tolerance.
+
 [NOTES.md](NOTES.md) has the finer rules.
 
 ## What's proved, and what's only tested
 Proved, for every run that produces a report:
+- The alignment is recorded as the fit that was asked for. It's given every shared mark but those that were asked to be left out, and just those are recorded as left out. Reading the options, working out the fit and printing those records are only tested.
 - Every feature of both maps is in exactly one finding.
 - A finding's growth is only ever a part of its own features on the second map that's beyond the margin of all old damage of its kind, lies where the first survey looked, and isn't on a speck. Its unknown parts are only ever where the first survey didn't look, and if it has old damage, beyond the margin too.
 - Nothing beyond the margin is left out. It's unknown where the first survey didn't look, and otherwise growth, unless it's on a speck or its finding is one pair of features set aside as displaced.
@@ -80,13 +110,14 @@ Proved, for every run that produces a report:
 
 These proofs stop at the geometry and at the printing. They take on trust the value of the margin, the lines that a feature is measured by, and the searches for which parts of a line are near damage, unexamined or in a region. They don't cover which features are paired or carry on from others, what's judged to be a speck or displaced, the position and size given for a place, any sum or the taking out of its overlaps, or the text of the report. [src/fates.stet](src/fates.stet) defines their terms.
 
-Checked on every run: the marks fit to within the tolerance, as a root mean square.
+Checked on every run: the marks fit to within the tolerance, as a root mean square, and a looser fit's margin is at most 20 times the stated tolerance.
 
 All the rest is only tested, on fixed cases and on random paintings:
 - **Geometry.** Against separate, plain geometry, growth is never within the margin or outside the examined area, other damage isn't missed, what's beyond the tolerance is listed, and a crack that isn't redrawn is only inside a loss if it's within the tolerance of losses. A point is unexamined just if it's within the margin of a place that wasn't looked at, as [NOTES.md](NOTES.md) has it for the canvas's edge. Neither map's coordinates make a difference, and unless a crack is displaced, nor do the second map's cuts to the amount of growth, or its drawing everything twice.
 - **The margin.** With misdrawn marks, placed anywhere, an unchanged painting shows no growth, on the canvas or off it, and damage where the first survey didn't look is unknown. The warning is printed just when it's due.
+- **Looser fits.** Each undoes any distortion of its kind, and no small change brings the marks closer. Shifts and gains agree with fitting the marks again, and the largest with a grid of places. With one wrong mark, and the rest misdrawn in the worst directions, an unchanged painting shows no growth, and unexamined damage is unknown. Stretching or tilting the second map only changes the Scale line, and leaving a mark out only adds its line to the report of maps without it. The refusals and the advice are tested on fixed cases.
 - **Pairing.** Each feature is in a finding with its own redrawing, if that's within the tolerance of it once aligned. A crack that has grown is with what it has grown into, if the old part is drawn exactly and no other crack looks just like it. Misdrawn marks can put either further off, and then it may be paired with a neighbor that it matches better.
 - **Extensions.** Where many ends crowd together, a finding takes in just the chains that carry on from it, and none of those is called new. A straight extension gets the verdict and the places that it would as one chain with the old crack.
 - **Joins and narrow gaps.** In a row of cracks, each gap that has closed is listed once and no other is, wherever either map cuts its chains. Cracks side by side are listed at each bridge between them, and a loss joins another just if it grows to within the margin. A redrawing is only "possibly joined" if it has features meet that were apart, and rows of short cracks that stay apart never are, even with misdrawn marks. [NOTES.md](NOTES.md) says where the cuts can still matter.
 - **The printed report.** Each region's amounts and the totals agree with plain geometry, each finding and place has its row and each place its region, and every feature is named once. Where chains are retraced and outlines overlap, the amounts of findings, places, regions and totals agree with the steps and squares that are covered on a grid, and totals with the exact area that triangles cover.
-- **Size.** A script checks every finding of a painting with 22,500 of them, which takes the program about 5 seconds and 400 MB. A wide margin takes longer on dense damage: about 30 seconds for that painting at a margin of 25 mm. So does an outline that zigzags far more finely than the tolerance: about 13 seconds for a loss of 16,000 such points, against 1 for a smooth one. Overlapping losses add to the time: about 10 seconds for one outline that's drawn around 3,600 earlier ones.
+- **Size.** A script checks every finding of a painting with 22,500 of them, which takes the program about 5 seconds and 400 MB. A wide margin takes longer on dense damage: about 30 seconds for that painting at a margin of 25 mm. So does an outline that zigzags far more finely than the tolerance: about 13 seconds for a loss of 16,000 such points, against 1 for a smooth one. Overlapping losses add to the time: about 10 seconds for one outline that's drawn around 3,600 earlier ones. A looser fit takes longer with many marks, above all for damage off the canvas: another script has 100 marks and 10,000 cracks, and takes about 4 seconds, or 40 with 1,000 marks.
