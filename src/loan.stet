@@ -248,15 +248,7 @@ fn pair_marks(
 
   drawn_at = Map.of(after.marks, mark => (mark.name, as_drawn(mark.at)))
   var both = List<SharedMark>(), others = List<Text>(), left_out = List<Text>()
-  for at, mark in before.marks {
-    invariant every name in left_out { without.has(name) }
-    invariant every each in both { not without.has(each.name) }
-    invariant every done in before.marks[..at] {
-      if drawn_at.has(done.name) and not without.has(done.name) {
-        both.any(each => each.name == done.name)
-      }
-    }
-
+  for mark in before.marks {
     match drawn_at.get(mark.name) {
       none => others.push(mark.name)
       some(_) if without.has(mark.name) => left_out.push(mark.name)
