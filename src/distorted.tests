@@ -94,9 +94,8 @@ fn lines_of(before: MapFile, after: MapFile, request: Request) -> List<Text> {
   report.write(loan, compare(loan)).lines().map(line => Text(line))
 }
 
-test "stretching or tilting the second map changes nothing but the Scale line" (seed: u32) {
+fn expect_same_when_distorted(seed: u32, request: Request) {
   var rng = random.new(seed)
-  request = Request { fit: each(Fit.stretch, Fit.perspective) }
   before = with_eight_marks(edit rng, first_map(edit rng))
   var after = MapFile { ..damaged(edit rng, before), canvas: none }
   leave_some_unexamined(edit rng, edit after)
@@ -107,6 +106,14 @@ test "stretching or tilting the second map changes nothing but the Scale line" (
   }) else panic("there are two")
 
   expect square == distorted
+}
+
+test "stretching or tilting the second map changes nothing but the Scale line" (seed: u32) {
+  expect_same_when_distorted(seed, Request { fit: each(Fit.stretch, Fit.perspective) })
+}
+
+test "nor does it where the tolerance is very nearly rounded the other way" {
+  expect_same_when_distorted(3037134007, Request { fit: :perspective })
 }
 
 test "a mark that's left out might as well be on neither map, but the report names it" (seed: u32) {

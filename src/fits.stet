@@ -47,6 +47,7 @@ fn Fit.estimate(self, marks: [SharedMark]) -> Transform {
 // Marks that agree take a few steps. Those that are far apart can lead on without end.
 const max_steps = 100
 const max_halvings = 12
+const settled_step = 1e-10  // A step that moves the marks by fewer millimeters isn't taken.
 
 // Takes Gauss-Newton steps, for as long as they bring the marks closer.
 fn refined(start: Transform, marks: [SharedMark]) -> Transform {
@@ -57,8 +58,10 @@ fn refined(start: Transform, marks: [SharedMark]) -> Transform {
 
 fn improved(transform: Transform, marks: [SharedMark]) -> Transform? {
   system = Fit.perspective.system(transform, marks)
-  to_beat = squared_misfit(transform, marks)
-  if system.improvement() <= 1e-14 * to_beat + 1e-20 { return none }
+  if system.improvement() <= settled_step * settled_step { return none }
+
+  // Rounding hides what the last steps gain, but without them the start would show in the report.
+  to_beat = squared_misfit(transform, marks) * (1.0 + 1e-9)
   for halvings in 0..max_halvings {
     tilted = changed(transform, system.solution(), F64(0.5).powi(halvings))
 
