@@ -15,7 +15,7 @@
 9. A chain that carries on from an old crack's redrawing is never called new. As a limit, a redrawing takes no extension if it's drawn twice, or if its last chain is no longer than half the stated tolerance. Two paired chains then end at its tip, which is how a cut in a crack's side is known, so the extension is "new".
 10. An old crack that isn't redrawn is listed for the microscope, unless all of it is within the tolerance of the second map's losses. As a limit, that only covers one that's in a finding with nothing on the second map. So a finding can be "unchanged", and not listed, though the second map leaves out a twig within the margin of its crack, or a stretch of the crack that runs within the margin of a loss.
 11. Under `--fit stretch` or `--fit perspective`, one mark, however wrong, never makes an unchanged painting show growth, or unexamined damage new, if everything else is drawn within the tolerance.
-12. Stretching the second map changes nothing but the Scale line under either of those fits, and nor does tilting it under `perspective`.
+12. Stretching the second map changes nothing but the Scale line under either of those fits, and nor does tilting it under `perspective`. As a limit, a number that's just halfway between two printed values may be rounded either way.
 13. No mark is left out, and no fit loosened, unless the user asks and the report says so.
 
 ## Other rules

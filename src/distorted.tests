@@ -100,7 +100,10 @@ fn expect_same_when_distorted(seed: u32, request: Request) {
   var after = MapFile { ..damaged(edit rng, before), canvas: none }
   leave_some_unexamined(edit rng, edit after)
   for edit mark in after.marks { mark.at = (mark.at.0 + rng.float() - 0.5, mark.at.1) }
-  view = View.any(edit rng, request.fit)
+  expect_same_in(View.any(edit rng, request.fit), before, after, request)
+}
+
+fn expect_same_in(view: View, before: MapFile, after: MapFile, request: Request) {
   [square, distorted] = [after, in_frame(after, at => view.draw(at))].map(map => {
     lines_of(before, map, request).filter(line => not line.starts_with("Scale:"))
   }) else panic("there are two")
@@ -110,6 +113,19 @@ fn expect_same_when_distorted(seed: u32, request: Request) {
 
 test "stretching or tilting the second map changes nothing but the Scale line" (seed: u32) {
   expect_same_when_distorted(seed, Request { fit: each(Fit.stretch, Fit.perspective) })
+}
+
+test "nor does it where several places are equally near the middle of a patch" {
+  expect_same_when_distorted(2351554772, Request { fit: :stretch })
+}
+
+test "such as all around a loss that has grown evenly" (seed: u32) {
+  var rng = random.new(seed)
+  request = Request { fit: each(Fit.stretch, Fit.perspective) }
+  marks = "0,0 600,0 600,800 0,800 300,0 600,400 300,800 0,400"
+  before = portrait(["l1: 100,100 120,100 120,120 100,120"], marks)
+  after = portrait(["m1: 95,95 125,95 125,125 95,125"], marks)
+  expect_same_in(View.any(edit rng, request.fit), before, after, request)
 }
 
 test "nor does it where the tolerance is very nearly rounded the other way" {

@@ -4,7 +4,7 @@ import ./comparison { Comparison, Finding, Growth }
 import ./geometry { Point }
 import ./loan { Kind, Loan }
 import ./patches { Patch }
-import ./shapes { Stroke }
+import ./shapes { Stroke, touching }
 
 // The most urgent comes first.
 pub table Reason | question: Str {
@@ -22,9 +22,12 @@ pub table Reason | question: Str {
 
 pub data Spot { reason: Reason, at: Point, kind: Kind, size: F64, findings: List<Size> }
 
-fn Spot.new(reason: Reason, patch: Patch) -> Spot {
+fn Spot.new(reason: Reason, patch: Patch, loan: Loan) -> Spot {
   size = patch.kind.measure(patch.strokes)
-  Spot { reason, at: patch.place(), kind: patch.kind, size, findings: patch.findings }
+
+  // Under a looser fit, rounding mustn't settle a tie, or stretching the map would move the spot.
+  slack = if loan.alignment.fit is :plain { 0.0 } else { touching }
+  Spot { reason, at: patch.place(slack), kind: patch.kind, size, findings: patch.findings }
 }
 
 // Whether a spot names the finding, for this reason.
@@ -56,7 +59,7 @@ pub fn spots(loan: Loan, compared: Comparison) -> List<Spot> {
   }
 
   all = compared.findings.map(finding => finding.changes)
-  var found = compared.growth.map(growth => growth_spot(growth, compared.findings))
+  var found = compared.growth.map(growth => growth_spot(growth, compared.findings, loan))
   found += spots_for(:doubtful, all, loan, changes => changes.doubtful)
   found += spots_for(:narrow_gap, all, loan, changes => changes.narrow_gaps)
   found += spots_for(:unknown, all, loan, changes => changes.unknown)
@@ -93,21 +96,22 @@ fn spots_for(
 ) -> List<Spot> {
   claim every index, found in all { part(found).is_empty() or is_listed(index, reason, result) }
 
-  patches.gather(all, loan.tolerance, part).map(patch => Spot(reason, patch))
+  patches.gather(all, loan.tolerance, part).map(patch => Spot(reason, patch, loan))
 }
 
-fn growth_spot(growth: Growth, findings: [Finding]) -> Spot {
+fn growth_spot(growth: Growth, findings: [Finding], loan: Loan) -> Spot {
   claim result.reason is :join | :growth | :new
   claim every index in growth.patch.findings { result.findings.has(index) }
 
   patch = growth.patch
   if not growth.joins.is_empty() {
     involved = Set.of(patch.findings + growth.joins).keys().sorted()
-    return Spot { ..Spot(:join, patch), findings: involved }
+    return Spot { ..Spot(:join, patch, loan), findings: involved }
   }
 
   Spot(
     if patch.findings.all(index => findings[index].verdict is :new) { :new } else { :growth },
     patch,
+    loan,
   )
 }

@@ -99,8 +99,10 @@ pub fn connect(strokes: [Stroke], tolerance: F64) -> List<Size> {
 }
 
 // Returns a point near the patch's middle that's on the damage, as the middle of a curve isn't.
-pub fn Patch.place(self) -> Point {
+// It's the first that's within `slack` of being the nearest.
+pub fn Patch.place(self, slack: F64) -> Point {
   middle = Bounds.around(@strokes.map(stroke => Bounds.of(stroke.line))).center()
   candidates = @strokes.map(stroke => stroke.line.closest_to(middle))
-  candidates.min_by(at => distance(at, middle)) else panic("a patch has strokes")
+  least = candidates.map(at => distance(at, middle)).min() else panic("a patch has strokes")
+  candidates.first_where(at => distance(at, middle) <= least + slack) else panic("one is nearest")
 }
