@@ -1,9 +1,11 @@
 # Notes
 
 ## Open questions about the spec
-- **Should a perspective's printed margin go beyond first order?** The gain is to first order, and with some layouts of marks, errors that all conspire can beat it: by about 2% of the margin at a tolerance of 0.5 mm on a canvas of 600 x 800 mm, and by a quarter at 5 mm, mostly off the canvas. That would break rules 1, 2 and 11, so a line where it could happen is compared by a wider margin, as below. The printed margin, the warning and the refusal still go by the formula.
+None.
 
 ## Rules that must always hold
+In these notes, the stated tolerance is the one that `--tolerance` gives, even if it's finer than a map's. Without that option, it's the larger of those that the maps state.
+
 1. A difference smaller than the drawing tolerance is never reported as growth. If every mark and every point of damage is drawn within the stated tolerance of its place, an unchanged painting shows no growth, wherever its marks are.
 2. With such a drawing, damage where the first survey didn't look is marked unknown, and is never called new or counted as growth.
 3. Every crack and loss of both maps is in the report's findings exactly once.
@@ -17,17 +19,21 @@
 11. Under `--fit stretch` or `--fit perspective`, one mark, however wrong, never makes an unchanged painting show growth, or unexamined damage new, if everything else is drawn within the tolerance.
 12. Stretching the second map changes nothing but the Scale line under either of those fits, and nor does tilting it under `perspective`. As a limit, a number that's just halfway between two printed values may be rounded either way.
 13. No mark is left out, and no fit loosened, unless the user asks and the report says so.
+14. A report that goes by a requested tolerance always says so, and no other report does.
+15. Asking for the tolerance that already applies only changes "as stated" to "on request". Asking for any other gives what maps that stated it would, with the same change.
 
 ## Other rules
 - The stated tolerance bounds the difference between the two drawings, so two that are stated aren't added.
+- `--tolerance` doesn't excuse an invalid map: one whose own `tolerance_mm` is out of range is still refused.
 - Below, "the tolerance" is the one that allows for the alignment: the stated one plus the worst mark's misfit, times more if the marks huddle together. Under a looser fit, which is `stretch` or `perspective`, it's the stated one plus the largest shift.
 - Maps are refused if the marks' root mean square misfit is over the stated tolerance. For a looser fit, that holds even if the marks can't settle it, since the least misfit is the same for all the fits that they leave open.
 - The closest perspective is found by a search. If the marks are far from agreeing, it may not be the very closest, so the refusal's worst mark is only a hint.
 - A gain is measured from where the rest's own fit puts the place and those marks. A looser fit's margin of just 20 stated tolerances is accepted.
 - The near side of a horizon is the one that has the center of the second map's shared marks. A point is on the horizon if it's a million times closer to it than that center is. The second map's areas are its `examined` and `not_examined`.
-- Advice is only given if the same command would then write a report, with the marks that it already leaves out. Leaving out one more is tried under the fit that was asked for. The mark's name ends the message, with no quotes.
+- Advice is only given if the same command would then write a report, with the marks that it already leaves out and any tolerance that it asks for. It never suggests a tolerance. Leaving out one more is tried under the fit that was asked for. The mark's name ends the message, with no quotes.
 - A line's parts off the canvas are compared with the other map's damage and unexamined places by the margin's formula with d taken to the line's further end, if that gives more. Under a looser fit, it's the largest margin along the line, which has no limit if the line reaches the horizon of a rest's fit. The report only prints the usual margin. An old crack on the canvas is still sought by that, so it may be "partly found" if its redrawing lands further off.
 - Under `perspective`, a line on or off the canvas is also given a wider margin if one wrong mark, with each of the rest off by up to the stated tolerance, might put it further off than the formula allows. On a canvas of 600 x 800 mm at a tolerance of 0.5 mm, that happens near the worst corner with about one layout of marks in 300, and at 2 mm with one in five. It has no limit if the tolerance is so coarse that those errors could change a mark's depth by a third, compared with the line's.
+- As a limit, a perspective's printed margin, its warning and its refusal go by the first-order formula alone, and never by that wider margin. Errors that all conspire can beat the formula: by about 2% at a tolerance of 0.5 mm on a canvas of 600 x 800 mm, and by a quarter at 5 mm, mostly off the canvas.
 - Whatever is within the margin of an unexamined place is unexamined too. The canvas's own edge is the exception: for damage on the canvas or up to a margin over it, only `not_examined` and what `examined` leaves out of the canvas count. Further out, it's unknown unless `examined` covers it, with a margin to spare. So damage just over the edge, such as on a tacking edge, can be called new unless `not_examined` covers it.
 - Damage that's within the margin of what the first map drew is old or doubtful, even in an unexamined area. But if a feature is on one map only, all of it that the other survey didn't look at is unknown or not rechecked.
 - Of a crack that's "not found", the microscope gets the parts that are beyond the margin of the second map's cracks and losses, or all of it if there are none.
