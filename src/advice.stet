@@ -6,9 +6,10 @@ import ./map_file { MapFile }
 
 // Returns the simplest looser fit that would do, or else the only mark that could be left out.
 pub fn option_to_try(before: MapFile, after: MapFile, request: Request) -> Text? {
+  var looser = request
   for fit in Fit.all {
     if Int(fit) <= Int(request.fit) { continue }
-    looser = Request { fit, without: copy request.without }
+    looser.fit = fit
     if is_accepted(before, after, looser) { return "--fit {fit.name}" }
   }
 

@@ -57,3 +57,22 @@ test "advice keeps the marks that are already left out" {
   twice = eight.replace("600,400", "630,400").replace("300,0", "330,0")
   expect advice_for(eight, twice, request) == "--without M6"
 }
+
+test "a looser fit is advised by the requested tolerance" {
+  shaky = taller.replace("300,0", "303,0").replace(" 0,404", " 0,401")
+  expect advice_for(eight, shaky) == "none"
+  expect advice_for(eight, shaky, Request { tolerance: 1.5 }) == "--fit stretch"
+
+  barely_tilted = "0,0 600,0 599,800 1,800 300,0 599.5,400 300,800 0.5,400"
+  expect advice_for(eight, barely_tilted, Request { tolerance: 0.35 }) == "--fit perspective"
+}
+
+test "and so is a mark to leave out" {
+  twice = eight.replace("600,400", "630,400").replace("300,0", "303,0")
+  expect advice_for(eight, twice) == "none"
+  expect advice_for(eight, twice, Request { tolerance: 1.5 }) == "--without M6"
+
+  slightly = twice.replace("303,0", "301,0")
+  expect advice_for(eight, slightly) == "--without M6"
+  expect advice_for(eight, slightly, Request { tolerance: 0.1 }) == "none"
+}

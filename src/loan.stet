@@ -4,7 +4,7 @@ import ./bounds { Bounds }
 import ./coverage { Coverage }
 import ./fits { Fit }
 import ./geometry { Point, Transform, point }
-import ./map_file { Canvas, MapFile, Outline, Position }
+import ./map_file { Canvas, MapFile, Millimeters, Outline, Position }
 import ./overlaps
 import ./regions { Regions }
 import ./segments { Segment }
@@ -67,15 +67,16 @@ pub data Loan {
   marks: List<SharedMark>,
   unshared_marks: List<Text>,
   left_out_marks: List<Text>,
-  stated_tolerance: F64,
+  stated_tolerance: F64,  // by the user, or else by the maps
+  is_tolerance_requested: Bool,
   tolerance: F64,  // the stated one, with an allowance for the alignment
   margin: F64,  // Places are compared across the two maps by this, since the marks may be off.
   widest_margin: F64,  // on the canvas, which is only more if a perspective can beat that one
   weak_places: List<Bounds>,  // the parts of the canvas where it can
 }
 
-// How the user asks for the maps to be aligned.
-pub data Request { fit: Fit = :plain, without: List<Text> = [] }
+// How the user asks for the maps to be aligned and compared.
+pub data Request { fit: Fit = :plain, without: List<Text> = [], tolerance: Millimeters? = none }
 
 pub type LoanError =
   | no_canvas
@@ -101,8 +102,8 @@ pub fn Loan.new(before: MapFile, after: MapFile, request: Request = Request {}) 
   }
 
   canvas = before.canvas else fail LoanError.no_canvas
-  stated = [before.tolerance_mm, after.tolerance_mm].filter_map(each => each).max()
-  stated_tolerance = stated else fail LoanError.no_tolerance
+  on_maps = [before.tolerance_mm, after.tolerance_mm].filter_map(each => each).max()
+  stated_tolerance = request.tolerance else on_maps else fail LoanError.no_tolerance
 
   frame = canvas_frame(canvas)
   canvas_size = place(canvas.bottom_right, frame)
@@ -136,6 +137,7 @@ pub fn Loan.new(before: MapFile, after: MapFile, request: Request = Request {}) 
     unshared_marks,
     left_out_marks,
     stated_tolerance,
+    is_tolerance_requested: request.tolerance is not none,
     tolerance,
     margin,
     widest_margin,
@@ -305,7 +307,7 @@ pub LoanError is Shown {
   fn text(self) -> Text {
     match self {
       :no_canvas => "the first map has to give the canvas"
-      :no_tolerance => "neither map states a tolerance_mm"
+      :no_tolerance => "neither map states a tolerance_mm, so give one with --tolerance"
       :too_far => "a point is over 2 km from the canvas, so check the scale"
       :past_horizon => "a point of the second map is on or past the horizon of its perspective"
       :not_shared(name) => "can't leave out \"{name}\", which isn't a mark that both maps have"

@@ -19,6 +19,14 @@ test "the larger tolerance applies, and a poor alignment adds to it" {
   expect loan.stated_tolerance == 2.0 and loan.tolerance.is_near(2.2, 0.001)
 }
 
+test "a requested tolerance applies, whether the maps state a finer one, a coarser one or none" {
+  var before = map([]), after = map([])
+  before.tolerance_mm = each(none, 1.0, 3.0)
+  after.tolerance_mm = each(none, 1.0, 3.0)
+  loan = Loan(before, after, Request { tolerance: 2.0 })
+  expect loan.stated_tolerance == 2.0 and loan.is_tolerance_requested
+}
+
 test "marks are paired by name, and the others are listed" {
   var after = map([])
   after.marks[1].name = "Z"

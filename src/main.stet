@@ -1,4 +1,4 @@
-// loancheck [--fit FIT] [--without NAME]... BEFORE AFTER
+// loancheck [--fit FIT] [--without NAME]... [--tolerance MM] BEFORE AFTER
 //
 // Reads two damage maps of a painting, and prints what has changed. Only this module uses ports.
 import cli
@@ -8,7 +8,7 @@ import ./advice
 import ./comparison
 import ./fits { Fit }
 import ./loan { Loan, Request }
-import ./map_file { MapFile }
+import ./map_file { MapFile, Millimeters }
 import ./report
 
 // Compares the damage maps of a painting from before and after a loan.
@@ -17,10 +17,15 @@ data Options {
   after: cli.File,             // the second survey's map
   fit: Fit = :plain,           // how the second map may be distorted
   without: List<cli.AnyText>,  // ignore this shared mark
+  tolerance: Millimeters?,     // the drawing tolerance, in place of any that the maps state
 }
 
 Options is cli.Cli {
-  before as "BEFORE", after as "AFTER", fit as "--fit", without as "--without NAME"
+  before as "BEFORE",
+  after as "AFTER",
+  fit as "--fit",
+  without as "--without NAME",
+  tolerance as "--tolerance MM"
 }
 
 // The ways that a run can fail. Each one holds the message for the user.
@@ -34,7 +39,8 @@ fn read_map(file: cli.File) -> MapFile {
 fn run(options: Options) {
   before = read_map(options.before)
   after = read_map(options.after)
-  request = Request { fit: options.fit, without: options.without.map(name => name.text()) }
+  without = options.without.map(name => name.text())
+  request = Request { fit: options.fit, without, tolerance: options.tolerance }
   placed = Loan(before, after, request) catch e {
     if e is :not_shared(_) { fail Failure.misused(e.text()) }
     if e is :unaligned(:marks_disagree(_))

@@ -286,3 +286,146 @@ test "marks that disagree are still refused, with an option to try" with scenari
       == refusal("{disagree} \"M3\", is 15.29 mm off; the maps would be accepted with --without M3")
   })
 }
+
+test "a requested tolerance takes the place of the maps'" with scenarios {
+  with_tool(() => {
+    before = portrait(["c1: 100,100 140,100", "c2: 450,700 490,700"])
+    after = portrait(["K1: 100,100 150,100", "K2: 450,700 470,701.8 490,700"])
+    ran = run_on("--tolerance 2", before, after)
+    expect ran.exit_code == 0 and abridged(ran.stdout, "Marks:") == """
+      Marks: 4 shared, and at most 0.00 mm off.
+      Scale: one unit of the second map is 1.0000 mm.
+      Tolerance: 2 mm on request, and 2.000 mm allowing for the alignment.
+      Margin: 4.828 mm, since the marks may be off too.
+      Growth counts only what lies beyond that margin.
+      SUMMARY
+      Features: 2 on the first map, 2 on the second.
+      Findings: 1 grown, 1 unchanged.
+      GROWTH BY REGION
+      Region         Crack growth  Loss growth  Unknown cracks  Unknown losses
+      top left             5.2 mm            -               -               -
+      Total                5.2 mm            -               -               -
+      UNDER THE MICROSCOPE
+          X      Y  Region    Kind     Size  Why                           Findings
+      147.4  100.0  top left  crack  5.2 mm  growth: are its edges fresh?  1
+      FINDINGS
+      No.  Kind   Verdict    Growth  Unknown  First map -> second map
+        1  crack  grown      5.2 mm        -  c1 -> K1
+        2  crack  unchanged       -        -  c2 -> K2
+      """
+  })
+}
+
+test "maps that state no tolerance need one to be requested" with scenarios {
+  with_tool(() => {
+    before = MapFile { ..portrait(["c1: 100,100 140,100"]), tolerance_mm: none }
+    after = MapFile { ..portrait(["K1: 100,100 150,100"]), tolerance_mm: none }
+    expect run_on("", before, after)
+      == refusal("neither map states a tolerance_mm, so give one with --tolerance")
+    ran = run_on("--tolerance 0.50", before, after)
+    expect ran.exit_code == 0 and abridged(ran.stdout, "Marks:") == """
+      Marks: 4 shared, and at most 0.00 mm off.
+      Scale: one unit of the second map is 1.0000 mm.
+      Tolerance: 0.5 mm on request, and 0.500 mm allowing for the alignment.
+      Margin: 1.207 mm, since the marks may be off too.
+      Growth counts only what lies beyond that margin.
+      SUMMARY
+      Features: 1 on the first map, 1 on the second.
+      Findings: 1 grown.
+      GROWTH BY REGION
+      Region         Crack growth  Loss growth  Unknown cracks  Unknown losses
+      top left             8.8 mm            -               -               -
+      Total                8.8 mm            -               -               -
+      UNDER THE MICROSCOPE
+          X      Y  Region    Kind     Size  Why                           Findings
+      145.6  100.0  top left  crack  8.8 mm  growth: are its edges fresh?  1
+      FINDINGS
+      No.  Kind   Verdict  Growth  Unknown  First map -> second map
+        1  crack  grown    8.8 mm        -  c1 -> K1
+      """
+  })
+}
+
+test "marks that disagree by the maps' tolerance may agree by a requested one" with scenarios {
+  with_tool(() => {
+    before = portrait(["c1: 280,400 320,400"])
+    after = portrait(["K1: 33,49.84 37,49.84"], "5,90 65,90 65,9.68 5,9.68")
+    ran = run_on("--tolerance 1.25", before, after)
+    expect ran.exit_code == 0 and abridged(ran.stdout, "Marks:") == """
+      Marks: 4 shared, and at most 0.96 mm off.
+      Scale: one unit of the second map is 9.9744 mm.
+      Tolerance: 1.25 mm on request, and 2.208 mm allowing for the alignment.
+      Margin: 3.018 mm, since the marks may be off too.
+      Growth counts only what lies beyond that margin.
+      SUMMARY
+      Features: 1 on the first map, 1 on the second.
+      Findings: 1 unchanged.
+      GROWTH BY REGION
+      Region         Crack growth  Loss growth  Unknown cracks  Unknown losses
+      UNDER THE MICROSCOPE
+      None.
+      FINDINGS
+      No.  Kind   Verdict    Growth  Unknown  First map -> second map
+        1  crack  unchanged       -        -  c1 -> K1
+      """
+  })
+}
+
+test "the advice goes by a requested tolerance" with scenarios {
+  with_tool(() => {
+    before = portrait(["c1: 100,100 140,100"], "0,0 600,0 600,800 0,800 300,100")
+    after = portrait(["K1: 15,79.96 20,79.96"], "5,90 65,90 68,9.68 5,9.68 35,79.96")
+    ran = run_on("--tolerance 1.5", before, after)
+    expect ran.exit_code == 1 and ran.stdout == "" and ran.stderr.ends_with(" --without M3\n")
+  })
+}
+
+test "a tolerance can be requested with a looser fit and a mark left out" with scenarios {
+  with_tool(() => {
+    var before =
+      portrait(["c1: 100,100 140,100", "c2: 280,400 320,400"], "0,0 600,0 600,800 0,800 300,100")
+    before.not_examined = [positions("480,20 560,20 560,80 480,80")]
+    after = portrait(
+      ["K1: 15,79.96 20,79.96", "K2: 33,49.84 37.24,49.84", "K3: 51,84.98 54,84.98"],
+      "5,90 65,90 65,9.68 5,9.68 38,79.96",
+    )
+    ran = run_on("--tolerance 1 --fit stretch --without M5", before, after)
+    expect ran.exit_code == 0 and abridged(ran.stdout, "Marks:") == """
+      Marks: 4 shared, and at most 0.00 mm off.
+      Marks left out on request: M5.
+      Fit: stretch, with a margin that allows for one wrong mark.
+      Scale: one unit of the second map is 9.9602 to 10.0000 mm, at the canvas's center.
+      Tolerance: 1 mm on request, and 1.000 mm allowing for the alignment.
+      Margin: 4.000 mm, since the marks may be off too.
+      Growth counts only what lies beyond that margin.
+      SUMMARY
+      Features: 2 on the first map, 3 on the second.
+      Findings: 1 grown, 1 partly unknown, 1 doubtful.
+      GROWTH BY REGION
+      Region         Crack growth  Loss growth  Unknown cracks  Unknown losses
+      top left             6.0 mm            -               -               -
+      top right           16.0 mm            -         14.0 mm               -
+      Total               22.0 mm            -         14.0 mm               -
+      UNDER THE MICROSCOPE
+          X      Y  Region     Kind      Size  Why                                 Findings
+      468.0   50.0  top right  crack  16.0 mm  growth: are its edges fresh?        3
+      147.0  100.0  top left   crack   6.0 mm  growth: are its edges fresh?        1
+      321.7  400.0  center     crack   1.4 mm  doubtful: growth, or the drawing?   2
+      483.0   50.0  top right  crack  14.0 mm  not examined before: old or fresh?  3
+      FINDINGS
+      No.  Kind   Verdict          Growth  Unknown  First map -> second map
+        1  crack  grown            6.0 mm        -  c1 -> K1
+        2  crack  doubtful              -        -  c2 -> K2
+        3  crack  partly unknown  16.0 mm  14.0 mm  (none) -> K3
+      """
+  })
+}
+
+test "a tolerance that can't be used is a wrong command line" with scenarios {
+  with_tool(() => {
+    for value in ["0", "-1", "0.00099", "1000000.1", "1e999", "nan", "inf", "1,5", "2mm", ""] {
+      ran = run_command("undamaged.json undamaged.json --tolerance {value}".trim())
+      expect ran.exit_code == 2 and ran.stdout == "" and ran.stderr.contains("--tolerance")
+    }
+  })
+}

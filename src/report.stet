@@ -35,7 +35,8 @@ fn how_aligned(loan: Loan) -> Text {
   }
 
   text.add(fit_and_scale(loan))
-  text.add("Tolerance: {loan.stated_tolerance.without_exponent()} mm as stated, ")
+  source = if loan.is_tolerance_requested { "on request" } else { "as stated" }
+  text.add("Tolerance: {loan.stated_tolerance.without_exponent()} mm {source}, ")
   text.add("and {loan.tolerance.to_fixed(3)} mm allowing for the alignment.\n")
   text.add("Margin: {loan.margin.to_fixed(3)} mm, since the marks may be off too.\n")
   text.add("Growth counts only what lies beyond that margin.\n")
