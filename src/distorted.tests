@@ -83,7 +83,7 @@ test "nor does it make unexamined damage new" (seed: u32) {
 }
 
 // The first map has marks at the corners of a square. This adds one near the middle of each side.
-fn with_eight_marks(edit rng: Rng, map: MapFile) -> MapFile {
+pub fn with_eight_marks(edit rng: Rng, map: MapFile) -> MapFile {
   sides = paintings.as_points(sketch.positions("150,0 300,150 150,300 0,150"))
   more = sketch.marks_at(positions(sides.map(at => at + direction(edit rng) * 30.0)))
   MapFile { ..map, marks: map.marks + more }

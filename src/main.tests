@@ -1,7 +1,10 @@
 // These tests run the real main on a simulated machine.
 import json
+import random
 import server/scenarios { CommandResult, run_command, start_command }
+import ./distorted { with_eight_marks }
 import ./margin { abridged }
+import ./paintings { damaged, first_map }
 import ./sketch { portrait, positions }
 
 const example_before: Str = embed "../examples/before.json"
@@ -426,6 +429,71 @@ test "a tolerance that can't be used is a wrong command line" with scenarios {
     for value in ["0", "-1", "0.00099", "1000000.1", "1e999", "nan", "inf", "1,5", "2mm", ""] {
       ran = run_command("undamaged.json undamaged.json --tolerance {value}".trim())
       expect ran.exit_code == 2 and ran.stdout == "" and ran.stderr.contains("--tolerance")
+    }
+  })
+}
+
+test "the last tolerance counts, and is printed as a map's would be" with scenarios {
+  with_tool(() => {
+    for (typed, printed) in [("1.250", "1.25"), ("1e-3", "0.001"), ("1e6", "1000000")] {
+      options = "--tolerance 0 --tolerance 7 --fit stretch --tolerance {typed}"
+      expect run_on(options, portrait([]), portrait([])).stdout
+        .contains("\nTolerance: {printed} mm on request, and ")
+    }
+  })
+}
+
+test "the warning and a looser fit's refusal go by a requested tolerance" with scenarios {
+  with_tool(() => {
+    // A margin of 200 mm would be far too wide for the maps' tolerance.
+    coarse = run_on("--fit stretch --tolerance 50", portrait([]), portrait([]))
+    expect coarse.stdout.contains("Margin: 200.000 mm") and not coarse.stdout.contains("Warning")
+
+    // These marks huddle, though the margins would be narrow for the maps' tolerance.
+    huddled = portrait([], "268,368 332,368 332,432 268,432")
+    expect run_on("--tolerance 0.1", huddled, huddled).stdout
+      .contains("\nWarning: the margin is over 10 times the stated tolerance, so growth may be")
+    expect run_on("--fit stretch --tolerance 0.01", huddled, huddled).stderr
+      .contains("better spread")
+  })
+}
+
+test "a requested tolerance doesn't excuse a map's invalid one" with scenarios {
+  with_tool(() => {
+    scenarios.write_file("zero.json", undamaged.replace("0.5", "0"))
+    expect run_command("--tolerance 1 zero.json undamaged.json")
+      == refusal(`zero.json: "tolerance_mm": must be from 0.001 to 1,000,000 mm`)
+  })
+}
+
+// The marks are misdrawn, and one may be wrong, so that this reaches the refusals and the advice.
+test "asking for a tolerance is like stating it, but the report says so" (seed: u32)
+    with scenarios {
+  var rng = random.new(seed)
+  var before = with_eight_marks(edit rng, first_map(edit rng))
+  var after = damaged(edit rng, before)
+  taller = if rng.chance(0.3) { 1.02 } else { 1.0 }
+  for edit mark in after.marks { mark.at = (mark.at.0 + rng.float(), mark.at.1 * taller) }
+  if rng.chance(0.3) { after.marks[rng.below(8)].at.0 += 20.0 }
+  options = "--fit {Fit.all[rng.below(3)].name}"
+    + if rng.chance(0.3) { " --without M1" } else { "" }
+  tolerance: Millimeters = 0.1 * F64(10_000).pow(rng.float().powi(2))
+  (before.tolerance_mm, after.tolerance_mm) = (tolerance, none)
+
+  with_tool(() => {
+    stated = run_on(options, before, after)
+    expect not stated.stdout.contains(" mm on request, ")
+    expected = CommandResult {
+      ..stated,
+      stdout: stated.stdout.replace(" mm as stated, ", " mm on request, "),
+    }
+
+    expect expected.exit_code == 1 or expected.stdout.contains(" mm on request, ")
+
+    on_maps: List<Millimeters?> = [tolerance, none, 0.001, 1e6]
+    for tolerance_mm in on_maps {
+      first = MapFile { ..before, tolerance_mm }
+      expect run_on("{options} --tolerance {tolerance}", first, after) == expected
     }
   })
 }
