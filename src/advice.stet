@@ -6,6 +6,9 @@ import ./map_file { MapFile }
 
 // Returns the simplest looser fit that would do, or else the only mark that could be left out.
 pub fn option_to_try(before: MapFile, after: MapFile, request: Request) -> Text? {
+  // An option is only tried at the tolerance that the user's own command goes by.
+  claim before is_accepted(_, _, tried) { tried.tolerance == request.tolerance }
+
   var looser = request
   for fit in Fit.all {
     if Int(fit) <= Int(request.fit) { continue }

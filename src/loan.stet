@@ -101,6 +101,16 @@ pub fn Loan.new(before: MapFile, after: MapFile, request: Request = Request {}) 
     follows(request.without, before, after, result.marks, result.left_out_marks)
   }
 
+  // The maps' tolerance is set aside just when the user asks, and that's recorded.
+  claim if succeeds {
+    result.is_tolerance_requested == (request.tolerance is not none)
+  }
+
+  claim if succeeds and request.tolerance is some(asked) { result.stated_tolerance == asked }
+  claim if succeeds and request.tolerance is none {
+    is_largest_stated(result.stated_tolerance, before, after)
+  }
+
   canvas = before.canvas else fail LoanError.no_canvas
   on_maps = [before.tolerance_mm, after.tolerance_mm].filter_map(each => each).max()
   stated_tolerance = request.tolerance else on_maps else fail LoanError.no_tolerance
@@ -218,6 +228,15 @@ fn canvas_frame(canvas: Canvas) -> Transform {
     turn: point(canvas.width_mm / diagonal.x, 0.0),
     is_mirrored: (diagonal.x < 0.0) != (diagonal.y < 0.0),
   )
+}
+
+// Whether one of the maps states this tolerance, and neither states a larger one.
+spec fn is_largest_stated(tolerance: F64, before: MapFile, after: MapFile) -> Bool {
+  match (before.tolerance_mm, after.tolerance_mm) {
+    (some(first), some(second)) => tolerance == if first < second { second } else { first }
+    (some(only), none) | (none, some(only)) => tolerance == only
+    (none, none) => false
+  }
 }
 
 // Whether the marks that are left out are just those that were asked for, and every other shared
