@@ -17,7 +17,7 @@ That prints [examples/report.txt](examples/report.txt), which ends with:
       7  crack  unknown           -  33.2 mm  (none) -> K4
       8  crack  new         34.5 mm        -  (none) -> K5
 
-It exits with 0 once the report is written, whatever that says. 1 means that a map is invalid or the two can't be aligned, 2 a wrong command line, such as an unknown fit or leaving out a mark that isn't shared, or an unreadable file, and 3 that output was lost, or 141 if its reader closed the pipe.
+It exits with 0 once the report is written, whatever that says. 1 means that a map is invalid or the two can't be aligned, 2 a wrong command line, such as an unknown fit, a tolerance that can't be used or leaving out a mark that isn't shared, or an unreadable file, and 3 that output was lost, or 141 if its reader closed the pipe.
 
 ## The maps
 A map is a JSON file, like [examples/before.json](examples/before.json). A point is `[x, y]` in that map's own units, and an outline is a list of three or more points. The second map may have any origin, scale and rotation, and its y may run the other way. Everything is measured on the first map, so that one has to be true to shape, whatever the fit.
@@ -28,10 +28,17 @@ A map is a JSON file, like [examples/before.json](examples/before.json). A point
 | `cracks` | `{"id", "points"}` for each crack, with two or more points. Ids needn't match between the maps. |
 | `losses` | `{"id", "outline"}` for each paint loss. |
 | `canvas` | `{"top_left", "bottom_right", "width_mm"}`, where x runs across the painting. Only the first map needs it. |
-| `tolerance_mm` | The drawing tolerance, in millimeters on the painting. At least one map has to state it, and the larger applies. |
+| `tolerance_mm` | The drawing tolerance, in millimeters on the painting. Unless `--tolerance` is given, at least one map has to state it, and the larger applies. |
 | `examined` | Optional: the outlines that the survey looked inside. Without it, that's the whole canvas. |
 | `not_examined` | Optional: outlines that it didn't look inside, such as behind a label. |
 | `regions` | Optional, on the first map: `{"name", "outline"}` for each region. Without it, the canvas is divided three by three. |
+
+## Choosing the tolerance
+`--tolerance MM` gives the drawing tolerance, from 0.001 to 1,000,000 mm, without editing a map. It replaces whatever the maps state, finer or coarser, and they needn't state any. If it's given twice, the last counts. The report then says "on request" in place of "as stated":
+
+    Tolerance: 1.25 mm on request, and 2.208 mm allowing for the alignment.
+
+Everything else goes by it just as it would by a map's, so "the stated tolerance" then means this one, here and in the report's warning. The advice below never suggests a tolerance.
 
 ## Fits, and wrong marks
 | `--fit` | The second map may be | Shared marks needed |
@@ -65,7 +72,7 @@ A looser fit bends to a wrong mark, which then looks right. So its margin allows
 - a place's shift is how far the rest's fit puts it from where the whole fit does
 - its gain is the farthest that the rest's fit could move it, to first order, if those marks moved by 1 mm as a root mean square.
 
-The tolerance allowing for the alignment is then t + the largest shift. On the canvas above, the margin is 2.0 mm for `stretch` with a mark at each corner, and 2.75 mm for `perspective` with four more at the sides. Damage off the canvas widens its own margin here too. So does damage where first order isn't enough for a perspective, as [NOTES.md](NOTES.md) explains.
+The tolerance allowing for the alignment is then t + the largest shift. On the canvas above, the margin is 2.0 mm for `stretch` with a mark at each corner, and 2.75 mm for `perspective` with four more at the sides. Damage off the canvas widens its own margin here too. So does damage where first order isn't enough for a perspective, as [NOTES.md](NOTES.md) explains. As a limit, a perspective's printed margin, its warning and its refusal still go by the formula.
 
 A plain fit doesn't refuse marks that huddle. But under any fit, when the margin is over 10 times the stated tolerance, the ALIGNMENT section ends with a warning that growth may be missed.
 
@@ -100,6 +107,7 @@ There are two limits to these:
 ## What's proved, and what's only tested
 Proved, for every run that produces a report:
 - The alignment is recorded as the fit that was asked for. It's given every shared mark but those that were asked to be left out, and just those are recorded as left out. Reading the options, working out the fit and printing those records are only tested.
+- The stated tolerance is the one that was asked for, or else the larger of the maps', and it's recorded as requested just when it was. Reading `--tolerance`, what's worked out from it and printing "on request" are only tested.
 - Every feature of both maps is in exactly one finding.
 - A finding's growth is only ever a part of its own features on the second map that's beyond the margin of all old damage of its kind, lies where the first survey looked, and isn't on a speck. Its unknown parts are only ever where the first survey didn't look, and if it has old damage, beyond the margin too.
 - Nothing beyond the margin is left out. It's unknown where the first survey didn't look, and otherwise growth, unless it's on a speck or its finding is one pair of features set aside as displaced.
@@ -110,14 +118,17 @@ Proved, for every run that produces a report:
 
 These proofs stop at the geometry and at the printing. They take on trust the value of the margin, the lines that a feature is measured by, and the searches for which parts of a line are near damage, unexamined or in a region. They don't cover which features are paired or carry on from others, what's judged to be a speck or displaced, the position and size given for a place, any sum or the taking out of its overlaps, or the text of the report. [src/fates.stet](src/fates.stet) defines their terms.
 
+It's also proved that the advice only tries an option with the same `--tolerance` as the command had, or with none if it had none.
+
 Checked on every run: the marks fit to within the tolerance, as a root mean square, and a looser fit's margin is at most 20 times the stated tolerance.
 
 All the rest is only tested, on fixed cases and on random paintings:
 - **Geometry.** Against separate, plain geometry, growth is never within the margin or outside the examined area, other damage isn't missed, what's beyond the tolerance is listed, and a crack that isn't redrawn is only inside a loss if it's within the tolerance of losses. A point is unexamined just if it's within the margin of a place that wasn't looked at, as [NOTES.md](NOTES.md) has it for the canvas's edge. Neither map's coordinates make a difference, and unless a crack is displaced, nor do the second map's cuts to the amount of growth, or its drawing everything twice.
 - **The margin.** With misdrawn marks, placed anywhere, an unchanged painting shows no growth, on the canvas or off it, and damage where the first survey didn't look is unknown. The warning is printed just when it's due.
 - **Looser fits.** Each undoes any distortion of its kind, and no small change brings the marks closer. Shifts and gains agree with fitting the marks again, and the largest with a grid of places. With one wrong mark, and the rest misdrawn in the worst directions, an unchanged painting shows no growth, and unexamined damage is unknown. Stretching or tilting the second map only changes the Scale line, and leaving a mark out only adds its line to the report of maps without it. The refusals and the advice are tested on fixed cases.
+- **A requested tolerance.** Under every fit, with or without a mark left out, it gives the same report, refusal or advice as maps that state it, but for the words "on request", whatever the maps themselves state.
 - **Pairing.** Each feature is in a finding with its own redrawing, if that's within the tolerance of it once aligned. A crack that has grown is with what it has grown into, if the old part is drawn exactly and no other crack looks just like it. Misdrawn marks can put either further off, and then it may be paired with a neighbor that it matches better.
 - **Extensions.** Where many ends crowd together, a finding takes in just the chains that carry on from it, and none of those is called new. A straight extension gets the verdict and the places that it would as one chain with the old crack.
 - **Joins and narrow gaps.** In a row of cracks, each gap that has closed is listed once and no other is, wherever either map cuts its chains. Cracks side by side are listed at each bridge between them, and a loss joins another just if it grows to within the margin. A redrawing is only "possibly joined" if it has features meet that were apart, and rows of short cracks that stay apart never are, even with misdrawn marks. [NOTES.md](NOTES.md) says where the cuts can still matter.
 - **The printed report.** Each region's amounts and the totals agree with plain geometry, each finding and place has its row and each place its region, and every feature is named once. Where chains are retraced and outlines overlap, the amounts of findings, places, regions and totals agree with the steps and squares that are covered on a grid, and totals with the exact area that triangles cover.
-- **Size.** A script checks every finding of a painting with 22,500 of them, which takes the program about 5 seconds and 400 MB. A wide margin takes longer on dense damage: about 30 seconds for that painting at a margin of 25 mm. So does an outline that zigzags far more finely than the tolerance: about 13 seconds for a loss of 16,000 such points, against 1 for a smooth one. Overlapping losses add to the time: about 10 seconds for one outline that's drawn around 3,600 earlier ones. A looser fit takes longer with many marks, above all for damage off the canvas: another script has 100 marks and 10,000 cracks, and takes about 4 seconds, or 40 with 1,000 marks.
+- **Size.** A script checks every finding of a painting with 22,500 of them, which takes the program about 5 seconds and 400 MB. A wide margin takes longer on dense damage: about 30 seconds for that painting at a margin of 25 mm, as `--tolerance 10` gives. So does an outline that zigzags far more finely than the tolerance: about 13 seconds for a loss of 16,000 such points, against 1 for a smooth one. Overlapping losses add to the time: about 10 seconds for one outline that's drawn around 3,600 earlier ones. A looser fit takes longer with many marks, above all for damage off the canvas: another script has 100 marks and 10,000 cracks, and takes about 4 seconds, or 40 with 1,000 marks.

@@ -22,6 +22,9 @@ examples=$(dirname "$0")/../examples
 expect_exit 0 "$PROGRAM" "$examples/before.json" "$examples/after.json"
 diff "$examples/report.txt" out
 
+expect_exit 0 "$PROGRAM" --tolerance 0.50 "$examples/before.json" "$examples/after.json"
+sed 's/ mm as stated, / mm on request, /' "$examples/report.txt" | diff - out
+
 expect_exit 1 "$PROGRAM" "$examples/after.json" "$examples/before.json"
 expect_text err 'the first map has to give the canvas'
 
