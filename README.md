@@ -106,17 +106,31 @@ There are two limits to these:
 
 ## What's proved, and what's only tested
 Proved, for every run that produces a report:
-- The alignment is recorded as the fit that was asked for. It's given every shared mark but those that were asked to be left out, and just those are recorded as left out. Reading the options, working out the fit and printing those records are only tested.
-- The stated tolerance is the one that was asked for, or else the larger of the maps', and it's recorded as requested just when it was. Reading `--tolerance`, what's worked out from it and printing "on request" are only tested.
+- The fit that's recorded is the one that was asked for. The marks recorded as left out are just those that were asked for, and every other shared mark is recorded as used. That the alignment is worked out from them is only tested.
+- The stated tolerance is the one that was asked for, or else the larger of the maps'. It's recorded as requested just when it was.
 - Every feature of both maps is in exactly one finding.
-- A finding's growth is only ever a part of its own features on the second map that's beyond the margin of all old damage of its kind, lies where the first survey looked, and isn't on a speck. Its unknown parts are only ever where the first survey didn't look, and if it has old damage, beyond the margin too.
-- Nothing beyond the margin is left out. It's unknown where the first survey didn't look, and otherwise growth, unless it's on a speck or its finding is one pair of features set aside as displaced.
-- A finding is called new just when it has growth, no unknown part and nothing on the first map, and then the first survey looked at all of it. It's called grown, joined, new or partly unknown just when it has growth, and unknown just when it has an unknown part and no growth.
-- A finding is only called unchanged if all of the second map's drawing of it, which for a loss is its outline and the rows across it, is within the tolerance, allowing for the alignment, of old damage of its kind.
-- Every finding is named in the microscope's list, unless it's unchanged or inside a loss, and has nothing beyond that tolerance. So an old crack with no redrawing paired to it is named, unless all of it is within that tolerance of the second map's losses. One with growth is named for a join, growth or new damage, one with doubtful parts as doubtful, and likewise for each other reason.
-- When growth or unknown damage is sorted into regions, each part goes to the first region that holds it, or to "(elsewhere)", and no part is left out. Each line is divided among the regions with no overlap.
+- A finding's growth is always part of its own features on the second map. It's beyond the margin of all old damage of its kind, lies where the first survey looked, and isn't on a speck, which is a feature smaller than the tolerance.
+- A finding's unknown parts always lie where the first survey didn't look. If the finding has old damage, they're beyond the margin too.
+- Nothing on the second map that's beyond the margin is left out. It's unknown where the first survey didn't look. Elsewhere it's growth, unless it's on a speck, or its finding is one pair of features set aside as displaced.
+- A finding is called grown, joined, new, new join or partly unknown just when it has growth. It's called unknown just when it has an unknown part and no growth.
+- A finding is called new or new join just when it has growth, no unknown part and nothing on the first map. The first survey then looked at all of it.
+- A finding is only called unchanged if all that the second map draws of it is within the tolerance, allowing for the alignment, of old damage of its kind. That the second map still shows all of the old damage is only tested.
+- Every finding is named in the microscope's list, unless it's unchanged or inside a loss. One with growth is named for a join, growth or new damage, one with doubtful parts as doubtful, and likewise for each other reason.
+- An old crack that's paired with nothing is named in that list, unless all of it is within the tolerance, allowing for the alignment, of the second map's losses.
+- Each part of the growth or unknown damage goes to the first region that holds it, or else to "(elsewhere)". No part is left out, and none goes to two regions.
 
-These proofs stop at the geometry and at the printing. They take on trust the value of the margin, the lines that a feature is measured by, and the searches for which parts of a line are near damage, unexamined or in a region. They don't cover which features are paired or carry on from others, what's judged to be a speck or displaced, the position and size given for a place, any sum or the taking out of its overlaps, or the text of the report. [src/fates.stet](src/fates.stet) defines their terms.
+In those rules, the margin is the one that's used at that place, which can be wider than the printed one. That happens off the canvas, and under a perspective, where a coarse tolerance can leave it with no limit. A loss is judged by its outline and by rows across it, so a part that's thinner than a row can be missed.
+
+The proofs take these on trust:
+- reading the options and the maps, and placing the features on the canvas
+- the values of the margin and of the tolerance that allows for the alignment
+- finding which parts of a line are near damage, unexamined or in a region
+- which features are paired or carry on from others, and which are specks or displaced
+- which growth is a join, and which narrow gaps have closed
+- every amount, with the taking out of its overlaps, and the position given for a place
+- the text of the report, including "on request" and the marks that it says are left out.
+
+[src/fates.stet](src/fates.stet) defines the proofs' terms.
 
 It's also proved that the advice only tries an option with the same `--tolerance` as the command had, or with none if it had none.
 
