@@ -42,3 +42,44 @@ README.md or NOTES.md states these gaps, so they aren't counted as bugs. Each wa
 Two more aren't stated anywhere:
 - A region that the second survey didn't examine shows "-" for growth, just as a sound one does. If it has no old damage, nothing in the report says that it wasn't looked at.
 - A tolerance near the marks' spread is refused with "the shared marks are in a line", though they aren't. `--tolerance 500` does that with a mark at each corner.
+
+## 2027-01-07, a second review, of 62163ee
+Four more bugs were found. The first three are in narrow gaps, and the fourth is in pairing. All show under the plain fit at an ordinary tolerance. The cases use the same canvas, tolerance and marks as above, so the margin is 1.207 mm.
+
+### What was tried
+- About 12,000 random networks of cracks, which each map cut into chains in its own way. They were drawn exactly or with slips of up to 0.45 mm, and were unchanged or had one gap of 1, 2 or 4 mm closed. No unchanged one showed growth, and every 4 mm gap did. The rest led to bugs 1 and 3.
+- 6,000 random paintings under the three fits. Each was run again with its features in another order, its lines reversed, its points repeated, the first map flipped and in other units, and the second scaled by up to a million either way. None panicked. The order changed the findings of 35, reversing 36 and repeating 21, which led to bug 4. Four changed with the coordinates, like bug 2 above, and weren't followed up.
+- Loss growth in overlapping regions beside an unexamined area, against sampling, on 400 paintings. It agreed to within 2 mm².
+- Canvases from 20 mm to 100 m wide, a long scroll, and an origin 900 million units away, under each fit. Following the advice for marks with names such as `--help`. All were right.
+- Finely traced damage: 500,000 points of cracks, outlines of up to 100,000 points, a long loss with a wavy edge, and 3,600 examined areas.
+
+### Bugs
+**1. In a network of cracks, a closed gap is "unchanged" and not listed, depending on how the second map runs its chains.**
+- Input: the first map has `[[100,100],[120,100]]` and `[[121,100],[140,100]]`, with a gap of 1 mm, and `[[100,80],[100,130],[140,130],[140,80]]`, which touches their far ends. The second draws the same lines with the gap closed, as `[[100,80],[100,100],[140,100],[140,80]]` and `[[100,100],[100,130],[140,130],[140,100]]`.
+- Right answer: "possibly joined", with a narrow gap near (120, 100), since one chain now crosses it. That's what it gives if the second map draws those lines as `[[100,100],[140,100]]` and the first map's third chain. None of NOTES.md's three ways for cuts to matter applies: nothing is displaced, no two chains share an end, and no piece is short.
+- What it did: one finding, "unchanged", and nothing for the microscope, though an island of paint is now cut off on all sides. With a gap of 2 mm, it's "doubtful", and no join is mentioned.
+- It's common. In 200 exactly drawn networks with cells of 20 mm, a closed gap of 1 mm was always listed if both maps cut their chains at every junction. It went unlisted in 46 if the second map ran chains through junctions, and in 158 if both did.
+
+**2. More damage beside a closed gap takes the gap off the list.**
+- Input: the first map has `[[100,100],[120,100]]` and `[[121,100],[140,100]]`. The second has `[[100,100],[140,100]]`, and a hairline beside it, `[[119,100.4],[120,100.4]]`.
+- Right answer: "possibly joined", and listed, as it is without the hairline. One chain still crosses the gap.
+- What it did: "unchanged", and nothing for the microscope.
+
+**3. An unchanged network is "possibly joined" where it never had a gap.**
+- Input: the first map has `[[110,90],[110,100],[112,100]]`, `[[112,110],[112,100],[122,100]]` and `[[100,100],[110,100]]`. The second has exactly the same lines, as `[[100,100],[122,100]]`, `[[110,90],[110,100]]` and `[[112,100],[112,110]]`.
+- Right answer: "unchanged", and nothing listed. The first map already draws all of the stretch from x = 110 to 112, and no chain is under 10 mm long.
+- What it did: "possibly joined", and "narrow gap: has it closed?" at (112.0, 100.7). That showed in 29 of 400 exactly redrawn networks with cells of 3 mm, in 4 of 400 at 4 mm, and in none at 8 mm.
+
+**4. Which old crack has "grown" can depend on the order of the map's list.**
+- Input: both maps have `[[100,100],[120,100]]` and `[[117,101],[120.2,101]]`. The second adds `[[117,100.5],[121.4,100.5]]`. Run it, and then swap the first map's two cracks.
+- Right answer: the short crack has grown, both times. NOTES.md pairs such a feature "with the one that its corners stray least from", and they stray 1.30 mm from the short one and 1.49 mm from the long one.
+- What it did: whichever is listed first is "grown", and the other "unchanged". The growth and its place are the same. In random paintings, another order also turned "grown" into "displaced".
+
+### For the owner to decide
+These follow from what README.md or NOTES.md says, or nothing there rules them out. Each was tried.
+1. **Swapped names can mirror the whole map, with no warning.** Put three marks at `[0,0]`, `[600,0]` and `[300,800]`, and swap the first two names on the second map. The marks are "at most 0.00 mm off", and an unchanged crack is "not found" and "new". The report never says that it mirrored the second map. Should it say so, or warn when almost nothing is paired?
+2. **A gap that closes between cracks that touch elsewhere is never a join.** `[[100,100],[160,100]]` is crossed by `[[100,90],[110,110],[150,110],[150,101]]`. If that tip grows to y = 100, both are "unchanged" and not listed. From y = 106, it's "grown". One crack that closes a 1 mm gap into a ring is "unchanged" too. Each of these cuts off an island of paint.
+3. **A join's place can be far from the join.** A 10 mm gap at (125, 100) closes, and a new crack runs 400 mm down from it. The only place listed is "join: is it continuous?" at (125, 300), in another region.
+4. **A level strip of growth can print as almost nothing.** At `--tolerance 5`, a loss of 400 x 50 mm that spreads 12.6 mm downward has "<0.1 mm²" of growth. Turned upright, the same loss has 211.6 mm². At 0.5 mm, a loss 100 mm long that spreads 1.26 mm gives "<0.1" and 5.3.
+5. **A tiny twig makes an extension "new".** `[[100,100],[200,100]]` is redrawn, and `[[200,100],[210,120]]` carries on from it, so it's "grown". Add the twig `[[200,100],[201,100]]`, and the extension is "new", and the old crack "doubtful". NOTES.md's finer rule allows that, but the limits in its rule 9 and in README.md leave it out.
+6. **Finely traced damage can take minutes, which is longer than README.md's figures suggest.** Take 500 unchanged round losses, 6 mm across and 25 mm apart, with 400 points each. They take 4 seconds at 0.5 mm, and 126 at `--tolerance 10`, where they're also all one finding. One unchanged loss of 100,000 points takes 110 seconds at 0.5 mm. Four runs shared four cores for these times.
