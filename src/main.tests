@@ -497,3 +497,14 @@ test "asking for a tolerance is like stating it, but the report says so" (seed: 
     }
   })
 }
+
+test "a tolerance that's finer than a map states is a wrong command line" with scenarios {
+  with_tool(() => {
+    before = MapFile { ..portrait(["c1: 100,100 140,100"]), tolerance_mm: 1.0 }
+    after = MapFile { ..portrait(["K1: 100,100 140.9,100"]), tolerance_mm: each(none, 0.1, 0.5) }
+    expect run_on("--tolerance 0.2", before, after) == CommandResult {
+      exit_code: 2,
+      stderr: "loancheck: --tolerance can't be finer than the 1 mm that the maps state\n",
+    }
+  })
+}
