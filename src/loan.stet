@@ -111,6 +111,10 @@ pub fn Loan.new(before: MapFile, after: MapFile, request: Request = Request {}) 
     is_largest_stated(result.stated_tolerance, before, after)
   }
 
+  // No option can make a drawing finer than its map says it is.
+  claim if succeeds and before.tolerance_mm is some(first) { result.stated_tolerance >= first }
+  claim if succeeds and after.tolerance_mm is some(second) { result.stated_tolerance >= second }
+
   canvas = before.canvas else fail LoanError.no_canvas
   on_maps = [before.tolerance_mm, after.tolerance_mm].filter_map(each => each).max()
   stated_tolerance = request.tolerance else on_maps else fail LoanError.no_tolerance

@@ -2,9 +2,10 @@
 // are. Where nothing on them has changed, any growth would blame the borrower wrongly.
 import random { Rng }
 import ./comparison { compare }
+import ./fits { Fit }
 import ./geometry { Point, point }
-import ./loan { Loan }
-import ./map_file { Crack, Loss, MapFile, Position }
+import ./loan { Loan, Request }
+import ./map_file { Crack, Loss, MapFile, Millimeters, Position }
 import ./report
 import ./sketch
 
@@ -134,6 +135,29 @@ test "damage where the first survey didn't look is unknown" (seed: u32) {
 
   loan = placed(before, misdrawn(edit rng, painting)) else return
   expect compare(loan).findings.map(finding => finding.verdict.label) == ["unknown", "unknown"]
+}
+
+test "no option makes an unchanged painting show growth, or unexamined damage new" (seed: u32) {
+  var rng = random.new(seed)
+  var before = sketch.portrait([], "0,0 600,0 600,800 0,800 300,0 600,400 300,800 0,400")
+  for _ in 0..3 { add_damage(edit rng, edit before, somewhere(edit rng, 8.0)) }
+  hidden = somewhere(edit rng, 8.0)
+  var painting = copy before
+  add_damage(edit rng, edit painting, hidden)
+  var after = misdrawn(edit rng, painting)
+  before.not_examined = [hidden.outline()]
+
+  // The marks are often exact, or a fine tolerance would only have them disagree.
+  if rng.chance(0.5) { after.marks = before.marks }
+  if rng.chance(0.5) { before.tolerance_mm = 0.01 } else { after.tolerance_mm = none }
+  tolerance: Millimeters = 0.5 * F64(30).pow(2.0 * rng.float() - 1.0)
+  without: List<Text> = if rng.chance(0.3) { ["M{1 + rng.below(8)}"] } else { [] }
+  loan = Loan(before, after, Request { fit: each(Fit.all), without, tolerance }) catch e {
+    expect tolerance < 0.5 or e is :unaligned(:poorly_spread)
+    return
+  }
+
+  expect compare(loan).findings.all(finding => finding.changes.growth.is_empty())
 }
 
 // Short cracks in rows, which are too far apart for any redrawing within the tolerance to make them
