@@ -4,10 +4,10 @@
 None.
 
 ## Rules that must always hold
-In these notes, the stated tolerance is the one that `--tolerance` gives, even if it's finer than a map's. Without that option, it's the larger of those that the maps state.
+In these notes, the stated tolerance is the larger of those that the maps state, or the one that `--tolerance` gives, which is never finer.
 
-1. A difference smaller than the drawing tolerance is never reported as growth. If every mark and every point of damage is drawn within the stated tolerance of its place, an unchanged painting shows no growth, wherever its marks are.
-2. With such a drawing, damage where the first survey didn't look is marked unknown, and is never called new or counted as growth.
+1. A difference smaller than the drawing tolerance is never reported as growth. If every mark and every point of damage is drawn within the tolerance that the maps state, an unchanged painting shows no growth, wherever its marks are and whatever the options. The same goes for a coarser tolerance that's requested.
+2. With such a drawing, damage where the first survey didn't look is marked unknown, and no option has it called new or counted as growth.
 3. Every crack and loss of both maps is in the report's findings exactly once.
 4. Damage that really has spread, where the first survey looked, is reported and sent to the microscope. A finding that reaches beyond the tolerance (allowing for the alignment) from all old damage of its kind is never "unchanged", and is always listed for the microscope. Inside a loss, this holds for the rows that it's measured in. So a level strip of paint that falls out from between old losses can be "unchanged" if it's less than a row wider than twice the tolerance: 1.04 mm wide, at a tolerance of 0.5 mm.
 5. The origin, scale and orientation of the second map don't change the findings, and maps whose marks disagree are refused.
@@ -20,11 +20,11 @@ In these notes, the stated tolerance is the one that `--tolerance` gives, even i
 12. Stretching the second map changes nothing but the Scale line under either of those fits, and nor does tilting it under `perspective`. As a limit, a number that's just halfway between two printed values may be rounded either way.
 13. No mark is left out, and no fit loosened, unless the user asks and the report says so.
 14. A report that goes by a requested tolerance always says so, and no other report does.
-15. Asking for the tolerance that already applies only changes "as stated" to "on request". Asking for any other gives what maps that stated it would, with the same change.
+15. Asking for the tolerance that already applies only changes "as stated" to "on request". Asking for a coarser one gives what maps that stated it would, with the same change. Asking for a finer one is refused.
 
 ## Other rules
 - The stated tolerance bounds the difference between the two drawings, so two that are stated aren't added.
-- `--tolerance` doesn't excuse an invalid map: one whose own `tolerance_mm` is out of range is still refused.
+- `--tolerance` doesn't excuse an invalid map: one whose own `tolerance_mm` is out of range is still refused. A tolerance that's too fine is refused after that, and after a first map with no canvas, but before anything about the marks or how far a point is from the canvas.
 - Below, "the tolerance" is the one that allows for the alignment: the stated one plus the worst mark's misfit, times more if the marks huddle together. Under a looser fit, which is `stretch` or `perspective`, it's the stated one plus the largest shift.
 - Maps are refused if the marks' root mean square misfit is over the stated tolerance. For a looser fit, that holds even if the marks can't settle it, since the least misfit is the same for all the fits that they leave open.
 - The closest perspective is found by a search. If the marks are far from agreeing, it may not be the very closest, so the refusal's worst mark is only a hint.

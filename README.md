@@ -34,7 +34,7 @@ A map is a JSON file, like [examples/before.json](examples/before.json). A point
 | `regions` | Optional, on the first map: `{"name", "outline"}` for each region. Without it, the canvas is divided three by three. |
 
 ## Choosing the tolerance
-`--tolerance MM` gives the drawing tolerance, from 0.001 to 1,000,000 mm, without editing a map. It replaces whatever the maps state, finer or coarser, and they needn't state any. If it's given twice, the last counts. The report then says "on request" in place of "as stated":
+`--tolerance MM` gives the drawing tolerance, from 0.001 to 1,000,000 mm, without editing a map. It replaces whatever the maps state, and they needn't state any. But no option can make a drawing finer, so one that's finer than either map states is refused, with the maps' larger figure. If it's given twice, the last counts. The report then says "on request" in place of "as stated":
 
     Tolerance: 1.25 mm on request, and 2.208 mm allowing for the alignment.
 
@@ -107,7 +107,7 @@ There are two limits to these:
 ## What's proved, and what's only tested
 Proved, for every run that produces a report:
 - The fit that's recorded is the one that was asked for. The marks recorded as left out are just those that were asked for, and every other shared mark is recorded as used. That the alignment is worked out from them is only tested.
-- The stated tolerance is the one that was asked for, or else the larger of the maps'. It's recorded as requested just when it was.
+- The stated tolerance is the one that was asked for, or else the larger of the maps'. It's never finer than either map states. It's recorded as requested just when it was.
 - Every feature of both maps is in exactly one finding.
 - A finding's growth is always part of its own features on the second map. It's beyond the margin of all old damage of its kind, lies where the first survey looked, and isn't on a speck, which is a feature smaller than the tolerance.
 - A finding's unknown parts always lie where the first survey didn't look. If the finding has old damage, they're beyond the margin too.
@@ -140,7 +140,7 @@ All the rest is only tested, on fixed cases and on random paintings:
 - **Geometry.** Against separate, plain geometry, growth is never within the margin or outside the examined area, other damage isn't missed, what's beyond the tolerance is listed, and a crack that isn't redrawn is only inside a loss if it's within the tolerance of losses. A point is unexamined just if it's within the margin of a place that wasn't looked at, as [NOTES.md](NOTES.md) has it for the canvas's edge. Neither map's coordinates make a difference, and unless a crack is displaced, nor do the second map's cuts to the amount of growth, or its drawing everything twice.
 - **The margin.** With misdrawn marks, placed anywhere, an unchanged painting shows no growth, on the canvas or off it, and damage where the first survey didn't look is unknown. The warning is printed just when it's due.
 - **Looser fits.** Each undoes any distortion of its kind, and no small change brings the marks closer. Shifts and gains agree with fitting the marks again, and the largest with a grid of places. With one wrong mark, and the rest misdrawn in the worst directions, an unchanged painting shows no growth, and unexamined damage is unknown. Stretching or tilting the second map only changes the Scale line, and leaving a mark out only adds its line to the report of maps without it. The refusals and the advice are tested on fixed cases.
-- **A requested tolerance.** Under every fit, with or without a mark left out, it gives the same report, refusal or advice as maps that state it, but for the words "on request", whatever the maps themselves state.
+- **A requested tolerance.** Under every fit, with or without a mark left out, it gives the same report, refusal or advice as maps that state it, but for the words "on request", if the maps themselves state none that's coarser. With a drawing that's within the maps' tolerance, no option makes an unchanged painting show growth, or damage under a label new.
 - **Pairing.** Each feature is in a finding with its own redrawing, if that's within the tolerance of it once aligned. A crack that has grown is with what it has grown into, if the old part is drawn exactly and no other crack looks just like it. Misdrawn marks can put either further off, and then it may be paired with a neighbor that it matches better.
 - **Extensions.** Where many ends crowd together, a finding takes in just the chains that carry on from it, and none of those is called new. A straight extension gets the verdict and the places that it would as one chain with the old crack.
 - **Joins and narrow gaps.** In a row of cracks, each gap that has closed is listed once and no other is, wherever either map cuts its chains. Cracks side by side are listed at each bridge between them, and a loss joins another just if it grows to within the margin. A redrawing is only "possibly joined" if it has features meet that were apart, and rows of short cracks that stay apart never are, even with misdrawn marks. [NOTES.md](NOTES.md) says where the cuts can still matter.

@@ -10,7 +10,11 @@ fn advice_for(
   request: Request = Request {},
   crack: Str = "0,0 9,9",
 ) -> Text {
-  (before, after) = (portrait([], first), portrait(["k1: {crack}"], second))
+  var before = portrait([], first), after = portrait(["k1: {crack}"], second)
+  if request.tolerance is some(asked) and asked < 0.5 {
+    (before.tolerance_mm, after.tolerance_mm) = (none, none)
+  }
+
   expect Loan(before, after, request) fails :unaligned(:marks_disagree(_))
   option_to_try(before, after, request) else "none"
 }

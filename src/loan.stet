@@ -81,6 +81,7 @@ pub data Request { fit: Fit = :plain, without: List<Text> = [], tolerance: Milli
 pub type LoanError =
   | no_canvas
   | no_tolerance
+  | too_fine(F64)  // The requested tolerance is finer than this one, which a map states.
   | too_far
   | past_horizon
   | not_shared(Text)
@@ -118,6 +119,7 @@ pub fn Loan.new(before: MapFile, after: MapFile, request: Request = Request {}) 
   canvas = before.canvas else fail LoanError.no_canvas
   on_maps = [before.tolerance_mm, after.tolerance_mm].filter_map(each => each).max()
   stated_tolerance = request.tolerance else on_maps else fail LoanError.no_tolerance
+  if on_maps is some(finest) and stated_tolerance < finest { fail LoanError.too_fine(finest) }
 
   frame = canvas_frame(canvas)
   canvas_size = place(canvas.bottom_right, frame)
@@ -331,6 +333,8 @@ pub LoanError is Shown {
     match self {
       :no_canvas => "the first map has to give the canvas"
       :no_tolerance => "neither map states a tolerance_mm, so give one with --tolerance"
+      :too_fine(finest) =>
+        "--tolerance can't be finer than the {finest.without_exponent()} mm that the maps state"
       :too_far => "a point is over 2 km from the canvas, so check the scale"
       :past_horizon => "a point of the second map is on or past the horizon of its perspective"
       :not_shared(name) => "can't leave out \"{name}\", which isn't a mark that both maps have"

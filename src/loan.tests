@@ -19,12 +19,23 @@ test "the larger tolerance applies, and a poor alignment adds to it" {
   expect loan.stated_tolerance == 2.0 and loan.tolerance.is_near(2.2, 0.001)
 }
 
-test "a requested tolerance applies, whether the maps state a finer one, a coarser one or none" {
+test "a requested tolerance applies, unless either map states a coarser one" {
   var before = map([]), after = map([])
-  before.tolerance_mm = each(none, 1.0, 3.0)
-  after.tolerance_mm = each(none, 1.0, 3.0)
-  loan = Loan(before, after, Request { tolerance: 2.0 })
-  expect loan.stated_tolerance == 2.0 and loan.is_tolerance_requested
+  before.tolerance_mm = each(none, 1.0, 2.0, 3.0)
+  after.tolerance_mm = each(none, 1.0, 2.0, 3.0)
+  request = Request { tolerance: 2.0 }
+  if before.tolerance_mm == 3.0 or after.tolerance_mm == 3.0 {
+    expect Loan(before, after, request) fails :too_fine(_)
+  } else {
+    loan = Loan(before, after, request)
+    expect loan.stated_tolerance == 2.0 and loan.is_tolerance_requested
+  }
+}
+
+test "a finer one is refused after a map that has no canvas, and before marks that won't align" {
+  request = Request { tolerance: 0.5 }
+  expect Loan(MapFile { ..map([]), canvas: none }, map([]), request) fails :no_canvas
+  expect Loan(map([]), MapFile { ..map([]), marks: [] }, request) fails :too_fine(_)
 }
 
 test "marks are paired by name, and the others are listed" {

@@ -17,7 +17,7 @@ data Options {
   after: cli.File,             // the second survey's map
   fit: Fit = :plain,           // how the second map may be distorted
   without: List<cli.AnyText>,  // ignore this shared mark
-  tolerance: Millimeters?,     // the drawing tolerance, in place of any that the maps state
+  tolerance: Millimeters?,     // the drawing tolerance, no finer than the maps state
 }
 
 Options is cli.Cli {
@@ -42,7 +42,7 @@ fn run(options: Options) {
   without = options.without.map(name => name.text())
   request = Request { fit: options.fit, without, tolerance: options.tolerance }
   placed = Loan(before, after, request) catch e {
-    if e is :not_shared(_) { fail Failure.misused(e.text()) }
+    if e is :not_shared(_) | :too_fine(_) { fail Failure.misused(e.text()) }
     if e is :unaligned(:marks_disagree(_))
         and advice.option_to_try(before, after, request) is some(option) {
       fail Failure.refused("{e.text()}; the maps would be accepted with {option}")

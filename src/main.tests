@@ -435,9 +435,10 @@ test "a tolerance that can't be used is a wrong command line" with scenarios {
 
 test "the last tolerance counts, and is printed as a map's would be" with scenarios {
   with_tool(() => {
+    finest = MapFile { ..portrait([]), tolerance_mm: 0.001 }
     for (typed, printed) in [("1.250", "1.25"), ("1e-3", "0.001"), ("1e6", "1000000")] {
       options = "--tolerance 0 --tolerance 7 --fit stretch --tolerance {typed}"
-      expect run_on(options, portrait([]), portrait([])).stdout
+      expect run_on(options, finest, finest).stdout
         .contains("\nTolerance: {printed} mm on request, and ")
     }
   })
@@ -449,8 +450,8 @@ test "the warning and a looser fit's refusal go by a requested tolerance" with s
     coarse = run_on("--fit stretch --tolerance 50", portrait([]), portrait([]))
     expect coarse.stdout.contains("Margin: 200.000 mm") and not coarse.stdout.contains("Warning")
 
-    // These marks huddle, though the margins would be narrow for the maps' tolerance.
-    huddled = portrait([], "268,368 332,368 332,432 268,432")
+    // These marks huddle, though the margins would be narrow for a tolerance of 0.5 mm.
+    huddled = MapFile { ..portrait([], "268,368 332,368 332,432 268,432"), tolerance_mm: none }
     expect run_on("--tolerance 0.1", huddled, huddled).stdout
       .contains("\nWarning: the margin is over 10 times the stated tolerance, so growth may be")
     expect run_on("--fit stretch --tolerance 0.01", huddled, huddled).stderr
@@ -490,10 +491,16 @@ test "asking for a tolerance is like stating it, but the report says so" (seed: 
 
     expect expected.exit_code == 1 or expected.stdout.contains(" mm on request, ")
 
-    on_maps: List<Millimeters?> = [tolerance, none, 0.001, 1e6]
+    on_maps: List<Millimeters?> = [tolerance, none, 0.001]
     for tolerance_mm in on_maps {
       first = MapFile { ..before, tolerance_mm }
       expect run_on("{options} --tolerance {tolerance}", first, after) == expected
+    }
+
+    coarser = MapFile { ..after, tolerance_mm: 1e6 }
+    expect run_on("{options} --tolerance {tolerance}", before, coarser) == CommandResult {
+      exit_code: 2,
+      stderr: "loancheck: --tolerance can't be finer than the 1000000 mm that the maps state\n",
     }
   })
 }
