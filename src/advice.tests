@@ -80,3 +80,8 @@ test "and so is a mark to leave out" {
   expect advice_for(eight, slightly) == "--without M6"
   expect advice_for(eight, slightly, Request { tolerance: 0.1 }) == "none"
 }
+
+test "a perspective isn't advised if it would really use too wide a margin" {
+  expect advice_for(eight, tilted, Request { tolerance: 20.0 }) == "--fit perspective"
+  expect advice_for(eight, tilted, Request { tolerance: 30.0 }) == "none"
+}

@@ -515,3 +515,42 @@ test "a tolerance that's finer than a map states is a wrong command line" with s
     }
   })
 }
+
+test "a perspective whose margin would really be far wider than printed is refused" with scenarios {
+  with_tool(() => {
+    before = portrait(["c1: 460,700 500,700", "c2: 10,10 60,10"], eight_marks)
+    after = portrait(["K1: 460,700 500,700"], eight_marks)
+    expect run_on("--tolerance 30 --fit perspective", before, after) == refusal(
+      "this fit can't allow for one wrong mark, so the maps need more marks, better spread"
+    )
+  })
+}
+
+test "a new crack that's beyond the margin of two old ones doesn't join them" with scenarios {
+  with_tool(() => {
+    before = portrait(["c1: 130,400 170,400", "c2: 430,400 470,400"], eight_marks)
+    after =
+      portrait(["K1: 130,400 170,400", "K2: 430,400 470,400", "K3: 300,370 300,430"], eight_marks)
+    ran = run_on("--tolerance 20 --fit perspective", before, after)
+    expect ran.exit_code == 0 and abridged(ran.stdout, "Tolerance:") == """
+      Tolerance: 20 mm on request, and 20.000 mm allowing for the alignment.
+      Margin: 110.006 mm, since the marks may be off too.
+      Growth counts only what lies beyond that margin.
+      SUMMARY
+      Features: 2 on the first map, 3 on the second.
+      Findings: 1 new, 2 unchanged.
+      GROWTH BY REGION
+      Region         Crack growth  Loss growth  Unknown cracks  Unknown losses
+      center              60.0 mm            -               -               -
+      Total               60.0 mm            -               -               -
+      UNDER THE MICROSCOPE
+          X      Y  Region  Kind      Size  Why                        Findings
+      300.0  400.0  center  crack  60.0 mm  new: are its edges fresh?  3
+      FINDINGS
+      No.  Kind   Verdict     Growth  Unknown  First map -> second map
+        1  crack  unchanged        -        -  c1 -> K1
+        2  crack  unchanged        -        -  c2 -> K2
+        3  crack  new        60.0 mm        -  (none) -> K3
+      """
+  })
+}
