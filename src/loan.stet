@@ -116,6 +116,11 @@ pub fn Loan.new(before: MapFile, after: MapFile, request: Request = Request {}) 
   claim if succeeds and before.tolerance_mm is some(first) { result.stated_tolerance >= first }
   claim if succeeds and after.tolerance_mm is some(second) { result.stated_tolerance >= second }
 
+  // A looser fit's limit is on the widest margin that it uses on the canvas, not the printed one.
+  claim if succeeds and request.fit is not :plain {
+    not is_over(result.widest_margin, max_loose_margin, result.stated_tolerance)
+  }
+
   canvas = before.canvas else fail LoanError.no_canvas
   on_maps = [before.tolerance_mm, after.tolerance_mm].filter_map(each => each).max()
   stated_tolerance = request.tolerance else on_maps else fail LoanError.no_tolerance
