@@ -21,6 +21,7 @@ In these notes, the stated tolerance is the larger of those that the maps state,
 13. No mark is left out, and no fit loosened, unless the user asks and the report says so.
 14. A report that goes by a requested tolerance always says so, and no other report does.
 15. Asking for the tolerance that already applies only changes "as stated" to "on request". Asking for a coarser one gives what maps that stated it would, with the same change. Asking for a finer one is refused.
+16. A looser fit never uses a margin of over 20 stated tolerances on the canvas.
 
 ## Other rules
 - The stated tolerance bounds the difference between the two drawings, so two that are stated aren't added.
@@ -32,8 +33,8 @@ In these notes, the stated tolerance is the larger of those that the maps state,
 - The near side of a horizon is the one that has the center of the second map's shared marks. A point is on the horizon if it's a million times closer to it than that center is. The second map's areas are its `examined` and `not_examined`.
 - Advice is only given if the same command would then write a report, with the marks that it already leaves out and any tolerance that it asks for. It never suggests a tolerance. Leaving out one more is tried under the fit that was asked for. The mark's name ends the message, with no quotes.
 - A line's parts off the canvas are compared with the other map's damage and unexamined places by the margin's formula with d taken to the line's further end, if that gives more. Under a looser fit, it's the largest margin along the line, which has no limit if the line reaches the horizon of a rest's fit. The report only prints the usual margin. An old crack on the canvas is still sought by that, so it may be "partly found" if its redrawing lands further off.
-- Under `perspective`, a line on or off the canvas is also given a wider margin if one wrong mark, with each of the rest off by up to the stated tolerance, might put it further off than the formula allows. On a canvas of 600 x 800 mm at a tolerance of 0.5 mm, that happens near the worst corner with about one layout of marks in 300, and at 2 mm with one in five. It has no limit if the tolerance is so coarse that those errors could change a mark's depth by a third, compared with the line's.
-- As a limit, a perspective's printed margin, its warning and its refusal go by the first-order formula alone, and never by that wider margin. Errors that all conspire can beat the formula: by about 2% at a tolerance of 0.5 mm on a canvas of 600 x 800 mm, and by a quarter at 5 mm, mostly off the canvas.
+- Under `perspective`, a line on or off the canvas is also given a wider margin if one wrong mark, with each of the rest off by up to the stated tolerance, might put it further off than the formula allows. On a canvas of 600 x 800 mm at a tolerance of 0.5 mm, that happens near the worst corner with about one layout of marks in 300, and at 2 mm with one in five. Off the canvas, it has no limit if the tolerance is so coarse that those errors could change a mark's depth by a third, compared with the line's.
+- A perspective is refused if that wider margin is over 20 stated tolerances anywhere on the canvas. As a limit, its printed margin and its warning go by the first-order formula alone. Errors that all conspire can beat the formula: by about 2% at a tolerance of 0.5 mm on a canvas of 600 x 800 mm, and by a quarter at 5 mm, mostly off the canvas.
 - Whatever is within the margin of an unexamined place is unexamined too. The canvas's own edge is the exception: for damage on the canvas or up to a margin over it, only `not_examined` and what `examined` leaves out of the canvas count. Further out, it's unknown unless `examined` covers it, with a margin to spare. So damage just over the edge, such as on a tacking edge, can be called new unless `not_examined` covers it.
 - Damage that's within the margin of what the first map drew is old or doubtful, even in an unexamined area. But if a feature is on one map only, all of it that the other survey didn't look at is unknown or not rechecked.
 - Of a crack that's "not found", the microscope gets the parts that are beyond the margin of the second map's cracks and losses, or all of it if there are none.

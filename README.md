@@ -56,7 +56,7 @@ When the marks disagree, the maps are refused. The message names the simplest lo
 A looser fit is refused for the first of these that applies:
 1. There are too few marks.
 2. They disagree: their root mean square misfit is over the stated tolerance.
-3. They need to be better spread: the margin is over 20 times the stated tolerance, or they can't settle a fit once any one is left out. A mark at each corner will do for `stretch`. For `perspective`, add one at the middle of each side, since the corners and the center aren't enough.
+3. They need to be better spread: the margin that would really be used anywhere on the canvas is over 20 times the stated tolerance, or they can't settle a fit once any one is left out. A mark at each corner will do for `stretch`. For `perspective`, add one at the middle of each side, since the corners and the center aren't enough.
 4. A point of the second map's damage or areas is on or past the horizon.
 
 ## The margin
@@ -72,7 +72,7 @@ A looser fit bends to a wrong mark, which then looks right. So its margin allows
 - a place's shift is how far the rest's fit puts it from where the whole fit does
 - its gain is the farthest that the rest's fit could move it, to first order, if those marks moved by 1 mm as a root mean square.
 
-The tolerance allowing for the alignment is then t + the largest shift. On the canvas above, the margin is 2.0 mm for `stretch` with a mark at each corner, and 2.75 mm for `perspective` with four more at the sides. Damage off the canvas widens its own margin here too. So does damage where first order isn't enough for a perspective, as [NOTES.md](NOTES.md) explains. As a limit, a perspective's printed margin, its warning and its refusal still go by the formula.
+The tolerance allowing for the alignment is then t + the largest shift. On the canvas above, the margin is 2.0 mm for `stretch` with a mark at each corner, and 2.75 mm for `perspective` with four more at the sides. Damage off the canvas widens its own margin here too. So does damage where first order isn't enough for a perspective, as [NOTES.md](NOTES.md) explains. The refusal goes by that wider margin, but as a limit, a perspective's printed margin and its warning still go by the formula.
 
 A plain fit doesn't refuse marks that huddle. But under any fit, when the margin is over 10 times the stated tolerance, the ALIGNMENT section ends with a warning that growth may be missed.
 
@@ -119,7 +119,7 @@ Proved, for every run that produces a report:
 - An old crack that's paired with nothing is named in that list, unless all of it is within the tolerance, allowing for the alignment, of the second map's losses.
 - Each part of the growth or unknown damage goes to the first region that holds it, or else to "(elsewhere)". No part is left out, and none goes to two regions.
 
-In those rules, the margin is the one that's used at that place, which can be wider than the printed one. That happens off the canvas, and under a perspective, where a coarse tolerance can leave it with no limit. A loss is judged by its outline and by rows across it, so a part that's thinner than a row can be missed.
+In those rules, the margin is the one that's used at that place, which can be wider than the printed one. That happens off the canvas, where a looser fit can leave it with no limit, and on the canvas under a perspective. A loss is judged by its outline and by rows across it, so a part that's thinner than a row can be missed.
 
 The proofs take these on trust:
 - reading the options and the maps, and placing the features on the canvas
@@ -134,12 +134,12 @@ The proofs take these on trust:
 
 It's also proved that the advice only tries an option with the same `--tolerance` as the command had, or with none if it had none.
 
-Checked on every run: the marks fit to within the tolerance, as a root mean square, and a looser fit's margin is at most 20 times the stated tolerance.
+Checked on every run: the marks fit to within the tolerance, as a root mean square, and the widest margin that a looser fit works out for the canvas is at most 20 times the stated tolerance.
 
 All the rest is only tested, on fixed cases and on random paintings:
 - **Geometry.** Against separate, plain geometry, growth is never within the margin or outside the examined area, other damage isn't missed, what's beyond the tolerance is listed, and a crack that isn't redrawn is only inside a loss if it's within the tolerance of losses. A point is unexamined just if it's within the margin of a place that wasn't looked at, as [NOTES.md](NOTES.md) has it for the canvas's edge. Neither map's coordinates make a difference, and unless a crack is displaced, nor do the second map's cuts to the amount of growth, or its drawing everything twice.
 - **The margin.** With misdrawn marks, placed anywhere, an unchanged painting shows no growth, on the canvas or off it, and damage where the first survey didn't look is unknown. The warning is printed just when it's due.
-- **Looser fits.** Each undoes any distortion of its kind, and no small change brings the marks closer. Shifts and gains agree with fitting the marks again, and the largest with a grid of places. With one wrong mark, and the rest misdrawn in the worst directions, an unchanged painting shows no growth, and unexamined damage is unknown. Stretching or tilting the second map only changes the Scale line, and leaving a mark out only adds its line to the report of maps without it. The refusals and the advice are tested on fixed cases.
+- **Looser fits.** Each undoes any distortion of its kind, and no small change brings the marks closer. Shifts and gains agree with fitting the marks again, and the largest with a grid of places. With one wrong mark, and the rest misdrawn in the worst directions, an unchanged painting shows no growth, and unexamined damage is unknown. Stretching or tilting the second map only changes the Scale line, and leaving a mark out only adds its line to the report of maps without it. On the canvas, a crack is never taken for another that's over 20 tolerances away. The refusals and the advice are tested on fixed cases.
 - **A requested tolerance.** Under every fit, with or without a mark left out, it gives the same report, refusal or advice as maps that state it, but for the words "on request", if the maps themselves state none that's coarser. With a drawing that's within the maps' tolerance, no option makes an unchanged painting show growth, or damage under a label new.
 - **Pairing.** Each feature is in a finding with its own redrawing, if that's within the tolerance of it once aligned. A crack that has grown is with what it has grown into, if the old part is drawn exactly and no other crack looks just like it. Misdrawn marks can put either further off, and then it may be paired with a neighbor that it matches better.
 - **Extensions.** Where many ends crowd together, a finding takes in just the chains that carry on from it, and none of those is called new. A straight extension gets the verdict and the places that it would as one chain with the old crack.

@@ -159,12 +159,14 @@ fn expect_no_growth(before: MapFile, after: MapFile) {
 test "a wrong mark shows no growth off the canvas, where a tilt outgrows the margin" {
   var before = portrait(
     ["c1: 780,1040 880,1040", "c2: 780,1040 780,1140"],
-    "418.35,0 600,239.74 0,276.7 0,425.75 430.27,472.52",
+    "117.36,647.82 461.71,266.82 131.69,375.1 441.01,709.83 360.68,705.77 290.05,195.07 "
+      + "509.92,573.48",
   )
   before.examined = [sketch.positions("-999,-999 1999,-999 1999,1999 -999,1999")]
   after = portrait(
-    ["k1: 880,1040 780,1040 780,1140"],
-    "389.95,21.62 597.92,235.19 2.43,281.06 -2.62,421.49 432.95,476.74",
+    ["k1: 880,1040 782,1040 777,1036.1 780,1042 780,1140"],
+    "114.41,633.44 459.87,262.19 134.73,371.15 442.19,714.68 355.73,705.21 287.81,199.53 "
+      + "514.91,573.32",
   )
   expect_no_growth(before, after)
 }
@@ -172,13 +174,28 @@ test "a wrong mark shows no growth off the canvas, where a tilt outgrows the mar
 test "nor at its corner" {
   before = portrait(
     ["c1: 0,0 150,0", "c2: 150,0 300,0"],
-    "195.97,0 600,800 600,588.09 318.23,0 478.23,259.75 132.63,800 188.44,800",
+    "192.34,75.42 559.9,783.83 600,654.75 313.43,0 467.11,241.42 70.25,800 137.6,800",
   )
   after = portrait(
     ["k1: 0,5 300,0"],
-    "202.16,-31.99 604.99,799.69 595,587.89 321.59,-3.7 474.87,263.45 127.66,799.45 193.42,799.49",
+    "201.2,43.84 564.88,784.1 595.02,654.44 316.6,-3.86 463.15,244.44 65.31,799.3 142.58,799.49",
   )
   expect_no_growth(before, after)
+}
+
+test "marks that only the wider margin takes over 20 tolerances are refused" {
+  (first, second) = each(
+    (
+      "418.35,0 600,239.74 0,276.7 0,425.75 430.27,472.52",
+      "389.95,21.62 597.92,235.19 2.43,281.06 -2.62,421.49 432.95,476.74",
+    ),
+    (
+      "195.97,0 600,800 600,588.09 318.23,0 478.23,259.75 132.63,800 188.44,800",
+      "202.16,-31.99 604.99,799.69 595,587.89 321.59,-3.7 474.87,263.45 127.66,799.45 193.42,799.49",
+    ),
+  )
+  request = Request { fit: :perspective, tolerance: 5.01 }
+  expect Loan(portrait([], first), portrait([], second), request) fails :unaligned(:poorly_spread)
 }
 
 test "marks at the corners and sides need no more than the formula's margin" {

@@ -135,14 +135,14 @@ pub fn Loan.new(before: MapFile, after: MapFile, request: Request = Request {}) 
   }
 
   margin = aligned.margin(marks, corners, stated_tolerance) + touching
-  if request.fit is not :plain and is_over(margin, max_loose_margin, stated_tolerance) {
+  widest_margin = aligned.widened(margin, corners, stated_tolerance)
+  if request.fit is not :plain and is_over(widest_margin, max_loose_margin, stated_tolerance) {
     fail LoanError.unaligned(:poorly_spread)
   }
 
   if reaches_horizon(after, aligned.transform) { fail LoanError.past_horizon }
   outline = Shape.outline(corners)
   tolerance = stated_tolerance + aligned.allowance(marks, corners) + touching
-  widest_margin = aligned.widened(margin, corners, stated_tolerance)
   weak_places = tiles(canvas_size).filter(tile => {
     widest_margin > margin and aligned.widened(margin, tile.corners(), stated_tolerance) > margin
   })
