@@ -43,7 +43,7 @@ In these notes, the stated tolerance is the larger of those that the maps state,
 - Two cracks are paired if half of the shorter runs within the margin of the longer, though at least 4 margins of it must, and 10 are always enough. Two losses are paired if a quarter of the smaller is that close to the larger. A feature with 90% that close to the other map's damage is paired in any case: with all that match it to within the tolerance, or else with the one that its corners stray least from. If they stray beyond the tolerance from all, one that matches it to within the margin comes first.
 - On the second map, an unpaired chain carries on from a paired one if an end of each is within half the stated tolerance of the other's, and no other paired chain ends that close to the unpaired one's end. It then belongs to that chain's finding, as do unpaired chains that meet it end to end, as closely, and so on. If they carry on from several findings, those become one. A displaced crack takes no extension, and a chain that meets an old crack's side stays apart.
 - A finding with an extension is judged as if that were drawn as one chain with it, for specks and joins too. But what's left undrawn between the ends adds to no amount.
-- Growth joins old features if it comes within the margin of two that didn't touch, where features touch if they're within the tolerance of each other. Two chains that end at the very same point, where no third one ends, count as one crack here. A feature that's only met by another's growth keeps its own verdict, and is listed with the join under the microscope.
+- Growth joins old features if it comes within the margin of two that didn't touch, where features touch if they're within the tolerance of each other. Two chains that end at the very same point, where no third one ends, count as one crack here. The margin is the one that the growth was measured by, so a wider one off the canvas only counts for growth off the canvas. A feature that's only met by another's growth keeps its own verdict, and is listed with the join under the microscope.
 - A gap is too narrow to show growth if it's at most two margins wide. It has possibly closed if the second map draws the damage along its two sides as one piece, or as pieces that meet, which means within half the stated tolerance, even by a slip of the hand. The findings on both sides are then "possibly joined", and share a place under the microscope. Along a long gap, there's one wherever the second map draws something between the sides, clear of old damage by the tolerance, or failing that by a half or a quarter of it.
 - A feature is displaced, and has no growth, only if each map shows a part that the other lacks. So a straight crack that has lost about as much at one end as it gained at the other is displaced.
 - The cuts between chains matter in three ways. Displacement is judged chain by chain, so a displaced crack that's drawn as two chains can count as growth. A cut exactly where a third chain ends makes a branch point, and the pieces then count as separate cracks for joins. And where other cracks lie within the margin, a short piece may be paired with one of those, which can add or hide a narrow gap.

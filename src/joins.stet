@@ -1,10 +1,11 @@
 // Finds growth that connects old damage which was apart.
 import ./extensions { Joint }
-import ./loan { Loan }
+import ./loan { Kind, Loan }
 import ./neighbors { Neighbors }
 import ./pairing { Link }
 import ./patches { Patch }
 import ./shapes { Layer, Shape, Stroke, touching }
+import ./spans
 import ./tracing
 
 // Growth starts just beyond the margin, so this many margins reach back to the old damage.
@@ -20,17 +21,13 @@ pub fn open_joints(joints: [Joint]) -> Layer {
 pub fn joined_by(patch: Patch, open: Layer, loan: Loan, neighbors: Neighbors) -> List<Size> {
   var touched = Set<Size>(), nearly = Set<Link>()
   for stroke in patch.strokes + gaps_at(patch, open) {
-    reach = margin_at(stroke, loan) * reach_back
-    for contact in loan.before.contacts(stroke.line, reach, patch.kind) {
-      touched.add(contact.index)
-    }
-
+    touched.extend(reached_by(stroke, patch.kind, 0.0, loan))
     if stroke.width == 0.0 { continue }
     one_more_row = max(stroke.width, tracing.row_spacing(loan))
-    for contact in loan.before.contacts(stroke.line, reach + one_more_row, :loss) {
-      if touched.has(contact.index) { continue }
+    for before in reached_by(stroke, :loss, one_more_row, loan) {
+      if touched.has(before) { continue }
       for holder in loan.after.contacts(stroke.line, touching, :loss) {
-        nearly.add(Link { before: contact.index, after: holder.index })
+        nearly.add(Link { before, after: holder.index })
       }
     }
   }
@@ -53,14 +50,18 @@ fn gaps_at(patch: Patch, open: Layer) -> List<Stroke> {
   contacts.map(contact => Stroke { line: open.shapes[contact.index].edges[0] })
 }
 
-// Returns the widest margin that this growth may have been measured by. Off the canvas, that
-// depends on the whole line that it was cut from, which lies within the bounds of its feature.
-fn margin_at(growth: Stroke, loan: Loan) -> F64 {
-  if loan.margin_off_canvas([growth.line.from, growth.line.to]) is none {
-    return loan.widest_margin
+// Returns the old features that are within the margin that this growth was measured by, or `beyond`
+// millimeters more. That's the margin of the whole line that it was cut from.
+fn reached_by(growth: Stroke, kind: Kind, beyond: F64, loan: Loan) -> List<Size> {
+  whole = growth.whole_line()
+  margin = loan.margin_on_canvas(whole)
+  var contacts = loan.before.contacts(growth.line, margin * reach_back + beyond, kind)
+  if loan.margin_off_canvas([whole.from, whole.to]) is some(wider) {
+    // Growth that stops at the canvas's edge was cut just `touching` beyond it.
+    for span in spans.gaps(loan.canvas.near(growth.line, 2.0 * touching)) {
+      contacts += loan.before.contacts(growth.line.part(span), wider * reach_back + beyond, kind)
+    }
   }
 
-  holders = loan.after.damage.contacts(growth.line, touching)
-  corners = holders.flat_map(contact => loan.after.shape(contact.index).bounds.corners())
-  max(loan.margin_off_canvas(corners) else loan.margin, loan.widest_margin)
+  contacts.map(contact => contact.index)
 }

@@ -211,7 +211,7 @@ pub fn Loan.unexamined(self, coverage: Coverage, line: Segment) -> List<Span> {
 }
 
 // Returns the margin for a line's parts on the canvas. It's nearly always the usual one.
-fn Loan.margin_on_canvas(self, line: Segment) -> F64 {
+pub fn Loan.margin_on_canvas(self, line: Segment) -> F64 {
   if not @weak_places.any(tile => tile.may_reach_segment(line, touching)) { return @margin }
   min(@widest_margin, @alignment.widened(@margin, [line.from, line.to], @stated_tolerance))
 }

@@ -13,7 +13,10 @@ pub data Stroke {
   width: F64 = 0.0,
   leans: (F64, F64) = (0.0, 0.0),  // how far each end of a row moves along x, for each mm of y
   outline: Size = 0,               // which of its map's features a row is from
+  cut_from: Segment? = none,       // the whole edge or row, if this is only a part
 }
+
+pub fn Stroke.whole_line(self) -> Segment { @cut_from else @line }
 
 pub fn Stroke.area(self) -> F64 { @line.length() * @width }
 
@@ -21,7 +24,7 @@ pub fn Stroke.area(self) -> F64 { @line.length() * @width }
 pub fn Stroke.part(self, span: Span) -> Stroke {
   left = if span.start == 0 { @leans.0 } else { 0.0 }
   right = if span.end == spans.ticks_per_line { @leans.1 } else { 0.0 }
-  Stroke { ..self, line: @line.part(span), leans: (left, right) }
+  Stroke { ..self, line: @line.part(span), leans: (left, right), cut_from: @whole_line() }
 }
 
 pub type Shape {
