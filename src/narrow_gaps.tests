@@ -96,3 +96,13 @@ test "a loss beside a gap doesn't hide it, and a crack that reaches a loss hasn'
     == "possibly joined, unchanged, gap at 139.2 in [0]"
   expect outcome([apart[0], loss], ["k1: 100,100 140,100 140,100.9", loss]) == "doubtful, unchanged"
 }
+
+test "a network that's only cut into other chains is unchanged" {
+  before: List<Str> = [
+    "c1: 110,90 110,100 112,100",
+    "c2: 112,110 112,100 122,100",
+    "c3: 100,100 110,100",
+  ]
+  after: List<Str> = ["k1: 100,100 122,100", "k2: 110,90 110,100", "k3: 112,100 112,110"]
+  expect outcome(before, after) == "unchanged, unchanged"
+}
