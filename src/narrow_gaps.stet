@@ -1,6 +1,6 @@
 // A gap of up to twice the margin can close without any growth to show for it, since all of it is
 // near old damage. It shows only in that the damage around it is now drawn in fewer pieces.
-import ./loan { Loan }
+import ./loan { Kind, Loan }
 import ./neighbors { Neighbors }
 import ./pairing { Group, Traces }
 import ./patches
@@ -31,12 +31,23 @@ pub fn find_closed(
     bodies = first.bodies(site.before)
     drawn = Set.of(site.after)
     closed = gaps_between(bodies, loan).filter(gap => has_closed(gap, bodies, drawn, loan, second))
-    if closed.is_empty() { continue }
-    crossings = find_crossings(closed.flat_map(gap => gap), site.after, loan)
-    for gap in closed { record(gap, to_list(gap, crossings, loan), edit found) }
+    list_gaps(closed, site.after, loan, edit found)
   }
 
   found
+}
+
+// Records the gaps that these features of the second map seem to have closed. Whatever closes a gap
+// stands clear of old damage somewhere, so a map that only has the first one's lines closes none.
+fn list_gaps(gaps: [List<Side>], features: [Size], loan: Loan, edit by_feature: [List<Stroke>]) {
+  if gaps.is_empty() { return }
+  fresh = find_fresh(gaps.flat_map(gap => gap), features, loan)
+  closed = gaps.filter(gap => {
+    gap.any(side => not fresh.contacts(side.stroke.line, loan.margin).is_empty())
+  })
+
+  crossings = find_crossings(closed.flat_map(gap => gap), features, loan)
+  for gap in closed { record(gap, to_list(gap, crossings, loan), edit by_feature) }
 }
 
 // A feature with no listed side gets a piece of the one across from it, to be listed with that.
@@ -105,7 +116,26 @@ fn has_closed(
 
 // A crossing stands clear of old damage by one of these fractions of the tolerance. The narrowest
 // gaps leave no room for the first, and the others may pick up a slip of the hand as well.
-const clearances = [1.0, 0.5, 0.25]
+const clearances = [1.0, 0.5, least_clearance]
+
+// A gap is wider than the tolerance, and pieces that meet leave at most half of that undrawn.
+const least_clearance = (1.0 - meeting_reach) / 2.0
+
+// Returns the parts of the second map's features that are beside the sides, and clear of old
+// damage.
+fn find_fresh(sides: [Side], features: [Size], loan: Loan) -> Layer {
+  all_sides = as_layer(sides.map(side => side.stroke.line))
+  var found = List<Segment>()
+  for feature in features {
+    for Stroke { line, .. } in tracing.strokes_of(loan, loan.after, feature) {
+      beside = spans.inside([spans.whole], all_sides.near(line, loan.margin))
+      if beside.is_empty() { continue }
+      found += clear_parts(line, beside, least_clearance, loan.after.kind(feature), loan)
+    }
+  }
+
+  as_layer(found)
+}
 
 // Returns, for each clearance, the parts of the second map's features that lie between the sides.
 fn find_crossings(sides: [Side], features: [Size], loan: Loan) -> List<Layer> {
@@ -119,14 +149,23 @@ fn find_crossings(sides: [Side], features: [Size], loan: Loan) -> List<Layer> {
       if beside_one.is_empty() { continue }
       between = spans.inside(beside_one, far_side.near(line, reach))
       for at, clearance in clearances {
-        contacts = loan.before.contacts(line, loan.tolerance * clearance, loan.after.kind(feature))
-        clear = spans.without(between, contacts.flat_map(contact => contact.spans))
-        found[at] += clear.map(span => line.part(span))
+        found[at] += clear_parts(line, between, clearance, loan.after.kind(feature), loan)
       }
     }
   }
 
   found.map(lines => as_layer(lines))
+}
+
+fn clear_parts(
+  line: Segment,
+  parts: [Span],
+  clearance: F64,
+  kind: Kind,
+  loan: Loan,
+) -> List<Segment> {
+  contacts = loan.before.contacts(line, loan.tolerance * clearance, kind)
+  spans.without(parts, contacts.flat_map(contact => contact.spans)).map(span => line.part(span))
 }
 
 fn as_layer(lines: [Segment]) -> Layer {
