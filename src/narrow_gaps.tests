@@ -106,3 +106,29 @@ test "a network that's only cut into other chains is unchanged" {
   after: List<Str> = ["k1: 100,100 122,100", "k2: 110,90 110,100", "k3: 112,100 112,110"]
   expect outcome(before, after) == "unchanged, unchanged"
 }
+
+const open_by_1_mm: List<Str> = ["c1: 100,100 120,100", "c2: 121,100 140,100"]
+
+test "a closed gap is listed where the second map runs its chains through junctions" {
+  before = open_by_1_mm + ["c3: 100,80 100,130 140,130 140,80"]
+  after: List<Str> = ["k1: 100,80 100,100 140,100 140,80", "k2: 100,100 100,130 140,130 140,100"]
+  expect outcome(before, after) == "possibly joined, gap at 119.3 in [0]"
+}
+
+test "and where it draws a hairline beside the gap" {
+  expect outcome(open_by_1_mm, ["k1: 100,100 140,100", "k2: 119,100.4 120,100.4"])
+    == "possibly joined, gap at 119.3 in [0]"
+}
+
+test "and where the two sides touch elsewhere" {
+  line = "c1: 100,100 160,100"
+  before: List<Str> = [line, "c2: 110,100 110,130 150,130 150,101"]
+  expect outcome(before, [line, "k2: 110,100 110,130 150,130 150,100"])
+    == "possibly joined, possibly joined, gap at 150.0 in [0, 1]"
+}
+
+test "and where they're one chain" {
+  ring = "110,100 110,110 130,110 130,100"
+  expect outcome(["c1: 120,100 {ring} 121,100"], ["k1: 120,100 {ring} 120,100"])
+    == "possibly joined, gap at 119.3 in [0]"
+}
