@@ -2,7 +2,7 @@
 // through a junction, or around a corner there.
 import random { Rng }
 import ./comparison { compare }
-import ./geometry { Point, point }
+import ./geometry { Point, distance, point }
 import ./loan { Loan }
 import ./map_file { Crack, MapFile }
 import ./microscope
@@ -10,6 +10,8 @@ import ./paintings { in_frame }
 import ./photographs { View, direction }
 import ./segments { Segment }
 import ./sketch
+
+const margin = 1.207
 
 // Returns most of the sides of some cells, which are square or only roughly so.
 fn network(edit rng: Rng, cell: F64) -> List<Segment> {
@@ -70,4 +72,77 @@ test "an exact redrawing is unchanged, however it's cut into chains" (seed: u32)
   compared = compare(loan)
   expect compared.findings.all(finding => finding.verdict is :unchanged)
   expect microscope.spots(loan, compared).is_empty()
+}
+
+// Damage in which a crack's tip, where the gap ends, stops short of a line.
+data Broken { lines: List<Segment>, gap: Segment }
+
+// The gap is in the middle of one of the lines, or where that would meet others.
+fn broken_network(edit rng: Rng) -> Broken {
+  var lines = network(edit rng, 8.0 + 12.0 * rng.float())
+  line = lines.remove(rng.below(lines.size))
+  is_at_junction = rng.chance(0.5) and lines.any(it => it.from == line.from or it.to == line.from)
+  from = if is_at_junction { line.from } else { line.from.mix(line.to, 0.3) }
+  if not is_at_junction { lines.push(Segment { ..line, to: from }) }
+
+  // A line that slants toward the tip is nearer to it than this width.
+  width = if is_at_junction { 0.75 + 1.65 * rng.float() } else { 0.51 + 1.89 * rng.float() }
+  tip = from.mix(line.to, width / distance(from, line.to))
+  Broken { lines: lines + [Segment { ..line, from: tip }], gap: Segment { from, to: tip } }
+}
+
+// One crack runs all around a shape, for over ten margins, and nearly comes back to its start.
+fn broken_ring(edit rng: Rng) -> Broken {
+  (turn, sides) = (direction(edit rng), 4 + rng.below(30))
+  width = 0.51 + 1.89 * rng.float()
+  side = (10.01 * margin + width + 20.0 * rng.float().powi(3)) / F64(sides)
+  var corners: List<Point> = [point(300.0, 400.0)]
+  for at in 0..sides {
+    angle = (360.0 * F64(at) / F64(sides)).to_radians()
+    corners.push(corners[at] + point(angle.cos(), angle.sin()).rotate(turn) * side)
+  }
+
+  // The gap takes the place of the first sides, or of part of one.
+  along = width / side
+  whole = along.floor().to_int() else panic("it's finite")
+  tip = corners[whole].mix(corners[whole + 1], along - F64(whole))
+  points = [tip] + corners[whole + 1..sides] + [corners[0]]
+  Broken {
+    lines: List.filled_by(points.size - 1, at => Segment { from: points[at], to: points[at + 1] }),
+    gap: Segment { from: corners[0], to: tip },
+  }
+}
+
+fn broken(edit rng: Rng) -> Broken {
+  if rng.chance(0.7) { broken_network(edit rng) } else { broken_ring(edit rng) }
+}
+
+// Returns where the narrow gaps are listed.
+fn gaps_listed(edit rng: Rng, before: [Segment], after: [Segment], slip: F64) -> List<Point> {
+  first = in_chains(edit rng, before)
+  var second = in_chains(edit rng, after)
+  shift = direction(edit rng) * slip
+  for edit crack in second.cracks {
+    crack.points = crack.points.map(at => (at.0 + shift.x, at.1 + shift.y))
+  }
+
+  loan = placed(edit rng, first, second)
+  spots = microscope.spots(loan, compare(loan))
+  spots.filter(spot => spot.reason is :narrow_gap).map(spot => spot.at)
+}
+
+test "a gap that closes at a tip is listed, however it's cut and whatever is drawn beside it" (
+  seed: u32,
+) {
+  var rng = random.new(seed)
+  Broken { lines, gap } = broken(edit rng)
+  hairlines = List.filled_by(rng.below(3), _ => {
+    from = gap.middle() + direction(edit rng) * 2.0 * rng.float()
+    Segment { from, to: from + direction(edit rng) * 2.0 * rng.float() }
+  })
+
+  listed = gaps_listed(edit rng, lines, lines + [gap] + hairlines, each(0.0, 0.45))
+  expect not listed.is_empty()
+  expect listed.all(at => distance(at, gap.middle()) < 3.0 * margin)
+  if hairlines.is_empty() { expect listed.size == 1 }
 }
