@@ -80,6 +80,19 @@ pub fn BoundsTree.search(self, is_wanted: fn(Bounds) -> Bool, visit: fn(Size)) {
   if @nodes.last() is some(root) { @search_below(root, is_wanted, visit) }
 }
 
+// Whether that search would visit any. This stops at the first.
+pub fn BoundsTree.has_any(self, is_wanted: fn(Bounds) -> Bool) -> Bool {
+  @nodes.last() is some(root) and @has_any_below(root, is_wanted)
+}
+
+fn BoundsTree.has_any_below(self, node: Node, is_wanted: fn(Bounds) -> Bool) -> Bool {
+  if not is_wanted(node.bounds) { return false }
+  some((left, right)) =
+    node.children else return @items[node.start..node.end].any(item => is_wanted(item.bounds))
+
+  @has_any_below(@nodes[left], is_wanted) or @has_any_below(@nodes[right], is_wanted)
+}
+
 fn BoundsTree.search_below(self, node: Node, is_wanted: fn(Bounds) -> Bool, visit: fn(Size)) {
   if not is_wanted(node.bounds) { return }
   if node.children is some((left, right)) {

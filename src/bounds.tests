@@ -9,6 +9,7 @@ test "a search finds each point near a segment, once" (seed: u32, count: u8) {
   tree = BoundsTree(points.map(at => Bounds { low: at, high: at }))
   var found = List<Size>()
   tree.search(bounds => bounds.may_reach_segment(line, 1.0), index => found.push(index))
+  expect tree.has_any(bounds => bounds.may_reach_segment(line, 1.0)) == not found.is_empty()
   for index, at in points {
     away = distance_to_line(at, line.from, line.to)
     times = found.count(each => each == index)

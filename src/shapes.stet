@@ -151,7 +151,7 @@ pub fn Shape.furthest_corner(self, other: Shape, reach: F64) -> F64 {
 }
 
 // Returns the distance to the nearest edge, or `reach` if that's less.
-fn Shape.distance_to(self, at: Point, reach: F64) -> F64 {
+pub fn Shape.distance_to(self, at: Point, reach: F64) -> F64 {
   var least = reach
   @tree.search(
     bounds => bounds.may_reach(Bounds { low: at, high: at }, reach),
