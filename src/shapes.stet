@@ -150,6 +150,18 @@ pub fn Shape.furthest_corner(self, other: Shape, reach: F64) -> F64 {
   @corners().map(at => other.distance_to(at, reach)).max() else panic("a shape has corners")
 }
 
+// Returns the index of each edge that's within `reach` of a point.
+pub fn Shape.edges_near(self, at: Point, reach: F64) -> List<Size> {
+  var found = List<Size>()
+  @tree.search(
+    bounds => bounds.may_reach(Bounds { low: at, high: at }, reach),
+    index => {
+      if distance(at, @edges[index].closest_to(at)) <= reach { found.push(index) }
+    },
+  )
+  found
+}
+
 // Returns the distance to the nearest edge, or `reach` if that's less.
 pub fn Shape.distance_to(self, at: Point, reach: F64) -> F64 {
   var least = reach
