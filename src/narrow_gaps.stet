@@ -1,5 +1,6 @@
 // A gap of up to twice the margin can close without any growth to show for it, since all of it is
 // near old damage. It shows only in that the damage around it is now drawn in fewer pieces.
+import ./bridges { Bridge }
 import ./loan { Kind, Loan }
 import ./neighbors { Neighbors }
 import ./pairing { Group, Traces }
@@ -25,7 +26,8 @@ pub fn find_closed(
   traces: Traces,
   first: Neighbors,
 ) -> List<List<Stroke>> {
-  second = Neighbors(loan.after, loan.stated_tolerance * meeting_reach)
+  reach = loan.stated_tolerance * meeting_reach
+  second = Neighbors(loan.after, reach)
   var found = List.filled(loan.before.ids.size, List<Stroke>())
   for site in sites.to_examine(groups, traces, first, second) {
     bodies = first.bodies(site.before)
@@ -34,6 +36,8 @@ pub fn find_closed(
     list_gaps(closed, site.after, loan, edit found)
   }
 
+  // In a network, or beside other damage, a gap can close and leave a site in as many pieces.
+  list_bridges(bridges.find(loan, first, reach), loan, edit found)
   found
 }
 
@@ -78,12 +82,53 @@ fn gaps_between(bodies: Map<Size, Size>, loan: Loan) -> List<List<Side>> {
     }
   }
 
+  connected(sides, widest + touching)
+}
+
+fn connected(sides: [Side], reach: F64) -> List<List<Side>> {
   var by_label = Map<Size, List<Side>>()
-  for index, label in patches.connect(sides.map(side => side.stroke), widest + touching) {
+  for index, label in patches.connect(sides.map(side => side.stroke), reach) {
     by_label.get_or_insert(label, []).push(sides[index])
   }
 
   by_label.values()
+}
+
+// Records the gaps that have closed at a tip. One that's already listed keeps its place.
+fn list_bridges(all: [Bridge], loan: Loan, edit by_feature: [List<Stroke>]) {
+  var gaps = List<List<Side>>(), drawn_by = Set<Size>()
+  for bridge in all {
+    sides = sides_along(bridge, loan, is_listed: true) + sides_along(bridge, loan, is_listed: false)
+    features = Set.of(sides.map(side => side.feature)).keys()
+    recorded = features.flat_map(feature => by_feature[feature])
+    if recorded.first_where(it => it.line.near(bridge.gap, loan.margin) is not none)
+        is some(place) {
+      for feature in features { by_feature[feature].push(place) }
+    } else {
+      gaps.push(sides)
+      drawn_by.extend(bridge.drawn_by)
+    }
+  }
+
+  list_gaps(gaps, drawn_by.keys(), loan, edit by_feature)
+}
+
+// A bank may curl back toward the other, so this only returns the part that leads up to the gap.
+fn sides_along(bridge: Bridge, loan: Loan, is_listed: Bool) -> List<Side> {
+  (bank, other) = if is_listed {
+    (bridge.earlier, bridge.later)
+  } else {
+    (bridge.later, bridge.earlier)
+  }
+
+  across = as_layer(other.map(stretch => stretch.line))
+  sides = bank.flat_map(stretch => {
+    sides_on(stretch.feature, stretch.line, across.near(stretch.line, 2.0 * loan.margin), is_listed)
+  })
+
+  connected(sides, loan.tolerance)
+    .filter(part => part.any(side => side.stroke.line.near(bridge.gap, touching) is not none))
+    .flat_map(part => part)
 }
 
 // The spans are merged, since a wide margin gives one for each of hundreds of edges.

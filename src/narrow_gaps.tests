@@ -132,3 +132,48 @@ test "and where they're one chain" {
   expect outcome(["c1: 120,100 {ring} 121,100"], ["k1: 120,100 {ring} 120,100"])
     == "possibly joined, gap at 119.3 in [0]"
 }
+
+// This crack runs around to touch the line, so only its tip can tell.
+fn around_to(tip: Str) -> List<Text> {
+  ["c1: 100,100 160,100", "c2: 110,100 110,130 130,130 {tip}"]
+}
+
+fn outcome_at(tip: Str, grown: Str) -> Text {
+  (before, after) = (around_to(tip), around_to("{tip} {grown}"))
+  outcome(before.map(crack => crack[..]), after.map(crack => crack[..]))
+}
+
+test "a tip may carry on at a slant, or stop just near enough to meet the line" {
+  expect outcome_at("130,103 140,101", "145,100").starts_with("possibly joined, possibly joined,")
+  expect outcome_at("130,101", "130,100.24")
+    == "possibly joined, possibly joined, gap at 130.0 in [0, 1]"
+  expect outcome_at("130,101", "130,100.26") == "unchanged, unchanged"
+}
+
+test "a gap is listed up to two margins wide, and a wider one shows growth" {
+  expect outcome_at("130,102.41", "130,100")
+    == "possibly joined, possibly joined, gap at 130.0 in [0, 1]"
+  expect outcome_at("130,102.42", "130,100") == "unchanged, grown"
+}
+
+test "only the line that a tip has reached has possibly joined it" {
+  lines: List<Str> = ["c1: 100,100 160,100", "c2: 131,100 134,109"]
+  crack = "c3: 110,100 110,130 130,130 130,102"
+  expect outcome(lines + [crack], lines + ["{crack} 130,100"])
+    == "possibly joined, unchanged, possibly joined, gap at 130.0 in [0, 2]"
+}
+
+test "two tips that close side by side are each listed" {
+  comb = "c1: 110,100 110,104 130,104 130,101 130,104 132,104 132,101"
+  line = "c2: 100,100 160,100"
+  expect outcome([comb, line], [comb.replace(",101", ",100"), line])
+    == "possibly joined, possibly joined, gap at 130.0 in [0, 1], gap at 132.0 in [0, 1]"
+}
+
+test "a twig that leans over its own crack has no gap to close, however shakily it's drawn" {
+  x = each(132, 134, 136)
+  twig = "c2: 130,100 {x},102"
+  shaky = "k2: 130,100.3 {x},101.6"
+  expect outcome(["c1: 100,100 160,100", twig], ["k1: 100,100.3 160,100.3", shaky])
+    == "unchanged, unchanged"
+}

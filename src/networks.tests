@@ -1,11 +1,13 @@
 // Tries networks of cracks. Each map cuts them into chains in its own way, and may run a chain
 // through a junction, or around a corner there.
 import random { Rng }
+import ./bridges
 import ./comparison { compare }
 import ./geometry { Point, distance, point }
 import ./loan { Loan }
 import ./map_file { Crack, MapFile }
 import ./microscope
+import ./neighbors { Neighbors }
 import ./paintings { in_frame }
 import ./photographs { View, direction }
 import ./segments { Segment }
@@ -145,4 +147,14 @@ test "a gap that closes at a tip is listed, however it's cut and whatever is dra
   expect not listed.is_empty()
   expect listed.all(at => distance(at, gap.middle()) < 3.0 * margin)
   if hairlines.is_empty() { expect listed.size == 1 }
+}
+
+test "one that's still open has no bridge, even if the tip has come nearer" (seed: u32) {
+  var rng = random.new(seed)
+  Broken { lines, gap } = broken(edit rng)
+  tip = if rng.chance(0.5) { gap.to } else { gap.from.mix(gap.to, 0.4 / gap.length()) }
+  after = lines.map(line => if line.from == gap.to { Segment { ..line, from: tip } } else { line })
+  loan = placed(edit rng, in_chains(edit rng, lines), in_chains(edit rng, after))
+  expect bridges.find(loan, Neighbors(loan.before, loan.tolerance), 0.25).is_empty()
+  expect gaps_listed(edit rng, lines, lines, 0.0).is_empty()
 }

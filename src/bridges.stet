@@ -1,0 +1,191 @@
+// Finds the tips that the second map connects to a line that they stopped short of. It only looks
+// at the cracks around each tip, so neither the chains nor the pairing make any difference.
+import ./geometry { Point, distance }
+import ./loan { Loan }
+import ./neighbors { Neighbors }
+import ./segments { Segment }
+import ./shapes { touching }
+import ./spans
+import ./tips { Tip }
+import ./trails { Trails }
+
+// A length of the first map's damage, and the feature that it's part of.
+pub data Stretch { feature: Size, line: Segment }
+
+// A gap has a bank at each end, which is the old damage around that end.
+pub data Bridge {
+  gap: Segment,
+  earlier: List<Stretch>,  // the bank that comes first on the first map
+  later: List<Stretch>,
+  drawn_by: List<Size>,  // the second map's features
+}
+
+// How many margins each map is followed from a gap, along its cracks. Banks that are connected
+// within twice this far have no gap, so the first is well under half the limit of ten margins: a
+// walk cuts corners. The second is for a tip that carries on at a slant.
+const bank_lengths = [3.0, 5.0]
+
+// These are in margins too.
+const stride = 0.5
+const length_allowance = 1.5  // how much longer a bank may be than its redrawing
+const surroundings = 11.0     // No walk gets further than this from its tip.
+
+// The second map's cracks meet if they're within `meeting_reach` millimeters.
+pub fn find(loan: Loan, neighbors: Neighbors, meeting_reach: F64) -> List<Bridge> {
+  changed = tips.find(loan).filter(tip => has_changed(tip, loan, meeting_reach))
+  if changed.is_empty() { return [] }
+  maps = Maps(changed.map(tip => tip.at), loan, meeting_reach)
+  changed.flat_map(tip => maps.bridges_at(tip, neighbors))
+}
+
+// Whether the second map has anything by a tip that's as clear of old cracks as a bridge must be.
+fn has_changed(tip: Tip, loan: Loan, meeting_reach: F64) -> Bool {
+  width = tip.feet.map(foot => distance(foot, tip.at)).min() else panic("a tip has feet")
+  clearance = min((width - meeting_reach) / 2.0 - touching, loan.tolerance)
+  (place, radius) = (Segment { from: tip.at, to: tip.at }, loan.margin + loan.tolerance)
+  loan.after.contacts(place, radius, :crack).any(contact => {
+    crack = loan.after.shape(contact.index)
+    crack.edges_near(tip.at, radius).any(index => {
+      line = crack.edges[index].part(crack.edges[index].near(place, radius) else return false)
+      near = loan.before.contacts(line, clearance, :crack)
+      not spans.gaps(near.flat_map(each => each.spans)).is_empty()
+    })
+  })
+}
+
+data Maps {
+  first: Trails,
+  second: Trails,
+  // For each step of the first, the second's nearest step, and then any within the tolerance.
+  redrawings: List<List<Size>>,
+  tolerance: F64,
+  margin: F64,
+}
+
+fn Maps.new(places: [Point], loan: Loan, meeting_reach: F64) -> Maps {
+  (radius, longest) = (surroundings * loan.margin, stride * loan.margin)
+  first = Trails(loan.before, places, radius, longest, loan.tolerance)
+  second = Trails(loan.after, places, radius, longest, meeting_reach)
+  redrawings = first.steps.map(step => {
+    found =
+      second.nearest(step.middle, loan.tolerance) else second.nearest(step.middle, loan.margin)
+    (nearest, _) = found else return List<Size>()
+    [nearest] + second.near(step.middle, loan.tolerance)
+  })
+
+  Maps { first, second, redrawings, tolerance: loan.tolerance, margin: loan.margin }
+}
+
+fn Maps.bridges_at(self, tip: Tip, neighbors: Neighbors) -> List<Bridge> {
+  var gaps = tip.feet.map(foot => Segment { from: tip.at, to: foot })
+  for margins in bank_lengths {
+    length = margins * @margin
+    connected = @first.walk(tip.at, 2.0 * length)
+    gaps.retain(gap => not @is_on(gap.to, connected))
+    if gaps.is_empty() { break }
+    found = @bridges_over(gaps, length, neighbors)
+    if not found.is_empty() { return found }
+  }
+
+  []
+}
+
+// The gaps all start from one tip. Lines that are connected near it are one bank, with one gap.
+fn Maps.bridges_over(self, gaps: [Segment], length: F64, neighbors: Neighbors) -> List<Bridge> {
+  own = @first.walk(gaps[0].from, length)
+  pieces = @pieces_near(gaps[0].from, length).filter(piece => @redraws(piece, own))
+
+  // A piece may get this far by the old cracks alone, so that's no part of the other bank.
+  behind = @first.walk(gaps[0].from, length + length_allowance * @margin)
+  var tried = Set<Size>(), found = List<Bridge>()
+  for gap in gaps.sorted_by(gap => @rank(gap)) {
+    if @is_on(gap.to, tried) { continue }
+    other = @first.walk(gap.to, length).difference(behind)
+    tried.add_all(other)
+    bridge = pieces.first_where(piece => {
+      @redraws(piece, other) and not @may_be_one_crack(piece, own.keys() + other.keys())
+    }) else continue
+
+    var banks = [@side(gap.from, own, neighbors), @side(gap.to, other, neighbors)]
+    if @order(gap.to, neighbors) < @order(gap.from, neighbors) { banks.reverse() }
+    found.push(Bridge {
+      gap,
+      earlier: banks[0],
+      later: banks[1],
+      drawn_by: bridge.steps.map(step => @second.steps[step].feature),
+    })
+  }
+
+  found
+}
+
+fn Maps.is_on(self, at: Point, steps: Set<Size>) -> Bool {
+  @first.near(at, touching).any(step => steps.has(step))
+}
+
+// The narrowest gap comes first, unless the second map draws over another one more closely.
+fn Maps.rank(self, gap: Segment) -> F64 {
+  [at_tip, at_middle] = [gap.from, gap.middle()].map(at => {
+    @second.nearest(at, @tolerance)?.1 else @tolerance
+  }) else panic("there are two")
+
+  max(at_middle - at_tip, 0.0) + gap.length() / 10.0
+}
+
+// All that the second map connects to one point, within this length along its cracks.
+data Piece { middle: Point, length: F64, steps: Set<Size> }
+
+fn Maps.pieces_near(self, tip: Point, length: F64) -> List<Piece> {
+  var pieces = List<Piece>(), tried = Set<Size>()
+  for step in @second.near(tip, @margin) {
+    if tried.has(step) { continue }
+    middle = @second.steps[step].middle
+    tried.add_all(@second.walk(middle, stride * @margin))
+    pieces.push(Piece { middle, length, steps: @second.walk(middle, length) })
+  }
+
+  pieces
+}
+
+// Whether a piece runs along more of a bank than it could by only coming near it. A bank may be too
+// short for that, so it's also enough to be the nearest thing to half of it.
+fn Maps.redraws(self, piece: Piece, bank: Set<Size>) -> Bool {
+  along = bank.keys().filter(step => @redrawings[step].any(it => piece.steps.has(it)))
+  nearest = along.filter(step => piece.steps.has(@redrawings[step][0]))
+  @length_of(along) >= @tolerance + @margin
+    or (not nearest.is_empty() and @length_of(nearest) >= @length_of(bank.keys()) / 2.0)
+}
+
+fn Maps.length_of(self, steps: [Size]) -> F64 { steps.sum(step => @first.steps[step].length) }
+
+// Whether all that a piece draws of the banks could be old damage that was already connected, and
+// has only been drawn out of place. That may be by as much as the margin, unless all the old damage
+// around it is still drawn within the tolerance.
+fn Maps.may_be_one_crack(self, piece: Piece, banks: [Size]) -> Bool {
+  is_in_place = @first.near(piece.middle, piece.length + @margin).all(step => {
+    @second.cover(@first.lines.shapes[step], @tolerance, _ => true)
+  })
+
+  slip = if is_in_place { @tolerance } else { @margin }
+  drawn = banks.flat_map(step => @redrawings[step]).filter(step => piece.steps.has(step))
+  @first.near(piece.middle, slip).any(start => {
+    crack = @first.walk(@first.steps[start].middle, piece.length + length_allowance * @margin)
+    drawn.all(step => @first.cover(@second.lines.shapes[step], slip, it => crack.has(it)))
+  })
+}
+
+// Leaves out the other cracks that branch off near the end of a gap, since they aren't its side.
+fn Maps.side(self, end: Point, bank: Set<Size>, neighbors: Neighbors) -> List<Stretch> {
+  strands = @first.near(end, touching).map(step => neighbors.strand_of[@first.steps[step].feature])
+  bank.keys().sorted().flat_map(step => {
+    feature = @first.steps[step].feature
+    if not strands.has(neighbors.strand_of[feature]) { return [] }
+    @first.lines.shapes[step].edges.map(line => Stretch { feature, line })
+  })
+}
+
+// This only goes by the end of a gap, so that two tips that face each other agree.
+fn Maps.order(self, end: Point, neighbors: Neighbors) -> (Size, Size) {
+  step = @first.near(end, touching).first() else panic("a gap ends on a crack")
+  (neighbors.strand_of[@first.steps[step].feature], step)
+}
