@@ -1,5 +1,5 @@
 import ./map_file { Region }
-import ./sketch { half_examined, loan_of, map, positions }
+import ./sketch { half_examined, loan_of, map, portrait, positions }
 
 fn section(loan: Loan, title: Str) -> Text {
   whole = write(loan, comparison.compare(loan))
@@ -91,4 +91,26 @@ test "a place near the edges is printed to the nearest tenth, with a sign only i
 fn in_tenths(hundredths: Int) -> Text {
   tenths = (hundredths + 5).floor_div(10)
   "{if tenths < 0 { "-" } else { "" }}0.{tenths.abs()}"
+}
+
+test "a region that damage only touches shows nothing" {
+  after = portrait([
+    "K1: 200,100 230,100",
+    "K2: 199.98,400 225,400",
+    "K3: 200,600 200,620",
+    "m1: 400,600 410,600 410,609.6 400,609.6",
+  ])
+  expect section(Loan(portrait([]), after), "GROWTH BY REGION") == """
+    Region         Crack growth  Loss growth  Unknown cracks  Unknown losses
+    top left                  -            -               -               -
+    top center          30.0 mm            -               -               -
+    top right                 -            -               -               -
+    middle left         <0.1 mm            -               -               -
+    center              25.0 mm            -               -               -
+    middle right              -            -               -               -
+    bottom left         20.0 mm            -               -               -
+    bottom center             -            -               -               -
+    bottom right              -     96.0 mm²               -               -
+    Total               75.0 mm     96.0 mm²               -               -
+    """
 }
