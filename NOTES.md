@@ -53,6 +53,7 @@ In these notes, the stated tolerance is the larger of those that the maps state,
 - A speck is never growth, but it's listed for the microscope. That's a feature whose points are all closer together than the tolerance, counting those of any features of its kind that it's drawn in contact with or that count as one chain with it, directly or through others.
 - A loss's growth or doubtful part is measured in rows a quarter of a tolerance wide, or 1/4096 of its height if that's more. So its area is approximate, and a part inside the outline that's thinner than a row can be missed.
 - An outline that crosses itself encloses all that it winds around.
+- A region that damage only touches, to within two millionths of a millimeter, shows "-". A crack along a border goes to the first region that has that border, and so does a loss with no area that lies wholly along one.
 - Where regions overlap, the first one listed counts. What's in none is "(elsewhere)". The second map's `canvas` and `regions` aren't used.
 - Changes that are within the tolerance of each other are one place for the microscope. Its list goes: joins, growth, new damage, doubtful parts, narrow gaps, unknown, displaced, specks, not found, not rechecked. Within each, losses come before cracks, and larger before smaller.
 - A map is refused for an unknown field, or an id, mark or region name that's repeated, blank or holds a control character. Names that read like the report's own words aren't refused, so a region named "Total" or "(elsewhere)", or an id such as "(none)" or "c1, c2", makes a row ambiguous.

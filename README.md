@@ -127,6 +127,7 @@ The proofs take these on trust:
 - finding which parts of a line are near damage, unexamined or in a region
 - which features are paired or carry on from others, and which are specks or displaced
 - which growth is a join, and which narrow gaps have closed
+- which regions are only touched by their parts, and so show "-"
 - every amount, with the taking out of its overlaps, and the position given for a place
 - the text of the report, including "on request" and the marks that it says are left out.
 
@@ -144,5 +145,5 @@ All the rest is only tested, on fixed cases and on random paintings:
 - **Pairing.** Each feature is in a finding with its own redrawing, if that's within the tolerance of it once aligned. A crack that has grown is with what it has grown into, if the old part is drawn exactly and no other crack looks just like it. Misdrawn marks can put either further off, and then it may be paired with a neighbor that it matches better.
 - **Extensions.** Where many ends crowd together, a finding takes in just the chains that carry on from it, and none of those is called new. A straight extension gets the verdict and the places that it would as one chain with the old crack.
 - **Joins and narrow gaps.** In a row of cracks, each gap that has closed is listed once and no other is, wherever either map cuts its chains. Cracks side by side are listed at each bridge between them, and a loss joins another just if it grows to within the margin. Where the margin is wider than printed, growth only joins what's within the one that it was measured by. In a network or a ring, a gap that closes at a tip is listed, however the maps cut their chains and whatever is drawn beside it. An exact redrawing of a network is unchanged, however it's cut. Any other is only "possibly joined" if it has features meet that were apart, and rows of short cracks that stay apart never are, even with misdrawn marks. [NOTES.md](NOTES.md) says where the cuts can still matter.
-- **The printed report.** Each region's amounts and the totals agree with plain geometry, each finding and place has its row and each place its region, and every feature is named once. Where chains are retraced and outlines overlap, the amounts of findings, places, regions and totals agree with the steps and squares that are covered on a grid, and totals with the exact area that triangles cover.
+- **The printed report.** Each region's amounts and the totals agree with plain geometry, each finding and place has its row and each place its region, and every feature is named once. Where damage meets borders, a region shows an amount just if it has some length or area of it. Where chains are retraced and outlines overlap, the amounts of findings, places, regions and totals agree with the steps and squares that are covered on a grid, and totals with the exact area that triangles cover.
 - **Size.** A script checks every finding of a painting with 22,500 of them, which takes the program about 5 seconds and 400 MB. A wide margin takes longer on dense damage: about 30 seconds for that painting at a margin of 25 mm, which is about what `--tolerance 10` gives. So does an outline that zigzags far more finely than the tolerance: about 13 seconds for a loss of 16,000 such points, against 1 for a smooth one. Overlapping losses add to the time: about 10 seconds for one outline that's drawn around 3,600 earlier ones. A looser fit takes longer with many marks, above all for damage off the canvas: another script has 100 marks and 10,000 cracks, and takes about 4 seconds, or 40 with 1,000 marks.

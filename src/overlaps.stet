@@ -30,7 +30,7 @@ pub fn lines_once(strokes: [Stroke]) -> List<Stroke> {
 }
 
 // Returns the part of a line that the other runs along. Lines that cross or only meet have none.
-fn retraced(line: Segment, other: Segment) -> Span? {
+pub fn retraced(line: Segment, other: Segment) -> Span? {
   // The longer one has the more reliable direction.
   (shorter, longer) = if line.length() < other.length() { (line, other) } else { (other, line) }
   if shorter.length() <= touching { return none }

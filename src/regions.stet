@@ -6,7 +6,7 @@ import ./shapes { Contact, Layer, Shape, Stroke, are_in_order, touching }
 import ./spans { Span, depth }
 
 // There's one more name than there are outlines. The last is for whatever lies in none of them.
-pub type Regions { pub readonly names: List<Text>, outlines: Layer }
+pub type Regions { pub readonly names: List<Text>, pub readonly outlines: Layer }
 
 pub fn Regions.new(take names: List<Text>, take outlines: Layer) -> Regions {
   require names.size == outlines.shapes.size

@@ -6,6 +6,7 @@ import ./comparison { Comparison, Finding }
 import ./loan { Kind, Loan, is_over }
 import ./microscope
 import ./shapes { Stroke }
+import ./touches
 import ./verdicts { Verdict }
 
 const nothing = "-"
@@ -87,7 +88,7 @@ fn by_region(loan: Loan, all: [Finding]) -> Text {
   for each in columns {
     headings.push(each.heading)
     totals.push(amount(each.kind, each.strokes))
-    for index, strokes in loan.regions.sort_out(each.strokes) {
+    for index, strokes in touches.sort_out(loan.regions, each.kind, each.strokes) {
       rows[index].push(amount(each.kind, strokes))
     }
   }
