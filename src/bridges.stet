@@ -58,6 +58,7 @@ data Maps {
   second: Trails,
   // For each step of the first, the second's nearest step, and then any within the tolerance.
   redrawings: List<List<Size>>,
+  slips: List<F64>,  // how far each strays from the second map's cracks, up to the margin
   tolerance: F64,
   margin: F64,
 }
@@ -67,13 +68,21 @@ fn Maps.new(places: [Point], loan: Loan, meeting_reach: F64) -> Maps {
   first = Trails(loan.before, places, radius, longest, loan.tolerance)
   second = Trails(loan.after, places, radius, longest, meeting_reach)
   redrawings = first.steps.map(step => {
-    found =
-      second.nearest(step.middle, loan.tolerance) else second.nearest(step.middle, loan.margin)
-    (nearest, _) = found else return List<Size>()
+    (nearest, _) = redrawing_of(step.middle, second, loan) else return List<Size>()
     [nearest] + second.near(step.middle, loan.tolerance)
   })
 
-  Maps { first, second, redrawings, tolerance: loan.tolerance, margin: loan.margin }
+  slips = List.filled_by(first.steps.size, step => {
+    each = first.samples(step).map(at => redrawing_of(at, second, loan)?.1 else loan.margin)
+    each.max() else panic("a step has samples")
+  })
+
+  Maps { first, second, redrawings, slips, tolerance: loan.tolerance, margin: loan.margin }
+}
+
+// The first search is much quicker where the margin is wide, and nearly always enough.
+fn redrawing_of(at: Point, second: Trails, loan: Loan) -> (Size, F64)? {
+  second.nearest(at, loan.tolerance) else second.nearest(at, loan.margin)
 }
 
 fn Maps.bridges_at(self, tip: Tip, neighbors: Neighbors) -> List<Bridge> {
@@ -159,18 +168,17 @@ fn Maps.redraws(self, piece: Piece, bank: Set<Size>) -> Bool {
 fn Maps.length_of(self, steps: [Size]) -> F64 { steps.sum(step => @first.steps[step].length) }
 
 // Whether all that a piece draws of the banks could be old damage that was already connected, and
-// has only been drawn out of place. That may be by as much as the margin, unless all the old damage
-// around it is still drawn within the tolerance.
+// has only been drawn out of place. That may be by up to twice as much as the old damage around it
+// seems to be, since a crack's neighbor may have landed nearer to it than its own redrawing has.
 fn Maps.may_be_one_crack(self, piece: Piece, banks: [Size]) -> Bool {
-  is_in_place = @first.near(piece.middle, piece.length + @margin).all(step => {
-    @second.cover(@first.lines.shapes[step], @tolerance, _ => true)
-  })
-
-  slip = if is_in_place { @tolerance } else { @margin }
-  drawn = banks.flat_map(step => @redrawings[step]).filter(step => piece.steps.has(step))
+  around = @first.near(piece.middle, piece.length + @margin)
+  seen = around.map(step => @slips[step]).max() else panic("a piece is near its tip")
+  slip = min(max(2.0 * seen, @tolerance), @margin)
+  drawn = Set.of(banks.flat_map(step => @redrawings[step])).intersection(piece.steps)
+  sources = drawn.keys().flat_map(step => @second.samples(step)).map(at => @first.near(at, slip))
   @first.near(piece.middle, slip).any(start => {
     crack = @first.walk(@first.steps[start].middle, piece.length + length_allowance * @margin)
-    drawn.all(step => @first.cover(@second.lines.shapes[step], slip, it => crack.has(it)))
+    sources.all(steps => steps.any(step => crack.has(step)))
   })
 }
 
@@ -187,5 +195,6 @@ fn Maps.side(self, end: Point, bank: Set<Size>, neighbors: Neighbors) -> List<St
 // This only goes by the end of a gap, so that two tips that face each other agree.
 fn Maps.order(self, end: Point, neighbors: Neighbors) -> (Size, Size) {
   step = @first.near(end, touching).first() else panic("a gap ends on a crack")
-  (neighbors.strand_of[@first.steps[step].feature], step)
+  earliest = @first.walk(end, bank_lengths[0] * @margin).keys().min() else panic("it has that step")
+  (neighbors.strand_of[@first.steps[step].feature], earliest)
 }

@@ -162,7 +162,13 @@ test "no option makes an unchanged painting show growth, or unexamined damage ne
 
 // Short cracks in rows, which are too far apart for any redrawing within the tolerance to make them
 // meet. Where the marks huddle, one may well land nearer to its neighbor than to its own place.
-test "an unchanged painting has no joins, even possible ones" (seed: u32) {
+test "an unchanged painting has no joins, even possible ones" (seed: u32) { expect_no_joins(seed) }
+
+test "even where one crack lands along its neighbor, or across the gap to it" {
+  expect_no_joins(each(700772979, 4064270685, 1040354575))
+}
+
+fn expect_no_joins(seed: u32) {
   var rng = random.new(seed)
   var before = marked(edit rng)
   origin = point(150.0, 200.0) + point(300.0 * rng.float(), 400.0 * rng.float())

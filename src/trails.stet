@@ -5,7 +5,6 @@ import ./geometry { Point, distance }
 import ./loan { Survey }
 import ./segments { Segment }
 import ./shapes { Layer, Shape, touching }
-import ./spans
 
 pub data Step { feature: Size, middle: Point, length: F64 }
 
@@ -70,12 +69,9 @@ pub fn Trails.nearest(self, at: Point, reach: F64) -> (Size, F64)? {
   found.min_by(each => each.1)
 }
 
-// Whether all of a shape is within `reach` of the steps that count.
-pub fn Trails.cover(self, shape: Shape, reach: F64, counts: fn(Size) -> Bool) -> Bool {
-  shape.edges.all(edge => {
-    contacts = @lines.contacts(edge, reach).filter(contact => counts(contact.index))
-    spans.gaps(contacts.flat_map(contact => contact.spans)).is_empty()
-  })
+// Returns a step's ends and its middle, which speak for all of it, since it's short.
+pub fn Trails.samples(self, step: Size) -> List<Point> {
+  @lines.shapes[step].ends() + [@steps[step].middle]
 }
 
 // Returns the steps that are at a point on a crack, or up to `length` from it along the cracks.
