@@ -177,3 +177,21 @@ test "a twig that leans over its own crack has no gap to close, however shakily 
   expect outcome(["c1: 100,100 160,100", twig], ["k1: 100,100.3 160,100.3", shaky])
     == "unchanged, unchanged"
 }
+
+// k2 draws c2's tip, but is mostly c3. So of the two chains beside the gap, only k1 is paired with
+// either of its sides.
+test "a gap that's still open isn't listed, wherever the chain on one side of it runs on to" {
+  before: List<Str> = [
+    "c1: 100,100 120,100",
+    "c2: 121,100 150,100 150,80 100,80 100,97",
+    "c3: 124,100 124,130",
+    "c4: 90,97 100,97 100,100 90,100",
+  ]
+  after: List<Str> = [
+    "k1: 120,100.2 100,100.2 100,80 150,80 150,100.2 124,100.2",
+    "k2: 121,100.2 124,100.2 124,130",
+    "k3: 90,97 100,97",
+    "k4: 100,100.2 90,100.2",
+  ]
+  expect outcome(before, after) == "unchanged, unchanged, unchanged"
+}
