@@ -157,6 +157,27 @@ fn has_closed(
   }
 
   second.count_bodies(later.keys()) < earlier.size
+    and second.count_bodies(later.keys() + drawn_elsewhere(gap, bodies, drawn, loan)) < earlier.size
+}
+
+// A crack's side may only be redrawn by a chain that's mostly somewhere else, and so isn't in the
+// site. This returns one for each such side.
+fn drawn_elsewhere(
+  gap: [Side],
+  bodies: Map<Size, Size>,
+  drawn: Set<Size>,
+  loan: Loan,
+) -> List<Size> {
+  var by_body = Map<Size, List<Size>>()
+  for side in gap {
+    if loan.before.kind(side.feature) is :loss { continue }
+    at = side.stroke.line.middle()
+    for contact in loan.after.contacts(Segment { from: at, to: at }, loan.tolerance, :crack) {
+      by_body.get_or_insert(bodies[side.feature], []).push(contact.index)
+    }
+  }
+
+  by_body.filter_map((_, chains) => if chains.any(it => drawn.has(it)) { none } else { chains[0] })
 }
 
 // A crossing stands clear of old damage by one of these fractions of the tolerance. The narrowest

@@ -188,7 +188,7 @@ test "a gap that's still open isn't listed, wherever the chain on one side of it
     "c4: 90,97 100,97 100,100 90,100",
   ]
   after: List<Str> = [
-    "k1: 120,100.2 100,100.2 100,80 150,80 150,100.2 124,100.2",
+    "k1: 120,100.2 100,100.2 100,80 150,80 150,100.2 124.4,100.2",
     "k2: 121,100.2 124,100.2 124,130",
     "k3: 90,97 100,97",
     "k4: 100,100.2 90,100.2",
