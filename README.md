@@ -98,9 +98,13 @@ Every amount counts a place once, however many outlines cover it or chains retra
 | doubtful | None of those, but some of it is further from all old damage of its kind than the tolerance that allows for the alignment. That may be growth or the drawing, so it's listed for the microscope, and adds nothing to any region. |
 | unchanged | None of those. |
 
-There are two limits to these:
+These have some limits:
 - A finding can be "unchanged", and not listed, though the second map leaves out a twig within the margin of its crack, or a stretch of the crack that runs within the margin of a loss.
 - An extension that's drawn as its own chain is "new" if the old crack's redrawing is drawn twice, or ends in a chain no longer than half the stated tolerance.
+- An exact tie, such as two ends that are just half the tolerance apart, may be judged either way in other coordinates.
+- A map's order may decide which of two close cracks has grown.
+- Swapping names among symmetric marks can mirror a map unnoticed. Old damage then reads as "not found" and "new".
+- A region that the second survey didn't examine shows "-", just as a sound one does.
 
 [NOTES.md](NOTES.md) has the finer rules.
 
@@ -138,7 +142,7 @@ It's also proved that the advice only tries an option with the same `--tolerance
 Checked on every run: the marks fit to within the tolerance, as a root mean square, and the widest margin that a looser fit works out for the canvas is at most 20 times the stated tolerance.
 
 All the rest is only tested, on fixed cases and on random paintings:
-- **Geometry.** Against separate, plain geometry, growth is never within the margin or outside the examined area, other damage isn't missed, what's beyond the tolerance is listed, and a crack that isn't redrawn is only inside a loss if it's within the tolerance of losses. A point is unexamined just if it's within the margin of a place that wasn't looked at, as [NOTES.md](NOTES.md) has it for the canvas's edge. Neither map's coordinates make a difference, and unless a crack is displaced, nor do the second map's cuts to the amount of growth, or its drawing everything twice.
+- **Geometry.** Against separate, plain geometry, growth is never within the margin or outside the examined area, other damage isn't missed, what's beyond the tolerance is listed, and a crack that isn't redrawn is only inside a loss if it's within the tolerance of losses. A point is unexamined just if it's within the margin of a place that wasn't looked at, as [NOTES.md](NOTES.md) has it for the canvas's edge. Ties aside, neither map's coordinates make a difference, and unless a crack is displaced, nor do the second map's cuts to the amount of growth, or its drawing everything twice.
 - **The margin.** With misdrawn marks, placed anywhere, an unchanged painting shows no growth, on the canvas or off it, and damage where the first survey didn't look is unknown. The warning is printed just when it's due.
 - **Looser fits.** Each undoes any distortion of its kind, and no small change brings the marks closer. Shifts and gains agree with fitting the marks again, and the largest with a grid of places. With one wrong mark, and the rest misdrawn in the worst directions, an unchanged painting shows no growth, and unexamined damage is unknown. Stretching or tilting the second map only changes the Scale line, and leaving a mark out only adds its line to the report of maps without it. On the canvas, a crack is never taken for another that's over 20 tolerances away. The refusals and the advice are tested on fixed cases.
 - **A requested tolerance.** Under every fit, with or without a mark left out, it gives the same report, refusal or advice as maps that state it, but for the words "on request", if the maps themselves state none that's coarser. With a drawing that's within the maps' tolerance, no option makes an unchanged painting show growth, or damage under a label new.
@@ -146,4 +150,4 @@ All the rest is only tested, on fixed cases and on random paintings:
 - **Extensions.** Where many ends crowd together, a finding takes in just the chains that carry on from it, and none of those is called new. A straight extension gets the verdict and the places that it would as one chain with the old crack.
 - **Joins and narrow gaps.** In a row of cracks, each gap that has closed is listed once and no other is, wherever either map cuts its chains. Cracks side by side are listed at each bridge between them, and a loss joins another just if it grows to within the margin. Where the margin is wider than printed, growth only joins what's within the one that it was measured by. In a network or a ring, a gap that closes at a tip is listed, however the maps cut their chains and whatever is drawn beside it. An exact redrawing of a network is unchanged, however it's cut. Any other is only "possibly joined" if it has features meet that were apart, and rows of short cracks that stay apart never are, even with misdrawn marks. [NOTES.md](NOTES.md) says where the cuts can still matter.
 - **The printed report.** Each region's amounts and the totals agree with plain geometry, each finding and place has its row and each place its region, and every feature is named once. Where damage meets borders, a region shows an amount just if it has some length or area of it. Where chains are retraced and outlines overlap, the amounts of findings, places, regions and totals agree with the steps and squares that are covered on a grid, and totals with the exact area that triangles cover.
-- **Size.** A script checks every finding of a painting with 22,500 of them, which takes the program about 5 seconds and 400 MB. A wide margin takes longer on dense damage: about 30 seconds for that painting at a margin of 25 mm, which is about what `--tolerance 10` gives. So does an outline that zigzags far more finely than the tolerance: about 13 seconds for a loss of 16,000 such points, against 1 for a smooth one. Overlapping losses add to the time: about 10 seconds for one outline that's drawn around 3,600 earlier ones. A looser fit takes longer with many marks, above all for damage off the canvas: another script has 100 marks and 10,000 cracks, and takes about 4 seconds, or 40 with 1,000 marks.
+- **Size.** A script checks every finding of a painting with 22,500 of them, which takes the program about 6 seconds and 550 MB. A wide margin takes longer on dense damage: about 40 seconds for that painting at a margin of 25 mm, which is about what `--tolerance 10` gives. So does an outline that zigzags far more finely than the tolerance: about 13 seconds for a loss of 16,000 such points, against 1 for a smooth one. Overlapping losses add to the time: about 10 seconds for one outline that's drawn around 3,600 earlier ones. A looser fit takes longer with many marks, above all for damage off the canvas: another script has 100 marks and 10,000 cracks, and takes about 4 seconds, or 40 with 1,000 marks. A third checks that just the closed gaps are listed in a network of 10,000 cells, which takes about 2 seconds.
