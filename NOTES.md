@@ -23,7 +23,7 @@ In these notes, the stated tolerance is the larger of those that the maps state,
 15. Asking for the tolerance that already applies only changes "as stated" to "on request". Asking for a coarser one gives what maps that stated it would, with the same change. Asking for a finer one is refused.
 16. A looser fit never uses a margin of over 20 stated tolerances on the canvas.
 17. An exact redrawing is never "possibly joined", however it's cut into chains.
-18. If a crack's tip stops short of a line by more than the tolerance that allows for the alignment, and by at most two margins, and the second map connects them there, the narrow gap is listed. That holds however either map cuts its chains, whatever else the second draws beside it, and even if both sides are one chain. As a limit, it may go unlisted if the first map already connects the sides within ten margins, measured along its cracks, which connect wherever they're within the tolerance of each other.
+18. If a crack's tip stops short of a line by more than the tolerance that allows for the alignment, and by at most two margins, and the second map connects them there, the narrow gap is listed. That holds however either map cuts its chains, whatever else the second draws beside it, and even if both sides are one chain. As a limit, it may go unlisted if the first map already connects the sides within ten margins, measured along its cracks, which connect wherever they're within the tolerance of each other. It can also be missed if the second map is drawn out of place, and one old crack, such as one that runs just beside the gap, could account for all that's drawn there.
 
 ## Other rules
 - The stated tolerance bounds the difference between the two drawings, so two that are stated aren't added.
@@ -46,8 +46,8 @@ In these notes, the stated tolerance is the larger of those that the maps state,
 - On the second map, an unpaired chain carries on from a paired one if an end of each is within half the stated tolerance of the other's, and no other paired chain ends that close to the unpaired one's end. It then belongs to that chain's finding, as do unpaired chains that meet it end to end, as closely, and so on. If they carry on from several findings, those become one. A displaced crack takes no extension, and a chain that meets an old crack's side stays apart.
 - A finding with an extension is judged as if that were drawn as one chain with it, for specks and joins too. But what's left undrawn between the ends adds to no amount.
 - Growth joins old features if it comes within the margin of two that didn't touch, where features touch if they're within the tolerance of each other. Two chains that end at the very same point, where no third one ends, count as one crack here. The margin is the one that the growth was measured by, so a wider one off the canvas only counts for growth off the canvas. A feature that's only met by another's growth keeps its own verdict, and is listed with the join under the microscope.
-- A gap is too narrow to show growth if it's at most two margins wide. It has possibly closed if the second map draws the damage along its two sides as one piece, or as pieces that meet, which means within half the stated tolerance, even by a slip of the hand. Something that it draws within the margin of a side also has to be over a quarter of the tolerance from all old damage of its kind. As a limit, slips that large can still list a gap that never was, where a network's junctions are within about three margins of each other and the maps cut it differently, or one that's still open, where the second map's chains along its sides meet further on. The findings on both sides are then "possibly joined", and share a place under the microscope. Along a long gap, there's one wherever the second map draws something between the sides, clear of old damage by the tolerance, or failing that by a half or a quarter of it.
-- A tip is a point that every crack leaves the same way, to within about 25 degrees, so a chain may end there or turn back. The second map connects it "there" if it runs from the tip to the line within about five margins. The place is on whichever side comes first in the first map, and cracks that only branch off near the gap keep their own verdicts. As a limit, if the second map is drawn out of place, a gap can be missed where one old crack, such as one that runs just beside it, could account for all that's drawn there.
+- A gap is too narrow to show growth if it's at most two margins wide. It has possibly closed if the second map draws the damage along its two sides as one piece, or as pieces that meet, which means within half the stated tolerance, even by a slip of the hand. Something that it draws within the margin of a side also has to be over a quarter of the tolerance from all old damage of its kind. The findings on both sides are then "possibly joined", and share a place under the microscope. Along a long gap, there's one wherever the second map draws something between the sides, clear of old damage by the tolerance, or failing that by a half or a quarter of it. As a limit, slips of over a quarter of the tolerance can still list a gap that never was, where a network's junctions are within about three margins of each other and the maps cut it differently, or one that's still open, where the second map's chains along its sides meet further on.
+- A tip is a point that every crack leaves the same way, to within about 25 degrees, so a chain may end there or turn back. The second map connects it "there" if it runs from the tip to the line within about five margins. The place is on whichever side comes first in the first map, and cracks that only branch off near the gap keep their own verdicts.
 - A feature is displaced, and has no growth, only if each map shows a part that the other lacks. So a straight crack that has lost about as much at one end as it gained at the other is displaced.
 - The cuts between chains matter in three ways. Displacement is judged chain by chain, so a displaced crack that's drawn as two chains can count as growth. A cut exactly where a third chain ends makes a branch point, and the pieces then count as separate cracks for joins. And where other cracks lie within the margin, a short piece may be paired with one of those, which can add a narrow gap, or hide one that isn't at a tip.
 - A speck is never growth, but it's listed for the microscope. That's a feature whose points are all closer together than the tolerance, counting those of any features of its kind that it's drawn in contact with or that count as one chain with it, directly or through others.

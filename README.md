@@ -101,6 +101,7 @@ Every amount counts a place once, however many outlines cover it or chains retra
 These have some limits:
 - A finding can be "unchanged", and not listed, though the second map leaves out a twig within the margin of its crack, or a stretch of the crack that runs within the margin of a loss.
 - An extension that's drawn as its own chain is "new" if the old crack's redrawing is drawn twice, or ends in a chain no longer than half the stated tolerance.
+- Where cracks run within a margin of each other, slips of the hand can hide a closed gap or list an open one.
 - An exact tie, such as two ends that are just half the tolerance apart, may be judged either way in other coordinates.
 - A map's order may decide which of two close cracks has grown.
 - Swapping names among symmetric marks can mirror a map unnoticed. Old damage then reads as "not found" and "new".
