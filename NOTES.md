@@ -1,13 +1,13 @@
 # Notes
 
 ## Open questions about the spec
-Should damage just off the canvas ever be "new"? Up to a margin over the edge, it counts as being on the canvas, as it always has. A coarser `--tolerance` or a looser fit widens the margin, so a crack 3 mm off the canvas is "unknown" at 0.5 mm, and "new" at `--tolerance 2`. If the first survey didn't look there, that's an option making unexamined damage new. It stays so because a coarser tolerance has to work just as maps that stated it would. `not_examined` prevents it.
+None.
 
 ## Rules that must always hold
 In these notes, the stated tolerance is the larger of those that the maps state, or the one that `--tolerance` gives, which is never finer.
 
 1. A difference smaller than the drawing tolerance is never reported as growth. If every mark and every point of damage is drawn within the tolerance that the maps state, an unchanged painting shows no growth, wherever its marks are and whatever the options. The same goes for a coarser tolerance that's requested.
-2. With such a drawing, damage where the first survey didn't look is marked unknown, and no option has it called new or counted as growth. As a limit, the canvas's own edge is an exception, as the question above says.
+2. With such a drawing, damage where the first survey didn't look is marked unknown, and no option has it called new or counted as growth. Damage up to a margin off the canvas counts as on it, so it can be "new" unless `not_examined` covers it. A coarser tolerance or a looser fit widens that band.
 3. Every crack and loss of both maps is in the report's findings exactly once.
 4. Damage that really has spread, where the first survey looked, is reported and sent to the microscope. A finding that reaches beyond the tolerance (allowing for the alignment) from all old damage of its kind is never "unchanged", and is always listed for the microscope. Inside a loss, this holds for the rows that it's measured in. So a level strip of paint that falls out from between old losses can be "unchanged" if it's less than a row wider than twice the tolerance: 1.04 mm wide, at a tolerance of 0.5 mm.
 5. The origin, scale and orientation of the second map don't change the findings, and maps whose marks disagree are refused. As a limit, an exact tie may be judged either way in other coordinates.
