@@ -5,18 +5,14 @@ import ./loan { Loan }
 import ./neighbors { Neighbors }
 import ./segments { Segment }
 import ./shapes { touching }
+import ./sides { Gap, Side, Stretch }
 import ./spans
 import ./tips { Tip }
 import ./trails { Trails }
 
-// A length of the first map's damage, and the feature that it's part of.
-pub data Stretch { feature: Size, line: Segment }
-
-// A gap has a bank at each end, which is the old damage around that end.
 pub data Bridge {
-  gap: Segment,
-  earlier: List<Stretch>,  // the bank that comes first on the first map
-  later: List<Stretch>,
+  line: Segment,  // from the tip to its foot
+  gap: Gap,
   drawn_by: List<Size>,  // the second map's features
 }
 
@@ -86,42 +82,40 @@ fn redrawing_of(at: Point, second: Trails, loan: Loan) -> (Size, F64)? {
 }
 
 fn Maps.bridges_at(self, tip: Tip, neighbors: Neighbors) -> List<Bridge> {
-  var gaps = tip.feet.map(foot => Segment { from: tip.at, to: foot })
+  var lines = tip.feet.map(foot => Segment { from: tip.at, to: foot })
   for margins in bank_lengths {
     length = margins * @margin
     connected = @first.walk(tip.at, 2.0 * length)
-    gaps.retain(gap => not @is_on(gap.to, connected))
-    if gaps.is_empty() { break }
-    found = @bridges_over(gaps, length, neighbors)
+    lines.retain(line => not @is_on(line.to, connected))
+    if lines.is_empty() { break }
+    found = @bridges_along(lines, length, neighbors)
     if not found.is_empty() { return found }
   }
 
   []
 }
 
-// The gaps all start from one tip. Lines that are connected near it are one bank, with one gap.
-fn Maps.bridges_over(self, gaps: [Segment], length: F64, neighbors: Neighbors) -> List<Bridge> {
-  own = @first.walk(gaps[0].from, length)
-  pieces = @pieces_near(gaps[0].from, length).filter(piece => @redraws(piece, own))
+// The lines run from one tip to its feet. Feet that are connected nearby share a bank, and a gap.
+fn Maps.bridges_along(self, lines: [Segment], length: F64, neighbors: Neighbors) -> List<Bridge> {
+  tip = lines[0].from
+  own = @first.walk(tip, length)
+  pieces = @pieces_near(tip, length).filter(piece => @redraws(piece, own))
 
   // A piece may get this far by the old cracks alone, so that's no part of the other bank.
-  behind = @first.walk(gaps[0].from, length + length_allowance * @margin)
+  behind = @first.walk(tip, length + length_allowance * @margin)
   var tried = Set<Size>(), found = List<Bridge>()
-  for gap in gaps.sorted_by(gap => @rank(gap)) {
-    if @is_on(gap.to, tried) { continue }
-    other = @first.walk(gap.to, length).difference(behind)
+  for line in lines.sorted_by(line => @rank(line)) {
+    if @is_on(line.to, tried) { continue }
+    other = @first.walk(line.to, length).difference(behind)
     tried.add_all(other)
-    bridge = pieces.first_where(piece => {
+    across = pieces.first_where(piece => {
       @redraws(piece, other) and not @may_be_one_crack(piece, own.keys() + other.keys())
     }) else continue
 
-    var banks = [@side(gap.from, own, neighbors), @side(gap.to, other, neighbors)]
-    if @order(gap.to, neighbors) < @order(gap.from, neighbors) { banks.reverse() }
     found.push(Bridge {
-      gap,
-      earlier: banks[0],
-      later: banks[1],
-      drawn_by: bridge.steps.map(step => @second.steps[step].feature),
+      line,
+      gap: @gap_between(line, own, other, neighbors),
+      drawn_by: across.steps.map(step => @second.steps[step].feature),
     })
   }
 
@@ -182,14 +176,41 @@ fn Maps.may_be_one_crack(self, piece: Piece, banks: [Size]) -> Bool {
   })
 }
 
+// Returns the gap that a line crosses, from a tip's own bank to the other.
+fn Maps.gap_between(
+  self,
+  line: Segment,
+  own: Set<Size>,
+  other: Set<Size>,
+  neighbors: Neighbors,
+) -> Gap {
+  (earlier, later) = if @order(line.to, neighbors) < @order(line.from, neighbors) {
+    (@side(:earlier, line.to, other, neighbors), @side(:later, line.from, own, neighbors))
+  } else {
+    (@side(:earlier, line.from, own, neighbors), @side(:later, line.to, other, neighbors))
+  }
+
+  Gap { stretches: @facing(earlier, later, line) + @facing(later, earlier, line) }
+}
+
 // Leaves out the other cracks that branch off near the end of a gap, since they aren't its side.
-fn Maps.side(self, end: Point, bank: Set<Size>, neighbors: Neighbors) -> List<Stretch> {
+fn Maps.side(self, side: Side, end: Point, bank: Set<Size>, neighbors: Neighbors) -> List<Stretch> {
   strands = @first.near(end, touching).map(step => neighbors.strand_of[@first.steps[step].feature])
   bank.keys().sorted().flat_map(step => {
     feature = @first.steps[step].feature
     if not strands.has(neighbors.strand_of[feature]) { return [] }
-    @first.lines.shapes[step].edges.map(line => Stretch { feature, line })
+    @first.lines.shapes[step].edges.map(line => Stretch { feature, line, side })
   })
+}
+
+// Returns the part of one side that's within two margins of the other. A side may curl back toward
+// the other, so this only keeps the part that leads up to the line across the gap.
+fn Maps.facing(self, side: [Stretch], other: [Stretch], line: Segment) -> List<Stretch> {
+  across = sides.as_layer(other)
+  near = side.flat_map(stretch => stretch.parts(across.near(stretch.line, 2.0 * @margin)))
+  sides.connected(near, @tolerance)
+    .filter(part => part.any(stretch => stretch.line.near(line, touching) is not none))
+    .flat_map(part => part)
 }
 
 // This only goes by the end of a gap, so that two tips that face each other agree.

@@ -4,7 +4,7 @@ import ./loan { Kind, Loan }
 import ./neighbors { Neighbors }
 import ./pairing { Link }
 import ./patches { Patch }
-import ./shapes { Layer, Shape, Stroke, touching }
+import ./shapes { Layer, Stroke, touching }
 import ./spans
 import ./tracing
 
@@ -13,8 +13,7 @@ const reach_back = 1.001
 
 // Returns the gaps that are left undrawn between chains that count as one.
 pub fn open_joints(joints: [Joint]) -> Layer {
-  open = joints.filter(joint => joint.gap.length() > touching)
-  Layer(open.map(joint => Shape.chain([joint.gap.from, joint.gap.to])))
+  Layer.of_lines(joints.map(joint => joint.gap).filter(gap => gap.length() > touching))
 }
 
 // Returns the old features that a patch of growth joins, or nothing if it doesn't join any.

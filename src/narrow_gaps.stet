@@ -4,9 +4,9 @@ import ./bridges { Bridge }
 import ./loan { Kind, Loan }
 import ./neighbors { Neighbors }
 import ./pairing { Group, Traces }
-import ./patches
 import ./segments { Segment }
-import ./shapes { Layer, Shape, Stroke, touching }
+import ./shapes { Layer, Stroke, touching }
+import ./sides { Gap, Stretch }
 import ./sites
 import ./spans { Span }
 import ./tracing
@@ -14,10 +14,6 @@ import ./tracing
 // Features of the second map meet if they're within this fraction of the stated tolerance. With all
 // of it, the least slip of the hand would close a gap that was only just open on the first map.
 const meeting_reach = 0.5
-
-// A part of an old feature that's within two margins of another, which it wasn't connected to. Only
-// the earlier feature's side is listed, so that a gap is one place for the microscope.
-data Side { feature: Size, stroke: Stroke, is_listed: Bool }
 
 // Returns, for each feature of the first map, the narrow gaps beside it that seem to have closed.
 pub fn find_closed(
@@ -43,31 +39,30 @@ pub fn find_closed(
 
 // Records the gaps that these features of the second map seem to have closed. Whatever closes a gap
 // stands clear of old damage somewhere, so a map that only has the first one's lines closes none.
-fn list_gaps(gaps: [List<Side>], features: [Size], loan: Loan, edit by_feature: [List<Stroke>]) {
+fn list_gaps(gaps: [Gap], features: [Size], loan: Loan, edit by_feature: [List<Stroke>]) {
   if gaps.is_empty() { return }
-  fresh = find_fresh(gaps.flat_map(gap => gap), features, loan)
+  fresh = find_fresh(gaps, features, loan)
   closed = gaps.filter(gap => {
-    gap.any(side => not fresh.contacts(side.stroke.line, loan.margin).is_empty())
+    gap.stretches.any(stretch => not fresh.contacts(stretch.line, loan.margin).is_empty())
   })
 
-  crossings = find_crossings(closed.flat_map(gap => gap), features, loan)
+  crossings = find_crossings(closed, features, loan)
   for gap in closed { record(gap, to_list(gap, crossings, loan), edit by_feature) }
 }
 
-// A feature with no listed side gets a piece of the one across from it, to be listed with that.
-fn record(gap: [Side], listed: [Side], edit by_feature: [List<Stroke>]) {
-  for side in listed { by_feature[side.feature].push(side.stroke) }
+// A feature with no listed stretch gets one from across the gap, to be listed with that.
+fn record(gap: Gap, listed: [Stretch], edit by_feature: [List<Stroke>]) {
+  for stretch in listed { by_feature[stretch.feature].push(stretch.stroke()) }
 
-  across = listed.first() else gap[0]
-  others =
-    Set.of(gap.map(side => side.feature)).difference(Set.of(listed.map(side => side.feature)))
-  for feature in others { by_feature[feature].push(across.stroke) }
+  across = listed.first() else gap.stretches[0]
+  others = gap.features().difference(Set.of(listed.map(stretch => stretch.feature)))
+  for feature in others { by_feature[feature].push(across.stroke()) }
 }
 
-// Returns the sides of each narrow gap. Gaps that are close together count as one.
-fn gaps_between(bodies: Map<Size, Size>, loan: Loan) -> List<List<Side>> {
+// Gaps that are close together count as one.
+fn gaps_between(bodies: Map<Size, Size>, loan: Loan) -> List<Gap> {
   widest = 2.0 * loan.margin
-  var sides = List<Side>()
+  var stretches = List<Stretch>()
   for feature, body in bodies {
     for edge in loan.before.shape(feature).edges {
       var facing_earlier = List<Span>(), facing_later = List<Span>()
@@ -77,35 +72,25 @@ fn gaps_between(bodies: Map<Size, Size>, loan: Loan) -> List<List<Side>> {
         if other > body { facing_later.extend(contact.spans) }
       }
 
-      sides += sides_on(feature, edge, facing_earlier, is_listed: false)
-      sides += sides_on(feature, edge, facing_later, is_listed: true)
+      stretches += Stretch { feature, line: edge, side: :later }.parts(facing_earlier)
+      stretches += Stretch { feature, line: edge, side: :earlier }.parts(facing_later)
     }
   }
 
-  connected(sides, widest + touching)
-}
-
-fn connected(sides: [Side], reach: F64) -> List<List<Side>> {
-  var by_label = Map<Size, List<Side>>()
-  for index, label in patches.connect(sides.map(side => side.stroke), reach) {
-    by_label.get_or_insert(label, []).push(sides[index])
-  }
-
-  by_label.values()
+  sides.connected(stretches, widest + touching).map(together => Gap { stretches: together })
 }
 
 // Records the gaps that have closed at a tip. One that's already listed keeps its place.
 fn list_bridges(all: [Bridge], loan: Loan, edit by_feature: [List<Stroke>]) {
-  var gaps = List<List<Side>>(), drawn_by = Set<Size>()
+  var gaps = List<Gap>(), drawn_by = Set<Size>()
   for bridge in all {
-    sides = sides_along(bridge, loan, is_listed: true) + sides_along(bridge, loan, is_listed: false)
-    features = Set.of(sides.map(side => side.feature)).keys()
+    features = bridge.gap.features().keys()
     recorded = features.flat_map(feature => by_feature[feature])
-    if recorded.first_where(it => it.line.near(bridge.gap, loan.margin) is not none)
+    if recorded.first_where(it => it.line.near(bridge.line, loan.margin) is not none)
         is some(place) {
       for feature in features { by_feature[feature].push(place) }
     } else {
-      gaps.push(sides)
+      gaps.push(bridge.gap)
       drawn_by.extend(bridge.drawn_by)
     }
   }
@@ -113,45 +98,20 @@ fn list_bridges(all: [Bridge], loan: Loan, edit by_feature: [List<Stroke>]) {
   list_gaps(gaps, drawn_by.keys(), loan, edit by_feature)
 }
 
-// A bank may curl back toward the other, so this only returns the part that leads up to the gap.
-fn sides_along(bridge: Bridge, loan: Loan, is_listed: Bool) -> List<Side> {
-  (bank, other) = if is_listed {
-    (bridge.earlier, bridge.later)
-  } else {
-    (bridge.later, bridge.earlier)
-  }
-
-  across = as_layer(other.map(stretch => stretch.line))
-  sides = bank.flat_map(stretch => {
-    sides_on(stretch.feature, stretch.line, across.near(stretch.line, 2.0 * loan.margin), is_listed)
-  })
-
-  connected(sides, loan.tolerance)
-    .filter(part => part.any(side => side.stroke.line.near(bridge.gap, touching) is not none))
-    .flat_map(part => part)
-}
-
-// The spans are merged, since a wide margin gives one for each of hundreds of edges.
-fn sides_on(feature: Size, edge: Segment, near: [Span], is_listed: Bool) -> List<Side> {
-  spans.inside([spans.whole], near).map(span => {
-    Side { feature, stroke: Stroke { line: edge.part(span) }, is_listed }
-  })
-}
-
 // Whether what's drawn along a gap's sides is in fewer pieces than they are. A side that's no
 // longer drawn has gone missing, and not joined.
 fn has_closed(
-  gap: [Side],
+  gap: Gap,
   bodies: Map<Size, Size>,
   drawn: Set<Size>,
   loan: Loan,
   second: Neighbors,
 ) -> Bool {
   var earlier = Set<Size>(), later = Set<Size>()
-  for side in gap {
-    for contact in loan.after.damage.contacts(side.stroke.line, loan.margin) {
+  for stretch in gap.stretches {
+    for contact in loan.after.damage.contacts(stretch.line, loan.margin) {
       if not drawn.has(contact.index) { continue }
-      earlier.add(bodies[side.feature])
+      earlier.add(bodies[stretch.feature])
       later.add(contact.index)
     }
   }
@@ -162,18 +122,13 @@ fn has_closed(
 
 // A crack's side may only be redrawn by a chain that's mostly somewhere else, and so isn't in the
 // site. This returns one for each such side.
-fn drawn_elsewhere(
-  gap: [Side],
-  bodies: Map<Size, Size>,
-  drawn: Set<Size>,
-  loan: Loan,
-) -> List<Size> {
+fn drawn_elsewhere(gap: Gap, bodies: Map<Size, Size>, drawn: Set<Size>, loan: Loan) -> List<Size> {
   var by_body = Map<Size, List<Size>>()
-  for side in gap {
-    if loan.before.kind(side.feature) is :loss { continue }
-    at = side.stroke.line.middle()
+  for stretch in gap.stretches {
+    if loan.before.kind(stretch.feature) is :loss { continue }
+    at = stretch.line.middle()
     for contact in loan.after.contacts(Segment { from: at, to: at }, loan.tolerance, :crack) {
-      by_body.get_or_insert(bodies[side.feature], []).push(contact.index)
+      by_body.get_or_insert(bodies[stretch.feature], []).push(contact.index)
     }
   }
 
@@ -189,8 +144,8 @@ const least_clearance = (1.0 - meeting_reach) / 2.0
 
 // Returns the parts of the second map's features that are beside the sides, and clear of old
 // damage.
-fn find_fresh(sides: [Side], features: [Size], loan: Loan) -> Layer {
-  all_sides = as_layer(sides.map(side => side.stroke.line))
+fn find_fresh(gaps: [Gap], features: [Size], loan: Loan) -> Layer {
+  all_sides = sides.as_layer(gaps.flat_map(gap => gap.stretches))
   var found = List<Segment>()
   for feature in features {
     for Stroke { line, .. } in tracing.strokes_of(loan, loan.after, feature) {
@@ -200,13 +155,13 @@ fn find_fresh(sides: [Side], features: [Size], loan: Loan) -> Layer {
     }
   }
 
-  as_layer(found)
+  Layer.of_lines(found)
 }
 
 // Returns, for each clearance, the parts of the second map's features that lie between the sides.
-fn find_crossings(sides: [Side], features: [Size], loan: Loan) -> List<Layer> {
-  near_side = as_layer(sides.filter(side => side.is_listed).map(side => side.stroke.line))
-  far_side = as_layer(sides.filter(side => not side.is_listed).map(side => side.stroke.line))
+fn find_crossings(gaps: [Gap], features: [Size], loan: Loan) -> List<Layer> {
+  near_side = sides.as_layer(gaps.flat_map(gap => gap.side(:earlier)))
+  far_side = sides.as_layer(gaps.flat_map(gap => gap.side(:later)))
   reach = loan.margin + loan.stated_tolerance * meeting_reach
   var found = List.filled(clearances.size, List<Segment>())
   for feature in features {
@@ -220,7 +175,7 @@ fn find_crossings(sides: [Side], features: [Size], loan: Loan) -> List<Layer> {
     }
   }
 
-  found.map(lines => as_layer(lines))
+  found.map(lines => Layer.of_lines(lines))
 }
 
 fn clear_parts(
@@ -234,22 +189,15 @@ fn clear_parts(
   spans.without(parts, contacts.flat_map(contact => contact.spans)).map(span => line.part(span))
 }
 
-fn as_layer(lines: [Segment]) -> Layer {
-  Layer(lines.map(line => Shape.chain([line.from, line.to])))
-}
-
-// Cracks can run side by side for a long way, so this returns just the parts of the listed side
-// that are beside its clearest crossings, or all of it if none can be made out.
-fn to_list(gap: [Side], crossings: [Layer], loan: Loan) -> List<Side> {
-  listed = gap.filter(side => side.is_listed)
+// Only the earlier side is listed, so that a gap is one place for the microscope. Cracks can run
+// side by side for a long way, so this returns just the parts of it that are beside its clearest
+// crossings, or all of it if none can be made out.
+fn to_list(gap: Gap, crossings: [Layer], loan: Loan) -> List<Stretch> {
+  earlier = gap.side(:earlier)
   for layer in crossings {
-    beside = listed.flat_map(side => {
-      near = layer.near(side.stroke.line, 2.0 * loan.margin)
-      sides_on(side.feature, side.stroke.line, near, is_listed: true)
-    })
-
+    beside = earlier.flat_map(stretch => stretch.parts(layer.near(stretch.line, 2.0 * loan.margin)))
     if not beside.is_empty() { return beside }
   }
 
-  listed
+  earlier
 }

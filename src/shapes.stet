@@ -193,6 +193,10 @@ pub fn Layer.new(take shapes: List<Shape>) -> Layer {
   Layer { shapes, tree }
 }
 
+pub fn Layer.of_lines(lines: [Segment]) -> Layer {
+  Layer(lines.map(line => Shape.chain([line.from, line.to])))
+}
+
 // Whether every two points of these shapes are closer together than `size`.
 pub fn Layer.is_smaller_than(self, indexes: [Size], size: F64) -> Bool {
   bounds = Bounds.around(indexes.map(index => @shapes[index].bounds))
