@@ -7,6 +7,7 @@ import ./pairing { Group, Traces }
 import ./segments { Segment }
 import ./shapes { Layer, Stroke, touching }
 import ./sides { Gap, Stretch }
+import ./site_gaps
 import ./sites
 import ./spans { Span }
 import ./tracing
@@ -26,10 +27,7 @@ pub fn find_closed(
   second = Neighbors(loan.after, reach)
   var found = List.filled(loan.before.ids.size, List<Stroke>())
   for site in sites.to_examine(groups, traces, first, second) {
-    bodies = first.bodies(site.before)
-    drawn = Set.of(site.after)
-    closed = gaps_between(bodies, loan).filter(gap => has_closed(gap, bodies, drawn, loan, second))
-    list_gaps(closed, site.after, loan, edit found)
+    list_gaps(site_gaps.find_closed(site, loan, first, second), site.after, loan, edit found)
   }
 
   // In a network, or beside other damage, a gap can close and leave a site in as many pieces.
@@ -59,27 +57,6 @@ fn record(gap: Gap, listed: [Stretch], edit by_feature: [List<Stroke>]) {
   for feature in others { by_feature[feature].push(across.stroke()) }
 }
 
-// Gaps that are close together count as one.
-fn gaps_between(bodies: Map<Size, Size>, loan: Loan) -> List<Gap> {
-  widest = 2.0 * loan.margin
-  var stretches = List<Stretch>()
-  for feature, body in bodies {
-    for edge in loan.before.shape(feature).edges {
-      var facing_earlier = List<Span>(), facing_later = List<Span>()
-      for contact in loan.before.damage.contacts(edge, widest) {
-        other = bodies.get(contact.index) else continue
-        if other < body { facing_earlier.extend(contact.spans) }
-        if other > body { facing_later.extend(contact.spans) }
-      }
-
-      stretches += Stretch { feature, line: edge, side: :later }.parts(facing_earlier)
-      stretches += Stretch { feature, line: edge, side: :earlier }.parts(facing_later)
-    }
-  }
-
-  sides.connected(stretches, widest + touching).map(together => Gap { stretches: together })
-}
-
 // Records the gaps that have closed at a tip. One that's already listed keeps its place.
 fn list_bridges(all: [Bridge], loan: Loan, edit by_feature: [List<Stroke>]) {
   var gaps = List<Gap>(), drawn_by = Set<Size>()
@@ -96,43 +73,6 @@ fn list_bridges(all: [Bridge], loan: Loan, edit by_feature: [List<Stroke>]) {
   }
 
   list_gaps(gaps, drawn_by.keys(), loan, edit by_feature)
-}
-
-// Whether what's drawn along a gap's sides is in fewer pieces than they are. A side that's no
-// longer drawn has gone missing, and not joined.
-fn has_closed(
-  gap: Gap,
-  bodies: Map<Size, Size>,
-  drawn: Set<Size>,
-  loan: Loan,
-  second: Neighbors,
-) -> Bool {
-  var earlier = Set<Size>(), later = Set<Size>()
-  for stretch in gap.stretches {
-    for contact in loan.after.damage.contacts(stretch.line, loan.margin) {
-      if not drawn.has(contact.index) { continue }
-      earlier.add(bodies[stretch.feature])
-      later.add(contact.index)
-    }
-  }
-
-  second.count_bodies(later.keys()) < earlier.size
-    and second.count_bodies(later.keys() + drawn_elsewhere(gap, bodies, drawn, loan)) < earlier.size
-}
-
-// A crack's side may only be redrawn by a chain that's mostly somewhere else, and so isn't in the
-// site. This returns one for each such side.
-fn drawn_elsewhere(gap: Gap, bodies: Map<Size, Size>, drawn: Set<Size>, loan: Loan) -> List<Size> {
-  var by_body = Map<Size, List<Size>>()
-  for stretch in gap.stretches {
-    if loan.before.kind(stretch.feature) is :loss { continue }
-    at = stretch.line.middle()
-    for contact in loan.after.contacts(Segment { from: at, to: at }, loan.tolerance, :crack) {
-      by_body.get_or_insert(bodies[stretch.feature], []).push(contact.index)
-    }
-  }
-
-  by_body.filter_map((_, chains) => if chains.any(it => drawn.has(it)) { none } else { chains[0] })
 }
 
 // A crossing stands clear of old damage by one of these fractions of the tolerance. The narrowest

@@ -5,7 +5,7 @@ import graph { UnionFind }
 import ./neighbors { Neighbors }
 import ./pairing { Group, Traces }
 
-// Returns the sites that hold old damage in several pieces.
+// Returns the sites that hold old damage in several bodies.
 pub fn to_examine(
   groups: [Group],
   traces: Traces,
@@ -16,8 +16,8 @@ pub fn to_examine(
   sites.add_new_contacts(first, second)
   found = sites.list().filter(site => first.count_bodies(site.before) > 1)
 
-  // Where the margin is wide, a site may only lack a piece because that was paired with a
-  // look-alike nearby. So if it has look-alikes, they have to be in fewer pieces all together.
+  // Where the margin is wide, a site may only lack a body because that was paired with a
+  // look-alike nearby. So if it has look-alikes, they have to make fewer bodies all together.
   for link in pairing.possible_redrawings(traces) {
     _ = sites.sets.union(link.before, sites.offset + link.after)
   }
@@ -52,7 +52,7 @@ fn Sites.new(groups: [Group], first: Neighbors, second: Neighbors) -> Sites {
   Sites { sets, offset, count: offset + second.strand_of.size }
 }
 
-// Old contacts are left out, or a network of cracks would be one site, and all in one piece.
+// Old contacts are left out, or a network of cracks would be one site, and all one body.
 fn Sites.add_new_contacts(edit self, first: Neighbors, second: Neighbors) {
   labels = @sets.labels(@count)
   var known = Set<(Size, Size)>()
