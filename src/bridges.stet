@@ -26,18 +26,17 @@ const stride = 0.5
 const length_allowance = 1.5  // how much longer a bank may be than its redrawing
 const surroundings = 11.0     // No walk gets further than this from its tip.
 
-// The second map's cracks meet if they're within `meeting_reach` millimeters.
-pub fn find(loan: Loan, neighbors: Neighbors, meeting_reach: F64) -> List<Bridge> {
-  changed = tips.find(loan).filter(tip => has_changed(tip, loan, meeting_reach))
+pub fn find(loan: Loan, neighbors: Neighbors) -> List<Bridge> {
+  changed = tips.find(loan).filter(tip => has_changed(tip, loan))
   if changed.is_empty() { return [] }
-  maps = Maps(changed.map(tip => tip.at), loan, meeting_reach)
+  maps = Maps(changed.map(tip => tip.at), loan)
   changed.flat_map(tip => maps.bridges_at(tip, neighbors))
 }
 
 // Whether the second map has anything by a tip that's as clear of old cracks as a bridge must be.
-fn has_changed(tip: Tip, loan: Loan, meeting_reach: F64) -> Bool {
+fn has_changed(tip: Tip, loan: Loan) -> Bool {
   width = tip.feet.map(foot => distance(foot, tip.at)).min() else panic("a tip has feet")
-  clearance = min((width - meeting_reach) / 2.0 - touching, loan.tolerance)
+  clearance = min((width - loan.meeting_reach()) / 2.0 - touching, loan.tolerance)
   (place, radius) = (Segment { from: tip.at, to: tip.at }, loan.margin + loan.tolerance)
   loan.after.contacts(place, radius, :crack).any(contact => {
     crack = loan.after.shape(contact.index)
@@ -59,10 +58,10 @@ data Maps {
   margin: F64,
 }
 
-fn Maps.new(places: [Point], loan: Loan, meeting_reach: F64) -> Maps {
+fn Maps.new(places: [Point], loan: Loan) -> Maps {
   (radius, longest) = (surroundings * loan.margin, stride * loan.margin)
   first = Trails(loan.before, places, radius, longest, loan.tolerance)
-  second = Trails(loan.after, places, radius, longest, meeting_reach)
+  second = Trails(loan.after, places, radius, longest, loan.meeting_reach())
   redrawings = first.steps.map(step => {
     (nearest, _) = redrawing_of(step.middle, second, loan) else return List<Size>()
     [nearest] + second.near(step.middle, loan.tolerance)

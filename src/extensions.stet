@@ -9,9 +9,6 @@ import ./shapes { touching }
 // Two chains of the second map that count as one. The gap runs from the one's end to the other's.
 pub data Joint { one: Size, other: Size, gap: Segment }
 
-// Chains meet end to end if their ends are within this fraction of the stated tolerance.
-const meeting_reach = 0.5
-
 // Returns the joints that tie unpaired chains to the groups that pairing has made.
 pub fn find(groups: [Group], loan: Loan, traces: Traces) -> List<Joint> {
   var paired = Set<Size>(), displaced = Set<Size>()
@@ -20,7 +17,8 @@ pub fn find(groups: [Group], loan: Loan, traces: Traces) -> List<Joint> {
     if group.is_displaced(loan, traces) { displaced.extend(group.after) }
   }
 
-  ends = Ends(loan.after, loan.stated_tolerance * meeting_reach + touching)
+  // Ends that are exactly the reach apart meet, whatever the rounding. Narrow gaps don't add this.
+  ends = Ends(loan.after, loan.meeting_reach() + touching)
   var joints = List<Joint>()
   for end in ends.all {
     if paired.has(end.chain) { continue }

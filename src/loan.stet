@@ -166,6 +166,13 @@ pub fn Loan.new(before: MapFile, after: MapFile, request: Request = Request {}) 
   }
 }
 
+// Features of the second map meet if they're within this fraction of the stated tolerance. With all
+// of it, the least slip of the hand would close a gap that was only just open on the first map.
+pub const meeting_fraction = 0.5
+
+// The same, in millimeters.
+pub fn Loan.meeting_reach(self) -> F64 { @stated_tolerance * meeting_fraction }
+
 const tiles_per_side = 16
 
 fn tiles(canvas_size: Point) -> List<Bounds> {

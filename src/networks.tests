@@ -155,6 +155,6 @@ test "one that's still open has no bridge, even if the tip has come nearer" (see
   tip = if rng.chance(0.5) { gap.to } else { gap.from.mix(gap.to, 0.4 / gap.length()) }
   after = lines.map(line => if line.from == gap.to { Segment { ..line, from: tip } } else { line })
   loan = placed(edit rng, in_chains(edit rng, lines), in_chains(edit rng, after))
-  expect bridges.find(loan, Neighbors(loan.before, loan.tolerance), 0.25).is_empty()
+  expect bridges.find(loan, Neighbors(loan.before, loan.tolerance)).is_empty()
   expect gaps_listed(edit rng, lines, lines, 0.0).is_empty()
 }
