@@ -1,5 +1,6 @@
 // Finds the tips that the second map connects to a line that they stopped short of. It only looks
 // at the cracks around each tip, so neither the chains nor the pairing make any difference.
+// narrow_gaps.stet says what a bank and a piece are.
 import ./geometry { Point, distance }
 import ./loan { Loan }
 import ./neighbors { Neighbors }
@@ -125,13 +126,19 @@ fn Maps.is_on(self, at: Point, steps: Set<Size>) -> Bool {
   @first.near(at, touching).any(step => steps.has(step))
 }
 
-// The narrowest gap comes first, unless the second map draws over another one more closely.
-fn Maps.rank(self, gap: Segment) -> F64 {
-  [at_tip, at_middle] = [gap.from, gap.middle()].map(at => {
+// A gap may be this many millimeters wider for each one that the second map runs nearer its middle.
+// So the drawing mostly decides which gap has closed, and the widths only settle a near tie.
+const width_per_stray = 10.0
+
+// The lowest rank is tried first: the narrowest gap, unless another is drawn over more closely.
+fn Maps.rank(self, line: Segment) -> F64 {
+  [at_tip, at_middle] = [line.from, line.middle()].map(at => {
     @second.nearest(at, @tolerance)?.1 else @tolerance
   }) else panic("there are two")
 
-  max(at_middle - at_tip, 0.0) + gap.length() / 10.0
+  // As much as the second map misses the tip by is only a slip of the drawing.
+  stray = max(at_middle - at_tip, 0.0)
+  stray + line.length() / width_per_stray
 }
 
 // All that the second map connects to one point, within this length along its cracks.
