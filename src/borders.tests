@@ -1,16 +1,14 @@
 // Draws regions and damage through the points of a coarse grid, so that damage often starts on a
 // border, runs along one or passes through a corner.
 import random { Rng }
-import ./comparison { compare }
 import ./geometry { Point, point }
 import ./loan { Loan }
 import ./map_file { Crack, Loss, Position, Region }
 import ./model { area_covered, distance_to_area }
+import ./outcomes { report_of, rows_of }
 import ./paintings { in_frame }
 import ./photographs { View }
-import ./report
 import ./sketch { portrait, positions }
-import ./sums { rows_of }
 
 // The grid may be so flat that lines meet at a very small angle.
 fn grid_point(edit rng: Rng, step: Point) -> Point {
@@ -48,7 +46,7 @@ fn shown(edit rng: Rng, regions: [List<Point>], damage: [Point], is_loss: Bool) 
 
   view = View.any(edit rng, :plain)
   loan = Loan(before, in_frame(after, at => view.draw(at)))
-  rows = rows_of(report.write(loan, compare(loan)), "GROWTH BY REGION")
+  rows = rows_of(report_of(loan), "GROWTH BY REGION")
   column = 1 + Int(is_loss) + 2 * Int(is_unknown)
   List.filled_by(regions.size + 1, n => rows[n][0] != "Total" and rows[n][column] != "-")
 }

@@ -5,9 +5,9 @@ import ./fits { Fit }
 import ./geometry { Point, point }
 import ./loan { Loan, Request }
 import ./map_file { Crack, Loss, MapFile, Mark, Position }
+import ./outcomes { report_of, verdicts_of }
 import ./paintings { damaged, first_map, in_frame, leave_some_unexamined }
 import ./photographs { View, corners, direction, marks_drawn, on_portrait, spread_out }
-import ./report
 import ./sketch { portrait }
 
 const slip = 0.499  // The tolerance is 0.5.
@@ -79,7 +79,7 @@ test "one wrong mark never makes an unchanged painting show growth" (seed: u32) 
 test "nor does it make unexamined damage new" (seed: u32) {
   var rng = random.new(seed)
   loan = with_wrong_mark(edit rng, each(Fit.stretch, Fit.perspective), true) else return
-  expect compare(loan).findings.map(finding => finding.verdict.label) == ["unknown", "unknown"]
+  expect verdicts_of(loan) == "unknown, unknown"
 }
 
 // The first map has marks at the corners of a square. This adds one near the middle of each side.
@@ -90,8 +90,7 @@ pub fn with_eight_marks(edit rng: Rng, map: MapFile) -> MapFile {
 }
 
 fn lines_of(before: MapFile, after: MapFile, request: Request) -> List<Text> {
-  loan = Loan(before, after, request)
-  report.write(loan, compare(loan)).lines().map(line => Text(line))
+  report_of(Loan(before, after, request)).lines().map(line => Text(line))
 }
 
 fn expect_same_when_distorted(seed: u32, request: Request) {
@@ -215,6 +214,5 @@ test "a tacking edge widens its own margin, and no other" {
   longer = if fit is :stretch { 1.8 } else { 3.0 }
   after =
     portrait(["k1: 100,100 {140.0 + longer},100", "k2: -300,-300 {longer - 260.0},-300"], marks)
-  findings = compare(Loan(before, after, Request { fit })).findings
-  expect findings.map(finding => finding.verdict.label) == ["grown", "doubtful"]
+  expect verdicts_of(Loan(before, after, Request { fit })) == "grown, doubtful"
 }

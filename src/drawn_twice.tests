@@ -1,19 +1,12 @@
 // Draws damage over and over in a small area, and checks each printed amount against the places
 // that are covered, which it works out without the program's strokes.
 import random { Rng }
-import ./comparison
 import ./geometry { Point, point }
 import ./loan { Kind, Loan }
 import ./map_file { Crack, Loss, MapFile, Position }
 import ./model { area_covered }
-import ./report
+import ./outcomes { report_of, rows_of, shows }
 import ./sketch { portrait }
-import ./sums { rows_of, shows }
-
-fn printed(before: MapFile, after: MapFile) -> Text {
-  loan = Loan(before, after)
-  report.write(loan, comparison.compare(loan))
-}
 
 // Whether the places that are listed for a reason add up to this amount, as they're rounded.
 fn places_show(output: Str, reason: Str, amount: F64) -> Bool {
@@ -89,7 +82,7 @@ test "every amount counts a place once, however often it's drawn" (seed: u32, ki
     }
   }
 
-  output = printed(bare, damaged)
+  output = report_of(Loan(bare, damaged))
   (growth, unknown) = (covered(features, 0, 204), covered(features, 204, 600))
   regions = rows_of(output, "GROWTH BY REGION")
   column = if kind is :crack { 1 } else { 2 }
@@ -103,8 +96,8 @@ test "every amount counts a place once, however often it's drawn" (seed: u32, ki
     expect shows(row[4], covered(features[n..n + 1], 204, 600), kind)
   }
 
-  expect places_show(printed(portrait([]), damaged), "new", growth + unknown)
-  expect places_show(printed(damaged, portrait([])), "not found", growth + unknown)
+  expect places_show(report_of(Loan(portrait([]), damaged)), "new", growth + unknown)
+  expect places_show(report_of(Loan(damaged, portrait([]))), "not found", growth + unknown)
 }
 
 // The triangles are often flat, and often share corners and edges.
@@ -121,7 +114,7 @@ test "slanting outlines total the area that they cover together" (seed: u32, is_
     damaged.losses.push(Loss { id: "l{n}", outline: triangle.map(at => (at.x, at.y)) })
   }
 
-  output = printed(portrait([]), damaged)
+  output = report_of(Loan(portrait([]), damaged))
   expect shows(rows_of(output, "GROWTH BY REGION")[9][2], area_covered(triangles), :loss)
   expect places_show(output, "new", area_covered(triangles))
 }

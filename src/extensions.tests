@@ -1,5 +1,4 @@
-import ./comparison
-import ./margin { reported }
+import ./outcomes { reported, verdicts_on_portrait }
 import ./sketch { portrait, positions }
 
 test "a chain carries on from another's end, but not from its side or from too far off" {
@@ -89,45 +88,46 @@ test "an extension may join two findings or run under a label, and a branch at a
     """
 }
 
-fn verdicts_of(before: [Str], after: [Str]) -> Text {
-  findings = comparison.compare(Loan(portrait(before), portrait(after))).findings
-  findings.map(finding => finding.verdict.label).join(", ")
-}
-
 const old_crack = "c1: 100,100 140,100"
 
 test "ends may be just half the stated tolerance apart, in any direction" {
-  expect verdicts_of([old_crack], [old_crack, "k2: 140.15,100.2 150,110"]) == "grown"
-  expect verdicts_of([old_crack], [old_crack, "k2: 140.16,100.2 150,110"]) == "unchanged, new"
+  expect verdicts_on_portrait([old_crack], [old_crack, "k2: 140.15,100.2 150,110"]) == "grown"
+  expect verdicts_on_portrait([old_crack], [old_crack, "k2: 140.16,100.2 150,110"])
+    == "unchanged, new"
 }
 
 test "a displaced crack takes no extension" {
   bent = "c1: 100,100 120,100 120,120"
-  expect verdicts_of([bent], ["k1: 102,98 122,98 122,118", "k2: 122,118 140,130"])
+  expect verdicts_on_portrait([bent], ["k1: 102,98 122,98 122,118", "k2: 122,118 140,130"])
     == "displaced, new"
-  expect verdicts_of([old_crack], ["k1: 102,100 142,100", "k2: 142,100 150,100"])
+  expect verdicts_on_portrait([old_crack], ["k1: 102,100 142,100", "k2: 142,100 150,100"])
     == "displaced, new"
 }
 
 test "a crack that's drawn as a ring takes one, though both of its ends are there" {
   ring = "c1: 100,100 120,100 120,120 100,100"
-  expect verdicts_of([ring], [ring, "k2: 100,100 90,90"]) == "grown"
+  expect verdicts_on_portrait([ring], [ring, "k2: 100,100 90,90"]) == "grown"
 }
 
 test "a loss neither takes an extension nor is one" {
   loss = "l1: 140,100 150,100 150,110"
-  expect verdicts_of([loss], [loss, old_crack]) == "unchanged, new"
-  expect verdicts_of([old_crack], [loss, old_crack]) == "unchanged, new"
+  expect verdicts_on_portrait([loss], [loss, old_crack]) == "unchanged, new"
+  expect verdicts_on_portrait([old_crack], [loss, old_crack]) == "unchanged, new"
 }
 
 test "an extension is only a speck if it's that small with what it carries on from" {
-  expect verdicts_of([old_crack], ["k1: 100,100 141.1,100", "k2: 141.3,100 141.4,100"]) == "grown"
-  expect verdicts_of([old_crack], [old_crack, "k2: 141,100 141.1,100", "k3: 141.3,100 141.4,100"])
-    == "below tolerance"
+  expect verdicts_on_portrait([old_crack], ["k1: 100,100 141.1,100", "k2: 141.3,100 141.4,100"])
+    == "grown"
+  expect verdicts_on_portrait(
+    [old_crack],
+    [old_crack, "k2: 141,100 141.1,100", "k3: 141.3,100 141.4,100"],
+  ) == "below tolerance"
 }
 
 test "a join is seen though its chains are left open just at the margin" {
   next = "c2: 150,100 190,100"
-  expect verdicts_of([old_crack, next], ["k1: 100,100 141.1,100", "k2: 141.3,100 150,100", next])
-    == "joined"
+  expect verdicts_on_portrait(
+    [old_crack, next],
+    ["k1: 100,100 141.1,100", "k2: 141.3,100 150,100", next],
+  ) == "joined"
 }

@@ -1,5 +1,5 @@
 // When an old crack that's no longer drawn may be taken to have gone with the paint around it.
-import ./margin { reported }
+import ./outcomes { reported }
 import ./sketch { portrait }
 
 test "a crack that's only beside a loss is not found, and all of it is listed" {

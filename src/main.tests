@@ -3,7 +3,7 @@ import json
 import random
 import server/scenarios { CommandResult, run_command, start_command }
 import ./distorted { with_eight_marks }
-import ./margin { abridged }
+import ./outcomes { abridged }
 import ./paintings { damaged, first_map }
 import ./sketch { portrait, positions }
 

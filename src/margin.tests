@@ -1,23 +1,6 @@
 // The reports of whole loans, which show the margin and what's doubtful.
-import ./comparison
-import ./loan { Loan }
-import ./map_file { MapFile }
-import ./report
+import ./outcomes { reported }
 import ./sketch { marks_too_far_left, portrait, positions }
-
-pub fn reported(before: MapFile, after: MapFile) -> Text {
-  loan = Loan(before, after)
-  abridged(report.write(loan, comparison.compare(loan)), "Tolerance:")
-}
-
-// Returns a report from one of its lines on, without blank lines or regions with no amounts.
-pub fn abridged(text: Str, first: Str) -> Text {
-  lines = text.lines()
-  start = lines.find_where(line => line.starts_with(first)) else panic("it has that line")
-  lines[start..]
-    .filter(line => not line.is_empty() and not line.replace(" ", "").ends_with("----"))
-    .join("\n")
-}
 
 test "a crack that misdrawn marks seem to lengthen is doubtful" {
   before = portrait(["c1: 100,100 140,100"])

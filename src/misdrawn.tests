@@ -6,6 +6,7 @@ import ./fits { Fit }
 import ./geometry { Point, point }
 import ./loan { Loan, Request }
 import ./map_file { Crack, Loss, MapFile, Millimeters, Position }
+import ./outcomes { verdicts_of }
 import ./report
 import ./sketch
 
@@ -134,7 +135,7 @@ test "damage where the first survey didn't look is unknown" (seed: u32) {
   }
 
   loan = placed(before, misdrawn(edit rng, painting)) else return
-  expect compare(loan).findings.map(finding => finding.verdict.label) == ["unknown", "unknown"]
+  expect verdicts_of(loan) == "unknown, unknown"
 }
 
 test "no option makes an unchanged painting show growth, or unexamined damage new" (seed: u32) {

@@ -1,6 +1,6 @@
-import ./margin { reported }
 import ./comparison
 import ./loan { Loan }
+import ./outcomes { reported }
 import ./sketch { portrait, positions }
 
 test "a crack that's drawn again counts once, and cracks that are only near each other don't" {

@@ -1,11 +1,8 @@
 import ./map_file { Region }
+import ./outcomes { report_of, section_of }
 import ./sketch { half_examined, loan_of, map, portrait, positions }
 
-fn section(loan: Loan, title: Str) -> Text {
-  whole = write(loan, comparison.compare(loan))
-  (_, some(rest)) = whole.cut_text("{title}\n") else panic("the report has that section")
-  rest.cut_text("\n\n").0.trim_end()
-}
+fn section(loan: Loan, title: Str) -> Text { section_of(report_of(loan), title) }
 
 test "each finding has a line" {
   loan = half_examined(

@@ -8,6 +8,7 @@ import ./loan { Kind, Loan }
 import ./map_file { Canvas, Region }
 import ./microscope
 import ./model { distance_to_area, points }
+import ./outcomes { rows_of, shows }
 import ./paintings { anywhere, as_points, damaged, first_map, wander }
 import ./report
 import ./shapes { Stroke }
@@ -80,22 +81,6 @@ fn amounts_by_region(strokes: [Stroke], kind: Kind, areas: [Area]) -> Map<Text, 
   }
 
   amounts
-}
-
-// Returns the cells of a section's table, without its headings.
-pub fn rows_of(printed: Str, title: Str) -> List<List<Text>> {
-  (_, some(rest)) = printed.cut_text("{title}\n") else panic("the report has that section")
-  rest.cut_text("\n\n").0.lines()[1..].map(line => {
-    line.split_text("  ").map(cell => Text(cell.trim())).filter(cell => not cell.is_empty())
-  })
-}
-
-// Whether a cell gives this amount, rounded to a tenth.
-pub fn shows(cell: Str, amount: F64, kind: Kind) -> Bool {
-  if cell == "-" { return amount == 0.0 }
-  number = cell.strip_suffix(if kind is :loss { " mm²" } else { " mm" }) else return false
-  if number == "<0.1" { return amount < 0.1001 }
-  number.to_float() is some(printed) and (printed - amount).abs() < 0.0501
 }
 
 test "each region's printed amounts are what lies in it, and the totals are all of it" (seed: u32) {

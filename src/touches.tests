@@ -1,9 +1,7 @@
-import ./comparison
 import ./loan { Loan }
 import ./map_file { Canvas }
-import ./report
+import ./outcomes { report_of, rows_of }
 import ./sketch { portrait }
-import ./sums { rows_of }
 
 // The regions that show any amount for new damage. The grid's lines are at x = 200 and x = 400,
 // and at y = 200 and y = 400.
@@ -11,7 +9,7 @@ fn shown(feature: Str) -> Text {
   var before = portrait([])
   before.canvas = Canvas { top_left: (0.0, 0.0), bottom_right: (600.0, 600.0), width_mm: 600.0 }
   loan = Loan(before, portrait([feature]))
-  rows = rows_of(report.write(loan, comparison.compare(loan)), "GROWTH BY REGION")
+  rows = rows_of(report_of(loan), "GROWTH BY REGION")
   rows[..9].filter(row => row[1..].any(cell => cell != "-")).map(row => row[0]).join(", ")
 }
 
