@@ -6,9 +6,9 @@ import ./loan { Loan }
 import ./map_file { Crack, Loss, Position, Region }
 import ./model { area_covered, distance_to_area }
 import ./outcomes { report_of, rows_of }
-import ./paintings { in_frame }
 import ./photographs { View }
-import ./sketch { portrait, positions }
+import ./random_maps { in_frame }
+import ./sketch { as_positions, portrait, positions }
 
 // The grid may be so flat that lines meet at a very small angle.
 fn grid_point(edit rng: Rng, step: Point) -> Point {
@@ -29,19 +29,17 @@ fn convex(edit rng: Rng, step: Point) -> List<Point> {
   }
 }
 
-fn as_drawn(points: [Point]) -> List<Position> { points.map(at => (at.x, at.y)) }
-
 // Returns whether each region shows an amount, and then whether "(elsewhere)" does.
 fn shown(edit rng: Rng, regions: [List<Point>], damage: [Point], is_loss: Bool) -> List<Bool> {
   var before = portrait([]), after = portrait([])
   before.regions =
-    List.filled_by(regions.size, n => Region { name: "r{n}", outline: as_drawn(regions[n]) })
+    List.filled_by(regions.size, n => Region { name: "r{n}", outline: as_positions(regions[n]) })
   is_unknown = rng.chance(0.5)
   if is_unknown { before.not_examined = [positions("0,0 600,0 600,800 0,800")] }
   if is_loss {
-    after.losses = [Loss { id: "l1", outline: as_drawn(damage) }]
+    after.losses = [Loss { id: "l1", outline: as_positions(damage) }]
   } else {
-    after.cracks = [Crack { id: "c1", points: as_drawn(damage) }]
+    after.cracks = [Crack { id: "c1", points: as_positions(damage) }]
   }
 
   view = View.any(edit rng, :plain)

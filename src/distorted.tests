@@ -6,13 +6,11 @@ import ./geometry { Point, point }
 import ./loan { Loan, Request }
 import ./map_file { Crack, Loss, MapFile, Mark, Position }
 import ./outcomes { report_of, verdicts_of }
-import ./paintings { damaged, first_map, in_frame, leave_some_unexamined }
 import ./photographs { View, corners, direction, marks_drawn, on_portrait, spread_out }
-import ./sketch { portrait }
+import ./random_maps { damaged, first_map, in_frame, leave_some_unexamined, with_eight_marks }
+import ./sketch { as_positions, portrait, positions }
 
 const slip = 0.499  // The tolerance is 0.5.
-
-fn positions(points: [Point]) -> List<Position> { points.map(at => (at.x, at.y)) }
 
 // Draws every mark off by nearly the tolerance, in the direction that does the most to push a place
 // one way. The wrong mark is then moved by up to a meter, though mostly by little enough to pass.
@@ -45,12 +43,12 @@ fn with_wrong_mark(edit rng: Rng, fit: Fit, is_hidden: Bool) -> Loan? {
   place = corners[rng.below(4)] + direction(edit rng) * 60.0 * rng.float().powi(3)
   way = direction(edit rng)
   outline = [place, place - way * 9.0, place - way * 9.0 + way.perpendicular() * 5.0]
-  var before = MapFile { ..portrait([]), marks: sketch.marks_at(positions(marks)) }
+  var before = MapFile { ..portrait([]), marks: sketch.marks_at(as_positions(marks)) }
   var after = with_damage(before, outline.map(at => at + way * slip))
-  after.marks = sketch.marks_at(positions(conspiring(edit rng, marks, fit, place, way)))
-  before.examined = [sketch.positions("-99,-99 699,-99 699,899 -99,899")]
+  after.marks = sketch.marks_at(as_positions(conspiring(edit rng, marks, fit, place, way)))
+  before.examined = [positions("-99,-99 699,-99 699,899 -99,899")]
   if is_hidden {
-    before.not_examined = [positions(outline)]
+    before.not_examined = [as_positions(outline)]
   } else {
     before = with_damage(before, outline)
   }
@@ -65,8 +63,8 @@ fn with_wrong_mark(edit rng: Rng, fit: Fit, is_hidden: Bool) -> Loan? {
 fn with_damage(map: MapFile, outline: [Point]) -> MapFile {
   MapFile {
     ..map,
-    cracks: [Crack { id: "c1", points: positions(outline) }],
-    losses: [Loss { id: "l1", outline: positions(outline) }],
+    cracks: [Crack { id: "c1", points: as_positions(outline) }],
+    losses: [Loss { id: "l1", outline: as_positions(outline) }],
   }
 }
 
@@ -80,13 +78,6 @@ test "nor does it make unexamined damage new" (seed: u32) {
   var rng = random.new(seed)
   loan = with_wrong_mark(edit rng, each(Fit.stretch, Fit.perspective), true) else return
   expect verdicts_of(loan) == "unknown, unknown"
-}
-
-// The first map has marks at the corners of a square. This adds one near the middle of each side.
-pub fn with_eight_marks(edit rng: Rng, map: MapFile) -> MapFile {
-  sides = paintings.as_points(sketch.positions("150,0 300,150 150,300 0,150"))
-  more = sketch.marks_at(positions(sides.map(at => at + direction(edit rng) * 30.0)))
-  MapFile { ..map, marks: map.marks + more }
 }
 
 fn lines_of(before: MapFile, after: MapFile, request: Request) -> List<Text> {
@@ -161,7 +152,7 @@ test "a wrong mark shows no growth off the canvas, where a tilt outgrows the mar
     "117.36,647.82 461.71,266.82 131.69,375.1 441.01,709.83 360.68,705.77 290.05,195.07 "
       + "509.92,573.48",
   )
-  before.examined = [sketch.positions("-999,-999 1999,-999 1999,1999 -999,1999")]
+  before.examined = [positions("-999,-999 1999,-999 1999,1999 -999,1999")]
   after = portrait(
     ["k1: 880,1040 782,1040 777,1036.1 780,1042 780,1140"],
     "114.41,633.44 459.87,262.19 134.73,371.15 442.19,714.68 355.73,705.21 287.81,199.53 "
@@ -210,7 +201,7 @@ test "a tacking edge widens its own margin, and no other" {
   fit = each(Fit.stretch, Fit.perspective)
   marks = "0,0 600,0 600,800 0,800 300,0 600,400 300,800 0,400"
   var before = portrait(["c1: 100,100 140,100", "c2: -300,-300 -260,-300"], marks)
-  before.examined = [sketch.positions("-999,-999 999,-999 999,999 -999,999")]
+  before.examined = [positions("-999,-999 999,-999 999,999 -999,999")]
   longer = if fit is :stretch { 1.8 } else { 3.0 }
   after =
     portrait(["k1: 100,100 {140.0 + longer},100", "k2: -300,-300 {longer - 260.0},-300"], marks)

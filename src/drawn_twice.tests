@@ -6,7 +6,7 @@ import ./loan { Kind, Loan }
 import ./map_file { Crack, Loss, MapFile, Position }
 import ./model { area_covered }
 import ./outcomes { report_of, rows_of, shows }
-import ./sketch { portrait }
+import ./sketch { as_positions, portrait }
 
 // Whether the places that are listed for a reason add up to this amount, as they're rounded.
 fn places_show(output: Str, reason: Str, amount: F64) -> Bool {
@@ -111,7 +111,7 @@ test "slanting outlines total the area that they cover together" (seed: u32, is_
   triangles = List.filled_by(2 + rng.below(4), _ => three_of(edit rng, pool))
   var damaged = portrait([])
   for n, triangle in triangles {
-    damaged.losses.push(Loss { id: "l{n}", outline: triangle.map(at => (at.x, at.y)) })
+    damaged.losses.push(Loss { id: "l{n}", outline: as_positions(triangle) })
   }
 
   output = report_of(Loan(portrait([]), damaged))

@@ -5,7 +5,7 @@ import ./comparison
 import ./geometry { Point, distance, point }
 import ./map_file { Crack, Loss, MapFile, Position }
 import ./microscope { Reason }
-import ./sketch
+import ./sketch { as_position, as_positions }
 
 const margin = 1.2071
 
@@ -36,7 +36,7 @@ fn draw(edit rng: Rng, row: Row, length: F64, open: [Stretch], all: [Stretch]) -
     ends = cuts(edit rng, Stretch { from: starts[index], to }, all).map(along => row.at(along))
     for i in 1..ends.size {
       (a, b) = if rng.chance(0.5) { (ends[i - 1], ends[i]) } else { (ends[i], ends[i - 1]) }
-      map.cracks.push(Crack { id: "c{map.cracks.size}", points: [(a.x, a.y), (b.x, b.y)] })
+      map.cracks.push(Crack { id: "c{map.cracks.size}", points: as_positions([a, b]) })
     }
   }
 
@@ -84,8 +84,8 @@ test "cracks side by side are listed at each bridge between them, and nowhere el
   before = side_by_side(edit rng, one, other)
   var after = side_by_side(edit rng, one, other)
   for along in bridges {
-    (a, b) = (one.at(along), other.at(along))
-    after.cracks.push(Crack { id: "at {along}", points: [(a.x, a.y), (b.x, b.y)] })
+    points = as_positions([one.at(along), other.at(along)])
+    after.cracks.push(Crack { id: "at {along}", points })
   }
 
   loan = Loan(before, after)
@@ -133,7 +133,6 @@ test "a loss joins another just if it grows to within the margin of it, whicheve
 fn outline(row: Row, half: [(F64, F64)]) -> List<Position> {
   corners = half + half.reversed().map(((along, across)) => (along, -across))
   corners.map(((along, across)) => {
-    at = row.at(along) + row.direction.perpendicular() * across
-    (at.x, at.y)
+    as_position(row.at(along) + row.direction.perpendicular() * across)
   })
 }

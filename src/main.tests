@@ -2,9 +2,8 @@
 import json
 import random
 import server/scenarios { CommandResult, run_command, start_command }
-import ./distorted { with_eight_marks }
 import ./outcomes { abridged }
-import ./paintings { damaged, first_map }
+import ./random_maps { damaged, first_map, with_eight_marks }
 import ./sketch { portrait, positions }
 
 const example_before: Str = embed "../examples/before.json"

@@ -7,19 +7,12 @@ import ./geometry { Point, point }
 import ./loan { Loan, Request }
 import ./map_file { Crack, Loss, MapFile, Millimeters, Position }
 import ./outcomes { verdicts_of }
+import ./photographs { direction }
 import ./report
-import ./sketch
+import ./sketch { as_point, as_position }
 
 const size = point(600.0, 800.0)
 const slip = 0.499  // The tolerance is 0.5.
-
-fn as_point(at: Position) -> Point { point(at.0, at.1) }
-fn as_position(at: Point) -> Position { (at.x, at.y) }
-
-fn direction(edit rng: Rng) -> Point {
-  angle = rng.float() * 6.283
-  point(angle.cos(), angle.sin())
-}
 
 data Area { low: Point, high: Point }
 

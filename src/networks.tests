@@ -8,10 +8,10 @@ import ./loan { Loan }
 import ./map_file { Crack, MapFile }
 import ./microscope
 import ./neighbors { Neighbors }
-import ./paintings { in_frame }
 import ./photographs { View, direction }
+import ./random_maps { in_frame }
 import ./segments { Segment }
-import ./sketch
+import ./sketch { as_positions }
 
 const margin = 1.207
 
@@ -55,7 +55,7 @@ fn in_chains(edit rng: Rng, lines: [Segment]) -> MapFile {
       points.push(if next.from == end { next.to } else { next.from })
     }
 
-    map.cracks.push(Crack { id: "c{map.cracks.size}", points: points.map(at => (at.x, at.y)) })
+    map.cracks.push(Crack { id: "c{map.cracks.size}", points: as_positions(points) })
   }
 
   map

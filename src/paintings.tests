@@ -1,5 +1,4 @@
-// Tries the rules in NOTES.md on random paintings. Their damage is crowded into one corner, so that
-// features often cross and touch.
+// Tries the rules in NOTES.md on random paintings.
 import random { Rng }
 import ./changes { Changes }
 import ./comparison { Finding, compare }
@@ -8,90 +7,13 @@ import ./loan { Kind, Loan, Survey }
 import ./map_file { Canvas, Crack, Loss, MapFile, Position, Region }
 import ./microscope
 import ./model { distance_between_chains, distance_to_area, distance_to_chain }
+import ./random_maps {
+  anywhere, cluster_of_small_damage, damaged, first_map, in_frame, leave_some_unexamined, margin,
+  move_damage, redrawn, step, tolerance, wander,
+}
 import ./report
 import ./shapes { Stroke }
-import ./sketch
-
-const tolerance = 1.0
-const margin = 2.414
-
-fn step(edit rng: Rng, length: F64) -> Point {
-  angle = rng.float() * 6.283
-  point(angle.cos(), angle.sin()) * length
-}
-
-pub fn as_points(positions: [Position]) -> List<Point> { positions.map(at => point(at.0, at.1)) }
-fn as_position(at: Point) -> Position { (at.x, at.y) }
-
-pub fn wander(edit rng: Rng, from: Point, count: Size, stride: F64) -> List<Position> {
-  var at = from
-  List.filled_by(count, _ => {
-    at += step(edit rng, stride * rng.float())
-    as_position(at)
-  })
-}
-
-pub fn anywhere(edit rng: Rng) -> Point {
-  point(40.0 + rng.float() * 40.0, 40.0 + rng.float() * 40.0)
-}
-
-fn add_damage(edit rng: Rng, edit map: MapFile, prefix: Str) {
-  for n in 0..rng.below(8) {
-    points = wander(edit rng, anywhere(edit rng), 2 + rng.below(5), 10.0)
-    map.cracks.push(Crack { id: "{prefix}c{n}", points })
-  }
-
-  for n in 0..rng.below(4) {
-    outline = wander(edit rng, anywhere(edit rng), 3 + rng.below(4), 8.0)
-    map.losses.push(Loss { id: "{prefix}l{n}", outline })
-  }
-}
-
-pub fn first_map(edit rng: Rng) -> MapFile {
-  var map = sketch.map([])
-  add_damage(edit rng, edit map, "old-")
-  leave_some_unexamined(edit rng, edit map)
-  map
-}
-
-pub fn leave_some_unexamined(edit rng: Rng, edit map: MapFile) {
-  if rng.chance(0.5) {
-    map.examined = [wander(edit rng, point(60.0, 60.0), 5, 50.0)]
-  }
-
-  if rng.chance(0.5) {
-    map.not_examined = [wander(edit rng, anywhere(edit rng), 4, 20.0)]
-  }
-}
-
-fn move_damage(edit map: MapFile, move: fn(Point) -> Point) {
-  for edit crack in map.cracks {
-    crack.points = as_points(crack.points).map(at => as_position(move(at)))
-  }
-
-  for edit loss in map.losses {
-    loss.outline = as_points(loss.outline).map(at => as_position(move(at)))
-  }
-}
-
-// The same damage, with every point off by just under the tolerance.
-fn redrawn(edit rng: Rng, before: MapFile) -> MapFile {
-  var map = MapFile { ..before, examined: none, not_examined: [] }
-  move_damage(edit map, at => at + step(edit rng, tolerance * 0.999))
-  map
-}
-
-pub fn damaged(edit rng: Rng, before: MapFile) -> MapFile {
-  var map = redrawn(edit rng, before)
-  map.cracks.retain(_ => rng.chance(0.9))
-  for edit crack in map.cracks {
-    tip = as_points(crack.points)[crack.points.size - 1]
-    crack.points = crack.points + wander(edit rng, tip, rng.below(3), 10.0)
-  }
-
-  add_damage(edit rng, edit map, "new-")
-  map
-}
+import ./sketch { as_points, as_position }
 
 fn distance_to_old(at: Point, before: MapFile, kind: Kind) -> F64 {
   distances = match kind {
@@ -148,18 +70,6 @@ test "a redrawing is only possibly joined if it has features meet that were apar
     newly_met = List.filled_by(was.size, at => was[at] > tolerance and now[at] <= tolerance / 2.0)
     expect newly_met.has(true)
   }
-}
-
-// Features so small and close together that each is within the margin of several others.
-fn cluster_of_small_damage(edit rng: Rng) -> MapFile {
-  var map = sketch.map([])
-  for n in 0..2 + rng.below(6) {
-    from = point(50.0, 50.0) + step(edit rng, 4.0 * rng.float())
-    map.cracks.push(Crack { id: "c{n}", points: wander(edit rng, from, 2 + rng.below(2), 3.0) })
-    map.losses.push(Loss { id: "l{n}", outline: wander(edit rng, from, 3, 2.0) })
-  }
-
-  map
 }
 
 test "each feature is paired with its own redrawing" (seed: u32, is_small: Bool) {
@@ -307,29 +217,6 @@ fn outcome(loan: Loan) -> List<Text> {
   })
 
   findings + [Text(report.write(loan, compared).split_text("\n\n").list()[2])]
-}
-
-// The same map, in other coordinates.
-pub fn in_frame(map: MapFile, move: fn(Point) -> Point) -> MapFile {
-  var moved = copy map
-  move_damage(edit moved, move)
-  for edit mark in moved.marks { mark.at = move_all([mark.at], move)[0] }
-  for edit area in moved.not_examined { area = move_all(area, move) }
-  for edit region in moved.regions { region.outline = move_all(region.outline, move) }
-  if edit moved.examined is some(areas) {
-    for edit area in areas { area = move_all(area, move) }
-  }
-
-  if map.canvas is some(canvas) {
-    corners = move_all([canvas.top_left, canvas.bottom_right], move)
-    moved.canvas = Canvas { ..canvas, top_left: corners[0], bottom_right: corners[1] }
-  }
-
-  moved
-}
-
-fn move_all(positions: [Position], move: fn(Point) -> Point) -> List<Position> {
-  as_points(positions).map(at => as_position(move(at)))
 }
 
 test "the second map's origin, scale and orientation make no difference" (seed: u32) {

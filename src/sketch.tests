@@ -1,9 +1,17 @@
 // Short ways to write the maps that the tests compare.
+import ./geometry { Point, point }
 import ./loan { Loan }
 import ./map_file { Canvas, Crack, Loss, MapFile, Mark, Position }
 import ./model { points }
 
-pub fn positions(text: Str) -> List<Position> { points(text).map(at => (at.x, at.y)) }
+pub fn as_point(at: Position) -> Point { point(at.0, at.1) }
+pub fn as_position(at: Point) -> Position { (at.x, at.y) }
+
+pub fn as_points(all: [Position]) -> List<Point> { all.map(as_point) }
+pub fn as_positions(all: [Point]) -> List<Position> { all.map(as_position) }
+
+// Reads positions that are written as in "0,0 10,5".
+pub fn positions(text: Str) -> List<Position> { as_positions(points(text)) }
 
 // Returns a map of a canvas that's 300 mm square, with a tolerance of 1 mm, and so a margin of
 // 2.414 mm. A feature is written as "c1: 0,0 10,5", and it's a loss if its id starts with "l" or

@@ -9,9 +9,10 @@ import ./map_file { Canvas, Region }
 import ./microscope
 import ./model { distance_to_area, points }
 import ./outcomes { rows_of, shows }
-import ./paintings { anywhere, as_points, damaged, first_map, wander }
+import ./random_maps { anywhere, damaged, first_map, wander }
 import ./report
 import ./shapes { Stroke }
+import ./sketch { as_points }
 
 data Area { name: Text, outline: List<Point> }
 
