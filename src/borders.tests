@@ -4,7 +4,7 @@ import random { Rng }
 import ./geometry { Point, point }
 import ./loan { Loan }
 import ./map_file { Crack, Loss, Position, Region }
-import ./model { area_covered, distance_to_area }
+import ./model { area_covered, cut_at_edges, distance_to_area }
 import ./outcomes { report_of, rows_of }
 import ./photographs { View }
 import ./random_maps { in_frame }
@@ -53,21 +53,9 @@ fn shown(edit rng: Rng, regions: [List<Point>], damage: [Point], is_loss: Bool) 
 fn lengths(chain: [Point], regions: [List<Point>]) -> List<F64> {
   var found = List.filled(regions.size + 1, 0.0)
   for i in 1..chain.size {
-    (from, step) = (chain[i - 1], chain[i] - chain[i - 1])
-    var cuts: List<F64> = [0.0, 1.0]
-    for outline in regions {
-      for at, corner in outline {
-        edge = outline[(at + 1) % outline.size] - corner
-        t = (corner - from).cross(edge) / step.cross(edge)
-        if 0.0 < t < 1.0 { cuts.push(t) }
-      }
-    }
-
-    cuts.sort_by(t => t)
-    for n in 1..cuts.size {
-      middle = from + step * (cuts[n - 1] + cuts[n]) / 2.0
+    for (middle, fraction) in cut_at_edges(chain[i - 1], chain[i], regions) {
       first = regions.find_where(outline => distance_to_area(middle, outline) < 1e-9)
-      found[first else regions.size] += step.length() * (cuts[n] - cuts[n - 1])
+      found[first else regions.size] += (chain[i] - chain[i - 1]).length() * fraction
     }
   }
 

@@ -3,20 +3,11 @@ import random { Rng }
 import ./comparison { compare }
 import ./geometry { Point, distance, point }
 import ./loan { Loan }
-import ./map_file { Crack, MapFile }
 import ./microscope
 import ./pairing { Group, Link, Traces }
-import ./sketch { portrait, positions }
+import ./sketch { portrait, positions, with_cracks }
 
 const margin = 1.2071
-
-fn with_cracks(chains: [List<Point>]) -> MapFile {
-  cracks = List.filled_by(chains.size, n => {
-    Crack { id: "c{n}", points: chains[n].map(at => (at.x, at.y)) }
-  })
-
-  MapFile { ..portrait([]), cracks }
-}
 
 fn level(from: F64, to: F64) -> List<Point> { [point(from, 100.0), point(to, 100.0)] }
 
@@ -58,15 +49,15 @@ test "an extension is judged as if it were drawn as one chain with the old crack
   }
 
   whole = level(100.0, chains[chains.size - 1][1].x)
-  var before = with_cracks(old_cracks)
+  var before = with_cracks(portrait([]), old_cracks)
   if rng.chance(0.3) {
     before.not_examined = [positions("144,90 300,90 300,110 144,110")]
   }
 
   rng.shuffle(edit chains)
-  loan =
-    Loan(before, with_cracks(chains.map(it => if rng.chance(0.5) { it } else { it.reversed() })))
-  expect judged(loan) == judged(Loan(before, with_cracks([whole])))
+  either_way = chains.map(it => if rng.chance(0.5) { it } else { it.reversed() })
+  loan = Loan(before, with_cracks(portrait([]), either_way))
+  expect judged(loan) == judged(Loan(before, with_cracks(portrait([]), [whole])))
 
   // What's left open between the chains isn't drawn, so it adds nothing.
   drawn = chains.sum(it => max(min(it[1].x, last_growth) - max(it[0].x, 140.0 + margin), 0.0))
@@ -110,7 +101,7 @@ test "the findings take in just the chains that carry on from them" (seed: u32) 
     if rng.chance(0.2) { crack = crack.map(at => at + point(2.0, 2.0)) }
   }
 
-  loan = Loan(with_cracks(old_cracks), with_cracks(chains))
+  loan = Loan(with_cracks(portrait([]), old_cracks), with_cracks(portrait([]), chains))
   traces = Traces(loan)
   links = pairing.links(loan, traces)
   var groups = pairing.groups(old_cracks.size, chains.size, links)

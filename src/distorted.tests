@@ -8,7 +8,7 @@ import ./map_file { Crack, Loss, MapFile, Mark, Position }
 import ./outcomes { report_of, verdicts_of }
 import ./photographs { View, corners, direction, marks_drawn, on_portrait, spread_out }
 import ./random_maps { damaged, first_map, in_frame, leave_some_unexamined, with_eight_marks }
-import ./sketch { as_positions, portrait, positions }
+import ./sketch { as_positions, eight_marks, portrait, positions }
 
 const slip = 0.499  // The tolerance is 0.5.
 
@@ -112,9 +112,8 @@ test "nor does it where several places are equally near the middle of a patch" {
 test "such as all around a loss that has grown evenly" (seed: u32) {
   var rng = random.new(seed)
   request = Request { fit: each(Fit.stretch, Fit.perspective) }
-  marks = "0,0 600,0 600,800 0,800 300,0 600,400 300,800 0,400"
-  before = portrait(["l1: 100,100 120,100 120,120 100,120"], marks)
-  after = portrait(["m1: 95,95 125,95 125,125 95,125"], marks)
+  before = portrait(["l1: 100,100 120,100 120,120 100,120"], eight_marks)
+  after = portrait(["m1: 95,95 125,95 125,125 95,125"], eight_marks)
   expect_same_in(View.any(edit rng, request.fit), before, after, request)
 }
 
@@ -189,7 +188,7 @@ test "marks that only the wider margin takes over 20 tolerances are refused" {
 }
 
 test "marks at the corners and sides need no more than the formula's margin" {
-  map = portrait([], "0,0 600,0 600,800 0,800 300,0 600,400 300,800 0,400")
+  map = portrait([], eight_marks)
   loan = Loan(map, map, Request { fit: each(Fit.all) })
   expect loan.widest_margin == loan.margin and loan.weak_places.is_empty()
   tacking_edge = [point(-60.0, -60.0), point(660.0, -60.0)]
@@ -199,11 +198,12 @@ test "marks at the corners and sides need no more than the formula's margin" {
 
 test "a tacking edge widens its own margin, and no other" {
   fit = each(Fit.stretch, Fit.perspective)
-  marks = "0,0 600,0 600,800 0,800 300,0 600,400 300,800 0,400"
-  var before = portrait(["c1: 100,100 140,100", "c2: -300,-300 -260,-300"], marks)
+  var before = portrait(["c1: 100,100 140,100", "c2: -300,-300 -260,-300"], eight_marks)
   before.examined = [positions("-999,-999 999,-999 999,999 -999,999")]
   longer = if fit is :stretch { 1.8 } else { 3.0 }
-  after =
-    portrait(["k1: 100,100 {140.0 + longer},100", "k2: -300,-300 {longer - 260.0},-300"], marks)
+  after = portrait(
+    ["k1: 100,100 {140.0 + longer},100", "k2: -300,-300 {longer - 260.0},-300"],
+    eight_marks,
+  )
   expect verdicts_of(Loan(before, after, Request { fit })) == "grown, doubtful"
 }

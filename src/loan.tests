@@ -1,6 +1,6 @@
 import ./geometry { distance }
 import ./map_file { Crack, Loss }
-import ./sketch { map, portrait }
+import ./sketch { corner_marks, map, portrait }
 
 test "places are in millimeters from the top left, wherever the first map's origin is" {
   var before = map(["c1: 30,290 60,290"])
@@ -79,9 +79,8 @@ fn allowed_for(first: Str, second: Str) -> Text {
 }
 
 test "the margin is wider for marks that huddle, or that misfit by more than the tolerance" {
-  corners = "0,0 600,0 600,800 0,800"
-  expect allowed_for(corners, corners) == "0.500 1.207"
-  expect allowed_for("{corners} 300,400", "{corners} 301,400") == "1.394 1.700"
+  expect allowed_for(corner_marks, corner_marks) == "0.500 1.207"
+  expect allowed_for("{corner_marks} 300,400", "{corner_marks} 301,400") == "1.394 1.700"
   central = "250,350 350,350 350,450 250,450"
   expect allowed_for(central, central) == "0.500 4.071"
   cornered = "0,0 60,0 60,80 0,80"

@@ -4,7 +4,7 @@ import random
 import server/scenarios { CommandResult, run_command, start_command }
 import ./outcomes { abridged }
 import ./random_maps { damaged, first_map, with_eight_marks }
-import ./sketch { portrait, positions }
+import ./sketch { eight_marks, portrait, positions }
 
 const example_before: Str = embed "../examples/before.json"
 const example_after: Str = embed "../examples/after.json"
@@ -192,8 +192,6 @@ test "a wrong mark that a stretch bends to widens the margin" with scenarios {
       """
   })
 }
-
-const eight_marks = "0,0 600,0 600,800 0,800 300,0 600,400 300,800 0,400"
 
 const photographed_corners =
   "716.57754,271.657754 3243.523316,325.388601 3126.760563,3517.370892 840.57971,3561.352657"

@@ -9,7 +9,7 @@ import ./map_file { Crack, Loss, MapFile, Millimeters, Position }
 import ./outcomes { verdicts_of }
 import ./photographs { direction }
 import ./report
-import ./sketch { as_point, as_position }
+import ./sketch { as_point, as_position, eight_marks }
 
 const size = point(600.0, 800.0)
 const slip = 0.499  // The tolerance is 0.5.
@@ -133,7 +133,7 @@ test "damage where the first survey didn't look is unknown" (seed: u32) {
 
 test "no option makes an unchanged painting show growth, or unexamined damage new" (seed: u32) {
   var rng = random.new(seed)
-  var before = sketch.portrait([], "0,0 600,0 600,800 0,800 300,0 600,400 300,800 0,400")
+  var before = sketch.portrait([], eight_marks)
   for _ in 0..3 { add_damage(edit rng, edit before, somewhere(edit rng, 8.0)) }
   hidden = somewhere(edit rng, 8.0)
   var painting = copy before

@@ -54,6 +54,21 @@ fn straddles(ends: [Point], line: [Point]) -> Bool {
   step.cross(ends[0] - line[0]) * step.cross(ends[1] - line[0]) < 0.0
 }
 
+// Cuts a line wherever it may cross an edge of the outlines, so that the middle of a part says
+// which of them hold it. Returns each part's middle, and its fraction of the line.
+pub fn cut_at_edges(from: Point, to: Point, outlines: [List<Point>]) -> List<(Point, F64)> {
+  var cuts: List<F64> = [0.0, 1.0]
+  for (a, b) in outlines.flat_map(outline => edges_of(outline)) {
+    t = (a - from).cross(b - a) / (to - from).cross(b - a)
+    if 0.0 < t < 1.0 { cuts.push(t) }
+  }
+
+  cuts.sort_by(t => t)
+  List.filled_by(cuts.size - 1, i => {
+    (from.mix(to, (cuts[i] + cuts[i + 1]) / 2.0), cuts[i + 1] - cuts[i])
+  })
+}
+
 // Reads points that are written as in "0,0 10,5".
 pub fn points(text: Str) -> List<Point> {
   text.words().map(word => {

@@ -1,9 +1,9 @@
 import ./comparison
 import ./microscope
-import ./sketch { portrait }
+import ./sketch { corner_marks, portrait }
 
 // Each finding's verdict, and then the narrow gaps that are listed for the microscope.
-fn outcome(before: [Str], after: [Str], marks: Str = "0,0 600,0 600,800 0,800") -> Text {
+fn outcome(before: [Str], after: [Str], marks: Str = corner_marks) -> Text {
   loan = Loan(portrait(before, marks), portrait(after, marks))
   compared = comparison.compare(loan)
   gaps = microscope.spots(loan, compared).filter(spot => spot.reason is :narrow_gap)

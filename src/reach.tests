@@ -8,23 +8,18 @@ import ./loan { Loan, Request }
 import ./map_file { Crack, Loss, MapFile, Millimeters, Position }
 import ./model { distance_between_chains }
 import ./photographs { corners, direction, on_portrait, spread_out }
-import ./sketch { as_positions, positions }
+import ./sketch { as_positions, eight_marks, positions, with_cracks }
 import ./tracing
 
 // Both surveys looked far beyond the canvas.
 fn marked(edit rng: Rng) -> MapFile {
-  var map = sketch.portrait([], "0,0 600,0 600,800 0,800 300,0 600,400 300,800 0,400")
+  var map = sketch.portrait([], eight_marks)
   if rng.chance(0.5) {
     map.marks = sketch.marks_at(as_positions(spread_out(edit rng, 4)))
   }
 
   map.examined = [positions("-1e5,-1e5 1e5,-1e5 1e5,1e5 -1e5,1e5")]
   map
-}
-
-fn with_cracks(map: MapFile, chains: [List<Point>]) -> MapFile {
-  cracks = List.filled_by(chains.size, n => Crack { id: "c{n}", points: as_positions(chains[n]) })
-  MapFile { ..map, cracks }
 }
 
 fn placed(before: MapFile, after: MapFile, request: Request) -> Loan? {

@@ -1,6 +1,7 @@
 import random { Rng }
 import ./model
 import ./photographs { View, corners, direction, marks_drawn, on_portrait, spread_out }
+import ./sketch { corner_marks, eight_marks }
 
 fn rests_of(marks: [SharedMark], fit: Fit) -> List<Rest>? {
   fit_all(marks, fit.closest(marks), fit)
@@ -11,7 +12,7 @@ fn exactly(places: Str) -> List<SharedMark> {
 }
 
 test "three corners of a stretch give the fourth a gain of 3" {
-  rests = rests_of(exactly("0,0 600,0 600,800 0,800"), :stretch) else panic("they're spread")
+  rests = rests_of(exactly(corner_marks), :stretch) else panic("they're spread")
   expect largest_error(rests, corners, 0.0) < 1e-9
   expect largest_error(rests, corners, 0.5).is_near(1.5, 1e-9)
 }
@@ -84,7 +85,7 @@ test "the largest error is the largest anywhere in a rectangle, or along a line"
 }
 
 test "the error has no bound past a rest's horizon" {
-  var marks = exactly("0,0 600,0 600,800 0,800 300,0 600,400 300,800 0,400")
+  var marks = exactly(eight_marks)
   marks[0].drawn.x += 1.0
   rests = rests_of(marks, :perspective) else panic("they're spread")
   horizon =

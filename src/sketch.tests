@@ -53,7 +53,7 @@ pub fn half_examined(before: [Str], after: [Str]) -> Loan {
 
 // The same as `map`, on a canvas of 600 x 800 mm with a tolerance of 0.5 mm. With these marks,
 // the margin is 1.207 mm.
-pub fn portrait(features: [Str], marks: Str = "0,0 600,0 600,800 0,800") -> MapFile {
+pub fn portrait(features: [Str], marks: Str = corner_marks) -> MapFile {
   MapFile {
     ..map(features),
     canvas: Canvas { top_left: (0.0, 0.0), bottom_right: (600.0, 800.0), width_mm: 600.0 },
@@ -62,9 +62,18 @@ pub fn portrait(features: [Str], marks: Str = "0,0 600,0 600,800 0,800") -> MapF
   }
 }
 
+pub fn with_cracks(map: MapFile, chains: [List<Point>]) -> MapFile {
+  cracks = List.filled_by(chains.size, n => Crack { id: "c{n}", points: as_positions(chains[n]) })
+  MapFile { ..map, cracks }
+}
+
 pub fn marks_at(places: [Position]) -> List<Mark> {
   List.filled_by(places.size, at => Mark { name: "M{at + 1}", at: places[at] })
 }
 
-// A portrait's marks, each drawn 0.4 mm to the left.
+// A portrait's marks: one at each corner, and then those with one at the middle of each side.
+pub const corner_marks = "0,0 600,0 600,800 0,800"
+pub const eight_marks = "{corner_marks} 300,0 600,400 300,800 0,400"
+
+// The corner marks, each drawn 0.4 mm to the left.
 pub const marks_too_far_left = "-0.4,0 599.6,0 599.6,800 -0.4,800"

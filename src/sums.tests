@@ -7,7 +7,7 @@ import ./geometry { Point }
 import ./loan { Kind, Loan }
 import ./map_file { Canvas, Region }
 import ./microscope
-import ./model { distance_to_area, points }
+import ./model { cut_at_edges, distance_to_area, points }
 import ./outcomes { rows_of, shows }
 import ./random_maps { anywhere, damaged, first_map, wander }
 import ./report
@@ -50,33 +50,18 @@ fn name_at(at: Point, areas: [Area]) -> Text {
   areas.first_where(area => distance_to_area(at, area.outline) == 0.0)?.name else "(elsewhere)"
 }
 
-// Returns the fractions of the stroke at which it may pass from one region to another.
-fn crossings(stroke: Stroke, areas: [Area]) -> List<F64> {
-  var found: List<F64> = [0.0, 1.0]
-  for area in areas {
-    for i, from in area.outline {
-      edge = area.outline[(i + 1) % area.outline.size] - from
-      t = (from - stroke.line.from).cross(edge) / (stroke.line.to - stroke.line.from).cross(edge)
-      if 0.0 < t < 1.0 { found.push(t) }
-    }
-  }
-
-  found.sorted_by(t => t)
-}
-
 fn size_of(stroke: Stroke, kind: Kind) -> F64 {
   step = stroke.line.to - stroke.line.from
   step.x.hypot(step.y) * if kind is :loss { stroke.width } else { 1.0 }
 }
 
 fn amounts_by_region(strokes: [Stroke], kind: Kind, areas: [Area]) -> Map<Text, F64> {
+  outlines = areas.map(area => area.outline)
   var amounts = Map<Text, F64>()
   for stroke in strokes {
-    cuts = crossings(stroke, areas)
-    for i in 1..cuts.size {
-      name = name_at(stroke.line.from.mix(stroke.line.to, (cuts[i - 1] + cuts[i]) / 2.0), areas)
-      size = size_of(stroke, kind) * (cuts[i] - cuts[i - 1])
-      amounts.get_or_insert(name, 0.0) += size
+    for (middle, fraction) in cut_at_edges(stroke.line.from, stroke.line.to, outlines) {
+      size = size_of(stroke, kind) * fraction
+      amounts.get_or_insert(name_at(middle, areas), 0.0) += size
       amounts.get_or_insert("Total", 0.0) += size
     }
   }
