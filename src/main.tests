@@ -551,3 +551,53 @@ test "a new crack that's beyond the margin of two old ones doesn't join them" wi
       """
   })
 }
+
+test "damage up to a margin off the canvas is new, unless not_examined covers it" with scenarios {
+  with_tool(() => {
+    var before = portrait([])
+    before.not_examined = [positions("-20,380 0,380 0,440 -20,440")]
+    after = portrait(["K1: -3,100 -3,130", "K2: -3,400 -3,420", "K3: -6,700 -6,710"])
+    expect run_on("", before, after).stdout.contains("Findings: 3 unknown.")
+    ran = run_on("--tolerance 2", before, after)
+    expect ran.exit_code == 0 and abridged(ran.stdout, "Tolerance:") == """
+      Tolerance: 2 mm on request, and 2.000 mm allowing for the alignment.
+      Margin: 4.828 mm, since the marks may be off too.
+      Growth counts only what lies beyond that margin.
+      SUMMARY
+      Features: 0 on the first map, 3 on the second.
+      Findings: 1 new, 2 unknown.
+      GROWTH BY REGION
+      Region         Crack growth  Loss growth  Unknown cracks  Unknown losses
+      top left            30.0 mm            -               -               -
+      middle left               -            -         20.0 mm               -
+      bottom left               -            -         10.0 mm               -
+      Total               30.0 mm            -         30.0 mm               -
+      UNDER THE MICROSCOPE
+         X      Y  Region       Kind      Size  Why                                 Findings
+      -3.0  115.0  top left     crack  30.0 mm  new: are its edges fresh?           1
+      -3.0  410.0  middle left  crack  20.0 mm  not examined before: old or fresh?  2
+      -6.0  705.0  bottom left  crack  10.0 mm  not examined before: old or fresh?  3
+      FINDINGS
+      No.  Kind   Verdict   Growth  Unknown  First map -> second map
+        1  crack  new      30.0 mm        -  (none) -> K1
+        2  crack  unknown        -  20.0 mm  (none) -> K2
+        3  crack  unknown        -  10.0 mm  (none) -> K3
+      """
+  })
+}
+
+test "a map that gives a crack and a loss the same id is refused" with scenarios {
+  with_tool(() => {
+    var after = portrait(["K1: 100,100 140,100", "m1: 300,300 310,300 310,310 300,310"])
+    after.losses[0].id = "K1"
+    expect run_on("", portrait([]), after) == refusal(`after.json: the id "K1" is used twice`)
+  })
+}
+
+test "marks in a line are refused, since they'd fit a mirror image too" with scenarios {
+  with_tool(() => {
+    in_line = portrait([], "0,0 300,400 600,800")
+    expect run_on("", in_line, in_line)
+      == refusal("the shared marks are in a line, so a map can't be told from its mirror image")
+  })
+}
