@@ -2,7 +2,8 @@
 import ./fates {
   Fate, hold_all_of, is_piece_of, lies_in_losses, lies_within_tolerance, was_examined,
 }
-import ./loan { Kind, Loan }
+import ./kinds { Kind }
+import ./loan { Loan }
 import ./pairing { Group, Traces, are_traces_of }
 import ./shapes { Stroke }
 import ./tracing { beyond_tolerance, is_in_losses, strokes_of }

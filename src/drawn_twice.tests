@@ -2,7 +2,8 @@
 // that are covered, which it works out without the program's strokes.
 import random { Rng }
 import ./geometry { Point, point }
-import ./loan { Kind, Loan }
+import ./kinds { Kind }
+import ./loan { Loan }
 import ./map_file { Crack, Loss, MapFile, Position }
 import ./model { area_covered }
 import ./outcomes { report_of, rows_of, shows }

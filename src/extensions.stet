@@ -1,10 +1,11 @@
 // Finds the second map's unpaired chains that carry on from an old crack's redrawing.
 import ./bounds { Bounds, BoundsTree }
 import ./geometry { Point, distance }
-import ./loan { Loan, Survey }
+import ./loan { Loan }
 import ./pairing { Group, Traces }
 import ./segments { Segment }
 import ./shapes { touching }
+import ./surveys { Survey }
 
 // Two chains of the second map that count as one. The gap runs from the one's end to the other's.
 pub data Joint { one: Size, other: Size, gap: Segment }

@@ -1,9 +1,11 @@
 // What the claims mean by growth and unknown damage. None of this runs. It takes on trust the
 // geometry that it calls, which says what's near a line and where a survey didn't look.
-import ./loan { Kinds, Loan, Survey }
+import ./kinds { Kinds }
+import ./loan { Loan }
 import ./segments { Segment }
 import ./shapes { Contact, Stroke }
 import ./spans { Span, depth, ticks_per_line }
+import ./surveys { Survey }
 import ./tracing { strokes_of }
 
 // What a point of one map's damage may be, going by the other map. On the second map, what has

@@ -1,6 +1,7 @@
 // Confirms the narrow gaps that a search takes to have closed, and chooses where each is listed.
 import ./bridges { Bridge }
-import ./loan { Kind, Loan, meeting_fraction }
+import ./kinds { Kind }
+import ./loan { Loan, meeting_fraction }
 import ./segments { Segment }
 import ./shapes { Layer, Stroke }
 import ./sides { Gap, Side, Stretch }

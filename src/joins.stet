@@ -1,6 +1,7 @@
 // Finds growth that connects old damage which was apart.
 import ./extensions { Joint }
-import ./loan { Kind, Loan }
+import ./kinds { Kind }
+import ./loan { Loan }
 import ./neighbors { Neighbors }
 import ./pairing { Link }
 import ./patches { Patch }

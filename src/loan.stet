@@ -5,57 +5,12 @@ import ./coverage { Coverage }
 import ./fits { Fit }
 import ./geometry { Point, Transform, point }
 import ./map_file { Canvas, MapFile, Millimeters, Outline, Position }
-import ./overlaps
+import ./refusals { LoanError }
 import ./regions { Regions }
 import ./segments { Segment }
 import ./shapes { Contact, Layer, Shape, Stroke, touching }
 import ./spans { Span }
-
-pub table Kind | unit: Str {
-  crack        | "mm"
-  loss         | "mm²"
-}
-
-// Returns a length for a crack, and an area for a loss. A place counts once, however it's drawn.
-pub fn Kind.measure(self, strokes: [Stroke]) -> F64 { @add_up(@without_overlaps(strokes)) }
-
-pub fn Kind.without_overlaps(self, strokes: [Stroke]) -> List<Stroke> {
-  match self {
-    :crack => overlaps.lines_once(strokes)
-    :loss => overlaps.rows_once(strokes)
-  }
-}
-
-// This counts a place once for each stroke that covers it.
-pub fn Kind.add_up(self, strokes: [Stroke]) -> F64 {
-  match self {
-    :crack => strokes.sum(stroke => stroke.line.length())
-    :loss => strokes.sum(stroke => stroke.area())
-  }
-}
-
-// The kinds of damage on the other map that can account for a feature.
-pub data Kinds { own: Kind, with_losses: Bool = false }
-
-pub fn Kinds.has(self, kind: Kind) -> Bool {
-  // The claims about growth rely on this: a crack never accounts for a loss, or a loss for a crack.
-  claim if not @with_losses { result == (kind == @own) }
-
-  kind == @own or (@with_losses and kind is :loss)
-}
-
-// A feature is a crack or a loss, and is known by its index in `ids` and in `damage`.
-pub data Survey { ids: List<Text>, damage: Layer, coverage: Coverage }
-
-pub fn Survey.shape(self, feature: Size) -> read Shape { @damage.shapes[feature] }
-
-pub fn Survey.kind(self, feature: Size) -> Kind {
-  if @shape(feature).is_filled { :loss } else { :crack }
-}
-
-pub fn Survey.contacts(self, line: Segment, reach: F64, kind: Kind) -> List<Contact> {
-  @damage.contacts(line, reach).filter(contact => @kind(contact.index) == kind)
-}
+import ./surveys { Survey }
 
 pub data Loan {
   canvas: Shape,
@@ -77,15 +32,6 @@ pub data Loan {
 
 // How the user asks for the maps to be aligned and compared.
 pub data Request { fit: Fit = :plain, without: List<Text> = [], tolerance: Millimeters? = none }
-
-pub type LoanError =
-  | no_canvas
-  | no_tolerance
-  | too_fine(F64)  // The requested tolerance is finer than this one, which a map states.
-  | too_far
-  | past_horizon
-  | not_shared(Text)
-  | unaligned(AlignmentError)
 
 // Floats are only fine enough for `touching` within this many millimeters of the canvas.
 const max_distance = 2e6
@@ -338,27 +284,4 @@ fn as_drawn(at: Position) -> Point { point(at.0, at.1) }
 fn place(at: Position, frame: Transform) -> Point {
   placed = frame.apply(as_drawn(at))
   if placed.length() <= max_distance { placed } else { fail LoanError.too_far }
-}
-
-pub LoanError is Shown {
-  fn text(self) -> Text {
-    match self {
-      :no_canvas => "the first map has to give the canvas"
-      :no_tolerance => "neither map states a tolerance_mm, so give one with --tolerance"
-      :too_fine(finest) =>
-        "--tolerance can't be finer than the {finest.without_exponent()} mm that the maps state"
-      :too_far => "a point is over 2 km from the canvas, so check the scale"
-      :past_horizon => "a point of the second map is on or past the horizon of its perspective"
-      :not_shared(name) => "can't leave out \"{name}\", which isn't a mark that both maps have"
-      :unaligned(:too_few_marks(fit)) =>
-        "the maps need at least {fit.least_marks} marks with the same names"
-      :unaligned(:poorly_spread) =>
-        "this fit can't allow for one wrong mark, so the maps need more marks, better spread"
-      :unaligned(:marks_in_line) =>
-        "the shared marks are in a line, so a map can't be told from its mirror image"
-      :unaligned(:marks_disagree(fit)) =>
-        "the marks disagree by more than the tolerance: the worst, \"{fit.worst_mark}\", is "
-          + "{fit.worst_misfit.to_fixed(2)} mm off"
-    }
-  }
 }

@@ -1,5 +1,6 @@
 import ./geometry { distance }
 import ./map_file { Crack, Loss }
+import ./refusals { LoanError }
 import ./sketch { corner_marks, map, portrait }
 
 test "places are in millimeters from the top left, wherever the first map's origin is" {

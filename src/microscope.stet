@@ -2,7 +2,8 @@
 import ./changes { Changes, is_within_tolerance }
 import ./comparison { Comparison, Finding, Growth }
 import ./geometry { Point }
-import ./loan { Kind, Loan }
+import ./kinds { Kind }
+import ./loan { Loan }
 import ./patches { Patch }
 import ./shapes { Stroke, touching }
 

@@ -1,6 +1,7 @@
 // Which features of one map are connected, wherever that map happens to cut its cracks into chains.
 import graph { UnionFind }
-import ./loan { Survey }
+import ./loan
+import ./surveys { Survey }
 
 // A strand is a loss, or a run of chains that carry on from one another's ends. It's known by one
 // of its features.

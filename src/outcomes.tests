@@ -1,6 +1,7 @@
 // Ways for the tests to read what the program makes of a loan: its verdicts, and its report.
 import ./comparison { compare }
-import ./loan { Kind, Loan }
+import ./kinds { Kind }
+import ./loan { Loan }
 import ./map_file { MapFile }
 import ./report
 import ./sketch { loan_of, portrait }

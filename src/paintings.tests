@@ -2,8 +2,9 @@
 import random { Rng }
 import ./changes { Changes }
 import ./comparison { Finding, compare }
-import ./geometry { Point, point }
-import ./loan { Kind, Loan, Survey }
+import ./geometry { Point, Transform, point }
+import ./kinds { Kind }
+import ./loan { Loan }
 import ./map_file { Canvas, Crack, Loss, MapFile, Position, Region }
 import ./microscope
 import ./model { distance_between_chains, distance_to_area, distance_to_chain }
@@ -14,6 +15,7 @@ import ./random_maps {
 import ./report
 import ./shapes { Stroke }
 import ./sketch { as_points, as_position }
+import ./surveys { Survey }
 
 fn distance_to_old(at: Point, before: MapFile, kind: Kind) -> F64 {
   distances = match kind {
@@ -224,7 +226,7 @@ test "the second map's origin, scale and orientation make no difference" (seed: 
   before = first_map(edit rng)
   var after = MapFile { ..damaged(edit rng, before), canvas: none }
   leave_some_unexamined(edit rng, edit after)
-  frame = geometry.Transform.similarity(
+  frame = Transform.similarity(
     from: anywhere(edit rng),
     to: step(edit rng, 5000.0),
     turn: step(edit rng, 0.01 + rng.float() * 20.0),

@@ -2,8 +2,10 @@
 import graph { UnionFind }
 import ./extensions { Joint }
 import ./geometry { distance }
-import ./loan { Kind, Loan, Survey }
+import ./kinds { Kind }
+import ./loan { Loan }
 import ./shapes { Shape, touching }
+import ./surveys { Survey }
 import ./tracing { Trace, is_trace_of }
 
 // A trace for each feature of each map.

@@ -3,7 +3,8 @@ import graph { UnionFind }
 import ./bounds { Bounds, BoundsTree }
 import ./changes { Changes }
 import ./geometry { Point, distance }
-import ./loan { Kind }
+import ./kinds { Kind }
+import ./loan
 import ./shapes { Stroke }
 
 // `findings` has the index of each finding that some of the strokes belong to, in order.

@@ -3,7 +3,8 @@ import unicode { Align }
 import ./alignment { Alignment }
 import ./changes { Changes }
 import ./comparison { Comparison, Finding }
-import ./loan { Kind, Loan, is_over }
+import ./kinds { Kind }
+import ./loan { Loan, is_over }
 import ./microscope
 import ./shapes { Stroke }
 import ./touches

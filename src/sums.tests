@@ -4,7 +4,8 @@
 import random
 import ./comparison { compare }
 import ./geometry { Point }
-import ./loan { Kind, Loan }
+import ./kinds { Kind }
+import ./loan { Loan }
 import ./map_file { Canvas, Region }
 import ./microscope
 import ./model { cut_at_edges, distance_to_area, points }

@@ -1,8 +1,9 @@
 // Finds the cracks' tips that stop just short of a line, on the first map.
 import ./geometry { Point, distance }
-import ./loan { Loan, Survey }
+import ./loan { Loan }
 import ./segments { Segment }
 import ./shapes { Shape, touching }
+import ./surveys { Survey }
 
 // A foot is where a line comes closest to the tip. Each is further from it than the tolerance, and
 // at most two margins.

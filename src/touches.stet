@@ -1,6 +1,7 @@
 // A region is given whatever is within rounding of its border, so that nothing falls between two.
 // That leaves it a trace of any damage that only touches it, which the report mustn't show.
-import ./loan { Kind }
+import ./kinds { Kind }
+import ./loan
 import ./overlaps { retraced }
 import ./patches
 import ./regions { Regions }

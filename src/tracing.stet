@@ -3,9 +3,11 @@ import ./fates {
   Backdrop, are_just, hold_all_of, is_held, is_near, is_piece_of, lies_in_losses,
   lies_within_tolerance,
 }
-import ./loan { Kind, Kinds, Loan, Survey }
+import ./kinds { Kind, Kinds }
+import ./loan { Loan }
 import ./shapes { Contact, Stroke }
 import ./spans { Span, depth }
+import ./surveys { Survey }
 
 pub data Trace {
   size: F64 = 0.0,                   // a crack's length, or a loss's area

@@ -2,9 +2,10 @@
 // they meet, so it follows the cracks themselves, and not the chains that they're drawn as.
 import ./bounds { Bounds, BoundsTree }
 import ./geometry { Point, distance }
-import ./loan { Survey }
+import ./loan
 import ./segments { Segment }
 import ./shapes { Layer, Shape, touching }
+import ./surveys { Survey }
 
 pub data Step { feature: Size, middle: Point, length: F64 }
 
