@@ -1,13 +1,8 @@
 // Finds where the second map lies on the canvas, from the reference marks that both maps have.
 import ./fits { Fit }
 import ./geometry { Point, Transform, centroid, distance, mirrored_if, point }
+import ./marks { SharedMark }
 import ./rests { Rest }
-
-pub data SharedMark {
-  name: Text,
-  on_canvas: Point,  // where the first map puts it
-  drawn: Point,      // its coordinates in the second map
-}
 
 pub data Alignment {
   fit: Fit,

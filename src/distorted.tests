@@ -192,7 +192,7 @@ test "marks at the corners and sides need no more than the formula's margin" {
   loan = Loan(map, map, Request { fit: each(Fit.all) })
   expect loan.widest_margin == loan.margin and loan.weak_places.is_empty()
   tacking_edge = [point(-60.0, -60.0), point(660.0, -60.0)]
-  by_formula = loan.alignment.margin(loan.marks, tacking_edge, 0.5)
+  by_formula = loan.alignment.margin(loan.marks.shared, tacking_edge, 0.5)
   expect loan.margin_off_canvas(tacking_edge) is some(wider) and wider.is_near(by_formula, 1e-5)
 }
 

@@ -1,7 +1,7 @@
 // The ways that the second map may be fitted to the first, and the search for a looser fit.
-import ./alignment { SharedMark }
 import ./geometry { Point, Transform, centroid, point }
 import ./least_squares { Equation, System, Terms }
+import ./marks { SharedMark }
 
 // Each is looser than the one before. It needs one more mark than it could match exactly.
 pub table Fit | unknowns: Size | least_marks: Size {

@@ -1,5 +1,5 @@
 import ./geometry { distance }
-import ./map_file { Crack, Loss }
+import ./map_file { Canvas, Crack, Loss, Position }
 import ./refusals { LoanError }
 import ./sketch { corner_marks, map, portrait }
 
@@ -44,7 +44,7 @@ test "marks are paired by name, and the others are listed" {
   after.marks[1].name = "Z"
   after.marks.reverse()
   loan = Loan(map([]), after)
-  expect loan.marks.size == 3 and loan.unshared_marks == ["B", "Z"]
+  expect loan.marks.shared.size == 3 and loan.marks.unshared == ["B", "Z"]
   expect loan.alignment.worst_misfit < 1e-9
 }
 
@@ -52,8 +52,8 @@ test "a mark that's left out is ignored, however far off either map has it" {
   var before = map([]), after = map([])
   if each(true, false) { before.marks[1].at = (1e9, 0.0) } else { after.marks[1].at = (1e9, 0.0) }
   loan = Loan(before, after, Request { without: ["B"] })
-  expect loan.marks.map(mark => mark.name) == ["A", "C", "D"]
-  expect loan.left_out_marks == ["B"] and loan.unshared_marks.is_empty()
+  expect loan.marks.shared.map(mark => mark.name) == ["A", "C", "D"]
+  expect loan.marks.left_out == ["B"] and loan.marks.unshared.is_empty()
 }
 
 test "only a shared mark can be left out" {

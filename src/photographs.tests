@@ -1,9 +1,9 @@
 // Random marks on a portrait, and ways that a second map may distort it. The distortions are
 // written out here, so that they share no code with the program's transforms.
 import random { Rng }
-import ./alignment { SharedMark }
 import ./fits { Fit }
 import ./geometry { Point, point }
+import ./marks { SharedMark }
 
 pub const corners = [point(0.0, 0.0), point(600.0, 0.0), point(600.0, 800.0), point(0.0, 800.0)]
 

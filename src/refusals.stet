@@ -26,9 +26,9 @@ pub LoanError is Shown {
         "this fit can't allow for one wrong mark, so the maps need more marks, better spread"
       :unaligned(:marks_in_line) =>
         "the shared marks are in a line, so a map can't be told from its mirror image"
-      :unaligned(:marks_disagree(fit)) =>
-        "the marks disagree by more than the tolerance: the worst, \"{fit.worst_mark}\", is "
-          + "{fit.worst_misfit.to_fixed(2)} mm off"
+      :unaligned(:marks_disagree(aligned)) =>
+        "the marks disagree by more than the tolerance: the worst, \"{aligned.worst_mark}\", is "
+          + "{aligned.worst_misfit.to_fixed(2)} mm off"
     }
   }
 }

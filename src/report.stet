@@ -24,16 +24,16 @@ pub fn write(loan: Loan, compared: Comparison) -> Text {
 }
 
 fn how_aligned(loan: Loan) -> Text {
-  fit = loan.alignment
   var text = "Canvas: {loan.canvas_size.x.to_fixed(1)} x {loan.canvas_size.y.to_fixed(1)} mm. "
   text.add("X is mm from its left edge, and Y from its top edge.\n")
-  text.add("Marks: {loan.marks.size} shared, and at most {fit.worst_misfit.to_fixed(2)} mm off.\n")
-  if not loan.unshared_marks.is_empty() {
-    text.add("Marks on only one map, not used: {loan.unshared_marks.join(", ")}.\n")
+  text.add("Marks: {loan.marks.shared.size} shared, ")
+  text.add("and at most {loan.alignment.worst_misfit.to_fixed(2)} mm off.\n")
+  if not loan.marks.unshared.is_empty() {
+    text.add("Marks on only one map, not used: {loan.marks.unshared.join(", ")}.\n")
   }
 
-  if not loan.left_out_marks.is_empty() {
-    text.add("Marks left out on request: {loan.left_out_marks.join(", ")}.\n")
+  if not loan.marks.left_out.is_empty() {
+    text.add("Marks left out on request: {loan.marks.left_out.join(", ")}.\n")
   }
 
   text.add(fit_and_scale(loan))

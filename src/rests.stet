@@ -1,11 +1,11 @@
 // A looser fit bends to a wrong mark, which then looks right. So each mark is left out in turn and
 // the rest are fitted, and those fits say how far off the whole fit may be.
 import math { pi }
-import ./alignment { SharedMark }
 import ./bounds { Bounds }
 import ./fits { Fit }
 import ./geometry { Point, Transform, distance, point }
 import ./least_squares { System, Terms, dot }
+import ./marks { SharedMark }
 
 // The fit of all the marks but one. It starts from where the whole fit aligns them, so it doesn't
 // depend on the second map's coordinates.
