@@ -5,9 +5,11 @@ import ./fits { Fit }
 import ./geometry { Point, point }
 import ./loan { Loan, Request }
 import ./map_file { Crack, Loss, MapFile, Mark, Position }
+import ./margins { Margins }
 import ./outcomes { report_of, verdicts_of }
 import ./photographs { View, corners, direction, marks_drawn, on_portrait, spread_out }
 import ./random_maps { damaged, first_map, in_frame, leave_some_unexamined, with_eight_marks }
+import ./segments { Segment }
 import ./sketch { as_positions, eight_marks, portrait, positions }
 
 const slip = 0.499  // The tolerance is 0.5.
@@ -191,9 +193,10 @@ test "marks at the corners and sides need no more than the formula's margin" {
   map = portrait([], eight_marks)
   loan = Loan(map, map, Request { fit: each(Fit.all) })
   expect loan.widest_margin == loan.margin and loan.weak_places.is_empty()
-  tacking_edge = [point(-60.0, -60.0), point(660.0, -60.0)]
-  by_formula = loan.alignment.margin(loan.marks.shared, tacking_edge, 0.5)
-  expect loan.margin_off_canvas(tacking_edge) is some(wider) and wider.is_near(by_formula, 1e-5)
+  (from, to) = (point(-60.0, -60.0), point(660.0, -60.0))
+  by_formula = loan.alignment.margin(loan.marks.shared, [from, to], 0.5)
+  tacking_edge = Margins.of_line(Segment { from, to }, loan)
+  expect tacking_edge.off_canvas is some(wider) and wider.margin.is_near(by_formula, 1e-5)
 }
 
 test "a tacking edge widens its own margin, and no other" {

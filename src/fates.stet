@@ -2,6 +2,7 @@
 // geometry that it calls, which says what's near a line and where a survey didn't look.
 import ./kinds { Kinds }
 import ./loan { Loan }
+import ./margins
 import ./segments { Segment }
 import ./shapes { Contact, Stroke }
 import ./spans { Span, depth, ticks_per_line }
@@ -28,13 +29,13 @@ spec fn has_fate(line: Segment, tick: Int, fate: Fate, over: Backdrop) -> Bool {
 }
 
 spec fn is_within_margin(line: Segment, tick: Int, over: Backdrop) -> Bool {
-  over.loan.contacts(over.survey, line) returns _
-    and is_held(tick, over.loan.contacts(over.survey, line), over.survey, over.kinds)
+  margins.contacts(over.loan, over.survey, line) returns _
+    and is_held(tick, margins.contacts(over.loan, over.survey, line), over.survey, over.kinds)
 }
 
 spec fn is_examined(line: Segment, tick: Int, loan: Loan, survey: Survey) -> Bool {
-  loan.unexamined(survey.coverage, line) returns _
-    and depth(loan.unexamined(survey.coverage, line), tick) == 0
+  margins.unexamined(loan, survey.coverage, line) returns _
+    and depth(margins.unexamined(loan, survey.coverage, line), tick) == 0
 }
 
 pub spec fn is_near(line: Segment, tick: Int, reach: F64, over: Backdrop) -> Bool {

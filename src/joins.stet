@@ -2,6 +2,7 @@
 import ./extensions { Joint }
 import ./kinds { Kind }
 import ./loan { Loan }
+import ./margins { Margins }
 import ./neighbors { Neighbors }
 import ./pairing { Link }
 import ./patches { Patch }
@@ -51,15 +52,14 @@ fn gaps_at(patch: Patch, open: Layer) -> List<Stroke> {
 }
 
 // Returns the old features that are within the margin that this growth was measured by, or `beyond`
-// millimeters more. That's the margin of the whole line that it was cut from.
+// millimeters more.
 fn reached_by(growth: Stroke, kind: Kind, beyond: F64, loan: Loan) -> List<Size> {
-  whole = growth.whole_line()
-  margin = loan.margin_on_canvas(whole)
-  var contacts = loan.before.contacts(growth.line, margin * reach_back + beyond, kind)
-  if loan.margin_off_canvas([whole.from, whole.to]) is some(wider) {
-    // Growth that stops at the canvas's edge was cut just `touching` beyond it.
-    for span in spans.gaps(loan.canvas.near(growth.line, 2.0 * touching)) {
-      contacts += loan.before.contacts(growth.line.part(span), wider * reach_back + beyond, kind)
+  Margins { on_canvas, off_canvas } = Margins.of_growth(growth, loan)
+  var contacts = loan.before.contacts(growth.line, on_canvas * reach_back + beyond, kind)
+  if off_canvas is some(wider) {
+    reach = wider.margin * reach_back + beyond
+    for span in wider.parts_of([spans.whole]) {
+      contacts += loan.before.contacts(growth.line.part(span), reach, kind)
     }
   }
 

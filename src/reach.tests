@@ -6,6 +6,7 @@ import ./fits { Fit }
 import ./geometry { Point, point }
 import ./loan { Loan, Request }
 import ./map_file { Crack, Loss, MapFile, Millimeters, Position }
+import ./margins
 import ./model { distance_between_chains }
 import ./photographs { corners, direction, on_portrait, spread_out }
 import ./sketch { as_positions, eight_marks, positions, with_cracks }
@@ -77,7 +78,7 @@ test "growth only joins what's within the margin that it was measured by" (
   // Then if both were a little nearer, each would keep some of it from being growth.
   nearer = beside(map, chain, away * 0.99, is_loss, request) else panic("the marks are the same")
   lines = tracing.strokes_of(nearer, nearer.after, 0).map(stroke => stroke.line)
-  contacts = lines.flat_map(line => nearer.contacts(nearer.before, line))
+  contacts = lines.flat_map(line => margins.contacts(nearer, nearer.before, line))
   expect Set.of(contacts.map(contact => contact.index)).size == 2
 }
 

@@ -4,7 +4,8 @@ import ./alignment { Alignment }
 import ./changes { Changes }
 import ./comparison { Comparison, Finding }
 import ./kinds { Kind }
-import ./loan { Loan, is_over }
+import ./loan { Loan }
+import ./margins { is_over }
 import ./microscope
 import ./shapes { Stroke }
 import ./touches

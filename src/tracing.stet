@@ -5,6 +5,7 @@ import ./fates {
 }
 import ./kinds { Kind, Kinds }
 import ./loan { Loan }
+import ./margins
 import ./shapes { Contact, Stroke }
 import ./spans { Span, depth }
 import ./surveys { Survey }
@@ -105,9 +106,10 @@ fn follow(loan: Loan, own: Survey, feature: Size, other: Survey, kinds: Kinds) -
     // And so has what wasn't examined, whatever is near it.
     invariant are_just(traced.unexamined, :unexamined, strokes[..at], over)
 
-    contacts = loan.contacts(other, stroke.line)
+    contacts = margins.contacts(loan, other, stroke.line)
     traced.measure(own.kind(feature), stroke, contacts, other)
-    parts = divide(near_kinds(contacts, other, kinds), loan.unexamined(other.coverage, stroke.line))
+    unexamined = margins.unexamined(loan, other.coverage, stroke.line)
+    parts = divide(near_kinds(contacts, other, kinds), unexamined)
     proof fates.one_more_stroke(traced.changed, :changed, strokes, at, parts.changed, over)
     proof fates.one_more_stroke(traced.unknown, :unknown, strokes, at, parts.unknown, over)
     proof fates.one_more_stroke(traced.unexamined, :unexamined, strokes, at, parts.unexamined, over)
