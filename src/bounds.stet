@@ -4,6 +4,8 @@ import ./segments { Segment }
 
 pub data Bounds { low: Point, high: Point }
 
+pub fn Bounds.at(place: Point) -> Bounds { Bounds { low: place, high: place } }
+
 pub fn Bounds.of(segment: Segment) -> Bounds {
   Bounds { low: segment.from.min(segment.to), high: segment.from.max(segment.to) }
 }
@@ -64,7 +66,7 @@ fn BoundsTree.add_node(edit self, start: Size, end: Size) -> Size {
   if end - start > leaf_size {
     // The centers choose the axis, or the long rows of a loss would never be split by height.
     centers = @items[start..end].map(item => item.bounds.center())
-    spread = Bounds.around(centers.map(at => Bounds { low: at, high: at }))
+    spread = Bounds.around(centers.map(Bounds.at))
     axis = spread.extent().dominant_axis()
     @items[start..end].sort_by(item => item.bounds.center().component(axis))
     middle = (start + end) / 2

@@ -6,7 +6,7 @@ test "a search finds each point near a segment, once" (seed: u32, count: u8) {
   var rng = random.new(seed)
   points = List.filled_by(count, _ => point(rng.float(), rng.float()) * 20.0)
   line = Segment { from: point(rng.float() * 20.0, 2.0), to: point(10.0, rng.float() * 20.0) }
-  tree = BoundsTree(points.map(at => Bounds { low: at, high: at }))
+  tree = BoundsTree(points.map(Bounds.at))
   var found = List<Size>()
   tree.search(bounds => bounds.may_reach_segment(line, 1.0), index => found.push(index))
   expect tree.has_any(bounds => bounds.may_reach_segment(line, 1.0)) == not found.is_empty()

@@ -38,7 +38,7 @@ pub fn find(loan: Loan, neighbors: Neighbors) -> List<Bridge> {
 fn has_changed(tip: Tip, loan: Loan) -> Bool {
   width = tip.feet.map(foot => distance(foot, tip.at)).min() else panic("a tip has feet")
   clearance = min((width - loan.meeting_reach()) / 2.0 - touching, loan.tolerance)
-  (place, radius) = (Segment { from: tip.at, to: tip.at }, loan.margin + loan.tolerance)
+  (place, radius) = (Segment.at(tip.at), loan.margin + loan.tolerance)
   loan.after.contacts(place, radius, :crack).any(contact => {
     crack = loan.after.shape(contact.index)
     crack.edges_near(tip.at, radius).any(index => {

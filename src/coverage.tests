@@ -10,7 +10,7 @@ fn layer(outlines: [Str]) -> Layer { Layer(outlines.map(text => Shape.outline(po
 fn unexamined(examined: [Str], not_examined: [Str], ends: Str) -> Text {
   coverage = Coverage(layer(examined), layer(not_examined), Shape.outline(points(canvas)))
   line = Segment { from: points(ends)[0], to: points(ends)[1] }
-  blind = spans.inside([spans.whole], coverage.unexamined(line, 1.0))
+  blind = spans.merged(coverage.unexamined(line, 1.0))
   blind.sum(span => line.part(span).length()).to_fixed(2)
 }
 
@@ -95,6 +95,6 @@ test "a point is unexamined just if it's within the margin of a place that wasn'
     cells = if off_canvas <= 1.0 { on_canvas } else { anywhere }
     away = cells.map(cell => distance_to_area(at, cell)).min() else F64.infinity()
     if away.is_near(1.0, 0.001) or off_canvas.is_near(1.0, 0.001) { continue }
-    expect coverage.unexamined(Segment { from: at, to: at }, 1.0).is_empty() == (away > 1.0)
+    expect coverage.unexamined(Segment.at(at), 1.0).is_empty() == (away > 1.0)
   }
 }

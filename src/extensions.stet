@@ -57,7 +57,7 @@ data Ends { all: List<End>, tree: BoundsTree, reach: F64 }
 fn Ends.new(survey: Survey, reach: F64) -> Ends {
   var all = List<End>()
   for feature in 0..survey.ids.size { all += ends_of(survey, feature) }
-  tree = BoundsTree(all.map(end => Bounds { low: end.at, high: end.at }))
+  tree = BoundsTree(all.map(end => Bounds.at(end.at)))
   Ends { all, tree, reach }
 }
 
@@ -65,7 +65,7 @@ fn Ends.new(survey: Survey, reach: F64) -> Ends {
 fn Ends.joints_at(self, end: End) -> List<Joint> {
   var found = List<Joint>()
   @tree.search(
-    bounds => bounds.may_reach(Bounds { low: end.at, high: end.at }, @reach),
+    bounds => bounds.may_reach(Bounds.at(end.at), @reach),
     index => {
       other = @all[index]
       if distance(end.at, other.at) <= @reach {

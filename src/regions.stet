@@ -34,7 +34,7 @@ pub fn Regions.grid(canvas_size: Point) -> Regions {
 }
 
 pub fn Regions.name_at(self, at: Point) -> Str {
-  contacts = @outlines.contacts(Segment { from: at, to: at }, touching)
+  contacts = @outlines.contacts(Segment.at(at), touching)
   @names[contacts.first()?.index else @outlines.shapes.size]
 }
 

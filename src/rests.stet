@@ -188,7 +188,7 @@ data Cell { start: Point, along: Point, side: Point? }
 
 fn Cell.between(points: [Point]) -> Cell {
   if points is [from, to] { return Cell { start: from, along: to - from, side: none } }
-  bounds = Bounds.around(points.map(at => Bounds { low: at, high: at }))
+  bounds = Bounds.around(points.map(Bounds.at))
   size = bounds.extent()
   Cell { start: bounds.low, along: point(size.x, 0.0), side: point(0.0, size.y) }
 }

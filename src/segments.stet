@@ -7,6 +7,9 @@ const negligible = 1e-9
 
 pub data Segment { from: Point, to: Point }
 
+// A line of no length, for asking what's near a point.
+pub fn Segment.at(place: Point) -> Segment { Segment { from: place, to: place } }
+
 pub fn Segment.length(self) -> F64 { distance(@from, @to) }
 pub fn Segment.middle(self) -> Point { @from.mix(@to, 0.5) }
 

@@ -154,7 +154,7 @@ pub fn Shape.furthest_corner(self, other: Shape, reach: F64) -> F64 {
 pub fn Shape.edges_near(self, at: Point, reach: F64) -> List<Size> {
   var found = List<Size>()
   @tree.search(
-    bounds => bounds.may_reach(Bounds { low: at, high: at }, reach),
+    bounds => bounds.may_reach(Bounds.at(at), reach),
     index => {
       if distance(at, @edges[index].closest_to(at)) <= reach { found.push(index) }
     },
@@ -166,7 +166,7 @@ pub fn Shape.edges_near(self, at: Point, reach: F64) -> List<Size> {
 pub fn Shape.distance_to(self, at: Point, reach: F64) -> F64 {
   var least = reach
   @tree.search(
-    bounds => bounds.may_reach(Bounds { low: at, high: at }, reach),
+    bounds => bounds.may_reach(Bounds.at(at), reach),
     index => least = min(least, distance(at, @edges[index].closest_to(at))),
   )
   least

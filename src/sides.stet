@@ -14,7 +14,7 @@ pub fn Stretch.stroke(self) -> Stroke { Stroke { line: @line } }
 
 // The spans are merged, since a wide margin gives one for each of hundreds of edges.
 pub fn Stretch.parts(self, near: [Span]) -> List<Stretch> {
-  spans.inside([spans.whole], near).map(span => Stretch { ..self, line: @line.part(span) })
+  spans.merged(near).map(span => Stretch { ..self, line: @line.part(span) })
 }
 
 pub fn as_layer(stretches: [Stretch]) -> Layer {

@@ -71,7 +71,7 @@ fn Site.outside_redrawings(self, gap: Gap, loan: Loan) -> List<Size> {
   for stretch in gap.stretches {
     if loan.before.kind(stretch.feature) is :loss { continue }
     at = stretch.line.middle()
-    for contact in loan.after.contacts(Segment { from: at, to: at }, loan.tolerance, :crack) {
+    for contact in loan.after.contacts(Segment.at(at), loan.tolerance, :crack) {
       by_body.get_or_insert(@body_of[stretch.feature], []).push(contact.index)
     }
   }

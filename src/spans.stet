@@ -69,3 +69,10 @@ pub fn inside(spans: [Span], mask: [Span]) -> List<Span> {
 
   without(spans, gaps(mask))
 }
+
+// Returns the same parts of the line, with the spans that overlap made into one.
+pub fn merged(spans: [Span]) -> List<Span> {
+  claim every tick in 0..ticks_per_line { depth(result, tick) == Int(depth(spans, tick) > 0) }
+
+  inside([whole], spans)
+}

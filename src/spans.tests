@@ -7,6 +7,10 @@ test "cuts may overlap, and come in any order" {
   expect gaps([]) == [whole] and gaps([whole]).is_empty()
 }
 
+test "spans that overlap or adjoin are merged, in order" {
+  expect merged([span(20, 30), span(4, 9), span(2, 6), span(9, 10)]) == [span(2, 10), span(20, 30)]
+}
+
 test "fractions are rounded outward, and cut off at the ends" {
   expect Span.between(-F64.infinity(), F64.infinity()) == whole
   expect Span.between(1.0, 2.0) == span(ticks_per_line - 1, ticks_per_line)

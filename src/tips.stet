@@ -55,7 +55,7 @@ fn is_tip(at: Point, survey: Survey) -> Bool {
 }
 
 fn cracks_near(at: Point, reach: F64, survey: Survey) -> List<Size> {
-  survey.contacts(Segment { from: at, to: at }, reach, :crack).map(contact => contact.index)
+  survey.contacts(Segment.at(at), reach, :crack).map(contact => contact.index)
 }
 
 // Returns the points of a chain that are nearer to the tip than those on either side of them.

@@ -178,6 +178,6 @@ fn divide(near: [Span], unexamined: [Span]) -> Division {
   Division {
     changed: spans.without(apart, unexamined),
     unknown: spans.inside(apart, unexamined),
-    unexamined: spans.inside([spans.whole], unexamined),
+    unexamined: spans.merged(unexamined),
   }
 }

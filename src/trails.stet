@@ -18,7 +18,7 @@ pub type Trails {
 
 // Takes in at least what's within `radius` of the places. Steps meet if they're within `reach`.
 pub fn Trails.new(survey: Survey, places: [Point], radius: F64, stride: F64, reach: F64) -> Trails {
-  tree = BoundsTree(places.map(at => Bounds { low: at, high: at }))
+  tree = BoundsTree(places.map(Bounds.at))
   var steps = List<Step>(), chains = List<Shape>()
   for feature, shape in survey.damage.shapes {
     if shape.is_filled { continue }
@@ -61,7 +61,7 @@ fn length_of(run: [Segment]) -> F64 { run.sum(part => part.length()) }
 
 // Returns the steps that come within `reach` of a point.
 pub fn Trails.near(self, at: Point, reach: F64) -> List<Size> {
-  @lines.contacts(Segment { from: at, to: at }, reach).map(contact => contact.index)
+  @lines.contacts(Segment.at(at), reach).map(contact => contact.index)
 }
 
 // Returns the step that's nearest to a point and how far away it is, if any is within `reach`.
