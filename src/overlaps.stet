@@ -47,10 +47,10 @@ pub fn retraced(line: Segment, other: Segment) -> Span? {
 
 // Returns the strokes of losses, less the area that another outline's rows have covered.
 pub fn rows_once(strokes: [Stroke]) -> List<Stroke> {
-  crowded = crowded_outlines(strokes)
+  crowded = crowded_features(strokes)
   var kept = List<Stroke>(), rows = List<Stroke>()
   for stroke in strokes {
-    is_crowded = stroke.width > touching and crowded.has(stroke.outline)
+    is_crowded = stroke.width > touching and crowded.has(stroke.feature)
     if is_crowded { rows.push(stroke) } else { kept.push(stroke) }
   }
 
@@ -62,35 +62,35 @@ pub fn rows_once(strokes: [Stroke]) -> List<Stroke> {
     tree.search(
       bounds => bounds.may_reach(extents[index], 0.0),
       other => {
-        if other < index and rows[other].outline != row.outline {
+        if other < index and rows[other].feature != row.feature {
           left = left.flat_map(piece => piece.without(areas[other]))
         }
       },
     )
-    kept += left.map(piece => piece.as_row(row.outline))
+    kept += left.map(piece => piece.as_row(row.feature))
   }
 
   kept
 }
 
-// Returns the outlines whose rows come near another's. Most don't, and needn't be searched.
-fn crowded_outlines(strokes: [Stroke]) -> Set<Size> {
+// Returns the features whose rows come near another's. Most don't, and needn't be searched.
+fn crowded_features(strokes: [Stroke]) -> Set<Size> {
   var extents = Map<Size, Bounds>()
   for row in strokes {
     if row.width <= touching { continue }
     bounds = Trapezoid.of(row).bounds()
-    edit extent = extents.get_or_insert(row.outline, bounds)
+    edit extent = extents.get_or_insert(row.feature, bounds)
     extent = Bounds.around([extent, bounds])
   }
 
-  outlines = extents.keys()
+  features = extents.keys()
   tree = BoundsTree(extents.values())
   var crowded = Set<Size>()
-  for outline, extent in extents {
+  for feature, extent in extents {
     tree.search(
       bounds => bounds.may_reach(extent, 0.0),
       other => {
-        if outlines[other] != outline { crowded.add(outline) }
+        if features[other] != feature { crowded.add(feature) }
       },
     )
   }
@@ -122,10 +122,10 @@ fn Trapezoid.of(row: Stroke) -> Trapezoid {
 
 fn Trapezoid.middle(self) -> F64 { (@top + @bottom) / 2.0 }
 
-fn Trapezoid.as_row(self, outline: Size) -> Stroke {
+fn Trapezoid.as_row(self, feature: Size) -> Stroke {
   y = @middle()
   line = Segment { from: point(@left.x_at(y), y), to: point(@right.x_at(y), y) }
-  Stroke { line, width: @bottom - @top, leans: (@left.lean, @right.lean), outline }
+  Stroke { line, width: @bottom - @top, leans: (@left.lean, @right.lean), feature }
 }
 
 fn Trapezoid.bounds(self) -> Bounds {

@@ -90,7 +90,7 @@ fn by_region(loan: Loan, all: [Finding]) -> Text {
   for each in columns {
     headings.push(each.heading)
     totals.push(amount(each.kind, each.strokes))
-    for index, strokes in touches.sort_out(loan.regions, each.kind, each.strokes) {
+    for index, strokes in touches.shown_by_region(loan.regions, each.kind, each.strokes) {
       rows[index].push(amount(each.kind, strokes))
     }
   }

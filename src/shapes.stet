@@ -12,7 +12,7 @@ pub data Stroke {
   line: Segment,
   width: F64 = 0.0,
   leans: (F64, F64) = (0.0, 0.0),  // how far each end of a row moves along x, for each mm of y
-  outline: Size = 0,               // which of its map's features a row is from
+  feature: Size = 0,               // which of its map's features it's from, only for a row
   cut_from: Segment? = none,       // the whole edge or row, if this is only a part
 }
 
@@ -119,7 +119,7 @@ pub fn Shape.strokes(self, spacing: F64, feature: Size) -> List<Stroke> {
     for row in 0..count {
       width = height / F64(count)
       for stretch in @row_at(levels[i - 1] + width * (F64(row) + 0.5)) {
-        strokes.push(Stroke { ..stretch, width, outline: feature })
+        strokes.push(Stroke { ..stretch, width, feature })
       }
     }
   }

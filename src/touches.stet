@@ -15,7 +15,8 @@ const border = 2.0 * touching
 type Share = a_point | a_loss_edge | a_part
 
 // Returns the parts of the strokes that lie in each region, but none for one that they only touch.
-pub fn sort_out(regions: Regions, kind: Kind, strokes: [Stroke]) -> List<List<Stroke>> {
+// `Regions.sort_out` is proved to leave nothing out. What this then hides is only tested.
+pub fn shown_by_region(regions: Regions, kind: Kind, strokes: [Stroke]) -> List<List<Stroke>> {
   var by_region = regions.sort_out(strokes)
   var in_doubt = List<Size>()
   for region, pieces in by_region {
