@@ -71,7 +71,7 @@ test "a looser fit is advised by the requested tolerance" {
   expect advice_for(eight_marks, barely_tilted, Request { tolerance: 0.35 }) == "--fit perspective"
 }
 
-test "and so is a mark to leave out" {
+test "a mark to leave out is advised by the requested tolerance" {
   twice = eight_marks.replace("600,400", "630,400").replace("300,0", "303,0")
   expect advice_for(eight_marks, twice) == "none"
   expect advice_for(eight_marks, twice, Request { tolerance: 1.5 }) == "--without M6"

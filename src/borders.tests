@@ -72,7 +72,7 @@ test "a region shows cracks just if it's the first to hold some length of them" 
   expect shown(edit rng, regions, chain, is_loss: false) == held.map(length => length > 1e-6)
 }
 
-test "and a loss just if it's the first to hold some of its area" (seed: u32) {
+test "a region shows a loss just if it's the first to hold some of its area" (seed: u32) {
   var rng = random.new(seed)
   regions = List.filled_by(1 + rng.below(4), _ => convex(edit rng, point(10.0, 10.0)))
   outline = convex(edit rng, point(10.0, 10.0))

@@ -10,7 +10,7 @@ test "a crack is unchanged, grown, new or not found" {
   expect verdicts_on_square(before, []) == "not found"
 }
 
-test "so is a loss" {
+test "a loss is unchanged, grown, partly found, new or not found" {
   before = ["l1: 10,10 20,10 20,20 10,20"]
   expect verdicts_on_square(before, ["m1: 9.3,9.3 20.7,9.3 20.7,20.7 9.3,20.7"]) == "unchanged"
   expect verdicts_on_square(before, ["m1: 10,10 20,10 22,22 10,20"]) == "grown"
@@ -34,7 +34,7 @@ test "damage where the first survey didn't look is never new" {
   expect verdicts_of(half_examined(["c1: 100,10 120,10"], ["k1: 100,10 190,10"])) == "grown"
 }
 
-test "nor is a crack that comes out of there across an old one" {
+test "a crack that comes out of an unexamined area across an old one isn't new" {
   old_crack = "c1: 150,5 150,45"
   var before = map([old_crack])
   before.not_examined = [positions("150,0 200,0 200,50 150,50")]
@@ -96,7 +96,7 @@ test "a crack doesn't join itself, however the first map cuts it up" {
   ) == "grown"
 }
 
-test "nor does it if a loss has a corner at each cut" {
+test "a cut-up crack doesn't join itself, even if a loss has a corner at each cut" {
   losses: List<Str> = ["l1: 10,50 5,55 10,55", "l2: 30,50 35,55 30,55"]
   cut_up: List<Str> = ["c1: 10,10 10,50", "c2: 30,50 10,50", "c3: 30,50 30,10"]
   expect verdicts_on_square(cut_up + losses, cut_up + losses + ["k4: 10,10 30,10"])
@@ -120,7 +120,7 @@ test "cracks haven't joined if the gap between them wasn't examined" {
   expect verdicts_of(Loan(before, map(["k1: 10,10 70,10"]))) == "grown"
 }
 
-test "losses join too, but a crack doesn't join a loss" {
+test "losses join each other, but a crack doesn't join a loss" {
   squares = ["l1: 10,10 20,10 20,20 10,20", "l2: 25,10 35,10 35,20 25,20"]
   expect verdicts_on_square(squares, ["m1: 10,10 35,10 35,20 10,20"]) == "joined"
   expect verdicts_on_square(squares, [squares[0], squares[1], "k1: 20,15 25,15"])
@@ -232,13 +232,13 @@ test "a crack under a label isn't new when the alignment puts it off the canvas"
   expect verdicts_of(Loan(before, after)) == "unknown"
 }
 
-test "nor has an old crack grown, when the alignment puts it off the canvas" {
+test "an old crack hasn't grown when the alignment puts it off the canvas" {
   before = portrait(["c1: 2,2 100,130"], "295,400 305,400 300,395 300,405")
   after = portrait(["k1: 2,2 100,130"], "295.49,400 304.51,400 300,395.49 300,404.51")
   expect verdicts_of(Loan(before, after)) == "doubtful"
 }
 
-test "nor has one on a tacking edge that was examined" {
+test "misdrawn marks don't make a crack grow on a tacking edge that was examined" {
   var before = portrait(["c1: -30,-30 10,10"], "250,350 350,350 350,450 250,450")
   before.examined = [positions("-50,-50 650,-50 650,850 -50,850")]
   marks = "250.35,350.35 349.65,350.35 349.65,449.65 250.35,449.65"

@@ -76,7 +76,7 @@ test "one wrong mark never makes an unchanged painting show growth" (seed: u32) 
   expect compare(loan).findings.all(finding => finding.changes.growth.is_empty())
 }
 
-test "nor does it make unexamined damage new" (seed: u32) {
+test "one wrong mark never makes unexamined damage new" (seed: u32) {
   var rng = random.new(seed)
   loan = with_wrong_mark(edit rng, each(Fit.stretch, Fit.perspective), true) else return
   expect verdicts_of(loan) == "unknown, unknown"
@@ -107,11 +107,11 @@ test "stretching or tilting the second map changes nothing but the Scale line" (
   expect_same_when_distorted(seed, Request { fit: each(Fit.stretch, Fit.perspective) })
 }
 
-test "nor does it where several places are equally near the middle of a patch" {
+test "stretching doesn't move a place, though several points are equally near its patch's middle" {
   expect_same_when_distorted(2351554772, Request { fit: :stretch })
 }
 
-test "such as all around a loss that has grown evenly" (seed: u32) {
+test "stretching or tilting doesn't move the place of a loss that has grown evenly" (seed: u32) {
   var rng = random.new(seed)
   request = Request { fit: each(Fit.stretch, Fit.perspective) }
   before = portrait(["l1: 100,100 120,100 120,120 100,120"], eight_marks)
@@ -119,7 +119,7 @@ test "such as all around a loss that has grown evenly" (seed: u32) {
   expect_same_in(View.any(edit rng, request.fit), before, after, request)
 }
 
-test "nor does it where the tolerance is very nearly rounded the other way" {
+test "tilting doesn't change a printed tolerance that's very nearly rounded the other way" {
   expect_same_when_distorted(3037134007, Request { fit: :perspective })
 }
 
@@ -162,7 +162,7 @@ test "a wrong mark shows no growth off the canvas, where a tilt outgrows the mar
   expect_no_growth(before, after)
 }
 
-test "nor at its corner" {
+test "a wrong mark shows no growth at the canvas's corner, where a tilt outgrows the margin" {
   before = portrait(
     ["c1: 0,0 150,0", "c2: 150,0 300,0"],
     "192.34,75.42 559.9,783.83 600,654.75 313.43,0 467.11,241.42 70.25,800 137.6,800",

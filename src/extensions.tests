@@ -90,7 +90,7 @@ test "an extension may join two findings or run under a label, and a branch at a
 
 const old_crack = "c1: 100,100 140,100"
 
-test "ends may be just half the stated tolerance apart, in any direction" {
+test "an extension may start just half the stated tolerance from the tip, in any direction" {
   expect verdicts_on_portrait([old_crack], [old_crack, "k2: 140.15,100.2 150,110"]) == "grown"
   expect verdicts_on_portrait([old_crack], [old_crack, "k2: 140.16,100.2 150,110"])
     == "unchanged, new"
@@ -104,7 +104,7 @@ test "a displaced crack takes no extension" {
     == "displaced, new"
 }
 
-test "a crack that's drawn as a ring takes one, though both of its ends are there" {
+test "a crack that's drawn as a ring takes an extension, though both of its ends are there" {
   ring = "c1: 100,100 120,100 120,120 100,100"
   expect verdicts_on_portrait([ring], [ring, "k2: 100,100 90,90"]) == "grown"
 }

@@ -20,7 +20,7 @@ fn nudges(at: Point, fit: Fit) -> List<Point> {
   if fit is :stretch { stretches } else { stretches + [point(x, y) * x, point(x, y) * y] }
 }
 
-test "it has the least sum of squared misfits on the canvas" (seed: u32) {
+test "a looser fit has the least sum of squared misfits on the canvas" (seed: u32) {
   var rng = random.new(seed)
   fit = each(Fit.stretch, Fit.perspective)
   view = View.any(edit rng, fit)
@@ -62,4 +62,6 @@ test "marks within the tolerance don't disagree, however badly they're spread" (
   expect_agreement(seed, each(Fit.stretch, Fit.perspective))
 }
 
-test "nor do these, whose tilt is barely settled" { expect_agreement(1872646827, :perspective) }
+test "marks within the tolerance don't disagree where their tilt is barely settled" {
+  expect_agreement(1872646827, :perspective)
+}

@@ -33,7 +33,7 @@ test "a requested tolerance applies, unless either map states a coarser one" {
   }
 }
 
-test "a finer one is refused after a map that has no canvas, and before marks that won't align" {
+test "too fine a tolerance is refused after a missing canvas, and before marks that won't align" {
   request = Request { tolerance: 0.5 }
   expect Loan(MapFile { ..map([]), canvas: none }, map([]), request) fails :no_canvas
   expect Loan(map([]), MapFile { ..map([]), marks: [] }, request) fails :too_fine(_)

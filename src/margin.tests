@@ -190,13 +190,13 @@ test "a margin of over 10 times the stated tolerance comes with a warning" {
     """
 }
 
-test "so a crack's growth isn't silently hidden by marks that huddle" {
+test "marks that huddle enough to hide a crack's growth come with a warning" {
   before = portrait(["c1: 100,100 140,100"], "298,398 302,398 302,402 298,402")
   after = portrait(["K1: 100,100 165,100"], "298.45,398 302,398 302,402 298,402")
   expect reported(before, after).contains("growth may be missed.\nSUMMARY")
 }
 
-test "a margin of just 10 times has none" {
+test "a margin of just 10 times the stated tolerance has no warning" {
   map = portrait([], "250,375 350,375 350,425 250,425")
   expect reported(map, map).contains("Margin: 5.000 mm") and not reported(map, map).contains("Warn")
 }

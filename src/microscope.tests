@@ -78,7 +78,7 @@ test "doubts come after new damage and before narrow gaps" {
   ]
 }
 
-test "a finding with another verdict keeps it, and is listed for that alone" {
+test "a finding that has a doubtful part and another verdict is listed for that verdict alone" {
   expect listed(loan_of(["c1: 10,10 50,10"], ["k1: 8,10 30,10"])) == ["missing 41,10 [0]"]
   expect listed(loan_of(["c1: 10,10 50,10"], ["k1: 8,10 60,10"])) == ["growth 56,10 [0]"]
 }

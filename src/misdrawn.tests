@@ -94,7 +94,7 @@ test "an unchanged painting shows no growth, wherever it's aligned" (seed: u32) 
 }
 
 // With marks at the corners of a box, their errors can use up nearly all of the margin.
-test "nor does it on its tacking edges" (seed: u32) {
+test "an unchanged painting shows no growth on its tacking edges" (seed: u32) {
   var rng = random.new(seed)
   all_over = Area { low: point(-60.0, -60.0), high: size + point(60.0, 60.0) }
   var before = sketch.portrait([])
@@ -158,7 +158,7 @@ test "no option makes an unchanged painting show growth, or unexamined damage ne
 // meet. Where the marks huddle, one may well land nearer to its neighbor than to its own place.
 test "an unchanged painting has no joins, even possible ones" (seed: u32) { expect_no_joins(seed) }
 
-test "even where one crack lands along its neighbor, or across the gap to it" {
+test "a crack that lands along its neighbor, or across the gap to it, hasn't joined it" {
   expect_no_joins(each(700772979, 4064270685, 1040354575))
 }
 

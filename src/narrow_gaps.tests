@@ -84,7 +84,7 @@ test "a crack alongside doesn't hide a closed gap, where the margin is wide" {
     .starts_with("possibly joined, gap at")
 }
 
-test "nor does a short crack that could be taken for either side" {
+test "a short crack that could be taken for either side doesn't hide a closed gap" {
   before: List<Str> = ["c1: 100,100 102,100", "c2: 102.8,100 104.8,100", "c3: 101,103 103,103"]
   expect outcome(before, ["k1: 100,100 104.8,100", before[2]], huddled)
     .starts_with("possibly joined, unchanged, gap at")
@@ -115,19 +115,19 @@ test "a closed gap is listed where the second map runs its chains through juncti
   expect outcome(before, after) == "possibly joined, gap at 119.3 in [0]"
 }
 
-test "and where it draws a hairline beside the gap" {
+test "a closed gap is listed where the second map draws a hairline beside it" {
   expect outcome(open_by_1_mm, ["k1: 100,100 140,100", "k2: 119,100.4 120,100.4"])
     == "possibly joined, gap at 119.3 in [0]"
 }
 
-test "and where the two sides touch elsewhere" {
+test "a closed gap is listed where its two sides touch elsewhere" {
   line = "c1: 100,100 160,100"
   before: List<Str> = [line, "c2: 110,100 110,130 150,130 150,101"]
   expect outcome(before, [line, "k2: 110,100 110,130 150,130 150,100"])
     == "possibly joined, possibly joined, gap at 150.0 in [0, 1]"
 }
 
-test "and where they're one chain" {
+test "a closed gap is listed where its two sides are one chain" {
   ring = "110,100 110,110 130,110 130,100"
   expect outcome(["c1: 120,100 {ring} 121,100"], ["k1: 120,100 {ring} 120,100"])
     == "possibly joined, gap at 119.3 in [0]"

@@ -149,7 +149,7 @@ test "a gap that closes at a tip is listed, however it's cut and whatever is dra
   if hairlines.is_empty() { expect listed.size == 1 }
 }
 
-test "one that's still open has no bridge, even if the tip has come nearer" (seed: u32) {
+test "a gap that's still open has no bridge, even if the tip has come nearer" (seed: u32) {
   var rng = random.new(seed)
   Broken { lines, gap } = broken(edit rng)
   tip = if rng.chance(0.5) { gap.to } else { gap.from.mix(gap.to, 0.4 / gap.length()) }

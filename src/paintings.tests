@@ -237,7 +237,7 @@ test "the second map's origin, scale and orientation make no difference" (seed: 
   expect outcome(Loan(before, moved)) == outcome(Loan(before, after))
 }
 
-test "nor do the first map's origin and scale, or which way its axes run" (seed: u32) {
+test "the first map's origin, scale and the directions of its axes make no difference" (seed: u32) {
   var rng = random.new(seed)
   var before = first_map(edit rng)
   before.regions = [Region { name: "face", outline: wander(edit rng, anywhere(edit rng), 4, 40.0) }]

@@ -45,7 +45,7 @@ test "a short crack is paired with what it has grown into, and not with a neighb
   expect paired(beside, ["k1: 10,10 40,10", "k2: 10,12 16,12"]) == "c1+k1 c2+k2"
 }
 
-test "so is a twig, though the crack that it leaves is nearer to its size" {
+test "a twig is paired with what it has grown into, though the crack it leaves is nearer its size" {
   branched = ["c1: 10,10 30,10", "c2: 20,10 20,12"]
   expect paired(branched, ["k1: 10,10 30,10", "k2: 20,10 20,40"]) == "c1+k1 c2+k2"
 }

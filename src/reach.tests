@@ -82,7 +82,7 @@ test "growth only joins what's within the margin that it was measured by" (
   expect Set.of(contacts.map(contact => contact.index)).size == 2
 }
 
-test "and it does join two cracks that it runs between, however wide that margin is" (seed: u32) {
+test "growth joins two cracks that it runs between, however wide its margin is" (seed: u32) {
   var rng = random.new(seed)
   map = marked(edit rng)
   request = Request { fit: each(Fit.all), tolerance: 5.0 + 17.0 * rng.float() }

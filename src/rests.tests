@@ -94,7 +94,7 @@ test "the error has no bound past a rest's horizon" {
 }
 
 // The true view differs from the rest's fit, since each of its marks is drawn off by the slip.
-test "in full, the error covers where a place really is" (seed: u32) {
+test "a rest's error in full covers where a place really is" (seed: u32) {
   var rng = random.new(seed)
   places = spread_out(edit rng, 1 + rng.below(3))
   slip = 5.0 * rng.float()

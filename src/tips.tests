@@ -16,7 +16,7 @@ test "a tip stops short of a line by more than the tolerance, and at most two ma
   expect gaps_in([line, "c2: 20,{each(9.5, 10.0, 11.0, 14.9)} 20,30"]) == ""
 }
 
-test "the line may be the tip's own chain, but not the part that leads up to it" {
+test "a tip may stop short of its own chain, but not of the part that leads up to it" {
   expect gaps_in(["c1: 0,10 40,10 40,30 20,30 20,15 20,14 20,13 20,12"]) == "20,12 to 20,10"
 }
 

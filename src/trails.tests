@@ -16,12 +16,12 @@ test "a walk takes every branch, wherever the chains are cut" {
   expect walked(["c1: 14,0 14,10 10,10", "c2: 14,20 14,10 15,10", "c3: 20,10 15,10"], 6.0) == 10.0
 }
 
-test "it crosses a gap just if that's within reach" {
+test "a walk crosses a gap just if that's within reach" {
   expect walked(["c1: 10,10 14,10", "c2: 14.09,10 20,10"], 6.0) == 6.0
   expect walked(["c1: 10,10 14,10", "c2: 14.11,10 20,10"], 6.0) == 4.0
 }
 
-test "it goes along the cracks, however near they come back, and not along a loss" {
+test "a walk goes along the cracks, however near they come back, and not along a loss" {
   expect walked(["c1: 10,10 20,10 20,11 10,11", "l1: 11,9 12,9 12,12 11,12"], 6.0) == 6.0
 }
 
