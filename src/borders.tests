@@ -3,7 +3,7 @@
 import random { Rng }
 import ./geometry { Point, point }
 import ./loan { Loan }
-import ./map_file { Crack, Loss, Position, Region }
+import ./map_file { Crack, Loss, Region }
 import ./model { area_covered, cut_at_edges, distance_to_area }
 import ./outcomes { report_of, rows_of }
 import ./photographs { View }

@@ -1,5 +1,5 @@
 import ./outcomes { verdicts_of, verdicts_on_square }
-import ./sketch { half_examined, loan_of, map, marks_too_far_left, portrait, positions }
+import ./sketch { half_examined, map, marks_too_far_left, portrait, positions }
 
 test "a crack is unchanged, grown, new or not found" {
   before = ["c1: 10,10 50,10"]

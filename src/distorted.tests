@@ -4,10 +4,10 @@ import ./comparison { compare }
 import ./fits { Fit }
 import ./geometry { Point, point }
 import ./loan { Loan, Request }
-import ./map_file { Crack, Loss, MapFile, Mark, Position }
+import ./map_file { Crack, Loss, MapFile, Mark }
 import ./margins { Margins }
 import ./outcomes { report_of, verdicts_of }
-import ./photographs { View, corners, direction, marks_drawn, on_portrait, spread_out }
+import ./photographs { View, corners, direction, marks_drawn, spread_out }
 import ./random_maps { damaged, first_map, in_frame, leave_some_unexamined, with_eight_marks }
 import ./segments { Segment }
 import ./sketch { as_positions, eight_marks, portrait, positions }

@@ -4,7 +4,7 @@ import random { Rng }
 import ./geometry { Point, point }
 import ./kinds { Kind }
 import ./loan { Loan }
-import ./map_file { Crack, Loss, MapFile, Position }
+import ./map_file { Crack, Loss, Position }
 import ./model { area_covered }
 import ./outcomes { report_of, rows_of, shows }
 import ./sketch { as_positions, portrait }

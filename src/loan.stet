@@ -1,15 +1,15 @@
 // Puts both maps on the canvas, in millimeters, so that they can be compared.
-import ./alignment { Alignment, AlignmentError }
+import ./alignment { Alignment }
 import ./bounds { Bounds }
 import ./fits { Fit }
-import ./geometry { Point, Transform, point }
+import ./geometry { Point, point }
 import ./map_file { MapFile, Millimeters }
 import ./margins { is_over }
 import ./marks { Marks, follows }
 import ./placing
 import ./refusals { LoanError }
 import ./regions { Regions }
-import ./shapes { Contact, Layer, Shape, Stroke, touching }
+import ./shapes { Shape, touching }
 import ./surveys { Survey }
 
 pub data Loan {

@@ -5,7 +5,7 @@ import ./comparison { Finding, compare }
 import ./geometry { Point, Transform, point }
 import ./kinds { Kind }
 import ./loan { Loan }
-import ./map_file { Canvas, Crack, Loss, MapFile, Position, Region }
+import ./map_file { Crack, Loss, MapFile, Region }
 import ./microscope
 import ./model { distance_between_chains, distance_to_area, distance_to_chain }
 import ./random_maps {

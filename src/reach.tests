@@ -5,7 +5,7 @@ import ./comparison { compare }
 import ./fits { Fit }
 import ./geometry { Point, point }
 import ./loan { Loan, Request }
-import ./map_file { Crack, Loss, MapFile, Millimeters, Position }
+import ./map_file { Loss, MapFile, Millimeters }
 import ./margins
 import ./model { distance_between_chains }
 import ./photographs { corners, direction, on_portrait, spread_out }
