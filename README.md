@@ -54,7 +54,7 @@ Each crack or loss on a map is a *feature*, and a *finding* holds the features o
 | 141 | The output's reader closed the pipe. |
 
 ## The maps
-A map is a JSON file, like [examples/before.json](examples/before.json). A point is `[x, y]` in that map's own units, and an outline is a list of three or more points. The second map may have any origin, scale and rotation, and its y may run the other way. Everything is measured on the first map, so that one has to be true to shape, whatever the fit.
+A map is a JSON file, like [examples/before.json](examples/before.json). A point is `[x, y]` in that map's own units, and an outline is a list of three or more points. The second map may have any origin, scale and rotation, and its y may run the other way. Everything is measured on the first map, so that one has to be true to shape, whatever the options.
 
 | Field | What it holds |
 |-|-|
@@ -62,7 +62,7 @@ A map is a JSON file, like [examples/before.json](examples/before.json). A point
 | `cracks` | `{"id", "points"}` for each crack, with two or more points. Ids needn't match between the maps. |
 | `losses` | `{"id", "outline"}` for each paint loss. |
 | `canvas` | `{"top_left", "bottom_right", "width_mm"}`, where x runs across the painting. Only the first map needs it. |
-| `tolerance_mm` | The drawing tolerance, in millimeters on the painting. Unless `--tolerance` is given, at least one map has to state it, and the larger applies. |
+| `tolerance_mm` | The drawing tolerance: how far apart two drawings of the same point may be, in millimeters on the painting. Unless `--tolerance` is given, at least one map has to state it, and the larger applies. |
 | `examined` | Optional: the outlines that the survey looked inside. Without it, that's the whole canvas. |
 | `not_examined` | Optional: outlines that it didn't look inside, such as behind a label. |
 | `regions` | Optional, on the first map: `{"name", "outline"}` for each region. Without it, the canvas is divided three by three. |
@@ -70,7 +70,7 @@ A map is a JSON file, like [examples/before.json](examples/before.json). A point
 ## The two tolerances and the margin
 No two drawings of a crack are quite the same, so the program allows for three distances. The report gives them at its top, and for the example they're 0.5, 0.565 and 1.237 mm.
 
-- **The stated tolerance** is how far apart two drawings of the same point may be. It's the larger of the maps' `tolerance_mm`, or the one that `--tolerance` gives.
+- **The stated tolerance** is the drawing tolerance. It's the larger of the maps' `tolerance_mm`, or the one that `--tolerance` gives.
 - **The tolerance allowing for the alignment** adds to that as much as the marks show the alignment to be off. Anything that's this close to old damage counts as the same. From here on, "the tolerance" by itself means this one.
 - **The margin** also allows for errors in the marks that can't be seen, as when all of them are drawn a little to the left. Only what lies beyond the margin counts as growth.
 
@@ -121,7 +121,7 @@ A looser fit is refused for the first of these that applies:
 1. There are too few marks.
 2. They disagree: their root mean square misfit is over the stated tolerance.
 3. They need to be better spread: the margin that would really be used anywhere on the canvas is over 20 times the stated tolerance, or they can't settle a fit once any one is left out. A mark at each corner will do for `stretch`. For `perspective`, add one at the middle of each side, since the corners and the center aren't enough.
-4. A point of the second map's damage or areas is on or past the horizon.
+4. A point of the second map's damage or areas is on or past a perspective's horizon, which is the line that it sends to infinity.
 
 ## How the margin is worked out
 The marks are drawn no better than the damage is, and the maps can't show which of them are off. For a plain fit, the margin is t + m × √(1 + (d/s)²), where:
@@ -130,7 +130,7 @@ The marks are drawn no better than the damage is, and the maps can't show which 
 - d is the distance from the shared marks' center to the farthest corner of the canvas
 - s is the root mean square distance from that center of the second map's shared marks, once aligned.
 
-That covers marks that are off by up to the stated tolerance. For damage that lies or is aligned off the canvas, d reaches to that damage, if it's further than the corners. Marks spread to the corners keep it small: on a canvas of 600 x 800 mm, at a tolerance of 0.5 mm, it's 1.2 mm with a mark at each corner, and 4.1 mm with four marks 100 mm apart in the middle.
+That covers marks that are off by up to the stated tolerance. For damage that lies or is aligned off the canvas, d reaches to that damage, if it's further than the corners. Marks spread to the corners keep it small: on a canvas of 600 x 800 mm, at a stated tolerance of 0.5 mm, it's 1.2 mm with a mark at each corner, and 4.1 mm with four marks 100 mm apart in the middle.
 
 A looser fit bends to a wrong mark, which then looks right. So its margin allows for one mark, however wrong. Each mark is left out in turn, and the rest are fitted. The margin is the largest t + shift + t × gain, over every mark and all of the canvas, where:
 - a place's shift is how far the rest's fit puts it from where the whole fit does
